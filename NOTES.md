@@ -1,0 +1,50 @@
+# Notes
+
+## Open questions for the owner
+The brief leaves these open. Each has the answer that the app gives today.
+
+- **Which sailing is "the last"?** The one that arrives latest, of those that still take orders, carry that kind of cargo and arrive in time. Of two on the same day, it's the one whose orders close later.
+- **Do two late changes share a charter?** No. The resort has one charter fee, and each late change pays all of it, so that nobody's share depends on another family's answer.
+- **What if a boat is missed after the order was placed?** The manager takes the order back, or cancels the sailing. The charges leave the bills, and the change is planned again. The app knows nothing of what a supplier may charge for that.
+- **May relatives see what the others pay?** Only on a change that they share. The couple see every share and bill of their wedding.
+- **Are payments recorded?** No. A bill lists what has been charged, and is settled outside the app.
+
+## Rules that must always hold
+
+### Money
+1. The shares of a change add up to its cost exactly, with the charter fee if there is one.
+2. A change is ordered only when all of its payers have agreed.
+3. Nobody is charged more than they approved. A charter fee that's added or raised needs their agreement again.
+4. Nobody can answer for someone else, not even a manager.
+5. An approval is for the thing that was described. It never carries over to something else.
+6. An order isn't altered. It can only be taken back whole, which takes it off every bill.
+7. A bill is the sum of that person's shares of the changes that are ordered.
+
+### Boats
+8. Nothing is ordered onto a sailing whose orders have closed, that doesn't carry it, or that arrives at the wrong time.
+9. Nobody pays for a charter while a listed sailing could bring the change.
+10. No order is left on a sailing that has been canceled or can no longer bring it.
+
+### People
+11. Only a manager changes the sailings, the charter fee, the weddings, their families and their changes, and only a manager places an order.
+12. Everyone who is asked to pay for a change belongs to that wedding.
+13. A change and its history are never erased.
+
+| | Sees | Does |
+|-|-|-|
+| A visitor | The sign-in form | Nothing. Everyone is invited by a manager |
+| A relative | Who is in their wedding, the changes that they're asked to pay for, and their own bill | Approves or declines their own shares |
+| The couple | Every change and bill of their own wedding | The same, if they're among the payers |
+| A manager | Every wedding, the timetable, and people's email addresses | All of rule 11, and invites and disables guests |
+| An admin | The same | The same, and gives out roles |
+
+## Other rules that a user would notice
+- Amounts are Fiji dollars, up to 1,000,000 for a cost or a fee. The charter fee starts at 850.
+- Dates and deadlines are in Fiji time, taken as UTC+12 all year. Orders close at the deadline itself.
+- A cost is split by parts, such as 2 : 1 : 1, and a charter fee by the same parts. Odd cents go to those who lost most by rounding, and then to whoever is listed first.
+- A sailing is in time if it arrives on or before the day that a change is needed. A change that won't keep can also have a first day.
+- Until a change is ordered, its sailing and its fee follow the timetable and the clock. So a change that everyone approved, but nobody ordered before the deadline, needs their agreement again.
+- A payer may change their answer until the change is ordered.
+- An approval stands while neither its part of the cost nor its part of the fee goes up. Editing a change's title, notes or kind of cargo clears every answer. Any other edit clears only the refusals, and the answers of those who no longer pay.
+- Once the day that it's needed has passed, a change can't be answered or ordered until a manager moves that day. Moving a wedding doesn't move its changes.
+- A withdrawn change can't be brought back.
