@@ -1,0 +1,51 @@
+// How a change's cost is divided among the people who pay for it.
+import ./money { Fjd, Price }
+
+// Parts go high enough to be used as percentages, or as whole dollars.
+pub type Parts = Int where 1 <= it <= 1_000_000, "Enter a whole number from 1 to 1,000,000."
+
+pub data Payer { key id: Text, parts: Parts = 1 }
+
+pub type Payers = List<Payer> where 1 <= it.size <= 100, "Choose who pays: from 1 to 100 people."
+
+// One person's part of the cost itself, and of the charter fee.
+pub data Share { goods: Price, charter: Price }
+
+pub fn Share.total(self) -> Fjd { @goods + @charter }
+
+// Whether someone who approved this share has thereby approved `asked`. The two parts are compared
+// separately, so that a discount on the goods can't hide a new charter fee.
+pub fn Share.covers(self, asked: Share) -> Bool {
+  claim if result { asked.goods + asked.charter <= @goods + @charter }
+  claim if asked.charter > @charter { not result }
+  claim if asked == self { result }
+
+  asked.goods <= @goods and asked.charter <= @charter
+}
+
+// Returns a share for each payer, in their order.
+pub fn split(cost: Price, charter_fee: Price, payers: Payers) -> List<Share> {
+  claim result.size == payers.size
+  claim result.sum(share => share.goods.units) == cost.units
+  claim result.sum(share => share.charter.units) == charter_fee.units
+
+  // Nobody's part of either is as much as a cent away from their exact proportion.
+  claim every i in 0..payers.size {
+    is_in_proportion(result[i].goods, cost, payers[i], payers)
+      and is_in_proportion(result[i].charter, charter_fee, payers[i], payers)
+  }
+
+  (goods, charter) = (divide(cost, payers), divide(charter_fee, payers))
+  List.filled_by(payers.size, i => Share { goods: goods[i], charter: charter[i] })
+}
+
+spec fn is_in_proportion(part: Fjd, amount: Fjd, payer: Payer, payers: [Payer]) -> Bool {
+  all_parts = payers.sum(other => other.parts)
+  error = part.units * all_parts - amount.units * payer.parts
+  -all_parts < error < all_parts
+}
+
+fn divide(amount: Fjd, payers: Payers) -> List<Fjd> {
+  weights: List<Int> = payers.map(payer => payer.parts)
+  amount.split_by_weights(weights) else panic("there's a payer, and each has a part")
+}
