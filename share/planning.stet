@@ -1,0 +1,60 @@
+// Finds the last sailing that can bring a change, or else falls back on a charter.
+import time
+import ./boats { Cargo, Sailing }
+import ./money { Price }
+
+// What has to reach the island, and when. `not_before` is for things that won't keep.
+pub data Need { cargo: Cargo, needed_by: time.Date, not_before: time.Date? = none }
+  where (not_before else needed_by) <= needed_by,
+    "The first day can't be after the day it's needed."
+
+pub type Delivery = by_sailing(id: Text) | by_charter(fee: Price)
+
+pub fn Delivery.fee(self) -> Price {
+  if self is :by_charter(fee) { fee } else { 0 }
+}
+
+// Why a sailing is of no use for a need, however early it's ordered.
+pub type Obstacle = wrong_cargo | too_late | too_early
+
+pub fn obstacle(sailing: Sailing, need: Need) -> Obstacle? {
+  claim (result is none) == suits(sailing, need)
+
+  if need.needed_by < sailing.arrives_on { return :too_late }
+  if need.not_before is some(first_day) and sailing.arrives_on < first_day { return :too_early }
+  if not sailing.carries.has(need.cargo) { return :wrong_cargo }
+  none
+}
+
+pub spec fn suits(sailing: Sailing, need: Need) -> Bool {
+  sailing.carries.has(need.cargo)
+    and (need.not_before else sailing.arrives_on) <= sailing.arrives_on <= need.needed_by
+}
+
+pub fn can_bring(sailing: Sailing, need: Need, now: Moment) -> Bool {
+  claim result == (suits(sailing, need) and now < sailing.deadline())
+
+  now < sailing.deadline() and obstacle(sailing, need) is none
+}
+
+// `timetable` has each sailing with its id, in any order.
+pub fn plan(need: Need, timetable: [(Text, Sailing)], charter_fee: Price, now: Moment) -> Delivery {
+  // A sailing that's chosen can bring it, and no other that can arrives later.
+  claim if result is :by_sailing(id) {
+    any chosen in timetable {
+      chosen.0 == id and can_bring(chosen.1, need, now) and every other in timetable {
+        if can_bring(other.1, need, now) { other.1.arrives_on <= chosen.1.arrives_on }
+      }
+    }
+  }
+
+  // Nobody pays for a charter while a sailing could bring it.
+  claim if result is :by_charter(fee) {
+    fee == charter_fee and every other in timetable { not can_bring(other.1, need, now) }
+  }
+
+  usable = timetable.filter(listed => can_bring(listed.1, need, now))
+  last = usable.max_by(listed => (listed.1.arrives_on, listed.1.deadline()))
+    else return :by_charter(charter_fee)
+  :by_sailing(last.0)
+}
