@@ -1,7 +1,41 @@
 // Who may see what. Queries and mutations get their rows from these functions, and don't test the
 // user themselves. An export that takes `Staff` is only for managers.
-import server/backend { Staff }
+import calls
+import server/backend { Staff, User }
 import ../share/boats { Sailing }
-import ./state { State }
+import ./roles { Role }
+import ./state { Guest, State, Wedding }
+
+// Who is asking. Only this module can make one, so a query can't ask as someone else.
+pub check Viewer { pub readonly id: Text, is_manager: Bool }
+
+pub fn viewer(user: User) -> Viewer {
+  Viewer { id: user.id, is_manager: user.role >= Role.manager.rank() }
+}
+
+pub fn manager(staff: Staff) -> Viewer { Viewer { id: staff.id, is_manager: true } }
 
 pub fn timetable(db: State, _: Staff) -> List<(Text, Sailing)> { db.sailings.all().to_list() }
+
+// ## Weddings
+
+// The weddings that they may open, with their ids.
+pub fn Viewer.weddings(self, db: State) -> List<(Text, Wedding)> {
+  db.weddings.all().to_list().filter(((id, _)) => @may_open(db, id))
+}
+
+// A stranger is told the same as if there were no such wedding.
+pub fn Viewer.wedding(self, db: State, id: Str) -> Wedding {
+  if db.weddings.get(id) is some(wedding) and @may_open(db, id) { return wedding }
+  fail calls.not_found("That isn't one of your weddings.")
+}
+
+// Everyone in a wedding, with their account ids.
+pub fn Viewer.family(self, db: State, wedding_id: Str) -> List<(Text, Guest)> {
+  _ = @wedding(db, wedding_id)
+  db.guests.all().under(wedding_id).map(row => (row.key().1, row.value()))
+}
+
+fn Viewer.may_open(self, db: State, wedding_id: Str) -> Bool {
+  @is_manager or db.guests.has((wedding_id, @id))
+}

@@ -1,9 +1,12 @@
 import server/access_test { Customer }
 import server/scenarios { anonymous }
 import server/two_worlds
+import ../share/fiji_time { march }
 import ./account { signed_in }
 import ./main { play }
 import ./people { invited }
+import ./resort { add_guest }
+import ./weddings { Wedding }
 
 // This fails if a user can see or change what's another's, or use what's only for staff. It finds
 // each export by itself, including any that's added later.
@@ -36,14 +39,19 @@ const only_for_admins = """
 // This is called for each of two users, on one server. If the test can't make an export work, it
 // prints a line to add here, and a release waits for that.
 fn set_up_users(name: Str) -> Customer {
-  (user, signed_out, admin) = (invited(name).0, invited("old-{name}").0, signed_in("admin"))
+  (signed_out, admin) = (invited("old-{name}").0, signed_in("admin"))
   expect signed_out.post("/_calls/sign_out", "").status() == 204
   ((clerk, _), (leaver, leaver_id)) =
     (invited("clerk-{name}", :manager), invited("left-{name}", :manager))
+  wedding_id = admin.send(Server.weddings.add(Wedding { couple: "{name} & Tom", day: march(20) }))
+  bride = add_guest(admin, wedding_id, name, :couple)
   Customer {
-    people: [user],
+    people: [bride.client],
     staff: [copy admin, copy clerk],  // They may see every user's data.
-    staff_only: ["/_calls/people/*", "/_calls/sailings/*"],
+    staff_only: [
+      "/_calls/people/*", "/_calls/sailings/*", "/_calls/weddings/add", "/_calls/weddings/update",
+      "/_calls/family/add", "/_calls/family/update", "/_calls/family/remove",
+    ],
     refused: [(signed_out, "/_calls/account/my_name"), (clerk, only_for_admins)],
     leavers: [(leaver, admin.new_call(Server.people.set_disabled(leaver_id, true)))],
   }

@@ -1,0 +1,79 @@
+// The couple and the paying relatives of each wedding.
+import calls { Edit }
+import server/backend { After, Staff, Tx, User }
+import server/members
+import server/password_reset
+import ./access
+import ./account { UserName, name_of }
+import ./account_mail
+import ./state { database, State }
+
+pub type Guest = state.Guest
+pub type Place = state.Place
+
+pub data Relative { key id: Text, name: Text, guest: Guest }
+
+// Lists the couple first.
+export query list(user: User, db: State, wedding_id: Text) -> List<Relative> {
+  access.viewer(user)
+    .family(db, wedding_id)
+    .map(((id, guest)) => Relative { id, name: name_of(db, id), guest })
+    .sorted_by(relative => (relative.guest.place is :relative, relative.name[..]))
+}
+
+// Someone who has no account is invited by mail. Checking the mail settings needs a port, so
+// Newcomer's `save` is the transaction.
+// allow(mass-assignment): A manager sets every field of a guest.
+export mutation add(
+  _: Staff,
+  wedding_id: Text,
+  name: UserName,
+  email: Text,
+  guest: Guest,
+) -> After<Newcomer, ()> {
+  account_mail.check_can_send()
+  After(Newcomer { wedding_id, name, email, guest })
+}
+
+data Newcomer { wedding_id: Text, name: UserName, email: Text, guest: Guest }
+
+Newcomer is backend.Change {
+  fn save(self, staff: Staff, edit db: State, edit tx: Tx) {
+    _ = access.manager(staff).wedding(db, @wedding_id)
+    member = tx.members.any_by_name(@email)
+      else password_reset.invite(edit tx, @email, members.as_staff(staff), database)
+    if member.disabled {
+      fail calls.invalid("That account is disabled. Enable it under People first.", field: "email")
+    }
+
+    if db.guests.has((@wedding_id, member.id)) {
+      fail calls.invalid(
+        "{name_of(db, member.id)} is already in this wedding, with that address.",
+        field: "email",
+      )
+    }
+
+    if not db.names.has(member.id) { db.names.insert(member.id, @name) }
+    db.guests.insert((@wedding_id, member.id), @guest)
+  }
+}
+
+// allow(mass-assignment): A manager sets every field of a guest.
+export mutation update(
+  _: Staff,
+  edit db: State,
+  wedding_id: Text,
+  id: Text,
+  change: Edit<Guest>,
+) -> Guest {
+  saved =
+    db.guests.get((wedding_id, id)) else fail calls.not_found("They're no longer in this wedding.")
+  guest = change.over(saved)
+  db.guests.put((wedding_id, id), guest)
+  guest
+}
+
+export mutation remove(staff: Staff, edit db: State, wedding_id: Text, id: Text) {
+  _ = access.manager(staff).wedding(db, wedding_id)
+  db.guests.remove((wedding_id, id))
+}

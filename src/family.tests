@@ -1,0 +1,66 @@
+import server/scenarios
+import ../share/fiji_time { march }
+import ./main { play }
+import ./resort { open_resort }
+import ./weddings { Wedding }
+import ./people
+
+with scenarios
+
+const uncle = Guest { place: :relative, relation: "Uncle" }
+
+test "a guest sees only their own weddings" {
+  play(() => {
+    resort = open_resort()
+    zoe = resort.stranger().client
+    expect zoe.send(Server.weddings.list()).map(it => it.wedding.couple) == ["Zoe & Kit"]
+    expect zoe.send(Server.weddings.one(resort.wedding_id)) fails e and e.kind is :not_found
+    expect zoe.send(Server.family.list(resort.wedding_id)) fails e and e.kind is :not_found
+    expect zoe.send(Server.family.add(resort.wedding_id, "Zoe", "zoe@example.com", uncle)) fails e
+      and e.kind is :forbidden
+  })
+}
+
+test "someone who has an account joins a second wedding with it, however it's spelled" {
+  play(() => {
+    resort = open_resort()
+    other_id =
+      resort.manager.send(Server.weddings.add(Wedding { couple: "Zoe & Kit", day: march(10) }))
+    resort.manager.send(Server.family.add(other_id, "Rajesh", "RAJ@example.com", uncle))
+    expect resort.raj.client.send(Server.weddings.list()).map(it => it.wedding.couple)
+      == ["Zoe & Kit", "Ana & Tom"]
+    expect resort.manager.send(
+      Server.family.add(other_id, "Priya", "raj@example.com", uncle)
+    ) fails e and e.message == "Raj is already in this wedding, with that address."
+  })
+}
+
+test "someone who is removed from a wedding no longer sees it" {
+  play(() => {
+    resort = open_resort()
+    resort.manager.send(Server.family.remove(resort.wedding_id, resort.sue.id))
+    expect resort.sue.client.send(Server.weddings.list()).is_empty()
+  })
+}
+
+test "a disabled account can't be added, since it could never answer" {
+  play(() => {
+    resort = open_resort()
+    resort.manager.send(Server.people.set_disabled(resort.stranger().id, true))
+    expect resort.manager.send(
+      Server.family.add(resort.wedding_id, "Zoe", "zoe@example.com", uncle)
+    ) fails e and e.message.contains("is disabled")
+  })
+}
+
+test "an invitation can't be deleted while its guest is in a wedding" {
+  play(() => {
+    resort = open_resort()
+    resort.manager.send(Server.family.add(resort.wedding_id, "Vili", "vili@example.com", uncle))
+    vili = resort.manager.send(Server.family.list(resort.wedding_id))[4].id
+    expect resort.manager.send(Server.people.withdraw(vili)) fails e
+      and e.message == "Vili is in a wedding. Remove them from its family first."
+    resort.manager.send(Server.family.remove(resort.wedding_id, vili))
+    resort.manager.send(Server.people.withdraw(vili))
+  })
+}

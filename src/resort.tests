@@ -1,0 +1,47 @@
+// The cast of most scenes. Ana and Tom marry on 20 March, and Mere, Raj and Sue help to pay.
+import server/scenarios { TestClient, anonymous, checkpoint }
+import ../share/fiji_time { march }
+import ./account { mailed_code, signed_in }
+import ./family { Guest, Place }
+import ./weddings { Wedding }
+import ./reset
+
+pub data Actor { client: TestClient, id: Text }
+
+pub data Resort {
+  manager: TestClient,
+  wedding_id: Text,
+  ana: Actor,
+  mere: Actor,
+  raj: Actor,
+  sue: Actor,
+}
+
+pub fn open_resort() -> Resort {
+  manager = signed_in("admin")
+  wedding_id = manager.send(Server.weddings.add(Wedding { couple: "Ana & Tom", day: march(20) }))
+  Resort {
+    ana: add_guest(manager, wedding_id, "Ana", :couple),
+    mere: add_guest(manager, wedding_id, "Mere", :relative),
+    raj: add_guest(manager, wedding_id, "Raj", :relative),
+    sue: add_guest(manager, wedding_id, "Sue", :relative),
+    manager,
+    wedding_id,
+  }
+}
+
+// Adds someone to a wedding, and has them accept their invitation.
+pub fn add_guest(manager: TestClient, wedding_id: Str, name: Str, place: Place) -> Actor {
+  since = checkpoint()
+  email: Text = "{name.lower_ascii()}@example.com"
+  manager.send(Server.family.add(wedding_id, name, email, Guest { place, relation: "" }))
+  anonymous().send(Server.reset.set_password(mailed_code(name, since), "a-password"))
+  added = manager.send(Server.family.list(wedding_id)).first_where(it => it.name == name)?.id
+  Actor { client: signed_in(name.lower_ascii()), id: added else panic("not listed") }
+}
+
+// The bride of another wedding.
+pub fn Resort.stranger(self) -> Actor {
+  other_id = @manager.send(Server.weddings.add(Wedding { couple: "Zoe & Kit", day: march(10) }))
+  add_guest(@manager, other_id, "Zoe", :couple)
+}
