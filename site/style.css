@@ -49,3 +49,9 @@ h1 { font-size: 2rem }
 .sailing-facts { flex: 1 1 11rem; display: grid; gap: .3rem }
 .cargoes { display: flex; flex-wrap: wrap; gap: .25rem 1rem; color: var(--muted-foreground); font-size: .85rem }
 .cargo { display: inline-flex; align-items: center; gap: .3rem }
+
+/* Weddings */
+.tiles { display: grid; grid-template-columns: repeat(auto-fill, minmax(min(19rem, 100%), 1fr)); gap: 1rem }
+.tile { display: flex; align-items: center; gap: 1rem; color: inherit; text-decoration: none }
+.tile:hover { border-color: var(--primary) }
+.list.card { padding-block: .25rem }

@@ -8,6 +8,8 @@ import ./people_screen
 import ./reset_screens
 import ./sailings_screen
 import ./sign_in { SignInForm }
+import ./wedding_screen
+import ./weddings_screen
 
 const config = site.Config {}
 

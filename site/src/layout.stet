@@ -56,6 +56,9 @@ view Navigation(is_manager: Bool) {
     <a href="/" aria-current={if @section == "" { "page" }}>
       <Icon name={icons.inbox}/>"Home"
     </a>
+    <a href="/weddings" aria-current={if @section == "weddings" { "page" }}>
+      <Icon name={icons.heart}/>"Weddings"
+    </a>
     if is_manager {
       <a href="/sailings" aria-current={if @section == "sailings" { "page" }}>
         <Icon name={icons.ship}/>"Sailings"

@@ -1,0 +1,46 @@
+import test_tabs { css }
+import server/scenarios
+import ./account { signed_in }
+import ./main { play }
+import ./resort { open_resort }
+
+with scenarios, test_tabs
+
+test "a manager adds a wedding and its family, and corrects both" {
+  play(() => {
+    tab = signed_in("admin").open_tab("/weddings")
+    expect tab.is_visible("No weddings are coming up.")
+    tab.click("Add a wedding")
+    tab.type("Couple", "Ana & Tom")
+    tab.type("Wedding day", "2027-03-20")
+    tab.click("Add wedding")
+    for name in ["Mere", "Tom"] {
+      tab.click("Add someone")
+      tab.type("Name", name)
+      tab.type("Email", "{name}@example.com")
+      tab.click("Add")
+    }
+
+    tab.click("Edit Tom")
+    tab.type("They are", "couple")
+    tab.click("Save")
+    expect tab.texts(css(".family strong")) == ["Tom", "Mere"]
+    tab.click("Remove Mere")
+    tab.click("Remove")
+    expect tab.texts(css(".family strong")) == ["Tom"]
+
+    tab.click("Edit wedding")
+    tab.type("Wedding day", "2027-03-21")
+    tab.click("Save")
+    expect tab.is_visible("Sun 21 Mar 2027")
+  })
+}
+
+test "a guest opens their wedding, and is offered none of the manager's buttons" {
+  play(() => {
+    tab = open_resort().ana.client.open_tab("/weddings")
+    expect not tab.is_visible("Add a wedding") and not tab.is_visible("Sailings")
+    tab.click("Ana & Tom")
+    expect tab.is_visible("Sat 20 Mar 2027") and not tab.is_visible("Edit wedding")
+  })
+}
