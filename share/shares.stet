@@ -6,7 +6,13 @@ pub type Parts = Int where 1 <= it <= 1_000_000, "Enter a whole number from 1 to
 
 pub data Payer { key id: Text, parts: Parts = 1 }
 
-pub type Payers = List<Payer> where 1 <= it.size <= 100, "Choose who pays: from 1 to 100 people."
+pub type Payers = List<Payer>
+  where 1 <= it.size <= 100 and are_different(it),
+    "Choose who pays: from 1 to 100 different people."
+
+fn are_different(payers: [Payer]) -> Bool {
+  payers.all(payer => payers.count(other => other.id == payer.id) == 1)
+}
 
 // One person's part of the cost itself, and of the charter fee.
 pub data Share { goods: Price, charter: Price }

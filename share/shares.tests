@@ -23,3 +23,8 @@ test "an approval covers a cheaper share, but not one with a new charter fee" {
   expect not approved.covers(Share { goods: 500.01, charter: 0 })
   expect not approved.covers(Share { goods: 200, charter: 100 })
 }
+
+test "nobody can be listed twice, and so be charged twice on one approval" {
+  twice: List<Payer> = [Payer { id: "mere" }, Payer { id: "raj" }, Payer { id: "mere" }]
+  expect Payers.of(twice) is none
+}

@@ -1,0 +1,155 @@
+// A change to a wedding, from the day that it's entered until it's ordered.
+//
+// An open change doesn't save its sailing, its shares or its status. They're worked out from the
+// timetable and the clock whenever they're needed, so they can't be out of date. What's saved is
+// the share that each payer approved, and that either covers today's share or it doesn't.
+import calls
+import ../share/boats { Sailing }
+import ../share/fiji_time
+import ../share/money { Price }
+import ../share/planning { Delivery, Need }
+import ../share/shares { Payers, Share, split }
+
+pub type Title = Text
+  where not it.is_blank() and it.char_count() <= 100, "Say what's wanted, in up to 100 characters."
+
+pub type Note = Text where it.char_count() <= 1_000, "Keep this to 1,000 characters."
+
+// What the couple want, as a manager enters it.
+pub data Request { title: Title, notes: Note, need: Need, cost: Price, payers: Payers }
+
+pub type Answer = approved(Share) | declined(reason: Note)
+
+// How a change gets to the island, and what that comes to for each payer, in their order.
+pub data Quote { delivery: Delivery, shares: List<Share> }
+
+pub type Stage = open | ordered(Quote) | withdrawn
+
+pub data Change {
+  request: Request,
+  revision: Int = 1,                   // This goes up whenever the request is edited.
+  answers: Map<Text, Answer> = Map(),  // by payer id
+  stage: Stage = :open,
+}
+
+// All that a quote depends on, besides the change itself.
+pub data Conditions { timetable: List<(Text, Sailing)>, charter_fee: Price, now: Moment }
+
+// Where one payer stands. `asked_again` means that their share has outgrown their approval.
+pub type Standing = unanswered | asked_again | agreed | declined
+
+pub type Status = ready | declined | overdue | waiting | ordered | withdrawn
+
+pub fn Request.quote(self, conditions: Conditions) -> Quote {
+  claim adds_up(result, self)
+
+  delivery = planning.plan(@need, conditions.timetable, conditions.charter_fee, conditions.now)
+  Quote { shares: split(@cost, delivery.fee(), @payers), delivery }
+}
+
+// Whether each payer has a share, and those total the cost and any charter fee exactly.
+pub fn adds_up(quote: Quote, request: Request) -> Bool {
+  quote.shares.size == request.payers.size
+    and quote.shares.sum(share => share.goods.units) == request.cost.units
+    and quote.shares.sum(share => share.charter.units) == quote.delivery.fee().units
+}
+
+pub fn Request.is_paid_by(self, person_id: Str) -> Bool {
+  @payers.any(payer => payer.id == person_id)
+}
+
+pub fn Request.share_of(self, person_id: Str, quote: Quote) -> Share? {
+  quote.shares.get(try @payers.find_where(payer => payer.id == person_id))
+}
+
+pub fn Request.is_overdue(self, now: Moment) -> Bool { @need.needed_by < fiji_time.date(now) }
+
+// An order keeps the quote that it was placed at. A withdrawn change has none.
+pub fn Change.quote(self, conditions: Conditions) -> Quote? {
+  match @stage {
+    :open => @request.quote(conditions)
+    :ordered(quote) => quote
+    :withdrawn => none
+  }
+}
+
+pub fn Change.standing(self, payer_id: Str, asked: Share) -> Standing {
+  match @answers.get(payer_id) {
+    none => :unanswered
+    some(:declined(_)) => :declined
+    some(:approved(share)) => if share.covers(asked) { :agreed } else { :asked_again }
+  }
+}
+
+fn Change.standings(self, quote: Quote) -> List<Standing> {
+  payers = @request.payers
+  List.filled_by(payers.size, i => @standing(payers[i].id, quote.shares[i]))
+}
+
+pub fn Change.status(self, conditions: Conditions) -> Status {
+  if @stage is :withdrawn { return :withdrawn }
+  if @stage is :ordered(_) { return :ordered }
+  if @request.is_overdue(conditions.now) { return :overdue }
+
+  standings = @standings(@request.quote(conditions))
+  if standings.has(:declined) { return :declined }
+  if standings.all(standing => standing is :agreed) { :ready } else { :waiting }
+}
+
+// ## What can be done to a change
+
+pub fn Change.revise(edit self, request: Request) {
+  @check_open()
+  if request == @request { return }
+
+  is_same_thing = request.title == @request.title
+    and request.notes == @request.notes
+    and request.need.cargo == @request.need.cargo
+  @answers.retain(
+    (id, answer) => is_same_thing and answer is :approved(_) and request.is_paid_by(id)
+  )
+  @request = request
+  @revision += 1
+}
+
+pub fn Change.answer(edit self, payer_id: Str, answer: Answer, now: Moment) {
+  @check_in_time(now)
+  @answers[payer_id] = answer
+}
+
+pub fn Change.order(edit self, conditions: Conditions) {
+  // The store's rules would all hold if every order were refused, so this says when one isn't.
+  claim succeeds == ((old self).status(conditions) is :ready)
+  claim if succeeds { @stage == :ordered(@request.quote(conditions)) }
+
+  @check_in_time(conditions.now)
+  quote = @request.quote(conditions)
+  if not @standings(quote).all(standing => standing is :agreed) {
+    fail calls.invalid("This can't be ordered until everyone who pays has approved their share.")
+  }
+
+  @stage = :ordered(quote)
+}
+
+// The approvals stay, and count for as long as they cover the new quote.
+pub fn Change.take_back_order(edit self) {
+  if @stage is not :ordered(_) { fail calls.invalid("This change isn't on order.") }
+  @stage = :open
+}
+
+pub fn Change.withdraw(edit self) {
+  @check_open()
+  @stage = :withdrawn
+}
+
+pub fn Change.check_open(self) {
+  if @stage is :ordered(_) { fail calls.invalid("This change has already been ordered.") }
+  if @stage is :withdrawn { fail calls.invalid("This change has been withdrawn.") }
+}
+
+fn Change.check_in_time(self, now: Moment) {
+  @check_open()
+  if @request.is_overdue(now) {
+    fail calls.invalid("The day that this was needed has passed. A manager can move it.")
+  }
+}
