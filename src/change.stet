@@ -48,7 +48,7 @@ pub fn Request.quote(self, conditions: Conditions) -> Quote {
 }
 
 // Whether each payer has a share, and those total the cost and any charter fee exactly.
-pub fn adds_up(quote: Quote, request: Request) -> Bool {
+spec fn adds_up(quote: Quote, request: Request) -> Bool {
   quote.shares.size == request.payers.size
     and quote.shares.sum(share => share.goods.units) == request.cost.units
     and quote.shares.sum(share => share.charter.units) == quote.delivery.fee().units

@@ -3,9 +3,14 @@
 import json { Json }
 import time
 import server/members
+import server/private_rows { Private }
 import server/saved_state
 import server/store
 import ../share/boats { Sailing }
+import ../share/money { Price }
+import ../share/planning
+import ./change { Change }
+import ./change_rules
 import ./roles { Role }
 
 // A form shows the message that follows each `where`.
@@ -27,12 +32,32 @@ pub data Guest { place: Place, relation: Label }
 pub Wedding is Json
 pub Guest is Json
 
+pub data ChangeIndexes {
+  wedding: store.Index<Text>,
+  is_open: store.Index<Bool>,
+  ordered_on: store.Index<Text>,  // the sailing's id
+}
+
+pub ChangeIndexes is store.Indexes<Text, Private<Change>> {
+  fn add_keys(edit self, _id: Text, stored: Private<Change>) {
+    stage = stored.read_for_index(@is_open).stage
+    @wedding.add(stored.owner)
+    @is_open.add(stage is :open)
+    if stage is :ordered(order) and order.delivery is :by_sailing(id) { @ordered_on.add(id) }
+  }
+}
+
 pub type State {
+  pub charter_fee: Price = 850,
+
   // By user id. Show these to others, and not email addresses.
   pub names: store.Table<Text, UserName> = store.Table(),
   pub sailings: store.Table<Text, Sailing> = store.Table(),      // by id
   pub weddings: store.Table<Text, Wedding> = store.Table(),      // by id
   pub guests: store.Table<(Text, Text), Guest> = store.Table(),  // by wedding id and user id
+
+  // By id. These say what each relative pays, so they're private, and their owner is their wedding.
+  pub changes: store.Table<Text, Private<Change>, store.InMemory, ChangeIndexes> = store.Table(),
 }
 
 pub State is store.Tables
@@ -58,10 +83,11 @@ pub State is saved_state.Stored {
   // This runs after every change, whichever mutation, job or sign-up made it. If a rule is broken,
   // nothing is saved. `stet prove` shows that no change can break one that says `proved require`.
   fn rules(before: State, after: State, edit tx: saved_state.Tx) {
-    State { names, sailings, weddings, guests } = after
+    State { charter_fee, names, sailings, weddings, guests, changes } = after
     is_manager = tx.role >= Role.manager.rank()
 
-    is_resort_untouched = names.all_changes(before.names, (_, _, _) => false)
+    is_resort_untouched = charter_fee == before.charter_fee
+      and names.all_changes(before.names, (_, _, _) => false)
       and sailings.all_changes(before.sailings, (_, _, _) => false)
       and weddings.all_changes(before.weddings, (_, _, _) => false)
       and guests.all_changes(before.guests, (_, _, _) => false)
@@ -70,5 +96,97 @@ pub State is saved_state.Stored {
       is_manager or is_resort_untouched,
     )
     proved require kept_resort
+
+    only_answered = all_edits(before, after, change_rules.only_answers_differ)
+    kept_managed =
+      tx.keeps_rule("only a manager enters, edits or orders a change", is_manager or only_answered)
+    proved require kept_managed
+
+    adds_up = all_edits(before, after, (_, saved) => change_rules.shares_add_up(saved))
+    kept_total = tx.keeps_rule("an order's shares total its cost exactly", adds_up)
+    proved require kept_total
+
+    is_approved = all_edits(before, after, (_, saved) => change_rules.charges_are_approved(saved))
+    kept_approved = tx.keeps_rule("every payer has approved all that they're charged", is_approved)
+    proved require kept_approved
+
+    is_own = all_edits(
+      before,
+      after,
+      (earlier, saved) => change_rules.only_answers_for(tx.user_id, earlier, saved),
+    )
+    kept_own = tx.keeps_rule("nobody answers for someone else", is_own)
+    proved require kept_own
+
+    is_same_thing = all_edits(before, after, change_rules.answers_stay_with_the_thing)
+    kept_thing = tx.keeps_rule("an approval never carries over to something else", is_same_thing)
+    proved require kept_thing
+
+    is_settled = all_edits(before, after, change_rules.stays_settled)
+    kept_settled =
+      tx.keeps_rule("an order can only be taken back, and a withdrawal is final", is_settled)
+    proved require kept_settled
+
+    is_shippable = all_edits(before, after, (_, saved) => after.is_fair_delivery(saved, tx.now))
+    kept_shippable =
+      tx.keeps_rule("an order goes by a sailing that can bring it, if any can", is_shippable)
+    proved require kept_shippable
+
+    stays = changes.all_changes(
+      before.changes,
+      (_, earlier, saved) => earlier is none or saved?.owner == earlier?.owner,
+    )
+    kept_changes = tx.keeps_rule("a change is never erased, or moved to another wedding", stays)
+    proved require kept_changes
+
+    still_sail = sailings.all_changes(before.sailings, (id, _, _) => after.can_bring_its_orders(id))
+    tx.guard_rule("no order is left on a sailing that can't bring it", still_sail)
+
+    are_family = changes.all_changes(
+      before.changes,
+      (_, _, saved) => saved is none or (saved is some(stored) and after.is_paid_by_family(stored)),
+    )
+      and guests.all_changes(before.guests, (key, _, _) => {
+        changes
+          .all_with_key(it => it.wedding, key.0)
+          .values()
+          .all(stored => after.is_paid_by_family(stored))
+      })
+
+    tx.guard_rule("every payer belongs to the wedding", are_family)
   }
+}
+
+// Whether `rule` holds of each change that was added or edited, as it was and as it is.
+fn all_edits(before: State, after: State, rule: fn(Change?, Change) -> Bool) -> Bool {
+  after.changes.all_changes(before.changes, (_, earlier, saved) => {
+    stored = saved else return true
+    rule(earlier.map(opened), opened(stored))
+  })
+}
+
+fn opened(stored: Private<Change>) -> Change {
+  stored.read(private_rows.read_as(stored.owner)) else panic("it's read as its owner")
+}
+
+fn State.is_fair_delivery(self, saved: Change, now: Moment) -> Bool {
+  :ordered(order) = saved.stage else return true
+  need = saved.request.need
+  match order.delivery {
+    :by_sailing(id) => @sailings.get(id) is some(sailing) and planning.can_bring(sailing, need, now)
+    :by_charter(fee) => fee == @charter_fee
+      and not @sailings.all().to_list().any(listed => planning.can_bring(listed.1, need, now))
+  }
+}
+
+fn State.can_bring_its_orders(self, sailing_id: Str) -> Bool {
+  orders = @changes.all_with_key(it => it.ordered_on, sailing_id).values()
+  sailing = @sailings.get(sailing_id) else return orders.is_empty()
+  orders.all(stored => planning.obstacle(sailing, opened(stored).request.need) is none)
+}
+
+fn State.is_paid_by_family(self, stored: Private<Change>) -> Bool {
+  saved = opened(stored)
+  saved.stage is :withdrawn
+    or saved.request.payers.all(payer => @guests.has((stored.owner, payer.id)))
 }

@@ -2,23 +2,136 @@
 // would notice if a rule were weakened or removed.
 import ../share/boats { sailing }
 import ../share/fiji_time { march }
+import ../share/shares { Share }
+import ./change { Quote, agreed_orchids, on_day, orchids }
 
-// Returns whether the rules let `user_id` make this edit.
-fn is_allowed(user_id: Str, role: Int = 0, make_edit: fn(edit State)) -> Bool {
-  before = State {}
-  var after = copy before, tx = saved_state.fake_tx(user_id, Moment.epoch(), role)
+// Mere and Raj have approved 200 and 100 for orchids, which the Trader can bring.
+fn sample_state(orchids_now: Change = agreed_orchids()) -> State {
+  var db = State {}
+  db.sailings.put("trader", sailing("Trader", 18, 10))
+  for id in ["mere", "raj"] {
+    db.guests.put(("wedding", id), Guest { place: :relative, relation: "" })
+  }
+
+  db.changes.put("orchids", Private("wedding", orchids_now))
+  db
+}
+
+// Returns the name of the first rule that this edit breaks, or "". Litia is the manager.
+fn broken_rule(
+  user_id: Str,
+  before: State = sample_state(),
+  day: Int = 1,
+  make_edit: fn(edit State),
+) -> Text {
+  role = if user_id == "litia" { Role.manager } else { Role.guest }
+  var after = copy before, tx = saved_state.fake_tx(user_id, on_day(day).now, role.rank())
   make_edit(edit after)
   saved_state.run_rules(before, after, edit tx)
-  tx.broken_rule is none  // It's an Error, whose text() is the rule's message, or else its name.
+  if tx.broken_rule is some(broken) { "{broken.text()}" } else { "" }
+}
+
+fn broken_by_saving(
+  user_id: Str,
+  saved: Change,
+  before: State = sample_state(),
+  day: Int = 1,
+) -> Text {
+  broken_rule(user_id, before, day, db => db.changes.put("orchids", Private("wedding", saved)))
+}
+
+fn on_trader(mere: Price, raj: Price) -> Change {
+  shares: List<Share> = [Share { goods: mere, charter: 0 }, Share { goods: raj, charter: 0 }]
+  Change { ..agreed_orchids(), stage: :ordered(Quote { delivery: :by_sailing("trader"), shares }) }
+}
+
+// They're ordered by a charter for 900, with the approvals that were given on `day`.
+fn on_charter(day: Int) -> Change {
+  Change { ..agreed_orchids(day), stage: :ordered(orchids().quote(on_day(11))) }
 }
 
 test "only a manager changes the resort's records" {
-  expect is_allowed("litia", 1, db => db.sailings.put("1", sailing("Trader", 9, 5)))
-  expect not is_allowed("mere", db => db.sailings.put("1", sailing("Trader", 9, 5)))
-  expect not is_allowed("mere", db => db.names.put("mere", "Litia"))
-  expect not is_allowed("mere", db => db.weddings.put("2", Wedding { couple: "Us", day: march(9) }))
-  expect not is_allowed("mere", db => db.guests.put(("wedding", "mere"), Guest {
+  rule = "only a manager changes the resort's records"
+  expect broken_rule("litia", db => db.sailings.put("1", sailing("Raft", 9, 5))) == ""
+  expect broken_rule("mere", db => db.sailings.put("1", sailing("Raft", 9, 5))) == rule
+  expect broken_rule("mere", db => { db.charter_fee = 0 }) == rule
+  expect broken_rule("mere", db => db.names.put("mere", "Litia")) == rule
+  expect broken_rule("mere", db => db.weddings.put("2", Wedding { couple: "Us", day: march(9) }))
+    == rule
+  expect broken_rule("mere", db => db.guests.put(("wedding", "mere"), Guest {
     place: :couple,
     relation: "",
-  }))
+  })) == rule
+}
+
+test "only a manager enters, edits or orders a change" {
+  expect broken_by_saving("litia", on_trader(200, 100)) == ""
+  var cheaper = agreed_orchids()
+  cheaper.request.cost = 1
+  expect broken_by_saving("mere", each(cheaper, on_trader(200, 100))).starts_with("only a manager")
+}
+
+test "an order's shares total its cost exactly" {
+  var short_of_fee = on_trader(200, 100)
+  if edit short_of_fee.stage is :ordered(order) { order.delivery = :by_charter(850) }
+  expect broken_by_saving("litia", each(on_trader(200, 99.99), short_of_fee))
+    .contains("total its cost")
+}
+
+test "every payer has approved all that they're charged" {
+  var unanswered = on_trader(200, 100)
+  _ = unanswered.answers.swap_remove("raj")
+  saved = each(unanswered, on_trader(199.99, 100.01), on_charter(1))
+  expect broken_by_saving("litia", saved).starts_with("every payer has approved")
+}
+
+test "nobody answers for someone else" {
+  var saved = agreed_orchids()
+  saved.answers["raj"] = :approved(Share { goods: 300, charter: 900 })
+  expect broken_by_saving("raj", saved) == ""
+  expect broken_by_saving(each("mere", "litia"), saved) == "nobody answers for someone else"
+}
+
+test "an approval never carries over to something else" {
+  var saved = agreed_orchids()
+  saved.request.title = "Fireworks"
+  expect broken_by_saving("litia", saved).contains("never carries over")
+}
+
+test "an order can only be taken back, and a withdrawal is final" {
+  (ordered, withdrawn) = (on_trader(200, 100), Change { ..agreed_orchids(), stage: :withdrawn })
+  expect broken_by_saving("litia", agreed_orchids(), sample_state(ordered)) == ""
+  expect broken_by_saving("litia", withdrawn, sample_state(ordered)).contains("only be taken back")
+  expect broken_by_saving("litia", agreed_orchids(), sample_state(withdrawn)).contains("is final")
+}
+
+test "an order goes by a sailing that can bring it, if any can" {
+  rule = "an order goes by a sailing that can bring it, if any can"
+  expect broken_by_saving("litia", on_trader(200, 100), day: 11) == rule
+
+  var before = sample_state(agreed_orchids(11))
+  expect broken_by_saving("litia", on_charter(11), before, 11) == rule  // The fee is 850.
+  before.charter_fee = 900
+  expect broken_by_saving("litia", on_charter(11), before, 11) == ""
+  expect broken_by_saving("litia", on_charter(11), before, 10) == rule
+}
+
+test "a change is never erased, or moved to another wedding" {
+  expect broken_rule("litia", db => db.changes.remove("orchids")).contains("never erased")
+  moved = Private("another", agreed_orchids())
+  expect broken_rule("litia", db => db.changes.put("orchids", moved)).contains("never erased")
+}
+
+test "no order is left on a sailing that can't bring it" {
+  (before, delayed) = (sample_state(on_trader(200, 100)), sailing("Trader", 20, 10))
+  expect broken_rule("litia", before, db => db.sailings.remove("trader"))
+    .starts_with("no order is left")
+  expect broken_rule("litia", before, db => db.sailings.put("trader", delayed))
+    .starts_with("no order is left")
+}
+
+test "every payer belongs to the wedding" {
+  rule = "every payer belongs to the wedding"
+  expect broken_rule("litia", db => db.guests.remove(("wedding", "raj"))) == rule
+  expect broken_by_saving("litia", Change { request: orchids("mere", "zoe") }) == rule
 }
