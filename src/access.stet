@@ -2,9 +2,10 @@
 // user themselves. An export that takes `Staff` is only for managers.
 import calls
 import server/backend { Staff, User }
+import server/private_rows
 import ../share/boats { Sailing }
 import ./roles { Role }
-import ./state { Guest, State, Wedding }
+import ./state { Entry, Guest, State, Wedding }
 
 // Who is asking. Only this module can make one, so a query can't ask as someone else.
 pub check Viewer { pub readonly id: Text, is_manager: Bool }
@@ -38,4 +39,38 @@ pub fn Viewer.family(self, db: State, wedding_id: Str) -> List<(Text, Guest)> {
 
 fn Viewer.may_open(self, db: State, wedding_id: Str) -> Bool {
   @is_manager or db.guests.has((wedding_id, @id))
+}
+
+// ## Changes
+
+// Returns none if there's no such change, or they may not see it.
+pub fn Viewer.find_change(self, db: State, id: Str) -> Entry? {
+  claim if result is some(entry) and not @is_manager {
+    db.guests.row((entry.wedding_id, @id)) is some(guest)
+      and (guest.place is :couple or any payer in entry.change.request.payers { payer.id == @id })
+  }
+
+  stored = try db.changes.get(id)
+  change = try stored.read(private_rows.read_as(stored.owner))
+  is_payer = @may_open(db, stored.owner) and change.request.is_paid_by(@id)
+  if not (is_payer or @sees_all_of(db, stored.owner)) { return none }
+  Entry { id, wedding_id: stored.owner, change }
+}
+
+pub fn Viewer.change(self, db: State, id: Str) -> Entry {
+  @find_change(db, id)
+    else fail calls.not_found("That isn't a change that you're asked to pay for.")
+}
+
+// Those of a wedding's changes that they may see, oldest first.
+pub fn Viewer.changes_in(self, db: State, wedding_id: Str) -> List<Entry> {
+  _ = @wedding(db, wedding_id)
+  db.changes
+    .all_with_key(it => it.wedding, wedding_id)
+    .keys()
+    .filter_map(id => @find_change(db, id))
+}
+
+fn Viewer.sees_all_of(self, db: State, wedding_id: Str) -> Bool {
+  @is_manager or db.guests.get((wedding_id, @id))?.place == :couple
 }

@@ -2,11 +2,14 @@ import server/access_test { Customer }
 import server/scenarios { anonymous }
 import server/two_worlds
 import ../share/fiji_time { march }
+import ../share/shares { Payer }
 import ./account { signed_in }
+import ./change { Request, orchids }
 import ./main { play }
 import ./people { invited }
 import ./resort { add_guest }
 import ./weddings { Wedding }
+import ./changes
 
 // This fails if a user can see or change what's another's, or use what's only for staff. It finds
 // each export by itself, including any that's added later.
@@ -45,12 +48,15 @@ fn set_up_users(name: Str) -> Customer {
     (invited("clerk-{name}", :manager), invited("left-{name}", :manager))
   wedding_id = admin.send(Server.weddings.add(Wedding { couple: "{name} & Tom", day: march(20) }))
   bride = add_guest(admin, wedding_id, name, :couple)
+  request = Request { ..orchids(), title: "Orchids for {name}", payers: [Payer { id: bride.id }] }
+  _ = admin.send(Server.changes.enter(wedding_id, request))
   Customer {
     people: [bride.client],
     staff: [copy admin, copy clerk],  // They may see every user's data.
     staff_only: [
       "/_calls/people/*", "/_calls/sailings/*", "/_calls/weddings/add", "/_calls/weddings/update",
       "/_calls/family/add", "/_calls/family/update", "/_calls/family/remove",
+      "/_calls/changes/preview", "/_calls/changes/enter", "/_calls/changes/revise",
     ],
     refused: [(signed_out, "/_calls/account/my_name"), (clerk, only_for_admins)],
     leavers: [(leaver, admin.new_call(Server.people.set_disabled(leaver_id, true)))],

@@ -74,6 +74,12 @@ export mutation update(
 }
 
 export mutation remove(staff: Staff, edit db: State, wedding_id: Text, id: Text) {
-  _ = access.manager(staff).wedding(db, wedding_id)
+  for entry in access.manager(staff).changes_in(db, wedding_id) {
+    request = entry.change.request
+    if entry.change.stage is not :withdrawn and request.is_paid_by(id) {
+      fail calls.invalid("{name_of(db, id)} has a share of “{request.title}”, so can't be removed.")
+    }
+  }
+
   db.guests.remove((wedding_id, id))
 }

@@ -1,8 +1,14 @@
 // The cast of most scenes. Ana and Tom marry on 20 March, and Mere, Raj and Sue help to pay.
+import calls { Edit }
 import server/scenarios { TestClient, anonymous, checkpoint }
+import ../share/boats { sailing }
 import ../share/fiji_time { march }
 import ./account { mailed_code, signed_in }
+import ./change { Request }
+import ./changes
 import ./family { Guest, Place }
+import ./sailings
+import ./shown { ShownChange }
 import ./weddings { Wedding }
 import ./reset
 
@@ -11,6 +17,7 @@ pub data Actor { client: TestClient, id: Text }
 pub data Resort {
   manager: TestClient,
   wedding_id: Text,
+  trader_id: Text,  // It arrives on the 18th, and its orders close 15 hours into the scene.
   ana: Actor,
   mere: Actor,
   raj: Actor,
@@ -21,6 +28,7 @@ pub fn open_resort() -> Resort {
   manager = signed_in("admin")
   wedding_id = manager.send(Server.weddings.add(Wedding { couple: "Ana & Tom", day: march(20) }))
   Resort {
+    trader_id: manager.send(Server.sailings.add(sailing("Trader", 18, 2))),
     ana: add_guest(manager, wedding_id, "Ana", :couple),
     mere: add_guest(manager, wedding_id, "Mere", :relative),
     raj: add_guest(manager, wedding_id, "Raj", :relative),
@@ -45,3 +53,16 @@ pub fn Resort.stranger(self) -> Actor {
   other_id = @manager.send(Server.weddings.add(Wedding { couple: "Zoe & Kit", day: march(10) }))
   add_guest(@manager, other_id, "Zoe", :couple)
 }
+
+// Orchids for 300, of which Mere pays 200 and Raj 100.
+pub fn Resort.orchids(self) -> Request { change.orchids(@mere.id, @raj.id) }
+
+pub fn Resort.enter(self, request: Request) -> Text {
+  @manager.send(Server.changes.enter(@wedding_id, request))
+}
+
+pub fn Resort.revise(self, id: Str, request: Request) {
+  _ = @manager.send(Server.changes.revise(id, Edit.of(@shown(id).request, request)))
+}
+
+pub fn Resort.shown(self, id: Str) -> ShownChange { @manager.send(Server.changes.one(id)) }

@@ -9,7 +9,7 @@ import server/store
 import ../share/boats { Sailing }
 import ../share/money { Price }
 import ../share/planning
-import ./change { Change }
+import ./change { Change, Conditions }
 import ./change_rules
 import ./roles { Role }
 
@@ -61,6 +61,21 @@ pub type State {
 }
 
 pub State is store.Tables
+
+// A change that has been read out of its private row.
+pub data Entry { id: Text, wedding_id: Text, change: Change }
+
+pub fn State.add_change(edit self, id: Str, wedding_id: Str, added: Change) {
+  @changes.insert(id, Private(wedding_id, added))
+}
+
+pub fn State.put_change(edit self, entry: Entry) {
+  @changes.put(entry.id, Private(entry.wedding_id, entry.change))
+}
+
+pub fn State.conditions(self, now: Moment) -> Conditions {
+  Conditions { timetable: @sailings.all().to_list(), charter_fee: @charter_fee, now }
+}
 
 pub const database = saved_state.Database<State>.new()
 

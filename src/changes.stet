@@ -1,0 +1,64 @@
+// Reading, entering and editing a wedding's changes.
+import calls { Edit }
+import server/backend { Now, Staff, Tx, User }
+import ../share/planning { Need }
+import ./access
+import ./change { Change, Request }
+import ./shown { Passage, ShownChange, show }
+import ./state { State }
+
+// Lists the ones that the user may see, newest first.
+export query list(user: User, db: State, now: Now, wedding_id: Text) -> List<ShownChange> {
+  (viewer, conditions) = (access.viewer(user), db.conditions(now))
+  viewer.changes_in(db, wedding_id).map(entry => show(db, viewer, entry, conditions)).reversed()
+}
+
+export query one(user: User, db: State, now: Now, id: Text) -> ShownChange {
+  viewer = access.viewer(user)
+  show(db, viewer, viewer.change(db, id), db.conditions(now))
+}
+
+// Tells the form how a change would travel, before it's saved.
+export query preview(_: Staff, db: State, now: Now, need: Need) -> Passage {
+  conditions = db.conditions(now)
+  shown.passage_of(planning.plan(need, conditions.timetable, db.charter_fee, now), need, conditions)
+}
+
+export mutation enter(
+  staff: Staff,
+  edit db: State,
+  edit tx: Tx,
+  wedding_id: Text,
+  request: Request,
+) -> Text {
+  _ = access.manager(staff).wedding(db, wedding_id)
+  check_request(db, wedding_id, request, tx.now)
+  id = tx.new_id()
+  db.add_change(id, wedding_id, Change { request })
+  id
+}
+
+export mutation revise(
+  staff: Staff,
+  edit db: State,
+  edit tx: Tx,
+  id: Text,
+  edited: Edit<Request>,
+) -> Request {
+  var entry = access.manager(staff).change(db, id)
+  request = edited.over(entry.change.request)
+  entry.change.revise(request)
+  check_request(db, entry.wedding_id, request, tx.now)
+  db.put_change(entry)
+  request
+}
+
+fn check_request(db: State, wedding_id: Str, request: Request, now: Moment) {
+  if request.is_overdue(now) {
+    fail calls.invalid("That day has already passed in Fiji.", field: "need.needed_by")
+  }
+
+  if not request.payers.all(payer => db.guests.has((wedding_id, payer.id))) {
+    fail calls.invalid("Everyone who pays has to be in this wedding's family.")
+  }
+}

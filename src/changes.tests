@@ -1,0 +1,87 @@
+import server/scenarios { anonymous }
+import ../share/fiji_time { march }
+import ./change { orchids }
+import ./main { play }
+import ./resort { open_resort }
+import ./family
+
+with scenarios
+
+test "a change is put on the last boat that's in time, and split by its parts" {
+  play(() => {
+    resort = open_resort()
+    entered = resort.shown(resort.enter(resort.orchids()))
+    expect entered.passage is some(:by_sailing(sailing)) and sailing.boat == "Trader"
+    expect entered.shares.map(it => "{it.name} {it.share.total()}") == ["Mere 200.00", "Raj 100.00"]
+    expect entered.total == 300 and entered.terms.status is :waiting
+  })
+}
+
+test "a change that's needed before any boat comes gets the charter fee" {
+  play(() => {
+    resort = open_resort()
+    id = resort.enter(resort.orchids())
+    resort.revise(id, Request {
+      ..resort.orchids(),
+      need: Need { cargo: :flowers, needed_by: march(1) },
+    })
+
+    revised = resort.shown(id)
+    expect revised.passage is some(:by_charter(fee, none)) and fee == 850
+    expect revised.total == 1150 and revised.shares.map(it => it.share.total()) == [766.67, 383.33]
+  })
+}
+
+test "a day that has passed is refused, and so is a payer from another wedding" {
+  play(() => {
+    resort = open_resort()
+    yesterday = march(1).plus_days(-1) else panic("that's a day")
+    (request, message) = each(
+      (
+        Request { ..resort.orchids(), need: Need { cargo: :food, needed_by: yesterday } },
+        "already passed",
+      ),
+      (orchids(resort.mere.id, resort.stranger().id), "this wedding's family"),
+    )
+    expect resort.enter(request) fails e and e.message.contains(message)
+    id = resort.enter(resort.orchids())
+    expect resort.revise(id, request) fails e and e.message.contains(message)
+  })
+}
+
+test "only its payers, the couple and the managers see a change" {
+  play(() => {
+    resort = open_resort()
+    id = resort.enter(resort.orchids())
+    for actor in [resort.ana, resort.raj] {
+      expect actor.client.send(Server.changes.one(id)).total == 300
+    }
+
+    for actor in [resort.sue, resort.stranger()] {
+      expect actor.client.send(Server.changes.one(id)) fails e and e.kind is :not_found
+    }
+
+    expect resort.sue.client.send(Server.changes.list(resort.wedding_id)).is_empty()
+    expect anonymous().send(Server.changes.one(id)) fails e and e.kind is :signed_out
+  })
+}
+
+test "an edit doesn't overwrite another manager's" {
+  play(() => {
+    resort = open_resort()
+    id = resort.enter(resort.orchids())
+    resort.revise(id, Request { ..resort.orchids(), cost: 450 })
+    late = Edit.of(resort.orchids(), Request { ..resort.orchids(), title: "Roses" })
+    expect resort.manager.send(Server.changes.revise(id, late)) fails _
+    expect resort.shown(id).total == 450
+  })
+}
+
+test "a payer can't be removed from the wedding" {
+  play(() => {
+    resort = open_resort()
+    _ = resort.enter(resort.orchids())
+    expect resort.manager.send(Server.family.remove(resort.wedding_id, resort.raj.id)) fails e
+      and e.message == "Raj has a share of “Orchids”, so can't be removed."
+  })
+}

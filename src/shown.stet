@@ -1,0 +1,112 @@
+// A change as the page is sent it, with today's sailing, shares and status worked out.
+import ../share/boats { Sailing }
+import ../share/fiji_time
+import ../share/money { Fjd, Price }
+import ../share/planning { Delivery, Need }
+import ../share/shares { Share }
+import ./access { Viewer }
+import ./account { name_of }
+import ./change { Conditions, Quote, Request, Standing, Status }
+import ./state { Entry, State }
+
+// `missed` is a boat that's still to come and would have done, but whose orders have closed.
+pub type Passage = by_sailing(Sailing) | by_charter(fee: Price, missed: Sailing?)
+
+pub data ShownShare {
+  key payer_id: Text,
+  name: Text,
+  parts: Int,
+  share: Share,
+  standing: Standing,
+  reason: Text,  // why they declined
+}
+
+// What a payer answers. The page sends it back, so that they can't approve what they haven't seen.
+pub data Ask { change_id: Text, revision: Int, share: Share, standing: Standing, approved: Share? }
+
+// What a manager decides on, which the page sends back in the same way.
+pub data Terms { change_id: Text, revision: Int, status: Status, quote: Quote? }
+
+pub data ShownChange {
+  key id: Text,
+  wedding_id: Text,
+  couple: Text,
+  request: Request,
+  terms: Terms,
+  total: Fjd,
+  passage: Passage?,  // A withdrawn change has none, and no shares.
+  shares: List<ShownShare>,
+  ask: Ask?,  // This is none unless the viewer is one of the payers.
+}
+
+pub fn show(db: State, viewer: Viewer, entry: Entry, conditions: Conditions) -> ShownChange {
+  request = entry.change.request
+  quote = entry.change.quote(conditions)
+  ShownChange {
+    id: entry.id,
+    wedding_id: entry.wedding_id,
+    couple: viewer.wedding(db, entry.wedding_id).couple,
+    request,
+    terms: terms_of(entry, conditions),
+    total: request.cost + (quote?.delivery.fee() else 0),
+    passage: quote.map(it => passage_of(it.delivery, request.need, conditions)),
+    shares: quote.map(it => shares_of(db, entry, it)) else [],
+    ask: ask_of(entry, viewer.id, conditions),
+  }
+}
+
+pub fn terms_of(entry: Entry, conditions: Conditions) -> Terms {
+  Terms {
+    change_id: entry.id,
+    revision: entry.change.revision,
+    status: entry.change.status(conditions),
+    quote: entry.change.quote(conditions),
+  }
+}
+
+pub fn ask_of(entry: Entry, payer_id: Str, conditions: Conditions) -> Ask? {
+  share = try entry.change.request.share_of(payer_id, try entry.change.quote(conditions))
+  Ask {
+    change_id: entry.id,
+    revision: entry.change.revision,
+    share,
+    standing: entry.change.standing(payer_id, share),
+    approved: if entry.change.answers.get(payer_id) is some(:approved(earlier)) {
+      earlier
+    } else {
+      none
+    },
+  }
+}
+
+pub fn passage_of(delivery: Delivery, need: Need, conditions: Conditions) -> Passage {
+  :by_sailing(id) =
+    delivery else return :by_charter(delivery.fee(), missed_sailing(need, conditions))
+  listed = conditions.timetable.first_where(it => it.0 == id)
+    else panic("a sailing that has orders is never removed")
+  :by_sailing(listed.1)
+}
+
+fn missed_sailing(need: Need, conditions: Conditions) -> Sailing? {
+  now = conditions.now
+  conditions.timetable
+    .map(it => it.1)
+    .filter(it => it.deadline() <= now and fiji_time.date(now) <= it.arrives_on)
+    .filter(it => planning.obstacle(it, need) is none)
+    .max_by(it => it.deadline())
+}
+
+fn shares_of(db: State, entry: Entry, quote: Quote) -> List<ShownShare> {
+  payers = entry.change.request.payers
+  List.filled_by(payers.size, i => {
+    id = payers[i].id
+    ShownShare {
+      payer_id: id,
+      name: name_of(db, id),
+      parts: payers[i].parts,
+      share: quote.shares[i],
+      standing: entry.change.standing(id, quote.shares[i]),
+      reason: if entry.change.answers.get(id) is some(:declined(reason)) { reason } else { "" },
+    }
+  })
+}
