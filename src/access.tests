@@ -55,7 +55,7 @@ fn set_up_users(name: Str) -> Customer {
     staff: [copy admin, copy clerk],  // They may see every user's data.
     staff_only: [
       "/_calls/people/*", "/_calls/sailings/*", "/_calls/weddings/add", "/_calls/weddings/update",
-      "/_calls/family/add", "/_calls/family/update", "/_calls/family/remove",
+      "/_calls/family/add", "/_calls/family/update", "/_calls/family/remove", "/_calls/orders/*",
       "/_calls/changes/preview", "/_calls/changes/enter", "/_calls/changes/revise",
     ],
     refused: [(signed_out, "/_calls/account/my_name"), (clerk, only_for_admins)],

@@ -9,6 +9,7 @@ import ../share/fiji_time
 import ../share/money { Price }
 import ../share/planning { Delivery, Need }
 import ../share/shares { Payers, Share, split }
+import ./change_rules
 
 pub type Title = Text
   where not it.is_blank() and it.char_count() <= 100, "Say what's wanted, in up to 100 characters."
@@ -121,6 +122,7 @@ pub fn Change.order(edit self, conditions: Conditions) {
   // The store's rules would all hold if every order were refused, so this says when one isn't.
   claim succeeds == ((old self).status(conditions) is :ready)
   claim if succeeds { @stage == :ordered(@request.quote(conditions)) }
+  claim if succeeds { change_rules.charges_are_approved(self) }
 
   @check_in_time(conditions.now)
   quote = @request.quote(conditions)

@@ -1,5 +1,5 @@
 // The cast of most scenes. Ana and Tom marry on 20 March, and Mere, Raj and Sue help to pay.
-import calls { Edit }
+import calls { Edit, Seen }
 import server/scenarios { TestClient, anonymous, checkpoint }
 import ../share/boats { sailing }
 import ../share/fiji_time { march }
@@ -8,9 +8,11 @@ import ./change { Request }
 import ./changes
 import ./family { Guest, Place }
 import ./sailings
-import ./shown { ShownChange }
+import ./shown { Ask, ShownChange }
 import ./weddings { Wedding }
 import ./reset
+import ./orders
+import ./answers
 
 pub data Actor { client: TestClient, id: Text }
 
@@ -66,3 +68,29 @@ pub fn Resort.revise(self, id: Str, request: Request) {
 }
 
 pub fn Resort.shown(self, id: Str) -> ShownChange { @manager.send(Server.changes.one(id)) }
+
+// Enters the orchids, has both payers approve them, and returns their id.
+pub fn Resort.agreed_orchids(self) -> Text {
+  id = @enter(@orchids())
+  @mere.approve(id)
+  @raj.approve(id)
+  id
+}
+
+pub fn Resort.order(self, id: Str) {
+  @manager.send(Server.orders.place(Seen.of(@shown(id).terms)))
+}
+
+pub fn Resort.take_back(self, id: Str) {
+  @manager.send(Server.orders.take_back(Seen.of(@shown(id).terms)))
+}
+
+pub fn Actor.ask(self, id: Str) -> Ask {
+  @client.send(Server.changes.one(id)).ask else panic("not a payer")
+}
+
+pub fn Actor.approve(self, id: Str) { @client.send(Server.answers.approve(Seen.of(@ask(id)))) }
+
+pub fn Actor.decline(self, id: Str) {
+  @client.send(Server.answers.decline(Seen.of(@ask(id)), "That's more than I can manage."))
+}

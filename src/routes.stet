@@ -3,8 +3,10 @@ import server/backend
 import server/http
 import ./account
 import ./account_mail
+import ./answers
 import ./changes
 import ./family
+import ./orders
 import ./people
 import ./reset
 import ./sailings
@@ -21,8 +23,10 @@ pub fn config() -> http.Config {
 // A file's add_routes serves its queries and mutations.
 pub fn add(edit router: backend.Router) {
   account.add_routes(edit router)
+  answers.add_routes(edit router)
   changes.add_routes(edit router)
   family.add_routes(edit router)
+  orders.add_routes(edit router)
   people.add_routes(edit router)
   reset.add_routes(edit router)
   sailings.add_routes(edit router)
