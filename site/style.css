@@ -9,6 +9,7 @@
   --font-heading: "Iowan Old Style", "Palatino Linotype", Palatino, Georgia, serif;
   --lagoon: color-mix(in oklab, var(--primary) 10%, var(--card));
   --sand: light-dark(#fbf7ef, #171614);
+  --coral: light-dark(#b4451f, #f6a07f);
 }
 
 body { background: var(--sand) }
@@ -55,3 +56,35 @@ h1 { font-size: 2rem }
 .tile { display: flex; align-items: center; gap: 1rem; color: inherit; text-decoration: none }
 .tile:hover { border-color: var(--primary) }
 .list.card { padding-block: .25rem }
+
+/* A change */
+.back { display: inline-flex; align-items: center; gap: .3rem; text-decoration: none; font-size: .9rem }
+.notes { white-space: pre-line; max-width: 44rem; overflow-wrap: anywhere }
+.person { display: inline-flex; align-items: center; gap: .6rem }
+.amount { font: 600 1.75rem/1.2 var(--font-heading); font-variant-numeric: lining-nums }
+.sum { display: flex; justify-content: space-between; align-items: baseline; gap: 1rem }
+.sum strong { font-size: 1.2rem; white-space: nowrap }
+.answer-box {
+  display: flex; flex-wrap: wrap; align-items: center; gap: 1rem;
+  padding: 1rem 1.25rem; border-radius: var(--radius); background: var(--lagoon);
+}
+.answer-box > :first-child { flex: 1 1 16rem }
+
+/* Its stops run down the page, or across it where there's room. */
+.card:has(> .voyage) { container-type: inline-size }
+.voyage { display: grid; gap: 1rem; margin: 0; padding: 0; list-style: none }
+.voyage li { --tone: var(--primary-text); position: relative; display: flex; gap: .75rem; margin: 0 }
+.voyage li > div { display: grid }
+.voyage li:not(:last-child)::after { content: ""; position: absolute; inset: 2.75rem auto -.75rem 1.2rem; border-left: 2px dotted var(--ring) }
+.voyage .missed { --tone: var(--destructive) }
+.voyage .chartered { --tone: var(--coral) }
+.buoy {
+  flex: none; display: grid; place-items: center; width: 2.5rem; height: 2.5rem; border-radius: 50%;
+  color: var(--tone, var(--primary-text)); background: color-mix(in oklab, currentColor 12%, var(--card));
+}
+.buoy svg { width: 1.25rem; height: 1.25rem }
+@container (width > 32rem) {
+  .voyage { grid-auto-flow: column; grid-auto-columns: 1fr }
+  .voyage li { flex-direction: column }
+  .voyage li:not(:last-child)::after { inset: 1.2rem -.25rem auto 3.25rem; border-left: 0; border-top: 2px dotted var(--ring) }
+}

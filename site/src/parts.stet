@@ -29,3 +29,5 @@ pub view FormButtons(save: Str, on.cancel) {
     <button class="primary">{save}</button>
   </footer>
 }
+
+pub view BackLink(label: Str, ...a) {<a class="back" ...><Icon name={icons.arrow_left}/>{label}</a>}

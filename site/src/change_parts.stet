@@ -1,0 +1,102 @@
+// How a change's status and its way to the island are drawn.
+import icons { Icon }
+import widgets/relative_time { RelativeTime }
+import ../../share/fiji_time { day_text, moment_text }
+import ../../share/money { dollars }
+import ../../share/planning { Need }
+import ../../src/change { Standing, Status }
+import ../../src/shown { Passage }
+
+pub table status_label(status: Status) -> Str {
+  :ready     => "Ready to order"
+  :declined  => "Declined"
+  :overdue   => "Day has passed"
+  :waiting   => "Awaiting approval"
+  :ordered   => "Ordered"
+  :withdrawn => "Withdrawn"
+}
+
+table status_tone(status: Status) -> Literal {
+  :ready                => "primary"
+  :declined or :overdue => "danger"
+  :waiting              => "warning"
+  :ordered              => "success"
+  :withdrawn            => ""
+}
+
+table standing_label(standing: Standing) -> Str {
+  :unanswered  => "No answer yet"
+  :asked_again => "Asked again"
+  :agreed      => "Approved"
+  :declined    => "Declined"
+}
+
+table standing_tone(standing: Standing) -> Literal {
+  :unanswered  => ""
+  :asked_again => "warning"
+  :agreed      => "success"
+  :declined    => "danger"
+}
+
+pub view StatusBadge(status: Status) {
+  <span class="badge change-status {status_tone(status)}">{status_label(status)}</span>
+}
+
+pub view StandingBadge(standing: Standing) {
+  <span class="status {standing_tone(standing)}">{standing_label(standing)}</span>
+}
+
+// The dates that matter to a change, as the stops of a voyage.
+pub view Voyage(passage: Passage, need: Need, is_ordered: Bool = false) {
+  <ol class="voyage">
+    match passage {
+      :by_sailing(sailing) => {
+        <Stop icon={icons.alarm_clock} label="Order by" when={moment_text(sailing.deadline())}>
+          "Fiji time"
+          if not is_ordered { ", " <RelativeTime at={sailing.deadline()}/> }
+        </Stop>
+        <Stop icon={icons.ship} label="{sailing.boat} arrives" when={day_text(sailing.arrives_on)}>
+          "No charter fee"
+        </Stop>
+      }
+      :by_charter(fee, missed) => {
+        if missed is some(sailing) and not is_ordered {
+          <Stop
+            class="missed"
+            icon={icons.alarm_clock_off}
+            label="Missed {sailing.boat}"
+            when={moment_text(sailing.deadline())}
+          >
+            "Its orders have closed"
+          </Stop>
+        }
+        <Stop
+          class="chartered"
+          icon={icons.sailboat}
+          label="By charter"
+          when="{dollars(fee)} extra"
+        >
+          if is_ordered { "No sailing could bring it" } else { "No sailing can bring it" }
+        </Stop>
+      }
+    }
+    <Stop icon={icons.tree_palm} label="Needed by" when={day_text(need.needed_by)}>
+      if need.not_before is some(first_day) {
+        "Not before {day_text(first_day)}"
+      } else {
+        "On the island"
+      }
+    </Stop>
+  </ol>
+}
+
+view Stop(icon: icons.Drawing, label: Str, when: Str, children: view(), ...li) {
+  <li ...>
+    <span class="buoy"><Icon name={icon}/></span>
+    <div>
+      <span class="stop">{label}</span>
+      <strong>{when}</strong>
+      <small class="muted">children()</small>
+    </div>
+  </li>
+}

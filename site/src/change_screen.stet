@@ -1,0 +1,70 @@
+// One change: what it is, how it gets to the island, and who pays.
+import ../../share/money { dollars }
+import ../../src/changes
+import ../../src/shown { ShownChange }
+import ./answer_box { AnswerBox }
+import ./change_parts { StatusBadge, Voyage }
+import ./layout { Shell }
+import ./order_buttons { ManagerButtons }
+import ./parts { BackLink, CargoIcon }
+import ./shares_table { SharesTable }
+import ../../src/account
+
+view ChangeScreen(id: Text) at "/changes/{id}" in Shell {
+  live change = await Server.changes.one(id)
+  live is_manager = await Server.account.is_manager()
+  live request = @change.request
+  live status = @change.terms.status
+
+  <title>{@request.title}</title>
+  <header>
+    <hgroup>
+      <BackLink href="/weddings/{@change.wedding_id}" label={@change.couple}/>
+      <h1>{@request.title}</h1>
+      <p class="row">
+        <StatusBadge status={@status}/>
+        <span class="cargo">
+          <CargoIcon cargo={@request.need.cargo}/>{@request.need.cargo.label}
+        </span>
+      </p>
+    </hgroup>
+    if @is_manager { <ManagerButtons change={@change}/> }
+  </header>
+  if not @request.notes.is_blank() { <p class="notes">{@request.notes}</p> }
+  for shown in @change.shares if shown.standing is :declined {
+    <p class="alert danger">
+      if shown.reason.is_blank() {
+        "{shown.name} declined."
+      } else {
+        "{shown.name} declined: “{shown.reason}”"
+      }
+    </p>
+  }
+  if @change.ask is some(ask) {
+    <AnswerBox title={@request.title} status={@status} ask={ask}/>
+  }
+  if @change.passage is some(passage) {
+    <div class="card stack">
+      <h2>"Getting it here"</h2>
+      <Voyage passage={passage} need={@request.need} is_ordered={@status is :ordered}/>
+    </div>
+    <WhoPays change={@change}/>
+  } else {
+    <p class="empty">"This would have cost {dollars(@request.cost)}. Nobody is charged for it."</p>
+  }
+}
+
+view WhoPays(change: ShownChange) {
+  <div class="card stack">
+    <h2>"Who pays"</h2>
+    <SharesTable shares={change.shares}/>
+    <p class="sum">
+      if change.passage is some(:by_charter(fee, _)) {
+        <span>"{dollars(change.request.cost)} plus the {dollars(fee)} charter fee"</span>
+      } else {
+        <span>"Total"</span>
+      }
+      <strong>{dollars(change.total)}</strong>
+    </p>
+  </div>
+}

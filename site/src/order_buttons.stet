@@ -1,0 +1,62 @@
+// A manager's buttons for a change. Each sends back the terms that were on the screen.
+import calls
+import widgets/dialog
+import widgets/toasts
+import ../../share/money { dollars }
+import ../../src/orders
+import ../../src/shown { ShownChange }
+
+pub view OrderButton(change: ShownChange) {
+  live decision = calls.deciding_on(change.terms)
+
+  fn place() {
+    done = "{change.request.title} is ordered, and {dollars(change.total)} is on the bills."
+    await Server.orders.place(@decision.seen)
+    toasts.show(done, kind: :success)
+  }
+
+  <button
+    class="primary"
+    aria-label="Place order for {change.request.title}"
+    on.click={await place()}
+  >
+    "Place order"
+  </button>
+}
+
+pub view ManagerButtons(change: ShownChange) {
+  live decision = calls.deciding_on(change.terms)
+
+  fn withdraw() {
+    detail = "Nobody will be charged for it, and it can't be brought back."
+    if await dialog.confirm(
+      "Withdraw {change.request.title}?",
+      detail,
+      accept: "Withdraw it",
+      is_destructive: true,
+    ) {
+      await Server.orders.withdraw(@decision.seen)
+    }
+  }
+
+  fn take_back() {
+    detail = "It comes off everyone's bill. If no sailing can still bring it, a charter fee is added, and the payers are asked again."
+    if await dialog.confirm(
+      "Take back this order?",
+      detail,
+      accept: "Take it back",
+      is_destructive: true,
+    ) {
+      await Server.orders.take_back(@decision.seen)
+    }
+  }
+
+  <div class="row">
+    if change.terms.status is :ordered {
+      <button on.click={await take_back()}>"Take back order"</button>
+    } else if change.terms.status is not :withdrawn {
+      <button class="ghost" on.click={await withdraw()}>"Withdraw"</button>
+      if change.terms.status is :ready { <OrderButton change={change}/> }
+    }
+  </div>
+}

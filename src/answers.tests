@@ -1,0 +1,95 @@
+// A change's own screen, as several people use it at once.
+import test_tabs { css }
+import server/scenarios { becomes_true, wait }
+import ./change { Request }
+import ./main { play }
+import ./resort { open_resort }
+
+with scenarios, test_tabs
+
+test "Raj declines, changes his mind, and the manager orders" {
+  play(() => {
+    resort = open_resort()
+    id = resort.enter(resort.orchids())
+    resort.mere.approve(id)
+    (office, raj) =
+      (resort.manager.open_tab("/changes/{id}"), resort.raj.client.open_tab("/changes/{id}"))
+    expect raj.texts(css(".voyage .stop")) == ["Order by", "Trader arrives", "Needed by"]
+    expect raj.texts(css(".voyage strong")) == ["Tue 2 Mar, 12:00 pm", "Thu 18 Mar", "Fri 19 Mar"]
+    expect raj.texts(css(".shares .status")) == ["Approved", "No answer yet"]
+    expect not raj.is_visible("Withdraw") and not office.is_visible("Your share")
+
+    raj.click("Decline Orchids")
+    raj.type("Reason", "Too many")
+    raj.click("Decline my share")
+    expect becomes_true(5s, () => office.is_visible("Raj declined: “Too many”"))
+    expect not office.is_visible("Place order for Orchids")
+
+    raj.click("Approve FJ$100.00 for Orchids")
+    wait(5s)
+    office.click("Place order for Orchids")
+    expect becomes_true(5s, () => raj.is_visible("This has been ordered, and is on your bill."))
+    expect not raj.is_visible("Decline Orchids")
+  })
+}
+
+test "a screen that's open at the deadline shows the charter fee, and asks again" {
+  play(() => {
+    resort = open_resort()
+    id = resort.agreed_orchids()
+    wait(14h + 58m)
+    tab = resort.raj.client.open_tab("/changes/{id}")
+    expect tab.is_visible("Ready to order")
+    wait(3m)
+    expect tab.is_visible(
+      "You approved FJ$100.00, but it now needs a charter boat, so we're asking again."
+    )
+    expect tab.texts(css(".voyage .stop")) == ["Missed Trader", "By charter", "Needed by"]
+    expect tab.texts(css(".shares td:nth-child(3)")) == ["FJ$200.00", "FJ$100.00"]
+    expect tab.texts(css(".shares td:nth-child(4)")) == ["FJ$566.67", "FJ$283.33"]
+    expect tab.texts(css(".shares strong")) == ["FJ$766.67", "FJ$383.33"]
+    expect tab.texts(css(".sum > *")) == ["FJ$300.00 plus the FJ$850.00 charter fee", "FJ$1,150.00"]
+    expect tab.is_visible("Approve FJ$383.33 for Orchids")
+  })
+}
+
+test "an approval that's overtaken by a higher price isn't saved, and the payer is told" {
+  play(() => {
+    resort = open_resort()
+    id = resort.enter(resort.orchids())
+    tab = resort.raj.client.open_tab("/changes/{id}")
+    tab.set_network(:late_request(2s))
+    tab.click("Approve FJ$100.00 for Orchids")
+    resort.revise(id, Request { ..resort.orchids(), cost: 3000 })
+    expect becomes_true(10s, () => tab.has_text(css("body"), "your share is FJ$1,000.00."))
+    expect resort.raj.ask(id).standing is :unanswered
+  })
+}
+
+test "an approval is saved whatever the network does" {
+  play(() => {
+    resort = open_resort()
+    id = resort.enter(resort.orchids())
+    tab = resort.raj.client.open_tab("/changes/{id}")
+    tab.set_network(each(:lost_request(1), :lost_reply(1), :repeat(5s)))
+    tab.click("Approve FJ$100.00 for Orchids")
+    wait(45s)
+    expect tab.texts(css(".shares .status")) == ["No answer yet", "Approved"]
+    expect not tab.has_text(css("body"), "has changed")
+  })
+}
+
+test "a manager takes back an order, and then withdraws the change" {
+  play(() => {
+    resort = open_resort()
+    id = resort.agreed_orchids()
+    resort.order(id)
+    tab = resort.manager.open_tab("/changes/{id}")
+    tab.click("Take back order")
+    tab.click("Take it back")
+    expect tab.is_visible("Ready to order")
+    tab.click("Withdraw")
+    tab.click("Withdraw it")
+    expect tab.is_visible("This would have cost FJ$300.00. Nobody is charged for it.")
+  })
+}
