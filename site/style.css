@@ -88,3 +88,10 @@ h1 { font-size: 2rem }
   .voyage li { flex-direction: column }
   .voyage li:not(:last-child)::after { inset: 1.2rem -.25rem auto 3.25rem; border-left: 0; border-top: 2px dotted var(--ring) }
 }
+
+/* The form for a change */
+.change-form { max-width: none; display: grid; align-items: start }
+@media (width > 62rem) {
+  .change-form { grid-template-columns: minmax(0, 3fr) minmax(0, 2fr) }
+  .preview { position: sticky; top: 1rem }
+}

@@ -1,3 +1,4 @@
+import test_tabs { css }
 import server/scenarios { anonymous }
 import ../share/fiji_time { march }
 import ./change { orchids }
@@ -83,5 +84,49 @@ test "a payer can't be removed from the wedding" {
     _ = resort.enter(resort.orchids())
     expect resort.manager.send(Server.family.remove(resort.wedding_id, resort.raj.id)) fails e
       and e.message == "Raj has a share of “Orchids”, so can't be removed."
+  })
+}
+
+// ## Through the page
+
+test "the form shows the boat and the shares as they're typed, and saves the same" with test_tabs {
+  play(() => {
+    resort = open_resort()
+    tab = resort.manager.open_tab("/weddings/{resort.wedding_id}/new-change")
+    expect tab.value("Needed by") == "2027-03-19"
+    tab.type("Title", "Chairs")
+    tab.type("Cost (FJ$)", "100")
+    tab.click("Ask for approval")
+    expect tab.has_text(css("form"), "Choose who pays")
+
+    for name in ["Sue", "Raj"] {
+      tab.type("Payers", name)
+      tab.click(css("[role=option]", text: name))
+    }
+
+    tab.type("Parts for Raj", "2")
+    expect tab.is_visible("Trader arrives")
+    expect tab.texts(css(".preview .number")) == ["FJ$33.33", "FJ$66.67"]
+    tab.type("Needed by", "2027-03-17")
+    expect tab.texts(css(".preview .number")) == ["FJ$316.66", "FJ$633.34"]
+    expect tab.texts(css(".preview .sum strong")) == ["FJ$950.00"]
+    tab.click("Ask for approval")
+    expect tab.texts(css(".shares strong")) == ["FJ$316.66", "FJ$633.34"]
+  })
+}
+
+test "when Raj declines, the manager drops him, and Mere is asked for the whole cost"
+    with test_tabs {
+  play(() => {
+    resort = open_resort()
+    id = resort.agreed_orchids()
+    resort.raj.decline(id)
+    tab = resort.manager.open_tab("/changes/{id}")
+    tab.click("Edit")
+    tab.press_in("Payers", "backspace")
+    tab.click("Save")
+    expect tab.texts(css(".shares strong")) == ["FJ$300.00"]
+    expect resort.mere.client.open_tab("/changes/{id}")
+      .is_visible("You approved FJ$200.00, but your share has gone up, so we're asking again.")
   })
 }

@@ -56,6 +56,7 @@ pub view ManagerButtons(change: ShownChange) {
       <button on.click={await take_back()}>"Take back order"</button>
     } else if change.terms.status is not :withdrawn {
       <button class="ghost" on.click={await withdraw()}>"Withdraw"</button>
+      <a class="button" href="/weddings/{change.wedding_id}/edit-change/{change.id}">"Edit"</a>
       if change.terms.status is :ready { <OrderButton change={change}/> }
     }
   </div>
