@@ -55,6 +55,8 @@ h1 { font-size: 2rem }
 .tiles { display: grid; grid-template-columns: repeat(auto-fill, minmax(min(19rem, 100%), 1fr)); gap: 1rem }
 .tile { display: flex; align-items: center; gap: 1rem; color: inherit; text-decoration: none }
 .tile:hover { border-color: var(--primary) }
+.titled { display: inline-flex; align-items: center; gap: .6rem; font-weight: 500 }
+.titled svg { flex: none; color: var(--primary-text) }
 .list.card { padding-block: .25rem }
 
 /* A change */

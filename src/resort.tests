@@ -3,8 +3,11 @@ import calls { Edit, Seen }
 import server/scenarios { TestClient, anonymous, checkpoint }
 import ../share/boats { sailing }
 import ../share/fiji_time { march }
+import ../share/money { Price }
+import ../share/planning { Need }
+import ../share/shares { Payer }
 import ./account { mailed_code, signed_in }
-import ./change { Request }
+import ./change { Request, Title }
 import ./changes
 import ./family { Guest, Place }
 import ./sailings
@@ -93,4 +96,33 @@ pub fn Actor.approve(self, id: Str) { @client.send(Server.answers.approve(Seen.o
 
 pub fn Actor.decline(self, id: Str) {
   @client.send(Server.answers.decline(Seen.of(@ask(id)), "That's more than I can manage."))
+}
+
+// Fills the book with a change in each state:
+//
+//     Orchids    300, ordered           Mere 200, Raj 100
+//     Cake       150 + 850, ordered     Raj 500, Sue 500
+//     Chairs     80, ready              Raj 80
+//     Lanterns   60, waiting for Raj    Mere 30, Raj 30
+//     Lobster    500, declined by Raj   Raj 250, Sue 250
+//     Drums      40, withdrawn          Raj 40
+//     Kava       70, waiting for Sue    Sue 70
+pub fn Resort.fill_book(self) {
+  @order(@agreed_orchids())
+  cake = @enter(evenly("Cake", 150, [@raj, @sue], needed_by: 5))
+  @raj.approve(cake)
+  @sue.approve(cake)
+  @order(cake)
+  @raj.approve(@enter(evenly("Chairs", 80, [@raj])))
+  @mere.approve(@enter(evenly("Lanterns", 60, [@mere, @raj])))
+  @raj.decline(@enter(evenly("Lobster", 500, [@raj, @sue])))
+  drums = @enter(evenly("Drums", 40, [@raj]))
+  @raj.approve(drums)
+  @manager.send(Server.orders.withdraw(Seen.of(@shown(drums).terms)))
+  _ = @enter(evenly("Kava", 70, [@sue]))
+}
+
+pub fn evenly(title: Title, cost: Price, payers: [Actor], needed_by: Int = 19) -> Request {
+  need = Need { cargo: :other, needed_by: march(needed_by) }
+  Request { title, notes: "", need, cost, payers: payers.map(actor => Payer { id: actor.id }) }
 }

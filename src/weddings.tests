@@ -44,3 +44,21 @@ test "a guest opens their wedding, and is offered none of the manager's buttons"
     expect tab.is_visible("Sat 20 Mar 2027") and not tab.is_visible("Edit wedding")
   })
 }
+
+test "the couple see every change, and a relative only those that they pay for" {
+  play(() => {
+    resort = open_resort()
+    resort.fill_book()
+    address: Text = "/weddings/{resort.wedding_id}"
+    (ana, sue) = (resort.ana.client.open_tab(address), resort.sue.client.open_tab(address))
+    expect ana.texts(css(".changes .change-status")) == [
+      "Awaiting approval", "Withdrawn", "Declined", "Awaiting approval", "Ready to order",
+      "Ordered", "Ordered",
+    ]
+    expect sue.texts(css(".changes a")) == ["Kava", "Lobster", "Cake"]
+    expect sue.texts(css(".changes td:nth-child(3)")) == ["0 of 1", "0 of 2", "2 of 2"]
+    expect sue.texts(css(".changes td:nth-child(4)")) == ["Trader", "Trader", "Charter"]
+    expect sue.texts(css(".changes td:nth-child(5)")) == ["Fri 19 Mar", "Fri 19 Mar", "Fri 5 Mar"]
+    expect sue.texts(css(".changes td:nth-child(6)")) == ["FJ$70.00", "FJ$500.00", "FJ$1,000.00"]
+  })
+}
