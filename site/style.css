@@ -97,3 +97,8 @@ h1 { font-size: 2rem }
   .change-form { grid-template-columns: minmax(0, 3fr) minmax(0, 2fr) }
   .preview { position: sticky; top: 1rem }
 }
+
+@media print {
+  body { background: none }
+  .screen-only { display: none }
+}

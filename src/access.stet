@@ -71,6 +71,12 @@ pub fn Viewer.changes_in(self, db: State, wedding_id: Str) -> List<Entry> {
     .filter_map(id => @find_change(db, id))
 }
 
+// The ids of those whose bills they may see.
+pub fn Viewer.billed_people(self, db: State, wedding_id: Str) -> List<Text> {
+  everyone = @family(db, wedding_id).map(((id, _)) => id)
+  everyone.filter(id => id == @id or @sees_all_of(db, wedding_id))
+}
+
 fn Viewer.sees_all_of(self, db: State, wedding_id: Str) -> Bool {
   @is_manager or db.guests.get((wedding_id, @id))?.place == :couple
 }

@@ -60,7 +60,7 @@ pub fn Request.is_paid_by(self, person_id: Str) -> Bool {
 }
 
 pub fn Request.share_of(self, person_id: Str, quote: Quote) -> Share? {
-  quote.shares.get(try @payers.find_where(payer => payer.id == person_id))
+  quote.shares[try @payers.find_where(payer => payer.id == person_id)]
 }
 
 pub fn Request.is_overdue(self, now: Moment) -> Bool { @need.needed_by < fiji_time.date(now) }

@@ -4,6 +4,7 @@ import server/http
 import ./account
 import ./account_mail
 import ./answers
+import ./bills
 import ./changes
 import ./family
 import ./orders
@@ -24,6 +25,7 @@ pub fn config() -> http.Config {
 pub fn add(edit router: backend.Router) {
   account.add_routes(edit router)
   answers.add_routes(edit router)
+  bills.add_routes(edit router)
   changes.add_routes(edit router)
   family.add_routes(edit router)
   orders.add_routes(edit router)

@@ -3,6 +3,7 @@ import calls { CallError }
 import site
 import ./layout { Layout, Porch }
 import ./account_screen
+import ./bill_screen
 import ./change_form_screens
 import ./change_screen
 import ./home_screen

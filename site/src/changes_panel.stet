@@ -48,7 +48,9 @@ pub view ChangesPanel(changes: [ShownChange], if_empty: Str) {
     <data_table.Table table={@table} label="Changes" class="changes">
       view cell(row, field) {
         match field {
-          "title" => <a class="row-link titled" href="/changes/{row.id}"><CargoIcon cargo={row.cargo}/>{row.title}</a>
+          "title" => <a class="row-link titled" href="/changes/{row.id}">
+            <CargoIcon cargo={row.cargo}/>{row.title}
+          </a>
           "status" => <StatusBadge status={row.status}/>
           "needed_by" => "{fiji_time.day_text(row.needed_by)}"
           "total" => "{dollars(row.total)}"
