@@ -11,6 +11,8 @@ pub fn date(moment: Moment) -> time.Date { time.date(moment + utc_offset) }
 
 pub fn moment_at(day: time.Date, clock: time.TimeOfDay) -> Moment { day.at(clock) - utc_offset }
 
+pub fn end_of(day: time.Date) -> Moment { day.start_of_day() + 24h - utc_offset }
+
 pub fn weekday_text(day: time.Date) -> Text { weekdays[day.weekday() - 1] }
 
 pub fn month_text(day: time.Date) -> Text { time.month_names[day.month - 1].first_bytes(3) }

@@ -10,6 +10,7 @@ fn utc(text: Str) -> Moment { time.parse(text) else panic("not a time") }
 test "Fiji's day begins at noon in UTC" {
   expect date(utc("2027-03-01T11:59:59Z")) == march(1)
   expect date(utc("2027-03-01T12:00:00Z")) == march(2)
+  expect end_of(march(1)) == utc("2027-03-01T12:00:00Z")
   expect moment_at(march(2), oclock(9)) == utc("2027-03-01T21:00:00Z")
 }
 

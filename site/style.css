@@ -26,7 +26,8 @@ h1 { font-size: 2rem }
 .porch {
   min-height: 100dvh; padding: 1.5rem 1rem 9rem;
   display: grid; grid-template-columns: minmax(0, 24rem); place-content: center; gap: 1.5rem;
-  background: url(./island.svg) bottom center / max(100%, 56rem) auto no-repeat, linear-gradient(var(--lagoon), var(--sand));
+  background: url(./waves.svg) bottom right / max(100%, 46rem) auto no-repeat,
+    url(./island.svg) bottom right / max(100%, 46rem) auto no-repeat, linear-gradient(var(--lagoon), var(--sand));
 }
 .porch > hgroup { text-align: center }
 .porch .brand { display: flex; justify-content: center; align-items: center; gap: .6rem; font-size: 2.4rem }
@@ -38,6 +39,19 @@ h1 { font-size: 2rem }
 .sign-in-again[open] { display: grid; gap: 1rem }
 .sign-in-again > .row { order: -1 }
 .sign-in-again::backdrop { background: var(--background) }
+
+/* The first screen */
+.greeting {
+  padding: 1.5rem 1.75rem 4.75rem; border-radius: calc(var(--radius) * 1.5);
+  background: url(./waves.svg) bottom right / 40rem auto repeat-x, url(./island.svg) bottom right / 40rem auto no-repeat, var(--lagoon);
+}
+.summary, .list > li > .summary { display: flex; flex: 1 1 18rem; flex-flow: row wrap; align-items: center; gap: .25rem .9rem }
+.summary > div { flex: 1 1 13rem; display: grid }
+.summary a { color: inherit; font-weight: 600; font-size: 1.05rem; text-decoration: none; overflow-wrap: anywhere }
+.summary a:hover { text-decoration: underline }
+.summary small { color: var(--muted-foreground) }
+.summary .chartered { color: var(--coral) }
+.summary .number { margin-inline-start: auto }
 
 /* Sailings */
 .date-tile {

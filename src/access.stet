@@ -25,6 +25,11 @@ pub fn Viewer.weddings(self, db: State) -> List<(Text, Wedding)> {
   db.weddings.all().to_list().filter(((id, _)) => @may_open(db, id))
 }
 
+// The weddings whose family they're in, which for a manager may be none.
+pub fn Viewer.own_wedding_ids(self, db: State) -> List<Text> {
+  db.weddings.all().keys().filter(id => db.guests.has((id, @id)))
+}
+
 // A stranger is told the same as if there were no such wedding.
 pub fn Viewer.wedding(self, db: State, id: Str) -> Wedding {
   if db.weddings.get(id) is some(wedding) and @may_open(db, id) { return wedding }
@@ -69,6 +74,11 @@ pub fn Viewer.changes_in(self, db: State, wedding_id: Str) -> List<Entry> {
     .all_with_key(it => it.wedding, wedding_id)
     .keys()
     .filter_map(id => @find_change(db, id))
+}
+
+// The changes that they may see and that are neither ordered nor withdrawn, oldest first.
+pub fn Viewer.open_changes(self, db: State) -> List<Entry> {
+  db.changes.all_with_key(it => it.is_open, true).keys().filter_map(id => @find_change(db, id))
 }
 
 // The ids of those whose bills they may see.

@@ -37,21 +37,36 @@ pub data ShownChange {
   passage: Passage?,  // A withdrawn change has none, and no shares.
   shares: List<ShownShare>,
   ask: Ask?,  // This is none unless the viewer is one of the payers.
+  needs_my_answer: Bool,
+  order_by: Moment,  // its sailing's deadline, or else the end of the day that it's needed
 }
 
 pub fn show(db: State, viewer: Viewer, entry: Entry, conditions: Conditions) -> ShownChange {
   request = entry.change.request
   quote = entry.change.quote(conditions)
+  passage = quote.map(it => passage_of(it.delivery, request.need, conditions))
+  (terms, ask) = (terms_of(entry, conditions), ask_of(entry, viewer.id, conditions))
   ShownChange {
     id: entry.id,
     wedding_id: entry.wedding_id,
     couple: viewer.wedding(db, entry.wedding_id).couple,
     request,
-    terms: terms_of(entry, conditions),
+    terms,
     total: request.cost + (quote?.delivery.fee() else 0),
-    passage: quote.map(it => passage_of(it.delivery, request.need, conditions)),
+    passage,
     shares: quote.map(it => shares_of(db, entry, it)) else [],
-    ask: ask_of(entry, viewer.id, conditions),
+    ask,
+    needs_my_answer: terms.status is not :overdue
+      and ask?.standing is some(:unanswered | :asked_again),
+    order_by: order_by(passage, request.need),
+  }
+}
+
+fn order_by(passage: Passage?, need: Need) -> Moment {
+  if passage is some(:by_sailing(sailing)) {
+    sailing.deadline()
+  } else {
+    fiji_time.end_of(need.needed_by)
   }
 }
 

@@ -54,7 +54,7 @@ view Navigation(is_manager: Bool) {
 
   <nav>
     <a href="/" aria-current={if @section == "" { "page" }}>
-      <Icon name={icons.inbox}/>"Home"
+      <Icon name={icons.inbox}/> if is_manager { "Order desk" } else { "Home" }
     </a>
     <a href="/weddings" aria-current={if @section == "weddings" { "page" }}>
       <Icon name={icons.heart}/>"Weddings"

@@ -1,0 +1,57 @@
+// Short accounts of open changes, for the first screen.
+import locale
+import ../../share/fiji_time { day_text, moment_text }
+import ../../share/money { dollars }
+import ../../src/shown { ShownChange }
+import ./order_buttons { OrderButton }
+import ./parts { CargoIcon }
+
+pub view ChangeList(title: Str, changes: [ShownChange], can_order: Bool = false, ...div) {
+  if changes.is_empty() { return }
+  <div class="stack" ...>
+    <h2>{title} " " <span class="badge">"{changes.size}"</span></h2>
+    <ul class="list card">
+      for change in changes {
+        <li>
+          <ChangeSummary change={change}/>
+          if can_order { <OrderButton change={change}/> }
+        </li>
+      }
+    </ul>
+  </div>
+}
+
+pub view ChangeSummary(change: ShownChange) {
+  <div class="summary">
+    <span class="buoy"><CargoIcon cargo={change.request.need.cargo}/></span>
+    <div>
+      <a href="/changes/{change.id}">{change.request.title}</a>
+      <small class="progress-text">"{change.couple} · {progress(change)}"</small>
+      <small class="route" class.chartered={change.passage is some(:by_charter(_, _))}>
+        {route(change)}
+      </small>
+    </div>
+    <strong class="number">{dollars(change.total)}</strong>
+  </div>
+}
+
+fn progress(change: ShownChange) -> Text {
+  declined = change.shares.filter(it => it.standing is :declined).map(it => it.name)
+  awaited = change.shares.filter(it => it.standing is not :agreed).map(it => it.name)
+  match change.terms.status {
+    :overdue => "Its day has passed"
+    :declined => "Declined by {locale.list(declined)}"
+    :waiting => "Waiting for {locale.list(awaited)}"
+    else => "Everyone has agreed"
+  }
+}
+
+fn route(change: ShownChange) -> Text {
+  match change.passage {
+    some(:by_sailing(sailing)) =>
+      "{sailing.boat}, if ordered by {moment_text(sailing.deadline())} Fiji time"
+    some(:by_charter(fee, _)) =>
+      "Includes a {dollars(fee)} charter, to be here by {day_text(change.request.need.needed_by)}"
+    none => ""
+  }
+}

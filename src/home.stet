@@ -1,0 +1,21 @@
+// What the first screen shows, across all of someone's weddings.
+import server/backend { Now, User }
+import ./access
+import ./bills { Bill }
+import ./shown { ShownChange, show }
+import ./state { State }
+
+// Lists the most urgent first.
+export query open_changes(user: User, db: State, now: Now) -> List<ShownChange> {
+  (viewer, conditions) = (access.viewer(user), db.conditions(now))
+  viewer.open_changes(db)
+    .map(entry => show(db, viewer, entry, conditions))
+    .sorted_by(it => it.order_by)
+}
+
+export query my_bills(user: User, db: State, now: Now) -> List<Bill> {
+  (viewer, conditions) = (access.viewer(user), db.conditions(now))
+  viewer.own_wedding_ids(db)
+    .flat_map(id => bills.bills_in(db, viewer, id, conditions))
+    .filter(bill => bill.person_id == viewer.id)
+}

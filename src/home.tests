@@ -1,0 +1,58 @@
+import test_tabs { css }
+import server/scenarios { wait }
+import ../share/boats { sailing }
+import ./main { play }
+import ./resort { evenly, open_resort }
+import ./sailings
+
+with scenarios, test_tabs
+
+test "a relative answers from the first screen, and their bill follows" {
+  play(() => {
+    resort = open_resort()
+    resort.fill_book()
+    tab = resort.raj.client.open_tab("/")
+    expect tab.is_visible("1 change is waiting for your answer.")
+    expect tab.texts(css(".ask a")) == ["Lanterns"]
+    expect tab.texts(css(".list a")) == ["Chairs", "Lobster"]
+    expect tab.texts(css(".stats dd")) == ["FJ$600.00", "FJ$80.00", "FJ$30.00"]
+    tab.click("Approve FJ$30.00 for Lanterns")
+    expect tab.is_visible("Nothing is waiting for your answer.")
+    expect tab.texts(css(".stats dd")) == ["FJ$600.00", "FJ$110.00", "FJ$0.00"]
+  })
+}
+
+test "the bride's first screen has only her own bill, though she may see them all" {
+  play(() => {
+    resort = open_resort()
+    resort.fill_book()
+    tab = resort.ana.client.open_tab("/")
+    expect tab.texts(css(".stats dd")) == ["FJ$0.00", "FJ$0.00", "FJ$0.00"]
+  })
+}
+
+test "the order desk groups the open changes, with the most urgent first" {
+  play(() => {
+    resort = open_resort()
+    resort.fill_book()
+    _ = resort.manager.send(Server.sailings.add(sailing("Flyer", 20, 15)))
+    _ = resort.enter(evenly("Brunch", 20, [resort.mere, resort.sue], needed_by: 20))
+    _ = resort.enter(evenly("Ice", 10, [resort.sue], needed_by: 3))
+
+    tab = resort.manager.open_tab("/")
+    expect tab.is_visible("4 changes are still to order for Trader.")
+    expect tab.texts(css(".ready a")) == ["Chairs"]
+    expect tab.texts(css(".stuck .progress-text")) == ["Ana & Tom · Declined by Raj"]
+    expect tab.texts(css(".waiting a")) == ["Lanterns", "Kava", "Ice", "Brunch"]
+    expect tab.texts(css(".waiting .number")) == ["FJ$60.00", "FJ$70.00", "FJ$860.00", "FJ$20.00"]
+    expect tab.texts(css(".waiting .progress-text"))[0] == "Ana & Tom · Waiting for Raj"
+    expect tab.is_visible("Includes a FJ$850.00 charter, to be here by Wed 3 Mar")
+    expect tab.is_visible("Flyer, if ordered by Mon 15 Mar, 12:00 pm Fiji time")
+
+    tab.set_network(:lost_reply(1))
+    tab.click("Place order for Chairs")
+    wait(45s)
+    expect tab.is_visible("3 changes are still to order for Trader.")
+    expect resort.raj.client.send(Server.home.my_bills())[0].charged == 680
+  })
+}
