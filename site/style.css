@@ -7,7 +7,7 @@
   --radius: 10px;
   --font-size: 15px;
   --font-heading: "Iowan Old Style", "Palatino Linotype", Palatino, Georgia, serif;
-  --lagoon: color-mix(in oklab, var(--primary) 10%, var(--card));
+  --lagoon: light-dark(#e2f3f2, #14292b);
   --sand: light-dark(#fbf7ef, #171614);
   --coral: light-dark(#b4451f, #f6a07f);
 }
@@ -18,6 +18,7 @@ h1 { font-size: 2rem }
 /* The frame */
 .brand { font: 600 1.35rem var(--font-heading); color: var(--primary-text) }
 .shell > header { background: var(--lagoon) }
+.shell.side nav a[aria-current] { background: color-mix(in oklab, var(--primary) 14%, transparent) }
 .me { flex-wrap: nowrap }
 .me a { color: inherit; overflow: hidden; text-overflow: ellipsis; white-space: nowrap; text-decoration: none }
 .pair { display: grid; grid-template-columns: repeat(auto-fit, minmax(max(10rem, 40%), 1fr)); gap: 1rem }
@@ -42,14 +43,20 @@ h1 { font-size: 2rem }
 
 /* The first screen */
 .greeting {
-  padding: 1.5rem 1.75rem 4.75rem; border-radius: calc(var(--radius) * 1.5);
-  background: url(./waves.svg) bottom right / 40rem auto repeat-x, url(./island.svg) bottom right / 40rem auto no-repeat, var(--lagoon);
+  --scene: 26rem;
+  padding: 1.25rem 1.25rem 5rem; border-radius: calc(var(--radius) * 1.5);
+  background: url(./waves.svg) bottom right / var(--scene) auto repeat-x,
+    url(./island.svg) bottom right / var(--scene) auto no-repeat, var(--lagoon);
 }
-.summary, .list > li > .summary { display: flex; flex: 1 1 18rem; flex-flow: row wrap; align-items: center; gap: .25rem .9rem }
+@media (width > 62rem) { .greeting { --scene: 40rem; padding: 1.5rem 20rem 4rem 1.75rem } }
+.group { --gap: .6rem; padding-top: .75rem }
+.summary, .list > li > .summary { display: flex; flex-flow: row wrap; align-items: center; gap: .25rem .9rem }
+.list > li > .summary { flex: 1 1 18rem }
+.list > li > .summary + button { margin-inline-start: auto }
 .summary > div { flex: 1 1 13rem; display: grid }
 .summary a { color: inherit; font-weight: 600; font-size: 1.05rem; text-decoration: none; overflow-wrap: anywhere }
 .summary a:hover { text-decoration: underline }
-.summary small { color: var(--muted-foreground) }
+.summary small { color: var(--muted-foreground); white-space: normal }
 .summary .chartered { color: var(--coral) }
 .summary .number { margin-inline-start: auto }
 
@@ -69,21 +76,24 @@ h1 { font-size: 2rem }
 .tiles { display: grid; grid-template-columns: repeat(auto-fill, minmax(min(19rem, 100%), 1fr)); gap: 1rem }
 .tile { display: flex; align-items: center; gap: 1rem; color: inherit; text-decoration: none }
 .tile:hover { border-color: var(--primary) }
-.titled { display: inline-flex; align-items: center; gap: .6rem; font-weight: 500 }
+.titled { display: flex; align-items: center; gap: .6rem; font-weight: 500 }
 .titled svg { flex: none; color: var(--primary-text) }
+.stats.card > div { border: 0; padding-top: 0 }
 .list.card { padding-block: .25rem }
 
 /* A change */
 .back { display: inline-flex; align-items: center; gap: .3rem; text-decoration: none; font-size: .9rem }
 .notes { white-space: pre-line; max-width: 44rem; overflow-wrap: anywhere }
-.person { display: inline-flex; align-items: center; gap: .6rem }
+.person { display: flex; padding-block: .2rem; align-items: center; gap: .6rem }
 .amount { font: 600 1.75rem/1.2 var(--font-heading); font-variant-numeric: lining-nums }
-.sum { display: flex; justify-content: space-between; align-items: baseline; gap: 1rem }
+.sum { max-width: none; display: flex; justify-content: space-between; align-items: baseline; gap: 1rem }
 .sum strong { font-size: 1.2rem; white-space: nowrap }
 .answer-box {
   display: flex; flex-wrap: wrap; align-items: center; gap: 1rem;
   padding: 1rem 1.25rem; border-radius: var(--radius); background: var(--lagoon);
 }
+.answer-box p, .ask > *, .sailing p { margin: 0 }
+.answer-box button:not(.primary) { background: var(--card) }
 .answer-box > :first-child { flex: 1 1 16rem }
 
 /* Its stops run down the page, or across it where there's room. */

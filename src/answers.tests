@@ -45,8 +45,8 @@ test "a screen that's open at the deadline shows the charter fee, and asks again
       "You approved FJ$100.00, but it now needs a charter boat, so we're asking again."
     )
     expect tab.texts(css(".voyage .stop")) == ["Missed Trader", "By charter", "Needed by"]
-    expect tab.texts(css(".shares td:nth-child(3)")) == ["FJ$200.00", "FJ$100.00"]
-    expect tab.texts(css(".shares td:nth-child(4)")) == ["FJ$566.67", "FJ$283.33"]
+    expect tab.texts(css(".shares td:nth-child(4)")) == ["FJ$200.00", "FJ$100.00"]
+    expect tab.texts(css(".shares td:nth-child(5)")) == ["FJ$566.67", "FJ$283.33"]
     expect tab.texts(css(".shares strong")) == ["FJ$766.67", "FJ$383.33"]
     expect tab.texts(css(".sum > *")) == ["FJ$300.00 plus the FJ$850.00 charter fee", "FJ$1,150.00"]
     expect tab.is_visible("Approve FJ$383.33 for Orchids")

@@ -8,7 +8,7 @@ import ./parts { CargoIcon }
 
 pub view ChangeList(title: Str, changes: [ShownChange], can_order: Bool = false, ...div) {
   if changes.is_empty() { return }
-  <div class="stack" ...>
+  <div class="stack group" ...>
     <h2>{title} " " <span class="badge">"{changes.size}"</span></h2>
     <ul class="list card">
       for change in changes {

@@ -52,7 +52,7 @@ view AskCard(change: ShownChange) {
 }
 
 view OwnBill(bill: Bill) {
-  <div class="stack">
+  <div class="stack group">
     <div class="row">
       <h2>"Your bill for {bill.couple}"</h2>
       <a class="end" href="/weddings/{bill.wedding_id}/bills/{bill.person_id}">"See each item"</a>

@@ -56,7 +56,7 @@ view Navigation(is_manager: Bool) {
     <a href="/" aria-current={if @section == "" { "page" }}>
       <Icon name={icons.inbox}/> if is_manager { "Order desk" } else { "Home" }
     </a>
-    <a href="/weddings" aria-current={if @section == "weddings" { "page" }}>
+    <a href="/weddings" aria-current={if @section is "weddings" | "changes" { "page" }}>
       <Icon name={icons.heart}/>"Weddings"
     </a>
     if is_manager {

@@ -23,11 +23,11 @@ pub view SharesTable(shares: [ShownShare]) {
   live has_fee = shares.any(it => it.share.charter > 0)
   live columns = [
     column("name", "Payer", sortable: false),
-    column("parts", "Parts", sortable: false),
+    column("standing", "Answer", sortable: false, cell_class: "card-top"),
+    column("parts", "Parts", sortable: false, cell_class: "wide-only"),
     column("goods", "Cost", sortable: false, hidden: not @has_fee, numeric: true),
     column("charter", "Charter fee", sortable: false, hidden: not @has_fee, numeric: true),
     column("total", "Share", sortable: false, numeric: true),
-    column("standing", "Answer", sortable: false),
   ]
   live rows = shares.map(row_of)
   live table = data_table.table(@rows, row => row.id, @columns, data_table.Query { page_size: 100 })
