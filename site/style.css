@@ -95,8 +95,12 @@ h1 { font-size: 2rem }
 .answer-box p, .ask > *, .sailing p { margin: 0 }
 .answer-box button:not(.primary) { background: var(--card) }
 .answer-box > :first-child { flex: 1 1 16rem }
+.history { display: grid; gap: .5rem; margin: 0; padding: 0; list-style: none }
+.history li { display: flex; flex-wrap: wrap; align-items: baseline; margin: 0 }
+.history small { width: 10.5rem }
+.history span { flex: 1 1 16rem; overflow-wrap: anywhere }
 
-/* Its stops run down the page, or across it where there's room. */
+/* A voyage's stops run down the page, or across it where there's room. */
 .card:has(> .voyage) { container-type: inline-size }
 .voyage { display: grid; gap: 1rem; margin: 0; padding: 0; list-style: none }
 .voyage li { --tone: var(--primary-text); position: relative; display: flex; gap: .75rem; margin: 0 }

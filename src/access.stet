@@ -4,6 +4,7 @@ import calls
 import server/backend { Staff, User }
 import server/private_rows
 import ../share/boats { Sailing }
+import ./history { Event }
 import ./roles { Role }
 import ./state { Entry, Guest, State, Wedding }
 
@@ -79,6 +80,13 @@ pub fn Viewer.changes_in(self, db: State, wedding_id: Str) -> List<Entry> {
 // The changes that they may see and that are neither ordered nor withdrawn, oldest first.
 pub fn Viewer.open_changes(self, db: State) -> List<Entry> {
   db.changes.all_with_key(it => it.is_open, true).keys().filter_map(id => @find_change(db, id))
+}
+
+pub fn Viewer.history(self, db: State, change_id: Str) -> List<Event> {
+  claim succeeds == (@find_change(db, change_id) is not none)
+
+  reader = private_rows.read_as(@change(db, change_id).wedding_id)
+  db.events.all().under(change_id).values().filter_map(stored => copy stored.read(reader))
 }
 
 // The ids of those whose bills they may see.

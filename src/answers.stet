@@ -26,5 +26,5 @@ fn record(user: User, edit db: State, edit tx: Tx, seen: Seen<Ask>, answer: Answ
   )
 
   entry.change.answer(tx.user_id, answer, tx.now)
-  db.put_change(entry)
+  db.put_change(edit tx, entry, :answered(answer))
 }

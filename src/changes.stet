@@ -5,7 +5,7 @@ import ../share/planning { Need }
 import ./access
 import ./change { Change, Request }
 import ./shown { Passage, ShownChange, show }
-import ./state { State }
+import ./state { Entry, State }
 
 // Lists the ones that the user may see, newest first.
 export query list(user: User, db: State, now: Now, wedding_id: Text) -> List<ShownChange> {
@@ -34,7 +34,8 @@ export mutation enter(
   _ = access.manager(staff).wedding(db, wedding_id)
   check_request(db, wedding_id, request, tx.now)
   id = tx.new_id()
-  db.add_change(id, wedding_id, Change { request })
+  entry = Entry { id, wedding_id, change: Change { request } }
+  db.add_change(edit tx, entry, :entered(request.title, request.cost))
   id
 }
 
@@ -47,9 +48,11 @@ export mutation revise(
 ) -> Request {
   var entry = access.manager(staff).change(db, id)
   request = edited.over(entry.change.request)
+  if request == entry.change.request { return request }
+
   entry.change.revise(request)
   check_request(db, entry.wedding_id, request, tx.now)
-  db.put_change(entry)
+  db.put_change(edit tx, entry, :revised(request.title, request.cost))
   request
 }
 

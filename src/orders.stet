@@ -3,6 +3,8 @@
 import calls { Seen }
 import server/backend { Staff, Tx }
 import ./access
+import ./change { Change }
+import ./history { Action }
 import ./shown { Terms, terms_of }
 import ./state { State }
 
@@ -12,7 +14,13 @@ export mutation place(staff: Staff, edit db: State, edit tx: Tx, seen: Seen<Term
   terms = terms_of(entry, conditions)
   entry.change.order(conditions)
   seen.check_unchanged(terms)
-  db.put_change(entry)
+  db.put_change(edit tx, entry, order_record(db, entry.change))
+}
+
+fn order_record(db: State, placed: Change) -> Action {
+  :ordered(order) = placed.stage else panic("it has just been ordered")
+  boat = if order.delivery is :by_sailing(id) { db.sailings.get(id)?.boat } else { none }
+  :ordered(placed.request.cost + order.delivery.fee(), boat)
 }
 
 // For an order that was placed by mistake, or that was left on the wharf.
@@ -21,7 +29,7 @@ export mutation take_back(staff: Staff, edit db: State, edit tx: Tx, seen: Seen<
   terms = terms_of(entry, db.conditions(tx.now))
   entry.change.take_back_order()
   seen.check_unchanged(terms)
-  db.put_change(entry)
+  db.put_change(edit tx, entry, :took_back)
 }
 
 export mutation withdraw(staff: Staff, edit db: State, edit tx: Tx, seen: Seen<Terms>) {
@@ -29,5 +37,5 @@ export mutation withdraw(staff: Staff, edit db: State, edit tx: Tx, seen: Seen<T
   terms = terms_of(entry, db.conditions(tx.now))
   entry.change.withdraw()
   seen.check_unchanged(terms)
-  db.put_change(entry)
+  db.put_change(edit tx, entry, :withdrew)
 }

@@ -7,6 +7,7 @@ import ./answers
 import ./bills
 import ./changes
 import ./family
+import ./history
 import ./home
 import ./orders
 import ./people
@@ -29,6 +30,7 @@ pub fn add(edit router: backend.Router) {
   bills.add_routes(edit router)
   changes.add_routes(edit router)
   family.add_routes(edit router)
+  history.add_routes(edit router)
   home.add_routes(edit router)
   orders.add_routes(edit router)
   people.add_routes(edit router)

@@ -11,6 +11,7 @@ import ../share/money { Price }
 import ../share/planning
 import ./change { Change, Conditions }
 import ./change_rules
+import ./history { Action, Event }
 import ./roles { Role }
 
 // A form shows the message that follows each `where`.
@@ -58,6 +59,9 @@ pub type State {
 
   // By id. These say what each relative pays, so they're private, and their owner is their wedding.
   pub changes: store.Table<Text, Private<Change>, store.InMemory, ChangeIndexes> = store.Table(),
+
+  // By change id and event id. They're private in the same way.
+  pub events: store.Table<(Text, Text), Private<Event>> = store.Table(),
 }
 
 pub State is store.Tables
@@ -65,12 +69,19 @@ pub State is store.Tables
 // A change that has been read out of its private row.
 pub data Entry { id: Text, wedding_id: Text, change: Change }
 
-pub fn State.add_change(edit self, id: Str, wedding_id: Str, added: Change) {
-  @changes.insert(id, Private(wedding_id, added))
+pub fn State.add_change(edit self, edit tx: saved_state.Tx, entry: Entry, action: Action) {
+  @changes.insert(entry.id, Private(entry.wedding_id, entry.change))
+  @record(edit tx, entry, action)
 }
 
-pub fn State.put_change(edit self, entry: Entry) {
+pub fn State.put_change(edit self, edit tx: saved_state.Tx, entry: Entry, action: Action) {
   @changes.put(entry.id, Private(entry.wedding_id, entry.change))
+  @record(edit tx, entry, action)
+}
+
+fn State.record(edit self, edit tx: saved_state.Tx, entry: Entry, action: Action) {
+  event = Event { at: tx.now, user_id: tx.user_id, action }
+  @events.insert((entry.id, tx.new_id()), Private(entry.wedding_id, event))
 }
 
 pub fn State.conditions(self, now: Moment) -> Conditions {
@@ -98,7 +109,7 @@ pub State is saved_state.Stored {
   // This runs after every change, whichever mutation, job or sign-up made it. If a rule is broken,
   // nothing is saved. `stet prove` shows that no change can break one that says `proved require`.
   fn rules(before: State, after: State, edit tx: saved_state.Tx) {
-    State { charter_fee, names, sailings, weddings, guests, changes } = after
+    State { charter_fee, names, sailings, weddings, guests, changes, events } = after
     is_manager = tx.role >= Role.manager.rank()
 
     is_resort_untouched = charter_fee == before.charter_fee
@@ -153,6 +164,10 @@ pub State is saved_state.Stored {
     )
     kept_changes = tx.keeps_rule("a change is never erased, or moved to another wedding", stays)
     proved require kept_changes
+
+    kept_history =
+      tx.keeps_rule("history is never rewritten", events.all_old_rows(before.events, _ => false))
+    proved require kept_history
 
     still_sail = sailings.all_changes(before.sailings, (id, _, _) => after.can_bring_its_orders(id))
     tx.guard_rule("no order is left on a sailing that can't bring it", still_sail)

@@ -135,3 +135,11 @@ test "every payer belongs to the wedding" {
   expect broken_rule("litia", db => db.guests.remove(("wedding", "raj"))) == rule
   expect broken_by_saving("litia", Change { request: orchids("mere", "zoe") }) == rule
 }
+
+test "history is never rewritten" {
+  var before = sample_state()
+  event = Event { at: on_day(1).now, user_id: "litia", action: :took_back }
+  before.events.put(("orchids", "1"), Private("wedding", event))
+  expect broken_rule("litia", before, db => db.events.remove(("orchids", "1")))
+    == "history is never rewritten"
+}

@@ -1,6 +1,8 @@
 // One change: what it is, how it gets to the island, and who pays.
+import ../../share/fiji_time
 import ../../share/money { dollars }
 import ../../src/changes
+import ../../src/history { ShownEvent }
 import ../../src/shown { ShownChange }
 import ./answer_box { AnswerBox }
 import ./change_parts { StatusBadge, Voyage }
@@ -12,6 +14,7 @@ import ../../src/account
 
 view ChangeScreen(id: Text) at "/changes/{id}" in Shell {
   live change = await Server.changes.one(id)
+  live events = await Server.history.list(id)
   live is_manager = await Server.account.is_manager()
   live request = @change.request
   live status = @change.terms.status
@@ -52,6 +55,7 @@ view ChangeScreen(id: Text) at "/changes/{id}" in Shell {
   } else {
     <p class="empty">"This would have cost {dollars(@request.cost)}. Nobody is charged for it."</p>
   }
+  <History events={@events}/>
 }
 
 view WhoPays(change: ShownChange) {
@@ -66,5 +70,19 @@ view WhoPays(change: ShownChange) {
       }
       <strong>{dollars(change.total)}</strong>
     </p>
+  </div>
+}
+
+view History(events: [ShownEvent]) {
+  <div class="card stack">
+    <h2>"History"</h2>
+    <ol class="history">
+      for i, happened in events key i {
+        <li>
+          <small class="muted">{fiji_time.moment_text(happened.at)}</small>
+          <span>{happened.text}</span>
+        </li>
+      }
+    </ol>
   </div>
 }
