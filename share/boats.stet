@@ -28,3 +28,11 @@ pub Sailing is Json
 
 // The first moment at which it takes no more orders.
 pub fn Sailing.deadline(self) -> Moment { fiji_time.moment_at(@closes_on, @closes_at) }
+
+pub fn Sailing.a_week_later(self) -> Sailing? {
+  Sailing {
+    ..self,
+    arrives_on: try @arrives_on.plus_days(7),
+    closes_on: try @closes_on.plus_days(7),
+  }
+}

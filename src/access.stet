@@ -17,6 +17,12 @@ pub fn viewer(user: User) -> Viewer {
 
 pub fn manager(staff: Staff) -> Viewer { Viewer { id: staff.id, is_manager: true } }
 
+// ## Sailings
+
+pub fn sailing(db: State, _: Staff, id: Str) -> Sailing {
+  db.sailings.get(id) else fail calls.not_found("That sailing has been canceled.")
+}
+
 pub fn timetable(db: State, _: Staff) -> List<(Text, Sailing)> { db.sailings.all().to_list() }
 
 // ## Weddings
@@ -80,6 +86,13 @@ pub fn Viewer.changes_in(self, db: State, wedding_id: Str) -> List<Entry> {
 // The changes that they may see and that are neither ordered nor withdrawn, oldest first.
 pub fn Viewer.open_changes(self, db: State) -> List<Entry> {
   db.changes.all_with_key(it => it.is_open, true).keys().filter_map(id => @find_change(db, id))
+}
+
+pub fn Viewer.orders_on(self, db: State, sailing_id: Str) -> List<Entry> {
+  db.changes
+    .all_with_key(it => it.ordered_on, sailing_id)
+    .keys()
+    .filter_map(id => @find_change(db, id))
 }
 
 pub fn Viewer.history(self, db: State, change_id: Str) -> List<Event> {

@@ -1,19 +1,36 @@
-// The timetable of supply boats, which the managers keep.
+// The timetable of supply boats and the charter fee, which the managers keep.
+import calls { Edit, Seen }
 import server/backend { Now, Staff, Tx }
 import ../share/boats { Sailing }
 import ../share/fiji_time
+import ../share/money { Price }
+import ../share/planning { Obstacle }
 import ./access
 import ./state { State }
 
 pub type Phase = taking_orders | closed | arrived
 
-pub data ListedSailing { key id: Text, sailing: Sailing, phase: Phase }
+pub data Load { key change_id: Text, title: Text, couple: Text }
+
+// `orders` are the changes that have been ordered on it.
+pub data ListedSailing { key id: Text, sailing: Sailing, phase: Phase, orders: List<Load> }
 
 // Lists them in the order that they arrive.
 export query list(staff: Staff, db: State, now: Now) -> List<ListedSailing> {
   access.timetable(db, staff)
-    .map(((id, sailing)) => ListedSailing { id, sailing, phase: phase_of(sailing, now) })
+    .map(((id, sailing)) => listing(db, staff, id, sailing, now))
     .sorted_by(listed => (listed.sailing.arrives_on, listed.sailing.deadline()))
+}
+
+fn listing(db: State, staff: Staff, id: Str, sailing: Sailing, now: Moment) -> ListedSailing {
+  manager = access.manager(staff)
+  orders = manager.orders_on(db, id).map(entry => Load {
+    change_id: entry.id,
+    title: entry.change.request.title,
+    couple: manager.wedding(db, entry.wedding_id).couple,
+  })
+
+  ListedSailing { id, sailing, phase: phase_of(sailing, now), orders }
 }
 
 fn phase_of(sailing: Sailing, now: Moment) -> Phase {
@@ -23,7 +40,56 @@ fn phase_of(sailing: Sailing, now: Moment) -> Phase {
 
 // allow(mass-assignment): A manager sets every field of a sailing.
 export mutation add(_: Staff, edit db: State, edit tx: Tx, sailing: Sailing) -> Text {
+  if phase_of(sailing, tx.now) is :arrived {
+    fail calls.invalid("That day has already passed in Fiji.", field: "arrives_on")
+  }
+
   id = tx.new_id()
   db.sailings.insert(id, sailing)
   id
+}
+
+// allow(mass-assignment): A manager sets every field of a sailing.
+export mutation update(staff: Staff, edit db: State, id: Text, edited: Edit<Sailing>) -> Sailing {
+  sailing = edited.over(access.sailing(db, staff, id))
+  for entry in access.manager(staff).orders_on(db, id) {
+    request = entry.change.request
+    obstacle = planning.obstacle(sailing, request.need) else continue
+    fail calls.invalid(
+      "“{request.title}” is ordered on this sailing, and {consequence(obstacle)}. Take back that order first."
+    )
+  }
+
+  db.sailings.put(id, sailing)
+  sailing
+}
+
+table consequence(obstacle: Obstacle) -> Str {
+  :wrong_cargo => "couldn't be carried"
+  :too_late    => "would come too late"
+  :too_early   => "would come too early"
+}
+
+// Its orders are taken back, and so are planned again.
+// allow(mass-assignment): What they saw is only compared.
+export mutation cancel(staff: Staff, edit db: State, edit tx: Tx, seen: Seen<ListedSailing>) {
+  id = seen.value.id
+  listed = listing(db, staff, id, access.sailing(db, staff, id), tx.now)
+  if listed.phase is :arrived { fail calls.invalid("That boat has already arrived.") }
+  seen.check_unchanged(listed)
+
+  for entry in access.manager(staff).orders_on(db, id) {
+    var reopened = copy entry
+    reopened.change.take_back_order()
+    db.put_change(edit tx, reopened, :canceled_sailing(listed.sailing.boat))
+  }
+
+  db.sailings.remove(id)
+}
+
+export query charter_fee(_: Staff, db: State) -> Price { db.charter_fee }
+
+export mutation set_charter_fee(_: Staff, edit db: State, fee: Edit<Price>) -> Price {
+  db.charter_fee = fee.over(db.charter_fee)
+  db.charter_fee
 }

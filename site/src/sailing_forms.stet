@@ -2,12 +2,16 @@
 import editing { Draft }
 import widgets/dialog { Dialog }
 import ../../share/boats { Cargo, Sailing }
-import ../../src/sailings
+import ../../share/money { Price }
+import ../../src/sailings { ListedSailing }
 import ./layout { Field }
 import ./parts { FormButtons }
 
-pub view NewSailingDialog(on.close) {
-  var draft = Draft<Sailing>.blank().preset((edit new) => new.carries.set(Cargo.all))
+// Most boats keep a weekly round, so the form can start from a `suggestion`.
+pub view NewSailingDialog(suggestion: Sailing? = none, on.close) {
+  var draft = Draft<Sailing>.blank().preset((edit new) => {
+    if suggestion is some(sailing) { new.set(sailing) } else { new.carries.set(Cargo.all) }
+  })
 
   <Dialog aria-label="New sailing" on.close={on.close()}>
     <form
@@ -21,6 +25,47 @@ pub view NewSailingDialog(on.close) {
       <h2>"New sailing"</h2>
       <SailingFields sailing={edit @draft}/>
       <FormButtons save="Add sailing" on.cancel={on.close()}/>
+    </form>
+  </Dialog>
+}
+
+pub view EditSailingDialog(listed: ListedSailing, on.close) {
+  var draft = Draft.of(listed.sailing)
+
+  <Dialog aria-label="Edit the sailing" on.close={on.close()}>
+    <form
+      edits={edit @draft}
+      key={listed.id}
+      on.submit={
+        await Server.sailings.update(listed.id, form)
+        on.close()
+      }
+    >
+      <h2>"Edit the sailing"</h2>
+      <SailingFields sailing={edit @draft}/>
+      <FormButtons save="Save" on.cancel={on.close()}/>
+    </form>
+  </Dialog>
+}
+
+pub view CharterFeeDialog(fee: Price, on.close) {
+  var draft = Draft.of(fee)
+
+  <Dialog aria-label="Charter fee" on.close={on.close()}>
+    <form
+      edits={edit @draft}
+      key={1}
+      on.submit={
+        await Server.sailings.set_charter_fee(form)
+        on.close()
+      }
+    >
+      <h2>"Charter fee"</h2>
+      <p class="muted">
+        "It's added to each open change that no sailing can bring. If you raise it, their payers are asked again."
+      </p>
+      <Field label="Fee (FJ$)" inputmode="decimal" value={edit @draft} required autofocus/>
+      <FormButtons save="Save" on.cancel={on.close()}/>
     </form>
   </Dialog>
 }

@@ -1,13 +1,12 @@
 // The timetable of supply boats.
 import icons { Icon }
-import widgets/relative_time { RelativeTime }
 import widgets/tabs
-import ../../share/boats { Cargo }
-import ../../share/fiji_time
-import ../../src/sailings { ListedSailing }
+import ../../share/money { dollars }
+import ../../src/home
+import ../../src/sailings
 import ./layout { Shell }
-import ./parts { CargoIcon, DateTile }
-import ./sailing_forms { NewSailingDialog }
+import ./sailing_card { SailingCard }
+import ./sailing_forms { CharterFeeDialog, NewSailingDialog }
 
 table Period | label: Str | if_empty: Str {
   coming     | "Coming"   | "No boats are due. Until you list one, every change needs a charter."
@@ -16,12 +15,15 @@ table Period | label: Str | if_empty: Str {
 
 view SailingsScreen(edit period: Period = :coming) at "/sailings" in Shell {
   live timetable = await Server.sailings.list()
+  live fee = await Server.sailings.charter_fee()
+  live open = await Server.home.open_changes()
   live shown = match @period {
     :coming => @timetable.filter(listed => listed.phase is not :arrived)
     :past => @timetable.filter(listed => listed.phase is :arrived).reversed()
   }
 
   var is_adding = false
+  var is_setting_fee = false
 
   <title>"Sailings"</title>
   <header>
@@ -29,10 +31,16 @@ view SailingsScreen(edit period: Period = :coming) at "/sailings" in Shell {
       <h1>"Sailings"</h1>
       <p>"Each change goes on the last boat that can bring it. Times are Fiji time."</p>
     </hgroup>
+    <button on.click={@is_setting_fee = true}>
+      <Icon name={icons.pencil}/>"Charter fee: {dollars(@fee)}"
+    </button>
     <button class="primary" on.click={@is_adding = true}>
       <Icon name={icons.plus}/>"Add a sailing"
     </button>
   </header>
+  if @is_setting_fee {
+    <CharterFeeDialog fee={@fee} on.close={@is_setting_fee = false}/>
+  }
   if @is_adding { <NewSailingDialog on.close={@is_adding = false}/> }
 
   <tabs.Tabs
@@ -46,31 +54,9 @@ view SailingsScreen(edit period: Period = :coming) at "/sailings" in Shell {
   </tabs.Tabs>
   <tabs.Panel id="period" class="stack">
     if @shown.is_empty() { <p class="empty">{@period.if_empty}</p> }
-    for listed in @shown { <SailingCard listed={listed}/> }
+    for listed in @shown {
+      planned = @open.filter(change => change.terms.quote?.delivery == :by_sailing(listed.id))
+      <SailingCard listed={listed} planned={planned}/>
+    }
   </tabs.Panel>
-}
-
-view SailingCard(listed: ListedSailing) {
-  live sailing = listed.sailing
-  live deadline = fiji_time.moment_text(@sailing.deadline())
-
-  <article class="card sailing" class.closed={listed.phase is not :taking_orders}>
-    <DateTile day={@sailing.arrives_on}/>
-    <div class="sailing-facts">
-      <h2>{@sailing.boat}</h2>
-      <p>
-        if listed.phase is :taking_orders {
-          <span class="deadline">"Orders close {@deadline}"</span>
-          <span class="muted">" · " <RelativeTime at={@sailing.deadline()}/></span>
-        } else {
-          <span class="deadline muted">"Orders closed {@deadline}"</span>
-        }
-      </p>
-      <p class="cargoes">
-        for cargo in Cargo.all if @sailing.carries.has(cargo) {
-          <span class="cargo"><CargoIcon cargo={cargo}/>{cargo.label}</span>
-        }
-      </p>
-    </div>
-  </article>
 }
