@@ -2,6 +2,7 @@
 // user themselves. An export that takes `Staff` is only for managers.
 import calls
 import server/backend { Staff, User }
+import server/members { Member }
 import server/private_rows
 import ../share/boats { Sailing }
 import ./history { Event }
@@ -9,13 +10,19 @@ import ./roles { Role }
 import ./state { Entry, Guest, State, Wedding }
 
 // Who is asking. Only this module can make one, so a query can't ask as someone else.
-pub check Viewer { pub readonly id: Text, is_manager: Bool }
+pub check Viewer { pub readonly id: Text, pub readonly is_manager: Bool }
 
 pub fn viewer(user: User) -> Viewer {
   Viewer { id: user.id, is_manager: user.role >= Role.manager.rank() }
 }
 
 pub fn manager(staff: Staff) -> Viewer { Viewer { id: staff.id, is_manager: true } }
+
+// For mail, which has no caller. A claim in main.stet keeps the exports from using this.
+pub fn recipient(member: Member) -> Viewer? {
+  if member.disabled { return none }
+  Viewer { id: member.id, is_manager: member.role >= Role.manager.rank() }
+}
 
 // ## Sailings
 
@@ -72,6 +79,11 @@ pub fn Viewer.find_change(self, db: State, id: Str) -> Entry? {
 pub fn Viewer.change(self, db: State, id: Str) -> Entry {
   @find_change(db, id)
     else fail calls.not_found("That isn't a change that you're asked to pay for.")
+}
+
+// Whoever may see a change may know whose wedding it's for.
+pub fn couple_of(db: State, entry: Entry) -> Text {
+  db.weddings.get(entry.wedding_id)?.couple else panic("a wedding is never removed")
 }
 
 // Those of a wedding's changes that they may see, oldest first.

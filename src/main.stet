@@ -14,6 +14,7 @@ import server/private_rows
 import server/saved_state
 import ./access
 import ./people
+import ./reminders
 import ./routes
 import ./state { database }
 
@@ -23,6 +24,9 @@ claim never uses private_rows.read_as except [
   access.Viewer.history,
   state.State.rules,
 ]
+
+// Only a reminder, which goes to that very person, may look at the changes as someone else.
+claim never uses access.recipient except [reminders.add_jobs]
 
 fn main() {
   system.private_file_modes()  // so that this machine's other users can't read what it saves

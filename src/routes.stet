@@ -11,6 +11,7 @@ import ./history
 import ./home
 import ./orders
 import ./people
+import ./reminders
 import ./reset
 import ./sailings
 import ./state { database }
@@ -38,6 +39,7 @@ pub fn add(edit router: backend.Router) {
   sailings.add_routes(edit router)
   weddings.add_routes(edit router)
   backend.add_sign_out(edit router, database)
+  reminders.add_jobs(edit router)
   router.background(() => account_mail.send_links(database))
 }
 

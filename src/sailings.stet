@@ -23,11 +23,10 @@ export query list(staff: Staff, db: State, now: Now) -> List<ListedSailing> {
 }
 
 fn listing(db: State, staff: Staff, id: Str, sailing: Sailing, now: Moment) -> ListedSailing {
-  manager = access.manager(staff)
-  orders = manager.orders_on(db, id).map(entry => Load {
+  orders = access.manager(staff).orders_on(db, id).map(entry => Load {
     change_id: entry.id,
     title: entry.change.request.title,
-    couple: manager.wedding(db, entry.wedding_id).couple,
+    couple: access.couple_of(db, entry),
   })
 
   ListedSailing { id, sailing, phase: phase_of(sailing, now), orders }

@@ -49,7 +49,7 @@ pub fn show(db: State, viewer: Viewer, entry: Entry, conditions: Conditions) -> 
   ShownChange {
     id: entry.id,
     wedding_id: entry.wedding_id,
-    couple: viewer.wedding(db, entry.wedding_id).couple,
+    couple: access.couple_of(db, entry),
     request,
     terms,
     total: request.cost + (quote?.delivery.fee() else 0),

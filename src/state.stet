@@ -12,6 +12,7 @@ import ../share/planning
 import ./change { Change, Conditions }
 import ./change_rules
 import ./history { Action, Event }
+import ./reminders { Notice }
 import ./roles { Role }
 
 // A form shows the message that follows each `where`.
@@ -62,6 +63,9 @@ pub type State {
 
   // By change id and event id. They're private in the same way.
   pub events: store.Table<(Text, Text), Private<Event>> = store.Table(),
+
+  // What each person was last mailed about, by user id.
+  pub notices: store.Table<Text, List<Notice>> = store.Table(),
 }
 
 pub State is store.Tables
@@ -109,7 +113,7 @@ pub State is saved_state.Stored {
   // This runs after every change, whichever mutation, job or sign-up made it. If a rule is broken,
   // nothing is saved. `stet prove` shows that no change can break one that says `proved require`.
   fn rules(before: State, after: State, edit tx: saved_state.Tx) {
-    State { charter_fee, names, sailings, weddings, guests, changes, events } = after
+    State { charter_fee, names, sailings, weddings, guests, changes, events, notices: _ } = after
     is_manager = tx.role >= Role.manager.rank()
 
     is_resort_untouched = charter_fee == before.charter_fee

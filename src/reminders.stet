@@ -1,0 +1,137 @@
+// Mails people about the changes that are waiting for them.
+//
+// A deadline passes without any mutation, so no mutation sends mail. A sweep looks every few
+// minutes at what each person has to do, and writes to them if any of it is news. Several changes
+// that are entered together therefore come in one mail.
+import error
+import smtp
+import server/backend
+import server/jobs
+import server/mail
+import server/members { Member }
+import server/saved_state { Tx }
+import ../share/fiji_time { day_text, moment_text }
+import ../share/money { Price, dollars }
+import ./access
+import ./account { name_of }
+import ./change { Status }
+import ./mail_settings
+import ./shown { ShownChange, show }
+import ./state { database, State }
+
+const sweep_period = 5m
+const last_call = 24h
+
+pub type Duty = answer | order | replan
+
+// What someone has been told about one change. If any of this differs, they're told again.
+pub data Notice {
+  change_id: Text,
+  revision: Int,
+  duty: Duty,
+  charter_fee: Price,
+  is_last_call: Bool,
+}
+
+// Each job holds the id of the person to write to.
+data Reminders {}
+
+Reminders is jobs.Queue { name = "reminders" }
+
+pub fn add_jobs(edit router: backend.Router) {
+  router.background(() => jobs.every(database, "look for reminders", sweep_period, sweep))
+  router.background(() => Reminders {}.run_calls(database, :one_peer, job => remind(job.value)))
+}
+
+fn sweep(edit db: State, edit tx: Tx) {
+  for member in tx.members.list().items {
+    notices = duties_of(member, db, tx.now).map(((duty, change)) => notice_of(duty, change, tx.now))
+    told = db.notices.get(member.id) else []
+    if notices.any(notice => not told.has(notice)) {
+      Reminders {}.add(edit tx, member.id, member.id)
+    }
+
+    if notices != told { db.notices.put(member.id, notices) }
+  }
+}
+
+fn duties_of(member: Member, db: State, now: Moment) -> List<(Duty, ShownChange)> {
+  viewer = access.recipient(member) else return []
+  conditions = db.conditions(now)
+  var duties = List<(Duty, ShownChange)>()
+  for entry in viewer.open_changes(db) {
+    change = show(db, viewer, entry, conditions)
+    duty = duty_for(change.needs_my_answer, viewer.is_manager, change.terms.status) else continue
+    duties.push((duty, change))
+  }
+
+  duties
+}
+
+table duty_for(needs_answer: Bool, is_manager: Bool, status: Status) -> Duty? {
+  true | _    | _         => :answer
+  _    | true | :ready    => :order
+  _    | true | :declined => :replan
+  _    | _    | _         => none
+}
+
+fn notice_of(duty: Duty, change: ShownChange, now: Moment) -> Notice {
+  Notice {
+    change_id: change.id,
+    revision: change.terms.revision,
+    duty,
+    charter_fee: change.terms.quote?.delivery.fee() else 0,
+    is_last_call: change.order_by - now <= last_call,
+  }
+}
+
+// The mail is written afresh at each try, so one that's held up never has an old amount.
+fn remind(member_id: Str) {
+  member = database.members().get(member_id) else return
+  text = letter_for(member, database.state(), Clock.now(), mail_settings.site_url()) else return
+  address =
+    smtp.Address.parse_international(member.name) else fail jobs.give_up(error.other("bad address"))
+  mailer = mail_settings.mailer()
+  message = smtp.Mail {
+    sender: smtp.Mailbox { name: "Last Boat", address: mailer.sender },
+    to: [smtp.Mailbox { name: "", address }],
+    subject: "A wedding change is waiting for you",
+    text,
+  }
+
+  with mail.Transport = mailer.relay { jobs.require_sent(mail.try_send("", message)) }
+}
+
+// Returns none if nothing is waiting for them any more.
+fn letter_for(member: Member, db: State, now: Moment, site_url: Href) -> Text? {
+  duties = duties_of(member, db, now)
+  if duties.is_empty() { return none }
+
+  var letter: Text = "Bula {name_of(db, member.id)},\n"
+  for (duty, change) in duties {
+    link: Href = "{site_url}/changes/{change.id}"
+    letter.add("\n{change.request.title}, for {change.couple}\n")
+    letter.add("{duty_text(duty, change)}\n{deadline_text(change)}\n{link}\n")
+  }
+
+  letter
+}
+
+fn duty_text(duty: Duty, change: ShownChange) -> Text {
+  match duty {
+    :answer => {
+      ask = change.ask else panic("only a payer has to answer")
+      "Please approve or decline your share of {dollars(ask.share.total())}."
+    }
+    :order => "Everyone has agreed, so it's ready to order."
+    :replan => "A payer has declined, so it needs a new plan."
+  }
+}
+
+fn deadline_text(change: ShownChange) -> Text {
+  if change.passage is some(:by_sailing(sailing)) {
+    "Orders for {sailing.boat} close {moment_text(sailing.deadline())}, Fiji time."
+  } else {
+    "No sailing can bring it by {day_text(change.request.need.needed_by)}, so it has a charter fee."
+  }
+}

@@ -1,0 +1,63 @@
+import server/scenarios { Checkpoint, checkpoint, kill, last_as_reply, start, wait }
+import ../share/boats { sailing }
+import ./main { play }
+import ./people
+import ./resort { evenly, open_resort }
+import ./sailings
+
+with scenarios
+
+fn mail_count(name: Str, since: Checkpoint) -> Int {
+  since.outgoing_calls("MAIL {name}@example.com").size
+}
+
+fn last_mail(name: Str, since: Checkpoint) -> Text {
+  last_as_reply(since.outgoing_calls("MAIL {name}@example.com")).body
+}
+
+test "each payer gets one mail with just their own changes, even across a restart" {
+  play(() => {
+    (resort, since) = (open_resort(), checkpoint())
+    _ = resort.enter(resort.orchids())
+    _ = resort.enter(evenly("Kava", 70, [resort.raj]))
+    wait(6m)
+    kill()
+    start([])
+    wait(20m)
+    expect ["raj", "mere", "sue", "ana", "admin"].map(name => mail_count(name, since))
+      == [1, 1, 0, 0, 0]
+    for words in ["share of FJ$100.00", "share of FJ$70.00", "close Tue 2 Mar, 12:00 pm"] {
+      expect last_mail("raj", since).contains(words)
+    }
+
+    expect not last_mail("mere", since).contains("Kava")
+  })
+}
+
+test "the manager is told when all have agreed, and the payers when the boat is then missed" {
+  play(() => {
+    (resort, since) = (open_resort(), checkpoint())
+    id = resort.agreed_orchids()
+    wait(6m)
+    expect last_mail("admin", since).contains("ready to order") and mail_count("raj", since) == 0
+    wait(15h)
+    expect last_mail("raj", since).contains("share of FJ$383.33")
+    expect last_mail("raj", since).contains("so it has a charter fee")
+    resort.raj.decline(id)
+    wait(6m)
+    expect last_mail("admin", since).contains("needs a new plan")
+  })
+}
+
+test "a day before the deadline there's a last call, but not for someone who is disabled" {
+  play(() => {
+    (resort, since) = (open_resort(), checkpoint())
+    _ = resort.manager.send(Server.sailings.add(sailing("Flyer", 19, 3)))
+    _ = resort.enter(resort.orchids())
+    wait(14h)
+    expect mail_count("raj", since) == 1
+    resort.manager.send(Server.people.set_disabled(resort.mere.id, true))
+    wait(2h)
+    expect mail_count("raj", since) == 2 and mail_count("mere", since) == 1
+  })
+}
