@@ -77,13 +77,22 @@ export mutation cancel(staff: Staff, edit db: State, edit tx: Tx, seen: Seen<Lis
   if listed.phase is :arrived { fail calls.invalid("That boat has already arrived.") }
   seen.check_unchanged(listed)
 
-  for entry in access.manager(staff).orders_on(db, id) {
-    var reopened = copy entry
-    reopened.change.take_back_order()
-    db.put_change(edit tx, reopened, :canceled_sailing(listed.sailing.boat))
+  take_back_orders(edit db, edit tx, access.manager(staff), listed)
+  db.sailings.remove(id)
+}
+
+fn take_back_orders(edit db: State, edit tx: Tx, manager: access.Viewer, canceled: ListedSailing) {
+  claim if succeeds {
+    state.only_takes_back(old db, db) and state.keeps_events(old db, db)
   }
 
-  db.sailings.remove(id)
+  for load in canceled.orders {
+    invariant state.only_takes_back(old db, db) and state.keeps_events(old db, db)
+
+    var entry = manager.change(db, load.change_id)
+    entry.change.take_back_order()
+    db.put_change(edit tx, entry, :canceled_sailing(canceled.sailing.boat))
+  }
 }
 
 export query charter_fee(_: Staff, db: State) -> Price { db.charter_fee }

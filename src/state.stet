@@ -199,6 +199,24 @@ fn all_edits(before: State, after: State, rule: fn(Change?, Change) -> Bool) -> 
   })
 }
 
+// Whether each change is as it was, or is an order that has been taken back.
+pub spec fn only_takes_back(before: State, after: State) -> Bool {
+  every id: Text {
+    identical(after.changes.row(id), before.changes.row(id))
+      or (before.changes.row(id) is some(was)
+        and after.changes.row(id) is some(saved)
+        and saved.owner == was.owner
+        and opened(was).stage is :ordered(_)
+        and identical(opened(saved), Change { ..opened(was), stage: :open }))
+  }
+}
+
+pub spec fn keeps_events(before: State, after: State) -> Bool {
+  every key: (Text, Text) {
+    before.events.row(key) is none or identical(after.events.row(key), before.events.row(key))
+  }
+}
+
 fn opened(stored: Private<Change>) -> Change {
   stored.read(private_rows.read_as(stored.owner)) else panic("it's read as its owner")
 }
