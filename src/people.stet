@@ -1,10 +1,10 @@
-// What staff and admins do to other people's accounts. Each can change those of a lower rank, and
-// admins can also demote or disable each other. Nobody can change their own, so an admin is always
-// left.
+// What managers and admins do to other people's accounts. Each can change those of a lower rank,
+// and admins can also demote or disable each other. Nobody can change their own, so an admin is
+// always left.
 //
 // Nothing here sets a password or an address, since whoever can do that can sign in as anyone, and
 // read what's private to them. People choose their own passwords, by a link that's mailed to them.
-import calls
+import calls { Edit }
 import server/backend { After, Staff, Tx }
 import server/members
 import server/password_reset
@@ -29,7 +29,7 @@ pub fn add_first_admin() {
 
 pub data Person {
   key id: Text,
-  name: Text,
+  name: UserName,
   email: Text,
   role: Role,
   is_invited: Bool,
@@ -67,6 +67,28 @@ Invitation is backend.Change {
     members.set_role(edit tx, member.id, @role.rank(), members.as_staff(staff), database)
     db.names.put(member.id, @name)
   }
+}
+
+// An invitation lasts a week. This ends the old link, and mails a new one.
+export mutation invite_again(staff: Staff, edit _db: State, edit tx: Tx, id: Text) {
+  member = tx.members.get(id) else fail calls.not_found("That invitation has been deleted.")
+  if not member.invited {
+    fail calls.invalid("They've already accepted their invitation.")
+  }
+
+  if member.disabled {
+    fail calls.invalid("That account is disabled. Enable it first.")
+  }
+
+  _ = password_reset.invite(edit tx, member.name, members.as_staff(staff), database)
+}
+
+// Any manager may correct anyone's name, including their own.
+export mutation rename(_: Staff, edit db: State, id: Text, edited: Edit<UserName>) -> UserName {
+  name =
+    edited.over(db.names.get(id) else fail calls.not_found("That invitation has been deleted."))
+  db.names.put(id, name)
+  name
 }
 
 // Removes someone who hasn't accepted, which ends their link and frees their address.

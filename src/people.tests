@@ -1,5 +1,5 @@
 import test_tabs { open_tab }
-import server/scenarios { TestClient, anonymous, checkpoint }
+import server/scenarios { TestClient, anonymous, checkpoint, wait }
 import ./account { mailed_code, signed_in }
 import ./main { play }
 import ./people
@@ -24,6 +24,7 @@ test "an admin invites someone as a manager, demotes them, and disables them"
   play(() => {
     (office, since) = (signed_in("admin").open_tab("/account"), checkpoint())
     office.click("People")
+    office.click("Invite someone")
     office.type("Their name", "ann")
     office.type("Their email", "ann@example.com")
     office.type("Their role", "manager")
@@ -32,9 +33,11 @@ test "an admin invites someone as a manager, demotes them, and disables them"
 
     ann = signed_in("ann")
     expect ann.send(Server.people.list()).size == 2
-    office.click("Make ann@example.com guest")
+    office.click("Manage ann@example.com")
+    office.click("Make guest")
     expect ann.send(Server.people.list()) fails e and e.kind is :forbidden
-    office.click("Disable ann@example.com")
+    office.click("Manage ann@example.com")
+    office.click("Disable")
     expect ann.send(Server.people.list()) fails e and e.kind is :signed_out
   })
 }
@@ -56,5 +59,26 @@ test "an admin can disable another, even the first, but not themselves" with sce
     ann.send(Server.people.set_disabled(id_of(ann, "admin"), true))
     expect first.send(Server.people.list()) fails e and e.kind is :signed_out
     expect ann.send(Server.people.set_disabled(ann_id, true)) fails e and e.kind is :forbidden
+  })
+}
+
+test "a manager corrects a name, and renews an invitation that has expired"
+    with scenarios, test_tabs {
+  play(() => {
+    (litia, _) = invited("litia", :manager)
+    litia.send(Server.people.invite("Vlii", "vili@example.com", :guest))
+    wait(24h * 8)
+    (office, since) = (litia.open_tab("/people"), checkpoint())
+    office.click("Manage vili@example.com")
+    office.click("Rename")
+    office.type("Their name", "Vili")
+    office.click("Save")
+    office.click("Manage vili@example.com")
+    office.click("Invite again")
+
+    anonymous().send(Server.reset.set_password(mailed_code("vili", since), "a-password"))
+    expect signed_in("vili").send(Server.account.my_name()) == "Vili"
+    expect litia.send(Server.people.invite_again(id_of(litia, "vili"))) fails e
+      and e.message.contains("already accepted")
   })
 }
