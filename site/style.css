@@ -56,9 +56,9 @@ h1 { font-size: 2rem }
 .summary > div { flex: 1 1 13rem; display: grid }
 .summary a { color: inherit; font-weight: 600; font-size: 1.05rem; text-decoration: none; overflow-wrap: anywhere }
 .summary a:hover { text-decoration: underline }
-.summary small { color: var(--muted-foreground); white-space: normal }
+.summary small { color: var(--muted-foreground) }
 .summary .chartered { color: var(--coral) }
-.summary .number { margin-inline-start: auto }
+.summary .end { margin-inline-start: auto }
 
 /* Sailings */
 .date-tile {
@@ -67,18 +67,27 @@ h1 { font-size: 2rem }
 }
 .date-tile strong { font: 600 1.75rem/1.15 var(--font-heading) }
 .sailing { display: flex; flex-wrap: wrap; align-items: start; gap: 1rem 1.25rem }
+.sailing > :is(div, ul), .sailing-facts > * { margin-block: 0 }
 .sailing.closed .date-tile { background: var(--muted); color: var(--muted-foreground) }
 .sailing-facts { flex: 1 1 11rem; display: grid; gap: .3rem }
+.manifest { flex: 1 0 100%; border-top: 1px solid var(--border) }
+.manifest li:last-child { padding-bottom: 0 }
 .cargoes { display: flex; flex-wrap: wrap; gap: .25rem 1rem; color: var(--muted-foreground); font-size: .85rem }
 .cargo { display: inline-flex; align-items: center; gap: .3rem }
 
 /* Weddings */
 .tiles { display: grid; grid-template-columns: repeat(auto-fill, minmax(min(19rem, 100%), 1fr)); gap: 1rem }
 .tile { display: flex; align-items: center; gap: 1rem; color: inherit; text-decoration: none }
+.tile h2 { margin: 0; font: 600 1.4rem var(--font-heading) }
+.tile p { margin: 0 }
 .tile:hover { border-color: var(--primary) }
 .titled { display: flex; align-items: center; gap: .6rem; font-weight: 500 }
 .titled svg { flex: none; color: var(--primary-text) }
 .stats.card > div { border: 0; padding-top: 0 }
+.stats dd { font-size: clamp(1.25rem, 5vw, 2rem) }
+.list > li { align-items: center }
+.list small { white-space: normal }
+.list a:not(:hover) { text-decoration: none }
 .list.card { padding-block: .25rem }
 
 /* A change */
@@ -92,7 +101,7 @@ h1 { font-size: 2rem }
   display: flex; flex-wrap: wrap; align-items: center; gap: 1rem;
   padding: 1rem 1.25rem; border-radius: var(--radius); background: var(--lagoon);
 }
-.answer-box p, .ask > *, .sailing p { margin: 0 }
+.answer-box p, .ask > * { margin: 0 }
 .answer-box button:not(.primary) { background: var(--card) }
 .answer-box > :first-child { flex: 1 1 16rem }
 .history { display: grid; gap: .5rem; margin: 0; padding: 0; list-style: none }

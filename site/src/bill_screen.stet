@@ -33,7 +33,7 @@ pub view BillTotals(bills: [Bill]) {
   <dl class="stats card">
     <div><dt>"Charged"</dt><dd>{dollars(bills.sum(bill => bill.charged))}</dd></div>
     <div>
-      <dt>"Approved, not yet ordered"</dt><dd>{dollars(bills.sum(bill => bill.approved))}</dd>
+      <dt>"Approved, to order"</dt><dd>{dollars(bills.sum(bill => bill.approved))}</dd>
     </div>
     <div><dt>"Awaiting an answer"</dt><dd>{dollars(bills.sum(bill => bill.asked))}</dd></div>
   </dl>

@@ -14,7 +14,7 @@ pub view BillsPanel(wedding_id: Text, bills: [Bill]) {
   live columns = [
     column("name", "Payer"),
     column("charged", "Charged"),
-    column("approved", "Approved"),
+    column("approved", "Approved, to order"),
     column("asked", "Awaiting an answer"),
   ]
   live table =

@@ -3,9 +3,11 @@ import editing { Draft }
 import router
 import time
 import ../../share/fiji_time
+import ../../share/money { dollars }
 import ../../src/change { Request }
 import ../../src/changes
 import ../../src/family
+import ../../src/sailings
 import ../../src/weddings
 import ./change_fields { ChangeFields }
 import ./layout { Shell }
@@ -14,6 +16,7 @@ import ./parts { BackLink, FormButtons }
 view NewChangeScreen(id: Text) at "/weddings/{id}/new-change" in Shell {
   live listed = await Server.weddings.one(id)
   live relatives = await Server.family.list(id)
+  live charter_fee = await Server.sailings.charter_fee()
   var today = fiji_time.date(Clock.now())
   var draft = Draft<Request>.blank().preset((edit new) => {
     new.need.cargo.set(:flowers)
@@ -24,6 +27,7 @@ view NewChangeScreen(id: Text) at "/weddings/{id}/new-change" in Shell {
   <hgroup>
     <BackLink href="/weddings/{id}" label={@listed.wedding.couple}/>
     <h1>"New change"</h1>
+    <p>"If no sailing can bring it in time, a {dollars(@charter_fee)} charter fee is added."</p>
   </hgroup>
   <form
     class="change-form"

@@ -31,7 +31,9 @@ pub view ChangeSummary(change: ShownChange) {
         {route(change)}
       </small>
     </div>
-    <strong class="number">{dollars(change.total)}</strong>
+    <span class="end">
+      <strong class="number">{dollars(change.total)}</strong><span class="muted">" in all"</span>
+    </span>
   </div>
 }
 

@@ -75,7 +75,7 @@ view WhoPays(change: ShownChange) {
 
 view History(events: [ShownEvent]) {
   <div class="card stack">
-    <h2>"History"</h2>
+    <h2>"History " <small class="muted">"in Fiji time"</small></h2>
     <ol class="history">
       for i, happened in events key i {
         <li>

@@ -27,8 +27,8 @@ pub view ChangesPanel(changes: [ShownChange], if_empty: Str) {
   live statuses = Status.all.map(it => FilterOption { value: it.name, label: status_label(it) })
   live columns = [
     column("title", "Change", cell_class: "wrap"),
-    column("status", "Status", options: @statuses),
-    column("approvals", "Approved", sortable: false),
+    column("status", "Status", options: @statuses, cell_class: "card-top"),
+    column("approvals", "Approved", sortable: false, cell_class: "wide-only"),
     column("boat", "Boat"),
     column("needed_by", "Needed by"),
     column("total", "Total"),

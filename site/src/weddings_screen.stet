@@ -1,7 +1,9 @@
 // The weddings that someone may open.
 import editing { Draft }
 import icons { Icon }
+import locale
 import router
+import time
 import widgets/dialog { Dialog }
 import ../../share/fiji_time
 import ../../src/account
@@ -28,19 +30,22 @@ view WeddingsScreen() at "/weddings" in Shell {
   </header>
   if @is_adding { <NewWeddingDialog on.close={@is_adding = false}/> }
   if @coming.is_empty() { <p class="empty">"No weddings are coming up."</p> }
-  <WeddingCards listed={@coming}/>
+  <WeddingCards listed={@coming} today={@today}/>
   if not @past.is_empty() {
     <h2>"Already married"</h2>
-    <WeddingCards listed={@past}/>
+    <WeddingCards listed={@past} today={@today}/>
   }
 }
 
-view WeddingCards(listed: [ListedWedding]) {
+view WeddingCards(listed: [ListedWedding], today: time.Date) {
   <div class="tiles">
     for item in listed {
       <a class="card tile" href="/weddings/{item.id}" aria-label={item.wedding.couple}>
         <DateTile day={item.wedding.day}/>
-        <h2>{item.wedding.couple}</h2>
+        <div>
+          <h2>{item.wedding.couple}</h2>
+          <p class="muted">{locale.relative_date(item.wedding.day, today)}</p>
+        </div>
       </a>
     }
   </div>
