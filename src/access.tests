@@ -1,15 +1,20 @@
+import calls { Edit, Seen }
 import server/access_test { Customer }
 import server/scenarios { anonymous }
 import server/two_worlds
+import ../share/boats
 import ../share/fiji_time { march }
 import ../share/shares { Payer }
 import ./account { signed_in }
 import ./change { Request, orchids }
+import ./family { Guest }
 import ./main { play }
 import ./people { invited }
-import ./resort { add_guest }
+import ./resort { add_guest, evenly, open_resort }
 import ./weddings { Wedding }
 import ./changes
+import ./sailings
+import ./orders
 
 // This fails if a user can see or change what's another's, or use what's only for staff. It finds
 // each export by itself, including any that's added later.
@@ -20,7 +25,7 @@ test "each route keeps users apart" with scenarios {
 
 // The test above lets a `:shared` route send anything. This one plays a scene twice, changing only
 // a secret, and fails if any route then sends an outsider something different.
-test "only staff can tell what a member's email address is" with scenarios {
+test "only a manager can tell what a guest's email address is" with scenarios {
   set_time_limit(5m)
   two_worlds.run(play, worlds => {
     (admin, (bo, _)) = (signed_in("admin"), invited("bo"))
@@ -29,6 +34,21 @@ test "only staff can tell what a member's email address is" with scenarios {
       outsiders: [bo, anonymous()],
       () => admin.post_call(Server.people.invite("Ann", "ann@example.com", :guest)),
       () => admin.post_call(Server.people.invite("Ann", "amy@example.com", :guest)),
+    )
+  })
+}
+
+test "a relative can't tell what the others pay for a change that isn't theirs" with scenarios {
+  set_time_limit(5m)
+  two_worlds.run(play, worlds => {
+    resort = open_resort()
+    _ = resort.enter(evenly("Kava", 70, [resort.raj, resort.sue]))
+    dearer = Request { ..resort.orchids(), title: "Fireworks", cost: 9000 }
+    _ = worlds.secretly_either(
+      owner: resort.manager,
+      outsiders: [resort.sue.client],
+      () => resort.manager.post_call(Server.changes.enter(resort.wedding_id, resort.orchids())),
+      () => resort.manager.post_call(Server.changes.enter(resort.wedding_id, dearer)),
     )
   })
 }
@@ -49,7 +69,19 @@ fn set_up_users(name: Str) -> Customer {
   wedding_id = admin.send(Server.weddings.add(Wedding { couple: "{name} & Tom", day: march(20) }))
   bride = add_guest(admin, wedding_id, name, :couple)
   request = Request { ..orchids(), title: "Orchids for {name}", payers: [Payer { id: bride.id }] }
-  _ = admin.send(Server.changes.enter(wedding_id, request))
+  boat = boats.sailing("Trader", 18, 10)
+  sailing_id = admin.send(Server.sailings.add(boat))
+  _ = admin.send(Server.sailings.update(sailing_id, Edit.of(boat, boats.sailing("Trader", 17, 10))))
+  unnamed = Guest { place: :couple, relation: "" }
+  _ = admin.send(Server.family.update(wedding_id, bride.id, Edit.of(unnamed, Guest {
+    ..unnamed,
+    relation: "Bride",
+  })))
+
+  // One change is left waiting, one is ready, and one is ordered.
+  ids = List.filled_by(3, _ => admin.send(Server.changes.enter(wedding_id, request)))
+  for id in ids[1..] { bride.approve(id) }
+  admin.send(Server.orders.place(Seen.of(admin.send(Server.changes.one(ids[2])).terms)))
   Customer {
     people: [bride.client],
     staff: [copy admin, copy clerk],  // They may see every user's data.

@@ -1,6 +1,17 @@
 // Scenes run the real main on a simulated network, disk and clock.
+import calls { Edit, Seen }
+import server/access_test { Customer }
+import server/request_search
 import server/scenarios
-import ./account { signed_in }  // so that stet eval has it
+import ../share/boats { sailing }
+import ../share/fiji_time { march }
+import ./account { signed_in }
+import ./changes
+import ./family
+import ./orders
+import ./resort { add_guest, evenly }
+import ./sailings
+import ./weddings { Wedding }
 
 // Starts the server and runs a scene. Put any settings that the server needs here, as in "LIMIT=5".
 pub fn play(scene: fn()) {
@@ -13,4 +24,31 @@ pub fn play(scene: fn()) {
   ]
 
   scenarios.run(main, settings: settings, scene)
+}
+
+// A request that broke one of `State.rules` would save nothing, but would get no explanation.
+test "no generated request breaks a rule, or panics" (seed: request_search.Seed) with scenarios {
+  set_time_limit(5m)
+  request_search.run(play, seed, busy_wedding, requests: 300)
+}
+
+// The search replays these requests in other orders, as other people and with other values.
+fn busy_wedding(name: Str) -> Customer {
+  manager = signed_in("admin")
+  wedding_id = manager.send(Server.weddings.add(Wedding { couple: "{name} & Tom", day: march(20) }))
+  bride = add_guest(manager, wedding_id, name, :couple)
+  uncle = add_guest(manager, wedding_id, "uncle-{name}", :relative)
+  (boat, delayed) = (sailing("Trader", 18, 2), sailing("Trader", 19, 2))
+  sailing_id = manager.send(Server.sailings.add(boat))
+
+  (shared, alone) = (evenly("Kava", 70, [bride, uncle]), evenly("Kava", 70, [bride]))
+  ids = [shared, alone].map(request => manager.send(Server.changes.enter(wedding_id, request)))
+  _ = manager.send(Server.changes.revise(ids[0], Edit.of(shared, alone)))
+  bride.approve(ids[0])
+  bride.decline(ids[1])
+  manager.send(Server.orders.place(Seen.of(manager.send(Server.changes.one(ids[0])).terms)))
+  manager.send(Server.orders.withdraw(Seen.of(manager.send(Server.changes.one(ids[1])).terms)))
+  _ = manager.send(Server.sailings.update(sailing_id, Edit.of(boat, delayed)))
+  manager.send(Server.family.remove(wedding_id, uncle.id))
+  Customer { people: [manager, bride.client] }
 }

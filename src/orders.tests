@@ -4,6 +4,8 @@ import server/scenarios { kill, start, wait }
 import ../share/shares { Share }
 import ./answers
 import ./change { Request }
+import ./history
+import ./home
 import ./main { play }
 import ./resort { open_resort }
 import ./shown { Ask }
@@ -130,5 +132,20 @@ test "two approvals at the same moment both count" {
     (id, payers) = (resort.enter(resort.orchids()), [resort.mere, resort.raj])
     _ = simulate(only: [], () => tasks.map_index(2, i => payers[i].approve(id)))
     expect resort.shown(id).terms.status is :ready
+  })
+}
+
+test "an order is placed and billed once, even if the server crashes or its disk fails" {
+  set_time_limit(5m)
+  play(() => {
+    resort = open_resort()
+    id = resort.agreed_orchids()
+    ordering = Server.orders.place(Seen.of(resort.shown(id).terms))
+    same_call = resort.manager.with_header("idempotency-key", "the-order")
+    _ = simulate(() => same_call.post_call(ordering))
+    same_call.send(ordering)
+    expect resort.raj.client.send(Server.home.my_bills())[0].charged == 100
+    expect resort.manager.send(Server.history.list(id)).count(it => it.text.contains("ordered"))
+      == 1
   })
 }

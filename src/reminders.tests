@@ -43,6 +43,7 @@ test "the manager is told when all have agreed, and the payers when the boat is 
     wait(15h)
     expect last_mail("raj", since).contains("share of FJ$383.33")
     expect last_mail("raj", since).contains("so it has a charter fee")
+    expect last_mail("raj", since).contains("https://app.example/changes/{id}")
     resort.raj.decline(id)
     wait(6m)
     expect last_mail("admin", since).contains("needs a new plan")
