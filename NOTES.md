@@ -6,6 +6,7 @@ The brief leaves these open. Each has the answer that the app gives today.
 - **Which sailing is "the last"?** The one that arrives latest, of those that still take orders, carry that kind of cargo and arrive in time. Of two on the same day, it's the one whose orders close later.
 - **Do two late changes share a charter?** No. The resort has one charter fee, and each late change pays all of it, so that nobody's share depends on another family's answer.
 - **What if a boat is missed after the order was placed?** The manager takes the order back, or cancels the sailing. The charges leave the bills, and the change is planned again. The app knows nothing of what a supplier may charge for that.
+- **What if a fee that they approved goes away, and then comes back?** Their approval still covers it, so they aren't asked a second time.
 - **May relatives see what the others pay?** Only on a change that they share. The couple see every share and bill of their wedding.
 - **Are payments recorded?** No. A bill lists what has been charged, and is settled outside the app.
 
@@ -14,7 +15,7 @@ The brief leaves these open. Each has the answer that the app gives today.
 ### Money
 1. The shares of a change add up to its cost exactly, with the charter fee if there is one.
 2. A change is ordered only when all of its payers have agreed.
-3. Nobody is charged more than they approved. A charter fee that's added or raised needs their agreement again.
+3. Nobody is charged more than they approved. A charter fee that they haven't approved needs their agreement again.
 4. Nobody can answer for someone else, not even a manager.
 5. An approval is for the thing that was described. It never carries over to something else.
 6. An order isn't altered. It can only be taken back whole, which takes it off every bill.
