@@ -114,6 +114,9 @@ pub fn Change.revise(edit self, request: Request) {
 }
 
 pub fn Change.answer(edit self, payer_id: Str, answer: Answer, now: Moment) {
+  claim change_rules.only_answers_for(payer_id, old self, self)
+  claim if succeeds { @answers.get(payer_id) == answer }
+
   @check_in_time(now)
   @answers[payer_id] = answer
 }
