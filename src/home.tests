@@ -56,3 +56,21 @@ test "the order desk groups the open changes, with the most urgent first" {
     expect resort.raj.client.send(Server.home.my_bills())[0].charged == 680
   })
 }
+
+test "a late change says what the charter costs, and goes back to the manager if its day passes" {
+  play(() => {
+    resort = open_resort()
+    id = resort.enter(evenly("Ice", 10, [resort.raj, resort.sue], needed_by: 1))
+    before_midnight = resort.sue.client.open_tab("/")
+    expect before_midnight.is_visible("This includes FJ$425.00 of the charter fee.")
+    expect before_midnight.texts(css(".amount")) == ["FJ$430.00"]
+    before_midnight.close()
+
+    wait(3h)
+    expect resort.sue.client.open_tab("/").is_visible("Nothing is waiting for your answer.")
+    expect not resort.sue.client.open_tab("/changes/{id}").is_visible("Decline Ice")
+    expect resort.sue.approve(id) fails e and e.message.contains("has passed")
+    expect resort.manager.open_tab("/").texts(css(".stuck .progress-text"))
+      == ["Ana & Tom · Its day has passed"]
+  })
+}

@@ -122,3 +122,19 @@ test "a sailing isn't canceled over an order that the manager hasn't seen, or on
       and e.message.contains("already passed")
   })
 }
+
+test "a sailing is listed as past from the day after it arrives" with scenarios, test_tabs {
+  play(() => {
+    manager = signed_in("admin")
+    for day in 1..=3 {
+      _ = manager.send(Server.sailings.add(sailing("Trader", day, 1)))
+    }
+
+    wait(48h)
+    tab = manager.open_tab("/sailings")
+    expect tab.texts(css(".date-tile strong")) == ["3"]
+    tab.click("Past")
+    expect tab.texts(css(".date-tile strong")) == ["2", "1"]
+    expect not tab.is_visible("Cancel Trader on Tue 2 Mar")
+  })
+}

@@ -1,5 +1,6 @@
 import test_tabs { css }
-import server/scenarios
+import server/scenarios { wait }
+import ../share/fiji_time { march }
 import ./account { signed_in }
 import ./main { play }
 import ./resort { open_resort }
@@ -60,5 +61,18 @@ test "the couple see every change, and a relative only those that they pay for" 
     expect sue.texts(css(".changes td:nth-child(4)")) == ["Trader", "Trader", "Charter"]
     expect sue.texts(css(".changes td:nth-child(5)")) == ["Fri 19 Mar", "Fri 19 Mar", "Fri 5 Mar"]
     expect sue.texts(css(".changes td:nth-child(6)")) == ["FJ$70.00", "FJ$500.00", "FJ$1,000.00"]
+  })
+}
+
+test "a wedding is still to come on its own day in Fiji" {
+  play(() => {
+    manager = signed_in("admin")
+    for day in 1..=3 {
+      _ = manager.send(Server.weddings.add(Wedding { couple: "Ana & Tom", day: march(day) }))
+    }
+
+    wait(4h)
+    tab = manager.open_tab("/weddings")
+    expect tab.texts(css(".tile p")) == ["today", "tomorrow", "yesterday"]
   })
 }
