@@ -101,7 +101,7 @@ h1 { font-size: 2rem }
   display: flex; flex-wrap: wrap; align-items: center; gap: 1rem;
   padding: 1rem 1.25rem; border-radius: var(--radius); background: var(--lagoon);
 }
-.answer-box p, .ask > * { margin: 0 }
+.answer-box p, .ask > :is(div, p) { margin: 0 }
 .answer-box button:not(.primary) { background: var(--card) }
 .answer-box > :first-child { flex: 1 1 16rem }
 .history { display: grid; gap: .5rem; margin: 0; padding: 0; list-style: none }

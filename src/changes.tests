@@ -130,3 +130,20 @@ test "when Raj declines, the manager drops him, and Mere is asked for the whole 
       .is_visible("You approved FJ$200.00, but your share has gone up, so we're asking again.")
   })
 }
+
+test "a cost may have a comma, and the next change starts from a blank form" with test_tabs {
+  play(() => {
+    resort = open_resort()
+    tab = resort.manager.open_tab("/weddings/{resort.wedding_id}/new-change")
+    tab.type("Title", "Chairs")
+    tab.type("Cost (FJ$)", "1,840")
+    tab.type("Payers", "Sue")
+    tab.click(css("[role=option]", text: "Sue"))
+    tab.click("Ask for approval")
+    expect tab.texts(css(".shares strong")) == ["FJ$1,840.00"]
+
+    tab.click("Ana & Tom")
+    tab.click("New change")
+    expect tab.value("Title") == "" and tab.count(css(".chip")) == 0
+  })
+}
