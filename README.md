@@ -3,9 +3,9 @@
 A wedding change book for an island resort in Fiji. A manager lists the supply boats and enters each change that a couple want. The app finds the last boat that can bring it, or adds a charter fee, and splits the cost. Each paying relative approves or declines their own share, and sees their running bill. If a boat is missed, they're asked again, on the page and by mail.
 
     stet build
-    ADMIN_EMAIL=you@example.com ADMIN_PASSWORD=… tmp/main    # then open http://127.0.0.1:8080
+    SMTP=log ADMIN_EMAIL=you@example.com ADMIN_PASSWORD=… tmp/main    # then open http://127.0.0.1:8080
 
-Sign in as that admin, list the sailings, and add a wedding and its family. Everyone else joins by a mailed invitation, and with no mail settings the server prints each mail in its log. An admin makes managers under People, and can demote or disable any other admin. [NOTES.md](NOTES.md) has the rules, and who may see and do what.
+Sign in as that admin, list the sailings, and add a wedding and its family. Everyone else joins by a mailed invitation, and with `SMTP=log` the server prints each mail in place of sending it. An admin makes managers under People, and can demote or disable any other admin. [NOTES.md](NOTES.md) has the rules, and who may see and do what.
 
 ## What's proved, and what's only tested
 
