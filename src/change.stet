@@ -100,6 +100,21 @@ pub fn Change.status(self, conditions: Conditions) -> Status {
 // ## What can be done to a change
 
 pub fn Change.revise(edit self, request: Request) {
+  claim succeeds == (old @stage is :open)
+  claim if succeeds { @request == request and @stage is :open }
+  claim change_rules.answers_stay_with_the_thing(old self, self)
+
+  // An edit keeps just the approvals of those who still pay for the same thing.
+  claim if succeeds and request != old @request {
+    every id: Text {
+      was = (old @answers).get(id)
+      still_stands = was is some(:approved(_))
+        and change_rules.is_same_thing(old @request, request)
+        and any payer in request.payers { payer.id == id }
+      @answers.get(id) == if still_stands { was } else { none }
+    }
+  }
+
   @check_open()
   if request == @request { return }
 
@@ -115,7 +130,10 @@ pub fn Change.revise(edit self, request: Request) {
 
 pub fn Change.answer(edit self, payer_id: Str, answer: Answer, now: Moment) {
   claim change_rules.only_answers_for(payer_id, old self, self)
+  claim change_rules.keeps_answers(old self, self)
   claim if succeeds { @answers.get(payer_id) == answer }
+  claim every id, other in old @answers { id == payer_id or @answers.get(id) == other }
+  claim identical(self, Change { ..old self, answers: @answers })
 
   @check_in_time(now)
   @answers[payer_id] = answer

@@ -2,7 +2,7 @@
 //
 // They're written from NOTES.md, and call none of the code in change.stet that they judge, so that
 // one slip can't change both. `earlier` is the change as it was, or none if it's new.
-import ./change { Change }
+import ./change { Change, Request }
 
 pub fn shares_add_up(saved: Change) -> Bool {
   :ordered(order) = saved.stage else return true
@@ -23,24 +23,48 @@ pub fn charges_are_approved(saved: Change) -> Bool {
   true
 }
 
-// An answer may be cleared by someone else, but never given or altered.
+// Nobody gives or alters another's answer. The next rule says when one may be cleared.
 pub fn only_answers_for(user_id: Str, earlier: Change?, saved: Change) -> Bool {
   saved.answers.all(
     (id, answer) => id == user_id or (earlier is some(was) and was.answers.get(id) == answer)
   )
 }
 
+// Only an edit clears an answer. It spares the approval of someone who still pays for that thing.
+pub fn keeps_answers(earlier: Change?, saved: Change) -> Bool {
+  was = earlier else return true
+  was.answers.all((id, answer) => {
+    is_outdated = answer is :declined(_)
+      or not is_same_thing(was.request, saved.request)
+      or saved.request.payers.all(payer => payer.id != id)
+    saved.answers.has(id) or (saved.request != was.request and is_outdated)
+  })
+}
+
 pub fn answers_stay_with_the_thing(earlier: Change?, saved: Change) -> Bool {
   was = earlier else return true
-  saved.answers.size == 0
-    or (saved.request.title == was.request.title
-      and saved.request.notes == was.request.notes
-      and saved.request.need.cargo == was.request.need.cargo)
+  saved.answers.size == 0 or is_same_thing(was.request, saved.request)
+}
+
+pub fn is_same_thing(a: Request, b: Request) -> Bool {
+  a.title == b.title and a.notes == b.notes and a.need.cargo == b.need.cargo
+}
+
+// An answer names the revision that its payer saw, so no two requests may share one.
+pub fn counts_edits(earlier: Change?, saved: Change) -> Bool {
+  was = earlier else return true
+  if saved.request == was.request {
+    saved.revision == was.revision
+  } else {
+    saved.revision > was.revision
+  }
 }
 
 pub fn stays_settled(earlier: Change?, saved: Change) -> Bool {
   was = earlier else return true
-  was.stage is :open or saved == was or (was.stage is :ordered(_) and saved.stage is :open)
+  was.stage is :open
+    or saved == was
+    or (was.stage is :ordered(_) and saved == Change { ..was, stage: :open })
 }
 
 pub fn only_answers_differ(earlier: Change?, saved: Change) -> Bool {

@@ -148,6 +148,11 @@ pub State is saved_state.Stored {
     kept_own = tx.keeps_rule("nobody answers for someone else", is_own)
     proved require kept_own
 
+    none_erased = all_edits(before, after, change_rules.keeps_answers)
+    kept_answers =
+      tx.keeps_rule("an answer is only cleared by an edit that outdates it", none_erased)
+    proved require kept_answers
+
     is_same_thing = all_edits(before, after, change_rules.answers_stay_with_the_thing)
     kept_thing = tx.keeps_rule("an approval never carries over to something else", is_same_thing)
     proved require kept_thing
@@ -156,6 +161,10 @@ pub State is saved_state.Stored {
     kept_settled =
       tx.keeps_rule("an order can only be taken back, and a withdrawal is final", is_settled)
     proved require kept_settled
+
+    is_counted = all_edits(before, after, change_rules.counts_edits)
+    kept_revision = tx.keeps_rule("each edit makes a new revision", is_counted)
+    proved require kept_revision
 
     is_shippable = all_edits(before, after, (_, saved) => after.is_fair_delivery(saved, tx.now))
     kept_shippable =

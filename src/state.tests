@@ -2,7 +2,7 @@
 // would notice if a rule were weakened or removed.
 import ../share/boats { sailing }
 import ../share/fiji_time { march }
-import ../share/shares { Share }
+import ../share/shares { Payer, Share }
 import ./change { Quote, agreed_orchids, on_day, orchids }
 
 // Mere and Raj have approved 200 and 100 for orchids, which the Trader can bring.
@@ -92,6 +92,32 @@ test "nobody answers for someone else" {
   expect broken_by_saving(each("mere", "litia"), saved) == "nobody answers for someone else"
 }
 
+test "nobody's approval or refusal is wiped out, by a relative or a manager" {
+  var was = agreed_orchids()
+  if each(true, false) { was.answers["raj"] = :declined("Too much") }
+  var saved = copy was
+  _ = saved.answers.swap_remove("raj")
+  expect broken_by_saving(each("mere", "raj", "litia"), saved, sample_state(was))
+    == "an answer is only cleared by an edit that outdates it"
+}
+
+test "an edit may clear a refusal, but not the approval of someone who still pays" {
+  var cheaper = Change { ..agreed_orchids(), revision: 2 }, declined = agreed_orchids()
+  cheaper.request.cost = 150
+  _ = cheaper.answers.swap_remove("raj")
+  declined.answers["raj"] = :declined("Too much")
+  expect broken_by_saving("litia", cheaper, sample_state(declined)) == ""
+  expect broken_by_saving("litia", cheaper).contains("only cleared by an edit")
+  cheaper.request.payers = [Payer { id: "mere" }]
+  expect broken_by_saving("litia", cheaper) == ""
+}
+
+test "each edit makes a new revision" {
+  var saved = agreed_orchids()
+  if each(true, false) { saved.request.cost = 150 } else { saved.revision = 0 }
+  expect broken_by_saving("litia", saved) == "each edit makes a new revision"
+}
+
 test "an approval never carries over to something else" {
   var saved = agreed_orchids()
   saved.request.title = "Fireworks"
@@ -103,6 +129,10 @@ test "an order can only be taken back, and a withdrawal is final" {
   expect broken_by_saving("litia", agreed_orchids(), sample_state(ordered)) == ""
   expect broken_by_saving("litia", withdrawn, sample_state(ordered)).contains("only be taken back")
   expect broken_by_saving("litia", agreed_orchids(), sample_state(withdrawn)).contains("is final")
+
+  var edited_too = Change { ..agreed_orchids(), revision: 2 }
+  edited_too.request.cost = 150
+  expect broken_by_saving("litia", edited_too, sample_state(ordered)).contains("only be taken back")
 }
 
 test "an order goes by a sailing that can bring it, if any can" {
@@ -133,7 +163,11 @@ test "no order is left on a sailing that can't bring it" {
 test "every payer belongs to the wedding" {
   rule = "every payer belongs to the wedding"
   expect broken_rule("litia", db => db.guests.remove(("wedding", "raj"))) == rule
-  expect broken_by_saving("litia", Change { request: orchids("mere", "zoe") }) == rule
+  expect broken_by_saving(
+    "litia",
+    Change { request: orchids("mere", "zoe"), revision: 2 },
+    sample_state(Change { request: orchids() }),
+  ) == rule
 }
 
 test "history is never rewritten" {
