@@ -39,22 +39,34 @@ pub fn can_bring(sailing: Sailing, need: Need, now: Moment) -> Bool {
 
 // `timetable` has each sailing with its id, in any order.
 pub fn plan(need: Need, timetable: [(Text, Sailing)], charter_fee: Price, now: Moment) -> Delivery {
-  // A sailing that's chosen can bring it, and no other that can arrives later.
-  claim if result is :by_sailing(id) {
-    any chosen in timetable {
-      chosen.0 == id and can_bring(chosen.1, need, now) and every other in timetable {
-        if can_bring(other.1, need, now) { other.1.arrives_on <= chosen.1.arrives_on }
-      }
-    }
-  }
-
-  // Nobody pays for a charter while a sailing could bring it.
-  claim if result is :by_charter(fee) {
-    fee == charter_fee and every other in timetable { not can_bring(other.1, need, now) }
-  }
+  claim is_best_plan(result, need, timetable, charter_fee, now)
 
   usable = timetable.filter(listed => can_bring(listed.1, need, now))
   last = usable.max_by(listed => (listed.1.arrives_on, listed.1.deadline()))
     else return :by_charter(charter_fee)
   :by_sailing(last.0)
+}
+
+// The claims and the store's rules judge `plan` by this, so `plan` doesn't call it.
+pub fn is_best_plan(
+  delivery: Delivery,
+  need: Need,
+  timetable: [(Text, Sailing)],
+  charter_fee: Price,
+  now: Moment,
+) -> Bool {
+  match delivery {
+    // A sailing that's chosen can bring it, and no other that can is later.
+    :by_sailing(id) => timetable.any(chosen => chosen.0 == id and can_bring(chosen.1, need, now)
+      and timetable.all(other => not (can_bring(other.1, need, now) and is_later(other.1, chosen.1))))
+
+    // Nobody pays for a charter while a sailing could bring it.
+    :by_charter(fee) =>
+      fee == charter_fee and timetable.all(other => not can_bring(other.1, need, now))
+  }
+}
+
+fn is_later(sailing: Sailing, other: Sailing) -> Bool {
+  other.arrives_on < sailing.arrives_on
+    or (other.arrives_on == sailing.arrives_on and other.deadline() < sailing.deadline())
 }

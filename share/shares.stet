@@ -34,20 +34,27 @@ pub fn split(cost: Price, charter_fee: Price, payers: Payers) -> List<Share> {
   claim result.size == payers.size
   claim result.sum(share => share.goods.units) == cost.units
   claim result.sum(share => share.charter.units) == charter_fee.units
-
-  // Nobody's part of either is as much as a cent away from their exact proportion.
-  claim every i in 0..payers.size {
-    is_in_proportion(result[i].goods, cost, payers[i], payers)
-      and is_in_proportion(result[i].charter, charter_fee, payers[i], payers)
-  }
+  claim are_in_proportion(result, cost, charter_fee, payers)
 
   (goods, charter) = (divide(cost, payers), divide(charter_fee, payers))
   List.filled_by(payers.size, i => Share { goods: goods[i], charter: charter[i] })
 }
 
-spec fn is_in_proportion(part: Fjd, amount: Fjd, payer: Payer, payers: [Payer]) -> Bool {
-  all_parts = payers.sum(other => other.parts)
-  error = part.units * all_parts - amount.units * payer.parts
+// Whether each payer's part of the cost, and of the fee, is less than a cent from their exact
+// proportion. This is for the claims and the store's rules.
+pub fn are_in_proportion(shares: [Share], cost: Price, fee: Price, payers: Payers) -> Bool {
+  all_parts = payers.sum(payer => payer.parts)
+  for i, payer in payers {
+    share = shares.get(i) else return false
+    if not is_in_proportion(share.goods, cost, payer.parts, all_parts) { return false }
+    if not is_in_proportion(share.charter, fee, payer.parts, all_parts) { return false }
+  }
+
+  true
+}
+
+fn is_in_proportion(part: Price, amount: Price, parts: Parts, all_parts: Int) -> Bool {
+  error = part.units * all_parts - amount.units * parts
   -all_parts < error < all_parts
 }
 

@@ -68,6 +68,7 @@ pub fn Viewer.find_change(self, db: State, id: Str) -> Entry? {
     db.guests.row((entry.wedding_id, @id)) is some(guest)
       and (guest.place is :couple or any payer in entry.change.request.payers { payer.id == @id })
   }
+  claim if result is some(entry) { entry.id == id and db.has_saved(entry) }
 
   stored = try db.changes.get(id)
   change = try stored.read(private_rows.read_as(stored.owner))
@@ -77,6 +78,8 @@ pub fn Viewer.find_change(self, db: State, id: Str) -> Entry? {
 }
 
 pub fn Viewer.change(self, db: State, id: Str) -> Entry {
+  claim if succeeds { result.id == id and db.has_saved(result) }
+
   @find_change(db, id)
     else fail calls.not_found("That isn't a change that you're asked to pay for.")
 }

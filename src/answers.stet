@@ -3,7 +3,8 @@ import calls { Seen }
 import server/backend { Tx, User }
 import ../share/money { dollars }
 import ./access
-import ./change { Answer, Note }
+import ./change { Answer, Change, Note }
+import ./change_rules
 import ./shown { Ask }
 import ./state { State }
 
@@ -16,6 +17,18 @@ export mutation decline(user: User, edit db: State, edit tx: Tx, seen: Seen<Ask>
 }
 
 fn record(user: User, edit db: State, edit tx: Tx, seen: Seen<Ask>, answer: Answer) {
+  spec id = seen.value.change_id
+  claim if succeeds {
+    state.only_edits(id, old db, db)
+      and (old db).saved_change(id) is some(was)
+      and db.saved_change(id) is some(saved)
+      and was.stage is :open
+      and identical(saved, Change { ..was, answers: saved.answers })
+      and saved.answers.get(tx.user_id) == answer
+      and change_rules.only_answers_for(tx.user_id, was, saved)
+      and change_rules.keeps_answers(was, saved)
+  }
+
   var entry = access.viewer(user).change(db, seen.value.change_id)
   entry.change.check_open()
   ask = shown.ask_of(entry, tx.user_id, db.conditions(tx.now))

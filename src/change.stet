@@ -42,17 +42,24 @@ pub type Standing = unanswered | asked_again | agreed | declined
 pub type Status = ready | declined | overdue | waiting | ordered | withdrawn
 
 pub fn Request.quote(self, conditions: Conditions) -> Quote {
-  claim adds_up(result, self)
+  claim result.shares.size == @payers.size
+  claim is_fair_quote(result, self, conditions)
 
   delivery = planning.plan(@need, conditions.timetable, conditions.charter_fee, conditions.now)
   Quote { shares: split(@cost, delivery.fee(), @payers), delivery }
 }
 
-// Whether each payer has a share, and those total the cost and any charter fee exactly.
-spec fn adds_up(quote: Quote, request: Request) -> Bool {
-  quote.shares.size == request.payers.size
+// Whether it goes by the best plan, and each payer has a share in proportion to their parts, and
+// those total the cost and any charter fee exactly.
+spec fn is_fair_quote(quote: Quote, request: Request, conditions: Conditions) -> Bool {
+  opaque
+
+  Conditions { timetable, charter_fee, now } = conditions
+  fee = quote.delivery.fee()
+  planning.is_best_plan(quote.delivery, request.need, timetable, charter_fee, now)
+    and shares.are_in_proportion(quote.shares, request.cost, fee, request.payers)
     and quote.shares.sum(share => share.goods.units) == request.cost.units
-    and quote.shares.sum(share => share.charter.units) == quote.delivery.fee().units
+    and quote.shares.sum(share => share.charter.units) == fee.units
 }
 
 pub fn Request.is_paid_by(self, person_id: Str) -> Bool {
@@ -143,7 +150,11 @@ pub fn Change.order(edit self, conditions: Conditions) {
   // The store's rules would all hold if every order were refused, so this says when one isn't.
   claim succeeds == ((old self).status(conditions) is :ready)
   claim if succeeds { @stage == :ordered(@request.quote(conditions)) }
+  claim identical(self, Change { ..old self, stage: @stage })
+  claim if succeeds { change_rules.shares_add_up(self) }
+  claim if succeeds { change_rules.shares_follow_parts(self) }
   claim if succeeds { change_rules.charges_are_approved(self) }
+  claim if succeeds { change_rules.goes_the_best_way(self, conditions) }
 
   @check_in_time(conditions.now)
   quote = @request.quote(conditions)

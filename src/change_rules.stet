@@ -2,14 +2,32 @@
 //
 // They're written from NOTES.md, and call none of the code in change.stet that they judge, so that
 // one slip can't change both. `earlier` is the change as it was, or none if it's new.
-import ./change { Change, Request }
+import ../share/money { Price }
+import ../share/planning { Delivery }
+import ../share/shares
+import ./change { Change, Conditions, Request }
 
 pub fn shares_add_up(saved: Change) -> Bool {
   :ordered(order) = saved.stage else return true
-  fee = if order.delivery is :by_charter(charged) { charged.units } else { 0 }
   order.shares.size == saved.request.payers.size
     and order.shares.sum(share => share.goods.units) == saved.request.cost.units
-    and order.shares.sum(share => share.charter.units) == fee
+    and order.shares.sum(share => share.charter.units) == fee_of(order.delivery).units
+}
+
+pub fn shares_follow_parts(saved: Change) -> Bool {
+  :ordered(order) = saved.stage else return true
+  request = saved.request
+  shares.are_in_proportion(order.shares, request.cost, fee_of(order.delivery), request.payers)
+}
+
+pub fn goes_the_best_way(saved: Change, conditions: Conditions) -> Bool {
+  :ordered(order) = saved.stage else return true
+  Conditions { timetable, charter_fee, now } = conditions
+  planning.is_best_plan(order.delivery, saved.request.need, timetable, charter_fee, now)
+}
+
+fn fee_of(delivery: Delivery) -> Price {
+  if delivery is :by_charter(fee) { fee } else { 0 }
 }
 
 pub fn charges_are_approved(saved: Change) -> Bool {

@@ -4,11 +4,28 @@ import calls { Seen }
 import server/backend { Staff, Tx }
 import ./access
 import ./change { Change }
+import ./change_rules
 import ./history { Action }
 import ./shown { Terms, terms_of }
 import ./state { State }
 
 export mutation place(staff: Staff, edit db: State, edit tx: Tx, seen: Seen<Terms>) {
+  spec id = seen.value.change_id
+  claim if succeeds {
+    state.only_edits(id, old db, db)
+      and (old db).saved_change(id) is some(was)
+      and db.saved_change(id) is some(saved)
+      and was.stage is :open
+      and identical(saved, Change { ..was, stage: saved.stage })
+  }
+
+  claim if succeeds and db.saved_change(id) is some(saved) {
+    change_rules.shares_add_up(saved)
+      and change_rules.charges_are_approved(saved)
+      and change_rules.shares_follow_parts(saved)
+      and change_rules.goes_the_best_way(saved, db.conditions(tx.now))
+  }
+
   var entry = access.manager(staff).change(db, seen.value.change_id)
   conditions = db.conditions(tx.now)
   terms = terms_of(entry, conditions)
@@ -25,6 +42,14 @@ fn order_record(db: State, placed: Change) -> Action {
 
 // For an order that was placed by mistake, or that was left on the wharf.
 export mutation take_back(staff: Staff, edit db: State, edit tx: Tx, seen: Seen<Terms>) {
+  spec id = seen.value.change_id
+  claim if succeeds {
+    state.only_edits(id, old db, db)
+      and (old db).saved_change(id) is some(was)
+      and was.stage is :ordered(_)
+      and identical(db.saved_change(id), some(Change { ..was, stage: :open }))
+  }
+
   var entry = access.manager(staff).change(db, seen.value.change_id)
   terms = terms_of(entry, db.conditions(tx.now))
   entry.change.take_back_order()
@@ -33,6 +58,14 @@ export mutation take_back(staff: Staff, edit db: State, edit tx: Tx, seen: Seen<
 }
 
 export mutation withdraw(staff: Staff, edit db: State, edit tx: Tx, seen: Seen<Terms>) {
+  spec id = seen.value.change_id
+  claim if succeeds {
+    state.only_edits(id, old db, db)
+      and (old db).saved_change(id) is some(was)
+      and was.stage is :open
+      and identical(db.saved_change(id), some(Change { ..was, stage: :withdrawn }))
+  }
+
   var entry = access.manager(staff).change(db, seen.value.change_id)
   terms = terms_of(entry, db.conditions(tx.now))
   entry.change.withdraw()

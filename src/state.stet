@@ -79,6 +79,11 @@ pub fn State.add_change(edit self, edit tx: saved_state.Tx, entry: Entry, action
 }
 
 pub fn State.put_change(edit self, edit tx: saved_state.Tx, entry: Entry, action: Action) {
+  claim @has_saved(entry)
+  claim if (old @changes).row(entry.id)?.owner == entry.wedding_id {
+    only_edits(entry.id, old self, self)
+  }
+
   @changes.put(entry.id, Private(entry.wedding_id, entry.change))
   @record(edit tx, entry, action)
 }
@@ -89,6 +94,10 @@ fn State.record(edit self, edit tx: saved_state.Tx, entry: Entry, action: Action
 }
 
 pub fn State.conditions(self, now: Moment) -> Conditions {
+  // The mutations and the rules both call this, so only this claim would notice a slip in it.
+  claim result.timetable == @sailings.entries()
+  claim result.charter_fee == @charter_fee and result.now == now
+
   Conditions { timetable: @sailings.all().to_list(), charter_fee: @charter_fee, now }
 }
 
@@ -140,6 +149,11 @@ pub State is saved_state.Stored {
     kept_approved = tx.keeps_rule("every payer has approved all that they're charged", is_approved)
     proved require kept_approved
 
+    is_in_proportion =
+      all_edits(before, after, (_, saved) => change_rules.shares_follow_parts(saved))
+    kept_parts = tx.keeps_rule("an order's shares are in proportion to the parts", is_in_proportion)
+    proved require kept_parts
+
     is_own = all_edits(
       before,
       after,
@@ -166,9 +180,13 @@ pub State is saved_state.Stored {
     kept_revision = tx.keeps_rule("each edit makes a new revision", is_counted)
     proved require kept_revision
 
-    is_shippable = all_edits(before, after, (_, saved) => after.is_fair_delivery(saved, tx.now))
+    is_shippable = all_edits(
+      before,
+      after,
+      (_, saved) => change_rules.goes_the_best_way(saved, after.conditions(tx.now)),
+    )
     kept_shippable =
-      tx.keeps_rule("an order goes by a sailing that can bring it, if any can", is_shippable)
+      tx.keeps_rule("an order goes by the last sailing that can bring it, if any can", is_shippable)
     proved require kept_shippable
 
     stays = changes.all_changes(
@@ -208,6 +226,16 @@ fn all_edits(before: State, after: State, rule: fn(Change?, Change) -> Bool) -> 
   })
 }
 
+// Whether all that has happened since `before` is an edit to one change, and to the history.
+pub spec fn only_edits(id: Str, before: State, after: State) -> Bool {
+  identical(after, State { ..before, changes: after.changes, events: after.events })
+    and after.changes.differs_only_at(before.changes, id)
+    and before.changes.row(id) is some(was)
+    and after.changes.row(id) is some(saved)
+    and saved.owner == was.owner
+    and keeps_events(before, after)
+}
+
 // Whether each change is as it was, or is an order that has been taken back.
 pub spec fn only_takes_back(before: State, after: State) -> Bool {
   every id: Text {
@@ -226,18 +254,16 @@ pub spec fn keeps_events(before: State, after: State) -> Bool {
   }
 }
 
-fn opened(stored: Private<Change>) -> Change {
-  stored.read(private_rows.read_as(stored.owner)) else panic("it's read as its owner")
+// For claims, which may look inside any private row.
+pub spec fn State.saved_change(self, id: Str) -> Change? { @changes.row(id).map(opened) }
+
+pub spec fn State.has_saved(self, entry: Entry) -> Bool {
+  @changes.row(entry.id)?.owner == entry.wedding_id
+    and identical(@saved_change(entry.id), some(entry.change))
 }
 
-fn State.is_fair_delivery(self, saved: Change, now: Moment) -> Bool {
-  :ordered(order) = saved.stage else return true
-  need = saved.request.need
-  match order.delivery {
-    :by_sailing(id) => @sailings.get(id) is some(sailing) and planning.can_bring(sailing, need, now)
-    :by_charter(fee) => fee == @charter_fee
-      and not @sailings.all().to_list().any(listed => planning.can_bring(listed.1, need, now))
-  }
+fn opened(stored: Private<Change>) -> Change {
+  stored.read(private_rows.read_as(stored.owner)) else panic("it's read as its owner")
 }
 
 fn State.can_bring_its_orders(self, sailing_id: Str) -> Bool {

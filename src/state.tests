@@ -135,8 +135,23 @@ test "an order can only be taken back, and a withdrawal is final" {
   expect broken_by_saving("litia", edited_too, sample_state(ordered)).contains("only be taken back")
 }
 
+test "an order's shares are in proportion to the parts, even if both approved more" {
+  var generous = agreed_orchids(), uneven = on_trader(199.99, 100.01)
+  generous.answers["raj"] = :approved(Share { goods: 300, charter: 0 })
+  uneven.answers = generous.answers
+  expect broken_by_saving("litia", uneven, sample_state(generous)).contains("in proportion")
+}
+
+test "an order doesn't go by a sailing if another arrives or closes later" {
+  var before = sample_state()
+  before.sailings.put("flyer", each(sailing("Flyer", 19, 5), sailing("Flyer", 18, 11)))
+  expect broken_by_saving("litia", on_trader(200, 100), before).contains("the last sailing")
+  before.sailings.put("flyer", sailing("Flyer", 20, 11))  // This one is too late to be of use.
+  expect broken_by_saving("litia", on_trader(200, 100), before) == ""
+}
+
 test "an order goes by a sailing that can bring it, if any can" {
-  rule = "an order goes by a sailing that can bring it, if any can"
+  rule = "an order goes by the last sailing that can bring it, if any can"
   expect broken_by_saving("litia", on_trader(200, 100), day: 11) == rule
 
   var before = sample_state(agreed_orchids(11))
