@@ -9,24 +9,40 @@ import ./shown { Ask }
 import ./state { State }
 
 export mutation approve(user: User, edit db: State, edit tx: Tx, seen: Seen<Ask>) {
+  claim if succeeds { has_answered(db, tx.user_id, seen.value, :approved(seen.value.share)) }
+
   record(user, edit db, edit tx, seen, :approved(seen.value.share))
 }
 
 export mutation decline(user: User, edit db: State, edit tx: Tx, seen: Seen<Ask>, reason: Note) {
+  claim if succeeds { has_answered(db, tx.user_id, seen.value, :declined(reason)) }
+
   record(user, edit db, edit tx, seen, :declined(reason))
+}
+
+// Whether this is their saved answer, to the very revision that they were shown.
+spec fn has_answered(db: State, payer_id: Str, seen: Ask, answer: Answer) -> Bool {
+  db.saved_change(seen.change_id) is some(saved)
+    and saved.revision == seen.revision
+    and saved.answers.get(payer_id) == answer
 }
 
 fn record(user: User, edit db: State, edit tx: Tx, seen: Seen<Ask>, answer: Answer) {
   spec id = seen.value.change_id
+  proved require answer is not :approved(_) or answer == :approved(seen.value.share)
+  claim if succeeds { has_answered(db, tx.user_id, seen.value, answer) }
   claim if succeeds {
     state.only_edits(id, old db, db)
       and (old db).saved_change(id) is some(was)
       and db.saved_change(id) is some(saved)
       and was.stage is :open
       and identical(saved, Change { ..was, answers: saved.answers })
-      and saved.answers.get(tx.user_id) == answer
       and change_rules.only_answers_for(tx.user_id, was, saved)
       and change_rules.keeps_answers(was, saved)
+  }
+
+  claim if succeeds and db.saved_change(id) is some(saved) {
+    change_rules.is_fair_answer(tx.user_id, answer, saved.request, db.conditions(tx.now))
   }
 
   var entry = access.viewer(user).change(db, seen.value.change_id)

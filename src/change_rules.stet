@@ -2,10 +2,11 @@
 //
 // They're written from NOTES.md, and call none of the code in change.stet that they judge, so that
 // one slip can't change both. `earlier` is the change as it was, or none if it's new.
+import ../share/fiji_time
 import ../share/money { Price }
 import ../share/planning { Delivery }
 import ../share/shares
-import ./change { Change, Conditions, Request }
+import ./change { Answer, Change, Conditions, Request }
 
 pub fn shares_add_up(saved: Change) -> Bool {
   :ordered(order) = saved.stage else return true
@@ -46,6 +47,25 @@ pub fn only_answers_for(user_id: Str, earlier: Change?, saved: Change) -> Bool {
   saved.answers.all(
     (id, answer) => id == user_id or (earlier is some(was) and was.answers.get(id) == answer)
   )
+}
+
+// Only a payer's answer is saved, and only while the change is open and in time.
+pub fn answers_what_is_asked(earlier: Change?, saved: Change, conditions: Conditions) -> Bool {
+  saved.answers.all(
+    (id, answer) => (earlier is some(was) and was.answers.get(id) == answer)
+      or (saved.stage is :open and is_fair_answer(id, answer, saved.request, conditions))
+  )
+}
+
+// An approval is of exactly the share that this payer is asked for at this moment.
+pub fn is_fair_answer(id: Str, answer: Answer, request: Request, conditions: Conditions) -> Bool {
+  Conditions { timetable, charter_fee, now } = conditions
+  position = request.payers.find_where(payer => payer.id == id) else return false
+  if request.need.needed_by < fiji_time.date(now) { return false }
+
+  :approved(share) = answer else return true
+  fee = fee_of(planning.plan(request.need, timetable, charter_fee, now))
+  shares.split(request.cost, fee, request.payers).get(position) == share
 }
 
 // Only an edit clears an answer. It spares the approval of someone who still pays for that thing.

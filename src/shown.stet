@@ -7,6 +7,7 @@ import ../share/shares { Share }
 import ./access { Viewer }
 import ./account { name_of }
 import ./change { Conditions, Quote, Request, Standing, Status }
+import ./change_rules
 import ./state { Entry, State }
 
 // `missed` is a boat that's still to come and would have done, but whose orders have closed.
@@ -80,6 +81,17 @@ pub fn terms_of(entry: Entry, conditions: Conditions) -> Terms {
 }
 
 pub fn ask_of(entry: Entry, payer_id: Str, conditions: Conditions) -> Ask? {
+  claim if result is some(ask) { ask.change_id == entry.id and ask.revision == entry.change.revision }
+
+  // While it's open and in time, a payer is asked for the one share that the store will accept.
+  claim if entry.change.stage is :open and not entry.change.request.is_overdue(conditions.now) {
+    if result is some(ask) {
+      change_rules.is_fair_answer(payer_id, :approved(ask.share), entry.change.request, conditions)
+    } else {
+      not entry.change.request.is_paid_by(payer_id)
+    }
+  }
+
   share = try entry.change.request.share_of(payer_id, try entry.change.quote(conditions))
   Ask {
     change_id: entry.id,

@@ -162,6 +162,19 @@ pub State is saved_state.Stored {
     kept_own = tx.keeps_rule("nobody answers for someone else", is_own)
     proved require kept_own
 
+    is_as_asked = all_edits(
+      before,
+      after,
+      (earlier, saved) => change_rules.answers_what_is_asked(
+        earlier,
+        saved,
+        after.conditions(tx.now),
+      ),
+    )
+    kept_asked =
+      tx.keeps_rule("only a payer answers, and only for the share that they're asked", is_as_asked)
+    proved require kept_asked
+
     none_erased = all_edits(before, after, change_rules.keeps_answers)
     kept_answers =
       tx.keeps_rule("an answer is only cleared by an edit that outdates it", none_erased)

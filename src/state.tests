@@ -3,7 +3,7 @@
 import ../share/boats { sailing }
 import ../share/fiji_time { march }
 import ../share/shares { Payer, Share }
-import ./change { Quote, agreed_orchids, on_day, orchids }
+import ./change { Answer, Quote, agreed_orchids, on_day, orchids }
 
 // Mere and Raj have approved 200 and 100 for orchids, which the Trader can bring.
 fn sample_state(orchids_now: Change = agreed_orchids()) -> State {
@@ -87,9 +87,27 @@ test "every payer has approved all that they're charged" {
 
 test "nobody answers for someone else" {
   var saved = agreed_orchids()
-  saved.answers["raj"] = :approved(Share { goods: 300, charter: 900 })
-  expect broken_by_saving("raj", saved) == ""
-  expect broken_by_saving(each("mere", "litia"), saved) == "nobody answers for someone else"
+  saved.answers["raj"] =
+    each(Answer.approved(Share { goods: 100, charter: 283.33 }), Answer.declined(""))
+  expect broken_by_saving("raj", saved, day: 11) == ""
+  expect broken_by_saving(each("mere", "litia"), saved, day: 11)
+    == "nobody answers for someone else"
+}
+
+const only_as_asked = "only a payer answers, and only for the share that they're asked"
+
+test "an approval of more or less than Raj is asked for isn't saved" {
+  var saved = agreed_orchids()
+  (goods, charter) = each<(Price, Price)>((100.01, 0), (99.99, 0), (200, 0), (100, 283.33))
+  saved.answers["raj"] = :approved(Share { goods, charter })
+  expect broken_by_saving("raj", saved) == only_as_asked
+}
+
+test "an answer isn't saved from someone who doesn't pay, or after the day has passed" {
+  (user_id, day) = each(("sue", 1), ("raj", 20))
+  var saved = agreed_orchids()
+  saved.answers[user_id] = :declined("")
+  expect broken_by_saving(user_id, saved, day: day) == only_as_asked
 }
 
 test "nobody's approval or refusal is wiped out, by a relative or a manager" {
