@@ -24,7 +24,7 @@ pub fn Share.total(self) -> Fjd { @goods + @charter }
 pub fn Share.covers(self, asked: Share) -> Bool {
   claim if result { asked.goods + asked.charter <= @goods + @charter }
   claim if asked.charter > @charter { not result }
-  claim if asked == self { result }
+  claim if asked.goods <= @goods and asked.charter <= @charter { result }
 
   asked.goods <= @goods and asked.charter <= @charter
 }

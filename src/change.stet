@@ -95,6 +95,14 @@ fn Change.standings(self, quote: Quote) -> List<Standing> {
 }
 
 pub fn Change.status(self, conditions: Conditions) -> Status {
+  spec is_in_time = fiji_time.date(conditions.now) <= @request.need.needed_by
+  spec is_live = @stage is :open and is_in_time
+  claim (result is :ordered) == (@stage is :ordered(_))
+  claim (result is :withdrawn) == (@stage is :withdrawn)
+  claim (result is :overdue) == (@stage is :open and not is_in_time)
+  claim (result is :declined) == (is_live and @is_declined())
+  claim (result is :ready) == (is_live and @is_agreed(@request.quote(conditions)))
+
   if @stage is :withdrawn { return :withdrawn }
   if @stage is :ordered(_) { return :ordered }
   if @request.is_overdue(conditions.now) { return :overdue }
@@ -102,6 +110,21 @@ pub fn Change.status(self, conditions: Conditions) -> Status {
   standings = @standings(@request.quote(conditions))
   if standings.has(:declined) { return :declined }
   if standings.all(standing => standing is :agreed) { :ready } else { :waiting }
+}
+
+spec fn Change.is_declined(self) -> Bool {
+  any payer in @request.payers { @answers.get(payer.id) is some(:declined(_)) }
+}
+
+// Whether every payer has approved at least their part of the cost, and at least their part of the
+// fee.
+spec fn Change.is_agreed(self, quote: Quote) -> Bool {
+  every i, payer in @request.payers {
+    @answers.get(payer.id) is some(:approved(approved))
+      and quote.shares.get(i) is some(asked)
+      and asked.goods <= approved.goods
+      and asked.charter <= approved.charter
+  }
 }
 
 // ## What can be done to a change
