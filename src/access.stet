@@ -13,6 +13,9 @@ import ./state { Entry, Guest, State, Wedding }
 pub check Viewer { pub readonly id: Text, pub readonly is_manager: Bool }
 
 pub fn viewer(user: User) -> Viewer {
+  claim result.id == user.id
+  claim if user.role == Role.guest.rank() { not result.is_manager }
+
   Viewer { id: user.id, is_manager: user.role >= Role.manager.rank() }
 }
 
@@ -62,12 +65,18 @@ fn Viewer.may_open(self, db: State, wedding_id: Str) -> Bool {
 
 // ## Changes
 
+// A manager sees every change, the couple those of their wedding, and a relative those that they pay for.
+pub spec fn Viewer.may_see(self, db: State, change_id: Str) -> Bool {
+  stored = db.changes.row(change_id) else return false
+  change = db.saved_change(change_id) else return false
+  if @is_manager { return true }
+  guest = db.guests.row((stored.owner, @id)) else return false
+  guest.place is :couple or any payer in change.request.payers { payer.id == @id }
+}
+
 // Returns none if there's no such change, or they may not see it.
 pub fn Viewer.find_change(self, db: State, id: Str) -> Entry? {
-  claim if result is some(entry) and not @is_manager {
-    db.guests.row((entry.wedding_id, @id)) is some(guest)
-      and (guest.place is :couple or any payer in entry.change.request.payers { payer.id == @id })
-  }
+  claim (result is not none) == @may_see(db, id)
   claim if result is some(entry) { entry.id == id and db.has_saved(entry) }
 
   stored = try db.changes.get(id)
@@ -78,6 +87,7 @@ pub fn Viewer.find_change(self, db: State, id: Str) -> Entry? {
 }
 
 pub fn Viewer.change(self, db: State, id: Str) -> Entry {
+  claim succeeds == @may_see(db, id)
   claim if succeeds { result.id == id and db.has_saved(result) }
 
   @find_change(db, id)
@@ -111,7 +121,7 @@ pub fn Viewer.orders_on(self, db: State, sailing_id: Str) -> List<Entry> {
 }
 
 pub fn Viewer.history(self, db: State, change_id: Str) -> List<Event> {
-  claim succeeds == (@find_change(db, change_id) is not none)
+  claim succeeds == @may_see(db, change_id)
 
   reader = private_rows.read_as(@change(db, change_id).wedding_id)
   db.events.all().under(change_id).values().filter_map(stored => copy stored.read(reader))

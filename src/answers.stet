@@ -6,7 +6,7 @@ import ./access
 import ./change { Answer, Change, Note }
 import ./change_rules
 import ./shown { Ask }
-import ./state { State }
+import ./state { Entry, State }
 
 export mutation approve(user: User, edit db: State, edit tx: Tx, seen: Seen<Ask>) {
   claim if succeeds { has_answered(db, tx.user_id, seen.value, :approved(seen.value.share)) }
@@ -43,6 +43,18 @@ fn record(user: User, edit db: State, edit tx: Tx, seen: Seen<Ask>, answer: Answ
 
   claim if succeeds and db.saved_change(id) is some(saved) {
     change_rules.is_fair_answer(tx.user_id, answer, saved.request, db.conditions(tx.now))
+  }
+
+  // A payer can always answer what their screen shows, while the change is open and in time.
+  claim every entry: Entry {
+    if (old db).has_saved(entry)
+        and (old db).guests.row((entry.wedding_id, user.id)) is not none
+        and user.id == old tx.user_id
+        and entry.change.stage is :open
+        and not entry.change.request.is_overdue(old tx.now)
+        and shown.ask_of(entry, user.id, (old db).conditions(old tx.now)) == seen.value {
+      succeeds
+    }
   }
 
   var entry = access.viewer(user).change(db, seen.value.change_id)

@@ -26,6 +26,13 @@ export mutation place(staff: Staff, edit db: State, edit tx: Tx, seen: Seen<Term
       and change_rules.goes_the_best_way(saved, db.conditions(tx.now))
   }
 
+  // The rules would all hold if every order were refused, so this says when one isn't.
+  claim if (old db).saved_change(id) is some(was) {
+    today = (old db).conditions(old tx.now)
+    ready = Terms { change_id: id, revision: was.revision, status: :ready, quote: was.quote(today) }
+    succeeds == (was.status(today) is :ready and seen.value == ready)
+  }
+
   var entry = access.manager(staff).change(db, seen.value.change_id)
   conditions = db.conditions(tx.now)
   terms = terms_of(entry, conditions)
