@@ -114,6 +114,8 @@ pub fn Viewer.open_changes(self, db: State) -> List<Entry> {
 }
 
 pub fn Viewer.orders_on(self, db: State, sailing_id: Str) -> List<Entry> {
+  claim every entry in result { db.has_saved(entry) and entry.change.is_ordered_on(sailing_id) }
+
   db.changes
     .all_with_key(it => it.ordered_on, sailing_id)
     .keys()

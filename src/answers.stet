@@ -32,7 +32,7 @@ fn record(user: User, edit db: State, edit tx: Tx, seen: Seen<Ask>, answer: Answ
   proved require answer is not :approved(_) or answer == :approved(seen.value.share)
   claim if succeeds { has_answered(db, tx.user_id, seen.value, answer) }
   claim if succeeds {
-    state.only_edits(id, old db, db)
+    state.only_edits(id, old db, db, state.line_by(tx, :answered(answer)))
       and (old db).saved_change(id) is some(was)
       and db.saved_change(id) is some(saved)
       and was.stage is :open

@@ -72,6 +72,10 @@ pub fn Request.share_of(self, person_id: Str, quote: Quote) -> Share? {
 
 pub fn Request.is_overdue(self, now: Moment) -> Bool { @need.needed_by < fiji_time.date(now) }
 
+pub spec fn Change.is_ordered_on(self, sailing_id: Str) -> Bool {
+  @stage is :ordered(order) and order.delivery is :by_sailing(id) and id == sailing_id
+}
+
 // An order keeps the quote that it was placed at. A withdrawn change has none.
 pub fn Change.quote(self, conditions: Conditions) -> Quote? {
   match @stage {

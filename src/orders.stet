@@ -12,11 +12,12 @@ import ./state { State }
 export mutation place(staff: Staff, edit db: State, edit tx: Tx, seen: Seen<Terms>) {
   spec id = seen.value.change_id
   claim if succeeds {
-    state.only_edits(id, old db, db)
-      and (old db).saved_change(id) is some(was)
+    (old db).saved_change(id) is some(was)
       and db.saved_change(id) is some(saved)
       and was.stage is :open
+      and saved.stage is :ordered(_)
       and identical(saved, Change { ..was, stage: saved.stage })
+      and state.only_edits(id, old db, db, state.line_by(tx, order_record(old db, saved)))
   }
 
   claim if succeeds and db.saved_change(id) is some(saved) {
@@ -51,7 +52,7 @@ fn order_record(db: State, placed: Change) -> Action {
 export mutation take_back(staff: Staff, edit db: State, edit tx: Tx, seen: Seen<Terms>) {
   spec id = seen.value.change_id
   claim if succeeds {
-    state.only_edits(id, old db, db)
+    state.only_edits(id, old db, db, state.line_by(tx, :took_back))
       and (old db).saved_change(id) is some(was)
       and was.stage is :ordered(_)
       and identical(db.saved_change(id), some(Change { ..was, stage: :open }))
@@ -67,7 +68,7 @@ export mutation take_back(staff: Staff, edit db: State, edit tx: Tx, seen: Seen<
 export mutation withdraw(staff: Staff, edit db: State, edit tx: Tx, seen: Seen<Terms>) {
   spec id = seen.value.change_id
   claim if succeeds {
-    state.only_edits(id, old db, db)
+    state.only_edits(id, old db, db, state.line_by(tx, :withdrew))
       and (old db).saved_change(id) is some(was)
       and was.stage is :open
       and identical(db.saved_change(id), some(Change { ..was, stage: :withdrawn }))

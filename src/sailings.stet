@@ -5,7 +5,7 @@ import ../share/boats { Sailing }
 import ../share/fiji_time
 import ../share/money { Price }
 import ../share/planning { Obstacle }
-import ./access
+import ./access { Viewer }
 import ./state { State }
 
 pub type Phase = taking_orders | closed | arrived
@@ -77,21 +77,20 @@ export mutation cancel(staff: Staff, edit db: State, edit tx: Tx, seen: Seen<Lis
   if listed.phase is :arrived { fail calls.invalid("That boat has already arrived.") }
   seen.check_unchanged(listed)
 
-  take_back_orders(edit db, edit tx, access.manager(staff), listed)
+  take_back_orders(edit db, edit tx, access.manager(staff), id, listed.sailing.boat)
   db.sailings.remove(id)
 }
 
-fn take_back_orders(edit db: State, edit tx: Tx, manager: access.Viewer, canceled: ListedSailing) {
-  claim if succeeds {
-    state.only_takes_back(old db, db) and state.keeps_events(old db, db)
-  }
+fn take_back_orders(edit db: State, edit tx: Tx, manager: Viewer, sailing_id: Str, boat: Text) {
+  spec line = state.line_by(old tx, :canceled_sailing(boat))
+  claim if succeeds { state.only_takes_back(sailing_id, old db, db, line) }
 
-  for load in canceled.orders {
-    invariant state.only_takes_back(old db, db) and state.keeps_events(old db, db)
+  for order in manager.orders_on(db, sailing_id) {
+    invariant state.only_takes_back(sailing_id, old db, db, line)
 
-    var entry = manager.change(db, load.change_id)
+    var entry = manager.change(db, order.id)
     entry.change.take_back_order()
-    db.put_change(edit tx, entry, :canceled_sailing(canceled.sailing.boat))
+    db.put_change(edit tx, entry, :canceled_sailing(boat))
   }
 }
 

@@ -1,5 +1,7 @@
 // What the server saves, and the rules that it follows. Rows are held in memory, and each change is
 // synced to a log on disk before the reply is sent.
+part state_specs
+
 import json { Json }
 import time
 import server/members
@@ -8,7 +10,7 @@ import server/saved_state
 import server/store
 import ../share/boats { Sailing }
 import ../share/money { Price }
-import ../share/planning
+import ../share/planning { Delivery }
 import ./change { Change, Conditions }
 import ./change_rules
 import ./history { Action, Event }
@@ -81,7 +83,7 @@ pub fn State.add_change(edit self, edit tx: saved_state.Tx, entry: Entry, action
 pub fn State.put_change(edit self, edit tx: saved_state.Tx, entry: Entry, action: Action) {
   claim @has_saved(entry)
   claim if (old @changes).row(entry.id)?.owner == entry.wedding_id {
-    only_edits(entry.id, old self, self)
+    only_edits(entry.id, old self, self, line_by(tx, action))
   }
 
   @changes.put(entry.id, Private(entry.wedding_id, entry.change))
@@ -213,6 +215,26 @@ pub State is saved_state.Stored {
       tx.keeps_rule("history is never rewritten", events.all_old_rows(before.events, _ => false))
     proved require kept_history
 
+    is_recorded = changes.all_changes(before.changes, (id, _, _) => {
+      events.count_under(id) == before.events.count_under(id) + 1
+    })
+
+    kept_recorded =
+      tx.keeps_rule("each action on a change adds one line to its history", is_recorded)
+    proved require kept_recorded
+
+    is_truthful = events.all_changes(before.events, (key, _, saved) => {
+      stored = saved else return true
+      line = opened(stored)
+      line.user_id == tx.user_id
+        and line.at == tx.now
+        and changes.get(key.0)?.owner == stored.owner
+        and tells_what_happened(line, key.0, before, after)
+    })
+
+    kept_truthful = tx.keeps_rule("a new line of history says who did what, and when", is_truthful)
+    proved require kept_truthful
+
     still_sail = sailings.all_changes(before.sailings, (id, _, _) => after.can_bring_its_orders(id))
     tx.guard_rule("no order is left on a sailing that can't bring it", still_sail)
 
@@ -239,43 +261,32 @@ fn all_edits(before: State, after: State, rule: fn(Change?, Change) -> Bool) -> 
   })
 }
 
-// Whether all that has happened since `before` is an edit to one change, and to the history.
-pub spec fn only_edits(id: Str, before: State, after: State) -> Bool {
-  identical(after, State { ..before, changes: after.changes, events: after.events })
-    and after.changes.differs_only_at(before.changes, id)
-    and before.changes.row(id) is some(was)
-    and after.changes.row(id) is some(saved)
-    and saved.owner == was.owner
-    and keeps_events(before, after)
-}
+fn tells_what_happened(line: Event, change_id: Str, before: State, after: State) -> Bool {
+  saved = opened(after.changes.get(change_id) else return false)
+  request = saved.request
+  was = before.changes.get(change_id).map(opened)
+    else return line.action == :entered(request.title, request.cost) and saved == Change { request }
 
-// Whether each change is as it was, or is an order that has been taken back.
-pub spec fn only_takes_back(before: State, after: State) -> Bool {
-  every id: Text {
-    identical(after.changes.row(id), before.changes.row(id))
-      or (before.changes.row(id) is some(was)
-        and after.changes.row(id) is some(saved)
-        and saved.owner == was.owner
-        and opened(was).stage is :ordered(_)
-        and identical(opened(saved), Change { ..opened(was), stage: :open }))
+  is_edited = request != was.request
+  match (line.action, was.stage, saved.stage) {
+    (:revised(title, cost), :open, :open) =>
+      is_edited and title == request.title and cost == request.cost
+    (:answered(answer), :open, :open) => not is_edited and saved.answers.get(line.user_id) == answer
+    (:ordered(total, boat), :open, :ordered(order)) =>
+      total == request.cost + order.delivery.fee() and boat == after.boat_for(order.delivery)
+    (:took_back, :ordered(_), :open) | (:withdrew, :open, :withdrawn) => true
+    (:canceled_sailing(boat), :ordered(order), :open) =>
+      before.boat_for(order.delivery) == boat and after.boat_for(order.delivery) is none
+    else => false
   }
 }
 
-pub spec fn keeps_events(before: State, after: State) -> Bool {
-  every key: (Text, Text) {
-    before.events.row(key) is none or identical(after.events.row(key), before.events.row(key))
-  }
+fn State.boat_for(self, delivery: Delivery) -> Text? {
+  :by_sailing(id) = delivery else return none
+  @sailings.get(id)?.boat
 }
 
-// For claims, which may look inside any private row.
-pub spec fn State.saved_change(self, id: Str) -> Change? { @changes.row(id).map(opened) }
-
-pub spec fn State.has_saved(self, entry: Entry) -> Bool {
-  @changes.row(entry.id)?.owner == entry.wedding_id
-    and identical(@saved_change(entry.id), some(entry.change))
-}
-
-fn opened(stored: Private<Change>) -> Change {
+fn opened<T: Copy + Owned>(stored: Private<T>) -> T {
   stored.read(private_rows.read_as(stored.owner)) else panic("it's read as its owner")
 }
 

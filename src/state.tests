@@ -3,7 +3,7 @@
 import ../share/boats { sailing }
 import ../share/fiji_time { march }
 import ../share/shares { Payer, Share }
-import ./change { Answer, Quote, agreed_orchids, on_day, orchids }
+import ./change { Answer, Quote, Request, agreed_orchids, on_day, orchids }
 
 // Mere and Raj have approved 200 and 100 for orchids, which the Trader can bring.
 fn sample_state(orchids_now: Change = agreed_orchids()) -> State {
@@ -37,7 +37,26 @@ fn broken_by_saving(
   before: State = sample_state(),
   day: Int = 1,
 ) -> Text {
-  broken_rule(user_id, before, day, db => db.changes.put("orchids", Private("wedding", saved)))
+  line = Event { at: on_day(day).now, user_id, action: action_behind(saved, user_id, before) }
+  broken_rule(user_id, before, day, db => {
+    db.changes.put("orchids", Private("wedding", saved))
+    db.events.put(("orchids", "1"), Private("wedding", line))
+  })
+}
+
+// What an honest mutation would write in the history.
+fn action_behind(saved: Change, user_id: Str, before: State) -> Action {
+  was = opened(before.changes.get("orchids") else panic("it's in every sample"))
+  request = saved.request
+  match saved.stage {
+    :ordered(order) =>
+      :ordered(request.cost + order.delivery.fee(), before.boat_for(order.delivery))
+    :withdrawn => :withdrew
+    :open if was.stage is not :open => :took_back
+    :open if request == was.request and saved.answers.get(user_id) is some(answer) =>
+      :answered(answer)
+    :open => :revised(request.title, request.cost)
+  }
 }
 
 fn on_trader(mere: Price, raj: Price) -> Change {
@@ -209,4 +228,51 @@ test "history is never rewritten" {
   before.events.put(("orchids", "1"), Private("wedding", event))
   expect broken_rule("litia", before, db => db.events.remove(("orchids", "1")))
     == "history is never rewritten"
+}
+
+// Litia saves the orchids, and adds these lines to their history.
+fn broken_by_recording(
+  saved: Change,
+  lines: [Event],
+  before: State = sample_state(),
+  owner: Str = "wedding",
+) -> Text {
+  broken_rule("litia", before, db => {
+    db.changes.put("orchids", Private("wedding", saved))
+    for i, line in lines { db.events.put(("orchids", "{i}"), Private(owner, line)) }
+  })
+}
+
+fn by_litia(action: Action) -> Event { Event { at: on_day(1).now, user_id: "litia", action } }
+
+const truthful = "a new line of history says who did what, and when"
+
+test "each action on a change adds one line to its history" {
+  (ordered, line) = (on_trader(200, 100), by_litia(:ordered(300, "Trader")))
+  expect broken_by_recording(ordered, [line]) == ""
+  expect broken_by_recording(ordered, List.filled(each(0, 2), line)).contains("adds one line")
+}
+
+test "a line of history names the person who acted, at that time, in that wedding" {
+  (ordered, line) = (on_trader(200, 100), by_litia(:ordered(300, "Trader")))
+  expect broken_by_recording(ordered, [Event { ..line, user_id: "mere" }]) == truthful
+  expect broken_by_recording(ordered, [Event { ..line, at: line.at - 1h }]) == truthful
+  expect broken_by_recording(ordered, [line], owner: "another") == truthful
+}
+
+test "a line of history doesn't tell of something that didn't happen" {
+  (open, ordered) = (agreed_orchids(), on_trader(200, 100))
+  cheaper = Change { ..open, request: Request { ..orchids(), cost: 150 }, revision: 2 }
+  (was, saved, action) = each<(Change, Change, Action)>(
+    (open, ordered, :ordered(299, "Trader")),
+    (open, ordered, :ordered(300, none)),
+    (open, ordered, :withdrew),
+    (open, cheaper, :revised("Orchids", 300)),
+    (open, cheaper, :entered("Orchids", 150)),
+    (open, open, :revised("Orchids", 300)),
+    (open, open, :answered(:declined(""))),
+    (open, open, :took_back),
+    (ordered, open, :canceled_sailing("Trader")),
+  )
+  expect broken_by_recording(saved, [by_litia(action)], sample_state(was)) == truthful
 }
