@@ -101,25 +101,40 @@ pub fn couple_of(db: State, entry: Entry) -> Text {
 
 // Those of a wedding's changes that they may see, oldest first.
 pub fn Viewer.changes_in(self, db: State, wedding_id: Str) -> List<Entry> {
+  claim if succeeds { every entry in result { db.has_saved(entry) and entry.wedding_id == wedding_id } }
+  claim if succeeds {
+    every id: Text {
+      if @may_see(db, id) and db.changes.row(id)?.owner == wedding_id {
+        any entry in result { entry.id == id }
+      }
+    }
+  }
+
   _ = @wedding(db, wedding_id)
-  db.changes
-    .all_with_key(it => it.wedding, wedding_id)
-    .keys()
-    .filter_map(id => @find_change(db, id))
+  @find_each(db, db.changes.all_with_key(it => it.wedding, wedding_id).keys())
 }
 
 // The changes that they may see and that are neither ordered nor withdrawn, oldest first.
 pub fn Viewer.open_changes(self, db: State) -> List<Entry> {
-  db.changes.all_with_key(it => it.is_open, true).keys().filter_map(id => @find_change(db, id))
+  @find_each(db, db.changes.all_with_key(it => it.is_open, true).keys())
 }
 
 pub fn Viewer.orders_on(self, db: State, sailing_id: Str) -> List<Entry> {
   claim every entry in result { db.has_saved(entry) and entry.change.is_ordered_on(sailing_id) }
+  claim every id: Text {
+    if @may_see(db, id) and db.saved_change(id) is some(saved) and saved.is_ordered_on(sailing_id) {
+      any entry in result { entry.id == id }
+    }
+  }
 
-  db.changes
-    .all_with_key(it => it.ordered_on, sailing_id)
-    .keys()
-    .filter_map(id => @find_change(db, id))
+  @find_each(db, db.changes.all_with_key(it => it.ordered_on, sailing_id).keys())
+}
+
+fn Viewer.find_each(self, db: State, ids: [Text]) -> List<Entry> {
+  claim every entry in result { db.has_saved(entry) and ids.has(entry.id) }
+  claim every id in ids { if @may_see(db, id) { any entry in result { entry.id == id } } }
+
+  ids.filter_map(id => @find_change(db, id))
 }
 
 pub fn Viewer.history(self, db: State, change_id: Str) -> List<Event> {

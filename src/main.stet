@@ -23,6 +23,7 @@ claim never uses private_rows.read_as except [
   access.Viewer.find_change,
   access.Viewer.history,
   state.State.rules,
+  state.State.invariants,
 ]
 
 // Only a reminder, which goes to that very person, may look at the changes as someone else.

@@ -51,16 +51,26 @@ export mutation add(_: Staff, edit db: State, edit tx: Tx, sailing: Sailing) -> 
 // allow(mass-assignment): A manager sets every field of a sailing.
 export mutation update(staff: Staff, edit db: State, id: Text, edited: Edit<Sailing>) -> Sailing {
   sailing = edited.over(access.sailing(db, staff, id))
-  for entry in access.manager(staff).orders_on(db, id) {
+  check_orders_fit(db, access.manager(staff), id, sailing)
+  db.sailings.put(id, sailing)
+  sailing
+}
+
+fn check_orders_fit(db: State, manager: Viewer, sailing_id: Str, sailing: Sailing) {
+  proved require manager.is_manager
+  claim succeeds == every id: Text {
+    if db.saved_change(id) is some(saved) and saved.is_ordered_on(sailing_id) {
+      planning.suits(sailing, saved.request.need)
+    }
+  }
+
+  for entry in manager.orders_on(db, sailing_id) {
     request = entry.change.request
     obstacle = planning.obstacle(sailing, request.need) else continue
     fail calls.invalid(
       "“{request.title}” is ordered on this sailing, and {consequence(obstacle)}. Take back that order first."
     )
   }
-
-  db.sailings.put(id, sailing)
-  sailing
 }
 
 table consequence(obstacle: Obstacle) -> Str {
@@ -83,10 +93,16 @@ export mutation cancel(staff: Staff, edit db: State, edit tx: Tx, seen: Seen<Lis
 
 fn take_back_orders(edit db: State, edit tx: Tx, manager: Viewer, sailing_id: Str, boat: Text) {
   spec line = state.line_by(old tx, :canceled_sailing(boat))
+  proved require manager.is_manager
   claim if succeeds { state.only_takes_back(sailing_id, old db, db, line) }
+  claim if succeeds {
+    every id: Text { if db.saved_change(id) is some(saved) { not saved.is_ordered_on(sailing_id) } }
+  }
 
-  for order in manager.orders_on(db, sailing_id) {
+  orders = manager.orders_on(db, sailing_id)
+  for done, order in orders {
     invariant state.only_takes_back(sailing_id, old db, db, line)
+    invariant every i in 0..done { db.saved_change(orders[i].id)?.stage is some(:open) }
 
     var entry = manager.change(db, order.id)
     entry.change.take_back_order()

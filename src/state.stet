@@ -11,6 +11,7 @@ import server/store
 import ../share/boats { Sailing }
 import ../share/money { Price }
 import ../share/planning { Delivery }
+import ../share/shares { Payer }
 import ./change { Change, Conditions }
 import ./change_rules
 import ./history { Action, Event }
@@ -143,19 +144,6 @@ pub State is saved_state.Stored {
       tx.keeps_rule("only a manager enters, edits or orders a change", is_manager or only_answered)
     proved require kept_managed
 
-    adds_up = all_edits(before, after, (_, saved) => change_rules.shares_add_up(saved))
-    kept_total = tx.keeps_rule("an order's shares total its cost exactly", adds_up)
-    proved require kept_total
-
-    is_approved = all_edits(before, after, (_, saved) => change_rules.charges_are_approved(saved))
-    kept_approved = tx.keeps_rule("every payer has approved all that they're charged", is_approved)
-    proved require kept_approved
-
-    is_in_proportion =
-      all_edits(before, after, (_, saved) => change_rules.shares_follow_parts(saved))
-    kept_parts = tx.keeps_rule("an order's shares are in proportion to the parts", is_in_proportion)
-    proved require kept_parts
-
     is_own = all_edits(
       before,
       after,
@@ -234,22 +222,58 @@ pub State is saved_state.Stored {
 
     kept_truthful = tx.keeps_rule("a new line of history says who did what, and when", is_truthful)
     proved require kept_truthful
+  }
 
-    still_sail = sailings.all_changes(before.sailings, (id, _, _) => after.can_bring_its_orders(id))
-    tx.guard_rule("no order is left on a sailing that can't bring it", still_sail)
+  // These are true of all the rows. They run after every change too, and a new release tests them
+  // on the rows that it starts with.
+  fn invariants(before: State, after: State, edit checks: saved_state.Checks) {
+    State { sailings, guests, changes, .. } = after
 
-    are_family = changes.all_changes(
-      before.changes,
-      (_, _, saved) => saved is none or (saved is some(stored) and after.is_paid_by_family(stored)),
-    )
-      and guests.all_changes(before.guests, (key, _, _) => {
-        changes
-          .all_with_key(it => it.wedding, key.0)
-          .values()
-          .all(stored => after.is_paid_by_family(stored))
-      })
+    adds_up = all_edits(before, after, (_, saved) => change_rules.shares_add_up(saved))
+    kept_total = checks.keeps_rule("an order's shares total its cost exactly", adds_up)
+    proved require kept_total
 
-    tx.guard_rule("every payer belongs to the wedding", are_family)
+    is_approved = all_edits(before, after, (_, saved) => change_rules.charges_are_approved(saved))
+    kept_approved =
+      checks.keeps_rule("every payer has approved all that they're charged", is_approved)
+    proved require kept_approved
+
+    is_in_proportion =
+      all_edits(before, after, (_, saved) => change_rules.shares_follow_parts(saved))
+    kept_parts =
+      checks.keeps_rule("an order's shares are in proportion to the parts", is_in_proportion)
+    proved require kept_parts
+
+    still_sail = all_edits(before, after, (_, saved) => after.can_deliver(saved))
+      and sailings.all_changes(
+        before.sailings,
+        (id, earlier, _) => earlier is none or after.can_bring_its_orders(id),
+      )
+    kept_sailing =
+      checks.keeps_rule("no order is left on a sailing that can't bring it", still_sail)
+    proved require kept_sailing
+
+    are_family = changes.all_changes(before.changes, (_, earlier, saved) => {
+      stored = saved else return true
+      has_same_payers =
+        earlier is some(was) and was.owner == stored.owner and payers_of(was) == payers_of(stored)
+      has_same_payers or payers_of(stored).all(payer => guests.has((stored.owner, payer.id)))
+    })
+      and guests.all_changes(
+        before.guests,
+        (key, _, guest) => guest is not none or not after.has_share(key.0, key.1),
+      )
+    kept_family = checks.keeps_rule("every payer belongs to the wedding", are_family)
+    proved require kept_family
+
+    // A start has tested every row by now, but its proof can only follow a plain walk.
+    starts_sound = before.changes.size() > 0 or after.are_all_sound()
+    checks.guard_rule("every saved change is sound", starts_sound)
+
+    // So every row keeps these rules, and not just those that this change touched.
+    proved require if before.is_valid() and starts_sound and checks.have_passed() {
+      after.is_valid()
+    }
   }
 }
 
@@ -290,14 +314,48 @@ fn opened<T: Copy + Owned>(stored: Private<T>) -> T {
   stored.read(private_rows.read_as(stored.owner)) else panic("it's read as its owner")
 }
 
-fn State.can_bring_its_orders(self, sailing_id: Str) -> Bool {
-  orders = @changes.all_with_key(it => it.ordered_on, sailing_id).values()
-  sailing = @sailings.get(sailing_id) else return orders.is_empty()
-  orders.all(stored => planning.obstacle(sailing, opened(stored).request.need) is none)
+fn State.are_all_sound(self) -> Bool {
+  claim if result { @is_valid() }
+
+  @changes.all().values().all(stored => @is_sound(stored))
 }
 
-fn State.is_paid_by_family(self, stored: Private<Change>) -> Bool {
+fn State.is_sound(self, stored: Private<Change>) -> Bool {
   saved = opened(stored)
-  saved.stage is :withdrawn
-    or saved.request.payers.all(payer => @guests.has((stored.owner, payer.id)))
+  change_rules.shares_add_up(saved)
+    and change_rules.charges_are_approved(saved)
+    and @can_deliver(saved)
+    and payers_of(stored).all(payer => @guests.has((stored.owner, payer.id)))
+}
+
+fn State.can_deliver(self, saved: Change) -> Bool {
+  :ordered(order) = saved.stage else return true
+  :by_sailing(id) = order.delivery else return true
+  @sailings.get(id) is some(sailing) and planning.obstacle(sailing, saved.request.need) is none
+}
+
+fn State.can_bring_its_orders(self, sailing_id: Str) -> Bool {
+  claim result == every id: Text {
+    if @saved_change(id) is some(saved) and saved.is_ordered_on(sailing_id) { @can_deliver(saved) }
+  }
+
+  orders = @changes.all_with_key(it => it.ordered_on, sailing_id).values()
+  orders.all(stored => @can_deliver(opened(stored)))
+}
+
+fn State.has_share(self, wedding_id: Str, person_id: Str) -> Bool {
+  claim result == any id: Text {
+    @changes.row(id) is some(stored)
+      and stored.owner == wedding_id
+      and any payer in payers_of(stored) { payer.id == person_id }
+  }
+
+  rows = @changes.all_with_key(it => it.wedding, wedding_id).values()
+  rows.any(stored => payers_of(stored).any(payer => payer.id == person_id))
+}
+
+// Nobody pays for a change that has been withdrawn.
+fn payers_of(stored: Private<Change>) -> List<Payer> {
+  saved = opened(stored)
+  if saved.stage is :withdrawn { [] } else { saved.request.payers }
 }

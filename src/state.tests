@@ -1,8 +1,8 @@
-// These tests break each rule in `State.rules` on purpose. The mutations never do, so nothing else
-// would notice if a rule were weakened or removed.
+// These tests break each rule in `State.rules` and `State.invariants` on purpose. The mutations
+// never do, so nothing else would notice if a rule were weakened or removed.
 import ../share/boats { sailing }
 import ../share/fiji_time { march }
-import ../share/shares { Payer, Share }
+import ../share/shares { Share }
 import ./change { Answer, Quote, Request, agreed_orchids, on_day, orchids }
 
 // Mere and Raj have approved 200 and 100 for orchids, which the Trader can bring.
@@ -93,15 +93,17 @@ test "only a manager enters, edits or orders a change" {
 test "an order's shares total its cost exactly" {
   var short_of_fee = on_trader(200, 100)
   if edit short_of_fee.stage is :ordered(order) { order.delivery = :by_charter(850) }
-  expect broken_by_saving("litia", each(on_trader(200, 99.99), short_of_fee))
-    .contains("total its cost")
+  expect broken_by_saving("litia", on_trader(200, 99.99)).contains("total its cost")
+  expect broken_by_saving("litia", short_of_fee, day: 11).contains("total its cost")
 }
 
 test "every payer has approved all that they're charged" {
   var unanswered = on_trader(200, 100)
   _ = unanswered.answers.swap_remove("raj")
-  saved = each(unanswered, on_trader(199.99, 100.01), on_charter(1))
-  expect broken_by_saving("litia", saved).starts_with("every payer has approved")
+  (saved, day) = each((unanswered, 1), (on_trader(199.99, 100.01), 1), (on_charter(1), 11))
+  var before = sample_state(Change { ..saved, stage: :open })
+  before.charter_fee = 900
+  expect broken_by_saving("litia", saved, before, day).starts_with("every payer has approved")
 }
 
 test "nobody answers for someone else" {
@@ -210,11 +212,15 @@ test "no order is left on a sailing that can't bring it" {
     .starts_with("no order is left")
   expect broken_rule("litia", before, db => db.sailings.put("trader", delayed))
     .starts_with("no order is left")
+  expect broken_rule("litia", before, db => db.sailings.put("trader", sailing("Trader", 19, 10)))
+    == ""
 }
 
 test "every payer belongs to the wedding" {
   rule = "every payer belongs to the wedding"
   expect broken_rule("litia", db => db.guests.remove(("wedding", "raj"))) == rule
+  withdrawn = sample_state(Change { ..agreed_orchids(), stage: :withdrawn })
+  expect broken_rule("litia", withdrawn, db => db.guests.remove(("wedding", "raj"))) == ""
   expect broken_by_saving(
     "litia",
     Change { request: orchids("mere", "zoe"), revision: 2 },

@@ -12,6 +12,15 @@ pub spec fn State.has_saved(self, entry: Entry) -> Bool {
     and identical(@saved_change(entry.id), some(entry.change))
 }
 
+// What `State.invariants` keeps true of every change.
+pub spec fn State.is_valid(self) -> Bool {
+  every id: Text {
+    if @changes.row(id) is some(stored) { @is_sound(stored) }
+  }
+}
+
+pub proof fn new_state_is_valid() { claim State {}.is_valid() }
+
 // Whether all that has happened since `before` is an edit to one change, and this line in its
 // history.
 pub spec fn only_edits(id: Str, before: State, after: State, line: Event) -> Bool {
