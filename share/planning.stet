@@ -57,8 +57,13 @@ pub fn is_best_plan(
 ) -> Bool {
   match delivery {
     // A sailing that's chosen can bring it, and no other that can is later.
-    :by_sailing(id) => timetable.any(chosen => chosen.0 == id and can_bring(chosen.1, need, now)
-      and timetable.all(other => not (can_bring(other.1, need, now) and is_later(other.1, chosen.1))))
+    :by_sailing(id) => timetable.any(
+      chosen => chosen.0 == id
+        and can_bring(chosen.1, need, now)
+        and timetable.all(
+          other => not (can_bring(other.1, need, now) and is_later(other.1, chosen.1))
+        )
+    )
 
     // Nobody pays for a charter while a sailing could bring it.
     :by_charter(fee) =>

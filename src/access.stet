@@ -37,8 +37,14 @@ pub fn timetable(db: State, _: Staff) -> List<(Text, Sailing)> { db.sailings.all
 
 // ## Weddings
 
+pub spec fn Viewer.may_see_wedding(self, db: State, id: Str) -> Bool {
+  db.weddings.row(id) is not none and (@is_manager or db.guests.row((id, @id)) is not none)
+}
+
 // The weddings that they may open, with their ids.
 pub fn Viewer.weddings(self, db: State) -> List<(Text, Wedding)> {
+  claim every listed in result { @may_see_wedding(db, listed.0) }
+
   db.weddings.all().to_list().filter(((id, _)) => @may_open(db, id))
 }
 
@@ -49,14 +55,24 @@ pub fn Viewer.own_wedding_ids(self, db: State) -> List<Text> {
 
 // A stranger is told the same as if there were no such wedding.
 pub fn Viewer.wedding(self, db: State, id: Str) -> Wedding {
+  claim succeeds == @may_see_wedding(db, id)
+
   if db.weddings.get(id) is some(wedding) and @may_open(db, id) { return wedding }
   fail calls.not_found("That isn't one of your weddings.")
 }
 
 // Everyone in a wedding, with their account ids.
 pub fn Viewer.family(self, db: State, wedding_id: Str) -> List<(Text, Guest)> {
+  claim succeeds == @may_see_wedding(db, wedding_id)
+  claim if succeeds { result.all_distinct(member => member.0) }
+  claim if succeeds {
+    every id: Text {
+      (db.guests.row((wedding_id, id)) is not none) == any member in result { member.0 == id }
+    }
+  }
+
   _ = @wedding(db, wedding_id)
-  db.guests.all().under(wedding_id).map(row => (row.key().1, row.value()))
+  db.guests.all().under(wedding_id).to_list().map(((key, guest)) => (copy key.1, guest))
 }
 
 fn Viewer.may_open(self, db: State, wedding_id: Str) -> Bool {
@@ -65,7 +81,8 @@ fn Viewer.may_open(self, db: State, wedding_id: Str) -> Bool {
 
 // ## Changes
 
-// A manager sees every change, the couple those of their wedding, and a relative those that they pay for.
+// A manager sees every change, the couple those of their wedding, and a relative those that they
+// pay for.
 pub spec fn Viewer.may_see(self, db: State, change_id: Str) -> Bool {
   stored = db.changes.row(change_id) else return false
   change = db.saved_change(change_id) else return false
@@ -101,7 +118,12 @@ pub fn couple_of(db: State, entry: Entry) -> Text {
 
 // Those of a wedding's changes that they may see, oldest first.
 pub fn Viewer.changes_in(self, db: State, wedding_id: Str) -> List<Entry> {
-  claim if succeeds { every entry in result { db.has_saved(entry) and entry.wedding_id == wedding_id } }
+  claim succeeds == @may_see_wedding(db, wedding_id)
+  claim if succeeds { result.all_distinct(entry => entry.id) }
+  claim if succeeds {
+    every entry in result { db.has_saved(entry) and entry.wedding_id == wedding_id }
+  }
+
   claim if succeeds {
     every id: Text {
       if @may_see(db, id) and db.changes.row(id)?.owner == wedding_id {
@@ -120,7 +142,10 @@ pub fn Viewer.open_changes(self, db: State) -> List<Entry> {
 }
 
 pub fn Viewer.orders_on(self, db: State, sailing_id: Str) -> List<Entry> {
-  claim every entry in result { db.has_saved(entry) and entry.change.is_ordered_on(sailing_id) }
+  claim every entry in result {
+    db.has_saved(entry) and entry.change.is_ordered_on(sailing_id)
+  }
+
   claim every id: Text {
     if @may_see(db, id) and db.saved_change(id) is some(saved) and saved.is_ordered_on(sailing_id) {
       any entry in result { entry.id == id }
@@ -132,7 +157,12 @@ pub fn Viewer.orders_on(self, db: State, sailing_id: Str) -> List<Entry> {
 
 fn Viewer.find_each(self, db: State, ids: [Text]) -> List<Entry> {
   claim every entry in result { db.has_saved(entry) and ids.has(entry.id) }
-  claim every id in ids { if @may_see(db, id) { any entry in result { entry.id == id } } }
+  claim if ids.all_distinct(id => id) { result.all_distinct(entry => entry.id) }
+  claim every id in ids {
+    if @may_see(db, id) {
+      any entry in result { entry.id == id }
+    }
+  }
 
   ids.filter_map(id => @find_change(db, id))
 }
@@ -144,12 +174,24 @@ pub fn Viewer.history(self, db: State, change_id: Str) -> List<Event> {
   db.events.all().under(change_id).values().filter_map(stored => copy stored.read(reader))
 }
 
+// A manager and the couple see the bill of everyone in the wedding, and a relative only their own.
+pub spec fn Viewer.may_see_bill(self, db: State, wedding_id: Str, person_id: Str) -> Bool {
+  db.guests.row((wedding_id, person_id)) is not none
+    and (@is_manager or person_id == @id or db.guests.row((wedding_id, @id))?.place == :couple)
+}
+
 // The ids of those whose bills they may see.
 pub fn Viewer.billed_people(self, db: State, wedding_id: Str) -> List<Text> {
+  claim succeeds == @may_see_wedding(db, wedding_id)
+  claim if succeeds { result.all_distinct(id => id) }
+  claim if succeeds {
+    every id: Text { result.has(id) == @may_see_bill(db, wedding_id, id) }
+  }
+
   everyone = @family(db, wedding_id).map(((id, _)) => id)
   everyone.filter(id => id == @id or @sees_all_of(db, wedding_id))
 }
 
-fn Viewer.sees_all_of(self, db: State, wedding_id: Str) -> Bool {
+pub fn Viewer.sees_all_of(self, db: State, wedding_id: Str) -> Bool {
   @is_manager or db.guests.get((wedding_id, @id))?.place == :couple
 }

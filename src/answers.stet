@@ -9,7 +9,9 @@ import ./shown { Ask }
 import ./state { Entry, State }
 
 export mutation approve(user: User, edit db: State, edit tx: Tx, seen: Seen<Ask>) {
-  claim if succeeds { has_answered(db, tx.user_id, seen.value, :approved(seen.value.share)) }
+  claim if succeeds {
+    has_answered(db, tx.user_id, seen.value, :approved(seen.value.share))
+  }
 
   record(user, edit db, edit tx, seen, :approved(seen.value.share))
 }

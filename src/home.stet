@@ -14,8 +14,18 @@ export query open_changes(user: User, db: State, now: Now) -> List<ShownChange> 
 }
 
 export query my_bills(user: User, db: State, now: Now) -> List<Bill> {
+  claim if succeeds {
+    every bill in result { bill.person_id == user.id and bills.is_right(bill, db) }
+  }
+
   (viewer, conditions) = (access.viewer(user), db.conditions(now))
-  viewer.own_wedding_ids(db)
-    .flat_map(id => bills.bills_in(db, viewer, id, conditions))
-    .filter(bill => bill.person_id == viewer.id)
+  var own = List<Bill>()
+  for id in viewer.own_wedding_ids(db) {
+    invariant every bill in own { bill.person_id == user.id and bills.is_right(bill, db) }
+
+    visible = bills.bills_in(db, viewer, id, conditions)
+    if visible.first_where(bill => bill.person_id == viewer.id) is some(bill) { own.push(bill) }
+  }
+
+  own
 }

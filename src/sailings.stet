@@ -96,7 +96,9 @@ fn take_back_orders(edit db: State, edit tx: Tx, manager: Viewer, sailing_id: St
   proved require manager.is_manager
   claim if succeeds { state.only_takes_back(sailing_id, old db, db, line) }
   claim if succeeds {
-    every id: Text { if db.saved_change(id) is some(saved) { not saved.is_ordered_on(sailing_id) } }
+    every id: Text {
+      if db.saved_change(id) is some(saved) { not saved.is_ordered_on(sailing_id) }
+    }
   }
 
   orders = manager.orders_on(db, sailing_id)

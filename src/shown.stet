@@ -81,7 +81,9 @@ pub fn terms_of(entry: Entry, conditions: Conditions) -> Terms {
 }
 
 pub fn ask_of(entry: Entry, payer_id: Str, conditions: Conditions) -> Ask? {
-  claim if result is some(ask) { ask.change_id == entry.id and ask.revision == entry.change.revision }
+  claim if result is some(ask) {
+    ask.change_id == entry.id and ask.revision == entry.change.revision
+  }
 
   // While it's open and in time, a payer is asked for the one share that the store will accept.
   claim if entry.change.stage is :open and not entry.change.request.is_overdue(conditions.now) {
