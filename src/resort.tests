@@ -88,6 +88,15 @@ pub fn Resort.take_back(self, id: Str) {
   @manager.send(Server.orders.take_back(Seen.of(@shown(id).terms)))
 }
 
+pub fn Resort.withdraw(self, id: Str) {
+  @manager.send(Server.orders.withdraw(Seen.of(@shown(id).terms)))
+}
+
+pub fn Resort.cancel_sailing(self, id: Str) {
+  listed = @manager.send(Server.sailings.list()).first_where(it => it.id == id)
+  @manager.send(Server.sailings.cancel(Seen.of(listed else panic("not listed"))))
+}
+
 pub fn Actor.ask(self, id: Str) -> Ask {
   @client.send(Server.changes.one(id)).ask else panic("not a payer")
 }
@@ -118,7 +127,7 @@ pub fn Resort.fill_book(self) {
   @raj.decline(@enter(evenly("Lobster", 500, [@raj, @sue])))
   drums = @enter(evenly("Drums", 40, [@raj]))
   @raj.approve(drums)
-  @manager.send(Server.orders.withdraw(Seen.of(@shown(drums).terms)))
+  @withdraw(drums)
   _ = @enter(evenly("Kava", 70, [@sue]))
 }
 

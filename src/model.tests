@@ -1,0 +1,387 @@
+// A plain model of the book, written from NOTES.md. It calls none of the app's code. Generated
+// steps are taken in both, and after each one everybody's changes, bills and history are compared.
+import calls { Edit, Seen }
+import server/scenarios { kill, start, wait }
+import ../share/boats { sailing }
+import ../share/fiji_time { march }
+import ../share/money { Price }
+import ../share/planning { Need }
+import ../share/shares { Payer }
+import ./bills
+import ./change { Request, Status }
+import ./changes
+import ./history
+import ./main { play }
+import ./orders
+import ./resort { Actor, Resort, open_resort }
+import ./sailings
+
+with scenarios
+
+// There are few of each thing, so that steps often meet. Amounts are in cents, and days in March.
+table Person | title: Str {
+  mere       | "Mere"
+  raj        | "Raj"
+  sue        | "Sue"
+}
+
+table Cost | cents: Int {
+  cent     | 1
+  odd      | 10_000
+  dear     | 30_001
+}
+
+table Due     | day: Int {
+  soon        | 3
+  later       | 5
+  wedding_eve | 19
+}
+
+table Boat | arrives: Int | closes: Int {
+  trader   | 18           | 2
+  ferry    | 3            | 2
+  barge    | 5            | 3
+  flyer    | 5            | 5
+}
+
+type Split = raj_alone | two_to_one | all_three
+
+// Each payer, with their parts.
+table Split.payers(self) -> List<(Person, Int)> {
+  :raj_alone  => [(:raj, 1)]
+  :two_to_one => [(:mere, 2), (:raj, 1)]
+  :all_three  => [(:sue, 1), (:raj, 1), (:mere, 1)]
+}
+
+data Wish { is_roses: Bool, cost: Cost, due: Due, split: Split }
+
+type Which = first | newest
+
+type Step =
+  | enter(Wish)
+  | revise(Which, Wish)
+  | reprice(Which, Cost)
+  | approve(Which, Person)
+  | decline(Which, Person)
+  | all_approve(Which)
+  | order(Which)
+  | take_back(Which)
+  | withdraw(Which)
+  | add_sailing(Boat)
+  | cancel_sailing(Boat)
+  | set_fee(Cost)
+  | pass_half_a_day
+  | pass_a_day
+  | restart
+
+type Steps = List<Step> where it.size <= 30
+
+// ## The model
+
+data Amount { goods: Int, fee: Int }
+data Bargain { boat: Boat?, fee: Int }
+
+data Item {
+  id: Text,
+  wish: Wish,
+  approvals: Map<Person, Amount> = Map(),
+  refusals: Set<Person> = Set(),
+  order: Bargain? = none,
+  is_withdrawn: Bool = false,
+  actors: List<Text> = ["Admin"],  // who wrote each line of its history
+}
+
+// It's 9 pm on the 1st, and then always 9 am or 9 pm. Orders close at noon.
+data Book {
+  items: List<Item> = [],
+  sailings: Map<Boat, Text>,
+  fee: Int = 85_000,
+  hour: Int = 24 + 21,
+}
+
+fn Book.today(self) -> Int { @hour / 24 }
+
+fn Book.bargain(self, item: Item) -> Bargain {
+  if item.order is some(placed) { return placed }
+  usable = @sailings.keys()
+    .filter(boat => @hour < boat.closes * 24 + 12 and boat.arrives <= item.wish.due.day)
+  boat = usable.max_by(it => it.arrives * 100 + it.closes)
+  Bargain { boat, fee: if boat is none { @fee } else { 0 } }
+}
+
+// Rounds down, and gives the odd cents to those who lost most by that, and then to the first
+// listed.
+fn portion(cents: Int, split: Split, person: Person) -> Int? {
+  payers = split.payers()
+  position = try payers.find_where(it => it.0 == person)
+  whole = payers.sum(it => it.1)
+  odd_cents = cents - payers.sum(it => cents * it.1 / whole)
+  losses = payers.map(it => cents * it.1 % whole)
+  ahead = losses.count(loss => loss > losses[position])
+    + losses[..position].count(loss => loss == losses[position])
+  cents * payers[position].1 / whole + if ahead < odd_cents { 1 } else { 0 }
+}
+
+fn Book.share(self, item: Item, person: Person) -> Amount? {
+  Amount {
+    goods: try portion(item.wish.cost.cents, item.wish.split, person),
+    fee: try portion(@bargain(item).fee, item.wish.split, person),
+  }
+}
+
+fn Book.agrees(self, item: Item, person: Person) -> Bool {
+  item.approvals.get(person) is some(approved)
+    and @share(item, person) is some(share)
+    and share.goods <= approved.goods
+    and share.fee <= approved.fee
+}
+
+fn Book.status(self, item: Item) -> Status {
+  if item.is_withdrawn { return :withdrawn }
+  if item.order is not none { return :ordered }
+  if item.wish.due.day < @today() { return :overdue }
+  if item.refusals.size > 0 { return :declined }
+  if item.wish.split.payers().all(it => @agrees(item, it.0)) { :ready } else { :waiting }
+}
+
+// What's charged to them, what they've approved besides, and what they're asked for.
+fn Book.bill(self, person: Person) -> (Int, Int, Int) {
+  var charged = 0, approved = 0, asked = 0
+  for item in @items {
+    share = @share(item, person) else continue
+    status = @status(item)
+    if status is :withdrawn | :overdue or item.refusals.has(person) { continue }
+    edit total = if status is :ordered {
+      charged
+    } else if @agrees(item, person) {
+      approved
+    } else {
+      asked
+    }
+
+    total += share.goods + share.fee
+  }
+
+  (charged, approved, asked)
+}
+
+// ## Taking a step in both
+
+fn Resort.actor(self, person: Person) -> Actor {
+  match person {
+    :mere => @mere
+    :raj => @raj
+    :sue => @sue
+  }
+}
+
+fn price(cents: Int) -> Price { money.Fjd.units(cents) }
+
+fn Resort.request_for(self, wish: Wish) -> Request {
+  Request {
+    title: if wish.is_roses { "Roses" } else { "Orchids" },
+    notes: "",
+    need: Need { cargo: :flowers, needed_by: march(wish.due.day) },
+    cost: price(wish.cost.cents),
+    payers: wish.split.payers().map(((person, parts)) => Payer { id: @actor(person).id, parts }),
+  }
+}
+
+// Expects that the call is accepted just when the model allows it, and returns whether it was.
+fn attempt(is_allowed: Bool, call: fn() fails calls.CallError) -> Bool {
+  call() catch refusal {
+    expect not is_allowed and refusal.kind is :invalid
+    return false
+  }
+
+  expect is_allowed
+  true
+}
+
+fn Book.position(self, which: Which) -> Int {
+  if which is :first { 0 } else { @items.size - 1 }
+}
+
+fn Book.take_step(edit self, resort: Resort, step: Step) {
+  match step {
+    :enter(wish) => if wish.due.day >= @today() {
+      @items.push(Item { id: resort.enter(resort.request_for(wish)), wish })
+    } else {
+      expect resort.enter(resort.request_for(wish)) fails e and e.kind is :invalid
+    }
+    :revise(which, wish) => @revise(resort, which, wish)
+    :reprice(which, cost) => @revise(resort, which, Wish { ..@items[@position(which)].wish, cost })
+    :approve(which, person) => @answer(resort, which, person, true)
+    :decline(which, person) => @answer(resort, which, person, false)
+    :all_approve(which) => for person in Person.all { @answer(resort, which, person, true) }
+    :order(which) | :take_back(which) | :withdraw(which) => @decide(resort, which, step)
+    :add_sailing(boat) => if not @sailings.has(boat) and boat.arrives >= @today() {
+      listed = sailing(boat.name, boat.arrives, boat.closes)
+      @sailings[boat] = resort.manager.send(Server.sailings.add(listed))
+    }
+    :cancel_sailing(boat) => @cancel(resort, boat)
+    :set_fee(fee) => {
+      _ = resort.manager.send(
+        Server.sailings.set_charter_fee(Edit.of(price(@fee), price(fee.cents)))
+      )
+      @fee = fee.cents
+    }
+    :pass_half_a_day => @pass(12)
+    :pass_a_day => @pass(24)
+    :restart => {
+      kill()
+      start([])
+    }
+  }
+}
+
+fn Book.pass(edit self, hours: Int) {
+  wait(1h * hours)
+  @hour += hours
+}
+
+fn Book.revise(edit self, resort: Resort, which: Which, wish: Wish) {
+  var item = @items[@position(which)]
+  if wish == item.wish { return }
+  is_allowed = @status(item) is not :ordered | :withdrawn and wish.due.day >= @today()
+  if not attempt(is_allowed, () => resort.revise(item.id, resort.request_for(wish))) { return }
+
+  if wish.is_roses != item.wish.is_roses { item.approvals.clear() }
+  item.approvals.retain((person, _) => wish.split.payers().any(it => it.0 == person))
+  item.refusals = Set()
+  item.wish = wish
+  @save(which, item, "Admin")
+}
+
+fn Book.answer(edit self, resort: Resort, which: Which, person: Person, is_yes: Bool) {
+  var item = @items[@position(which)]
+  share = @share(item, person) else return
+  if item.is_withdrawn { return }  // They're shown nothing to answer.
+  payer = resort.actor(person)
+  is_allowed = @status(item) is not :ordered | :overdue
+  if not attempt(is_allowed, () => if is_yes {
+    payer.approve(item.id)
+  } else {
+    payer.decline(item.id)
+  }) {
+    return
+  }
+
+  _ = item.approvals.swap_remove(person)
+  _ = item.refusals.swap_remove(person)
+  if is_yes { item.approvals[person] = share } else { item.refusals.add(person) }
+  @save(which, item, person.title)
+}
+
+fn Book.decide(edit self, resort: Resort, which: Which, step: Step) {
+  var item = @items[@position(which)]
+  status = @status(item)
+  if step is :order(_) {
+    if not attempt(status is :ready, () => resort.order(item.id)) { return }
+    item.order = @bargain(item)
+  } else if step is :take_back(_) {
+    if not attempt(status is :ordered, () => resort.take_back(item.id)) { return }
+    item.order = none
+  } else {
+    if not attempt(status is not :ordered | :withdrawn, () => resort.withdraw(item.id)) { return }
+    item.is_withdrawn = true
+  }
+
+  @save(which, item, "Admin")
+}
+
+fn Book.cancel(edit self, resort: Resort, boat: Boat) {
+  id = copy @sailings.get(boat) else return
+  if not attempt(boat.arrives >= @today(), () => resort.cancel_sailing(id)) { return }
+  _ = @sailings.swap_remove(boat)
+  for edit item in @items {
+    if item.order?.boat == boat {
+      item.order = none
+      item.actors.push("Admin")
+    }
+  }
+}
+
+fn Book.save(edit self, which: Which, take item: Item, actor: Str) {
+  item.actors.push(actor)
+  @items[@position(which)] = item
+}
+
+// ## Comparing them
+
+fn Book.expect_same(self, resort: Resort) {
+  for item in @items {
+    shown = resort.shown(item.id)
+    expect shown.terms.status == @status(item)
+    lines = resort.ana.client.send(Server.history.list(item.id))
+    expect lines.map(line => Text(line.text.cut(' ').0)) == item.actors
+    if item.is_withdrawn { continue }
+
+    boat: Text? = if shown.passage is some(:by_sailing(listed)) {
+      listed.boat.lower_ascii()
+    } else {
+      none
+    }
+
+    expect boat == @bargain(item).boat.map(it => Text(it.name))
+    expect shown.total.units == item.wish.cost.cents + @bargain(item).fee
+    expect shown.shares.map(it => some(Amount {
+      goods: it.share.goods.units,
+      fee: it.share.charter.units,
+    })) == item.wish.split.payers().map(it => @share(item, it.0))
+  }
+
+  for person in Person.all {
+    client = resort.actor(person).client
+    expect client.send(Server.changes.list(resort.wedding_id)).map(it => it.id).reversed()
+      == @items.filter(item => @share(item, person) is not none).map(item => item.id)
+    own = client.send(Server.bills.list(resort.wedding_id))
+    expect own.map(it => (it.charged.units, it.approved.units, it.asked.units)) == [@bill(person)]
+  }
+
+  ordered = @items.sum(item => if item.order is some(placed) {
+    item.wish.cost.cents + placed.fee
+  } else {
+    0
+  })
+
+  expect resort.ana.client.send(Server.bills.list(resort.wedding_id)).sum(it => it.charged.units)
+    == ordered
+}
+
+// The book begins with one change that's on order, and one that both payers have agreed to.
+fn compare(steps: [Step]) {
+  play(() => {
+    resort = open_resort()
+    var book = Book { sailings: Map() }
+    book.sailings[:trader] = resort.trader_id
+    opening: List<Step> = [
+      :add_sailing(:barge),
+      :enter(Wish { is_roses: false, cost: :odd, due: :later, split: :all_three }),
+      :all_approve(:first),
+      :order(:first),
+      :enter(Wish { is_roses: true, cost: :dear, due: :wedding_eve, split: :two_to_one }),
+      :all_approve(:newest),
+    ]
+    for step in opening + steps {
+      book.take_step(resort, step)
+      book.expect_same(resort)
+    }
+  })
+}
+
+test "the book agrees with a plain model" (steps: Steps) {
+  set_time_limit(5m)
+  compare(steps)
+}
+
+// Generated steps seldom get this far.
+test "the model holds through a canceled sailing, a charter, a new fee and a day that passes" {
+  compare([
+    :pass_a_day, :pass_a_day, :cancel_sailing(:barge), :order(:first), :all_approve(:first),
+    :set_fee(:odd), :order(:first), :set_fee(:dear), :all_approve(:newest), :order(:newest),
+    :restart, :take_back(:first), :add_sailing(:flyer), :reprice(:first, :cent), :order(:first),
+    :pass_a_day, :pass_a_day, :pass_half_a_day, :cancel_sailing(:flyer), :take_back(:first),
+    :approve(:first, :raj), :withdraw(:first),
+  ])
+}
