@@ -119,7 +119,11 @@ pub fn couple_of(db: State, entry: Entry) -> Text {
 // Those of a wedding's changes that they may see, oldest first.
 pub fn Viewer.changes_in(self, db: State, wedding_id: Str) -> List<Entry> {
   claim succeeds == @may_see_wedding(db, wedding_id)
-  claim if succeeds { result.all_distinct(entry => entry.id) }
+  claim if succeeds { result.strictly_sorted((a, b) => a.id < b.id) }
+  claim if succeeds {
+    every entry in result { @may_see(db, entry.id) }
+  }
+
   claim if succeeds {
     every entry in result { db.has_saved(entry) and entry.wedding_id == wedding_id }
   }
@@ -138,6 +142,17 @@ pub fn Viewer.changes_in(self, db: State, wedding_id: Str) -> List<Entry> {
 
 // The changes that they may see and that are neither ordered nor withdrawn, oldest first.
 pub fn Viewer.open_changes(self, db: State) -> List<Entry> {
+  claim result.strictly_sorted((a, b) => a.id < b.id)
+  claim every entry in result {
+    db.has_saved(entry) and @may_see(db, entry.id) and entry.change.stage is :open
+  }
+
+  claim every id: Text {
+    if @may_see(db, id) and db.saved_change(id)?.stage is some(:open) {
+      any entry in result { entry.id == id }
+    }
+  }
+
   @find_each(db, db.changes.all_with_key(it => it.is_open, true).keys())
 }
 
@@ -157,7 +172,8 @@ pub fn Viewer.orders_on(self, db: State, sailing_id: Str) -> List<Entry> {
 
 fn Viewer.find_each(self, db: State, ids: [Text]) -> List<Entry> {
   claim every entry in result { db.has_saved(entry) and ids.has(entry.id) }
-  claim if ids.all_distinct(id => id) { result.all_distinct(entry => entry.id) }
+  claim every entry in result { @may_see(db, entry.id) }
+  claim if ids.strictly_sorted((a, b) => a < b) { result.strictly_sorted((a, b) => a.id < b.id) }
   claim every id in ids {
     if @may_see(db, id) {
       any entry in result { entry.id == id }
@@ -171,7 +187,7 @@ pub fn Viewer.history(self, db: State, change_id: Str) -> List<Event> {
   claim succeeds == @may_see(db, change_id)
 
   reader = private_rows.read_as(@change(db, change_id).wedding_id)
-  db.events.all().under(change_id).values().filter_map(stored => copy stored.read(reader))
+  db.history_rows(change_id).filter_map(row => copy row.1.read(reader))
 }
 
 // A manager and the couple see the bill of everyone in the wedding, and a relative only their own.

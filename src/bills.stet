@@ -68,7 +68,17 @@ export query one(user: User, db: State, now: Now, wedding_id: Text, person_id: T
     else fail calls.not_found("That isn't your bill.")
 }
 
-pub fn bills_in(db: State, viewer: Viewer, wedding_id: Str, conditions: Conditions) -> List<Bill> {
+// Returns none if they aren't in that wedding.
+pub fn own_bill(db: State, viewer: Viewer, wedding_id: Str, conditions: Conditions) -> Bill? {
+  claim (result is not none)
+    == (viewer.may_see_wedding(db, wedding_id) and viewer.may_see_bill(db, wedding_id, viewer.id))
+  claim if result is some(bill) { bill.person_id == viewer.id and is_right(bill, db) }
+
+  visible = bills_in(db, viewer, wedding_id, conditions) catch _ { return none }
+  visible.first_where(bill => bill.person_id == viewer.id)
+}
+
+fn bills_in(db: State, viewer: Viewer, wedding_id: Str, conditions: Conditions) -> List<Bill> {
   claim succeeds == viewer.may_see_wedding(db, wedding_id)
   claim if succeeds {
     every bill in result { bill.wedding_id == wedding_id and is_right(bill, db) }

@@ -19,13 +19,5 @@ export query my_bills(user: User, db: State, now: Now) -> List<Bill> {
   }
 
   (viewer, conditions) = (access.viewer(user), db.conditions(now))
-  var own = List<Bill>()
-  for id in viewer.own_wedding_ids(db) {
-    invariant every bill in own { bill.person_id == user.id and bills.is_right(bill, db) }
-
-    visible = bills.bills_in(db, viewer, id, conditions)
-    if visible.first_where(bill => bill.person_id == viewer.id) is some(bill) { own.push(bill) }
-  }
-
-  own
+  viewer.own_wedding_ids(db).filter_map(id => bills.own_bill(db, viewer, id, conditions))
 }

@@ -12,7 +12,6 @@ import ./change { Request, Status }
 import ./changes
 import ./history
 import ./main { play }
-import ./orders
 import ./resort { Actor, Resort, open_resort }
 import ./sailings
 

@@ -96,6 +96,22 @@ fn State.record(edit self, edit tx: saved_state.Tx, entry: Entry, action: Action
   @events.insert((entry.id, tx.new_id()), Private(entry.wedding_id, event))
 }
 
+// Lists a change's lines of history with their keys, oldest first.
+pub fn State.history_rows(self, change_id: Str) -> List<((Text, Text), Private<Event>)> {
+  claim result.strictly_sorted((a, b) => a.0 < b.0)
+  claim every (key, line) in result {
+    key.0 == change_id and identical(@events.row(key), some(line))
+  }
+
+  claim every key: (Text, Text) {
+    if key.0 == change_id and @events.row(key) is not none {
+      any row in result { row.0 == key }
+    }
+  }
+
+  @events.all().under(change_id).to_list()
+}
+
 pub fn State.conditions(self, now: Moment) -> Conditions {
   // The mutations and the rules both call this, so only this claim would notice a slip in it.
   claim result.timetable == @sailings.entries()
