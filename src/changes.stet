@@ -31,6 +31,8 @@ export mutation enter(
   wedding_id: Text,
   request: Request,
 ) -> Text {
+  claim if succeeds { db.has_saved(Entry { id: result, wedding_id, change: Change { request } }) }
+
   _ = access.manager(staff).wedding(db, wedding_id)
   check_request(db, wedding_id, request, tx.now)
   id = tx.new_id()
@@ -46,6 +48,8 @@ export mutation revise(
   id: Text,
   edited: Edit<Request>,
 ) -> Request {
+  claim if succeeds { db.saved_change(id)?.request == result }
+
   var entry = access.manager(staff).change(db, id)
   request = edited.over(entry.change.request)
   if request == entry.change.request { return request }
