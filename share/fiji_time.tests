@@ -14,6 +14,14 @@ test "Fiji's day begins at noon in UTC" {
   expect moment_at(march(2), oclock(9)) == utc("2027-03-01T21:00:00Z")
 }
 
+test "a deadline at any hour falls on its own day in Fiji, twelve hours ahead of UTC" (days: u16) {
+  (day, hour) = (march(1).plus_days(days) else panic("that's within 180 years"), each(0..24))
+  deadline = moment_at(day, oclock(hour))
+  expect deadline == utc("{day}T{hour.zero_pad(2)}:00:00+12:00")
+  expect date(deadline) == day and deadline < end_of(day)
+  expect date(end_of(day) - 1ms) == day and date(end_of(day)) > day
+}
+
 test "times are written as a clock in Fiji shows them" {
   expect moment_text(utc("2027-02-28T12:05:00Z")) == "Mon 1 Mar, 12:05 am"
   expect moment_text(utc("2027-03-07T00:00:00Z")) == "Sun 7 Mar, 12:00 pm"

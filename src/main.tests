@@ -50,5 +50,16 @@ fn busy_wedding(name: Str) -> Customer {
   manager.send(Server.orders.withdraw(Seen.of(manager.send(Server.changes.one(ids[1])).terms)))
   _ = manager.send(Server.sailings.update(sailing_id, Edit.of(boat, delayed)))
   manager.send(Server.family.remove(wedding_id, uncle.id))
+
+  // A second order is taken back, and left ready to be placed again.
+  again = manager.send(Server.changes.enter(wedding_id, alone))
+  bride.approve(again)
+  manager.send(Server.orders.place(Seen.of(manager.send(Server.changes.one(again)).terms)))
+  manager.send(Server.orders.take_back(Seen.of(manager.send(Server.changes.one(again)).terms)))
+
+  _ = manager.send(Server.sailings.add(sailing("Raft", 9, 5)))
+  manager.send(Server.sailings.cancel(Seen.of(manager.send(Server.sailings.list())[0])))
+  fee = manager.send(Server.sailings.charter_fee())
+  _ = manager.send(Server.sailings.set_charter_fee(Edit.of(fee, fee + 10)))
   Customer { people: [manager, bride.client] }
 }
