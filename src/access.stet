@@ -14,6 +14,7 @@ pub check Viewer { pub readonly id: Text, pub readonly is_manager: Bool }
 
 pub fn viewer(user: User) -> Viewer {
   claim result.id == user.id
+  claim if user.role == Role.manager.rank() or user.role == Role.admin.rank() { result.is_manager }
   claim if user.role == Role.guest.rank() { not result.is_manager }
 
   Viewer { id: user.id, is_manager: user.role >= Role.manager.rank() }

@@ -30,8 +30,9 @@ pub data Bill {
 
 // Lists the bills of one wedding that the user may see.
 export query list(user: User, db: State, now: Now, wedding_id: Text) -> List<Bill> {
+  claim succeeds == access.viewer(user).may_see_wedding(db, wedding_id)
   claim if succeeds {
-    every bill in result { is_right(bill, db) }
+    every bill in result { bill.wedding_id == wedding_id and is_right(bill, db) }
   }
 
   claim if succeeds {

@@ -31,7 +31,9 @@ export mutation enter(
   wedding_id: Text,
   request: Request,
 ) -> Text {
-  claim if succeeds { db.has_saved(Entry { id: result, wedding_id, change: Change { request } }) }
+  claim if succeeds {
+    db.has_saved(Entry { id: result, wedding_id, change: Change { request } })
+  }
 
   _ = access.manager(staff).wedding(db, wedding_id)
   check_request(db, wedding_id, request, tx.now)

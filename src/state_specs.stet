@@ -1,7 +1,8 @@
 // The words in which claims describe the store. None of this runs.
 //
 // A mutation that answers or decides claims exactly what it saves, in these words. The proof of
-// `State.rules` works from those claims. Without them it gets lost in the planning and the splitting.
+// `State.rules` works from those claims. Without them it gets lost in the planning and the
+// splitting.
 part of state
 
 // A claim may look inside any private row.
