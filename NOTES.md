@@ -6,6 +6,7 @@ The brief leaves these open. Each has the answer that the app gives today.
 - **Which sailing is "the last"?** The one that arrives latest, of those that still take orders, carry that kind of cargo and arrive in time. Of two on the same day, it's the one whose orders close later.
 - **Do two late changes share a charter?** No. The resort has one charter fee, and each late change pays all of it, so that nobody's share depends on another family's answer.
 - **What if a boat is missed after the order was placed?** The manager takes the order back, or cancels the sailing. The charges leave the bills, and the change is planned again. The app knows nothing of what a supplier may charge for that.
+- **What if a sailing is listed after a charter was ordered?** The order and its fee stand, so rule 9 is about the moment of ordering. The manager can take the order back, and it's then planned on that sailing.
 - **What if a fee that they approved goes away, and then comes back?** Their approval still covers it, so they aren't asked a second time.
 - **May relatives see what the others pay?** Only on a change that they share. The couple see every share and bill of their wedding.
 - **Are payments recorded?** No. A bill lists what has been charged, and is settled outside the app.
@@ -16,10 +17,10 @@ The brief leaves these open. Each has the answer that the app gives today.
 1. The shares of a change add up to its cost exactly, with the charter fee if there is one.
 2. A change is ordered only when all of its payers have agreed.
 3. Nobody is charged more than they approved. A charter fee that they haven't approved needs their agreement again.
-4. Nobody can answer for someone else, not even a manager.
-5. An approval is for the thing that was described. It never carries over to something else.
+4. Only a payer answers. Nobody can answer for someone else, not even a manager, and only an edit clears an answer.
+5. An approval is for the thing that was described, and the share that was shown. It never carries over to something else.
 6. An order isn't altered. It can only be taken back whole, which takes it off every bill.
-7. A bill is the sum of that person's shares of the changes that are ordered.
+7. A bill is the sum of that person's shares of the changes that are ordered, so a wedding's bills total its orders.
 
 ### Boats
 8. Nothing is ordered onto a sailing whose orders have closed, that doesn't carry it, or that arrives at the wrong time.
@@ -29,7 +30,7 @@ The brief leaves these open. Each has the answer that the app gives today.
 ### People
 11. Only a manager changes the sailings, the charter fee, the weddings, their families and their changes, and only a manager places an order.
 12. Everyone who is asked to pay for a change belongs to that wedding.
-13. A change and its history are never erased.
+13. A change and its history are never erased. Each action on a change adds a line, which says who did what.
 
 | | Sees | Does |
 |-|-|-|

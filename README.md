@@ -9,24 +9,30 @@ Sign in as that admin, list the sailings, and add a wedding and its family. Ever
 
 ## What's proved, and what's only tested
 
-**Proved for every mutation and job,** and checked again on each save (`State.rules` in src/state.stet):
-- An order's shares total its cost and its charter fee exactly.
+**Proved of every saved change,** whichever mutation or job ran (`State.invariants` in src/state.stet). These are checked again on each save, and a new release won't start on rows that break one.
+- An order's shares total its cost and its charter fee exactly. Each payer's part of either is less than a cent from their exact proportion. Who gets an odd cent is only tested.
 - Every payer of an order has approved at least their part of the cost, and at least their part of the fee.
-- Nobody gives or alters someone else's answer, and no answer outlasts an edit to the title, the notes or the kind of cargo.
-- An order goes on a sailing that still takes orders, carries it and is in time. It goes by charter, at the resort's fee, only if there's no such sailing. Turning Fiji's clock into a deadline is only tested.
-- An order can only be taken back, and a withdrawal is final. No change is erased, and no line of history is rewritten. That each action adds its line is only tested.
+- No order is left on a sailing that's canceled, doesn't carry it or arrives at the wrong time.
+- The payers of a change that isn't withdrawn belong to its wedding.
+
+**Proved of every mutation and job,** and checked again on each save (`State.rules`). These say nothing of what another release saved.
+- Only a payer answers, only for themselves, and only while the change is open and in time. An approval is of exactly the share that they're asked for at that moment.
+- Only an edit clears an answer, and it spares the approval of whoever still pays for the same thing. No answer outlasts an edit to the title, the notes or the kind of cargo.
+- An order is placed on the last sailing that still takes orders, carries it and is in time. It goes by charter, at the resort's fee, only if there's no such sailing. Turning Fiji's clock into a day or a deadline is only tested.
+- An order can only be taken back, and a withdrawal is final. No change is erased.
+- Each action on a change adds one line to its history, with who acted, when, and what they did, including the amount and the boat. No line is rewritten. Showing those lines is only tested.
 - Only a manager alters the sailings, the fee, the weddings, their families, or anything about a change but its answers.
 
-**Proved of one function.** That the right values reach it, and that its answer reaches the screen, is only tested.
-- Of the sailings that can bring a change, none arrives later than the one that's chosen (`plan`).
-- Each payer's part of the cost, and of the fee, is less than a cent from their exact proportion (`split`). Who gets an odd cent is only tested.
-- A change whose status is ready can always be ordered (`Change.order`). Working out that status is only tested.
-- A change is charged to someone exactly when it's ordered and they're a payer. If the order kept the rules above, it's for no more than they approved (`line_for`). Adding up a bill is only tested.
-- A guest is given a change only if they're in its wedding, as one of the couple or one of its payers (`find_change`), and its history only if they're given the change. The compiler checks that no query opens those rows in any other way.
+**Proved of today's queries and mutations.** A new one needs claims of its own.
+- The saved answer is the one that the payer sent, to the revision that their page sent back, and an approval is of the share that it sent back. A payer who answers what they're currently asked isn't refused (src/answers.stet).
+- A change is ready just when it's open, in time and approved by every payer, and a manager who has seen its current terms can then order it (`Change.status`, `orders.place`).
+- A bill charges exactly that person's shares of their wedding's orders, which is no more than they approved for them. A wedding's bills total the costs and the fees of its orders (src/bills.stet). A bill's other two figures, approved and asked, are only tested, as is that the first screen leaves out none of someone's bills.
+- src/access.stet gives a change, its history, a wedding, its family and a bill to just those whom NOTES.md names. The compiler checks that no query opens a change or its history in any other way. That the queries for weddings and families go through it is only tested.
+- No reply or refusal from the queries for changes, bills and history depends on a change that the user may not see, or on whether there is one (src/privacy.stet). That leaves out timing, the ids of later changes, the mail, and the other queries and the mutations.
 
-**Checked on each save, but not proved:** no order is left on a sailing that can't bring it, and the payers of a change that isn't withdrawn belong to its wedding.
+**Only tested:** everything on the page, the mail, accounts and email addresses, and that the other mutations accept a fair request. src/model.tests compares the server with a plain model through generated steps. src/privacy.tests varies other people's answers, orders, bills and weddings, and compares what the queries and mutations send to a guest. The tests also cover stale screens, people acting at once, lost replies, crashes and generated requests.
 
-**Only tested:** everything on the page, the mail, accounts, and who sees which weddings and bills. The tests also cover stale screens, people acting at once, lost replies, crashes and generated requests. The proofs take the store's own code on trust, and say nothing of rows that another release saved.
+The proofs are about calls that return, so they don't rule out a panic. They take on trust the store's own code, and that sign-in finds the right person.
 
 ## Finding your way
 
@@ -35,7 +41,7 @@ Sign in as that admin, list the sailings, and add a wedding and its family. Ever
     stet prove
     stet accept         # records the saved types, after they change
 
-Start with src/change.stet, which is the life of a change, and then src/state.stet and src/access.stet. share/ has the planning and the splitting, and site/src/ has the screens. src/resort.tests has the cast of the tests' scenes.
+Start with src/change.stet, which is the life of a change, and then src/state.stet and src/access.stet. src/state_specs.stet, src/bill_proofs.stet and src/privacy.stet are only for the proofs. share/ has the planning and the splitting, and site/src/ has the screens. src/resort.tests has the cast of the tests' scenes.
 
 The page uses Stet's look, data_table, dialog, toasts, tabs, menus, MultiSelect, avatars and icons. The timetable is cards and not a data_table, since each sailing holds a list of its own. The order desk, a family and a bill's items are the look's plain lists, since they have no columns to sort.
 
