@@ -138,3 +138,17 @@ test "a sailing is listed as past from the day after it arrives" with scenarios,
     expect not tab.is_visible("Cancel Trader on Tue 2 Mar")
   })
 }
+
+test "a sailing can't be moved to a day that has passed" with scenarios, test_tabs {
+  play(() => {
+    resort = open_resort()
+    resort.order(resort.agreed_orchids())
+    tab = resort.manager.open_tab("/sailings")
+    tab.click("Edit Trader on Thu 18 Mar")
+    tab.type("Arrives on", "2027-02-18")
+    tab.type("Orders close on", "2027-02-02")
+    tab.click("Save")
+    expect resort.manager.send(Server.sailings.list())[0].sailing == sailing("Trader", 18, 2)
+    expect tab.has_text(css("dialog"), "That day has already passed in Fiji.")
+  })
+}
