@@ -9,6 +9,7 @@ import server/private_rows { Private }
 import server/saved_state
 import server/store
 import ../share/boats { Sailing }
+import ../share/fiji_time
 import ../share/money { Price }
 import ../share/planning { Delivery }
 import ../share/shares { Payer }
@@ -154,6 +155,19 @@ pub State is saved_state.Stored {
       is_manager or is_resort_untouched,
     )
     proved require kept_resort
+
+    today = fiji_time.date(tx.now)
+    leaves_the_past = sailings.all_changes(before.sailings, (_, earlier, saved) => {
+      // A sailing is judged by the day that it's given, or if it's canceled, the day that it had.
+      arrives_on = saved?.arrives_on else earlier?.arrives_on else today
+      today <= arrives_on or saved?.arrives_on == earlier?.arrives_on
+    })
+
+    kept_past = tx.keeps_rule(
+      "no sailing is put on a day that has passed, or canceled after it",
+      leaves_the_past,
+    )
+    proved require kept_past
 
     only_answered = all_edits(before, after, change_rules.only_answers_differ)
     kept_managed =

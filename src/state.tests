@@ -83,6 +83,21 @@ test "only a manager changes the resort's records" {
   })) == rule
 }
 
+test "no sailing is put on a day that has passed, or canceled after it" {
+  rule = "no sailing is put on a day that has passed, or canceled after it"
+  (id, raft) = (each("trader", "raft"), sailing("Raft", 9, 5))
+  expect broken_rule("litia", day: 9, db => db.sailings.put(id, raft)) == ""
+  expect broken_rule("litia", day: 10, db => db.sailings.put(id, raft)) == rule
+  expect broken_rule("litia", day: 18, db => db.sailings.remove("trader")) == ""
+  expect broken_rule("litia", day: 19, db => db.sailings.remove("trader")) == rule
+
+  // One that was due yesterday may still be corrected, or delayed.
+  expect broken_rule("litia", day: 19, db => db.sailings.put("trader", sailing("Trad", 18, 10)))
+    == ""
+  expect broken_rule("litia", day: 19, db => db.sailings.put("trader", sailing("Trader", 19, 10)))
+    == ""
+}
+
 test "only a manager enters, edits or orders a change" {
   expect broken_by_saving("litia", on_trader(200, 100)) == ""
   var cheaper = agreed_orchids()
