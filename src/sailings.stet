@@ -33,27 +33,38 @@ fn listing(db: State, staff: Staff, id: Str, sailing: Sailing, now: Moment) -> L
 }
 
 fn phase_of(sailing: Sailing, now: Moment) -> Phase {
-  if now < sailing.deadline() { return :taking_orders }
-  if sailing.arrives_on < fiji_time.date(now) { :arrived } else { :closed }
+  if sailing.arrives_on < fiji_time.date(now) { return :arrived }
+  if now < sailing.deadline() { :taking_orders } else { :closed }
 }
 
 // allow(mass-assignment): A manager sets every field of a sailing.
 export mutation add(_: Staff, edit db: State, edit tx: Tx, sailing: Sailing) -> Text {
-  if phase_of(sailing, tx.now) is :arrived {
-    fail calls.invalid("That day has already passed in Fiji.", field: "arrives_on")
-  }
-
+  check_is_to_come(sailing, tx.now)
   id = tx.new_id()
   db.sailings.insert(id, sailing)
   id
 }
 
 // allow(mass-assignment): A manager sets every field of a sailing.
-export mutation update(staff: Staff, edit db: State, id: Text, edited: Edit<Sailing>) -> Sailing {
-  sailing = edited.over(access.sailing(db, staff, id))
+export mutation update(
+  staff: Staff,
+  edit db: State,
+  edit tx: Tx,
+  id: Text,
+  edited: Edit<Sailing>,
+) -> Sailing {
+  saved = access.sailing(db, staff, id)
+  sailing = edited.over(saved)
+  if sailing.arrives_on != saved.arrives_on { check_is_to_come(sailing, tx.now) }
   check_orders_fit(db, access.manager(staff), id, sailing)
   db.sailings.put(id, sailing)
   sailing
+}
+
+fn check_is_to_come(sailing: Sailing, now: Moment) {
+  if phase_of(sailing, now) is :arrived {
+    fail calls.invalid("That day has already passed in Fiji.", field: "arrives_on")
+  }
 }
 
 fn check_orders_fit(db: State, manager: Viewer, sailing_id: Str, sailing: Sailing) {
