@@ -93,3 +93,34 @@ test "a manager takes back an order, and then withdraws the change" {
     expect tab.is_visible("This would have cost FJ$300.00. Nobody is charged for it.")
   })
 }
+
+test "an approval that's held up on the way doesn't undo a later refusal" {
+  play(() => {
+    resort = open_resort()
+    id = resort.agreed_orchids()
+    resort.raj.decline(id)
+    phone = resort.raj.client.open_tab("/changes/{id}")
+    phone.set_network(:late_request(20s))
+    phone.click("Approve FJ$100.00 for Orchids")
+
+    // Nothing seems to happen, so he approves on his laptop, and then thinks better of it.
+    resort.raj.approve(id)
+    resort.raj.decline(id)
+    wait(45s)
+    expect resort.raj.ask(id).standing is :declined and resort.order(id) fails _
+  })
+}
+
+test "an order that's held up on the way isn't placed after another manager took it back" {
+  play(() => {
+    resort = open_resort()
+    id = resort.agreed_orchids()
+    office = resort.manager.open_tab("/changes/{id}")
+    office.set_network(:late_request(20s))
+    office.click("Place order for Orchids")
+    resort.order(id)
+    resort.take_back(id)
+    wait(45s)
+    expect resort.shown(id).terms.status is :ready
+  })
+}
