@@ -1,17 +1,19 @@
 // A plain model of the book, written from NOTES.md. It calls none of the app's code. Generated
 // steps are taken in both, and after each one everybody's changes, bills and history are compared.
 import calls { Edit, Seen }
-import server/scenarios { kill, start, wait }
+import server/scenarios { Call, kill, start, wait }
 import ../share/boats { sailing }
 import ../share/fiji_time { march }
 import ../share/money { Price }
 import ../share/planning { Need }
 import ../share/shares { Payer }
+import ./answers
 import ./bills
 import ./change { Request, Status }
 import ./changes
 import ./history
 import ./main { play }
+import ./orders
 import ./resort { Actor, Resort, open_resort }
 import ./sailings
 
@@ -72,6 +74,7 @@ type Step =
   | pass_half_a_day
   | pass_a_day
   | restart
+  | deliver_late
 
 type Steps = List<Step> where it.size <= 30
 
@@ -96,6 +99,7 @@ data Book {
   sailings: Map<Boat, Text>,
   fee: Int = 85_000,
   hour: Int = 24 + 21,
+  decisions: List<Call> = [],  // every answer, order, taking back and withdrawal that was accepted
 }
 
 fn Book.today(self) -> Int { @hour / 24 }
@@ -231,6 +235,11 @@ fn Book.take_step(edit self, resort: Resort, step: Step) {
       kill()
       start([])
     }
+
+    // Each was decided on a screen that's since been acted on, however the change looks by now.
+    :deliver_late => for decision in @decisions {
+      expect decision.send().status() is 400 | 403 | 404 | 409
+    }
   }
 }
 
@@ -258,13 +267,10 @@ fn Book.answer(edit self, resort: Resort, which: Which, person: Person, is_yes: 
   if item.is_withdrawn { return }  // They're shown nothing to answer.
   payer = resort.actor(person)
   is_allowed = @status(item) is not :ordered | :overdue
-  if not attempt(is_allowed, () => if is_yes {
-    payer.approve(item.id)
-  } else {
-    payer.decline(item.id)
-  }) {
-    return
-  }
+  seen = Seen.of(payer.ask(item.id))
+  call = if is_yes { Server.answers.approve(seen) } else { Server.answers.decline(seen, "No.") }
+  if not attempt(is_allowed, () => payer.client.send(call)) { return }
+  @decisions.push(payer.client.new_call(call))
 
   _ = item.approvals.swap_remove(person)
   _ = item.refusals.swap_remove(person)
@@ -275,17 +281,18 @@ fn Book.answer(edit self, resort: Resort, which: Which, person: Person, is_yes: 
 fn Book.decide(edit self, resort: Resort, which: Which, step: Step) {
   var item = @items[@position(which)]
   status = @status(item)
-  if step is :order(_) {
-    if not attempt(status is :ready, () => resort.order(item.id)) { return }
-    item.order = @bargain(item)
-  } else if step is :take_back(_) {
-    if not attempt(status is :ordered, () => resort.take_back(item.id)) { return }
-    item.order = none
-  } else {
-    if not attempt(status is not :ordered | :withdrawn, () => resort.withdraw(item.id)) { return }
-    item.is_withdrawn = true
+  seen = Seen.of(resort.shown(item.id).terms)
+  (is_allowed, call) = match step {
+    :order(_) => (status is :ready, Server.orders.place(seen))
+    :take_back(_) => (status is :ordered, Server.orders.take_back(seen))
+    else => (status is not :ordered | :withdrawn, Server.orders.withdraw(seen))
   }
 
+  if not attempt(is_allowed, () => resort.manager.send(call)) { return }
+  @decisions.push(resort.manager.new_call(call))
+
+  item.order = if step is :order(_) { @bargain(item) } else { none }
+  item.is_withdrawn = step is :withdraw(_)
   @save(which, item, "Admin")
 }
 
@@ -362,7 +369,7 @@ fn compare(steps: [Step]) {
       :enter(Wish { is_roses: true, cost: :dear, due: :wedding_eve, split: :two_to_one }),
       :all_approve(:newest),
     ]
-    for step in opening + steps {
+    for step in opening + steps + [:deliver_late] {
       book.take_step(resort, step)
       book.expect_same(resort)
     }
@@ -382,5 +389,12 @@ test "the model holds through a canceled sailing, a charter, a new fee and a day
     :restart, :take_back(:first), :add_sailing(:flyer), :reprice(:first, :cent), :order(:first),
     :pass_a_day, :pass_a_day, :pass_half_a_day, :cancel_sailing(:flyer), :take_back(:first),
     :approve(:first, :raj), :withdraw(:first),
+  ])
+}
+
+test "the model holds when answers and orders go back and forth, and then arrive again" {
+  compare([
+    :decline(:newest, :raj), :approve(:newest, :raj), :deliver_late, :decline(:newest, :raj),
+    :take_back(:first), :deliver_late, :order(:first),
   ])
 }
