@@ -38,7 +38,11 @@ fn record(user: User, edit db: State, edit tx: Tx, seen: Seen<Ask>, answer: Answ
       and (old db).saved_change(id) is some(was)
       and db.saved_change(id) is some(saved)
       and was.stage is :open
-      and identical(saved, Change { ..was, answers: saved.answers })
+      and identical(saved, Change {
+        ..was,
+        answers: saved.answers,
+        answer_counts: saved.answer_counts,
+      })
       and change_rules.only_answers_for(tx.user_id, was, saved)
       and change_rules.keeps_answers(was, saved)
   }

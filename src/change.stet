@@ -31,6 +31,11 @@ pub data Change {
   revision: Int = 1,                   // This goes up whenever the request is edited.
   answers: Map<Text, Answer> = Map(),  // by payer id
   stage: Stage = :open,
+
+  // An answer or an order can be undone, which leaves the change looking as it did before. These
+  // only go up, so a request that was held up on the way can be told from a new one.
+  answer_counts: Map<Text, Int> = Map(),  // by payer id
+  order_count: Int = 0,
 }
 
 // All that a quote depends on, besides the change itself.
@@ -92,6 +97,8 @@ pub fn Change.standing(self, payer_id: Str, asked: Share) -> Standing {
     some(:approved(share)) => if share.covers(asked) { :agreed } else { :asked_again }
   }
 }
+
+pub fn Change.answer_count(self, payer_id: Str) -> Int { @answer_counts.get(payer_id) else 0 }
 
 fn Change.standings(self, quote: Quote) -> List<Standing> {
   payers = @request.payers
@@ -167,17 +174,18 @@ pub fn Change.answer(edit self, payer_id: Str, answer: Answer, now: Moment) {
   claim change_rules.keeps_answers(old self, self)
   claim if succeeds { @answers.get(payer_id) == answer }
   claim every id, other in old @answers { id == payer_id or @answers.get(id) == other }
-  claim identical(self, Change { ..old self, answers: @answers })
+  claim identical(self, Change { ..old self, answers: @answers, answer_counts: @answer_counts })
 
   @check_in_time(now)
   @answers[payer_id] = answer
+  @answer_counts[payer_id] = @answer_count(payer_id) + 1
 }
 
 pub fn Change.order(edit self, conditions: Conditions) {
   // The store's rules would all hold if every order were refused, so this says when one isn't.
   claim succeeds == ((old self).status(conditions) is :ready)
   claim if succeeds { @stage == :ordered(@request.quote(conditions)) }
-  claim identical(self, Change { ..old self, stage: @stage })
+  claim identical(self, Change { ..old self, stage: @stage, order_count: @order_count })
   claim if succeeds { change_rules.shares_add_up(self) }
   claim if succeeds { change_rules.shares_follow_parts(self) }
   claim if succeeds { change_rules.charges_are_approved(self) }
@@ -190,6 +198,7 @@ pub fn Change.order(edit self, conditions: Conditions) {
   }
 
   @stage = :ordered(quote)
+  @order_count += 1
 }
 
 // The approvals stay, and count for as long as they cover the new quote.

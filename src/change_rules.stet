@@ -110,4 +110,5 @@ pub fn only_answers_differ(earlier: Change?, saved: Change) -> Bool {
     and saved.request == was.request
     and saved.revision == was.revision
     and saved.stage == was.stage
+    and saved.order_count == was.order_count
 }

@@ -16,7 +16,7 @@ export mutation place(staff: Staff, edit db: State, edit tx: Tx, seen: Seen<Term
       and db.saved_change(id) is some(saved)
       and was.stage is :open
       and saved.stage is :ordered(_)
-      and identical(saved, Change { ..was, stage: saved.stage })
+      and identical(saved, Change { ..was, stage: saved.stage, order_count: saved.order_count })
       and state.only_edits(id, old db, db, state.line_by(tx, order_record(old db, saved)))
   }
 
@@ -30,7 +30,14 @@ export mutation place(staff: Staff, edit db: State, edit tx: Tx, seen: Seen<Term
   // The rules would all hold if every order were refused, so this says when one isn't.
   claim if (old db).saved_change(id) is some(was) {
     today = (old db).conditions(old tx.now)
-    ready = Terms { change_id: id, revision: was.revision, status: :ready, quote: was.quote(today) }
+    ready = Terms {
+      change_id: id,
+      revision: was.revision,
+      order_count: was.order_count,
+      status: :ready,
+      quote: was.quote(today),
+    }
+
     succeeds == (was.status(today) is :ready and seen.value == ready)
   }
 

@@ -23,10 +23,10 @@ pub data ShownShare {
 }
 
 // What a payer answers. The page sends it back, so that they can't approve what they haven't seen.
-pub data Ask { change_id: Text, revision: Int, share: Share, standing: Standing, approved: Share? }
+pub data Ask { change_id: Text, revision: Int, answer_count: Int, share: Share, standing: Standing, approved: Share? }
 
 // What a manager decides on, which the page sends back in the same way.
-pub data Terms { change_id: Text, revision: Int, status: Status, quote: Quote? }
+pub data Terms { change_id: Text, revision: Int, order_count: Int, status: Status, quote: Quote? }
 
 pub data ShownChange {
   key id: Text,
@@ -75,6 +75,7 @@ pub fn terms_of(entry: Entry, conditions: Conditions) -> Terms {
   Terms {
     change_id: entry.id,
     revision: entry.change.revision,
+    order_count: entry.change.order_count,
     status: entry.change.status(conditions),
     quote: entry.change.quote(conditions),
   }
@@ -98,6 +99,7 @@ pub fn ask_of(entry: Entry, payer_id: Str, conditions: Conditions) -> Ask? {
   Ask {
     change_id: entry.id,
     revision: entry.change.revision,
+    answer_count: entry.change.answer_count(payer_id),
     share,
     standing: entry.change.standing(payer_id, share),
     approved: if entry.change.answers.get(payer_id) is some(:approved(earlier)) {
