@@ -124,3 +124,12 @@ test "an order that's held up on the way isn't placed after another manager took
     expect resort.shown(id).terms.status is :ready
   })
 }
+
+test "a relative can't decline the same change without end" {
+  play(() => {
+    resort = open_resort()
+    id = resort.enter(resort.orchids())
+    for _ in 0..50 { resort.raj.decline(id) }
+    expect resort.raj.decline(id) fails e and e.message.contains("Ask a manager to edit it")
+  })
+}
