@@ -2,6 +2,7 @@
 import test_tabs { css }
 import server/scenarios { becomes_true, wait }
 import ./change { Request }
+import ./history
 import ./main { play }
 import ./resort { open_resort }
 
@@ -131,5 +132,35 @@ test "a relative can't decline the same change without end" {
     id = resort.enter(resort.orchids())
     for _ in 0..50 { resort.raj.decline(id) }
     expect resort.raj.decline(id) fails e and e.message.contains("Ask a manager to edit it")
+  })
+}
+
+// Each is true for an approval, and false for a refusal.
+type Habit = List<Bool> where 1 <= it.size <= 4
+
+test "whatever Raj sends, the history stays short, and he's never held to an approval" (
+  habit: Habit,
+) {
+  set_time_limit(5m)
+  play(() => {
+    resort = open_resort()
+    (id, raj) = (resort.agreed_orchids(), resort.raj)
+    for i in 0..60 {
+      _ = (if habit[i % habit.size] { raj.approve(id) } else { raj.decline(id) }) catch refusal {
+        expect refusal.kind is :invalid and i >= 49
+      }
+    }
+
+    lines = resort.manager.send(Server.history.list(id))
+    expect 50 <= lines.count(line => line.text.starts_with("Raj")) <= 51
+
+    // He can still answer whenever he's asked, and take back each approval.
+    for times in 2..=3 {
+      resort.revise(id, Request { ..resort.orchids(), cost: resort.orchids().cost * times })
+      raj.approve(id)
+    }
+
+    raj.decline(id)
+    expect raj.ask(id).standing is :declined
   })
 }
