@@ -46,7 +46,7 @@ The brief leaves these open. Each has the answer that the app gives today.
 - A cost is split by parts, such as 2 : 1 : 1, and a charter fee by the same parts. Odd cents go to those who lost most by rounding, and then to whoever is listed first.
 - A sailing is in time if it arrives on or before the day that a change is needed. A change that won't keep can also have a first day.
 - Until a change is ordered, its sailing and its fee follow the timetable and the clock. So a change that everyone approved, but nobody ordered before the deadline, needs their agreement again.
-- A payer may change their answer until the change is ordered.
+- A payer may change their answer until the change is ordered. After 50 answers to one change, they can only take back an approval, or answer when they're asked, as they are after an edit that clears their refusal.
 - An answer or an order that's held up on the way is refused if that payer has answered since, or the change has been ordered since, even if that was then undone.
 - An approval stands while neither its part of the cost nor its part of the fee goes up. Editing a change's title, notes or kind of cargo clears every answer. Any other edit clears only the refusals, and the answers of those who no longer pay.
 - Once the day that it's needed has passed, a change can't be answered or ordered until a manager moves that day. Moving a wedding doesn't move its changes.

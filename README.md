@@ -25,7 +25,7 @@ Sign in as that admin, list the sailings, and add a wedding and its family. Ever
 - Only a manager alters the sailings, the fee, the weddings, their families, or anything about a change but its answers.
 
 **Proved of today's queries and mutations.** A new one needs claims of its own.
-- The saved answer is the one that the payer sent, to the revision that their page sent back, and an approval is of the share that it sent back. A payer who answers what they're currently asked isn't refused (src/answers.stet).
+- The saved answer is the one that the payer sent, to the revision that their page sent back, and an approval is of the share that it sent back. A payer who answers what their screen currently shows isn't refused, for their first 50 answers to a change. After those, they still aren't when they're asked or are taking back an approval (src/answers.stet).
 - A change is ready just when it's open, in time and approved by every payer, and a manager who has seen its current terms can then order it (`Change.status`, `orders.place`).
 - A bill charges exactly that person's shares of their wedding's orders, which is no more than they approved for them. A wedding's bills total the costs and the fees of its orders (src/bills.stet). A bill's other two figures, approved and asked, are only tested, as is that the first screen leaves out none of someone's bills.
 - src/access.stet gives a change, its history, a wedding, its family and a bill to just those whom NOTES.md names. The compiler checks that no query opens a change or its history in any other way. That the queries for weddings and families go through it is only tested.

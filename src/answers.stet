@@ -3,10 +3,14 @@ import calls { Seen }
 import server/backend { Tx, User }
 import ../share/money { dollars }
 import ./access
-import ./change { Answer, Change, Note }
+import ./change { Answer, Change, Note, Standing }
 import ./change_rules
 import ./shown { Ask }
 import ./state { Entry, State }
+
+// Each answer adds a line of history that's never erased. So once a payer has given this many for a
+// change, they can only answer when they're asked, or take back an approval.
+const max_answers = 50
 
 export mutation approve(user: User, edit db: State, edit tx: Tx, seen: Seen<Ask>) {
   claim if succeeds {
@@ -52,13 +56,17 @@ fn record(user: User, edit db: State, edit tx: Tx, seen: Seen<Ask>, answer: Answ
   }
 
   // A payer can always answer what their screen shows, while the change is open and in time.
+  // However often they've answered, they can do so when they're asked, and take back an approval.
   claim every entry: Entry {
     if (old db).has_saved(entry)
         and (old db).guests.row((entry.wedding_id, user.id)) is not none
         and user.id == old tx.user_id
         and entry.change.stage is :open
         and not entry.change.request.is_overdue(old tx.now)
-        and shown.ask_of(entry, user.id, (old db).conditions(old tx.now)) == seen.value {
+        and shown.ask_of(entry, user.id, (old db).conditions(old tx.now)) == seen.value
+        and (entry.change.answer_count(user.id) < max_answers
+          or seen.value.standing is :unanswered | :asked_again
+          or (seen.value.standing is :agreed and answer is :declined(_))) {
       succeeds
     }
   }
@@ -72,6 +80,18 @@ fn record(user: User, edit db: State, edit tx: Tx, seen: Seen<Ask>, answer: Answ
     "This has changed since you saw it, and your share is {dollars(ask.share.total())}. Please look again.",
   )
 
+  if ask.answer_count >= max_answers and not is_always_heard(ask.standing, answer) {
+    fail calls.invalid(
+      "You've answered this many times. Ask a manager to edit it, and you'll be asked again."
+    )
+  }
+
   entry.change.answer(tx.user_id, answer, tx.now)
   db.put_change(edit tx, entry, :answered(answer))
+}
+
+table is_always_heard(standing: Standing, answer: Answer) -> Bool {
+  :unanswered or :asked_again | _            => true
+  :agreed                     | :declined(_) => true
+  _                           | _            => false
 }

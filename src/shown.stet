@@ -84,6 +84,7 @@ pub fn terms_of(entry: Entry, conditions: Conditions) -> Terms {
 pub fn ask_of(entry: Entry, payer_id: Str, conditions: Conditions) -> Ask? {
   claim if result is some(ask) {
     ask.change_id == entry.id and ask.revision == entry.change.revision
+      and ask.answer_count == entry.change.answer_count(payer_id)
   }
 
   // While it's open and in time, a payer is asked for the one share that the store will accept.
