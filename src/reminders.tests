@@ -1,8 +1,10 @@
+import calls { Edit }
 import server/scenarios { Checkpoint, checkpoint, kill, last_as_reply, start, wait }
 import ../share/boats { sailing }
+import ./family { Guest }
 import ./main { play }
 import ./people
-import ./resort { evenly, open_resort }
+import ./resort { Actor, Resort, evenly, open_resort }
 import ./sailings
 
 with scenarios
@@ -60,5 +62,50 @@ test "a day before the deadline there's a last call, but not for someone who is 
     resort.manager.send(Server.people.set_disabled(resort.mere.id, true))
     wait(2h)
     expect mail_count("raj", since) == 2 and mail_count("mere", since) == 1
+  })
+}
+
+test "a payer who has answered is mailed again, even if it's for the share that they were first asked" {
+  play(() => {
+    (resort, since) = (open_resort(), checkpoint())
+    id = resort.enter(evenly("Ice", 10, [resort.sue], needed_by: 9))
+    wait(6m)
+    raft_id = resort.manager.send(Server.sailings.add(sailing("Raft", 9, 5)))
+    resort.sue.approve(id)
+    resort.cancel_sailing(raft_id)
+    wait(6m)
+    expect resort.sue.ask(id).standing is :asked_again and mail_count("sue", since) == 2
+  })
+}
+
+test "there's another last call if the deadline is brought forward" {
+  play(() => {
+    (resort, since) = (open_resort(), checkpoint())
+    _ = resort.enter(resort.orchids())
+    wait(6m)
+    trader = sailing("Trader", 18, 2)
+    sooner = boats.Sailing { ..trader, closes_at: fiji_time.oclock(7) }
+    _ = resort.manager.send(Server.sailings.update(resort.trader_id, Edit.of(trader, sooner)))
+    wait(6m)
+    expect last_mail("raj", since).contains("close Tue 2 Mar, 7:00 am")
+  })
+}
+
+// Makes the manager one of the family.
+fn Resort.manager_as_relative(self) -> Actor {
+  aunt = Guest { place: :relative, relation: "Aunt" }
+  @manager.send(Server.family.add(@wedding_id, "Admin", "admin@example.com", aunt))
+  listed = @manager.send(Server.family.list(@wedding_id)).first_where(it => it.name == "Admin")
+  Actor { client: @manager, id: listed?.id else panic("not listed") }
+}
+
+test "a manager is told of a refusal even while their own share is unanswered" {
+  play(() => {
+    (resort, since) = (open_resort(), checkpoint())
+    id = resort.enter(evenly("Kava", 70, [resort.manager_as_relative(), resort.raj]))
+    wait(6m)
+    resort.raj.decline(id)
+    wait(6m)
+    expect last_mail("admin", since).contains("needs a new plan")
   })
 }
