@@ -1,6 +1,7 @@
 import calls { Edit }
 import server/scenarios { Checkpoint, checkpoint, kill, last_as_reply, start, wait }
 import ../share/boats { sailing }
+import ./changes
 import ./family { Guest }
 import ./main { play }
 import ./people
@@ -107,5 +108,88 @@ test "a manager is told of a refusal even while their own share is unanswered" {
     resort.raj.decline(id)
     wait(6m)
     expect last_mail("admin", since).contains("needs a new plan")
+  })
+}
+
+// ## Whatever happens, everyone's last mail has what they need
+
+type Person = raj | admin
+
+// Their orders close on the 2nd, which begins three hours into the scene.
+table Boat | arrives: Int | closing_hour: Int {
+  dawn     | 17           | 7
+  noon     | 18           | 12
+  dusk     | 19           | 22
+}
+
+type Step =
+  | approve(Person)
+  | decline(Person)
+  | add_or_cancel(Boat)
+  | pass_five_minutes
+  | pass_six_hours
+
+type Steps = List<Step> where it.size <= 20
+
+// `since` is when they last answered.
+fn expect_well_informed(person: Person, change: ShownChange, since: Checkpoint, now: Moment) {
+  if change.needs_my_answer and change.ask is some(ask) {
+    expect mail_count(person.name, since) > 0
+    letter = last_mail(person.name, since)
+    expect letter.contains("share of {dollars(ask.share.total())}")
+    if change.passage is some(:by_sailing(boat)) and boat.deadline() - now <= 24h {
+      expect letter.contains(moment_text(boat.deadline()))
+    }
+  }
+}
+
+test "after any steps and five minutes, each person's last mail says what's waiting for them" (
+  steps: Steps,
+) {
+  set_time_limit(5m)
+  play(() => {
+    (resort, at_first) = (open_resort(), checkpoint())
+    people = [resort.raj, resort.manager_as_relative()]
+    id = resort.enter(evenly("Kava", 70, people))
+    var answered = [at_first, at_first], sailing_ids = Map<Boat, Text>()
+    sailing_ids[:noon] = resort.trader_id
+
+    // This puts the steps between two sweeps, and has the first mails sent.
+    wait(7m)
+    var now = fiji_time.moment_at(fiji_time.march(1), fiji_time.oclock(21)) + 7m
+    for step in steps + [:pass_five_minutes] {
+      match step {
+        :approve(person) | :decline(person) => {
+          payer = people[Int(person)]
+          if step is :approve(_) { payer.approve(id) } else { payer.decline(id) }
+          answered[Int(person)] = checkpoint()
+        }
+        :add_or_cancel(boat) => if sailing_ids.swap_remove(boat) is some(sailing_id) {
+          resort.cancel_sailing(sailing_id)
+        } else {
+          closes_at = fiji_time.oclock(boat.closing_hour)
+          listed = boats.Sailing { ..sailing(boat.name, boat.arrives, 2), closes_at }
+          sailing_ids[boat] = resort.manager.send(Server.sailings.add(listed))
+        }
+        :pass_five_minutes | :pass_six_hours => {
+          pause = if step is :pass_five_minutes { 5m } else { 6h }
+          wait(pause)
+          now = now + pause
+          for person in Person.all {
+            change = people[Int(person)].client.send(Server.changes.one(id))
+            expect_well_informed(person, change, answered[Int(person)], now)
+          }
+
+          status = resort.shown(id).terms.status
+          if status is :ready {
+            expect last_mail("admin", at_first).contains("ready to order")
+          }
+
+          if status is :declined {
+            expect last_mail("admin", at_first).contains("needs a new plan")
+          }
+        }
+      }
+    }
   })
 }
