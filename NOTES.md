@@ -52,6 +52,6 @@ The brief leaves these open. Each has the answer that the app gives today.
 - Once the day that it's needed has passed, a change can't be answered or ordered until a manager moves that day. Moving a wedding doesn't move its changes.
 - A withdrawn change can't be brought back.
 - A sailing can't be edited so that it fails an order that's on it. Nor can it be added on, or moved to, a day that has passed, or be canceled after the day that it arrives.
-- Within five minutes, a payer is mailed when their answer is needed, and the managers when a change is ready or declined. Whoever hasn't acted is mailed again a day before the deadline.
+- Within five minutes, a payer is mailed when their answer is needed, and the managers when a change is ready or declined. Whoever hasn't acted is mailed again a day before the deadline, and once more whenever that last day's deadline moves.
 - Someone can't be removed from a wedding while they have a share of a change that isn't withdrawn.
 - Everyone who may see a change may read its whole history, with earlier amounts and reasons for declining.

@@ -10,6 +10,7 @@ import server/jobs
 import server/mail
 import server/members { Member }
 import server/saved_state { Tx }
+import server/store
 import ../share/fiji_time { day_text, moment_text }
 import ../share/money { Price, dollars }
 import ./access
@@ -30,8 +31,11 @@ pub data Notice {
   revision: Int,
   duty: Duty,
   charter_fee: Price,
-  is_last_call: Bool,
+  answer_count: Int = 0,          // Once they've answered, what they were told before is done with.
+  last_call_for: Moment? = none,  // the deadline, once that's near
 }
+
+pub Notice is store.Row { removed = ["is_last_call"] }
 
 // Each job holds the id of the person to write to.
 data Reminders {}
@@ -61,18 +65,19 @@ fn duties_of(member: Member, db: State, now: Moment) -> List<(Duty, ShownChange)
   var duties = List<(Duty, ShownChange)>()
   for entry in viewer.open_changes(db) {
     change = show(db, viewer, entry, conditions)
-    duty = duty_for(change.needs_my_answer, viewer.is_manager, change.terms.status) else continue
-    duties.push((duty, change))
+    if change.needs_my_answer { duties.push((:answer, change)) }
+    if viewer.is_manager and managers_duty(change.terms.status) is some(duty) {
+      duties.push((duty, change))
+    }
   }
 
   duties
 }
 
-table duty_for(needs_answer: Bool, is_manager: Bool, status: Status) -> Duty? {
-  true | _    | _         => :answer
-  _    | true | :ready    => :order
-  _    | true | :declined => :replan
-  _    | _    | _         => none
+table managers_duty(status: Status) -> Duty? {
+  :ready    => :order
+  :declined => :replan
+  else      => none
 }
 
 fn notice_of(duty: Duty, change: ShownChange, now: Moment) -> Notice {
@@ -81,7 +86,8 @@ fn notice_of(duty: Duty, change: ShownChange, now: Moment) -> Notice {
     revision: change.terms.revision,
     duty,
     charter_fee: change.terms.quote?.delivery.fee() else 0,
-    is_last_call: change.order_by - now <= last_call,
+    answer_count: change.ask?.answer_count else 0,
+    last_call_for: if change.order_by - now <= last_call { change.order_by } else { none },
   }
 }
 

@@ -23,7 +23,14 @@ pub data ShownShare {
 }
 
 // What a payer answers. The page sends it back, so that they can't approve what they haven't seen.
-pub data Ask { change_id: Text, revision: Int, answer_count: Int, share: Share, standing: Standing, approved: Share? }
+pub data Ask {
+  change_id: Text,
+  revision: Int,
+  answer_count: Int,
+  share: Share,
+  standing: Standing,
+  approved: Share?,
+}
 
 // What a manager decides on, which the page sends back in the same way.
 pub data Terms { change_id: Text, revision: Int, order_count: Int, status: Status, quote: Quote? }
@@ -83,7 +90,8 @@ pub fn terms_of(entry: Entry, conditions: Conditions) -> Terms {
 
 pub fn ask_of(entry: Entry, payer_id: Str, conditions: Conditions) -> Ask? {
   claim if result is some(ask) {
-    ask.change_id == entry.id and ask.revision == entry.change.revision
+    ask.change_id == entry.id
+      and ask.revision == entry.change.revision
       and ask.answer_count == entry.change.answer_count(payer_id)
   }
 
