@@ -1,5 +1,5 @@
 import calls { Edit }
-import server/scenarios { Checkpoint, checkpoint, kill, last_as_reply, start, wait }
+import server/scenarios { Checkpoint, checkpoint, kill, last_as_reply, set_peer, start, wait }
 import ../share/boats { sailing }
 import ./changes
 import ./family { Guest }
@@ -89,6 +89,23 @@ test "there's another last call if the deadline is brought forward" {
     _ = resort.manager.send(Server.sailings.update(resort.trader_id, Edit.of(trader, sooner)))
     wait(6m)
     expect last_mail("raj", since).contains("close Tue 2 Mar, 7:00 am")
+  })
+}
+
+test "after the mail relay has been down, a payer gets one mail with all that they missed" {
+  play(() => {
+    (resort, titles) = (open_resort(), ["Kava", "Ice", "Drums"])
+    set_peer("smtp", :down)
+    for title in titles {
+      _ = resort.enter(evenly(title, 70, [resort.raj]))
+      wait(6m)
+    }
+
+    since = checkpoint()
+    set_peer("smtp", :ok)
+    wait(30m)
+    expect mail_count("raj", since) == 1
+    expect titles.all(title => last_mail("raj", since).contains(title))
   })
 }
 
