@@ -52,6 +52,7 @@ fn sweep(edit db: State, edit tx: Tx) {
     notices = duties_of(member, db, tx.now).map(((duty, change)) => notice_of(duty, change, tx.now))
     told = db.notices.get(member.id) else []
     if notices.any(notice => not told.has(notice)) {
+      Reminders {}.remove_for(edit tx, member.id)  // One that's held up would say the same.
       Reminders {}.add(edit tx, member.id, member.id)
     }
 
