@@ -1,9 +1,11 @@
-import server/scenarios
+import server/scenarios { anonymous, checkpoint, start, wait }
 import ../share/fiji_time { march }
+import ./account { mailed_code, signed_in }
 import ./main { play }
 import ./resort { open_resort }
 import ./weddings { Wedding }
 import ./people
+import ./reset
 
 with scenarios
 
@@ -62,5 +64,17 @@ test "an invitation can't be deleted while its guest is in a wedding" {
       and e.message == "Vili is in a wedding. Remove them from its family first."
     resort.manager.send(Server.family.remove(resort.wedding_id, vili))
     resort.manager.send(Server.people.withdraw(vili))
+  })
+}
+
+test "someone whose invitation has expired gets a new one when they're added to a wedding" {
+  play(() => {
+    resort = open_resort()
+    resort.manager.send(Server.people.invite("Vili", "vili@example.com", :guest))
+    wait(24h * 8)
+    since = checkpoint()
+    resort.manager.send(Server.family.add(resort.wedding_id, "Vili", "vili@example.com", uncle))
+    anonymous().send(Server.reset.set_password(mailed_code("vili", since), "a-password"))
+    expect signed_in("vili").send(Server.weddings.list()).size == 1
   })
 }

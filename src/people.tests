@@ -1,5 +1,5 @@
 import test_tabs { open_tab }
-import server/scenarios { TestClient, anonymous, checkpoint, wait }
+import server/scenarios { TestClient, anonymous, checkpoint, start, wait }
 import ./account { mailed_code, signed_in }
 import ./main { play }
 import ./people
@@ -80,5 +80,15 @@ test "a manager corrects a name, and renews an invitation that has expired"
     expect signed_in("vili").send(Server.account.my_name()) == "Vili"
     expect litia.send(Server.people.invite_again(id_of(litia, "vili"))) fails e
       and e.message.contains("already accepted")
+  })
+}
+
+test "an invitation isn't renewed while the site can't send mail" with scenarios {
+  play(() => {
+    admin = signed_in("admin")
+    admin.send(Server.people.invite("Vili", "vili@example.com", :guest))
+    start(["MAIL_FROM="])
+    expect admin.send(Server.people.invite_again(id_of(admin, "vili"))) fails e
+      and e.message == "This site can't send email yet."
   })
 }
