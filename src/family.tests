@@ -78,3 +78,30 @@ test "someone whose invitation has expired gets a new one when they're added to 
     expect signed_in("vili").send(Server.weddings.list()).size == 1
   })
 }
+
+test "however someone is invited, they're mailed a link that works, or else the manager is told" {
+  play(() => {
+    manager = signed_in("admin")
+    wedding_id = manager.send(Server.weddings.add(Wedding { couple: "Zoe & Kit", day: march(10) }))
+    manager.send(Server.people.invite("Vili", "vili@example.com", :guest))
+    vili_id = manager.send(Server.people.list())[1].id
+    wait(each(1h, 24h * 8))
+    has_mail = each(true, false)
+    if not has_mail { start(["MAIL_FROM="]) }
+
+    since = checkpoint()
+    (name, inviting) = each(
+      ("vili", Server.people.invite("Vili", "vili@example.com", :guest)),
+      ("vili", Server.people.invite_again(vili_id)),
+      ("vili", Server.family.add(wedding_id, "Vili", "vili@example.com", uncle)),
+      ("sera", Server.people.invite("Sera", "sera@example.com", :guest)),
+      ("sera", Server.family.add(wedding_id, "Sera", "sera@example.com", uncle)),
+    )
+    if has_mail {
+      manager.send(inviting)
+      anonymous().send(Server.reset.set_password(mailed_code(name, since), "a-password"))
+    } else {
+      expect manager.send(inviting) fails e and e.message == "This site can't send email yet."
+    }
+  })
+}
