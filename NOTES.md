@@ -53,5 +53,6 @@ The brief leaves these open. Each has the answer that the app gives today.
 - A withdrawn change can't be brought back.
 - A sailing can't be edited so that it fails an order that's on it. Nor can it be added on, or moved to, a day that has passed, or be canceled after the day that it arrives.
 - Within five minutes, a payer is mailed when their answer is needed, and the managers when a change is ready or declined. Whoever hasn't acted is mailed again a day before the deadline, and once more whenever that last day's deadline moves.
+- An invitation lasts a week. Adding a guest to a wedding before they've accepted mails a new link, and ends the old one.
 - Someone can't be removed from a wedding while they have a share of a change that isn't withdrawn.
 - Everyone who may see a change may read its whole history, with earlier amounts and reasons for declining.

@@ -1,11 +1,12 @@
 // The couple and the paying relatives of each wedding.
 import calls { Edit }
 import server/backend { After, Staff, Tx, User }
-import server/members
+import server/members { Member }
 import server/password_reset
 import ./access
 import ./account { UserName, name_of }
 import ./account_mail
+import ./roles { Role }
 import ./state { database, State }
 
 pub type Guest = state.Guest
@@ -21,7 +22,7 @@ export query list(user: User, db: State, wedding_id: Text) -> List<Relative> {
     .sorted_by(relative => (relative.guest.place is :relative, relative.name[..]))
 }
 
-// Someone who has no account is invited by mail. Checking the mail settings needs a port, so
+// Someone who can't sign in yet is invited by mail. Checking the mail settings needs a port, so
 // Newcomer's `save` is the transaction.
 // allow(mass-assignment): A manager sets every field of a guest.
 export mutation add(
@@ -40,8 +41,12 @@ data Newcomer { wedding_id: Text, name: UserName, email: Text, guest: Guest }
 Newcomer is backend.Change {
   fn save(self, staff: Staff, edit db: State, edit tx: Tx) {
     _ = access.manager(staff).wedding(db, @wedding_id)
-    member = tx.members.any_by_name(@email)
-      else password_reset.invite(edit tx, @email, members.as_staff(staff), database)
+    member = if tx.members.any_by_name(@email) is some(known) and not needs_new_link(known) {
+      known
+    } else {
+      password_reset.invite(edit tx, @email, members.as_staff(staff), database)
+    }
+
     if member.disabled {
       fail calls.invalid("That account is disabled. Enable it under People first.", field: "email")
     }
@@ -56,6 +61,11 @@ Newcomer is backend.Change {
     if not db.names.has(member.id) { db.names.insert(member.id, @name) }
     db.guests.insert((@wedding_id, member.id), @guest)
   }
+}
+
+// Their first link may have expired. Only an admin may renew a manager's, so that's left alone.
+fn needs_new_link(member: Member) -> Bool {
+  member.invited and not member.disabled and member.role == Role.guest.rank()
 }
 
 // allow(mass-assignment): A manager sets every field of a guest.

@@ -70,17 +70,26 @@ Invitation is backend.Change {
 }
 
 // An invitation lasts a week. This ends the old link, and mails a new one.
-export mutation invite_again(staff: Staff, edit _db: State, edit tx: Tx, id: Text) {
-  member = tx.members.get(id) else fail calls.not_found("That invitation has been deleted.")
-  if not member.invited {
-    fail calls.invalid("They've already accepted their invitation.")
-  }
+export mutation invite_again(_: Staff, id: Text) -> After<Renewal, ()> {
+  account_mail.check_can_send()
+  After(Renewal { id })
+}
 
-  if member.disabled {
-    fail calls.invalid("That account is disabled. Enable it first.")
-  }
+data Renewal { id: Text }
 
-  _ = password_reset.invite(edit tx, member.name, members.as_staff(staff), database)
+Renewal is backend.Change {
+  fn save(self, staff: Staff, edit _db: State, edit tx: Tx) {
+    member = tx.members.get(@id) else fail calls.not_found("That invitation has been deleted.")
+    if not member.invited {
+      fail calls.invalid("They've already accepted their invitation.")
+    }
+
+    if member.disabled {
+      fail calls.invalid("That account is disabled. Enable it first.")
+    }
+
+    _ = password_reset.invite(edit tx, member.name, members.as_staff(staff), database)
+  }
 }
 
 // Any manager may correct anyone's name, including their own.
