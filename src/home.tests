@@ -74,3 +74,18 @@ test "a late change says what the charter costs, and goes back to the manager if
       == ["Ana & Tom · Its day has passed"]
   })
 }
+
+test "a payer who's asked again is told the true reason" {
+  play(() => {
+    resort = open_resort()
+    (first_day, new_day, explanation) = each(
+      (19, 5, "FJ$10.00, but your part of the cost has gone up and it now needs a charter boat"),
+      (5, 19, "FJ$860.00, but your part of the cost has gone up"),
+    )
+    id = resort.enter(evenly("Ice", 10, [resort.sue], needed_by: first_day))
+    resort.sue.approve(id)
+    resort.revise(id, evenly("Ice", 500, [resort.sue], needed_by: new_day))
+    expect resort.sue.client.open_tab("/").texts(css(".explanation"))
+      == ["You approved {explanation}, so we're asking again."]
+  })
+}
