@@ -126,8 +126,9 @@ test "when Raj declines, the manager drops him, and Mere is asked for the whole 
     tab.press_in("Payers", "backspace")
     tab.click("Save")
     expect tab.texts(css(".shares strong")) == ["FJ$300.00"]
-    expect resort.mere.client.open_tab("/changes/{id}")
-      .is_visible("You approved FJ$200.00, but your share has gone up, so we're asking again.")
+    expect resort.mere.client.open_tab("/changes/{id}").is_visible(
+      "You approved FJ$200.00, but your part of the cost has gone up, so we're asking again."
+    )
   })
 }
 

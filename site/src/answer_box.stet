@@ -77,14 +77,19 @@ fn explain(status: Status, ask: Ask) -> Text {
   }
 
   if ask.approved is some(approved) {
-    cause = if ask.share.charter <= approved.charter {
-      "your share has gone up"
-    } else if approved.charter == 0 {
-      "it now needs a charter boat"
-    } else {
-      "your part of the charter fee has gone up"
+    var causes = List<Text>()
+    if ask.share.goods > approved.goods { causes.push("your part of the cost has gone up") }
+    if ask.share.charter > approved.charter {
+      causes.push(
+        if approved.charter == 0 {
+          "it now needs a charter boat"
+        } else {
+          "your part of the charter fee has gone up"
+        }
+      )
     }
 
+    cause = causes.join(" and ")
     return "You approved {dollars(approved.total())}, but {cause}, so we're asking again."
   }
 
