@@ -1,0 +1,99 @@
+#!/usr/bin/env python3
+"""Fills the built server with five busy years, and times it through one sweep for reminders.
+
+Run `stet build` first. This takes up to six minutes, since it waits for the sweep.
+"""
+import datetime, http.client, json, os, pathlib, socket, subprocess, tempfile, time
+
+PROGRAM = os.environ.get("PROGRAM", pathlib.Path(__file__).parent.parent / "tmp/main")
+SAILINGS, WEDDINGS, GUESTS_EACH = 1500, 500, 8
+WEDDINGS_TO_COME, CHANGES_EACH, PAYERS_EACH = 50, 8, 4
+SWEEP_SECONDS, SLOWEST_SECONDS = 300, 1.0
+ADMIN = {"email": "admin@example.com", "password": "only-for-this-script"}
+
+
+class Manager:
+    def __init__(self, port):
+        self.connection = http.client.HTTPConnection("127.0.0.1", port, timeout=60)
+        self.headers = {"content-type": "application/json", "origin": f"http://127.0.0.1:{port}"}
+        self.slowest = (0, "")
+
+    def call(self, export, **arguments):
+        began = time.monotonic()
+        self.connection.request("POST", f"/_calls/{export}", json.dumps(arguments), self.headers)
+        reply = self.connection.getresponse()
+        body = reply.read()
+        assert reply.status < 300, (export, reply.status, body)
+        self.slowest = max(self.slowest, (time.monotonic() - began, export))
+        if cookies := reply.headers.get_all("set-cookie"):
+            self.headers["cookie"] = "; ".join(cookie.split(";")[0] for cookie in cookies)
+        return json.loads(body) if body else None
+
+
+def day(days_ahead):
+    return str(datetime.date.today() + datetime.timedelta(days_ahead))
+
+
+def fill(manager):
+    # A sailing can't be added in the past, so these are all to come, which is the harder case.
+    for i in range(SAILINGS):
+        manager.call("sailings/add", sailing={
+            "boat": "Trader", "arrives_on": day(3 + i), "closes_on": day(2 + i),
+            "closes_at": "12:00:00", "carries": ["flowers"]})
+
+    for i in range(WEDDINGS):
+        wedding_id = manager.call("weddings/add", wedding={"couple": "A & B", "day": day(20 + i)})
+        for guest in range(GUESTS_EACH):
+            manager.call("family/add", wedding_id=wedding_id, name="Guest",
+                         email=f"guest-{i}-{guest}@example.com",
+                         guest={"place": "relative", "relation": ""})
+        if i >= WEDDINGS - WEDDINGS_TO_COME:
+            family = manager.call("family/list", wedding_id=wedding_id)
+            for _ in range(CHANGES_EACH):
+                manager.call("changes/enter", wedding_id=wedding_id, request={
+                    "title": "Orchids", "notes": "", "cost": 300,
+                    "need": {"cargo": "flowers", "needed_by": day(19 + i)},
+                    "payers": [{"id": it["id"], "parts": 1} for it in family[:PAYERS_EACH]]})
+
+
+def wait_until_listening(port):
+    for _ in range(100):
+        try:
+            return socket.create_connection(("127.0.0.1", port)).close()
+        except ConnectionRefusedError:
+            time.sleep(0.1)
+
+
+def check(port, log):
+    wait_until_listening(port)
+    manager = Manager(port)
+    manager.call("account/sign_in", **ADMIN)
+    fill(manager)
+    for query in ["home/open_changes", "home/my_bills", "sailings/list", "weddings/list", "people/list"]:
+        manager.call(query)
+
+    # A sweep is one change to the store, so every other write waits for it.
+    end = time.time() + SWEEP_SECONDS - time.time() % SWEEP_SECONDS + 30
+    while time.time() < end:
+        manager.call("weddings/add", wedding={"couple": "C & D", "day": day(20)})
+        time.sleep(0.1)
+
+    seconds, export = manager.slowest
+    print(f"The slowest call was {export}, at {seconds:.2f} s.")
+    assert seconds < SLOWEST_SECONDS
+    assert log.read_text().count("Bula Guest") >= WEDDINGS_TO_COME * PAYERS_EACH
+
+
+with tempfile.TemporaryDirectory() as folder:
+    with socket.create_server(("127.0.0.1", 0)) as probe:
+        port = probe.getsockname()[1]
+    log = pathlib.Path(folder, "log")
+    settings = {"DATA": f"{folder}/data", "PORT": str(port), "SMTP": "log",
+                "ADMIN_EMAIL": ADMIN["email"], "ADMIN_PASSWORD": ADMIN["password"]}
+    server = subprocess.Popen([PROGRAM], env=os.environ | settings, stdout=log.open("w"),
+                              stderr=subprocess.STDOUT)
+    try:
+        check(port, log)
+    finally:
+        server.terminate()
+        server.wait()
