@@ -40,6 +40,7 @@ The proofs are about calls that return, so they don't rule out a panic. They tak
     stet run --watch    # serves it at http://127.0.0.1:8081, and shows each edit that you save
     stet test           # this and the above need Node 22.15 or later
     stet prove
+    slow/five_years.py  # times the built server with five busy years of data
     stet accept         # records the saved types, after they change
 
 Start with src/change.stet, which is the life of a change, and then src/state.stet and src/access.stet. src/state_specs.stet, src/bill_proofs.stet and src/privacy.stet are only for the proofs. share/ has the planning and the splitting, and site/src/ has the screens. src/resort.tests has the cast of the tests' scenes.

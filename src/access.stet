@@ -28,6 +28,12 @@ pub fn recipient(member: Member) -> Viewer? {
   Viewer { id: member.id, is_manager: member.role >= Role.manager.rank() }
 }
 
+// This is also only for mail, and is kept from the exports in the same way.
+pub fn payers_of_open_changes(db: State) -> Set<Text> {
+  entries = Viewer { id: "", is_manager: true }.open_changes(db)
+  Set.of(entries.flat_map(entry => entry.change.request.payers.map(payer => copy payer.id)))
+}
+
 // ## Sailings
 
 pub fn sailing(db: State, _: Staff, id: Str) -> Sailing {

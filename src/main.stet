@@ -29,6 +29,7 @@ claim never uses private_rows.read_as except [
 
 // Only a reminder, which goes to that very person, may look at the changes as someone else.
 claim never uses access.recipient except [reminders.add_jobs]
+claim never uses access.payers_of_open_changes except [reminders.add_jobs]
 
 fn main() {
   system.private_file_modes()  // so that this machine's other users can't read what it saves

@@ -15,8 +15,9 @@ import ../share/fiji_time { day_text, moment_text }
 import ../share/money { Price, dollars }
 import ./access
 import ./account { name_of }
-import ./change { Status }
+import ./change { Conditions, Status }
 import ./mail_settings
+import ./roles { Role }
 import ./shown { ShownChange, show }
 import ./state { database, State }
 
@@ -48,8 +49,12 @@ pub fn add_jobs(edit router: backend.Router) {
 }
 
 fn sweep(edit db: State, edit tx: Tx) {
+  (conditions, payer_ids) = (db.conditions(tx.now), access.payers_of_open_changes(db))
   for member in tx.members.list().items {
-    notices = duties_of(member, db, tx.now).map(((duty, change)) => notice_of(duty, change, tx.now))
+    // Every write waits for the sweep, and most accounts are of weddings that are long past.
+    may_have_duties = payer_ids.has(member.id) or member.role >= Role.manager.rank()
+    duties = if may_have_duties { duties_of(member, db, conditions) } else { [] }
+    notices = duties.map(((duty, change)) => notice_of(duty, change, tx.now))
     told = db.notices.get(member.id) else []
     if notices.any(notice => not told.has(notice)) {
       Reminders {}.remove_for(edit tx, member.id)  // One that's held up would say the same.
@@ -60,9 +65,8 @@ fn sweep(edit db: State, edit tx: Tx) {
   }
 }
 
-fn duties_of(member: Member, db: State, now: Moment) -> List<(Duty, ShownChange)> {
+fn duties_of(member: Member, db: State, conditions: Conditions) -> List<(Duty, ShownChange)> {
   viewer = access.recipient(member) else return []
-  conditions = db.conditions(now)
   var duties = List<(Duty, ShownChange)>()
   for entry in viewer.open_changes(db) {
     change = show(db, viewer, entry, conditions)
@@ -111,7 +115,7 @@ fn remind(member_id: Str) {
 
 // Returns none if nothing is waiting for them any more.
 fn letter_for(member: Member, db: State, now: Moment, site_url: Href) -> Text? {
-  duties = duties_of(member, db, now)
+  duties = duties_of(member, db, db.conditions(now))
   if duties.is_empty() { return none }
 
   var letter: Text = "Bula {name_of(db, member.id)},\n"
