@@ -18,16 +18,17 @@ Sign in as that admin, list the sailings, and add a wedding and its family. Ever
 **Proved of every mutation and job,** and checked again on each save (`State.rules`). These say nothing of what another release saved.
 - Only a payer answers, only for themselves, and only while the change is open and in time. An approval is of exactly the share that they're asked for at that moment.
 - Only an edit clears an answer, and it spares the approval of whoever still pays for the same thing. No answer outlasts an edit to the title, the notes or the kind of cargo.
-- An order is placed on the last sailing that still takes orders, carries it and is in time. It goes by charter, at the resort's fee, only if there's no such sailing. Turning Fiji's clock into a day or a deadline is only tested.
+- An order is placed on the last sailing that still takes orders, carries it and is in time. It goes by charter, at the resort's fee, only if there's no such sailing. Nothing is ordered after the day that it's needed. Turning Fiji's clock into a day or a deadline is only tested.
 - No sailing is put on a day that has passed, or canceled after its day.
-- An order can only be taken back, and a withdrawal is final. No change is erased.
+- An order can only be taken back, and a withdrawal is final. No change or wedding is erased.
 - Each action on a change adds one line to its history, with who acted, when, and what they did, including the amount and the boat. No line is rewritten. Showing those lines is only tested.
 - Only a manager alters the sailings, the fee, the weddings, their families, or anything about a change but its answers.
 
 **Proved of today's queries and mutations.** A new one needs claims of its own.
 - The saved answer is the one that the payer sent, to the revision that their page sent back, and an approval is of the share that it sent back. A payer who answers what their screen currently shows isn't refused, for their first 50 answers to a change. After those, they still aren't when they're asked or are taking back an approval (src/answers.stet).
 - A change is ready just when it's open, in time and approved by every payer, and a manager who has seen its current terms can then order it (`Change.status`, `orders.place`).
-- A bill charges exactly that person's shares of their wedding's orders, which is no more than they approved for them. A wedding's bills total the costs and the fees of its orders (src/bills.stet). A bill's other two figures, approved and asked, are only tested, as is that the first screen leaves out none of someone's bills.
+- An order isn't taken back, or a change withdrawn, unless its revision and its count of orders are those that the manager's page sent back (src/orders.stet).
+- A bill charges exactly that person's shares of their wedding's orders, which is no more than they approved for them. A wedding's bills total the costs and the fees of its orders (src/bills.stet). The first screen's query leaves out none of someone's bills. A bill's other two figures, approved and asked, are only tested.
 - src/access.stet gives a change, its history, a wedding, its family and a bill to just those whom NOTES.md names. The compiler checks that no query opens a change or its history in any other way. That the queries for weddings and families go through it is only tested.
 - No reply or refusal from the queries for changes, bills and history depends on a change that the user may not see, or on whether there is one (src/privacy.stet). That leaves out timing, the ids of later changes, the mail, and the other queries and the mutations.
 

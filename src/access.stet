@@ -57,6 +57,10 @@ pub fn Viewer.weddings(self, db: State) -> List<(Text, Wedding)> {
 
 // The weddings whose family they're in, which for a manager may be none.
 pub fn Viewer.own_wedding_ids(self, db: State) -> List<Text> {
+  claim every id: Text {
+    result.has(id) == (db.weddings.row(id) is not none and db.guests.row((id, @id)) is not none)
+  }
+
   db.weddings.all().keys().filter(id => db.guests.has((id, @id)))
 }
 

@@ -74,6 +74,7 @@ pub fn own_bill(db: State, viewer: Viewer, wedding_id: Str, conditions: Conditio
   claim (result is not none)
     == (viewer.may_see_wedding(db, wedding_id) and viewer.may_see_bill(db, wedding_id, viewer.id))
   claim if result is some(bill) { bill.person_id == viewer.id and is_right(bill, db) }
+  claim if result is some(bill) { bill.wedding_id == wedding_id }
 
   visible = bills_in(db, viewer, wedding_id, conditions) catch _ { return none }
   visible.first_where(bill => bill.person_id == viewer.id)

@@ -27,6 +27,10 @@ pub fn goes_the_best_way(saved: Change, conditions: Conditions) -> Bool {
   planning.is_best_plan(order.delivery, saved.request.need, timetable, charter_fee, now)
 }
 
+pub fn is_ordered_in_time(saved: Change, now: Moment) -> Bool {
+  saved.stage is not :ordered(_) or fiji_time.date(now) <= saved.request.need.needed_by
+}
+
 fn fee_of(delivery: Delivery) -> Price {
   if delivery is :by_charter(fee) { fee } else { 0 }
 }

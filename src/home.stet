@@ -18,6 +18,14 @@ export query my_bills(user: User, db: State, now: Now) -> List<Bill> {
     every bill in result { bill.person_id == user.id and bills.is_right(bill, db) }
   }
 
+  claim if succeeds {
+    every id: Text {
+      if db.weddings.row(id) is not none and db.guests.row((id, user.id)) is not none {
+        any bill in result { bill.wedding_id == id }
+      }
+    }
+  }
+
   (viewer, conditions) = (access.viewer(user), db.conditions(now))
   viewer.own_wedding_ids(db).filter_map(id => bills.own_bill(db, viewer, id, conditions))
 }

@@ -25,6 +25,7 @@ export mutation place(staff: Staff, edit db: State, edit tx: Tx, seen: Seen<Term
       and change_rules.charges_are_approved(saved)
       and change_rules.shares_follow_parts(saved)
       and change_rules.goes_the_best_way(saved, db.conditions(tx.now))
+      and change_rules.is_ordered_in_time(saved, tx.now)
   }
 
   // The rules would all hold if every order were refused, so this says when one isn't.
@@ -63,6 +64,7 @@ export mutation take_back(staff: Staff, edit db: State, edit tx: Tx, seen: Seen<
       and (old db).saved_change(id) is some(was)
       and was.stage is :ordered(_)
       and identical(db.saved_change(id), some(Change { ..was, stage: :open }))
+      and is_as_seen(was, seen.value)
   }
 
   var entry = access.manager(staff).change(db, seen.value.change_id)
@@ -79,6 +81,7 @@ export mutation withdraw(staff: Staff, edit db: State, edit tx: Tx, seen: Seen<T
       and (old db).saved_change(id) is some(was)
       and was.stage is :open
       and identical(db.saved_change(id), some(Change { ..was, stage: :withdrawn }))
+      and is_as_seen(was, seen.value)
   }
 
   var entry = access.manager(staff).change(db, seen.value.change_id)
@@ -86,4 +89,9 @@ export mutation withdraw(staff: Staff, edit db: State, edit tx: Tx, seen: Seen<T
   entry.change.withdraw()
   seen.check_unchanged(terms)
   db.put_change(edit tx, entry, :withdrew)
+}
+
+// Whether the change has been neither edited nor ordered since the manager saw it.
+spec fn is_as_seen(saved: Change, seen: Terms) -> Bool {
+  saved.revision == seen.revision and saved.order_count == seen.order_count
 }

@@ -222,6 +222,15 @@ pub State is saved_state.Stored {
       tx.keeps_rule("an order goes by the last sailing that can bring it, if any can", is_shippable)
     proved require kept_shippable
 
+    is_in_time =
+      all_edits(before, after, (_, saved) => change_rules.is_ordered_in_time(saved, tx.now))
+    kept_time = tx.keeps_rule("nothing is ordered after the day that it's needed", is_in_time)
+    proved require kept_time
+
+    weddings_stay = weddings.all_changes(before.weddings, (_, _, saved) => saved is not none)
+    kept_weddings = tx.keeps_rule("a wedding is never removed", weddings_stay)
+    proved require kept_weddings
+
     stays = changes.all_changes(
       before.changes,
       (_, earlier, saved) => earlier is none or saved?.owner == earlier?.owner,
@@ -354,6 +363,7 @@ fn State.is_sound(self, stored: Private<Change>) -> Bool {
   saved = opened(stored)
   change_rules.shares_add_up(saved)
     and change_rules.charges_are_approved(saved)
+    and change_rules.shares_follow_parts(saved)
     and @can_deliver(saved)
     and payers_of(stored).all(payer => @guests.has((stored.owner, payer.id)))
 }

@@ -215,6 +215,21 @@ test "an order goes by a sailing that can bring it, if any can" {
   expect broken_by_saving("litia", on_charter(11), before, 10) == rule
 }
 
+test "nothing is ordered after the day that it's needed, even by charter" {
+  var before = sample_state(agreed_orchids(11))
+  before.charter_fee = 900
+  expect broken_by_saving("litia", on_charter(11), before, 19) == ""
+  expect broken_by_saving("litia", on_charter(11), before, 20)
+    == "nothing is ordered after the day that it's needed"
+}
+
+test "a wedding is never removed" {
+  var before = sample_state()
+  before.weddings.put("wedding", Wedding { couple: "Ana & Tom", day: march(20) })
+  expect broken_rule("litia", before, db => db.weddings.remove("wedding"))
+    == "a wedding is never removed"
+}
+
 test "a change is never erased, or moved to another wedding" {
   expect broken_rule("litia", db => db.changes.remove("orchids")).contains("never erased")
   moved = Private("another", agreed_orchids())
