@@ -3,6 +3,11 @@
 ## Open questions for the owner
 The brief leaves these open. Each has the answer that the app gives today.
 
+- **Should an approval outlast a move of the day that it's needed?** It does, and that day may even be after the wedding. So kava that Sue approved for the 19th can be moved to the 29th, ordered and charged to her. The alternative is to ask everyone again, and to refuse a day after the wedding.
+- **Is it "too late" when the timetable just hasn't been listed that far?** The app treats it so. A change that's needed in six months gets the charter fee, and can be approved and ordered with it. The alternative is to hold such a change until the timetable reaches its day.
+- **How much should the history keep?** It shows each person's name as it is today, so renaming Sue as Mere makes an old line read "Mere approved". An edit's line has the title and the cost, but not the notes, the days or the payers. The alternative is to keep the name and the whole request with each line.
+- **What of a payer who can't sign in?** A disabled payer's approval still counts, and they can be named on a new change, which then waits for them. So does a change whose payer let their invitation expire. Only the People screen shows either. The alternative is to flag them on the order desk.
+- **How much notice does a charter need?** None. One can be ordered until midnight on the day that the change is needed.
 - **Which sailing is "the last"?** The one that arrives latest, of those that still take orders, carry that kind of cargo and arrive in time. Of two on the same day, it's the one whose orders close later.
 - **Do two late changes share a charter?** No. The resort has one charter fee, and each late change pays all of it, so that nobody's share depends on another family's answer.
 - **What if a boat is missed after the order was placed?** The manager takes the order back, or cancels the sailing. The charges leave the bills, and the change is planned again. The app knows nothing of what a supplier may charge for that.
