@@ -1,10 +1,12 @@
 import test_tabs { css }
-import server/scenarios { anonymous }
+import server/scenarios { anonymous, checkpoint, wait }
 import ../share/fiji_time { march }
 import ./change { orchids }
 import ./main { play }
-import ./resort { open_resort }
+import ./reminders { last_mail }
+import ./resort { evenly, open_resort }
 import ./family
+import ./home
 
 with scenarios
 
@@ -87,6 +89,44 @@ test "a payer can't be removed from the wedding" {
   })
 }
 
+test "kava that's moved to after the wedding isn't charged until Sue approves it again"
+    with test_tabs {
+  play(() => {
+    resort = open_resort()
+    id = resort.enter(evenly("Kava", 70, [resort.sue]))
+    resort.sue.approve(id)
+    since = checkpoint()
+    resort.revise(id, evenly("Kava", 70, [resort.sue], needed_by: 29))
+    expect resort.sue.ask(id).standing is :unanswered
+    expect resort.order(id) fails e and e.message.contains("until everyone who pays has approved")
+
+    wait(5m)
+    warning = "This is needed 9 days after the wedding."
+    expect last_mail("sue", since).contains(warning)
+    expect resort.sue.client.open_tab("/").has_text(css(".ask"), warning)
+    expect resort.sue.client.open_tab("/changes/{id}").is_visible(warning)
+
+    resort.sue.approve(id)
+    resort.order(id)
+    expect resort.sue.client.send(Server.home.my_bills())[0].charged == 70
+  })
+}
+
+test "approvals survive a discount, but not a new first day, even on the same boat" {
+  play(() => {
+    resort = open_resort()
+    id = resort.agreed_orchids()
+    var request = Request { ..resort.orchids(), cost: 270 }
+    resort.revise(id, request)
+    expect resort.shown(id).terms.status is :ready
+
+    request.need.not_before = march(17)
+    resort.revise(id, request)
+    expect resort.shown(id).shares.map(it => it.standing) == [:unanswered, :unanswered]
+    expect resort.shown(id).terms.quote?.delivery == :by_sailing(resort.trader_id)
+  })
+}
+
 // ## Through the page
 
 test "the form shows the boat and the shares as they're typed, and saves the same" with test_tabs {
@@ -146,5 +186,30 @@ test "a cost may have a comma, and the next change starts from a blank form" wit
     tab.click("Ana & Tom")
     tab.click("New change")
     expect tab.value("Title") == "" and tab.count(css(".chip")) == 0
+  })
+}
+
+test "the form warns that a new day clears the answers, and of a day after the wedding"
+    with test_tabs {
+  play(() => {
+    resort = open_resort()
+    tab = resort.manager.open_tab("/changes/{resort.agreed_orchids()}")
+    tab.click("Edit")
+    tab.type("Cost (FJ$)", "270")
+    expect tab.count(css("form .alert")) == 0
+
+    clears = "Saving these days clears every answer, so everyone is asked again."
+    tab.type("Not before (if it won't keep)", "2027-03-17")
+    expect tab.texts(css("form .alert")) == [clears]
+    tab.type("Not before (if it won't keep)", "")
+    expect tab.count(css("form .alert")) == 0
+    tab.type("Needed by", "2027-03-20")
+    expect tab.texts(css("form .alert")) == [clears]
+    tab.type("Needed by", "2027-03-21")
+    expect tab.texts(css("form .alert")) == ["This is needed 1 day after the wedding.", clears]
+
+    new = resort.manager.open_tab("/weddings/{resort.wedding_id}/new-change")
+    new.type("Needed by", "2027-04-02")
+    expect new.texts(css("form .alert")) == ["This is needed 13 days after the wedding."]
   })
 }
