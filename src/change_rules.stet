@@ -88,8 +88,10 @@ pub fn answers_stay_with_the_thing(earlier: Change?, saved: Change) -> Bool {
   saved.answers.size == 0 or is_same_thing(was.request, saved.request)
 }
 
+// An approval is compared with the share, so who pays what may differ. Nothing else may, including
+// any field that a request is given later.
 pub fn is_same_thing(a: Request, b: Request) -> Bool {
-  a.title == b.title and a.notes == b.notes and a.need.cargo == b.need.cargo
+  Request { ..a, cost: b.cost, payers: b.payers } == b
 }
 
 // An answer names the revision that its payer saw, so no two requests may share one.

@@ -54,7 +54,11 @@ table Split.payers(self) -> List<(Person, Int)> {
   :all_three  => [(:sue, 1), (:raj, 1), (:mere, 1)]
 }
 
-data Wish { is_roses: Bool, cost: Cost, due: Due, split: Split }
+data Wish { is_roses: Bool, cost: Cost, due: Due, split: Split, wont_keep: Bool = false }
+
+fn Wish.first_day(self) -> Int? {
+  if @wont_keep { @due.day - 1 } else { none }
+}
 
 type Which = first | newest
 
@@ -62,6 +66,7 @@ type Step =
   | enter(Wish)
   | revise(Which, Wish)
   | reprice(Which, Cost)
+  | move(Which, Due, wont_keep: Bool)
   | approve(Which, Person)
   | decline(Which, Person)
   | all_approve(Which)
@@ -108,6 +113,7 @@ fn Book.bargain(self, item: Item) -> Bargain {
   if item.order is some(placed) { return placed }
   usable = @sailings.keys()
     .filter(boat => @hour < boat.closes * 24 + 12 and boat.arrives <= item.wish.due.day)
+    .filter(boat => (item.wish.first_day() else 1) <= boat.arrives)
   boat = usable.max_by(it => it.arrives * 100 + it.closes)
   Bargain { boat, fee: if boat is none { @fee } else { 0 } }
 }
@@ -184,7 +190,11 @@ fn Resort.request_for(self, wish: Wish) -> Request {
   Request {
     title: if wish.is_roses { "Roses" } else { "Orchids" },
     notes: "",
-    need: Need { cargo: :flowers, needed_by: march(wish.due.day) },
+    need: Need {
+      cargo: :flowers,
+      needed_by: march(wish.due.day),
+      not_before: wish.first_day().map(march),
+    },
     cost: price(wish.cost.cents),
     payers: wish.split.payers().map(((person, parts)) => Payer { id: @actor(person).id, parts }),
   }
@@ -214,6 +224,8 @@ fn Book.take_step(edit self, resort: Resort, step: Step) {
     }
     :revise(which, wish) => @revise(resort, which, wish)
     :reprice(which, cost) => @revise(resort, which, Wish { ..@items[@position(which)].wish, cost })
+    :move(which, due, wont_keep) =>
+      @revise(resort, which, Wish { ..@items[@position(which)].wish, due, wont_keep })
     :approve(which, person) => @answer(resort, which, person, true)
     :decline(which, person) => @answer(resort, which, person, false)
     :all_approve(which) => for person in Person.all { @answer(resort, which, person, true) }
@@ -254,7 +266,8 @@ fn Book.revise(edit self, resort: Resort, which: Which, wish: Wish) {
   is_allowed = @status(item) is not :ordered | :withdrawn and wish.due.day >= @today()
   if not attempt(is_allowed, () => resort.revise(item.id, resort.request_for(wish))) { return }
 
-  if wish.is_roses != item.wish.is_roses { item.approvals.clear() }
+  are_days_moved = wish.due != item.wish.due or wish.first_day() != item.wish.first_day()
+  if wish.is_roses != item.wish.is_roses or are_days_moved { item.approvals.clear() }
   item.approvals.retain((person, _) => wish.split.payers().any(it => it.0 == person))
   item.refusals = Set()
   item.wish = wish
@@ -396,5 +409,13 @@ test "the model holds when answers and orders go back and forth, and then arrive
   compare([
     :decline(:newest, :raj), :approve(:newest, :raj), :deliver_late, :decline(:newest, :raj),
     :take_back(:first), :deliver_late, :order(:first),
+  ])
+}
+
+test "the model holds when each day is moved, and then moved back" {
+  compare([
+    :move(:newest, :later, false), :move(:newest, :wedding_eve, false), :order(:newest),
+    :all_approve(:newest), :move(:newest, :wedding_eve, true), :order(:newest),
+    :all_approve(:newest), :move(:newest, :wedding_eve, false), :order(:newest), :deliver_late,
   ])
 }

@@ -174,7 +174,12 @@ test "each edit makes a new revision" {
 
 test "an approval never carries over to something else" {
   var saved = agreed_orchids()
-  saved.request.title = "Fireworks"
+  match each("title", "day", "first day") {
+    "title" => saved.request.title = "Fireworks"
+    "day" => saved.request.need.needed_by = march(29)
+    else => saved.request.need.not_before = march(17)
+  }
+
   expect broken_by_saving("litia", saved).contains("never carries over")
 }
 
