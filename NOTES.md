@@ -3,7 +3,6 @@
 ## Open questions for the owner
 The brief leaves these open. Each has the answer that the app gives today.
 
-- **Should an approval outlast a move of the day that it's needed?** It does, and that day may even be after the wedding. So kava that Sue approved for the 19th can be moved to the 29th, ordered and charged to her. The alternative is to ask everyone again, and to refuse a day after the wedding.
 - **Is it "too late" when the timetable just hasn't been listed that far?** The app treats it so. A change that's needed in six months gets the charter fee, and can be approved and ordered with it. The alternative is to hold such a change until the timetable reaches its day.
 - **How much should the history keep?** It shows each person's name as it is today, so renaming Sue as Mere makes an old line read "Mere approved". An edit's line has the title and the cost, but not the notes, the days or the payers. The alternative is to keep the name and the whole request with each line.
 - **What of a payer who can't sign in?** A disabled payer's approval still counts, and they can be named on a new change, which then waits for them. So does a change whose payer let their invitation expire. Only the People screen shows either. The alternative is to flag them on the order desk.
@@ -23,7 +22,7 @@ The brief leaves these open. Each has the answer that the app gives today.
 2. A change is ordered only when all of its payers have agreed.
 3. Nobody is charged more than they approved. A charter fee that they haven't approved needs their agreement again.
 4. Only a payer answers. Nobody can answer for someone else, not even a manager, and only an edit clears an answer.
-5. An approval is for the thing that was described, and the share that was shown. It never carries over to something else.
+5. An approval is for the thing that was described, and the share that was shown. It never carries over to something else. So nobody is charged for something whose days have changed since they approved it, apart from edits that an earlier release saved.
 6. An order isn't altered. It can only be taken back whole, which takes it off every bill.
 7. A bill is the sum of that person's shares of the changes that are ordered, so a wedding's bills total its orders.
 
@@ -53,7 +52,8 @@ The brief leaves these open. Each has the answer that the app gives today.
 - Until a change is ordered, its sailing and its fee follow the timetable and the clock. So a change that everyone approved, but nobody ordered before the deadline, needs their agreement again.
 - A payer may change their answer until the change is ordered. After 50 answers to one change, they can only take back an approval, or answer when they're asked, as they are after an edit that clears their refusal.
 - An answer or an order that's held up on the way is refused if that payer has answered since, or the change has been ordered since, even if that was then undone.
-- An approval stands while neither its part of the cost nor its part of the fee goes up. Editing a change's title, notes or kind of cargo clears every answer. Any other edit clears only the refusals, and the answers of those who no longer pay.
+- An approval stands while neither its part of the cost nor its part of the fee goes up. Editing a change's title, notes, kind of cargo or day needed clears every answer, and so does adding, changing or removing its first day. The form says so before it's saved. Any other edit clears only the refusals, and the answers of those who no longer pay.
+- A change may be needed after the wedding. The form, the change's page and the request to answer, on the first screen and by mail, then say how many days after.
 - Once the day that it's needed has passed, a change can't be answered or ordered until a manager moves that day. Moving a wedding doesn't move its changes.
 - A withdrawn change can't be brought back.
 - A sailing can't be edited so that it fails an order that's on it. Nor can it be added on, or moved to, a day that has passed, or be canceled after the day that it arrives.

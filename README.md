@@ -17,7 +17,7 @@ Sign in as that admin, list the sailings, and add a wedding and its family. Ever
 
 **Proved of every mutation and job,** and checked again on each save (`State.rules`). These say nothing of what another release saved.
 - Only a payer answers, only for themselves, and only while the change is open and in time. An approval is of exactly the share that they're asked for at that moment.
-- Only an edit clears an answer, and it spares the approval of whoever still pays for the same thing. No answer outlasts an edit to the title, the notes or the kind of cargo.
+- Only an edit clears an answer, and it spares the approval of whoever still pays for the same thing. No answer outlasts an edit to the title, the notes, the kind of cargo or either day.
 - An order is placed on the last sailing that still takes orders, carries it and is in time. It goes by charter, at the resort's fee, only if there's no such sailing. Nothing is ordered after the day that it's needed. Turning Fiji's clock into a day or a deadline is only tested.
 - No sailing is put on a day that has passed, or canceled after its day.
 - An order can only be taken back, and a withdrawal is final. No change or wedding is erased.

@@ -8,6 +8,13 @@ pub data Need { cargo: Cargo, needed_by: time.Date, not_before: time.Date? = non
   where (not_before else needed_by) <= needed_by,
     "The first day can't be after the day it's needed."
 
+// Such a day is allowed, as for a farewell brunch, but nobody should agree to it unawares.
+pub fn after_wedding_text(needed_by: time.Date, wedding_day: time.Date) -> Text? {
+  days = time.days_between(wedding_day, needed_by)
+  if days <= 0 { return none }
+  "This is needed {days.with_noun("day", "days")} after the wedding."
+}
+
 pub type Delivery = by_sailing(id: Text) | by_charter(fee: Price)
 
 pub fn Delivery.fee(self) -> Price {

@@ -122,9 +122,9 @@ pub fn Viewer.change(self, db: State, id: Str) -> Entry {
     else fail calls.not_found("That isn't a change that you're asked to pay for.")
 }
 
-// Whoever may see a change may know whose wedding it's for.
-pub fn couple_of(db: State, entry: Entry) -> Text {
-  db.weddings.get(entry.wedding_id)?.couple else panic("a wedding is never removed")
+// Whoever may see a change may know whose wedding it's for, and when that is.
+pub fn wedding_of(db: State, entry: Entry) -> Wedding {
+  db.weddings.get(entry.wedding_id) else panic("a wedding is never removed")
 }
 
 // Those of a wedding's changes that they may see, oldest first.

@@ -161,7 +161,7 @@ pub fn Change.revise(edit self, request: Request) {
 
   is_same_thing = request.title == @request.title
     and request.notes == @request.notes
-    and request.need.cargo == @request.need.cargo
+    and request.need == @request.need
   @answers.retain(
     (id, answer) => is_same_thing and answer is :approved(_) and request.is_paid_by(id)
   )

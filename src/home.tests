@@ -78,13 +78,19 @@ test "a late change says what the charter costs, and goes back to the manager if
 test "a payer who's asked again is told the true reason" {
   play(() => {
     resort = open_resort()
-    (first_day, new_day, explanation) = each(
-      (19, 5, "FJ$10.00, but your part of the cost has gone up and it now needs a charter boat"),
-      (5, 19, "FJ$860.00, but your part of the cost has gone up"),
+    (day, explanation) = each(
+      (19, "FJ$10.00, but your part of the cost has gone up and it now needs a charter boat"),
+      (5, "FJ$860.00, but your part of the cost has gone up"),
     )
-    id = resort.enter(evenly("Ice", 10, [resort.sue], needed_by: first_day))
+    id = resort.enter(evenly("Ice", 10, [resort.sue], needed_by: day))
     resort.sue.approve(id)
-    resort.revise(id, evenly("Ice", 500, [resort.sue], needed_by: new_day))
+    resort.revise(id, evenly("Ice", 500, [resort.sue], needed_by: day))
+    if day == 19 {
+      resort.cancel_sailing(resort.trader_id)
+    } else {
+      _ = resort.manager.send(Server.sailings.add(sailing("Raft", 5, 3)))
+    }
+
     expect resort.sue.client.open_tab("/").texts(css(".explanation"))
       == ["You approved {explanation}, so we're asking again."]
   })

@@ -13,6 +13,7 @@ import server/saved_state { Tx }
 import server/store
 import ../share/fiji_time { day_text, moment_text }
 import ../share/money { Price, dollars }
+import ../share/planning
 import ./access
 import ./account { name_of }
 import ./change { Conditions, Status }
@@ -132,7 +133,10 @@ fn duty_text(duty: Duty, change: ShownChange) -> Text {
   match duty {
     :answer => {
       ask = change.ask else panic("only a payer has to answer")
-      "Please approve or decline your share of {dollars(ask.share.total())}."
+      asking: Text = "Please approve or decline your share of {dollars(ask.share.total())}."
+      warning = planning.after_wedding_text(change.request.need.needed_by, change.wedding_day)
+        else return asking
+      "{warning}\n{asking}"
     }
     :order => "Everyone has agreed, so it's ready to order."
     :replan => "A payer has declined, so it needs a new plan."

@@ -26,7 +26,7 @@ fn listing(db: State, staff: Staff, id: Str, sailing: Sailing, now: Moment) -> L
   orders = access.manager(staff).orders_on(db, id).map(entry => Load {
     change_id: entry.id,
     title: entry.change.request.title,
-    couple: access.couple_of(db, entry),
+    couple: access.wedding_of(db, entry).couple,
   })
 
   ListedSailing { id, sailing, phase: phase_of(sailing, now), orders }

@@ -1,4 +1,5 @@
 // A change as the page is sent it, with today's sailing, shares and status worked out.
+import time
 import ../share/boats { Sailing }
 import ../share/fiji_time
 import ../share/money { Fjd, Price }
@@ -39,6 +40,7 @@ pub data ShownChange {
   key id: Text,
   wedding_id: Text,
   couple: Text,
+  wedding_day: time.Date,
   request: Request,
   terms: Terms,
   total: Fjd,
@@ -50,14 +52,15 @@ pub data ShownChange {
 }
 
 pub fn show(db: State, viewer: Viewer, entry: Entry, conditions: Conditions) -> ShownChange {
-  request = entry.change.request
+  (request, wedding) = (entry.change.request, access.wedding_of(db, entry))
   quote = entry.change.quote(conditions)
   passage = quote.map(it => passage_of(it.delivery, request.need, conditions))
   (terms, ask) = (terms_of(entry, conditions), ask_of(entry, viewer.id, conditions))
   ShownChange {
     id: entry.id,
     wedding_id: entry.wedding_id,
-    couple: access.couple_of(db, entry),
+    couple: wedding.couple,
+    wedding_day: wedding.day,
     request,
     terms,
     total: request.cost + (quote?.delivery.fee() else 0),

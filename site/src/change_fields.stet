@@ -2,6 +2,7 @@
 import calls
 import editing { Draft }
 import text_search
+import time
 import widgets/combobox { MultiSelect, Option }
 import ../../share/boats { Cargo }
 import ../../share/money { Price, dollars }
@@ -10,10 +11,15 @@ import ../../share/shares { Payer, Payers, split }
 import ../../src/change { Request }
 import ../../src/changes
 import ../../src/family { Relative }
-import ./change_parts { Voyage }
+import ./change_parts { AfterWedding, Voyage }
 import ./layout { Field }
 
-pub view ChangeFields(edit request: Draft<Request>, relatives: [Relative]) {
+// `saved` is none for a new change.
+pub view ChangeFields(edit request: Draft<Request>, relatives: [Relative], wedding_day: time.Date, saved: Need? = none) {
+  live needed_by = @request.need.needed_by.value()
+  live are_days_moved = saved is some(was)
+    and (@needed_by != was.needed_by or @request.need.not_before.value() != was.not_before)
+
   <div class="card stack">
     <h2>"What's wanted"</h2>
     <Field
@@ -38,6 +44,10 @@ pub view ChangeFields(edit request: Draft<Request>, relatives: [Relative]) {
         value={edit @request.need.not_before}
       />
     </div>
+    if @needed_by is some(day) { <AfterWedding needed_by={day} wedding_day={wedding_day}/> }
+    if @are_days_moved {
+      <p class="alert warning">"Saving these days clears every answer, so everyone is asked again."</p>
+    }
     <h2>"Who pays"</h2>
     <PayerFields payers={edit @request.payers} relatives={relatives}/>
   </div>

@@ -38,7 +38,7 @@ view NewChangeScreen(id: Text) at "/weddings/{id}/new-change" in Shell {
       router.push("/changes/{change_id}")
     }
   >
-    <ChangeFields request={edit @draft} relatives={@relatives}/>
+    <ChangeFields request={edit @draft} relatives={@relatives} wedding_day={@listed.wedding.day}/>
     <FormButtons save="Ask for approval" on.cancel={router.push("/weddings/{id}")}/>
   </form>
 }
@@ -61,7 +61,7 @@ view EditChangeScreen(
   <hgroup>
     <BackLink href="/changes/{id}" label={@saved.request.title}/>
     <h1>"Edit the change"</h1>
-    <p>"Anyone whose share goes up is asked again. If you alter what's wanted, everyone is."</p>
+    <p>"Anyone whose share goes up is asked again. If you alter what's wanted, or either day, everyone is."</p>
   </hgroup>
   <form
     class="change-form"
@@ -72,7 +72,7 @@ view EditChangeScreen(
       router.push("/changes/{id}")
     }
   >
-    <ChangeFields request={edit @draft} relatives={@relatives}/>
+    <ChangeFields request={edit @draft} relatives={@relatives} wedding_day={@saved.wedding_day} saved={@saved.request.need}/>
     <FormButtons save="Save" on.cancel={router.push("/changes/{id}")}/>
   </form>
 }

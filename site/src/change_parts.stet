@@ -1,5 +1,6 @@
 // How a change's status and its way to the island are drawn.
 import icons { Icon }
+import time
 import widgets/relative_time { RelativeTime }
 import ../../share/fiji_time { day_text, moment_text }
 import ../../share/money { dollars }
@@ -44,6 +45,12 @@ pub view StatusBadge(status: Status) {
 
 pub view StandingBadge(standing: Standing) {
   <span class="status {standing_tone(standing)}">{standing_label(standing)}</span>
+}
+
+pub view AfterWedding(needed_by: time.Date, wedding_day: time.Date) {
+  warning = planning.after_wedding_text(needed_by, wedding_day) else return
+
+  <p class="alert warning">{warning}</p>
 }
 
 // The dates that matter to a change, as the stops of a voyage.

@@ -5,7 +5,7 @@ import ../../src/changes
 import ../../src/history { ShownEvent }
 import ../../src/shown { ShownChange }
 import ./answer_box { AnswerBox }
-import ./change_parts { StatusBadge, Voyage }
+import ./change_parts { AfterWedding, StatusBadge, Voyage }
 import ./layout { Shell }
 import ./order_buttons { ManagerButtons }
 import ./parts { BackLink, CargoIcon }
@@ -34,6 +34,7 @@ view ChangeScreen(id: Text) at "/changes/{id}" in Shell {
     if @is_manager { <ManagerButtons change={@change}/> }
   </header>
   if not @request.notes.is_blank() { <p class="notes">{@request.notes}</p> }
+  <AfterWedding needed_by={@request.need.needed_by} wedding_day={@change.wedding_day}/>
   for shown in @change.shares if shown.standing is :declined {
     <p class="alert danger">
       if shown.reason.is_blank() {

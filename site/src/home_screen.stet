@@ -6,6 +6,7 @@ import ../../src/shown { ShownChange }
 import ./answer_box { AnswerBox }
 import ./bill_screen { BillTotals }
 import ./change_lists { ChangeList, ChangeSummary }
+import ./change_parts { AfterWedding }
 import ./layout { Shell }
 import ./order_desk { OrderDesk }
 
@@ -47,6 +48,7 @@ view AskCard(change: ShownChange) {
   <article class="card stack ask">
     <ChangeSummary change={change}/>
     if not change.request.notes.is_blank() { <p class="notes">{change.request.notes}</p> }
+    <AfterWedding needed_by={change.request.need.needed_by} wedding_day={change.wedding_day}/>
     <AnswerBox title={change.request.title} status={change.terms.status} ask={ask}/>
   </article>
 }
