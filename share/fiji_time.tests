@@ -1,6 +1,8 @@
 // Scenes start on Monday 1 March 2027, at 9 pm in Fiji.
 pub fn march(day: Int) -> time.Date { time.Date.of(2027, 3, day) else panic("not in March") }
 
+pub fn day_of(text: Str) -> time.Date { time.Date.parse(text) else panic("not a day") }
+
 pub fn oclock(hour: Int) -> time.TimeOfDay {
   time.TimeOfDay.of(hour, 0, 0) else panic("not an hour")
 }

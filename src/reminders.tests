@@ -10,7 +10,7 @@ import ./sailings
 
 with scenarios
 
-fn mail_count(name: Str, since: Checkpoint) -> Int {
+pub fn mail_count(name: Str, since: Checkpoint) -> Int {
   since.outgoing_calls("MAIL {name}@example.com").size
 }
 
