@@ -190,6 +190,7 @@ pub fn Change.order(edit self, conditions: Conditions) {
   claim if succeeds { change_rules.shares_follow_parts(self) }
   claim if succeeds { change_rules.charges_are_approved(self) }
   claim if succeeds { change_rules.goes_the_best_way(self, conditions) }
+  claim if succeeds { change_rules.is_not_chartered_early(self, conditions.now) }
 
   @check_in_time(conditions.now)
   quote = @request.quote(conditions)

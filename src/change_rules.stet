@@ -2,6 +2,7 @@
 //
 // They're written from NOTES.md, and call none of the code in change.stet that they judge, so that
 // one slip can't change both. `earlier` is the change as it was, or none if it's new.
+import time
 import ../share/fiji_time
 import ../share/money { Price }
 import ../share/planning { Delivery }
@@ -29,6 +30,12 @@ pub fn goes_the_best_way(saved: Change, conditions: Conditions) -> Bool {
 
 pub fn is_ordered_in_time(saved: Change, now: Moment) -> Bool {
   saved.stage is not :ordered(_) or fiji_time.date(now) <= saved.request.need.needed_by
+}
+
+pub fn is_not_chartered_early(saved: Change, now: Moment) -> Bool {
+  :ordered(order) = saved.stage else return true
+  order.delivery is not :by_charter(_)
+    or time.days_between(fiji_time.date(now), saved.request.need.needed_by) <= 30
 }
 
 fn fee_of(delivery: Delivery) -> Price {

@@ -26,6 +26,7 @@ export mutation place(staff: Staff, edit db: State, edit tx: Tx, seen: Seen<Term
       and change_rules.shares_follow_parts(saved)
       and change_rules.goes_the_best_way(saved, db.conditions(tx.now))
       and change_rules.is_ordered_in_time(saved, tx.now)
+      and change_rules.is_not_chartered_early(saved, tx.now)
   }
 
   // The rules would all hold if every order were refused, so this says when one isn't.

@@ -1,7 +1,7 @@
 // These tests break each rule in `State.rules` and `State.invariants` on purpose. The mutations
 // never do, so nothing else would notice if a rule were weakened or removed.
 import ../share/boats { sailing }
-import ../share/fiji_time { march }
+import ../share/fiji_time { day_of, march }
 import ../share/shares { Share }
 import ./change { Answer, Quote, Request, agreed_orchids, on_day, orchids }
 
@@ -226,6 +226,21 @@ test "nothing is ordered after the day that it's needed, even by charter" {
   expect broken_by_saving("litia", on_charter(11), before, 19) == ""
   expect broken_by_saving("litia", on_charter(11), before, 20)
     == "nothing is ordered after the day that it's needed"
+}
+
+// The orchids are ordered by charter on 11 March, when the Trader's orders have closed.
+fn broken_by_chartering(needed_by: Str) -> Text {
+  var saved = on_charter(11)
+  saved.request.need.needed_by = day_of(needed_by)
+  var before = sample_state(Change { ..saved, stage: :open })
+  before.charter_fee = 900
+  broken_by_saving("litia", saved, before, 11)
+}
+
+test "no charter is ordered more than 30 days before it's needed" {
+  expect broken_by_chartering("2027-04-10") == ""
+  expect broken_by_chartering(each("2027-04-11", "2028-03-12"))
+    == "no charter is ordered more than 30 days before it's needed"
 }
 
 test "a wedding is never removed" {
