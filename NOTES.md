@@ -3,7 +3,6 @@
 ## Open questions for the owner
 The brief leaves these open. Each has the answer that the app gives today.
 
-- **Is it "too late" when the timetable just hasn't been listed that far?** The app treats it so. A change that's needed in six months gets the charter fee, and can be approved and ordered with it. The alternative is to hold such a change until the timetable reaches its day.
 - **How much should the history keep?** It shows each person's name as it is today, so renaming Sue as Mere makes an old line read "Mere approved". An edit's line has the title and the cost, but not the notes, the days or the payers. The alternative is to keep the name and the whole request with each line.
 - **What of a payer who can't sign in?** A disabled payer's approval still counts, and they can be named on a new change, which then waits for them. So does a change whose payer let their invitation expire. Only the People screen shows either. The alternative is to flag them on the order desk.
 - **How much notice does a charter need?** None. One can be ordered until midnight on the day that the change is needed.
@@ -28,7 +27,7 @@ The brief leaves these open. Each has the answer that the app gives today.
 
 ### Boats
 8. Nothing is ordered onto a sailing whose orders have closed, that doesn't carry it, or that arrives at the wrong time.
-9. Nobody pays for a charter while a listed sailing could bring the change.
+9. Nobody pays for a charter while a listed sailing could bring the change. No charter is ordered more than 30 days before the change is needed.
 10. No order is left on a sailing that has been canceled or can no longer bring it.
 
 ### People
@@ -49,6 +48,7 @@ The brief leaves these open. Each has the answer that the app gives today.
 - Dates and deadlines are in Fiji time, taken as UTC+12 all year. Orders close at the deadline itself.
 - A cost is split by parts, such as 2 : 1 : 1, and a charter fee by the same parts. Odd cents go to those who lost most by rounding, and then to whoever is listed first.
 - A sailing is in time if it arrives on or before the day that a change is needed. A change that won't keep can also have a first day.
+- A change that's waiting for a sailing can be answered, for its cost alone, but not ordered. A refusal still shows as declined. The page and the mail say that there's no boat yet, and the day that its fee would start. Approvals stand when a sailing is listed or canceled meanwhile, and whoever hasn't answered is mailed again.
 - Until a change is ordered, its sailing and its fee follow the timetable and the clock. So a change that everyone approved, but nobody ordered before the deadline, needs their agreement again.
 - A payer may change their answer until the change is ordered. After 50 answers to one change, they can only take back an approval, or answer when they're asked, as they are after an edit that clears their refusal.
 - An answer or an order that's held up on the way is refused if that payer has answered since, or the change has been ordered since, even if that was then undone.

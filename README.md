@@ -1,6 +1,6 @@
 # Last Boat
 
-A wedding change book for an island resort in Fiji. A manager lists the supply boats and enters each change that a couple want. The app finds the last boat that can bring it, or adds a charter fee, and splits the cost. Each paying relative approves or declines their own share, and sees their running bill. If a boat is missed, they're asked again, on the page and by mail.
+A wedding change book for an island resort in Fiji. A manager lists the supply boats and enters each change that a couple want. The app finds the last boat that can bring it, and splits the cost. If no boat can, a change that's needed more than 30 days after today in Fiji waits for a sailing, and one that's needed within 30 days gets a charter fee. Each paying relative approves or declines their own share, and sees their running bill. If a boat is missed, they're asked again, on the page and by mail.
 
     stet build
     SMTP=log ADMIN_EMAIL=you@example.com ADMIN_PASSWORD=… tmp/main    # then open http://127.0.0.1:8080
@@ -18,7 +18,7 @@ Sign in as that admin, list the sailings, and add a wedding and its family. Ever
 **Proved of every mutation and job,** and checked again on each save (`State.rules`). These say nothing of what another release saved.
 - Only a payer answers, only for themselves, and only while the change is open and in time. An approval is of exactly the share that they're asked for at that moment.
 - Only an edit clears an answer, and it spares the approval of whoever still pays for the same thing. No answer outlasts an edit to the title, the notes, the kind of cargo or either day.
-- An order is placed on the last sailing that still takes orders, carries it and is in time. It goes by charter, at the resort's fee, only if there's no such sailing. Nothing is ordered after the day that it's needed. Turning Fiji's clock into a day or a deadline is only tested.
+- An order is placed on the last sailing that still takes orders, carries it and is in time. It goes by charter, at the resort's fee, only if there's no such sailing and it's needed within 30 days. Nothing is ordered while it's waiting for a sailing, or after the day that it's needed. Turning Fiji's clock into a day or a deadline is only tested.
 - No sailing is put on a day that has passed, or canceled after its day.
 - An order can only be taken back, and a withdrawal is final. No change or wedding is erased.
 - Each action on a change adds one line to its history, with who acted, when, and what they did, including the amount and the boat. No line is rewritten. Showing those lines is only tested.
@@ -26,7 +26,8 @@ Sign in as that admin, list the sailings, and add a wedding and its family. Ever
 
 **Proved of today's queries and mutations.** A new one needs claims of its own.
 - The saved answer is the one that the payer sent, to the revision that their page sent back, and an approval is of the share that it sent back. A payer who answers what their screen currently shows isn't refused, for their first 50 answers to a change. After those, they still aren't when they're asked or are taking back an approval (src/answers.stet).
-- A change is ready just when it's open, in time and approved by every payer, and a manager who has seen its current terms can then order it (`Change.status`, `orders.place`).
+- An open change that nobody has declined is waiting for a sailing just when none can bring it and it's needed more than 30 days ahead. It then has no fee. The day that's shown for its fee to start is only tested.
+- A change is ready just when it's open, in time, has a sailing or a charter and is approved by every payer, and a manager who has seen its current terms can then order it (`Change.status`, `orders.place`).
 - An order isn't taken back, or a change withdrawn, unless its revision and its count of orders are those that the manager's page sent back (src/orders.stet).
 - A bill charges exactly that person's shares of their wedding's orders, which is no more than they approved for them. A wedding's bills total the costs and the fees of its orders (src/bills.stet). The first screen's query leaves out none of someone's bills. A bill's other two figures, approved and asked, are only tested.
 - src/access.stet gives a change, its history, a wedding, its family and a bill to just those whom NOTES.md names. The compiler checks that no query opens a change or its history in any other way. That the queries for weddings and families go through it is only tested.

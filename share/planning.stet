@@ -1,7 +1,12 @@
-// Finds the last sailing that can bring a change, or else falls back on a charter.
+// Finds the last sailing that can bring a change, or else waits for one, or falls back on a
+// charter.
 import time
 import ./boats { Cargo, Sailing }
+import ./fiji_time
 import ./money { Price }
+
+// Until a change is needed within this many days, a sailing may still be listed for it.
+pub const charter_days = 30
 
 // What has to reach the island, and when. `not_before` is for things that won't keep.
 pub data Need { cargo: Cargo, needed_by: time.Date, not_before: time.Date? = none }
@@ -15,7 +20,7 @@ pub fn after_wedding_text(needed_by: time.Date, wedding_day: time.Date) -> Text?
   "This is needed {days.with_noun("day", "days")} after the wedding."
 }
 
-pub type Delivery = by_sailing(id: Text) | by_charter(fee: Price)
+pub type Delivery = by_sailing(id: Text) | by_charter(fee: Price) | no_boat_yet
 
 pub fn Delivery.fee(self) -> Price {
   if self is :by_charter(fee) { fee } else { 0 }
@@ -49,9 +54,17 @@ pub fn plan(need: Need, timetable: [(Text, Sailing)], charter_fee: Price, now: M
   claim is_best_plan(result, need, timetable, charter_fee, now)
 
   usable = timetable.filter(listed => can_bring(listed.1, need, now))
-  last = usable.max_by(listed => (listed.1.arrives_on, listed.1.deadline()))
-    else return :by_charter(charter_fee)
-  :by_sailing(last.0)
+  if usable.max_by(listed => (listed.1.arrives_on, listed.1.deadline())) is some(last) {
+    return :by_sailing(last.0)
+  }
+
+  days_left = time.days_between(fiji_time.date(now), need.needed_by)
+  if days_left > charter_days { :no_boat_yet } else { :by_charter(charter_fee) }
+}
+
+// The day that a change with no boat yet would get the charter fee.
+pub fn Need.fee_starts_on(self) -> time.Date {
+  @needed_by.plus_days(-charter_days) else panic("it's needed well after today")
 }
 
 // The claims and the store's rules judge `plan` by this, so `plan` doesn't call it.
@@ -62,6 +75,8 @@ pub fn is_best_plan(
   charter_fee: Price,
   now: Moment,
 ) -> Bool {
+  has_no_sailing = timetable.all(other => not can_bring(other.1, need, now))
+  is_far_off = need.needed_by.day_number() > fiji_time.date(now).day_number() + 30
   match delivery {
     // A sailing that's chosen can bring it, and no other that can is later.
     :by_sailing(id) => timetable.any(
@@ -72,9 +87,9 @@ pub fn is_best_plan(
         )
     )
 
-    // Nobody pays for a charter while a sailing could bring it.
-    :by_charter(fee) =>
-      fee == charter_fee and timetable.all(other => not can_bring(other.1, need, now))
+    // Nobody pays for a charter while a sailing could bring it, or there's time to list one.
+    :by_charter(fee) => fee == charter_fee and has_no_sailing and not is_far_off
+    :no_boat_yet => has_no_sailing and is_far_off
   }
 }
 

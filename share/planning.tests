@@ -1,5 +1,5 @@
 import ./boats { sailing }
-import ./fiji_time { march, oclock }
+import ./fiji_time { day_of, march, oclock }
 
 fn noon(day: Int) -> Moment { fiji_time.moment_at(march(day), oclock(12)) }
 
@@ -42,4 +42,11 @@ test "a boat is passed over if it doesn't carry the cargo, or comes too early" {
     == :by_sailing("Ferry")
   expect plan_among(sailings, Need { ..flowers_by(12), not_before: march(10) }, noon(1))
     == :by_charter(850)
+}
+
+test "a change waits for a sailing until the day that its fee is said to start" {
+  need = Need { cargo: :flowers, needed_by: day_of(each("2027-04-01", "2028-03-01", "9999-12-31")) }
+  midnight = fiji_time.moment_at(need.fee_starts_on(), oclock(0))
+  expect plan_among([], need, midnight - 1ms) == :no_boat_yet
+  expect plan_among([], need, midnight) == :by_charter(850)
 }

@@ -44,7 +44,7 @@ pub data Conditions { timetable: List<(Text, Sailing)>, charter_fee: Price, now:
 // Where one payer stands. `asked_again` means that their share has outgrown their approval.
 pub type Standing = unanswered | asked_again | agreed | declined
 
-pub type Status = ready | declined | overdue | waiting | ordered | withdrawn
+pub type Status = ready | declined | overdue | waiting | awaiting_sailing | ordered | withdrawn
 
 pub fn Request.quote(self, conditions: Conditions) -> Quote {
   claim result.shares.size == @payers.size
@@ -108,18 +108,22 @@ fn Change.standings(self, quote: Quote) -> List<Standing> {
 pub fn Change.status(self, conditions: Conditions) -> Status {
   spec is_in_time = fiji_time.date(conditions.now) <= @request.need.needed_by
   spec is_live = @stage is :open and is_in_time
+  spec has_boat = @request.quote(conditions).delivery is not :no_boat_yet
   claim (result is :ordered) == (@stage is :ordered(_))
   claim (result is :withdrawn) == (@stage is :withdrawn)
   claim (result is :overdue) == (@stage is :open and not is_in_time)
   claim (result is :declined) == (is_live and @is_declined())
-  claim (result is :ready) == (is_live and @is_agreed(@request.quote(conditions)))
+  claim (result is :awaiting_sailing) == (is_live and not @is_declined() and not has_boat)
+  claim (result is :ready) == (is_live and has_boat and @is_agreed(@request.quote(conditions)))
 
   if @stage is :withdrawn { return :withdrawn }
   if @stage is :ordered(_) { return :ordered }
   if @request.is_overdue(conditions.now) { return :overdue }
 
-  standings = @standings(@request.quote(conditions))
+  quote = @request.quote(conditions)
+  standings = @standings(quote)
   if standings.has(:declined) { return :declined }
+  if quote.delivery is :no_boat_yet { return :awaiting_sailing }
   if standings.all(standing => standing is :agreed) { :ready } else { :waiting }
 }
 
@@ -194,6 +198,10 @@ pub fn Change.order(edit self, conditions: Conditions) {
 
   @check_in_time(conditions.now)
   quote = @request.quote(conditions)
+  if quote.delivery is :no_boat_yet {
+    fail calls.invalid("This is waiting for a sailing, so it can't be ordered yet.")
+  }
+
   if not @standings(quote).all(standing => standing is :agreed) {
     fail calls.invalid("This can't be ordered until everyone who pays has approved their share.")
   }

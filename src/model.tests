@@ -1,6 +1,7 @@
 // A plain model of the book, written from NOTES.md. It calls none of the app's code. Generated
 // steps are taken in both, and after each one everybody's changes, bills and history are compared.
 import calls { Edit, Seen }
+import time
 import server/scenarios { Call, kill, start, wait }
 import ../share/boats { sailing }
 import ../share/fiji_time { march }
@@ -19,7 +20,8 @@ import ./sailings
 
 with scenarios
 
-// There are few of each thing, so that steps often meet. Amounts are in cents, and days in March.
+// There are few of each thing, so that steps often meet. Amounts are in cents, and days are counted
+// from the start of March.
 table Person | title: Str {
   mere       | "Mere"
   raj        | "Raj"
@@ -36,6 +38,7 @@ table Due     | day: Int {
   soon        | 3
   later       | 5
   wedding_eve | 19
+  april       | 33
 }
 
 table Boat | arrives: Int | closes: Int {
@@ -115,7 +118,8 @@ fn Book.bargain(self, item: Item) -> Bargain {
     .filter(boat => @hour < boat.closes * 24 + 12 and boat.arrives <= item.wish.due.day)
     .filter(boat => (item.wish.first_day() else 1) <= boat.arrives)
   boat = usable.max_by(it => it.arrives * 100 + it.closes)
-  Bargain { boat, fee: if boat is none { @fee } else { 0 } }
+  is_late = item.wish.due.day <= @today() + 30
+  Bargain { boat, fee: if boat is none and is_late { @fee } else { 0 } }
 }
 
 // Rounds down, and gives the odd cents to those who lost most by that, and then to the first
@@ -150,6 +154,7 @@ fn Book.status(self, item: Item) -> Status {
   if item.order is not none { return :ordered }
   if item.wish.due.day < @today() { return :overdue }
   if item.refusals.size > 0 { return :declined }
+  if @bargain(item).boat is none and item.wish.due.day > @today() + 30 { return :awaiting_sailing }
   if item.wish.split.payers().all(it => @agrees(item, it.0)) { :ready } else { :waiting }
 }
 
@@ -186,14 +191,16 @@ fn Resort.actor(self, person: Person) -> Actor {
 
 fn price(cents: Int) -> Price { money.Fjd.units(cents) }
 
+fn date(day: Int) -> time.Date { march(1).plus_days(day - 1) else panic("that's this year") }
+
 fn Resort.request_for(self, wish: Wish) -> Request {
   Request {
     title: if wish.is_roses { "Roses" } else { "Orchids" },
     notes: "",
     need: Need {
       cargo: :flowers,
-      needed_by: march(wish.due.day),
-      not_before: wish.first_day().map(march),
+      needed_by: date(wish.due.day),
+      not_before: wish.first_day().map(date),
     },
     cost: price(wish.cost.cents),
     payers: wish.split.payers().map(((person, parts)) => Payer { id: @actor(person).id, parts }),
@@ -417,5 +424,14 @@ test "the model holds when each day is moved, and then moved back" {
     :move(:newest, :later, false), :move(:newest, :wedding_eve, false), :order(:newest),
     :all_approve(:newest), :move(:newest, :wedding_eve, true), :order(:newest),
     :all_approve(:newest), :move(:newest, :wedding_eve, false), :order(:newest), :deliver_late,
+  ])
+}
+
+test "the model holds while a change waits for a sailing, gets one, loses it and then gets the fee" {
+  compare([
+    :move(:newest, :april, false), :cancel_sailing(:trader), :cancel_sailing(:barge),
+    :decline(:newest, :raj), :all_approve(:newest), :order(:newest), :add_sailing(:flyer),
+    :order(:newest), :cancel_sailing(:flyer), :pass_a_day, :order(:newest), :pass_half_a_day,
+    :order(:newest), :all_approve(:newest), :order(:newest),
   ])
 }

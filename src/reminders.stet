@@ -35,6 +35,7 @@ pub data Notice {
   charter_fee: Price,
   answer_count: Int = 0,          // Once they've answered, what they were told before is done with.
   last_call_for: Moment? = none,  // the deadline, once that's near
+  has_no_boat: Bool = false,
 }
 
 pub Notice is store.Row { removed = ["is_last_call"] }
@@ -94,6 +95,7 @@ fn notice_of(duty: Duty, change: ShownChange, now: Moment) -> Notice {
     charter_fee: change.terms.quote?.delivery.fee() else 0,
     answer_count: change.ask?.answer_count else 0,
     last_call_for: if change.order_by - now <= last_call { change.order_by } else { none },
+    has_no_boat: change.passage is some(:no_boat_yet(_)),
   }
 }
 
@@ -144,9 +146,11 @@ fn duty_text(duty: Duty, change: ShownChange) -> Text {
 }
 
 fn deadline_text(change: ShownChange) -> Text {
-  if change.passage is some(:by_sailing(sailing)) {
-    "Orders for {sailing.boat} close {moment_text(sailing.deadline())}, Fiji time."
-  } else {
-    "No sailing can bring it by {day_text(change.request.need.needed_by)}, so it has a charter fee."
+  match change.passage {
+    some(:by_sailing(sailing)) =>
+      "Orders for {sailing.boat} close {moment_text(sailing.deadline())}, Fiji time."
+    some(:no_boat_yet(fee_day)) =>
+      "There's no boat yet. A charter fee would start on {day_text(fee_day)}."
+    else => "No sailing can bring it by {day_text(change.request.need.needed_by)}, so it has a charter fee."
   }
 }

@@ -12,7 +12,7 @@ import ./change_rules
 import ./state { Entry, State }
 
 // `missed` is a boat that's still to come and would have done, but whose orders have closed.
-pub type Passage = by_sailing(Sailing) | by_charter(fee: Price, missed: Sailing?)
+pub type Passage = by_sailing(Sailing) | by_charter(fee: Price, missed: Sailing?) | no_boat_yet(fee_starts_on: time.Date)
 
 pub data ShownShare {
   key payer_id: Text,
@@ -123,11 +123,15 @@ pub fn ask_of(entry: Entry, payer_id: Str, conditions: Conditions) -> Ask? {
 }
 
 pub fn passage_of(delivery: Delivery, need: Need, conditions: Conditions) -> Passage {
-  :by_sailing(id) =
-    delivery else return :by_charter(delivery.fee(), missed_sailing(need, conditions))
-  listed = conditions.timetable.first_where(it => it.0 == id)
-    else panic("a sailing that has orders is never removed")
-  :by_sailing(listed.1)
+  match delivery {
+    :by_sailing(id) => {
+      listed = conditions.timetable.first_where(it => it.0 == id)
+        else panic("a sailing that has orders is never removed")
+      :by_sailing(listed.1)
+    }
+    :by_charter(fee) => :by_charter(fee, missed_sailing(need, conditions))
+    :no_boat_yet => :no_boat_yet(need.fee_starts_on())
+  }
 }
 
 fn missed_sailing(need: Need, conditions: Conditions) -> Sailing? {

@@ -213,6 +213,12 @@ pub State is saved_state.Stored {
     kept_revision = tx.keeps_rule("each edit makes a new revision", is_counted)
     proved require kept_revision
 
+    is_not_early =
+      all_edits(before, after, (_, saved) => change_rules.is_not_chartered_early(saved, tx.now))
+    kept_charter =
+      tx.keeps_rule("no charter is ordered more than 30 days before it's needed", is_not_early)
+    proved require kept_charter
+
     is_shippable = all_edits(
       before,
       after,
@@ -226,12 +232,6 @@ pub State is saved_state.Stored {
       all_edits(before, after, (_, saved) => change_rules.is_ordered_in_time(saved, tx.now))
     kept_time = tx.keeps_rule("nothing is ordered after the day that it's needed", is_in_time)
     proved require kept_time
-
-    is_not_early =
-      all_edits(before, after, (_, saved) => change_rules.is_not_chartered_early(saved, tx.now))
-    kept_charter =
-      tx.keeps_rule("no charter is ordered more than 30 days before it's needed", is_not_early)
-    proved require kept_charter
 
     weddings_stay = weddings.all_changes(before.weddings, (_, _, saved) => saved is not none)
     kept_weddings = tx.keeps_rule("a wedding is never removed", weddings_stay)

@@ -243,6 +243,21 @@ test "no charter is ordered more than 30 days before it's needed" {
     == "no charter is ordered more than 30 days before it's needed"
 }
 
+test "nothing is ordered while it's waiting for a sailing" {
+  var was = agreed_orchids()
+  was.request.need.needed_by = day_of("2027-08-28")
+  saved = Change { ..was, stage: :ordered(was.request.quote(on_day(11))) }
+  expect broken_by_saving("litia", saved, sample_state(was), 11).starts_with("an order goes by")
+}
+
+test "a charter that an earlier release ordered long ahead stands, and can be taken back" {
+  var early = on_charter(11)
+  early.request.need.needed_by = day_of("2027-08-28")
+  before = sample_state(early)
+  expect before.are_all_sound()
+  expect broken_by_saving("litia", Change { ..early, stage: :open }, before) == ""
+}
+
 test "a wedding is never removed" {
   var before = sample_state()
   before.weddings.put("wedding", Wedding { couple: "Ana & Tom", day: march(20) })

@@ -11,7 +11,7 @@ import ./parts { FormButtons }
 pub view AnswerBox(title: Str, status: Status, ask: Ask) {
   live decision = calls.deciding_on(ask)
   live amount = dollars(ask.share.total())
-  live may_answer = status is :ready | :declined | :waiting
+  live may_answer = status is :ready | :declined | :waiting | :awaiting_sailing
   var is_declining = false
 
   fn approve() {

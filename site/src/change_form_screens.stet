@@ -4,6 +4,7 @@ import router
 import time
 import ../../share/fiji_time
 import ../../share/money { dollars }
+import ../../share/planning { charter_days }
 import ../../src/change { Request }
 import ../../src/changes
 import ../../src/family
@@ -27,7 +28,7 @@ view NewChangeScreen(id: Text) at "/weddings/{id}/new-change" in Shell {
   <hgroup>
     <BackLink href="/weddings/{id}" label={@listed.wedding.couple}/>
     <h1>"New change"</h1>
-    <p>"If no sailing can bring it in time, a {dollars(@charter_fee)} charter fee is added."</p>
+    <p>"If no sailing can bring it in time, a {dollars(@charter_fee)} charter fee is added once it's needed within {charter_days} days."</p>
   </hgroup>
   <form
     class="change-form"

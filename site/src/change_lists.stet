@@ -43,7 +43,7 @@ fn progress(change: ShownChange) -> Text {
   match change.terms.status {
     :overdue => "Its day has passed"
     :declined => "Declined by {locale.list(declined)}"
-    :waiting => "Waiting for {locale.list(awaited)}"
+    _ if not awaited.is_empty() => "Waiting for {locale.list(awaited)}"
     else => "Everyone has agreed"
   }
 }
@@ -54,6 +54,8 @@ fn route(change: ShownChange) -> Text {
       "{sailing.boat}, if ordered by {moment_text(sailing.deadline())} Fiji time"
     some(:by_charter(fee, _)) =>
       "Includes a {dollars(fee)} charter, to be here by {day_text(change.request.need.needed_by)}"
+    some(:no_boat_yet(fee_day)) =>
+      "There's no boat yet. A charter fee would start on {day_text(fee_day)}."
     none => ""
   }
 }

@@ -13,6 +13,7 @@ pub table status_label(status: Status) -> Str {
   :declined  => "Declined"
   :overdue   => "Day has passed"
   :waiting   => "Awaiting approval"
+  :awaiting_sailing => "Waiting for a sailing"
   :ordered   => "Ordered"
   :withdrawn => "Withdrawn"
 }
@@ -20,7 +21,7 @@ pub table status_label(status: Status) -> Str {
 table status_tone(status: Status) -> Literal {
   :ready                => "primary"
   :declined or :overdue => "danger"
-  :waiting              => "warning"
+  :waiting or :awaiting_sailing => "warning"
   :ordered              => "success"
   :withdrawn            => ""
 }
@@ -86,6 +87,9 @@ pub view Voyage(passage: Passage, need: Need, is_ordered: Bool = false) {
           if is_ordered { "No sailing could bring it" } else { "No sailing can bring it" }
         </Stop>
       }
+      :no_boat_yet(fee_day) => <Stop icon={icons.hourglass} label="Waiting for a sailing" when="No boat yet">
+        "A charter fee would start on {day_text(fee_day)}"
+      </Stop>
     }
     <Stop icon={icons.tree_palm} label="Needed by" when={day_text(need.needed_by)}>
       if need.not_before is some(first_day) {

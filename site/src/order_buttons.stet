@@ -3,6 +3,7 @@ import calls
 import widgets/dialog
 import widgets/toasts
 import ../../share/money { dollars }
+import ../../share/planning { charter_days }
 import ../../src/orders
 import ../../src/shown { ShownChange }
 
@@ -40,7 +41,7 @@ pub view ManagerButtons(change: ShownChange) {
   }
 
   fn take_back() {
-    detail = "It comes off everyone's bill. If no sailing can still bring it, a charter fee is added, and the payers are asked again."
+    detail = "It comes off everyone's bill. If no sailing can still bring it, a charter fee is added once it's needed within {charter_days} days, and the payers are asked again."
     if await dialog.confirm(
       "Take back this order?",
       detail,

@@ -34,6 +34,11 @@ pub view OrderDesk(open: [ShownChange]) {
     title="With the relatives"
     changes={open.filter(it => it.terms.status is :waiting)}
   />
+  <ChangeList
+    class="boatless"
+    title="Waiting for a sailing"
+    changes={open.filter(it => it.terms.status is :awaiting_sailing)}
+  />
 }
 
 view NextDeadline(open: [ShownChange]) {

@@ -3,6 +3,7 @@ import editing { Draft }
 import widgets/dialog { Dialog }
 import ../../share/boats { Cargo, Sailing }
 import ../../share/money { Price }
+import ../../share/planning { charter_days }
 import ../../src/sailings { ListedSailing }
 import ./layout { Field }
 import ./parts { FormButtons }
@@ -62,7 +63,7 @@ pub view CharterFeeDialog(fee: Price, on.close) {
     >
       <h2>"Charter fee"</h2>
       <p class="muted">
-        "It's added to each open change that no sailing can bring. If you raise it, their payers are asked again."
+        "It's added to each open change that no sailing can bring, once it's needed within {charter_days} days. If you raise it, their payers are asked again."
       </p>
       <Field label="Fee (FJ$)" inputmode="decimal" value={edit @draft} required autofocus/>
       <FormButtons save="Save" on.cancel={on.close()}/>

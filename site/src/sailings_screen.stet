@@ -9,7 +9,7 @@ import ./sailing_card { SailingCard }
 import ./sailing_forms { CharterFeeDialog, NewSailingDialog }
 
 table Period | label: Str | if_empty: Str {
-  coming     | "Coming"   | "No boats are due. Until you list one, every change needs a charter."
+  coming     | "Coming"   | "No boats are due. Until you list one, every change waits or needs a charter."
   past       | "Past"     | "No boats have arrived yet."
 }
 
