@@ -45,7 +45,7 @@ The brief leaves these open. Each has the answer that the app gives today.
 
 ## Other rules that a user would notice
 - Amounts are Fiji dollars, up to 1,000,000 for a cost or a fee. The charter fee starts at 850.
-- Dates and deadlines are in Fiji time, taken as UTC+12 all year. Orders close at the deadline itself.
+- Dates and deadlines are in Fiji time, taken as UTC+12 all year. Orders close at the deadline itself. On pages and in mail, a date outside the current year in Fiji has its year.
 - A cost is split by parts, such as 2 : 1 : 1, and a charter fee by the same parts. Odd cents go to those who lost most by rounding, and then to whoever is listed first.
 - A sailing is in time if it arrives on or before the day that a change is needed. A change that won't keep can also have a first day.
 - A change that's waiting for a sailing can be answered, for its cost alone, but not ordered. A refusal still shows as declined. The page and the mail say that there's no boat yet, and the day that its fee would start. Approvals stand when a sailing is listed or canceled meanwhile, and whoever hasn't answered is mailed again.

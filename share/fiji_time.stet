@@ -17,13 +17,18 @@ pub fn weekday_text(day: time.Date) -> Text { weekdays[day.weekday() - 1] }
 
 pub fn month_text(day: time.Date) -> Text { time.month_names[day.month - 1].first_bytes(3) }
 
-pub fn day_text(day: time.Date) -> Text { "{weekday_text(day)} {day.day} {month_text(day)}" }
+// This leaves out the year only if it's today's.
+pub fn day_text(day: time.Date, today: time.Date) -> Text {
+  if day.year == today.year { short_text(day) } else { day_and_year_text(day) }
+}
 
-pub fn day_and_year_text(day: time.Date) -> Text { "{day_text(day)} {day.year}" }
+pub fn day_and_year_text(day: time.Date) -> Text { "{short_text(day)} {day.year}" }
 
-pub fn moment_text(moment: Moment) -> Text {
+fn short_text(day: time.Date) -> Text { "{weekday_text(day)} {day.day} {month_text(day)}" }
+
+pub fn moment_text(moment: Moment, today: time.Date) -> Text {
   clock = time.time_of_day(moment + utc_offset)
   hour = (clock.hour + 11) % 12 + 1
   half = if clock.hour < 12 { "am" } else { "pm" }
-  "{day_text(date(moment))}, {hour}:{clock.minute.zero_pad(2)} {half}"
+  "{day_text(date(moment), today)}, {hour}:{clock.minute.zero_pad(2)} {half}"
 }

@@ -25,7 +25,8 @@ test "a deadline at any hour falls on its own day in Fiji, twelve hours ahead of
 }
 
 test "times are written as a clock in Fiji shows them" {
-  expect moment_text(utc("2027-02-28T12:05:00Z")) == "Mon 1 Mar, 12:05 am"
-  expect moment_text(utc("2027-03-07T00:00:00Z")) == "Sun 7 Mar, 12:00 pm"
-  expect moment_text(utc("2027-12-31T05:30:00Z")) == "Fri 31 Dec, 5:30 pm"
+  expect moment_text(utc("2027-02-28T12:05:00Z"), march(1)) == "Mon 1 Mar, 12:05 am"
+  expect moment_text(utc("2027-03-07T00:00:00Z"), march(1)) == "Sun 7 Mar, 12:00 pm"
+  expect moment_text(utc("2027-12-31T05:30:00Z"), march(1)) == "Fri 31 Dec, 5:30 pm"
+  expect moment_text(utc("2027-12-31T12:00:00Z"), march(1)) == "Sat 1 Jan 2028, 12:00 am"
 }

@@ -106,7 +106,7 @@ h1 { font-size: 2rem }
 .answer-box > :first-child { flex: 1 1 16rem }
 .history { display: grid; gap: .5rem; margin: 0; padding: 0; list-style: none }
 .history li { display: flex; flex-wrap: wrap; align-items: baseline; margin: 0 }
-.history small { width: 10.5rem }
+.history small { width: 12rem }
 .history span { flex: 1 1 16rem; overflow-wrap: anywhere }
 
 /* A voyage's stops run down the page, or across it where there's room. */

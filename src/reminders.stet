@@ -5,6 +5,7 @@
 // that are entered together therefore come in one mail.
 import error
 import smtp
+import time
 import server/backend
 import server/jobs
 import server/mail
@@ -125,7 +126,7 @@ fn letter_for(member: Member, db: State, now: Moment, site_url: Href) -> Text? {
   for (duty, change) in duties {
     link: Href = "{site_url}/changes/{change.id}"
     letter.add("\n{change.request.title}, for {change.couple}\n")
-    letter.add("{duty_text(duty, change)}\n{deadline_text(change)}\n{link}\n")
+    letter.add("{duty_text(duty, change)}\n{deadline_text(change, fiji_time.date(now))}\n{link}\n")
   }
 
   letter
@@ -145,12 +146,12 @@ fn duty_text(duty: Duty, change: ShownChange) -> Text {
   }
 }
 
-fn deadline_text(change: ShownChange) -> Text {
+fn deadline_text(change: ShownChange, today: time.Date) -> Text {
   match change.passage {
     some(:by_sailing(sailing)) =>
-      "Orders for {sailing.boat} close {moment_text(sailing.deadline())}, Fiji time."
+      "Orders for {sailing.boat} close {moment_text(sailing.deadline(), today)}, Fiji time."
     some(:no_boat_yet(fee_day)) =>
-      "There's no boat yet. A charter fee would start on {day_text(fee_day)}."
-    else => "No sailing can bring it by {day_text(change.request.need.needed_by)}, so it has a charter fee."
+      "There's no boat yet. A charter fee would start on {day_text(fee_day, today)}."
+    else => "No sailing can bring it by {day_text(change.request.need.needed_by, today)}, so it has a charter fee."
   }
 }

@@ -155,7 +155,7 @@ fn expect_well_informed(person: Person, change: ShownChange, since: Checkpoint, 
     letter = last_mail(person.name, since)
     expect letter.contains("share of {dollars(ask.share.total())}")
     if change.passage is some(:by_sailing(boat)) and boat.deadline() - now <= 24h {
-      expect letter.contains(moment_text(boat.deadline()))
+      expect letter.contains(moment_text(boat.deadline(), fiji_time.date(now)))
     }
   }
 }

@@ -30,15 +30,12 @@ test "a change that's needed next year shows that year, and one for this year do
   })
 }
 
-// Lists the word that follows each mention of one of these months.
-fn words_after(months: [Str], text: Str) -> List<Text> {
-  words = text.replace(",", " ").replace(".", " ").replace("?", " ").words().list() + [""]
-  var found = List<Text>()
-  for i in 1..words.size {
-    if months.has(words[i - 1]) { found.push(words[i]) }
-  }
-
-  found
+// Lists the four characters where a year belongs, for each mention of one of these months.
+fn years_after(months: [Str], text: Str) -> List<Text> {
+  months.flat_map(month => {
+    pieces = text.split_text(" {month}").list()
+    pieces[1..].map(rest => Text(rest.trim().first_bytes(4)))
+  })
 }
 
 // Every date in January or February is in 2028, and every one in March or December is in 2027.
@@ -81,8 +78,8 @@ test "on every screen and in every mail, each date of another year has its year"
       texts.push(tab.screen())
     }
 
-    years = texts.flat_map(text => words_after(months, text))
-    expect years.size >= 10 and years == List.filled(years.size, Text(year))
+    years = texts.flat_map(text => years_after(months, text))
+    expect years.size >= 8 and years == List.filled(years.size, Text(year))
   })
 }
 

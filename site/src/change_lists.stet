@@ -1,8 +1,8 @@
 // Short accounts of open changes, for the first screen.
 import locale
-import ../../share/fiji_time { day_text, moment_text }
 import ../../share/money { dollars }
 import ../../src/shown { ShownChange }
+import ./dates { day_text, moment_text }
 import ./order_buttons { OrderButton }
 import ./parts { CargoIcon }
 

@@ -2,11 +2,11 @@
 import icons { Icon }
 import time
 import widgets/relative_time { RelativeTime }
-import ../../share/fiji_time { day_text, moment_text }
 import ../../share/money { dollars }
 import ../../share/planning { Need }
 import ../../src/change { Standing, Status }
 import ../../src/shown { Passage }
+import ./dates { day_text, moment_text }
 
 pub table status_label(status: Status) -> Str {
   :ready     => "Ready to order"

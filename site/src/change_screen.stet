@@ -1,11 +1,11 @@
 // One change: what it is, how it gets to the island, and who pays.
-import ../../share/fiji_time
 import ../../share/money { dollars }
 import ../../src/changes
 import ../../src/history { ShownEvent }
 import ../../src/shown { ShownChange }
 import ./answer_box { AnswerBox }
 import ./change_parts { AfterWedding, StatusBadge, Voyage }
+import ./dates
 import ./layout { Shell }
 import ./order_buttons { ManagerButtons }
 import ./parts { BackLink, CargoIcon }
@@ -80,7 +80,7 @@ view History(events: [ShownEvent]) {
     <ol class="history">
       for i, happened in events key i {
         <li>
-          <small class="muted">{fiji_time.moment_text(happened.at)}</small>
+          <small class="muted">{dates.moment_text(happened.at)}</small>
           <span>{happened.text}</span>
         </li>
       }

@@ -3,11 +3,11 @@ import fields
 import time
 import extra/data_table { FilterOption, column }
 import ../../share/boats { Cargo }
-import ../../share/fiji_time
 import ../../share/money { Fjd, dollars }
 import ../../src/change { Status }
 import ../../src/shown { ShownChange }
 import ./change_parts { StatusBadge, status_label }
+import ./dates
 import ./parts { CargoIcon }
 
 data Row {
@@ -52,7 +52,7 @@ pub view ChangesPanel(changes: [ShownChange], if_empty: Str) {
             <CargoIcon cargo={row.cargo}/>{row.title}
           </a>
           "status" => <StatusBadge status={row.status}/>
-          "needed_by" => "{fiji_time.day_text(row.needed_by)}"
+          "needed_by" => "{dates.day_text(row.needed_by)}"
           "total" => "{dollars(row.total)}"
           else => "{@table.cell_text(row, field)}"
         }

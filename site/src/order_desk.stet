@@ -1,8 +1,8 @@
 // A manager's view of every open change, grouped by what has to happen next.
 import widgets/relative_time { RelativeTime }
-import ../../share/fiji_time
 import ../../src/shown { ShownChange }
 import ./change_lists { ChangeList }
+import ./dates
 
 // `open` has the most urgent first.
 pub view OrderDesk(open: [ShownChange]) {
@@ -51,7 +51,7 @@ view NextDeadline(open: [ShownChange]) {
         "{count.with_noun("change is", "changes are")} still to order for {sailing.boat}."
       </strong>
       " Its orders close " <RelativeTime at={sailing.deadline()}/>
-      ", on {fiji_time.moment_text(sailing.deadline())}."
+      ", on {dates.moment_text(sailing.deadline())}."
     </p>
   } else {
     <p>"No change is racing a boat's deadline."</p>

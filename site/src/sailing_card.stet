@@ -3,17 +3,17 @@ import calls
 import widgets/dialog
 import widgets/relative_time { RelativeTime }
 import ../../share/boats { Cargo }
-import ../../share/fiji_time
 import ../../src/sailings { ListedSailing, Load }
 import ../../src/shown { ShownChange }
 import ./change_parts { StatusBadge }
+import ./dates
 import ./parts { CargoIcon, DateTile }
 import ./sailing_forms { EditSailingDialog, NewSailingDialog }
 
 // `planned` are the open changes for which this is the last boat.
 pub view SailingCard(listed: ListedSailing, planned: [ShownChange]) {
   live sailing = listed.sailing
-  live deadline = fiji_time.moment_text(@sailing.deadline())
+  live deadline = dates.moment_text(@sailing.deadline())
 
   <article class="card sailing" class.closed={listed.phase is not :taking_orders}>
     <DateTile day={@sailing.arrives_on}/>
@@ -60,7 +60,7 @@ view Manifest(orders: [Load], planned: [ShownChange]) {
 
 view SailingButtons(listed: ListedSailing) {
   live decision = calls.deciding_on(listed)
-  live name = "{listed.sailing.boat} on {fiji_time.day_text(listed.sailing.arrives_on)}"
+  live name = "{listed.sailing.boat} on {dates.day_text(listed.sailing.arrives_on)}"
   var is_editing = false
   var is_repeating = false
 
