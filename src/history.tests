@@ -1,6 +1,8 @@
 import calls { Edit }
 import test_tabs { BrowserTab, css }
 import server/scenarios { wait }
+import ../share/fiji_time { day_of }
+import ../share/planning { Need }
 import ../share/shares { Payer }
 import ./change { Request }
 import ./main { play }
@@ -84,4 +86,178 @@ test "a line keeps the name that Sue had then, and a change of payers gives the 
     expect details(tab, 1).last() == "Payers: Sue, now Susana, with 1 part"
     expect details(tab, 3) == ["Payers: Susana with 1 part → Susana with 1 part; Raj with 3 parts"]
   })
+}
+
+// ## Whatever is edited or renamed later, each line still says who did what
+
+table Person | first_name: Str {
+  admin      | "Admin"
+  sue        | "Sue"
+  raj        | "Raj"
+}
+
+type Split = sue_alone | raj_alone | one_to_three | three_to_one | raj_first
+
+table Split.payers(self) -> List<(Person, Int)> {
+  :sue_alone    => [(:sue, 1)]
+  :raj_alone    => [(:raj, 1)]
+  :one_to_three => [(:sue, 1), (:raj, 3)]
+  :three_to_one => [(:sue, 3), (:raj, 1)]
+  :raj_first    => [(:raj, 3), (:sue, 1)]
+}
+
+// Each part of a request but its payers has two values.
+data Wish {
+  is_ice: Bool,
+  has_notes: Bool,
+  is_food: Bool,
+  is_next_year: Bool,
+  wont_keep: Bool,
+  is_dear: Bool,
+  split: Split,
+}
+
+type Step = revise(Wish) | raj_declines | sue_declines | rename(Person, to_name_of: Person)
+type Steps = List<Step> where it.size <= 12
+
+fn Wish.request(self, ids: [Text]) -> Request {
+  Request {
+    title: if @is_ice { "Ice" } else { "Kava" },
+    notes: if @has_notes { "Two bags" } else { "" },
+    need: Need {
+      cargo: if @is_food { :food } else { :other },
+      needed_by: day_of(if @is_next_year { "2028-03-18" } else { "2027-03-19" }),
+      not_before: if @wont_keep { day_of("2027-03-17") } else { none },
+    },
+    cost: if @is_dear { 900 } else { 70 },
+    payers: @split.payers().map(((person, parts)) => Payer { id: ids[Int(person)], parts }),
+  }
+}
+
+// `names` has what to call each Person.
+fn Wish.facts(self, names: [Text]) -> List<(Text, Text)> {
+  payers = @split.payers()
+    .map(((person, parts)) => Text("{names[Int(person)]} with {parts.with_noun("part", "parts")}"))
+  [
+    ("Title", if @is_ice { "“Ice”" } else { "“Kava”" }),
+    ("Notes", if @has_notes { "“Two bags”" } else { "none" }),
+    ("Cargo", if @is_food { "Food and drink" } else { "Other goods" }),
+    ("Needed by", if @is_next_year { "Sat 18 Mar 2028" } else { "Fri 19 Mar" }),
+    ("Not before", if @wont_keep { "Wed 17 Mar" } else { "none" }),
+    ("Cost", if @is_dear { "FJ$900.00" } else { "FJ$70.00" }),
+    ("Payers", payers.join("; ")),
+  ]
+}
+
+type Deed = entered(Wish) | edited(was: Wish, wish: Wish) | declined(Person)
+
+fn expect_line(tab: BrowserTab, line: Int, deed: Deed, then: [Text], today: [Text]) {
+  names = List.filled_by(3, i => if then[i] == today[i] {
+    copy then[i]
+  } else {
+    Text("{then[i]}, now {today[i]},")
+  })
+
+  var expected = List<Text>()
+  sentence: Text = match deed {
+    :entered(wish) => {
+      expected = wish.facts(names).map(((label, value)) => "{label}: {value}")
+      "{names[0]} entered it"
+    }
+    :edited(was, wish) => {
+      for i, (label, value) in wish.facts(names) {
+        earlier = copy was.facts(names)[i].1
+        is_changed = if label == "Payers" { was.split != wish.split } else { earlier != value }
+        if is_changed { expected.push("{label}: {earlier} → {value}") }
+      }
+
+      "{names[0]} edited it"
+    }
+    :declined(person) => "{names[Int(person)]} declined: “That's more than I can manage.”"
+  }
+
+  expect tab.texts(css(".history li:nth-child({line}) span")) == [sentence]
+  expect details(tab, line) == expected
+}
+
+fn read_back(first: Wish, steps: [Step]) {
+  play(() => {
+    resort = open_resort()
+    admin = resort.manager.send(Server.people.list()).first_where(it => it.name == "Admin")
+    ids: List<Text> = [admin?.id else panic("not listed"), resort.sue.id, resort.raj.id]
+    id = resort.enter(first.request(ids))
+    var wish = first, names = Person.all.map(it => Text(it.first_name))
+    var deeds: List<(Deed, List<Text>)> = [(:entered(first), names)]
+    for step in steps {
+      match step {
+        :revise(next) => if next != wish {
+          resort.revise(id, next.request(ids))
+          deeds.push((:edited(wish, next), names))
+          wish = next
+        }
+        :raj_declines | :sue_declines => {
+          (person, actor) = if step is :raj_declines {
+            (Person.raj, resort.raj)
+          } else {
+            (Person.sue, resort.sue)
+          }
+
+          if not wish.split.payers().any(it => it.0 == person) { continue }
+          actor.decline(id)
+          deeds.push((:declined(person), names))
+        }
+        :rename(person, other) => {
+          resort.rename(ids[Int(person)], names[Int(person)], other.first_name)
+          names[Int(person)] = other.first_name
+        }
+      }
+    }
+
+    tab = resort.ana.client.open_tab("/changes/{id}")
+    expect tab.count(css(".history li")) == deeds.size
+    for i, (deed, then) in deeds { expect_line(tab, i + 1, deed, then, names) }
+  })
+}
+
+test "after any edits and renamings, each line reads back as it happened" (
+  first: Wish,
+  steps: Steps,
+) {
+  set_time_limit(5m)
+  read_back(first, steps)
+}
+
+test "a line reads back when everything is edited, or one payer replaces another of the same name" {
+  plain = Wish {
+    is_ice: false,
+    has_notes: false,
+    is_food: false,
+    is_next_year: false,
+    wont_keep: false,
+    is_dear: false,
+    split: :sue_alone,
+  }
+
+  other = Wish {
+    is_ice: true,
+    has_notes: true,
+    is_food: true,
+    is_next_year: true,
+    wont_keep: true,
+    is_dear: true,
+    split: :one_to_three,
+  }
+
+  read_back(plain, [
+    :sue_declines,
+    :revise(other),
+    :revise(Wish { ..other, split: :raj_first }),
+    :rename(:raj, :sue),
+    :revise(plain),
+    :revise(Wish { ..plain, split: :raj_alone }),
+    :raj_declines,
+    :rename(:raj, :raj),
+    :rename(:sue, :raj),
+    :rename(:admin, :sue),
+  ])
 }
