@@ -25,7 +25,8 @@ pub fn shares_follow_parts(saved: Change) -> Bool {
 pub fn goes_the_best_way(saved: Change, conditions: Conditions) -> Bool {
   :ordered(order) = saved.stage else return true
   Conditions { timetable, charter_fee, now } = conditions
-  order.delivery is not :no_boat_yet and planning.is_best_plan(order.delivery, saved.request.need, timetable, charter_fee, now)
+  order.delivery is not :no_boat_yet
+    and planning.is_best_plan(order.delivery, saved.request.need, timetable, charter_fee, now)
 }
 
 pub fn is_ordered_in_time(saved: Change, now: Moment) -> Bool {

@@ -1,6 +1,5 @@
 // A change that no sailing can bring waits for one, until its day is within 30 days.
 import test_tabs { css }
-import time
 import server/scenarios { checkpoint, wait }
 import ../share/boats { sailing }
 import ../share/fiji_time { day_of }

@@ -12,7 +12,10 @@ import ./change_rules
 import ./state { Entry, State }
 
 // `missed` is a boat that's still to come and would have done, but whose orders have closed.
-pub type Passage = by_sailing(Sailing) | by_charter(fee: Price, missed: Sailing?) | no_boat_yet(fee_starts_on: time.Date)
+pub type Passage =
+  | by_sailing(Sailing)
+  | by_charter(fee: Price, missed: Sailing?)
+  | no_boat_yet(fee_starts_on: time.Date)
 
 pub data ShownShare {
   key payer_id: Text,

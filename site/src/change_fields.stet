@@ -15,7 +15,12 @@ import ./change_parts { AfterWedding, Voyage }
 import ./layout { Field }
 
 // `saved` is none for a new change.
-pub view ChangeFields(edit request: Draft<Request>, relatives: [Relative], wedding_day: time.Date, saved: Need? = none) {
+pub view ChangeFields(
+  edit request: Draft<Request>,
+  relatives: [Relative],
+  wedding_day: time.Date,
+  saved: Need? = none,
+) {
   live needed_by = @request.need.needed_by.value()
   live are_days_moved = saved is some(was)
     and (@needed_by != was.needed_by or @request.need.not_before.value() != was.not_before)
@@ -44,9 +49,13 @@ pub view ChangeFields(edit request: Draft<Request>, relatives: [Relative], weddi
         value={edit @request.need.not_before}
       />
     </div>
-    if @needed_by is some(day) { <AfterWedding needed_by={day} wedding_day={wedding_day}/> }
+    if @needed_by is some(day) {
+      <AfterWedding needed_by={day} wedding_day={wedding_day}/>
+    }
     if @are_days_moved {
-      <p class="alert warning">"Saving these days clears every answer, so everyone is asked again."</p>
+      <p class="alert warning">
+        "Saving these days clears every answer, so everyone is asked again."
+      </p>
     }
     <h2>"Who pays"</h2>
     <PayerFields payers={edit @request.payers} relatives={relatives}/>

@@ -28,7 +28,9 @@ view NewChangeScreen(id: Text) at "/weddings/{id}/new-change" in Shell {
   <hgroup>
     <BackLink href="/weddings/{id}" label={@listed.wedding.couple}/>
     <h1>"New change"</h1>
-    <p>"If no sailing can bring it in time, a {dollars(@charter_fee)} charter fee is added once it's needed within {charter_days} days."</p>
+    <p>
+      "If no sailing can bring it in time, a {dollars(@charter_fee)} charter fee is added once it's needed within {charter_days} days."
+    </p>
   </hgroup>
   <form
     class="change-form"
@@ -62,7 +64,9 @@ view EditChangeScreen(
   <hgroup>
     <BackLink href="/changes/{id}" label={@saved.request.title}/>
     <h1>"Edit the change"</h1>
-    <p>"Anyone whose share goes up is asked again. If you alter what's wanted, or either day, everyone is."</p>
+    <p>
+      "Anyone whose share goes up is asked again. If you alter what's wanted, or either day, everyone is."
+    </p>
   </hgroup>
   <form
     class="change-form"
@@ -73,7 +77,12 @@ view EditChangeScreen(
       router.push("/changes/{id}")
     }
   >
-    <ChangeFields request={edit @draft} relatives={@relatives} wedding_day={@saved.wedding_day} saved={@saved.request.need}/>
+    <ChangeFields
+      request={edit @draft}
+      relatives={@relatives}
+      wedding_day={@saved.wedding_day}
+      saved={@saved.request.need}
+    />
     <FormButtons save="Save" on.cancel={router.push("/changes/{id}")}/>
   </form>
 }

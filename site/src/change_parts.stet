@@ -9,21 +9,21 @@ import ../../src/shown { Passage }
 import ./dates { day_text, moment_text }
 
 pub table status_label(status: Status) -> Str {
-  :ready     => "Ready to order"
-  :declined  => "Declined"
-  :overdue   => "Day has passed"
-  :waiting   => "Awaiting approval"
+  :ready            => "Ready to order"
+  :declined         => "Declined"
+  :overdue          => "Day has passed"
+  :waiting          => "Awaiting approval"
   :awaiting_sailing => "Waiting for a sailing"
-  :ordered   => "Ordered"
-  :withdrawn => "Withdrawn"
+  :ordered          => "Ordered"
+  :withdrawn        => "Withdrawn"
 }
 
 table status_tone(status: Status) -> Literal {
-  :ready                => "primary"
-  :declined or :overdue => "danger"
+  :ready                        => "primary"
+  :declined or :overdue         => "danger"
   :waiting or :awaiting_sailing => "warning"
-  :ordered              => "success"
-  :withdrawn            => ""
+  :ordered                      => "success"
+  :withdrawn                    => ""
 }
 
 table standing_label(standing: Standing) -> Str {
@@ -87,7 +87,11 @@ pub view Voyage(passage: Passage, need: Need, is_ordered: Bool = false) {
           if is_ordered { "No sailing could bring it" } else { "No sailing can bring it" }
         </Stop>
       }
-      :no_boat_yet(fee_day) => <Stop icon={icons.hourglass} label="Waiting for a sailing" when="No boat yet">
+      :no_boat_yet(fee_day) => <Stop
+        icon={icons.hourglass}
+        label="Waiting for a sailing"
+        when="No boat yet"
+      >
         "A charter fee would start on {day_text(fee_day)}"
       </Stop>
     }
