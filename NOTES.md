@@ -3,7 +3,6 @@
 ## Open questions for the owner
 The brief leaves these open. Each has the answer that the app gives today.
 
-- **How much should the history keep?** It shows each person's name as it is today, so renaming Sue as Mere makes an old line read "Mere approved". An edit's line has the title and the cost, but not the notes, the days or the payers. The alternative is to keep the name and the whole request with each line.
 - **What of a payer who can't sign in?** A disabled payer's approval still counts, and they can be named on a new change, which then waits for them. So does a change whose payer let their invitation expire. Only the People screen shows either. The alternative is to flag them on the order desk.
 - **How much notice does a charter need?** None. One can be ordered until midnight on the day that the change is needed.
 - **Which sailing is "the last"?** The one that arrives latest, of those that still take orders, carry that kind of cargo and arrive in time. Of two on the same day, it's the one whose orders close later.
@@ -33,7 +32,7 @@ The brief leaves these open. Each has the answer that the app gives today.
 ### People
 11. Only a manager changes the sailings, the charter fee, the weddings, their families and their changes, and only a manager places an order.
 12. Everyone who is asked to pay for a change belongs to that wedding.
-13. A change and its history are never erased. Each action on a change adds a line, which says who did what.
+13. A change and its history are never erased. Each action on a change adds a line, which says who did what. No later edit or renaming hides that, in any line saved since lines kept their names.
 
 | | Sees | Does |
 |-|-|-|
@@ -60,4 +59,5 @@ The brief leaves these open. Each has the answer that the app gives today.
 - Within five minutes, a payer is mailed when their answer is needed, and the managers when a change is ready or declined. Whoever hasn't acted is mailed again a day before the deadline, and once more whenever that last day's deadline moves.
 - An invitation lasts a week. Adding a guest to a wedding before they've accepted mails a new link, and ends the old one.
 - Someone can't be removed from a wedding while they have a share of a change that isn't withdrawn.
-- Everyone who may see a change may read its whole history, with earlier amounts and reasons for declining.
+- Everyone who may see a change may read its whole history, with earlier amounts, earlier payers and reasons for declining.
+- A line of history has everyone's name as it was then, with today's added if it differs, as in "Sue, now Susana, approved". An entry's line gives the title, notes, cargo, both days, cost, payers and parts. An edit's line gives each of those that changed, old and new, and no others. A line that an earlier release saved has only today's name, and at most a title and a cost.

@@ -21,7 +21,7 @@ Sign in as that admin, list the sailings, and add a wedding and its family. Ever
 - An order is placed on the last sailing that still takes orders, carries it and is in time. It goes by charter, at the resort's fee, only if there's no such sailing and it's needed within 30 days. Nothing is ordered while it's waiting for a sailing, or after the day that it's needed. Turning Fiji's clock into a day or a deadline is only tested.
 - No sailing is put on a day that has passed, or canceled after its day.
 - An order can only be taken back, and a withdrawal is final. No change or wedding is erased.
-- Each action on a change adds one line to its history, with who acted, when, and what they did, including the amount and the boat. No line is rewritten. Showing those lines is only tested.
+- Each action on a change adds one line to its history, with who acted, when, and what they did, including the amount and the boat. An entry's line keeps the whole request, and an edit's the old and the new. A line keeps the name that each person in it had then. No line is rewritten. Showing those lines, and picking out what an edit changed, are only tested.
 - Only a manager alters the sailings, the fee, the weddings, their families, or anything about a change but its answers.
 
 **Proved of today's queries and mutations.** A new one needs claims of its own.

@@ -107,7 +107,10 @@ h1 { font-size: 2rem }
 .history { display: grid; gap: .5rem; margin: 0; padding: 0; list-style: none }
 .history li { display: flex; flex-wrap: wrap; align-items: baseline; margin: 0 }
 .history small { width: 12rem }
-.history span { flex: 1 1 16rem; overflow-wrap: anywhere }
+.history li > div { flex: 1 1 16rem; overflow-wrap: anywhere }
+.history dl { display: grid; grid-template-columns: 5.5rem 1fr; gap: .1rem .75rem; margin: .2rem 0; font-size: .9rem }
+.history dt { margin: 0; color: var(--muted-foreground); font-weight: 400 }
+.history dd { margin: 0; white-space: pre-wrap }
 
 /* A voyage's stops run down the page, or across it where there's room. */
 .card:has(> .voyage) { container-type: inline-size }

@@ -39,7 +39,7 @@ export mutation enter(
   check_request(db, wedding_id, request, tx.now)
   id = tx.new_id()
   entry = Entry { id, wedding_id, change: Change { request } }
-  db.add_change(edit tx, entry, :entered(request.title, request.cost))
+  db.add_change(edit tx, entry, :requested(request))
   id
 }
 
@@ -53,12 +53,13 @@ export mutation revise(
   claim if succeeds { db.saved_change(id)?.request == result }
 
   var entry = access.manager(staff).change(db, id)
-  request = edited.over(entry.change.request)
-  if request == entry.change.request { return request }
+  was = copy entry.change.request
+  request = edited.over(was)
+  if request == was { return request }
 
   entry.change.revise(request)
   check_request(db, entry.wedding_id, request, tx.now)
-  db.put_change(edit tx, entry, :revised(request.title, request.cost))
+  db.put_change(edit tx, entry, :edited(was, request))
   request
 }
 

@@ -1,34 +1,74 @@
 // Who did what to a change, and when. It settles any later doubt about what was approved.
+import time
 import server/backend { User }
 import ../share/money { Fjd, dollars }
+import ../share/shares { Payer }
 import ./access
 import ./account { name_of }
-import ./change { Answer }
+import ./change { Answer, Request }
 import ./state { State }
 
 pub type Action =
-  | entered(title: Text, cost: Fjd)
-  | revised(title: Text, cost: Fjd)
+  | requested(Request)
+  | edited(was: Request, request: Request)
   | answered(Answer)
   | ordered(total: Fjd, boat: Text?)  // A charter has no boat's name.
   | took_back
   | canceled_sailing(boat: Text)
   | withdrew
+  // Earlier releases saved these in place of `requested` and `edited`.
+  | entered(title: Text, cost: Fjd)
+  | revised(title: Text, cost: Fjd)
 
-pub data Event { at: Moment, user_id: Text, action: Action }
+pub data Event {
+  at: Moment,
+  user_id: Text,
+  action: Action,
 
-pub data ShownEvent { at: Moment, text: Text }
+  // What everyone in the line was called at the time, by id. Earlier releases saved none.
+  names: Map<Text, Text> = Map(),
+}
+
+pub fn Action.payers(self) -> List<Payer> {
+  match self {
+    :requested(request) => request.payers
+    :edited(was, request) => was.payers + request.payers
+    else => []
+  }
+}
+
+// The page writes a day, so that this query needn't be run again as time passes.
+pub type Value = words(Text) | day(time.Date)
+
+// One part of a request. `was` is none in an entry's line.
+pub data Detail { key label: Text, was: Value?, value: Value }
+
+pub data ShownEvent { at: Moment, text: Text, details: List<Detail> }
 
 // Lists the oldest first.
 export query list(user: User, db: State, change_id: Text) -> List<ShownEvent> {
-  access.viewer(user).history(db, change_id).map(event => ShownEvent {
+  access.viewer(user).history(db, change_id).map(event => show(db, event))
+}
+
+fn show(db: State, event: Event) -> ShownEvent {
+  ShownEvent {
     at: event.at,
-    text: "{name_of(db, event.user_id)} {describe(event.action)}",
-  })
+    text: "{event.name(db, event.user_id)} {describe(event.action)}",
+    details: event.details(db),
+  }
+}
+
+fn Event.name(self, db: State, id: Str) -> Text {
+  then = @names.get(id) else return name_of(db, id)
+
+  // Someone whose invitation has been deleted has no name today.
+  if db.names.get(id) is some(today) and today != then { "{then}, now {today}," } else { then }
 }
 
 fn describe(action: Action) -> Text {
   match action {
+    :requested(_) => "entered it"
+    :edited(_, _) => "edited it"
     :entered(title, cost) => "entered “{title}” at {dollars(cost)}"
     :revised(title, cost) => "edited it to “{title}” at {dollars(cost)}"
     :answered(:approved(share)) if share.charter > 0 =>
@@ -42,4 +82,50 @@ fn describe(action: Action) -> Text {
     :canceled_sailing(boat) => "canceled the sailing of {boat}, which took back the order"
     :withdrew => "withdrew it"
   }
+}
+
+table Part   | label: Str {
+  title      | "Title"
+  notes      | "Notes"
+  cargo      | "Cargo"
+  needed_by  | "Needed by"
+  not_before | "Not before"
+  cost       | "Cost"
+  payers     | "Payers"
+}
+
+fn Event.details(self, db: State) -> List<Detail> {
+  match @action {
+    :requested(request) => Part.all.map(part => Detail {
+      label: part.label,
+      was: none,
+      value: @value(db, part, request),
+    })
+    :edited(was, request) => Part.all.filter_map(part => {
+      (earlier, value) = (@value(db, part, was), @value(db, part, request))
+
+      // Two payers may have the same name.
+      is_changed = if part is :payers { was.payers != request.payers } else { earlier != value }
+      if is_changed { Detail { label: part.label, was: earlier, value } } else { none }
+    })
+    else => []
+  }
+}
+
+fn Event.value(self, db: State, part: Part, request: Request) -> Value {
+  // A new field won't compile until it's here.
+  Request { title, notes, need, cost, payers } = request
+  match part {
+    :title => :words("“{title}”")
+    :notes => :words(if notes.is_empty() { "none" } else { "“{notes}”" })
+    :cargo => :words(need.cargo.label)
+    :needed_by => :day(need.needed_by)
+    :not_before => if need.not_before is some(first_day) { :day(first_day) } else { :words("none") }
+    :cost => :words(dollars(cost))
+    :payers => :words(payers.map(payer => @payer_text(db, payer)).join("; "))
+  }
+}
+
+fn Event.payer_text(self, db: State, payer: Payer) -> Text {
+  "{@name(db, payer.id)} with {payer.parts.with_noun("part", "parts")}"
 }

@@ -5,6 +5,7 @@ import ../share/fiji_time { day_of }
 import ../share/planning { Need }
 import ../share/shares { Payer }
 import ./change { Request }
+import ./family
 import ./main { play }
 import ./people
 import ./resort { Resort, evenly, open_resort }
@@ -26,15 +27,17 @@ test "a change's history tells its story, but only to those who may see it" {
 
     tab = resort.mere.client.open_tab("/changes/{id}")
     expect tab.texts(css(".history span")) == [
-      "Admin entered “Orchids” at FJ$300.00",
+      "Admin entered it",
       "Mere approved FJ$200.00",
       "Raj declined: “That's more than I can manage.”",
-      "Admin edited it to “Orchids” at FJ$150.00",
+      "Admin edited it",
       "Raj approved FJ$50.00",
       "Admin ordered it on Trader, for FJ$150.00",
       "Admin took back the order",
       "Raj approved FJ$333.33, with a charter fee",
     ]
+    expect details(tab, 1).has("Cost: FJ$300.00") and details(tab, 1).has("Title: “Orchids”")
+    expect details(tab, 4) == ["Cost: FJ$300.00 → FJ$150.00"]
     expect tab.texts(css(".history small"))[7] == "Tue 2 Mar, 1:00 pm"
     expect resort.sue.client.send(Server.history.list(id)) fails e and e.kind is :not_found
   })
@@ -86,6 +89,32 @@ test "a line keeps the name that Sue had then, and a change of payers gives the 
     expect details(tab, 1).last() == "Payers: Sue, now Susana, with 1 part"
     expect details(tab, 3) == ["Payers: Susana with 1 part → Susana with 1 part; Raj with 3 parts"]
   })
+}
+
+test "a line still names someone whose invitation has since been deleted" {
+  play(() => {
+    resort = open_resort()
+    vili_id = resort.invite("Vili")
+    kava = evenly("Kava", 70, [resort.sue])
+    id = resort.enter(Request { ..kava, payers: [Payer { id: vili_id }] })
+    resort.revise(id, kava)
+    resort.manager.send(Server.family.remove(resort.wedding_id, vili_id))
+    resort.manager.send(Server.people.withdraw(vili_id))
+    expect details(resort.manager.open_tab("/changes/{id}"), 2)
+      == ["Payers: Vili with 1 part → Sue with 1 part"]
+  })
+}
+
+test "a line that an earlier release saved has today's name, and its title and cost" {
+  var db = State {}
+  db.names.put("litia", "Litia")
+  (action, text) = each<(Action, Str)>(
+    (:entered("Kava", 70), "Litia entered “Kava” at FJ$70.00"),
+    (:revised("Kava", 70), "Litia edited it to “Kava” at FJ$70.00"),
+    (:withdrew, "Litia withdrew it"),
+  )
+  at = day_of("2027-01-01").start_of_day()
+  expect show(db, Event { at, user_id: "litia", action }) == ShownEvent { at, text, details: [] }
 }
 
 // ## Whatever is edited or renamed later, each line still says who did what

@@ -53,6 +53,18 @@ pub fn add_guest(manager: TestClient, wedding_id: Str, name: Str, place: Place) 
   Actor { client: signed_in(name.lower_ascii()), id: added else panic("not listed") }
 }
 
+// Adds a relative who doesn't accept their invitation, and returns their id.
+pub fn Resort.invite(self, name: Str) -> Text {
+  email: Text = "{name.lower_ascii()}@example.com"
+  @manager.send(Server.family.add(@wedding_id, name, email, Guest {
+    place: :relative,
+    relation: "",
+  }))
+
+  @manager.send(Server.family.list(@wedding_id)).first_where(it => it.name == name)?.id
+    else panic("not listed")
+}
+
 // The bride of another wedding.
 pub fn Resort.stranger(self) -> Actor {
   other_id = @manager.send(Server.weddings.add(Wedding { couple: "Zoe & Kit", day: march(10) }))

@@ -13,6 +13,7 @@ import ../share/fiji_time
 import ../share/money { Price }
 import ../share/planning { Delivery }
 import ../share/shares { Payer }
+import ./account { name_of }
 import ./change { Change, Conditions }
 import ./change_rules
 import ./history { Action, Event }
@@ -78,8 +79,8 @@ pub State is store.Tables
 pub data Entry { id: Text, wedding_id: Text, change: Change }
 
 pub fn State.add_change(edit self, edit tx: saved_state.Tx, entry: Entry, action: Action) {
-  @changes.insert(entry.id, Private(entry.wedding_id, entry.change))
   @record(edit tx, entry, action)
+  @changes.insert(entry.id, Private(entry.wedding_id, entry.change))
 }
 
 pub fn State.put_change(edit self, edit tx: saved_state.Tx, entry: Entry, action: Action) {
@@ -88,13 +89,22 @@ pub fn State.put_change(edit self, edit tx: saved_state.Tx, entry: Entry, action
     only_edits(entry.id, old self, self, line_by(tx, action))
   }
 
-  @changes.put(entry.id, Private(entry.wedding_id, entry.change))
   @record(edit tx, entry, action)
+  @changes.put(entry.id, Private(entry.wedding_id, entry.change))
 }
 
 fn State.record(edit self, edit tx: saved_state.Tx, entry: Entry, action: Action) {
-  event = Event { at: tx.now, user_id: tx.user_id, action }
-  @events.insert((entry.id, tx.new_id()), Private(entry.wedding_id, event))
+  line = @new_line(tx.user_id, tx.now, action)
+  @events.insert((entry.id, tx.new_id()), Private(entry.wedding_id, line))
+}
+
+fn State.new_line(self, user_id: Str, at: Moment, action: Action) -> Event {
+  claim result.at == at and result.user_id == user_id and result.action == action
+  claim keeps_names(result, self)
+
+  var names = Map.of(action.payers(), payer => (copy payer.id, Text(name_of(self, payer.id))))
+  names[user_id] = name_of(self, user_id)
+  Event { at, user_id, action, names }
 }
 
 // Lists a change's lines of history with their keys, oldest first.
@@ -263,6 +273,7 @@ pub State is saved_state.Stored {
         and line.at == tx.now
         and changes.get(key.0)?.owner == stored.owner
         and tells_what_happened(line, key.0, before, after)
+        and keeps_names(line, before)
     })
 
     kept_truthful = tx.keeps_rule("a new line of history says who did what, and when", is_truthful)
@@ -334,12 +345,11 @@ fn tells_what_happened(line: Event, change_id: Str, before: State, after: State)
   saved = opened(after.changes.get(change_id) else return false)
   request = saved.request
   was = before.changes.get(change_id).map(opened)
-    else return line.action == :entered(request.title, request.cost) and saved == Change { request }
+    else return line.action == :requested(request) and saved == Change { request }
 
   is_edited = request != was.request
   match (line.action, was.stage, saved.stage) {
-    (:revised(title, cost), :open, :open) =>
-      is_edited and title == request.title and cost == request.cost
+    (:edited(from, to), :open, :open) => is_edited and from == was.request and to == request
     (:answered(answer), :open, :open) => not is_edited and saved.answers.get(line.user_id) == answer
     (:ordered(total, boat), :open, :ordered(order)) =>
       total == request.cost + order.delivery.fee() and boat == after.boat_for(order.delivery)
@@ -349,6 +359,17 @@ fn tells_what_happened(line: Event, change_id: Str, before: State, after: State)
     else => false
   }
 }
+
+fn keeps_names(line: Event, db: State) -> Bool {
+  keeps_name(line, line.user_id, db) and match line.action {
+    :requested(request) => request.payers.all(payer => keeps_name(line, payer.id, db))
+    :edited(was, request) => was.payers.all(payer => keeps_name(line, payer.id, db))
+      and request.payers.all(payer => keeps_name(line, payer.id, db))
+    else => true
+  }
+}
+
+fn keeps_name(line: Event, id: Str, db: State) -> Bool { line.names.get(id) == name_of(db, id) }
 
 fn State.boat_for(self, delivery: Delivery) -> Text? {
   :by_sailing(id) = delivery else return none

@@ -8,6 +8,7 @@ import ./change { Answer, Quote, Request, agreed_orchids, on_day, orchids }
 // Mere and Raj have approved 200 and 100 for orchids, which the Trader can bring.
 fn sample_state(orchids_now: Change = agreed_orchids()) -> State {
   var db = State {}
+  for name in ["Litia", "Mere", "Raj"] { db.names.put(name.lower_ascii(), name) }
   db.sailings.put("trader", sailing("Trader", 18, 10))
   for id in ["mere", "raj"] {
     db.guests.put(("wedding", id), Guest { place: :relative, relation: "" })
@@ -37,7 +38,7 @@ fn broken_by_saving(
   before: State = sample_state(),
   day: Int = 1,
 ) -> Text {
-  line = Event { at: on_day(day).now, user_id, action: action_behind(saved, user_id, before) }
+  line = before.new_line(user_id, on_day(day).now, action_behind(saved, user_id, before))
   broken_rule(user_id, before, day, db => {
     db.changes.put("orchids", Private("wedding", saved))
     db.events.put(("orchids", "1"), Private("wedding", line))
@@ -55,7 +56,7 @@ fn action_behind(saved: Change, user_id: Str, before: State) -> Action {
     :open if was.stage is not :open => :took_back
     :open if request == was.request and saved.answers.get(user_id) is some(answer) =>
       :answered(answer)
-    :open => :revised(request.title, request.cost)
+    :open => :edited(was.request, request)
   }
 }
 
@@ -314,7 +315,7 @@ fn broken_by_recording(
   })
 }
 
-fn by_litia(action: Action) -> Event { Event { at: on_day(1).now, user_id: "litia", action } }
+fn by_litia(action: Action) -> Event { sample_state().new_line("litia", on_day(1).now, action) }
 
 const truthful = "a new line of history says who did what, and when"
 
@@ -331,6 +332,20 @@ test "a line of history names the person who acted, at that time, in that weddin
   expect broken_by_recording(ordered, [line], owner: "another") == truthful
 }
 
+test "a line of history keeps the names of whoever acted, and of the old and the new payers" {
+  var alone = Change { request: orchids(), revision: 2 }
+  alone.request.payers = [Payer { id: "mere" }]
+  shared = Change { request: orchids(), revision: 2 }
+  (was, saved) = each((shared, alone), (alone, shared))
+  before = sample_state(Change { ..was, revision: 1 })
+  var line = by_litia(:edited(was.request, saved.request))
+  expect broken_by_recording(saved, [line], before) == ""
+
+  id = each("litia", "raj")
+  if each(true, false) { line.names[id] = "Mere" } else { _ = line.names.swap_remove(id) }
+  expect broken_by_recording(saved, [line], before) == truthful
+}
+
 test "a line of history doesn't tell of something that didn't happen" {
   (open, ordered) = (agreed_orchids(), on_trader(200, 100))
   cheaper = Change { ..open, request: Request { ..orchids(), cost: 150 }, revision: 2 }
@@ -338,9 +353,11 @@ test "a line of history doesn't tell of something that didn't happen" {
     (open, ordered, :ordered(299, "Trader")),
     (open, ordered, :ordered(300, none)),
     (open, ordered, :withdrew),
-    (open, cheaper, :revised("Orchids", 300)),
-    (open, cheaper, :entered("Orchids", 150)),
-    (open, open, :revised("Orchids", 300)),
+    (open, cheaper, :edited(orchids(), orchids())),
+    (open, cheaper, :edited(Request { ..orchids(), cost: 200 }, cheaper.request)),
+    (open, cheaper, :revised("Orchids", 150)),
+    (open, cheaper, :requested(cheaper.request)),
+    (open, open, :edited(orchids(), orchids())),
     (open, open, :answered(:declined(""))),
     (open, open, :took_back),
     (ordered, open, :canceled_sailing("Trader")),

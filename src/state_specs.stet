@@ -76,11 +76,15 @@ spec fn is_new_line(key: (Text, Text), before: State, after: State, line: Event)
   before.events.row(key) is none
     and after.events.row(key) is some(stored)
     and after.changes.row(key.0)?.owner == stored.owner
-    and opened(stored) == line
+    and opened(stored).at == line.at
+    and opened(stored).user_id == line.user_id
+    and opened(stored).action == line.action
+    and keeps_names(opened(stored), before)
 }
 
 spec fn State.line_count(self, change_id: Str) -> Int { @events.count_in(:under(change_id)) }
 
+// This leaves out the names, which `is_new_line` checks.
 pub spec fn line_by(tx: saved_state.Tx, action: Action) -> Event {
   Event { at: tx.now, user_id: tx.user_id, action }
 }

@@ -1,7 +1,7 @@
 // One change: what it is, how it gets to the island, and who pays.
 import ../../share/money { dollars }
 import ../../src/changes
-import ../../src/history { ShownEvent }
+import ../../src/history { Detail, ShownEvent, Value }
 import ../../src/shown { ShownChange }
 import ./answer_box { AnswerBox }
 import ./change_parts { AfterWedding, StatusBadge, Voyage }
@@ -81,9 +81,30 @@ view History(events: [ShownEvent]) {
       for i, happened in events key i {
         <li>
           <small class="muted">{dates.moment_text(happened.at)}</small>
-          <span>{happened.text}</span>
+          <div>
+            <span>{happened.text}</span>
+            if not happened.details.is_empty() {
+              <dl>
+                for detail in happened.details {
+                  <dt>{detail.label}</dt><dd>{detail_text(detail)}</dd>
+                }
+              </dl>
+            }
+          </div>
         </li>
       }
     </ol>
   </div>
+}
+
+fn detail_text(detail: Detail) -> Text {
+  was = detail.was else return value_text(detail.value)
+  "{value_text(was)} → {value_text(detail.value)}"
+}
+
+fn value_text(value: Value) -> Text {
+  match value {
+    :words(text) => text
+    :day(day) => dates.day_text(day)
+  }
 }
