@@ -1,10 +1,13 @@
 // A change's own screen, as several people use it at once.
+import calls { Edit }
 import test_tabs { css }
 import server/scenarios { becomes_true, wait }
+import ../share/boats { sailing }
 import ./change { Request }
 import ./history
 import ./main { play }
-import ./resort { open_resort }
+import ./resort { Resort, open_resort }
+import ./sailings
 
 with scenarios, test_tabs
 
@@ -162,5 +165,40 @@ test "whatever Raj sends, the history stays short, and he's never held to an app
 
     raj.decline(id)
     expect raj.ask(id).standing is :declined
+  })
+}
+
+// Mere approves and declines the orchids in turn, 50 times in all. Their boat closes on the 10th.
+fn Resort.orchids_answered_50_times(self) -> Text {
+  later = Edit.of(sailing("Trader", 18, 2), sailing("Trader", 18, 10))
+  _ = @manager.send(Server.sailings.update(@trader_id, later))
+  id = @enter(@orchids())
+  for _ in 0..25 {
+    @mere.approve(id)
+    @mere.decline(id)
+  }
+
+  id
+}
+
+test "after 50 answers, Mere can approve a day after she declined, and decline straight away" {
+  play(() => {
+    resort = open_resort()
+    (id, mere) = (resort.orchids_answered_50_times(), resort.mere)
+    wait(23h)
+    tab = mere.client.open_tab("/changes/{id}")
+    tab.click("Approve FJ$200.00 for Orchids")
+    expect mere.ask(id).standing is :declined
+
+    // She declined just after 9:00, so that minute would be too soon.
+    expect tab.has_text(
+      css("body"),
+      "You can change your answer from Tue 2 Mar, 9:01 pm, Fiji time.",
+    )
+    tab.close()
+    wait(1h)
+    mere.approve(id)
+    mere.decline(id)
+    expect mere.approve(id) fails e and e.message.contains("from Wed 3 Mar, 9:01 pm")
   })
 }
