@@ -33,6 +33,17 @@ spec fn has_answered(db: State, payer_id: Str, seen: Ask, answer: Answer) -> Boo
     and saved.answers.get(payer_id) == answer
 }
 
+spec fn has_waited_a_day(db: State, payer_id: Str, change_id: Str, now: Moment) -> Bool {
+  every key: (Text, Text) {
+    if key.0 == change_id
+        and db.saved_line(key) is some(line)
+        and line.user_id == payer_id
+        and line.action is :answered(_) {
+      line.at + 24h <= now
+    }
+  }
+}
+
 fn record(user: User, edit db: State, edit tx: Tx, seen: Seen<Ask>, answer: Answer) {
   spec id = seen.value.change_id
   proved require answer is not :approved(_) or answer == :approved(seen.value.share)
@@ -57,6 +68,7 @@ fn record(user: User, edit db: State, edit tx: Tx, seen: Seen<Ask>, answer: Answ
 
   // A payer can always answer what their screen shows, while the change is open and in time.
   // However often they've answered, they can do so when they're asked, and take back an approval.
+  // Nor are they held to a refusal for more than a day.
   claim every entry: Entry {
     if (old db).has_saved(entry)
         and (old db).guests.row((entry.wedding_id, user.id)) is not none
@@ -66,7 +78,10 @@ fn record(user: User, edit db: State, edit tx: Tx, seen: Seen<Ask>, answer: Answ
         and shown.ask_of(entry, user.id, (old db).conditions(old tx.now)) == seen.value
         and (entry.change.answer_count(user.id) < max_answers
           or seen.value.standing is :unanswered | :asked_again
-          or (seen.value.standing is :agreed and answer is :declined(_))) {
+          or (seen.value.standing is :agreed and answer is :declined(_))
+          or (seen.value.standing is :declined
+            and answer is :approved(_)
+            and has_waited_a_day(old db, user.id, id, old tx.now))) {
       succeeds
     }
   }

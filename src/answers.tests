@@ -202,3 +202,50 @@ test "after 50 answers, Mere can approve a day after she declined, and decline s
     expect mere.approve(id) fails e and e.message.contains("from Wed 3 Mar, 9:01 pm")
   })
 }
+
+type Step = approve | decline | raj_declines | pass_an_hour | pass_23_hours
+type Steps = List<Step> where it.size <= 8
+
+fn answer_past_the_limit(steps: [Step]) {
+  play(() => {
+    resort = open_resort()
+    (id, mere) = (resort.orchids_answered_50_times(), resort.mere)
+    var has_approved = false, hours_since = 0
+    for step in steps {
+      match step {
+        :approve => if not has_approved and hours_since >= 24 {
+          mere.approve(id)
+          (has_approved, hours_since) = (true, 0)
+        } else {
+          expect mere.approve(id) fails e and e.message.contains("from") == not has_approved
+        }
+        :decline => if has_approved {
+          mere.decline(id)
+          (has_approved, hours_since) = (false, 0)
+        } else {
+          expect mere.decline(id) fails e and e.kind is :invalid
+        }
+        :raj_declines => resort.raj.decline(id)
+        :pass_an_hour | :pass_23_hours => {
+          hours = if step is :pass_an_hour { 1 } else { 23 }
+          wait(1h * hours)
+          hours_since += hours
+        }
+      }
+    }
+  })
+}
+
+test "past the limit, just a changed answer is accepted, and an approval only after a day" (
+  steps: Steps,
+) {
+  set_time_limit(5m)
+  answer_past_the_limit(steps)
+}
+
+test "the day runs from her own last answer, and not from a try that's refused or another's answer" {
+  answer_past_the_limit([
+    :pass_23_hours, :approve, :decline, :raj_declines, :pass_an_hour, :decline, :approve,
+    :pass_23_hours, :pass_an_hour, :approve, :decline, :approve,
+  ])
+}

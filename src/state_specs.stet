@@ -8,6 +8,8 @@ part of state
 // A claim may look inside any private row.
 pub spec fn State.saved_change(self, id: Str) -> Change? { @changes.row(id).map(opened) }
 
+pub spec fn State.saved_line(self, key: (Text, Text)) -> Event? { @events.row(key).map(opened) }
+
 pub spec fn State.change_ids(self) -> List<Text> { @changes.entries().map(row => row.0) }
 
 pub spec fn State.has_saved(self, entry: Entry) -> Bool {
