@@ -49,7 +49,7 @@ The brief leaves these open. Each has the answer that the app gives today.
 - A sailing is in time if it arrives on or before the day that a change is needed. A change that won't keep can also have a first day.
 - A change that's waiting for a sailing can be answered, for its cost alone, but not ordered. A refusal still shows as declined. The page and the mail say that there's no boat yet, and the day that its fee would start. Approvals stand when a sailing is listed or canceled meanwhile, and whoever hasn't answered is mailed again.
 - Until a change is ordered, its sailing and its fee follow the timetable and the clock. So a change that everyone approved, but nobody ordered before the deadline, needs their agreement again.
-- A payer may change their answer until the change is ordered. After 50 answers to one change, they can only take back an approval, or answer when they're asked, as they are after an edit that clears their refusal.
+- A payer may change their answer until the change is ordered. After 50 answers to one change, they can still take back an approval, and answer when they're asked, as they are after an edit that clears their refusal. They can turn a refusal into an approval once 24 hours have passed since their last answer to it, and are told when that is, rounded up to the minute. They can't give the same answer again, even with a new reason.
 - An answer or an order that's held up on the way is refused if that payer has answered since, or the change has been ordered since, even if that was then undone.
 - An approval stands while neither its part of the cost nor its part of the fee goes up. Editing a change's title, notes, kind of cargo or day needed clears every answer, and so does adding, changing or removing its first day. The form says so before it's saved. Any other edit clears only the refusals, and the answers of those who no longer pay.
 - A change may be needed after the wedding. The form, the change's page and the request to answer, on the first screen and by mail, then say how many days after.

@@ -196,6 +196,13 @@ fn Viewer.find_each(self, db: State, ids: [Text]) -> List<Entry> {
 
 pub fn Viewer.history(self, db: State, change_id: Str) -> List<Event> {
   claim succeeds == @may_see(db, change_id)
+  claim if succeeds {
+    every line in result {
+      any key: (Text, Text) {
+        key.0 == change_id and identical(db.saved_line(key), some(line))
+      }
+    }
+  }
 
   reader = private_rows.read_as(@change(db, change_id).wedding_id)
   db.history_rows(change_id).filter_map(row => copy row.1.read(reader))

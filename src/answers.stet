@@ -1,16 +1,19 @@
 // Payers approve and decline their shares.
 import calls { Seen }
 import server/backend { Tx, User }
+import ../share/fiji_time
 import ../share/money { dollars }
 import ./access
 import ./change { Answer, Change, Note, Standing }
 import ./change_rules
+import ./history { Event }
 import ./shown { Ask }
 import ./state { Entry, State }
 
 // Each answer adds a line of history that's never erased. So once a payer has given this many for a
-// change, they can only answer when they're asked, or take back an approval.
+// change, they can only answer when they're asked, take back an approval, or approve after a pause.
 const max_answers = 50
+const pause = 24h
 
 export mutation approve(user: User, edit db: State, edit tx: Tx, seen: Seen<Ask>) {
   claim if succeeds {
@@ -86,7 +89,8 @@ fn record(user: User, edit db: State, edit tx: Tx, seen: Seen<Ask>, answer: Answ
     }
   }
 
-  var entry = access.viewer(user).change(db, seen.value.change_id)
+  viewer = access.viewer(user)
+  var entry = viewer.change(db, seen.value.change_id)
   entry.change.check_open()
   ask = shown.ask_of(entry, tx.user_id, db.conditions(tx.now))
     else fail calls.forbidden("You aren't one of those who pay for this change.")
@@ -96,13 +100,29 @@ fn record(user: User, edit db: State, edit tx: Tx, seen: Seen<Ask>, answer: Answ
   )
 
   if ask.answer_count >= max_answers and not is_always_heard(ask.standing, answer) {
-    fail calls.invalid(
-      "You've answered this many times. Ask a manager to edit it, and you'll be asked again."
-    )
+    if ask.standing is :agreed or answer is :declined(_) {
+      fail calls.invalid("You've answered this many times, and that's already your answer.")
+    }
+
+    check_pause(viewer.history(db, entry.id), user.id, tx.now)
   }
 
   entry.change.answer(tx.user_id, answer, tx.now)
   db.put_change(edit tx, entry, :answered(answer))
+}
+
+// The history has the time of every answer, including those that earlier releases saved.
+fn check_pause(lines: [Event], payer_id: Str, now: Moment) {
+  last = lines.last_where(line => line.user_id == payer_id and line.action is :answered(_))
+    else panic("each answer adds a line")
+  ends_at = last.at + pause
+  if now < ends_at {
+    // This is rounded up to a whole minute, so that it's never too soon.
+    when = fiji_time.moment_text(ends_at + 1m - 1ms, fiji_time.date(now))
+    fail calls.invalid(
+      "You've answered this many times. You can change your answer from {when}, Fiji time."
+    )
+  }
 }
 
 table is_always_heard(standing: Standing, answer: Answer) -> Bool {

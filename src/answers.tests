@@ -134,7 +134,7 @@ test "a relative can't decline the same change without end" {
     resort = open_resort()
     id = resort.enter(resort.orchids())
     for _ in 0..50 { resort.raj.decline(id) }
-    expect resort.raj.decline(id) fails e and e.message.contains("Ask a manager to edit it")
+    expect resort.raj.decline(id) fails e and e.message.contains("already your answer")
   })
 }
 
