@@ -3,7 +3,6 @@
 ## Open questions for the owner
 The brief leaves these open. Each has the answer that the app gives today.
 
-- **What of a payer who can't sign in?** A disabled payer's approval still counts, and they can be named on a new change, which then waits for them. So does a change whose payer let their invitation expire. Only the People screen shows either. The alternative is to flag them on the order desk.
 - **How much notice does a charter need?** None. One can be ordered until midnight on the day that the change is needed.
 - **Which sailing is "the last"?** The one that arrives latest, of those that still take orders, carry that kind of cargo and arrive in time. Of two on the same day, it's the one whose orders close later.
 - **Do two late changes share a charter?** No. The resort has one charter fee, and each late change pays all of it, so that nobody's share depends on another family's answer.
@@ -39,7 +38,7 @@ The brief leaves these open. Each has the answer that the app gives today.
 | A visitor | The sign-in form | Nothing. Everyone is invited by a manager |
 | A relative | Who is in their wedding, the changes that they're asked to pay for, and their own bill | Approves or declines their own shares |
 | The couple | Every change and bill of their own wedding | The same, if they're among the payers |
-| A manager | Every wedding, the timetable, and people's email addresses | All of rule 11, and invites and disables guests |
+| A manager | Every wedding, the timetable, people's email addresses, and who is disabled or only invited | All of rule 11, and invites and disables guests |
 | An admin | The same | The same, and gives out roles |
 
 ## Other rules that a user would notice
@@ -57,6 +56,7 @@ The brief leaves these open. Each has the answer that the app gives today.
 - A withdrawn change can't be brought back.
 - A sailing can't be edited so that it fails an order that's on it. Nor can it be added on, or moved to, a day that has passed, or be canceled after the day that it arrives.
 - Within five minutes, a payer is mailed when their answer is needed, and the managers when a change is ready or declined. Whoever hasn't acted is mailed again a day before the deadline, and once more whenever that last day's deadline moves.
+- The order desk and an open change's page tell managers, and nobody else, when a payer whose approval is missing is disabled or hasn't accepted their invitation. That includes one who declined, or is asked again. An approval that was given before someone was disabled still counts.
 - An invitation lasts a week. Adding a guest to a wedding before they've accepted mails a new link, and ends the old one.
 - Someone can't be removed from a wedding while they have a share of a change that isn't withdrawn.
 - Everyone who may see a change may read its whole history, with earlier amounts, earlier payers and reasons for declining.

@@ -33,7 +33,7 @@ Sign in as that admin, list the sailings, and add a wedding and its family. Ever
 - src/access.stet gives a change, its history, a wedding, its family and a bill to just those whom NOTES.md names. The compiler checks that no query opens a change or its history in any other way. That the queries for weddings and families go through it is only tested.
 - No reply or refusal from the queries for changes, bills and history depends on a change that the user may not see, or on whether there is one (src/privacy.stet). That leaves out timing, the ids of later changes, the mail, and the other queries and the mutations.
 
-**Only tested:** everything on the page, the mail, accounts and email addresses, and that the other mutations accept a fair request. src/model.tests compares the server with a plain model through generated steps. src/privacy.tests varies other people's answers, orders, bills and weddings, and compares what the queries and mutations send to a guest. The tests also cover stale screens, requests that arrive late, the limit on a payer's answers, people acting at once, lost replies, crashes and generated requests. src/reminders.tests checks everyone's last mail after generated steps.
+**Only tested:** everything on the page, the mail, accounts and email addresses, telling only managers of a payer who can't sign in, and that the other mutations accept a fair request. src/model.tests compares the server with a plain model through generated steps. src/privacy.tests varies other people's answers, orders, bills, accounts and weddings, and compares what the queries and mutations send to a guest. The tests also cover stale screens, requests that arrive late, the limit on a payer's answers, people acting at once, lost replies, crashes and generated requests. src/reminders.tests checks everyone's last mail after generated steps.
 
 The proofs are about calls that return, so they don't rule out a panic. They take on trust the store's own code, and that sign-in finds the right person.
 

@@ -58,6 +58,7 @@ h1 { font-size: 2rem }
 .summary a:hover { text-decoration: underline }
 .summary small { color: var(--muted-foreground) }
 .summary .chartered { color: var(--coral) }
+.summary .absent { justify-self: start; margin: .25rem 0 0; padding: .15rem .6rem; font-size: .875em }
 .summary .end { margin-inline-start: auto }
 
 /* Sailings */

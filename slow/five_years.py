@@ -69,7 +69,8 @@ def check(port, log):
     manager = Manager(port)
     manager.call("account/sign_in", **ADMIN)
     fill(manager)
-    for query in ["home/open_changes", "home/my_bills", "sailings/list", "weddings/list", "people/list"]:
+    for query in ["home/open_changes", "home/my_bills", "absentees/list", "sailings/list",
+                  "weddings/list", "people/list"]:
         manager.call(query)
 
     # A sweep is one change to the store, so every other write waits for it.

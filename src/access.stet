@@ -30,8 +30,7 @@ pub fn recipient(member: Member) -> Viewer? {
 
 // This is also only for mail, and is kept from the exports in the same way.
 pub fn payers_of_open_changes(db: State) -> Set<Text> {
-  entries = Viewer { id: "", is_manager: true }.open_changes(db)
-  Set.of(entries.flat_map(entry => entry.change.request.payers.map(payer => copy payer.id)))
+  Viewer { id: "", is_manager: true }.open_payer_ids(db)
 }
 
 // ## Sailings
@@ -165,6 +164,11 @@ pub fn Viewer.open_changes(self, db: State) -> List<Entry> {
   }
 
   @find_each(db, db.changes.all_with_key(it => it.is_open, true).keys())
+}
+
+pub fn Viewer.open_payer_ids(self, db: State) -> Set<Text> {
+  entries = @open_changes(db)
+  Set.of(entries.flat_map(entry => entry.change.request.payers.map(payer => copy payer.id)))
 }
 
 pub fn Viewer.orders_on(self, db: State, sailing_id: Str) -> List<Entry> {

@@ -1,14 +1,18 @@
 // Each test plays a scene in two worlds that differ only in a secret, and fails if any query or
 // mutation then sends an outsider something different.
 import calls { Seen }
-import server/scenarios { Reply, TestClient }
+import server/scenarios { Reply, TestClient, anonymous, checkpoint }
 import server/two_worlds
 import ../share/fiji_time { march }
+import ../share/shares { Payer }
+import ./account { mailed_code }
 import ./answers
 import ./change { Request }
 import ./changes
 import ./family { Guest }
 import ./main { play }
+import ./people
+import ./reset
 import ./resort { Resort, add_guest, evenly, open_resort }
 import ./shown { Ask }
 import ./weddings { Wedding }
@@ -126,6 +130,28 @@ test "a guest can't tell that there's another wedding, or who is in it" {
         }))
 
         adding
+      },
+    )
+  })
+}
+
+test "neither the bride nor a payer can tell that another payer is disabled, or hasn't accepted" {
+  set_time_limit(5m)
+
+  // The search knows Raj's password and Vili's link, and whoever has those is Raj or Vili.
+  secret_holders: [Str] = ["POST /_calls/account/sign_in", "POST /_calls/reset/set_password"]
+  two_worlds.run(play, except: secret_holders, worlds => {
+    (resort, since) = (open_resort(), checkpoint())
+    var kava = evenly("Kava", 90, [resort.raj, resort.sue])
+    kava.payers = kava.payers + [Payer { id: resort.invite("Vili") }]
+    code = mailed_code("Vili", since)
+    _ = resort.enter(kava)
+    _ = worlds.secretly(
+      owner: resort.manager,
+      outsiders: [resort.ana.client, resort.sue.client],
+      () => {
+        anonymous().send(Server.reset.set_password(code, "a-password"))
+        resort.manager.post_call(Server.people.set_disabled(resort.raj.id, true))
       },
     )
   })

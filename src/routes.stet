@@ -1,6 +1,7 @@
 // The server's routes.
 import server/backend
 import server/http
+import ./absentees
 import ./account
 import ./account_mail
 import ./answers
@@ -26,6 +27,7 @@ pub fn config() -> http.Config {
 
 // A file's add_routes serves its queries and mutations.
 pub fn add(edit router: backend.Router) {
+  absentees.add_routes(edit router)
   account.add_routes(edit router)
   answers.add_routes(edit router)
   bills.add_routes(edit router)

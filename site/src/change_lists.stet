@@ -1,19 +1,27 @@
 // Short accounts of open changes, for the first screen.
 import locale
 import ../../share/money { dollars }
+import ../../src/absentees { Absentee }
 import ../../src/shown { ShownChange }
+import ./change_parts { AbsentPayers }
 import ./dates { day_text, moment_text }
 import ./order_buttons { OrderButton }
 import ./parts { CargoIcon }
 
-pub view ChangeList(title: Str, changes: [ShownChange], can_order: Bool = false, ...div) {
+pub view ChangeList(
+  title: Str,
+  changes: [ShownChange],
+  can_order: Bool = false,
+  absentees: [Absentee] = [],
+  ...div,
+) {
   if changes.is_empty() { return }
   <div class="stack group" ...>
     <h2>{title} " " <span class="badge">"{changes.size}"</span></h2>
     <ul class="list card">
       for change in changes {
         <li>
-          <ChangeSummary change={change}/>
+          <ChangeSummary change={change} absentees={absentees}/>
           if can_order { <OrderButton change={change}/> }
         </li>
       }
@@ -21,7 +29,7 @@ pub view ChangeList(title: Str, changes: [ShownChange], can_order: Bool = false,
   </div>
 }
 
-pub view ChangeSummary(change: ShownChange) {
+pub view ChangeSummary(change: ShownChange, absentees: [Absentee] = []) {
   <div class="summary">
     <span class="buoy"><CargoIcon cargo={change.request.need.cargo}/></span>
     <div>
@@ -30,6 +38,7 @@ pub view ChangeSummary(change: ShownChange) {
       <small class="route" class.chartered={change.passage is some(:by_charter(_, _))}>
         {route(change)}
       </small>
+      <AbsentPayers shares={change.shares} absentees={absentees}/>
     </div>
     <span class="end">
       <strong class="number">{dollars(change.total)}</strong><span class="muted">" in all"</span>

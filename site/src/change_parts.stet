@@ -4,8 +4,9 @@ import time
 import widgets/relative_time { RelativeTime }
 import ../../share/money { dollars }
 import ../../share/planning { Need }
+import ../../src/absentees { Absence, Absentee }
 import ../../src/change { Standing, Status }
-import ../../src/shown { Passage }
+import ../../src/shown { Passage, ShownShare }
 import ./dates { day_text, moment_text }
 
 pub table status_label(status: Status) -> Str {
@@ -46,6 +47,21 @@ pub view StatusBadge(status: Status) {
 
 pub view StandingBadge(standing: Standing) {
   <span class="status {standing_tone(standing)}">{standing_label(standing)}</span>
+}
+
+table absence_text(absence: Absence) -> Str {
+  :disabled     => "is disabled"
+  :not_accepted => "hasn't accepted their invitation"
+}
+
+// Flags each payer whose approval is missing, and who can't sign in to give it.
+pub view AbsentPayers(shares: [ShownShare], absentees: [Absentee]) {
+  for shown in shares if shown.standing is not :agreed {
+    absentee = absentees.first_where(it => it.id == shown.payer_id) else continue
+    <p class="alert warning absent">
+      "{shown.name} {absence_text(absentee.absence)}, so can't answer."
+    </p>
+  }
 }
 
 pub view AfterWedding(needed_by: time.Date, wedding_day: time.Date) {

@@ -1,10 +1,11 @@
 // One change: what it is, how it gets to the island, and who pays.
 import ../../share/money { dollars }
+import ../../src/absentees
 import ../../src/changes
 import ../../src/history { Detail, ShownEvent, Value }
 import ../../src/shown { ShownChange }
 import ./answer_box { AnswerBox }
-import ./change_parts { AfterWedding, StatusBadge, Voyage }
+import ./change_parts { AbsentPayers, AfterWedding, StatusBadge, Voyage }
 import ./dates
 import ./layout { Shell }
 import ./order_buttons { ManagerButtons }
@@ -44,6 +45,7 @@ view ChangeScreen(id: Text) at "/changes/{id}" in Shell {
       }
     </p>
   }
+  if @is_manager and @status is not :ordered | :withdrawn { <AbsenceAlerts change={@change}/> }
   if @change.ask is some(ask) {
     <AnswerBox title={@request.title} status={@status} ask={ask}/>
   }
@@ -57,6 +59,13 @@ view ChangeScreen(id: Text) at "/changes/{id}" in Shell {
     <p class="empty">"This would have cost {dollars(@request.cost)}. Nobody is charged for it."</p>
   }
   <History events={@events}/>
+}
+
+// Only a manager may call this query.
+view AbsenceAlerts(change: ShownChange) {
+  live listed = Server.absentees.list()
+
+  <AbsentPayers shares={change.shares} absentees={@listed else []}/>
 }
 
 view WhoPays(change: ShownChange) {

@@ -1,11 +1,15 @@
 // A manager's view of every open change, grouped by what has to happen next.
 import widgets/relative_time { RelativeTime }
+import ../../src/absentees
 import ../../src/shown { ShownChange }
 import ./change_lists { ChangeList }
 import ./dates
 
 // `open` has the most urgent first.
 pub view OrderDesk(open: [ShownChange]) {
+  live listed = Server.absentees.list()
+  live absent = @listed else []
+
   <hgroup class="greeting">
     <h1>"Order desk"</h1>
     <NextDeadline open={open}/>
@@ -27,16 +31,19 @@ pub view OrderDesk(open: [ShownChange]) {
   <ChangeList
     class="stuck"
     title="Needs a new plan"
+    absentees={@absent}
     changes={open.filter(it => it.terms.status is :declined | :overdue)}
   />
   <ChangeList
     class="waiting"
     title="With the relatives"
+    absentees={@absent}
     changes={open.filter(it => it.terms.status is :waiting)}
   />
   <ChangeList
     class="boatless"
     title="Waiting for a sailing"
+    absentees={@absent}
     changes={open.filter(it => it.terms.status is :awaiting_sailing)}
   />
 }
