@@ -1,16 +1,9 @@
 # Notes
 
 ## Open questions for the owner
-The brief leaves these open. Each has the answer that the app gives today.
+The brief leaves this open. It has the answer that the app gives today.
 
-- **How much notice does a charter need?** None. One can be ordered until midnight on the day that the change is needed.
-- **Which sailing is "the last"?** The one that arrives latest, of those that still take orders, carry that kind of cargo and arrive in time. Of two on the same day, it's the one whose orders close later.
-- **Do two late changes share a charter?** No. The resort has one charter fee, and each late change pays all of it, so that nobody's share depends on another family's answer.
-- **What if a boat is missed after the order was placed?** The manager takes the order back, or cancels the sailing. The charges leave the bills, and the change is planned again. The app knows nothing of what a supplier may charge for that.
-- **What if a sailing is listed after a charter was ordered?** The order and its fee stand, so rule 9 is about the moment of ordering. The manager can take the order back, and it's then planned on that sailing.
-- **What if a fee that they approved goes away, and then comes back?** Their approval still covers it, so they aren't asked a second time.
-- **May relatives see what the others pay?** Only on a change that they share. The couple see every share and bill of their wedding.
-- **Are payments recorded?** No. A bill lists what has been charged, and is settled outside the app.
+- **Should moving the wedding itself ask anyone again?** It doesn't, since no change's days move with it. If the wedding is brought forward, kava that Sue approved for its eve may now be needed after it. The change's page then says how many days after, but her approval stands and she isn't mailed.
 
 ## Rules that must always hold
 
@@ -25,13 +18,13 @@ The brief leaves these open. Each has the answer that the app gives today.
 
 ### Boats
 8. Nothing is ordered onto a sailing whose orders have closed, that doesn't carry it, or that arrives at the wrong time.
-9. Nobody pays for a charter while a listed sailing could bring the change. No charter is ordered more than 30 days before the change is needed.
+9. No charter is ordered while a listed sailing could bring the change, or more than 30 days before the change is needed.
 10. No order is left on a sailing that has been canceled or can no longer bring it.
 
 ### People
 11. Only a manager changes the sailings, the charter fee, the weddings, their families and their changes, and only a manager places an order.
 12. Everyone who is asked to pay for a change belongs to that wedding.
-13. A change and its history are never erased. Each action on a change adds a line, which says who did what. No later edit or renaming hides that, in any line saved since lines kept their names.
+13. A change and its history are never erased. Each action on a change adds a line, which says who did what. No later edit or renaming hides that, apart from the names in lines that an earlier release saved.
 
 | | Sees | Does |
 |-|-|-|
@@ -46,11 +39,17 @@ The brief leaves these open. Each has the answer that the app gives today.
 - Dates and deadlines are in Fiji time, taken as UTC+12 all year. Orders close at the deadline itself. On pages and in mail, a date outside the current year in Fiji has its year.
 - A cost is split by parts, such as 2 : 1 : 1, and a charter fee by the same parts. Odd cents go to those who lost most by rounding, and then to whoever is listed first.
 - A sailing is in time if it arrives on or before the day that a change is needed. A change that won't keep can also have a first day.
+- The last sailing is the one that arrives latest, of those that still take orders, carry that kind of cargo and arrive in time. Of two on the same day, it's the one whose orders close later.
+- A charter needs no notice. One can be ordered until midnight on the day that the change is needed.
+- Two late changes don't share a charter. Each pays all of the resort's one fee, so that nobody's share depends on another family's answer.
+- A charter that's ordered stands with its fee, even if a sailing is listed later, or an earlier release ordered it more than 30 days ahead. The manager can take the order back, and it's then planned again.
+- If a boat is missed after the order was placed, the manager takes the order back or cancels the sailing. The charges leave the bills, and the change is planned again. The app knows nothing of what a supplier may charge for that.
 - A change that's waiting for a sailing can be answered, for its cost alone, but not ordered. A refusal still shows as declined. The page and the mail say that there's no boat yet, and the day that its fee would start. Approvals stand when a sailing is listed or canceled meanwhile, and whoever hasn't answered is mailed again.
 - Until a change is ordered, its sailing and its fee follow the timetable and the clock. So a change that everyone approved, but nobody ordered before the deadline, needs their agreement again.
 - A payer may change their answer until the change is ordered. After 50 answers to one change, they can still take back an approval, and answer when they're asked, as they are after an edit that clears their refusal. They can turn a refusal into an approval once 24 hours have passed since their last answer to it, and are told when that is, rounded up to the minute. They can't give the same answer again, even with a new reason.
 - An answer or an order that's held up on the way is refused if that payer has answered since, or the change has been ordered since, even if that was then undone.
 - An approval stands while neither its part of the cost nor its part of the fee goes up. Editing a change's title, notes, kind of cargo or day needed clears every answer, and so does adding, changing or removing its first day. The form says so before it's saved. Any other edit clears only the refusals, and the answers of those who no longer pay.
+- If a fee that someone approved goes away and then comes back, their approval still covers it, so they aren't asked a second time.
 - A change may be needed after the wedding. The form, the change's page and the request to answer, on the first screen and by mail, then say how many days after.
 - Once the day that it's needed has passed, a change can't be answered or ordered until a manager moves that day. Moving a wedding doesn't move its changes.
 - A withdrawn change can't be brought back.
@@ -59,5 +58,7 @@ The brief leaves these open. Each has the answer that the app gives today.
 - The order desk and an open change's page tell managers, and nobody else, when a payer whose approval is missing is disabled or hasn't accepted their invitation. That includes one who declined, or is asked again. An approval that was given before someone was disabled still counts.
 - An invitation lasts a week. Adding a guest to a wedding before they've accepted mails a new link, and ends the old one.
 - Someone can't be removed from a wedding while they have a share of a change that isn't withdrawn.
+- Relatives see what the others pay only on a change that they share. The couple see every share and bill of their wedding.
+- Payments aren't recorded. A bill lists what has been charged, and is settled outside the app.
 - Everyone who may see a change may read its whole history, with earlier amounts, earlier payers and reasons for declining.
 - A line of history has everyone's name as it was then, with today's added if it differs, as in "Sue, now Susana, approved". An entry's line gives the title, notes, cargo, both days, cost, payers and parts. An edit's line gives each of those that changed, old and new, and no others. A line that an earlier release saved has only today's name, and at most a title and a cost.
