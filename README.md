@@ -25,7 +25,7 @@ Sign in as that admin, list the sailings, and add a wedding and its family. Ever
 - Only a manager alters the sailings, the fee, the weddings, their families, or anything about a change but its answers.
 
 **Proved of today's queries and mutations.** A new one needs claims of its own.
-- The saved answer is the one that the payer sent, to the revision that their page sent back, and an approval is of the share that it sent back. A payer who answers what their screen currently shows isn't refused, for their first 50 answers to a change. After those, they still aren't when they're asked, are taking back an approval, or are approving what they declined at least 24 hours after all their answers to it (src/answers.stet). That a sooner approval is refused, and the time that they're told, are only tested.
+- The saved answer is the one that the payer sent, to the revision that their page sent back, and an approval is of the share that it sent back. A payer who answers what their screen currently shows isn't refused, for their first 50 answers to a change. After those, they still aren't when they're asked, are taking back an approval, or are turning a refusal into an approval after 24 hours with no answer of theirs to that change (src/answers.stet). That a sooner approval is refused, and the time that they're told, are only tested.
 - An open change that nobody has declined is waiting for a sailing just when none can bring it and it's needed more than 30 days ahead. It then has no fee. The day that's shown for its fee to start is only tested.
 - A change is ready just when it's open, in time, has a sailing or a charter and is approved by every payer, and a manager who has seen its current terms can then order it (`Change.status`, `orders.place`).
 - An order isn't taken back, or a change withdrawn, unless its revision and its count of orders are those that the manager's page sent back (src/orders.stet).
@@ -33,7 +33,7 @@ Sign in as that admin, list the sailings, and add a wedding and its family. Ever
 - src/access.stet gives a change, its history, a wedding, its family and a bill to just those whom NOTES.md names. The compiler checks that no query opens a change or its history in any other way. That the queries for weddings and families go through it is only tested.
 - No reply or refusal from the queries for changes, bills and history depends on a change that the user may not see, or on whether there is one (src/privacy.stet). That leaves out timing, the ids of later changes, the mail, and the other queries and the mutations.
 
-**Only tested:** everything on the page, the mail, accounts and email addresses, telling only managers of a payer who can't sign in, and that the other mutations accept a fair request. src/model.tests compares the server with a plain model through generated steps. src/privacy.tests varies other people's answers, orders, bills, accounts and weddings, and compares what the queries and mutations send to a guest. The tests also cover stale screens, requests that arrive late, the limit on a payer's answers, people acting at once, lost replies, crashes and generated requests. src/reminders.tests checks everyone's last mail after generated steps.
+**Only tested:** everything on the page, the mail, accounts and email addresses, telling only managers of a payer who can't sign in, and that the other mutations accept a fair request. src/model.tests compares the server with a plain model through generated steps. src/privacy.tests varies other people's answers, orders, bills, accounts and weddings, and compares what the queries and mutations send to a guest. The tests also cover stale screens, requests that arrive late, the limit on a payer's answers, people acting at once, lost replies, crashes and generated requests. src/reminders.tests checks everyone's last mail after generated steps, and src/history.tests reads the history back after generated edits and renamings.
 
 The proofs are about calls that return, so they don't rule out a panic. They take on trust the store's own code, and that sign-in finds the right person.
 
