@@ -1,17 +1,15 @@
 # Notes
 
 ## Open questions for the owner
-The brief leaves this open. It has the answer that the app gives today.
-
-- **Should moving the wedding itself ask anyone again?** It doesn't, since no change's days move with it. If the wedding is brought forward, kava that Sue approved for its eve may now be needed after it. The change's page then says how many days after, but her approval stands and she isn't mailed.
+None.
 
 ## Rules that must always hold
 
 ### Money
 1. The shares of a change add up to its cost exactly, with the charter fee if there is one.
 2. A change is ordered only when all of its payers have agreed.
-3. Nobody is charged more than they approved. A charter fee that they haven't approved needs their agreement again.
-4. Only a payer answers. Nobody can answer for someone else, not even a manager, and only an edit clears an answer.
+3. Nobody is charged more than they approved, whatever happens to another change on the same boat. A charter fee that they haven't approved needs their agreement again.
+4. Only a payer answers. Nobody can answer for someone else, not even a manager, and only an edit clears an answer, except that putting a change on a shared charter clears its refusals.
 5. An approval is for the thing that was described, and the share that was shown. It never carries over to something else. So nobody is charged for something whose days have changed since they approved it, apart from edits that an earlier release saved.
 6. An order isn't altered. It can only be taken back whole, which takes it off every bill.
 7. A bill is the sum of that person's shares of the changes that are ordered, so a wedding's bills total its orders.
@@ -20,18 +18,19 @@ The brief leaves this open. It has the answer that the app gives today.
 8. Nothing is ordered onto a sailing whose orders have closed, that doesn't carry it, or that arrives at the wrong time.
 9. No charter is ordered while a listed sailing could bring the change, or more than 30 days before the change is needed.
 10. No order is left on a sailing that has been canceled or can no longer bring it.
+11. A shared charter's parts total one fee exactly, and either all of its changes are on order or none is.
 
 ### People
-11. Only a manager changes the sailings, the charter fee, the weddings, their families and their changes, and only a manager places an order.
-12. Everyone who is asked to pay for a change belongs to that wedding.
-13. A change and its history are never erased. Each action on a change adds a line, which says who did what. No later edit or renaming hides that, apart from the names in lines that an earlier release saved.
+12. Only a manager changes the sailings, the charter fee, the shared charters, the weddings, their families and their changes, and only a manager places an order.
+13. Everyone who is asked to pay for a change belongs to that wedding.
+14. A change and its history are never erased. Each action on a change adds a line, which says who did what. No later edit or renaming hides that, apart from the names in lines that an earlier release saved.
 
 | | Sees | Does |
 |-|-|-|
 | A visitor | The sign-in form | Nothing. Everyone is invited by a manager |
 | A relative | Who is in their wedding, the changes that they're asked to pay for, and their own bill | Approves or declines their own shares |
-| The couple | Every change and bill of their own wedding | The same, if they're among the payers |
-| A manager | Every wedding, the timetable, people's email addresses, and who is disabled or only invited | All of rule 11, and invites and disables guests |
+| The couple | Every change, shared charter and bill of their own wedding | The same, if they're among the payers |
+| A manager | Every wedding, the timetable, people's email addresses, and who is disabled or only invited | All of rule 12, and invites and disables guests |
 | An admin | The same | The same, and gives out roles |
 
 ## Other rules that a user would notice
@@ -41,7 +40,7 @@ The brief leaves this open. It has the answer that the app gives today.
 - A sailing is in time if it arrives on or before the day that a change is needed. A change that won't keep can also have a first day.
 - The last sailing is the one that arrives latest, of those that still take orders, carry that kind of cargo and arrive in time. Of two on the same day, it's the one whose orders close later.
 - A charter needs no notice. One can be ordered until midnight on the day that the change is needed.
-- Two late changes don't share a charter. Each pays all of the resort's one fee, so that nobody's share depends on another family's answer.
+- A late change pays all of the resort's one fee, unless a manager puts it on a shared charter.
 - A charter that's ordered stands with its fee, even if a sailing is listed later, or an earlier release ordered it more than 30 days ahead. The manager can take the order back, and it's then planned again.
 - If a boat is missed after the order was placed, the manager takes the order back or cancels the sailing. The charges leave the bills, and the change is planned again. The app knows nothing of what a supplier may charge for that.
 - A change that's waiting for a sailing can be answered, for its cost alone, but not ordered. A refusal still shows as declined. The page and the mail say that there's no boat yet, and the day that its fee would start. Approvals stand when a sailing is listed or canceled meanwhile, and whoever hasn't answered is mailed again.
@@ -51,14 +50,29 @@ The brief leaves this open. It has the answer that the app gives today.
 - An approval stands while neither its part of the cost nor its part of the fee goes up. Editing a change's title, notes, kind of cargo or day needed clears every answer, and so does adding, changing or removing its first day. The form says so before it's saved. Any other edit clears only the refusals, and the answers of those who no longer pay.
 - If a fee that someone approved goes away and then comes back, their approval still covers it, so they aren't asked a second time.
 - A change may be needed after the wedding. The form, the change's page and the request to answer, on the first screen and by mail, then say how many days after.
-- Once the day that it's needed has passed, a change can't be answered or ordered until a manager moves that day. Moving a wedding doesn't move its changes.
+- Once the day that it's needed has passed, a change can't be answered or ordered until a manager moves that day. Moving a wedding doesn't move its changes, and asks nobody again.
 - A withdrawn change can't be brought back.
 - A sailing can't be edited so that it fails an order that's on it. Nor can it be added on, or moved to, a day that has passed, or be canceled after the day that it arrives.
 - Within five minutes, a payer is mailed when their answer is needed, and the managers when a change is ready or declined. Whoever hasn't acted is mailed again a day before the deadline, and once more whenever that last day's deadline moves.
 - The order desk and an open change's page tell managers, and nobody else, when a payer whose approval is missing is disabled or hasn't accepted their invitation. That includes one who declined, or is asked again. An approval that was given before someone was disabled still counts.
+- Where a card says who is awaited or has declined, it calls its reader "you".
 - An invitation lasts a week. Adding a guest to a wedding before they've accepted mails a new link, and ends the old one.
 - Someone can't be removed from a wedding while they have a share of a change that isn't withdrawn.
 - Relatives see what the others pay only on a change that they share. The couple see every share and bill of their wedding.
 - Payments aren't recorded. A bill lists what has been charged, and is settled outside the app.
 - Everyone who may see a change may read its whole history, with earlier amounts, earlier payers and reasons for declining.
 - A line of history has everyone's name as it was then, with today's added if it differs, as in "Sue, now Susana, approved". An entry's line gives the title, notes, cargo, both days, cost, payers and parts. An edit's line gives each of those that changed, old and new, and no others. A line that an earlier release saved has only today's name, and at most a title and a cost.
+
+### Shared charters
+- A manager makes one from two or more open changes of one wedding. Each has to need a charter, be in time and be on no other shared one. The boat's day is today or later, no later than any day needed, and no earlier than any first day. The form suggests the latest such day, and previews everyone's shares. A refusal names the change at fault.
+- Until it's ordered, a manager can add changes, take them off, move its day or break it up. They can do so after the boat's day has passed too, but can't move it to a day that has.
+- One fee is divided among the changes in proportion to their costs, or equally if all cost nothing. Odd cents go to those that lost most by rounding, and then to the earliest entered. A change's part is split among its payers as a whole fee is. Until it's ordered, the parts follow the costs, the resort's fee and what's on board.
+- Approvals stand or are asked for again by the usual rule. Putting a change on clears its own refusals, and no other change's. Taking it off clears nothing, and moving the boat's day asks nobody again.
+- Before ordering, a change drops off when it's withdrawn, when a sailing can bring it, or when an edit puts it more than 30 days ahead or leaves the boat's day outside its days. It's then planned alone, and doesn't return by itself. With fewer than two changes left, the shared charter ends.
+- A manager orders all of its changes in one step, at the figures and the day that they saw, once every payer of each has agreed. None can be ordered alone, and none is called ready before all are.
+- Its deadline is the midnight that ends the boat's day, and the last call by mail comes a day before that. After it, payers can still answer, but it can't be ordered until a manager moves the day.
+- Once it's ordered it can't be altered, only taken back whole. That leaves the changes together with their approvals, except that one drops off if a sailing that was listed meanwhile can bring it.
+- The order desk shows a shared charter as one item, with its changes and whoever holds it up. It offers to share a boat among a wedding's late changes whose days overlap, or to add them to a shared charter that isn't ordered, and says how much that would save.
+- The timetable lists each shared charter on its day, with its wedding, its load and whether it's ordered. A charter that's ordered for one change is listed on the day that it's needed.
+- The couple see all of it. A relative's page and mail give the boat's day, the whole fee and their own change's part. Once that change's payers have all agreed, the page says if it's waiting for others. They're sent nothing else about changes that they don't pay for, though they can work out what the rest cost in all.
+- A change's history says when it joined or left and who caused that, when the boat's day moved, and its part when it was ordered. Leaving has a line of its own, after that of the edit, the withdrawal or the taking back that caused it. No line names another change.
