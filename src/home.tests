@@ -22,6 +22,22 @@ test "a relative answers from the first screen, and their bill follows" {
   })
 }
 
+test "a payer's own cards say \"you\", and everyone else's have their name" {
+  play(() => {
+    resort = open_resort()
+    resort.fill_book()
+    _ = resort.enter(resort.orchids())
+    expect resort.raj.client.open_tab("/").texts(css(".progress-text")) == [
+      "Ana & Tom · Waiting for you",
+      "Ana & Tom · Waiting for Mere and you",
+      "Ana & Tom · Everyone has agreed",
+      "Ana & Tom · Declined by you",
+    ]
+    expect resort.mere.client.open_tab("/").texts(css(".progress-text"))
+      == ["Ana & Tom · Waiting for you and Raj", "Ana & Tom · Waiting for Raj"]
+  })
+}
+
 test "the bride's first screen has only her own bill, though she may see them all" {
   play(() => {
     resort = open_resort()

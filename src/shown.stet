@@ -20,6 +20,7 @@ pub type Passage =
 pub data ShownShare {
   key payer_id: Text,
   name: Text,
+  is_mine: Bool,
   parts: Int,
   share: Share,
   standing: Standing,
@@ -68,7 +69,7 @@ pub fn show(db: State, viewer: Viewer, entry: Entry, conditions: Conditions) -> 
     terms,
     total: request.cost + (quote?.delivery.fee() else 0),
     passage,
-    shares: quote.map(it => shares_of(db, entry, it)) else [],
+    shares: quote.map(it => shares_of(db, viewer, entry, it)) else [],
     ask,
     needs_my_answer: terms.status is not :overdue
       and ask?.standing is some(:unanswered | :asked_again),
@@ -146,13 +147,14 @@ fn missed_sailing(need: Need, conditions: Conditions) -> Sailing? {
     .max_by(it => it.deadline())
 }
 
-fn shares_of(db: State, entry: Entry, quote: Quote) -> List<ShownShare> {
+fn shares_of(db: State, viewer: Viewer, entry: Entry, quote: Quote) -> List<ShownShare> {
   payers = entry.change.request.payers
   List.filled_by(payers.size, i => {
     id = payers[i].id
     ShownShare {
       payer_id: id,
       name: name_of(db, id),
+      is_mine: id == viewer.id,
       parts: payers[i].parts,
       share: quote.shares[i],
       standing: entry.change.standing(id, quote.shares[i]),

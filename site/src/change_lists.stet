@@ -2,7 +2,7 @@
 import locale
 import ../../share/money { dollars }
 import ../../src/absentees { Absentee }
-import ../../src/shown { ShownChange }
+import ../../src/shown { ShownChange, ShownShare }
 import ./change_parts { AbsentPayers }
 import ./dates { day_text, moment_text }
 import ./order_buttons { OrderButton }
@@ -47,14 +47,18 @@ pub view ChangeSummary(change: ShownChange, absentees: [Absentee] = []) {
 }
 
 fn progress(change: ShownChange) -> Text {
-  declined = change.shares.filter(it => it.standing is :declined).map(it => it.name)
-  awaited = change.shares.filter(it => it.standing is not :agreed).map(it => it.name)
+  declined = change.shares.filter(it => it.standing is :declined).map(name_or_you)
+  awaited = change.shares.filter(it => it.standing is not :agreed).map(name_or_you)
   match change.terms.status {
     :overdue => "Its day has passed"
     :declined => "Declined by {locale.list(declined)}"
     _ if not awaited.is_empty() => "Waiting for {locale.list(awaited)}"
     else => "Everyone has agreed"
   }
+}
+
+fn name_or_you(shown: ShownShare) -> Text {
+  if shown.is_mine { "you" } else { shown.name }
 }
 
 fn route(change: ShownChange) -> Text {
