@@ -5,6 +5,7 @@ import server/backend { Staff, User }
 import server/members { Member }
 import server/private_rows
 import ../share/boats { Sailing }
+import ./change { Portion }
 import ./history { Event }
 import ./roles { Role }
 import ./state { Entry, Guest, State, Wedding }
@@ -101,7 +102,7 @@ pub spec fn Viewer.may_see(self, db: State, change_id: Str) -> Bool {
   guest.place is :couple or any payer in change.request.payers { payer.id == @id }
 }
 
-// Returns none if there's no such change, or they may not see it.
+// Returns none if there's no such change, or they may not see it. This leaves out its portion.
 pub fn Viewer.find_change(self, db: State, id: Str) -> Entry? {
   claim (result is not none) == @may_see(db, id)
   claim if result is some(entry) { entry.id == id and db.has_saved(entry) }
@@ -117,8 +118,9 @@ pub fn Viewer.change(self, db: State, id: Str) -> Entry {
   claim succeeds == @may_see(db, id)
   claim if succeeds { result.id == id and db.has_saved(result) }
 
-  @find_change(db, id)
+  found = @find_change(db, id)
     else fail calls.not_found("That isn't a change that you're asked to pay for.")
+  Entry { ..found, portion: db.portion_of(id) }
 }
 
 // Whoever may see a change may know whose wedding it's for, and when that is.
@@ -185,6 +187,11 @@ pub fn Viewer.orders_on(self, db: State, sailing_id: Str) -> List<Entry> {
   @find_each(db, db.changes.all_with_key(it => it.ordered_on, sailing_id).keys())
 }
 
+// Those of these changes that they may see, once each and oldest first.
+pub fn Viewer.changes_among(self, db: State, ids: [Text]) -> List<Entry> {
+  @find_each(db, Map.of(ids, id => (copy id, true)).keys().sorted())
+}
+
 fn Viewer.find_each(self, db: State, ids: [Text]) -> List<Entry> {
   claim every entry in result { db.has_saved(entry) and ids.has(entry.id) }
   claim every entry in result { @may_see(db, entry.id) }
@@ -195,7 +202,15 @@ fn Viewer.find_each(self, db: State, ids: [Text]) -> List<Entry> {
     }
   }
 
-  ids.filter_map(id => @find_change(db, id))
+  // Each shared charter's fee is divided just once, however many changes are on it.
+  var found = ids.filter_map(id => @find_change(db, id)), divided = Map<Text, Map<Text, Portion>>()
+  for edit entry in found {
+    charter_id = entry.change.berth?.charter_id else continue
+    if not divided.has(charter_id) { divided[charter_id] = db.portions_on(charter_id) }
+    entry.portion = divided.get(charter_id)?.get(entry.id)
+  }
+
+  found
 }
 
 pub fn Viewer.history(self, db: State, change_id: Str) -> List<Event> {

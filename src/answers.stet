@@ -66,7 +66,13 @@ fn record(user: User, edit db: State, edit tx: Tx, seen: Seen<Ask>, answer: Answ
   }
 
   claim if succeeds and db.saved_change(id) is some(saved) {
-    change_rules.is_fair_answer(tx.user_id, answer, saved.request, db.conditions(tx.now))
+    change_rules.is_fair_answer(
+      tx.user_id,
+      answer,
+      saved.request,
+      db.conditions(tx.now),
+      (old db).portion_of(id)?.part,
+    )
   }
 
   // A payer can always answer what their screen shows, while the change is open and in time.
@@ -74,6 +80,7 @@ fn record(user: User, edit db: State, edit tx: Tx, seen: Seen<Ask>, answer: Answ
   // Nor are they held to a refusal for more than a day.
   claim every entry: Entry {
     if (old db).has_saved(entry)
+        and entry.portion == (old db).portion_of(entry.id)
         and (old db).guests.row((entry.wedding_id, user.id)) is not none
         and user.id == old tx.user_id
         and entry.change.stage is :open

@@ -142,9 +142,8 @@ fn line_for(person_id: Str, entry: Entry, conditions: Conditions) -> Line? {
   }
 
   request = entry.change.request
-  share = try request.share_of(person_id, try entry.change.quote(conditions))
-  heading =
-    try heading_for(entry.change.status(conditions), entry.change.standing(person_id, share))
+  share = try request.share_of(person_id, try entry.quote(conditions))
+  heading = try heading_for(entry.status(conditions), entry.change.standing(person_id, share))
   Line { change_id: entry.id, title: request.title, cargo: request.need.cargo, share, heading }
 }
 

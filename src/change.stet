@@ -4,11 +4,13 @@
 // timetable and the clock whenever they're needed, so they can't be out of date. What's saved is
 // the share that each payer approved, and that either covers today's share or it doesn't.
 import calls
+import time
 import ../share/boats { Sailing }
 import ../share/fiji_time
 import ../share/money { Price }
 import ../share/planning { Delivery, Need }
 import ../share/shares { Payers, Share, split }
+import ../share/sharing
 import ./change_rules
 
 pub type Title = Text
@@ -21,8 +23,16 @@ pub data Request { title: Title, notes: Note, need: Need, cost: Price, payers: P
 
 pub type Answer = approved(Share) | declined(reason: Note)
 
-// How a change gets to the island, and what that comes to for each payer, in their order.
-pub data Quote { delivery: Delivery, shares: List<Share> }
+// How a change gets to the island, and what that comes to for each payer, in their order. On a
+// shared charter, the delivery's fee is this change's part of `whole_fee`.
+pub data Quote { delivery: Delivery, shares: List<Share>, whole_fee: Price? = none }
+
+// A place on a shared charter, and the day that the boat arrives. A shared charter is just the
+// changes that have a berth on it, so none can be on two.
+pub data Berth { charter_id: Text, day: time.Date }
+
+// All that an open change's berth lets it know of the others on board. It's never saved.
+pub data Portion { part: Price, are_all_agreed: Bool }
 
 pub type Stage = open | ordered(Quote) | withdrawn
 
@@ -31,6 +41,7 @@ pub data Change {
   revision: Int = 1,                   // This goes up whenever the request is edited.
   answers: Map<Text, Answer> = Map(),  // by payer id
   stage: Stage = :open,
+  berth: Berth? = none,
 
   // An answer or an order can be undone, which leaves the change looking as it did before. These
   // only go up, so a request that was held up on the way can be told from a new one.
@@ -38,28 +49,65 @@ pub data Change {
   order_count: Int = 0,
 }
 
-// All that a quote depends on, besides the change itself.
+// All that a quote depends on, besides the change itself and its portion.
 pub data Conditions { timetable: List<(Text, Sailing)>, charter_fee: Price, now: Moment }
 
 // Where one payer stands. `asked_again` means that their share has outgrown their approval.
 pub type Standing = unanswered | asked_again | agreed | declined
 
-pub type Status = ready | declined | overdue | waiting | awaiting_sailing | ordered | withdrawn
+pub type Status =
+  | ready
+  | declined
+  | overdue
+  | waiting
+  | awaiting_sailing
+  | awaiting_others   // Its own payers have agreed, but not everyone on its shared charter has.
+  | awaiting_new_day  // Its shared charter's day has passed.
+  | ordered
+  | withdrawn
 
-pub fn Request.quote(self, conditions: Conditions) -> Quote {
+// Returns a portion for each of a shared charter's changes, which are given oldest first.
+pub fn portions(aboard: [Change], fee: Price) -> List<Portion> {
+  claim result.size == aboard.size
+  claim if aboard.size > 0 { result.sum(portion => portion.part.units) == fee.units }
+
+  parts = sharing.divide_fee(fee, aboard.map(change => change.request.cost))
+  agreed = List.filled_by(aboard.size, i => aboard[i].is_agreed_at(parts[i]))
+  are_all_agreed = not agreed.has(false)
+  parts.map(part => Portion { part, are_all_agreed })
+}
+
+fn Change.is_agreed_at(self, part: Price) -> Bool {
+  shares = split(@request.cost, part, @request.payers)
+  @standings(Quote { delivery: :by_charter(part), shares }).all(standing => standing is :agreed)
+}
+
+// `portion` is none for a change that's planned alone, here and below.
+pub fn Request.quote(self, conditions: Conditions, portion: Portion? = none) -> Quote {
   claim result.shares.size == @payers.size
-  claim is_fair_quote(result, self, conditions)
+  claim is_fair_quote(result, self, conditions, portion?.part else conditions.charter_fee)
+  claim result.whole_fee == if portion is none { none } else { some(conditions.charter_fee) }
 
-  delivery = planning.plan(@need, conditions.timetable, conditions.charter_fee, conditions.now)
-  Quote { shares: split(@cost, delivery.fee(), @payers), delivery }
+  fee = portion?.part else conditions.charter_fee
+  delivery = planning.plan(@need, conditions.timetable, fee, conditions.now)
+  Quote {
+    shares: split(@cost, delivery.fee(), @payers),
+    delivery,
+    whole_fee: portion.map(_ => conditions.charter_fee),
+  }
 }
 
 // Whether it goes by the best plan, and each payer has a share in proportion to their parts, and
 // those total the cost and any charter fee exactly.
-spec fn is_fair_quote(quote: Quote, request: Request, conditions: Conditions) -> Bool {
+spec fn is_fair_quote(
+  quote: Quote,
+  request: Request,
+  conditions: Conditions,
+  charter_fee: Price,
+) -> Bool {
   opaque
 
-  Conditions { timetable, charter_fee, now } = conditions
+  Conditions { timetable, now, .. } = conditions
   fee = quote.delivery.fee()
   planning.is_best_plan(quote.delivery, request.need, timetable, charter_fee, now)
     and shares.are_in_proportion(quote.shares, request.cost, fee, request.payers)
@@ -82,9 +130,9 @@ pub spec fn Change.is_ordered_on(self, sailing_id: Str) -> Bool {
 }
 
 // An order keeps the quote that it was placed at. A withdrawn change has none.
-pub fn Change.quote(self, conditions: Conditions) -> Quote? {
+pub fn Change.quote(self, conditions: Conditions, portion: Portion? = none) -> Quote? {
   match @stage {
-    :open => @request.quote(conditions)
+    :open => @request.quote(conditions, portion)
     :ordered(quote) => quote
     :withdrawn => none
   }
@@ -105,26 +153,37 @@ fn Change.standings(self, quote: Quote) -> List<Standing> {
   List.filled_by(payers.size, i => @standing(payers[i].id, quote.shares[i]))
 }
 
-pub fn Change.status(self, conditions: Conditions) -> Status {
+pub fn Change.status(self, conditions: Conditions, portion: Portion? = none) -> Status {
   spec is_in_time = fiji_time.date(conditions.now) <= @request.need.needed_by
   spec is_live = @stage is :open and is_in_time
-  spec has_boat = @request.quote(conditions).delivery is not :no_boat_yet
+  spec has_boat = @request.quote(conditions, portion).delivery is not :no_boat_yet
+  spec is_boat_to_come = not (@berth is some(berth) and berth.day < fiji_time.date(conditions.now))
+  spec is_cleared =
+    is_live and has_boat and is_boat_to_come and @is_agreed(@request.quote(conditions, portion))
   claim (result is :ordered) == (@stage is :ordered(_))
   claim (result is :withdrawn) == (@stage is :withdrawn)
   claim (result is :overdue) == (@stage is :open and not is_in_time)
   claim (result is :declined) == (is_live and @is_declined())
   claim (result is :awaiting_sailing) == (is_live and not @is_declined() and not has_boat)
-  claim (result is :ready) == (is_live and has_boat and @is_agreed(@request.quote(conditions)))
+  claim (result is :awaiting_new_day)
+    == (is_live and not @is_declined() and has_boat and not is_boat_to_come)
+  claim (result is :awaiting_others) == (is_cleared and portion?.are_all_agreed == false)
+  claim (result is :ready) == (is_cleared and portion?.are_all_agreed != false)
 
   if @stage is :withdrawn { return :withdrawn }
   if @stage is :ordered(_) { return :ordered }
   if @request.is_overdue(conditions.now) { return :overdue }
 
-  quote = @request.quote(conditions)
+  quote = @request.quote(conditions, portion)
   standings = @standings(quote)
   if standings.has(:declined) { return :declined }
   if quote.delivery is :no_boat_yet { return :awaiting_sailing }
-  if standings.all(standing => standing is :agreed) { :ready } else { :waiting }
+  if @berth is some(berth) and berth.day < fiji_time.date(conditions.now) {
+    return :awaiting_new_day
+  }
+
+  if not standings.all(standing => standing is :agreed) { return :waiting }
+  if portion?.are_all_agreed == false { :awaiting_others } else { :ready }
 }
 
 spec fn Change.is_declined(self) -> Bool {
@@ -187,7 +246,7 @@ pub fn Change.answer(edit self, payer_id: Str, answer: Answer, now: Moment) {
 
 pub fn Change.order(edit self, conditions: Conditions) {
   // The store's rules would all hold if every order were refused, so this says when one isn't.
-  claim succeeds == ((old self).status(conditions) is :ready)
+  claim succeeds == ((old self).status(conditions) is :ready and old @berth is none)
   claim if succeeds { @stage == :ordered(@request.quote(conditions)) }
   claim identical(self, Change { ..old self, stage: @stage, order_count: @order_count })
   claim if succeeds { change_rules.shares_add_up(self) }
@@ -197,6 +256,10 @@ pub fn Change.order(edit self, conditions: Conditions) {
   claim if succeeds { change_rules.is_not_chartered_early(self, conditions.now) }
 
   @check_in_time(conditions.now)
+  if @berth is not none {
+    fail calls.invalid("This is on a shared charter, so it can't be ordered alone.")
+  }
+
   quote = @request.quote(conditions)
   if quote.delivery is :no_boat_yet {
     fail calls.invalid("This is waiting for a sailing, so it can't be ordered yet.")
@@ -214,6 +277,18 @@ pub fn Change.order(edit self, conditions: Conditions) {
 pub fn Change.take_back_order(edit self) {
   if @stage is not :ordered(_) { fail calls.invalid("This change isn't on order.") }
   @stage = :open
+}
+
+// Its refusals are cleared, so that those payers see the new price.
+pub fn Change.join(edit self, berth: Berth) {
+  claim identical(self, Change { ..old self, berth, answers: @answers })
+  claim every id: Text {
+    was = (old @answers).get(id)
+    @answers.get(id) == if was is some(:approved(_)) { was } else { none }
+  }
+
+  @answers.retain((_, answer) => answer is :approved(_))
+  @berth = berth
 }
 
 pub fn Change.withdraw(edit self) {

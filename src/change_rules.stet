@@ -61,34 +61,73 @@ pub fn only_answers_for(user_id: Str, earlier: Change?, saved: Change) -> Bool {
   )
 }
 
-// Only a payer's answer is saved, and only while the change is open and in time.
-pub fn answers_what_is_asked(earlier: Change?, saved: Change, conditions: Conditions) -> Bool {
+pub fn has_no_new_answer(earlier: Change?, saved: Change) -> Bool {
+  saved.answers.all((id, answer) => earlier is some(was) and was.answers.get(id) == answer)
+}
+
+// Only a payer's answer is saved, and only while the change is open and in time. `part` is its part
+// of a shared charter's fee, if it's on one.
+pub fn answers_what_is_asked(
+  earlier: Change?,
+  saved: Change,
+  conditions: Conditions,
+  part: Price?,
+) -> Bool {
   saved.answers.all(
     (id, answer) => (earlier is some(was) and was.answers.get(id) == answer)
-      or (saved.stage is :open and is_fair_answer(id, answer, saved.request, conditions))
+      or (saved.stage is :open and is_fair_answer(id, answer, saved.request, conditions, part))
   )
 }
 
 // An approval is of exactly the share that this payer is asked for at this moment.
-pub fn is_fair_answer(id: Str, answer: Answer, request: Request, conditions: Conditions) -> Bool {
+pub fn is_fair_answer(
+  id: Str,
+  answer: Answer,
+  request: Request,
+  conditions: Conditions,
+  part: Price?,
+) -> Bool {
   Conditions { timetable, charter_fee, now } = conditions
   position = request.payers.find_where(payer => payer.id == id) else return false
   if request.need.needed_by < fiji_time.date(now) { return false }
 
   :approved(share) = answer else return true
-  fee = fee_of(planning.plan(request.need, timetable, charter_fee, now))
+  fee = fee_of(planning.plan(request.need, timetable, part else charter_fee, now))
   shares.split(request.cost, fee, request.payers).get(position) == share
 }
 
 // Only an edit clears an answer. It spares the approval of someone who still pays for that thing.
+// Joining a shared charter clears refusals too.
 pub fn keeps_answers(earlier: Change?, saved: Change) -> Bool {
   was = earlier else return true
   was.answers.all((id, answer) => {
     is_outdated = answer is :declined(_)
       or not is_same_thing(was.request, saved.request)
       or saved.request.payers.all(payer => payer.id != id)
-    saved.answers.has(id) or (saved.request != was.request and is_outdated)
+    saved.answers.has(id)
+      or (saved.request != was.request and is_outdated)
+      or (was.berth is none and saved.berth is not none and answer is :declined(_))
   })
+}
+
+// A change joins a shared charter only while it's open, in time and needs a charter, for a day that
+// suits it, and with no refusal left. It never goes straight from one to another.
+pub fn boards_fairly(earlier: Change?, saved: Change, conditions: Conditions) -> Bool {
+  berth = saved.berth else return true
+  was = earlier else return false
+  if was.berth == berth { return true }
+
+  Conditions { timetable, charter_fee, now } = conditions
+  need = saved.request.need
+  saved.stage is :open
+    and (need.not_before else berth.day) <= berth.day <= need.needed_by
+    and if was.berth is some(last) {
+      last.charter_id == berth.charter_id and fiji_time.date(now) <= berth.day
+    } else {
+      fiji_time.date(now) <= need.needed_by
+        and planning.is_best_plan(:by_charter(charter_fee), need, timetable, charter_fee, now)
+        and saved.answers.all((_, answer) => answer is :approved(_))
+    }
 }
 
 pub fn answers_stay_with_the_thing(earlier: Change?, saved: Change) -> Bool {
@@ -124,5 +163,6 @@ pub fn only_answers_differ(earlier: Change?, saved: Change) -> Bool {
     and saved.request == was.request
     and saved.revision == was.revision
     and saved.stage == was.stage
+    and saved.berth == was.berth
     and saved.order_count == was.order_count
 }

@@ -16,6 +16,7 @@ pub type Action =
   | took_back
   | canceled_sailing(boat: Text)
   | withdrew
+  | joined(day: time.Date)  // a shared charter
   // Earlier releases saved these in place of `requested` and `edited`.
   | entered(title: Text, cost: Fjd)
   | revised(title: Text, cost: Fjd)
@@ -40,7 +41,7 @@ pub fn Action.payers(self) -> List<Payer> {
 // The page writes a day, so that this query needn't be run again as time passes.
 pub type Value = words(Text) | day(time.Date)
 
-// One part of a request. `was` is none in an entry's line.
+// One part of a request, or a shared charter's day. `was` is none if that's first given here.
 pub data Detail { key label: Text, was: Value?, value: Value }
 
 pub data ShownEvent { at: Moment, text: Text, details: List<Detail> }
@@ -81,6 +82,7 @@ fn describe(action: Action) -> Text {
     :took_back => "took back the order"
     :canceled_sailing(boat) => "canceled the sailing of {boat}, which took back the order"
     :withdrew => "withdrew it"
+    :joined(_) => "put it on a shared charter"
   }
 }
 
@@ -108,6 +110,7 @@ fn Event.details(self, db: State) -> List<Detail> {
       is_changed = if part is :payers { was.payers != request.payers } else { earlier != value }
       if is_changed { Detail { label: part.label, was: earlier, value } } else { none }
     })
+    :joined(day) => [Detail { label: "Boat's day", was: none, value: :day(day) }]
     else => []
   }
 }

@@ -23,8 +23,17 @@ import ./state { database }
 claim never uses private_rows.read_as except [
   access.Viewer.find_change,
   access.Viewer.history,
+  state.State.portions_on,
+  state.State.portion_of,
   state.State.rules,
   state.State.invariants,
+]
+
+// Only these learn the portions of a shared charter, and they give out each one with its change.
+claim never uses state.State.portions_on except [
+  access.Viewer.change,
+  access.Viewer.find_each,
+  state.State.rules,
 ]
 
 // Only a reminder, which goes to that very person, may look at the changes as someone else.

@@ -38,9 +38,10 @@ export mutation place(staff: Staff, edit db: State, edit tx: Tx, seen: Seen<Term
       order_count: was.order_count,
       status: :ready,
       quote: was.quote(today),
+      berth: none,
     }
 
-    succeeds == (was.status(today) is :ready and seen.value == ready)
+    succeeds == (was.status(today) is :ready and was.berth is none and seen.value == ready)
   }
 
   var entry = access.manager(staff).change(db, seen.value.change_id)

@@ -141,6 +141,8 @@ fn duty_text(duty: Duty, change: ShownChange) -> Text {
         else return asking
       "{warning}\n{asking}"
     }
+    :order if change.terms.berth is not none =>
+      "Everyone on its shared charter has agreed, so that's ready to order."
     :order => "Everyone has agreed, so it's ready to order."
     :replan => "A payer has declined, so it needs a new plan."
   }
@@ -150,6 +152,10 @@ fn deadline_text(change: ShownChange, today: time.Date) -> Text {
   match change.passage {
     some(:by_sailing(sailing)) =>
       "Orders for {sailing.boat} close {moment_text(sailing.deadline(), today)}, Fiji time."
+    some(:by_shared_charter(day, whole_fee, part)) => {
+      when = if day < today { "that was due on" } else { "that arrives on" }
+      "It shares a charter {when} {day_text(day, today)}. Its part of the {dollars(whole_fee)} fee is {dollars(part)}."
+    }
     some(:no_boat_yet(fee_day)) =>
       "There's no boat yet. A charter fee would start on {day_text(fee_day, today)}."
     else => "No sailing can bring it by {day_text(change.request.need.needed_by, today)}, so it has a charter fee."

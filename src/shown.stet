@@ -7,7 +7,7 @@ import ../share/planning { Delivery, Need }
 import ../share/shares { Share }
 import ./access { Viewer }
 import ./account { name_of }
-import ./change { Conditions, Quote, Request, Standing, Status }
+import ./change { Berth, Change, Conditions, Quote, Request, Standing, Status }
 import ./change_rules
 import ./state { Entry, State }
 
@@ -15,6 +15,7 @@ import ./state { Entry, State }
 pub type Passage =
   | by_sailing(Sailing)
   | by_charter(fee: Price, missed: Sailing?)
+  | by_shared_charter(day: time.Date, whole_fee: Price, part: Price)
   | no_boat_yet(fee_starts_on: time.Date)
 
 pub data ShownShare {
@@ -38,7 +39,14 @@ pub data Ask {
 }
 
 // What a manager decides on, which the page sends back in the same way.
-pub data Terms { change_id: Text, revision: Int, order_count: Int, status: Status, quote: Quote? }
+pub data Terms {
+  change_id: Text,
+  revision: Int,
+  order_count: Int,
+  status: Status,
+  quote: Quote?,
+  berth: Berth?,
+}
 
 pub data ShownChange {
   key id: Text,
@@ -52,13 +60,13 @@ pub data ShownChange {
   shares: List<ShownShare>,
   ask: Ask?,  // This is none unless the viewer is one of the payers.
   needs_my_answer: Bool,
-  order_by: Moment,  // its sailing's deadline, or else the end of the day that it's needed
+  order_by: Moment,  // its boat's deadline, or else the end of the day that it's needed
 }
 
 pub fn show(db: State, viewer: Viewer, entry: Entry, conditions: Conditions) -> ShownChange {
   (request, wedding) = (entry.change.request, access.wedding_of(db, entry))
-  quote = entry.change.quote(conditions)
-  passage = quote.map(it => passage_of(it.delivery, request.need, conditions))
+  quote = entry.quote(conditions)
+  passage = quote.map(it => passage_at(it, entry.change, conditions))
   (terms, ask) = (terms_of(entry, conditions), ask_of(entry, viewer.id, conditions))
   ShownChange {
     id: entry.id,
@@ -78,10 +86,10 @@ pub fn show(db: State, viewer: Viewer, entry: Entry, conditions: Conditions) -> 
 }
 
 fn order_by(passage: Passage?, need: Need) -> Moment {
-  if passage is some(:by_sailing(sailing)) {
-    sailing.deadline()
-  } else {
-    fiji_time.end_of(need.needed_by)
+  match passage {
+    some(:by_sailing(sailing)) => sailing.deadline()
+    some(:by_shared_charter(day, _, _)) => fiji_time.end_of(day)
+    else => fiji_time.end_of(need.needed_by)
   }
 }
 
@@ -90,8 +98,9 @@ pub fn terms_of(entry: Entry, conditions: Conditions) -> Terms {
     change_id: entry.id,
     revision: entry.change.revision,
     order_count: entry.change.order_count,
-    status: entry.change.status(conditions),
-    quote: entry.change.quote(conditions),
+    status: entry.status(conditions),
+    quote: entry.quote(conditions),
+    berth: entry.change.berth,
   }
 }
 
@@ -105,13 +114,19 @@ pub fn ask_of(entry: Entry, payer_id: Str, conditions: Conditions) -> Ask? {
   // While it's open and in time, a payer is asked for the one share that the store will accept.
   claim if entry.change.stage is :open and not entry.change.request.is_overdue(conditions.now) {
     if result is some(ask) {
-      change_rules.is_fair_answer(payer_id, :approved(ask.share), entry.change.request, conditions)
+      change_rules.is_fair_answer(
+        payer_id,
+        :approved(ask.share),
+        entry.change.request,
+        conditions,
+        entry.portion?.part,
+      )
     } else {
       not entry.change.request.is_paid_by(payer_id)
     }
   }
 
-  share = try entry.change.request.share_of(payer_id, try entry.change.quote(conditions))
+  share = try entry.change.request.share_of(payer_id, try entry.quote(conditions))
   Ask {
     change_id: entry.id,
     revision: entry.change.revision,
@@ -124,6 +139,16 @@ pub fn ask_of(entry: Entry, payer_id: Str, conditions: Conditions) -> Ask? {
       none
     },
   }
+}
+
+fn passage_at(quote: Quote, change: Change, conditions: Conditions) -> Passage {
+  if change.berth is some(berth)
+      and quote.whole_fee is some(whole_fee)
+      and quote.delivery is :by_charter(part) {
+    return :by_shared_charter(berth.day, whole_fee, part)
+  }
+
+  passage_of(quote.delivery, change.request.need, conditions)
 }
 
 pub fn passage_of(delivery: Delivery, need: Need, conditions: Conditions) -> Passage {

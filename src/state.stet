@@ -14,7 +14,7 @@ import ../share/money { Price }
 import ../share/planning { Delivery }
 import ../share/shares { Payer }
 import ./account { name_of }
-import ./change { Change, Conditions }
+import ./change { Change, Conditions, Portion, Status, Quote }
 import ./change_rules
 import ./history { Action, Event }
 import ./reminders { Notice }
@@ -43,14 +43,16 @@ pub data ChangeIndexes {
   wedding: store.Index<Text>,
   is_open: store.Index<Bool>,
   ordered_on: store.Index<Text>,  // the sailing's id
+  aboard: store.Index<Text>,      // the shared charter's id
 }
 
 pub ChangeIndexes is store.Indexes<Text, Private<Change>> {
   fn add_keys(edit self, _id: Text, stored: Private<Change>) {
-    stage = stored.read_for_index(@is_open).stage
+    Change { stage, berth, .. } = stored.read_for_index(@is_open)
     @wedding.add(stored.owner)
     @is_open.add(stage is :open)
     if stage is :ordered(order) and order.delivery is :by_sailing(id) { @ordered_on.add(id) }
+    if berth is some(place) { @aboard.add(place.charter_id) }
   }
 }
 
@@ -75,8 +77,15 @@ pub type State {
 
 pub State is store.Tables
 
-// A change that has been read out of its private row.
-pub data Entry { id: Text, wedding_id: Text, change: Change }
+// A change that has been read out of its private row, with its portion as it was then.
+pub data Entry { id: Text, wedding_id: Text, change: Change, portion: Portion? = none }
+
+pub fn Entry.quote(self, conditions: Conditions) -> Quote? { @change.quote(conditions, @portion) }
+
+pub fn Entry.status(self, conditions: Conditions) -> Status { @change.status(conditions, @portion) }
+
+// A change as it's to be saved, and the line for its history.
+pub data Update { entry: Entry, action: Action }
 
 pub fn State.add_change(edit self, edit tx: saved_state.Tx, entry: Entry, action: Action) {
   @record(edit tx, entry, action)
@@ -91,6 +100,10 @@ pub fn State.put_change(edit self, edit tx: saved_state.Tx, entry: Entry, action
 
   @record(edit tx, entry, action)
   @changes.put(entry.id, Private(entry.wedding_id, entry.change))
+}
+
+pub fn State.put_changes(edit self, edit tx: saved_state.Tx, updates: [Update]) {
+  for update in updates { @put_change(edit tx, update.entry, update.action) }
 }
 
 fn State.record(edit self, edit tx: saved_state.Tx, entry: Entry, action: Action) {
@@ -129,6 +142,21 @@ pub fn State.conditions(self, now: Moment) -> Conditions {
   claim result.charter_fee == @charter_fee and result.now == now
 
   Conditions { timetable: @sailings.all().to_list(), charter_fee: @charter_fee, now }
+}
+
+// The portion of each change on a shared charter, by id. One that's on order has none, since an
+// order keeps its quote. A claim in main.stet says who may call this.
+pub fn State.portions_on(self, charter_id: Str) -> Map<Text, Portion> {
+  rows = @changes.all_with_key(it => it.aboard, charter_id).to_list()
+  aboard = rows.map(row => opened(row.1))
+  if aboard.any(saved => saved.stage is not :open) { return Map() }
+  portions = change.portions(aboard, @charter_fee)
+  Map.of(List.filled_by(rows.size, i => (copy rows[i].0, portions[i])), pair => pair)
+}
+
+pub fn State.portion_of(self, change_id: Str) -> Portion? {
+  berth = try opened(try @changes.get(change_id)).berth
+  @portions_on(berth.charter_id).get(change_id)
 }
 
 pub const database = saved_state.Database<State>.new()
@@ -192,15 +220,17 @@ pub State is saved_state.Stored {
     kept_own = tx.keeps_rule("nobody answers for someone else", is_own)
     proved require kept_own
 
-    is_as_asked = all_edits(
-      before,
-      after,
-      (earlier, saved) => change_rules.answers_what_is_asked(
-        earlier,
-        saved,
-        after.conditions(tx.now),
-      ),
-    )
+    is_as_asked = changes.all_changes(before.changes, (id, earlier, stored) => {
+      (was, saved) = (earlier.map(opened), opened(stored else return true))
+      change_rules.has_no_new_answer(was, saved)
+        or change_rules.answers_what_is_asked(
+          was,
+          saved,
+          after.conditions(tx.now),
+          before.portion_of(id)?.part,
+        )
+    })
+
     kept_asked =
       tx.keeps_rule("only a payer answers, and only for the share that they're asked", is_as_asked)
     proved require kept_asked
@@ -218,6 +248,17 @@ pub State is saved_state.Stored {
     kept_settled =
       tx.keeps_rule("an order can only be taken back, and a withdrawal is final", is_settled)
     proved require kept_settled
+
+    is_fit_to_share = all_edits(
+      before,
+      after,
+      (earlier, saved) => change_rules.boards_fairly(earlier, saved, after.conditions(tx.now)),
+    )
+    kept_berths = tx.keeps_rule(
+      "only a late change joins a shared charter, and for a day that suits it",
+      is_fit_to_share,
+    )
+    proved require kept_berths
 
     is_counted = all_edits(before, after, change_rules.counts_edits)
     kept_revision = tx.keeps_rule("each edit makes a new revision", is_counted)
@@ -353,6 +394,7 @@ fn tells_what_happened(line: Event, change_id: Str, before: State, after: State)
     (:answered(answer), :open, :open) => not is_edited and saved.answers.get(line.user_id) == answer
     (:ordered(total, boat), :open, :ordered(order)) =>
       total == request.cost + order.delivery.fee() and boat == after.boat_for(order.delivery)
+    (:joined(day), :open, :open) => not is_edited and was.berth is none and saved.berth?.day == day
     (:took_back, :ordered(_), :open) | (:withdrew, :open, :withdrawn) => true
     (:canceled_sailing(boat), :ordered(order), :open) =>
       before.boat_for(order.delivery) == boat and after.boat_for(order.delivery) is none

@@ -3,7 +3,7 @@
 import ../share/boats { sailing }
 import ../share/fiji_time { day_of, march }
 import ../share/shares { Share }
-import ./change { Answer, Quote, Request, agreed_orchids, on_day, orchids }
+import ./change { Answer, Berth, Quote, Request, agreed_orchids, on_day, orchids }
 
 // Mere and Raj have approved 200 and 100 for orchids, which the Trader can bring.
 fn sample_state(orchids_now: Change = agreed_orchids()) -> State {
@@ -54,6 +54,7 @@ fn action_behind(saved: Change, user_id: Str, before: State) -> Action {
       :ordered(request.cost + order.delivery.fee(), before.boat_for(order.delivery))
     :withdrawn => :withdrew
     :open if was.stage is not :open => :took_back
+    :open if was.berth is none and saved.berth is some(berth) => :joined(berth.day)
     :open if request == was.request and saved.answers.get(user_id) is some(answer) =>
       :answered(answer)
     :open => :edited(was.request, request)
@@ -363,4 +364,44 @@ test "a line of history doesn't tell of something that didn't happen" {
     (ordered, open, :canceled_sailing("Trader")),
   )
   expect broken_by_recording(saved, [by_litia(action)], sample_state(was)) == truthful
+}
+
+// ## Shared charters
+
+fn on_boat(change: Change, day: Int = 19, charter_id: Str = "boat") -> Change {
+  Change { ..change, berth: Berth { charter_id, day: march(day) } }
+}
+
+// The same orchids are also entered as "twin", and are on the shared charter.
+fn with_twin(orchids_now: Change, twin: Change = on_boat(agreed_orchids(11))) -> State {
+  var db = sample_state(orchids_now)
+  db.charter_fee = 900
+  db.changes.put("twin", Private("wedding", twin))
+  db
+}
+
+test "only a late change joins a shared charter, for a day that suits it, and with no refusal" {
+  rule = "only a late change joins a shared charter, and for a day that suits it"
+  (alone, joined) = (agreed_orchids(11), on_boat(agreed_orchids(11)))
+  expect broken_by_saving("litia", joined, with_twin(alone), 11) == ""
+  expect broken_by_saving("mere", joined, with_twin(alone), 11).starts_with("only a manager")
+  expect broken_by_saving("litia", joined, with_twin(alone), each(10, 20)) == rule
+  expect broken_by_saving("litia", on_boat(alone, 20), with_twin(alone, on_boat(alone, 20)), 11)
+    != ""
+
+  var declined = copy alone, cleared = copy joined
+  declined.answers["raj"] = :declined("Too much")
+  _ = cleared.answers.swap_remove("raj")
+  expect broken_by_saving("litia", on_boat(declined), with_twin(declined), 11) == rule
+  expect broken_by_saving("litia", cleared, with_twin(declined), 11) == ""
+  expect broken_by_saving("litia", cleared, with_twin(alone), 11)
+    .contains("only cleared by an edit")
+}
+
+test "on a shared charter, an approval is of that payer's share of their change's part" {
+  was = on_boat(Change { request: orchids() })
+  (charter, broken) = each<(Price, Str)>((150, ""), (300, only_as_asked))
+  var saved = copy was
+  saved.answers["raj"] = :approved(Share { goods: 100, charter })
+  expect broken_by_saving("raj", saved, with_twin(was), 11) == broken
 }

@@ -11,7 +11,7 @@ import ./parts { FormButtons }
 pub view AnswerBox(title: Str, status: Status, ask: Ask) {
   live decision = calls.deciding_on(ask)
   live amount = dollars(ask.share.total())
-  live may_answer = status is :ready | :declined | :waiting | :awaiting_sailing
+  live may_answer = status is not :overdue | :ordered | :withdrawn
   var is_declining = false
 
   fn approve() {
@@ -66,6 +66,10 @@ fn explain(status: Status, ask: Ask) -> Text {
   if status is :ordered { return "This has been ordered, and is on your bill." }
   if status is :overdue {
     return "This wasn't ordered in time, and isn't on your bill."
+  }
+
+  if status is :awaiting_others {
+    return "You've approved this. It's waiting for others on the shared charter, and goes on your bill when that's ordered."
   }
 
   if ask.standing is :agreed {

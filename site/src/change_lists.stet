@@ -35,7 +35,10 @@ pub view ChangeSummary(change: ShownChange, absentees: [Absentee] = []) {
     <div>
       <a href="/changes/{change.id}">{change.request.title}</a>
       <small class="progress-text">"{change.couple} · {progress(change)}"</small>
-      <small class="route" class.chartered={change.passage is some(:by_charter(_, _))}>
+      <small
+        class="route"
+        class.chartered={change.passage is some(:by_charter(_, _) | :by_shared_charter(_, _, _))}
+      >
         {route(change)}
       </small>
       <AbsentPayers shares={change.shares} absentees={absentees}/>
@@ -52,6 +55,8 @@ fn progress(change: ShownChange) -> Text {
   match change.terms.status {
     :overdue => "Its day has passed"
     :declined => "Declined by {locale.list(declined)}"
+    :awaiting_new_day => "The boat's day has passed"
+    :awaiting_others => "Waiting for others on the shared charter"
     _ if not awaited.is_empty() => "Waiting for {locale.list(awaited)}"
     else => "Everyone has agreed"
   }
@@ -67,6 +72,8 @@ fn route(change: ShownChange) -> Text {
       "{sailing.boat}, if ordered by {moment_text(sailing.deadline())} Fiji time"
     some(:by_charter(fee, _)) =>
       "Includes a {dollars(fee)} charter, to be here by {day_text(change.request.need.needed_by)}"
+    some(:by_shared_charter(day, whole_fee, part)) =>
+      "Includes {dollars(part)} of a {dollars(whole_fee)} charter, shared on {day_text(day)}"
     some(:no_boat_yet(fee_day)) =>
       "There's no boat yet. A charter fee would start on {day_text(fee_day)}."
     none => ""

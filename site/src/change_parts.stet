@@ -15,16 +15,18 @@ pub table status_label(status: Status) -> Str {
   :overdue          => "Day has passed"
   :waiting          => "Awaiting approval"
   :awaiting_sailing => "Waiting for a sailing"
+  :awaiting_others  => "Waiting for others"
+  :awaiting_new_day => "Boat's day has passed"
   :ordered          => "Ordered"
   :withdrawn        => "Withdrawn"
 }
 
 table status_tone(status: Status) -> Literal {
-  :ready                        => "primary"
-  :declined or :overdue         => "danger"
-  :waiting or :awaiting_sailing => "warning"
-  :ordered                      => "success"
-  :withdrawn                    => ""
+  :ready                                     => "primary"
+  :declined or :overdue or :awaiting_new_day => "danger"
+  :waiting or :awaiting_sailing or :awaiting_others => "warning"
+  :ordered                                   => "success"
+  :withdrawn                                 => ""
 }
 
 table standing_label(standing: Standing) -> Str {
@@ -103,6 +105,14 @@ pub view Voyage(passage: Passage, need: Need, is_ordered: Bool = false) {
           if is_ordered { "No sailing could bring it" } else { "No sailing can bring it" }
         </Stop>
       }
+      :by_shared_charter(day, whole_fee, part) => <Stop
+        class="chartered"
+        icon={icons.sailboat}
+        label="Shared charter arrives"
+        when={day_text(day)}
+      >
+        "This change's part of the {dollars(whole_fee)} fee is {dollars(part)}"
+      </Stop>
       :no_boat_yet(fee_day) => <Stop
         icon={icons.hourglass}
         label="Waiting for a sailing"

@@ -75,6 +75,10 @@ view WhoPays(change: ShownChange) {
     <p class="sum">
       if change.passage is some(:by_charter(fee, _)) {
         <span>"{dollars(change.request.cost)} plus the {dollars(fee)} charter fee"</span>
+      } else if change.passage is some(:by_shared_charter(_, _, part)) {
+        <span>
+          "{dollars(change.request.cost)} plus {dollars(part)} of the shared charter's fee"
+        </span>
       } else {
         <span>"Total"</span>
       }

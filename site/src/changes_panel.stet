@@ -73,6 +73,7 @@ fn row_of(change: ShownChange) -> Row {
     boat: match change.passage {
       some(:by_sailing(sailing)) => sailing.boat
       some(:by_charter(_, _)) => "Charter"
+      some(:by_shared_charter(_, _, _)) => "Shared charter"
       some(:no_boat_yet(_)) => "None yet"
       none => ""
     },

@@ -1,0 +1,65 @@
+// The cast of the scenes about shared charters. No sailing is listed, and three changes are needed
+// on 19 March:
+//
+//     Orchids  flowers    300  Mere 2 parts, Raj 1
+//     Chairs   furniture  80   Raj
+//     Kava     food       70   Sue
+import ../share/fiji_time { march }
+import ../share/money { Fjd }
+import ./bills
+import ./history
+import ./resort { Resort, evenly, open_resort }
+import ./shared_charters { Plan }
+import ./change
+
+pub data Late { resort: Resort, orchids: Text, chairs: Text, kava: Text }
+
+pub fn late_changes() -> Late {
+  resort = open_resort()
+  resort.cancel_sailing(resort.trader_id)
+  var chairs = evenly("Chairs", 80, [resort.raj]), kava = evenly("Kava", 70, [resort.sue])
+  chairs.need.cargo = :furniture
+  kava.need.cargo = :food
+  Late {
+    orchids: resort.enter(resort.orchids()),
+    chairs: resort.enter(chairs),
+    kava: resort.enter(kava),
+    resort,
+  }
+}
+
+pub fn Late.ids(self) -> List<Text> { [@orchids, @chairs, @kava] }
+
+// Puts these changes on one charter, and returns its id.
+pub fn Late.share_only(self, ids: [Text], day: Int = 19) -> Text {
+  plan = Plan { day: march(day), change_ids: ids }
+  @resort.manager.send(Server.shared_charters.make(@resort.wedding_id, plan))
+}
+
+pub fn Late.share(self, day: Int = 19) -> Text { @share_only(@ids(), day) }
+
+pub fn Late.all_approve(self) {
+  @resort.mere.approve(@orchids)
+  for id in [@orchids, @chairs] { @resort.raj.approve(id) }
+  @resort.sue.approve(@kava)
+}
+
+// What each of the three pays for a charter.
+pub fn Late.parts(self) -> List<Fjd> {
+  @ids().map(id => @resort.shown(id).terms.quote?.delivery.fee() else 0)
+}
+
+pub fn Late.statuses(self) -> List<change.Status> {
+  @ids().map(id => @resort.shown(id).terms.status)
+}
+
+// What Mere, Raj and Sue are charged.
+pub fn Late.charged(self) -> List<Fjd> {
+  [@resort.mere, @resort.raj, @resort.sue].map(
+    payer => payer.client.send(Server.bills.one(@resort.wedding_id, payer.id)).charged
+  )
+}
+
+pub fn Late.history(self, id: Str) -> List<Text> {
+  @resort.manager.send(Server.history.list(id)).map(line => line.text)
+}

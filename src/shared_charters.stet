@@ -1,0 +1,77 @@
+// Late changes of one wedding can share a charter, and so its fee.
+import calls
+import time
+import server/backend { Staff, Tx }
+import ../share/fiji_time { day_text }
+import ../share/sharing
+import ./access
+import ./change { Berth, Conditions }
+import ./state { Entry, State, Update }
+
+// What a manager chooses: the day that the boat arrives, and what it brings.
+pub data Plan { day: time.Date, change_ids: List<Text> }
+
+export mutation make(
+  staff: Staff,
+  edit db: State,
+  edit tx: Tx,
+  wedding_id: Text,
+  plan: Plan,
+) -> Text {
+  manager = access.manager(staff)
+  _ = manager.wedding(db, wedding_id)
+  chosen = manager.changes_among(db, plan.change_ids)
+  if not plan.change_ids.all(id => db.changes.has(id)) { fail calls.not_found() }
+  if chosen.size < 2 {
+    fail calls.invalid("Choose two or more changes to share the boat.")
+  }
+
+  check_is_to_come(plan.day, tx.now)
+
+  (berth, conditions) = (Berth { charter_id: tx.new_id(), day: plan.day }, db.conditions(tx.now))
+  db.put_changes(edit tx, chosen.map(entry => joining(entry, wedding_id, berth, conditions)))
+  berth.charter_id
+}
+
+fn check_is_to_come(day: time.Date, now: Moment) {
+  if day < fiji_time.date(now) {
+    fail calls.invalid("That day has already passed in Fiji.", field: "day")
+  }
+}
+
+fn joining(entry: Entry, wedding_id: Str, berth: Berth, conditions: Conditions) -> Update {
+  if why_not_late(entry, wedding_id, conditions) is some(reason) {
+    fail calls.invalid("“{entry.change.request.title}” {reason}, so it can't join this charter.")
+  }
+
+  check_day_suits(entry, berth.day, conditions.now)
+  var joined = copy entry
+  joined.change.join(berth)
+  Update { entry: joined, action: :joined(berth.day) }
+}
+
+fn why_not_late(entry: Entry, wedding_id: Str, conditions: Conditions) -> Text? {
+  change = entry.change
+  if entry.wedding_id != wedding_id { return "is for another wedding" }
+  if change.stage is :ordered(_) { return "has already been ordered" }
+  if change.stage is :withdrawn { return "has been withdrawn" }
+  if change.berth is not none { return "is on another shared charter" }
+  if change.request.is_overdue(conditions.now) { return "was needed on a day that has passed" }
+  match change.request.quote(conditions).delivery {
+    :by_sailing(_) => "can come on a sailing"
+    :no_boat_yet => "is waiting for a sailing"
+    :by_charter(_) => none
+  }
+}
+
+fn check_day_suits(entry: Entry, day: time.Date, now: Moment) {
+  (request, today) = (entry.change.request, fiji_time.date(now))
+  if sharing.can_arrive(day, request.need) { return }
+  limit: Text = if request.need.not_before is some(first_day) and day < first_day {
+    "mustn't come before {day_text(first_day, today)}"
+  } else {
+    "is needed by {day_text(request.need.needed_by, today)}"
+  }
+
+  fail calls.invalid("“{request.title}” {limit}, so it can't come on {day_text(day, today)}.")
+}
