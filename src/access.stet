@@ -187,6 +187,11 @@ pub fn Viewer.orders_on(self, db: State, sailing_id: Str) -> List<Entry> {
   @find_each(db, db.changes.all_with_key(it => it.ordered_on, sailing_id).keys())
 }
 
+// Those of a shared charter's changes that they may see, oldest first.
+pub fn Viewer.aboard(self, db: State, charter_id: Str) -> List<Entry> {
+  @find_each(db, db.changes.all_with_key(it => it.aboard, charter_id).keys())
+}
+
 // Those of these changes that they may see, once each and oldest first.
 pub fn Viewer.changes_among(self, db: State, ids: [Text]) -> List<Entry> {
   @find_each(db, Map.of(ids, id => (copy id, true)).keys().sorted())

@@ -158,6 +158,13 @@ pub fn stays_settled(earlier: Change?, saved: Change) -> Bool {
     or (was.stage is :ordered(_) and saved == Change { ..was, stage: :open })
 }
 
+// Leaving a shared charter has a line of its own, besides that of whatever caused it.
+pub fn lines_due(earlier: Change?, saved: Change) -> Int {
+  was = earlier else return 1
+  has_cause = saved.request != was.request or saved.stage != was.stage
+  if saved.berth != was.berth and has_cause { 2 } else { 1 }
+}
+
 pub fn only_answers_differ(earlier: Change?, saved: Change) -> Bool {
   earlier is some(was)
     and saved.request == was.request

@@ -4,6 +4,7 @@ import server/backend { Now, Staff, Tx, User }
 import ../share/planning { Need }
 import ./access
 import ./change { Change, Request }
+import ./dropping_off
 import ./shown { Passage, ShownChange, show }
 import ./state { Entry, State }
 
@@ -60,6 +61,7 @@ export mutation revise(
   entry.change.revise(request)
   check_request(db, entry.wedding_id, request, tx.now)
   db.put_change(edit tx, entry, :edited(was, request))
+  dropping_off.from_charter(edit db, edit tx, staff, entry.change.berth)
   request
 }
 

@@ -17,9 +17,14 @@ pub type Action =
   | canceled_sailing(boat: Text)
   | withdrew
   | joined(day: time.Date)  // a shared charter
+  | moved_boat(was: time.Date, day: time.Date)
+  | left(Departure)
   // Earlier releases saved these in place of `requested` and `edited`.
   | entered(title: Text, cost: Fjd)
   | revised(title: Text, cost: Fjd)
+
+// Why a change left its shared charter.
+pub type Departure = taken_off | withdrawn | has_sailing | too_far_off | wrong_day | ended
 
 pub data Event {
   at: Moment,
@@ -83,7 +88,19 @@ fn describe(action: Action) -> Text {
     :canceled_sailing(boat) => "canceled the sailing of {boat}, which took back the order"
     :withdrew => "withdrew it"
     :joined(_) => "put it on a shared charter"
+    :moved_boat(_, _) => "moved its shared charter"
+    :left(departure) => "took it off the shared charter{cause(departure)}"
   }
+}
+
+// None of these tells of another change.
+table cause(departure: Departure) -> Str {
+  :taken_off   => ""
+  :withdrawn   => ", since it's withdrawn"
+  :has_sailing => ", since a sailing can bring it"
+  :too_far_off => ", since it's needed more than 30 days ahead"
+  :wrong_day   => ", since the boat's day is outside its days"
+  :ended       => ", which has ended"
 }
 
 table Part   | label: Str {
@@ -111,6 +128,7 @@ fn Event.details(self, db: State) -> List<Detail> {
       if is_changed { Detail { label: part.label, was: earlier, value } } else { none }
     })
     :joined(day) => [Detail { label: "Boat's day", was: none, value: :day(day) }]
+    :moved_boat(was, day) => [Detail { label: "Boat's day", was: :day(was), value: :day(day) }]
     else => []
   }
 }

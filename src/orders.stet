@@ -5,6 +5,7 @@ import server/backend { Staff, Tx }
 import ./access
 import ./change { Change }
 import ./change_rules
+import ./dropping_off
 import ./history { Action }
 import ./shown { Terms, terms_of }
 import ./state { State }
@@ -91,6 +92,7 @@ export mutation withdraw(staff: Staff, edit db: State, edit tx: Tx, seen: Seen<T
   entry.change.withdraw()
   seen.check_unchanged(terms)
   db.put_change(edit tx, entry, :withdrew)
+  dropping_off.from_charter(edit db, edit tx, staff, entry.change.berth)
 }
 
 // Whether the change has been neither edited nor ordered since the manager saw it.

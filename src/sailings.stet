@@ -6,6 +6,7 @@ import ../share/fiji_time
 import ../share/money { Price }
 import ../share/planning { Obstacle }
 import ./access { Viewer }
+import ./dropping_off
 import ./state { State }
 
 pub type Phase = taking_orders | closed | arrived
@@ -38,10 +39,11 @@ fn phase_of(sailing: Sailing, now: Moment) -> Phase {
 }
 
 // allow(mass-assignment): A manager sets every field of a sailing.
-export mutation add(_: Staff, edit db: State, edit tx: Tx, sailing: Sailing) -> Text {
+export mutation add(staff: Staff, edit db: State, edit tx: Tx, sailing: Sailing) -> Text {
   check_is_to_come(sailing, tx.now)
   id = tx.new_id()
   db.sailings.insert(id, sailing)
+  dropping_off.from_every_charter(edit db, edit tx, staff)
   id
 }
 
@@ -58,6 +60,7 @@ export mutation update(
   if sailing.arrives_on != saved.arrives_on { check_is_to_come(sailing, tx.now) }
   check_orders_fit(db, access.manager(staff), id, sailing)
   db.sailings.put(id, sailing)
+  dropping_off.from_every_charter(edit db, edit tx, staff)
   sailing
 }
 

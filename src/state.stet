@@ -299,8 +299,9 @@ pub State is saved_state.Stored {
       tx.keeps_rule("history is never rewritten", events.all_old_rows(before.events, _ => false))
     proved require kept_history
 
-    is_recorded = changes.all_changes(before.changes, (id, _, _) => {
-      events.count_under(id) == before.events.count_under(id) + 1
+    is_recorded = changes.all_changes(before.changes, (id, earlier, stored) => {
+      due = change_rules.lines_due(earlier.map(opened), opened(stored else return false))
+      events.count_under(id) == before.events.count_under(id) + due
     })
 
     kept_recorded =
@@ -395,6 +396,9 @@ fn tells_what_happened(line: Event, change_id: Str, before: State, after: State)
     (:ordered(total, boat), :open, :ordered(order)) =>
       total == request.cost + order.delivery.fee() and boat == after.boat_for(order.delivery)
     (:joined(day), :open, :open) => not is_edited and was.berth is none and saved.berth?.day == day
+    (:moved_boat(from, to), :open, :open) =>
+      from != to and was.berth?.day == from and saved.berth?.day == to
+    (:left(_), _, :open | :withdrawn) => was.berth is not none and saved.berth is none
     (:took_back, :ordered(_), :open) | (:withdrew, :open, :withdrawn) => true
     (:canceled_sailing(boat), :ordered(order), :open) =>
       before.boat_for(order.delivery) == boat and after.boat_for(order.delivery) is none

@@ -29,7 +29,11 @@ pub view ManagerButtons(change: ShownChange) {
   live decision = calls.deciding_on(change.terms)
 
   fn withdraw() {
-    detail = "Nobody will be charged for it, and it can't be brought back."
+    var detail: Text = "Nobody will be charged for it, and it can't be brought back."
+    if change.terms.berth is not none {
+      detail.add(" It leaves its shared charter, so the others on that may be asked for more.")
+    }
+
     if await dialog.confirm(
       "Withdraw {change.request.title}?",
       detail,

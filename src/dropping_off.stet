@@ -1,0 +1,56 @@
+// Takes changes off a shared charter that no longer suits them. A mutation calls this after saving
+// whatever may have caused that. The clock never does, since it only closes sailings and brings the
+// day that's needed nearer.
+import server/backend { Staff, Tx }
+import ../share/sharing
+import ./access
+import ./change { Berth, Change, Conditions }
+import ./history { Departure }
+import ./state { Entry, State, Update }
+import ../share/planning
+
+pub fn from_charter(edit db: State, edit tx: Tx, staff: Staff, berth: Berth?) {
+  charter_id = berth?.charter_id else return
+  updates = departures(access.manager(staff).aboard(db, charter_id), db.conditions(tx.now))
+  db.put_changes(edit tx, updates)
+}
+
+pub fn from_every_charter(edit db: State, edit tx: Tx, staff: Staff) {
+  updates = departures(access.manager(staff).open_changes(db), db.conditions(tx.now))
+  db.put_changes(edit tx, updates)
+}
+
+// If any of a charter's changes is among `entries`, all of them have to be.
+fn departures(entries: [Entry], conditions: Conditions) -> List<Update> {
+  var staying = Map<Text, Int>()  // by charter id
+  for entry in entries {
+    berth = entry.change.berth else continue
+    if own_cause(entry.change, berth, conditions) is none {
+      staying.get_or_insert(berth.charter_id, 0) += 1
+    }
+  }
+
+  entries.filter_map(entry => {
+    berth = try entry.change.berth
+    if entry.change.stage is :ordered(_) { return none }
+    if own_cause(entry.change, berth, conditions) is some(cause) { return leaving(entry, cause) }
+    if staying.get(berth.charter_id) == 1 { leaving(entry, :ended) } else { none }
+  })
+}
+
+fn own_cause(change: Change, berth: Berth, conditions: Conditions) -> Departure? {
+  if change.stage is :withdrawn { return :withdrawn }
+  (need, now) = (change.request.need, conditions.now)
+  match planning.plan(need, conditions.timetable, conditions.charter_fee, now) {
+    :by_sailing(_) => :has_sailing
+    :no_boat_yet => :too_far_off
+    :by_charter(_) => if sharing.can_arrive(berth.day, need) { none } else { :wrong_day }
+  }
+}
+
+pub fn leaving(entry: Entry, cause: Departure) -> Update {
+  Update {
+    entry: Entry { ..entry, change: Change { ..entry.change, berth: none } },
+    action: :left(cause),
+  }
+}
