@@ -192,6 +192,14 @@ pub fn Viewer.aboard(self, db: State, charter_id: Str) -> List<Entry> {
   @find_each(db, db.changes.all_with_key(it => it.aboard, charter_id).keys())
 }
 
+// A whole shared charter is for the managers and the couple. A relative is told the same as if there
+// were none, even if they pay for a change on it.
+pub fn Viewer.shared_charter(self, db: State, id: Str) -> List<Entry> {
+  aboard = @aboard(db, id)
+  if aboard.first() is some(first) and @sees_all_of(db, first.wedding_id) { return aboard }
+  fail calls.not_found("That shared charter has ended, or isn't one of yours.")
+}
+
 // Those of these changes that they may see, once each and oldest first.
 pub fn Viewer.changes_among(self, db: State, ids: [Text]) -> List<Entry> {
   @find_each(db, Map.of(ids, id => (copy id, true)).keys().sorted())

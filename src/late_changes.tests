@@ -4,10 +4,13 @@
 //     Orchids  flowers    300  Mere 2 parts, Raj 1
 //     Chairs   furniture  80   Raj
 //     Kava     food       70   Sue
+import calls { Edit, Seen }
 import ../share/fiji_time { march }
 import ../share/money { Fjd }
 import ./bills
 import ./history
+import ./changes
+import ./shown { Terms }
 import ./resort { Resort, evenly, open_resort }
 import ./shared_charters { Plan }
 import ./change
@@ -37,6 +40,25 @@ pub fn Late.share_only(self, ids: [Text], day: Int = 19) -> Text {
 }
 
 pub fn Late.share(self, day: Int = 19) -> Text { @share_only(@ids(), day) }
+
+// The terms of each change on a shared charter, as a manager's page would have them.
+pub fn Late.seen_aboard(self, charter_id: Str) -> Seen<List<Terms>> {
+  book = @resort.manager.send(Server.changes.list(@resort.wedding_id)).reversed()
+  Seen.of(book.map(change => change.terms).filter(terms => terms.berth?.charter_id == charter_id))
+}
+
+pub fn Late.plan_of(self, charter_id: Str) -> Plan {
+  aboard = @seen_aboard(charter_id).value
+  Plan {
+    day: aboard[0].berth?.day else panic("it's on board"),
+    change_ids: aboard.map(terms => terms.change_id),
+  }
+}
+
+pub fn Late.alter(self, charter_id: Str, change_ids: [Text], day: Int = 19) {
+  edited = Edit.of(@plan_of(charter_id), Plan { day: march(day), change_ids })
+  _ = @resort.manager.send(Server.shared_charters.alter(charter_id, edited))
+}
 
 pub fn Late.all_approve(self) {
   @resort.mere.approve(@orchids)

@@ -1,11 +1,13 @@
 // Late changes of one wedding can share a charter, and so its fee.
-import calls
+import calls { Edit, Seen }
 import time
 import server/backend { Staff, Tx }
 import ../share/fiji_time { day_text }
 import ../share/sharing
-import ./access
+import ./access { Viewer }
 import ./change { Berth, Conditions }
+import ./dropping_off { leaving }
+import ./shown { Terms, terms_of }
 import ./state { Entry, State, Update }
 
 // What a manager chooses: the day that the boat arrives, and what it brings.
@@ -20,8 +22,7 @@ export mutation make(
 ) -> Text {
   manager = access.manager(staff)
   _ = manager.wedding(db, wedding_id)
-  chosen = manager.changes_among(db, plan.change_ids)
-  if not plan.change_ids.all(id => db.changes.has(id)) { fail calls.not_found() }
+  chosen = chosen_in(db, manager, plan)
   if chosen.size < 2 {
     fail calls.invalid("Choose two or more changes to share the boat.")
   }
@@ -31,6 +32,71 @@ export mutation make(
   (berth, conditions) = (Berth { charter_id: tx.new_id(), day: plan.day }, db.conditions(tx.now))
   db.put_changes(edit tx, chosen.map(entry => joining(entry, wedding_id, berth, conditions)))
   berth.charter_id
+}
+
+// Adds changes, takes them off or moves the day. With fewer than two left, the charter ends.
+export mutation alter(
+  staff: Staff,
+  edit db: State,
+  edit tx: Tx,
+  id: Text,
+  edited: Edit<Plan>,
+) -> Plan {
+  manager = access.manager(staff)
+  aboard = manager.shared_charter(db, id)
+  check_unordered(aboard)
+  was = plan_of(aboard)
+  plan = edited.over(was)
+  chosen = chosen_in(db, manager, plan)
+  if chosen.size < 2 {
+    db.put_changes(edit tx, aboard.map(entry => leaving(entry, :ended)))
+    return plan
+  }
+
+  if plan.day != was.day { check_is_to_come(plan.day, tx.now) }
+  (berth, conditions) = (Berth { charter_id: id, day: plan.day }, db.conditions(tx.now))
+  updates = manager.changes_among(db, was.change_ids + plan.change_ids).filter_map(entry => {
+    if entry.change.berth?.charter_id != id {
+      return joining(entry, aboard[0].wedding_id, berth, conditions)
+    }
+
+    if not plan.change_ids.has(entry.id) { return leaving(entry, :taken_off) }
+    if plan.day == was.day { none } else { moving(entry, was.day, berth, conditions.now) }
+  })
+
+  db.put_changes(edit tx, updates)
+  Plan { day: plan.day, change_ids: chosen.map(entry => entry.id) }
+}
+
+// `seen` has the terms of each change on board, oldest first.
+export mutation break_up(
+  staff: Staff,
+  edit db: State,
+  edit tx: Tx,
+  id: Text,
+  seen: Seen<List<Terms>>,
+) {
+  aboard = access.manager(staff).shared_charter(db, id)
+  check_unordered(aboard)
+  conditions = db.conditions(tx.now)
+  seen.check_unchanged(aboard.map(entry => terms_of(entry, conditions)))
+  db.put_changes(edit tx, aboard.map(entry => leaving(entry, :ended)))
+}
+
+fn plan_of(aboard: [Entry]) -> Plan {
+  day = aboard[0].change.berth?.day else panic("it's on board")
+  Plan { day, change_ids: aboard.map(entry => entry.id) }
+}
+
+fn chosen_in(db: State, manager: Viewer, plan: Plan) -> List<Entry> {
+  if not plan.change_ids.all(id => db.changes.has(id)) { fail calls.not_found() }
+  manager.changes_among(db, plan.change_ids)
+}
+
+fn check_unordered(aboard: [Entry]) {
+  if aboard.any(entry => entry.change.stage is not :open) {
+    fail calls.invalid("This shared charter has been ordered, so it can only be taken back whole.")
+  }
 }
 
 fn check_is_to_come(day: time.Date, now: Moment) {
@@ -48,6 +114,13 @@ fn joining(entry: Entry, wedding_id: Str, berth: Berth, conditions: Conditions) 
   var joined = copy entry
   joined.change.join(berth)
   Update { entry: joined, action: :joined(berth.day) }
+}
+
+fn moving(entry: Entry, from: time.Date, berth: Berth, now: Moment) -> Update {
+  check_day_suits(entry, berth.day, now)
+  var moved = copy entry
+  moved.change.berth = berth
+  Update { entry: moved, action: :moved_boat(from, berth.day) }
 }
 
 fn why_not_late(entry: Entry, wedding_id: Str, conditions: Conditions) -> Text? {

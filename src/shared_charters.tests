@@ -1,4 +1,3 @@
-import calls { Seen }
 import test_tabs { css }
 import server/scenarios { checkpoint, wait }
 import ../share/boats { sailing }
@@ -173,5 +172,76 @@ test "only a late change of the same wedding can share a charter" {
     expect late.share_only(late.ids() + [cake]) fails e
       and e.message == "“Cake” {misfit.reason()}, so it can't join this charter."
     expect late.parts() == [850, 850, 850]
+    boat = late.share()
+    expect late.alter(boat, late.ids() + [cake]) fails e
+      and e.message == "“Cake” {misfit.reason()}, so it can't join this charter."
+    expect late.parts() == [566.67, 151.11, 132.22]
+  })
+}
+
+test "a cake that's needed sooner joins only if the boat is moved, and clears only its own refusal" {
+  play(() => {
+    late = late_changes()
+    resort = late.resort
+    boat = late.share(17)
+    cake = resort.enter(evenly("Cake", 400, [resort.sue], needed_by: 16))
+    for id in [late.kava, cake] { resort.sue.decline(id) }
+    expect late.alter(boat, late.ids() + [cake], 17) fails e
+      and e.message == "“Cake” is needed by Tue 16 Mar, so it can't come on Wed 17 Mar."
+    late.alter(boat, [cake] + late.ids(), 16)
+    expect late.parts() == [300, 80, 70]
+    expect [late.kava, cake].map(id => resort.sue.ask(id).standing) == [:declined, :unanswered]
+    expect late.alter(boat, late.ids() + [cake], 17) fails e and e.message.starts_with("“Cake”")
+  })
+}
+
+test "moving the boat's day asks nobody again, and each change's history has both days" {
+  play(() => {
+    late = late_changes()
+    boat = late.share()
+    late.resort.sue.approve(late.kava)
+    wait(5m)
+    since = checkpoint()
+    late.alter(boat, late.ids(), 18)
+    wait(10m)
+    expect ["mere", "raj", "sue"].map(name => mail_count(name, since)) == [0, 0, 0]
+    page = late.resort.sue.client.open_tab("/changes/{late.kava}")
+    expect page.texts(css(".change-status")) == ["Waiting for others"]
+    expect page.texts(css(".history span")).last() == "Admin moved its shared charter"
+    expect page.texts(css(".history dd")).last() == "Fri 19 Mar → Thu 18 Mar"
+  })
+}
+
+test "a shared charter ends when it's broken up, or all but one change is taken off" {
+  play(() => {
+    late = late_changes()
+    (resort, boat) = (late.resort, late.share())
+    late.all_approve()
+    seen = late.seen_aboard(boat)
+    if each(true, false) {
+      resort.manager.send(Server.shared_charters.break_up(boat, seen))
+    } else {
+      late.alter(boat, [late.kava])
+    }
+
+    expect late.parts() == [850, 850, 850] and late.statuses() == [:waiting, :waiting, :waiting]
+    expect late.history(late.kava).last() == "Admin took it off the shared charter, which has ended"
+    expect resort.manager.send(Server.shared_charters.break_up(boat, seen)) fails e
+      and e.kind is :not_found
+  })
+}
+
+test "a manager whose screen is out of date can't undo another's change to the load" {
+  play(() => {
+    late = late_changes()
+    (resort, boat) = (late.resort, late.share())
+    (plan, seen) = (late.plan_of(boat), late.seen_aboard(boat))
+    late.alter(boat, [late.orchids, late.chairs])
+    moved = Edit.of(plan, Plan { ..plan, day: march(18) })
+    expect resort.manager.send(Server.shared_charters.alter(boat, moved)) fails e
+      and e.code == "changed_elsewhere"
+    expect resort.manager.send(Server.shared_charters.break_up(boat, seen)) fails e
+      and e.code == "changed_elsewhere"
+    expect late.parts() == [671.05, 178.95, 850]
   })
 }
