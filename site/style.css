@@ -61,6 +61,10 @@ h1 { font-size: 2rem }
 .summary .absent { justify-self: start; margin: .25rem 0 0; padding: .15rem .6rem; font-size: .875em }
 .summary .end { margin-inline-start: auto }
 
+.list > li.shared-charter { flex-wrap: wrap }
+.shared-charter > .aboard { flex: 1 0 100%; margin: 0; padding-inline-start: 1.25rem; border-inline-start: 2px dotted var(--ring) }
+.shared-charter > .summary .buoy { --tone: var(--coral) }
+
 /* Sailings */
 .date-tile {
   flex: none; width: 5rem; padding: .5rem 0; display: grid; text-align: center;

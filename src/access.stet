@@ -192,8 +192,8 @@ pub fn Viewer.aboard(self, db: State, charter_id: Str) -> List<Entry> {
   @find_each(db, db.changes.all_with_key(it => it.aboard, charter_id).keys())
 }
 
-// A whole shared charter is for the managers and the couple. A relative is told the same as if there
-// were none, even if they pay for a change on it.
+// A whole shared charter is for the managers and the couple. A relative is told the same as if
+// there were none, even if they pay for a change on it.
 pub fn Viewer.shared_charter(self, db: State, id: Str) -> List<Entry> {
   aboard = @aboard(db, id)
   if aboard.first() is some(first) and @sees_all_of(db, first.wedding_id) { return aboard }

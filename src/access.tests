@@ -86,10 +86,19 @@ fn set_up_users(name: Str) -> Customer {
     people: [bride.client],
     staff: [copy admin, copy clerk],  // They may see every user's data.
     staff_only: [
-      "/_calls/people/*", "/_calls/sailings/*", "/_calls/weddings/add", "/_calls/weddings/update",
-      "/_calls/family/add", "/_calls/family/update", "/_calls/family/remove", "/_calls/orders/*",
-      "/_calls/changes/preview", "/_calls/changes/enter", "/_calls/changes/revise",
-      "/_calls/absentees/*", "/_calls/shared_charters/*",
+      "/_calls/people/*",
+      "/_calls/sailings/*",
+      "/_calls/weddings/add",
+      "/_calls/weddings/update",
+      "/_calls/family/add",
+      "/_calls/family/update",
+      "/_calls/family/remove",
+      "/_calls/orders/*",
+      "/_calls/changes/preview",
+      "/_calls/changes/enter",
+      "/_calls/changes/revise",
+      "/_calls/absentees/*",
+      "/_calls/shared_charters/* except /_calls/shared_charters/one",
     ],
     refused: [(signed_out, "/_calls/account/my_name"), (clerk, only_for_admins)],
     leavers: [(leaver, admin.new_call(Server.people.set_disabled(leaver_id, true)))],

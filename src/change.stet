@@ -273,6 +273,19 @@ pub fn Change.order(edit self, conditions: Conditions) {
   @order_count += 1
 }
 
+// This is only for ordering every change on a shared charter at once.
+pub fn Change.order_aboard(edit self, conditions: Conditions, portion: Portion?) {
+  quote = @request.quote(conditions, portion)
+  if portion is none
+      or quote.delivery is not :by_charter(_)
+      or @status(conditions, portion) is not :ready {
+    fail calls.invalid("“{@request.title}” isn't ready to order on this charter.")
+  }
+
+  @stage = :ordered(quote)
+  @order_count += 1
+}
+
 // The approvals stay, and count for as long as they cover the new quote.
 pub fn Change.take_back_order(edit self) {
   if @stage is not :ordered(_) { fail calls.invalid("This change isn't on order.") }

@@ -25,12 +25,21 @@ pub fn shares_follow_parts(saved: Change) -> Bool {
 pub fn goes_the_best_way(saved: Change, conditions: Conditions) -> Bool {
   :ordered(order) = saved.stage else return true
   Conditions { timetable, charter_fee, now } = conditions
+  need = saved.request.need
+  if saved.berth is not none {
+    :by_charter(part) = order.delivery else return false
+    return order.whole_fee == charter_fee
+      and planning.is_best_plan(order.delivery, need, timetable, part, now)
+  }
+
   order.delivery is not :no_boat_yet
-    and planning.is_best_plan(order.delivery, saved.request.need, timetable, charter_fee, now)
+    and planning.is_best_plan(order.delivery, need, timetable, charter_fee, now)
 }
 
 pub fn is_ordered_in_time(saved: Change, now: Moment) -> Bool {
-  saved.stage is not :ordered(_) or fiji_time.date(now) <= saved.request.need.needed_by
+  if saved.stage is not :ordered(_) { return true }
+  today = fiji_time.date(now)
+  today <= saved.request.need.needed_by and today <= (saved.berth?.day else today)
 }
 
 pub fn is_not_chartered_early(saved: Change, now: Moment) -> Bool {
@@ -151,11 +160,13 @@ pub fn counts_edits(earlier: Change?, saved: Change) -> Bool {
   }
 }
 
+// An order that's taken back may drop off its shared charter as it's planned again.
 pub fn stays_settled(earlier: Change?, saved: Change) -> Bool {
   was = earlier else return true
   was.stage is :open
     or saved == was
     or (was.stage is :ordered(_) and saved == Change { ..was, stage: :open })
+    or (was.stage is :ordered(_) and saved == Change { ..was, stage: :open, berth: none })
 }
 
 // Leaving a shared charter has a line of its own, besides that of whatever caused it.
@@ -172,4 +183,23 @@ pub fn only_answers_differ(earlier: Change?, saved: Change) -> Bool {
     and saved.stage == was.stage
     and saved.berth == was.berth
     and saved.order_count == was.order_count
+}
+
+// ## All the changes that are on one shared charter
+
+pub fn is_ordered_whole(aboard: [Change]) -> Bool {
+  orders = aboard.filter_map(saved => if saved.stage is :ordered(order) { order } else { none })
+  paid = orders.sum(order => fee_of(order.delivery).units)
+  orders.is_empty()
+    or (orders.size == aboard.size
+      and orders.all(order => order.delivery is :by_charter(_) and order.whole_fee?.units == paid))
+}
+
+pub fn is_one_boat(aboard: [Change]) -> Bool {
+  aboard.size != 1 and aboard.all(saved => {
+    (need, berth) = (saved.request.need, saved.berth else return false)
+    saved.stage is not :withdrawn
+      and berth == aboard[0].berth
+      and (need.not_before else berth.day) <= berth.day <= need.needed_by
+  })
 }

@@ -19,6 +19,7 @@ pub type Action =
   | joined(day: time.Date)  // a shared charter
   | moved_boat(was: time.Date, day: time.Date)
   | left(Departure)
+  | ordered_aboard(total: Fjd, part: Fjd)
   // Earlier releases saved these in place of `requested` and `edited`.
   | entered(title: Text, cost: Fjd)
   | revised(title: Text, cost: Fjd)
@@ -84,6 +85,8 @@ fn describe(action: Action) -> Text {
     :answered(:declined(reason)) => "declined: “{reason}”"
     :ordered(total, some(boat)) => "ordered it on {boat}, for {dollars(total)}"
     :ordered(total, none) => "ordered it by charter, for {dollars(total)}"
+    :ordered_aboard(total, part) =>
+      "ordered it on a shared charter, for {dollars(total)}, with {dollars(part)} of the fee"
     :took_back => "took back the order"
     :canceled_sailing(boat) => "canceled the sailing of {boat}, which took back the order"
     :withdrew => "withdrew it"

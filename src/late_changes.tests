@@ -6,12 +6,13 @@
 //     Kava     food       70   Sue
 import calls { Edit, Seen }
 import ../share/fiji_time { march }
-import ../share/money { Fjd }
+import ../share/money { Fjd, Price }
 import ./bills
 import ./history
 import ./changes
 import ./shown { Terms }
 import ./resort { Resort, evenly, open_resort }
+import ./sailings
 import ./shared_charters { Plan }
 import ./change
 
@@ -58,6 +59,19 @@ pub fn Late.plan_of(self, charter_id: Str) -> Plan {
 pub fn Late.alter(self, charter_id: Str, change_ids: [Text], day: Int = 19) {
   edited = Edit.of(@plan_of(charter_id), Plan { day: march(day), change_ids })
   _ = @resort.manager.send(Server.shared_charters.alter(charter_id, edited))
+}
+
+pub fn Late.order(self, charter_id: Str) {
+  @resort.manager.send(Server.shared_charters.place(charter_id, @seen_aboard(charter_id)))
+}
+
+pub fn Late.take_back(self, charter_id: Str) {
+  @resort.manager.send(Server.shared_charters.take_back(charter_id, @seen_aboard(charter_id)))
+}
+
+pub fn Late.set_fee(self, fee: Price) {
+  was = @resort.manager.send(Server.sailings.charter_fee())
+  _ = @resort.manager.send(Server.sailings.set_charter_fee(Edit.of(was, fee)))
 }
 
 pub fn Late.all_approve(self) {

@@ -73,6 +73,10 @@ export mutation take_back(staff: Staff, edit db: State, edit tx: Tx, seen: Seen<
   var entry = access.manager(staff).change(db, seen.value.change_id)
   terms = terms_of(entry, db.conditions(tx.now))
   entry.change.take_back_order()
+  if entry.change.berth is not none {
+    fail calls.invalid("This is on a shared charter, which can only be taken back whole.")
+  }
+
   seen.check_unchanged(terms)
   db.put_change(edit tx, entry, :took_back)
 }

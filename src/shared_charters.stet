@@ -1,17 +1,23 @@
 // Late changes of one wedding can share a charter, and so its fee.
 import calls { Edit, Seen }
 import time
-import server/backend { Staff, Tx }
+import server/backend { Now, Staff, Tx, User }
 import ../share/fiji_time { day_text }
 import ../share/sharing
 import ./access { Viewer }
 import ./change { Berth, Conditions }
 import ./dropping_off { leaving }
-import ./shown { Terms, terms_of }
+import ./shown { ShownChange, Terms, show, terms_of }
 import ./state { Entry, State, Update }
 
 // What a manager chooses: the day that the boat arrives, and what it brings.
 pub data Plan { day: time.Date, change_ids: List<Text> }
+
+// Lists its changes, oldest first.
+export query one(user: User, db: State, now: Now, id: Text) -> List<ShownChange> {
+  (viewer, conditions) = (access.viewer(user), db.conditions(now))
+  viewer.shared_charter(db, id).map(entry => show(db, viewer, entry, conditions))
+}
 
 export mutation make(
   staff: Staff,
@@ -68,7 +74,7 @@ export mutation alter(
   Plan { day: plan.day, change_ids: chosen.map(entry => entry.id) }
 }
 
-// `seen` has the terms of each change on board, oldest first.
+// Here and below, `seen` has the terms of each change on board, oldest first.
 export mutation break_up(
   staff: Staff,
   edit db: State,
@@ -78,9 +84,63 @@ export mutation break_up(
 ) {
   aboard = access.manager(staff).shared_charter(db, id)
   check_unordered(aboard)
-  conditions = db.conditions(tx.now)
-  seen.check_unchanged(aboard.map(entry => terms_of(entry, conditions)))
+  check_as_seen(aboard, seen, db.conditions(tx.now))
   db.put_changes(edit tx, aboard.map(entry => leaving(entry, :ended)))
+}
+
+export mutation place(
+  staff: Staff,
+  edit db: State,
+  edit tx: Tx,
+  id: Text,
+  seen: Seen<List<Terms>>,
+) {
+  (aboard, conditions) = (access.manager(staff).shared_charter(db, id), db.conditions(tx.now))
+  check_unordered(aboard)
+  if plan_of(aboard).day < fiji_time.date(tx.now) {
+    fail calls.invalid("The boat's day has passed, so it can't be ordered until you move that day.")
+  }
+
+  if aboard.first_where(entry => entry.status(conditions) is :waiting | :declined) is some(held) {
+    fail calls.invalid(
+      "This can't be ordered until everyone who pays for “{held.change.request.title}” has approved their share."
+    )
+  }
+
+  check_as_seen(aboard, seen, conditions)
+  db.put_changes(edit tx, aboard.map(entry => ordering(entry, conditions)))
+}
+
+// The changes stay together with their approvals, unless a sailing can bring one by now.
+export mutation take_back(
+  staff: Staff,
+  edit db: State,
+  edit tx: Tx,
+  id: Text,
+  seen: Seen<List<Terms>>,
+) {
+  aboard = access.manager(staff).shared_charter(db, id)
+  updates = aboard.map(taking_back)
+  check_as_seen(aboard, seen, db.conditions(tx.now))
+  db.put_changes(edit tx, updates)
+  dropping_off.from_charter(edit db, edit tx, staff, aboard[0].change.berth)
+}
+
+fn check_as_seen(aboard: [Entry], seen: Seen<List<Terms>>, conditions: Conditions) {
+  seen.check_unchanged(aboard.map(entry => terms_of(entry, conditions)))
+}
+
+fn ordering(entry: Entry, conditions: Conditions) -> Update {
+  var ordered = copy entry
+  ordered.change.order_aboard(conditions, entry.portion)
+  part = entry.portion?.part else panic("it has just been ordered at that part")
+  Update { entry: ordered, action: :ordered_aboard(entry.change.request.cost + part, part) }
+}
+
+fn taking_back(entry: Entry) -> Update {
+  var reopened = copy entry
+  reopened.change.take_back_order()
+  Update { entry: reopened, action: :took_back }
 }
 
 fn plan_of(aboard: [Entry]) -> Plan {

@@ -60,7 +60,8 @@ pub data ShownChange {
   shares: List<ShownShare>,
   ask: Ask?,  // This is none unless the viewer is one of the payers.
   needs_my_answer: Bool,
-  order_by: Moment,  // its boat's deadline, or else the end of the day that it's needed
+  may_see_charter: Bool,  // whether they may see all of a shared charter that it's on
+  order_by: Moment,       // its boat's deadline, or else the end of the day that it's needed
 }
 
 pub fn show(db: State, viewer: Viewer, entry: Entry, conditions: Conditions) -> ShownChange {
@@ -81,6 +82,7 @@ pub fn show(db: State, viewer: Viewer, entry: Entry, conditions: Conditions) -> 
     ask,
     needs_my_answer: terms.status is not :overdue
       and ask?.standing is some(:unanswered | :asked_again),
+    may_see_charter: viewer.sees_all_of(db, entry.wedding_id),
     order_by: order_by(passage, request.need),
   }
 }

@@ -364,6 +364,19 @@ pub State is saved_state.Stored {
     kept_family = checks.keeps_rule("every payer belongs to the wedding", are_family)
     proved require kept_family
 
+    for charter_id in charters_touched(before, after) {
+      rows = changes.all_with_key(it => it.aboard, charter_id).values()
+      aboard = rows.map(opened)
+      checks.guard_rule(
+        "a shared charter is ordered whole or not at all, and its parts total one fee",
+        change_rules.is_ordered_whole(aboard),
+      )
+      checks.guard_rule(
+        "a shared charter brings two or more changes of one wedding, on a day that suits them all",
+        change_rules.is_one_boat(aboard) and rows.all(row => row.owner == rows[0].owner),
+      )
+    }
+
     // A start has tested every row by now, but its proof can only follow a plain walk.
     starts_sound = before.changes.size() > 0 or after.are_all_sound()
     checks.guard_rule("every saved change is sound", starts_sound)
@@ -383,6 +396,18 @@ fn all_edits(before: State, after: State, rule: fn(Change?, Change) -> Bool) -> 
   })
 }
 
+// The shared charters that any added or edited change is on, or has just left.
+fn charters_touched(before: State, after: State) -> Set<Text> {
+  var ids = Set<Text>()
+  _ = all_edits(before, after, (earlier, saved) => {
+    if earlier?.berth is some(berth) { ids.add(berth.charter_id) }
+    if saved.berth is some(berth) { ids.add(berth.charter_id) }
+    true
+  })
+
+  ids
+}
+
 fn tells_what_happened(line: Event, change_id: Str, before: State, after: State) -> Bool {
   saved = opened(after.changes.get(change_id) else return false)
   request = saved.request
@@ -393,8 +418,11 @@ fn tells_what_happened(line: Event, change_id: Str, before: State, after: State)
   match (line.action, was.stage, saved.stage) {
     (:edited(from, to), :open, :open) => is_edited and from == was.request and to == request
     (:answered(answer), :open, :open) => not is_edited and saved.answers.get(line.user_id) == answer
-    (:ordered(total, boat), :open, :ordered(order)) =>
-      total == request.cost + order.delivery.fee() and boat == after.boat_for(order.delivery)
+    (:ordered(total, boat), :open, :ordered(order)) => total == request.cost + order.delivery.fee()
+      and boat == after.boat_for(order.delivery)
+      and saved.berth is none
+    (:ordered_aboard(total, part), :open, :ordered(order)) =>
+      total == request.cost + part and part == order.delivery.fee() and saved.berth is not none
     (:joined(day), :open, :open) => not is_edited and was.berth is none and saved.berth?.day == day
     (:moved_boat(from, to), :open, :open) =>
       from != to and was.berth?.day == from and saved.berth?.day == to

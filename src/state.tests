@@ -2,7 +2,7 @@
 // never do, so nothing else would notice if a rule were weakened or removed.
 import ../share/boats { sailing }
 import ../share/fiji_time { day_of, march }
-import ../share/shares { Share }
+import ../share/shares { Share, split }
 import ./change { Answer, Berth, Quote, Request, agreed_orchids, on_day, orchids }
 
 // Mere and Raj have approved 200 and 100 for orchids, which the Trader can bring.
@@ -50,9 +50,12 @@ fn action_behind(saved: Change, user_id: Str, before: State) -> Action {
   was = opened(before.changes.get("orchids") else panic("it's in every sample"))
   request = saved.request
   match saved.stage {
+    :ordered(order) if saved.berth is not none =>
+      :ordered_aboard(request.cost + order.delivery.fee(), order.delivery.fee())
     :ordered(order) =>
       :ordered(request.cost + order.delivery.fee(), before.boat_for(order.delivery))
     :withdrawn => :withdrew
+    :open if was.berth is not none and saved.berth is none => :left(:taken_off)
     :open if was.stage is not :open => :took_back
     :open if was.berth is none and saved.berth is some(berth) => :joined(berth.day)
     :open if request == was.request and saved.answers.get(user_id) is some(answer) =>
@@ -387,7 +390,7 @@ test "only a late change joins a shared charter, for a day that suits it, and wi
   expect broken_by_saving("mere", joined, with_twin(alone), 11).starts_with("only a manager")
   expect broken_by_saving("litia", joined, with_twin(alone), each(10, 20)) == rule
   expect broken_by_saving("litia", on_boat(alone, 20), with_twin(alone, on_boat(alone, 20)), 11)
-    != ""
+    == rule
 
   var declined = copy alone, cleared = copy joined
   declined.answers["raj"] = :declined("Too much")
@@ -404,4 +407,89 @@ test "on a shared charter, an approval is of that payer's share of their change'
   var saved = copy was
   saved.answers["raj"] = :approved(Share { goods: 100, charter })
   expect broken_by_saving("raj", saved, with_twin(was), 11) == broken
+}
+
+// Litia saves the orchids and their twin, each with one line of history.
+fn broken_by_saving_both(before: State, saved: Change, action: Action, day: Int = 11) -> Text {
+  line = Private("wedding", before.new_line("litia", on_day(day).now, action))
+  broken_rule("litia", before, day, db => {
+    for id in ["orchids", "twin"] {
+      db.changes.put(id, Private("wedding", saved))
+      db.events.put((id, "1"), line)
+    }
+  })
+}
+
+fn ordered_aboard(part: Price, whole_fee: Price = 900, day: Int = 19) -> Change {
+  quote = Quote {
+    delivery: :by_charter(part),
+    shares: split(300, part, orchids().payers),
+    whole_fee,
+  }
+
+  Change { ..on_boat(agreed_orchids(11), day), stage: :ordered(quote) }
+}
+
+fn broken_by_ordering_both(
+  part: Price,
+  whole_fee: Price,
+  boat_day: Int = 19,
+  day: Int = 11,
+) -> Text {
+  (open, ordered) =
+    (on_boat(agreed_orchids(11), boat_day), ordered_aboard(part, whole_fee, boat_day))
+  broken_by_saving_both(with_twin(open, open), ordered, :ordered_aboard(300 + part, part), day)
+}
+
+const only_whole = "a shared charter is ordered whole or not at all, and its parts total one fee"
+
+test "a shared charter's parts total the resort's fee, and it isn't ordered after the boat's day" {
+  expect broken_by_ordering_both(450, 900) == ""
+  expect broken_by_ordering_both(each<Price>(449.99, 450.01, 900), 900) == only_whole
+  expect broken_by_ordering_both(400, 800).starts_with("an order goes by")
+  expect broken_by_ordering_both(450, 900, day: 10).starts_with("an order goes by")
+  expect broken_by_ordering_both(450, 900, boat_day: 12, day: 12) == ""
+  expect broken_by_ordering_both(450, 900, boat_day: 12, day: 13)
+    .starts_with("nothing is ordered after")
+}
+
+test "a change on a shared charter isn't ordered alone, taken back alone or added to an order" {
+  (alone, open, ordered) = (agreed_orchids(11), on_boat(agreed_orchids(11)), ordered_aboard(450))
+  expect broken_by_saving("litia", ordered_aboard(900), with_twin(open), 11) == only_whole
+  expect broken_by_saving("litia", open, with_twin(ordered, ordered), 11) == only_whole
+  lines = [by_litia(:took_back), by_litia(:left(:taken_off))]
+  expect broken_by_recording(alone, lines, with_twin(ordered, ordered)) == only_whole
+  expect broken_by_saving("litia", open, with_twin(alone, ordered_aboard(900)), 11) == only_whole
+  expect broken_by_saving_both(with_twin(ordered, ordered), open, :took_back) == ""
+}
+
+test "a shared charter brings two or more changes of one wedding, on a day that suits them all" {
+  rule = "a shared charter brings two or more changes of one wedding, on a day that suits them all"
+  (alone, open) = (agreed_orchids(11), on_boat(agreed_orchids(11)))
+  var two_weddings = with_twin(alone)
+  two_weddings.changes.put("twin", Private("another", open))
+  expect broken_by_saving("litia", open, two_weddings, 11) == rule
+  expect broken_by_saving("litia", alone, with_twin(open), 11) == rule
+  expect broken_by_saving("litia", on_boat(alone, 18), with_twin(alone), 11) == rule
+  expect broken_by_saving("litia", Change { ..open, stage: :withdrawn }, with_twin(open), 11)
+    == rule
+
+  var sooner = on_boat(Change { request: orchids(), revision: 2 })
+  sooner.request.need.needed_by = march(18)
+  expect broken_by_saving("litia", sooner, with_twin(open), 11) == rule
+}
+
+test "a shared charter's lines of history are true, and leaving has one of its own" {
+  (alone, open, ordered) = (agreed_orchids(11), on_boat(agreed_orchids(11)), ordered_aboard(450))
+  (was, saved, honest, false_line) = each<(Change, Change, Action, Action)>(
+    (alone, open, :joined(march(19)), :joined(march(18))),
+    (open, on_boat(alone, 18), :moved_boat(march(19), march(18)), :left(:ended)),
+    (open, alone, :left(:ended), :joined(march(19))),
+    (open, ordered, :ordered_aboard(750, 450), :ordered_aboard(750, 900)),
+    (open, ordered, :ordered_aboard(750, 450), :ordered(750, none)),
+  )
+  expect broken_by_saving_both(with_twin(was, was), saved, honest) == ""
+  expect broken_by_saving_both(with_twin(was, was), saved, false_line) == truthful
+  expect broken_by_saving_both(with_twin(ordered, ordered), alone, :took_back)
+    .contains("adds one line")
 }

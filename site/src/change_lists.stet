@@ -5,27 +5,19 @@ import ../../src/absentees { Absentee }
 import ../../src/shown { ShownChange, ShownShare }
 import ./change_parts { AbsentPayers }
 import ./dates { day_text, moment_text }
-import ./order_buttons { OrderButton }
 import ./parts { CargoIcon }
 
-pub view ChangeList(
-  title: Str,
-  changes: [ShownChange],
-  can_order: Bool = false,
-  absentees: [Absentee] = [],
-  ...div,
-) {
-  if changes.is_empty() { return }
+pub view ChangeList(title: Str, changes: [ShownChange]) {
+  <Group title={title} count={changes.size}>
+    for change in changes { <li><ChangeSummary change={change}/></li> }
+  </Group>
+}
+
+pub view Group(title: Str, count: Int, children: view(), ...div) {
+  if count == 0 { return }
   <div class="stack group" ...>
-    <h2>{title} " " <span class="badge">"{changes.size}"</span></h2>
-    <ul class="list card">
-      for change in changes {
-        <li>
-          <ChangeSummary change={change} absentees={absentees}/>
-          if can_order { <OrderButton change={change}/> }
-        </li>
-      }
-    </ul>
+    <h2>{title} " " <span class="badge">"{count}"</span></h2>
+    <ul class="list card">children()</ul>
   </div>
 }
 
@@ -53,6 +45,7 @@ fn progress(change: ShownChange) -> Text {
   declined = change.shares.filter(it => it.standing is :declined).map(name_or_you)
   awaited = change.shares.filter(it => it.standing is not :agreed).map(name_or_you)
   match change.terms.status {
+    :ordered => "Ordered"
     :overdue => "Its day has passed"
     :declined => "Declined by {locale.list(declined)}"
     :awaiting_new_day => "The boat's day has passed"
@@ -62,7 +55,7 @@ fn progress(change: ShownChange) -> Text {
   }
 }
 
-fn name_or_you(shown: ShownShare) -> Text {
+pub fn name_or_you(shown: ShownShare) -> Text {
   if shown.is_mine { "you" } else { shown.name }
 }
 

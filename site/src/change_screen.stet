@@ -3,8 +3,10 @@ import ../../share/money { dollars }
 import ../../src/absentees
 import ../../src/changes
 import ../../src/history { Detail, ShownEvent, Value }
+import ../../src/shared_charters
 import ../../src/shown { ShownChange }
 import ./answer_box { AnswerBox }
+import ./change_lists { ChangeSummary }
 import ./change_parts { AbsentPayers, AfterWedding, StatusBadge, Voyage }
 import ./dates
 import ./layout { Shell }
@@ -55,6 +57,9 @@ view ChangeScreen(id: Text) at "/changes/{id}" in Shell {
       <Voyage passage={passage} need={@request.need} is_ordered={@status is :ordered}/>
     </div>
     <WhoPays change={@change}/>
+    if @change.may_see_charter and @change.terms.berth is some(berth) {
+      <OnTheSameBoat charter_id={berth.charter_id}/>
+    }
   } else {
     <p class="empty">"This would have cost {dollars(@request.cost)}. Nobody is charged for it."</p>
   }
@@ -66,6 +71,18 @@ view AbsenceAlerts(change: ShownChange) {
   live listed = Server.absentees.list()
 
   <AbsentPayers shares={change.shares} absentees={@listed else []}/>
+}
+
+// Only a manager and the couple may call this query.
+view OnTheSameBoat(charter_id: Text) {
+  live aboard = Server.shared_charters.one(charter_id)
+
+  <div class="card stack">
+    <h2>"On the " <a href="/charters/{charter_id}">"shared charter"</a></h2>
+    <ul class="list aboard">
+      for change in @aboard else [] { <li><ChangeSummary change={change}/></li> }
+    </ul>
+  </div>
 }
 
 view WhoPays(change: ShownChange) {

@@ -56,7 +56,10 @@ view Navigation(is_manager: Bool) {
     <a href="/" aria-current={if @section == "" { "page" }}>
       <Icon name={icons.inbox}/> if is_manager { "Order desk" } else { "Home" }
     </a>
-    <a href="/weddings" aria-current={if @section is "weddings" | "changes" { "page" }}>
+    <a
+      href="/weddings"
+      aria-current={if @section is "weddings" | "changes" | "charters" { "page" }}
+    >
       <Icon name={icons.heart}/>"Weddings"
     </a>
     if is_manager {

@@ -58,11 +58,18 @@ pub view ManagerButtons(change: ShownChange) {
 
   <div class="row">
     if change.terms.status is :ordered {
-      <button on.click={await take_back()}>"Take back order"</button>
+      if change.terms.berth is none {
+        <button on.click={await take_back()}>"Take back order"</button>
+      }
     } else if change.terms.status is not :withdrawn {
       <button class="ghost" on.click={await withdraw()}>"Withdraw"</button>
       <a class="button" href="/weddings/{change.wedding_id}/edit-change/{change.id}">"Edit"</a>
-      if change.terms.status is :ready { <OrderButton change={change}/> }
+      if change.terms.status is :ready and change.terms.berth is none {
+        <OrderButton change={change}/>
+      }
+    }
+    if change.terms.berth is some(berth) {
+      <a class="button" href="/charters/{berth.charter_id}">"Open its shared charter"</a>
     }
   </div>
 }

@@ -1,14 +1,21 @@
 // A manager's view of every open change, grouped by what has to happen next.
+import icons { Icon }
+import time
 import widgets/relative_time { RelativeTime }
-import ../../src/absentees
+import ../../share/money { dollars }
+import ../../src/absentees { Absentee }
 import ../../src/shown { ShownChange }
-import ./change_lists { ChangeList }
+import ./change_lists { ChangeSummary, Group }
+import ./charter_buttons { OrderCharterButton }
 import ./dates
+import ./desk_items { Item }
+import ./order_buttons { OrderButton }
 
 // `open` has the most urgent first.
 pub view OrderDesk(open: [ShownChange]) {
   live listed = Server.absentees.list()
   live absent = @listed else []
+  live items = desk_items.gather(open)
 
   <hgroup class="greeting">
     <h1>"Order desk"</h1>
@@ -22,30 +29,68 @@ pub view OrderDesk(open: [ShownChange]) {
       </p>
     </div>
   }
-  <ChangeList
+  <DeskGroup
     class="ready"
     title="Ready to order"
-    can_order={true}
-    changes={open.filter(it => it.terms.status is :ready)}
+    items={@items.filter(it => it.status() is :ready)}
   />
-  <ChangeList
+  <DeskGroup
     class="stuck"
     title="Needs a new plan"
     absentees={@absent}
-    changes={open.filter(it => it.terms.status is :declined | :overdue)}
+    items={@items.filter(it => it.status() is :declined | :overdue | :awaiting_new_day)}
   />
-  <ChangeList
+  <DeskGroup
     class="waiting"
     title="With the relatives"
     absentees={@absent}
-    changes={open.filter(it => it.terms.status is :waiting)}
+    items={@items.filter(it => it.status() is :waiting)}
   />
-  <ChangeList
+  <DeskGroup
     class="boatless"
     title="Waiting for a sailing"
     absentees={@absent}
-    changes={open.filter(it => it.terms.status is :awaiting_sailing)}
+    items={@items.filter(it => it.status() is :awaiting_sailing)}
   />
+}
+
+view DeskGroup(title: Str, items: [Item], absentees: [Absentee] = [], ...div) {
+  <Group title={title} count={items.size} ...>
+    for item in items {
+      if item.berth() is some(berth) {
+        <li class="shared-charter">
+          <CharterSummary charter={item} day={berth.day}/>
+          if item.status() is :ready { <OrderCharterButton charter={item}/> }
+          <ul class="list aboard">
+            for change in item.changes {
+              <li><ChangeSummary change={change} absentees={absentees}/></li>
+            }
+          </ul>
+        </li>
+      } else {
+        <li>
+          <ChangeSummary change={item.changes[0]} absentees={absentees}/>
+          if item.status() is :ready { <OrderButton change={item.changes[0]}/> }
+        </li>
+      }
+    }
+  </Group>
+}
+
+view CharterSummary(charter: Item, day: time.Date) {
+  <div class="summary">
+    <span class="buoy"><Icon name={icons.sailboat}/></span>
+    <div>
+      <a href="/charters/{charter.id}">"Shared charter on {dates.day_text(day)}"</a>
+      <small class="progress-text">"{charter.changes[0].couple} · {charter.progress()}"</small>
+      <small class="route chartered">
+        "{charter.changes.size} changes share one {dollars(charter.fee())} fee"
+      </small>
+    </div>
+    <span class="end">
+      <strong class="number">{dollars(charter.total())}</strong><span class="muted">" in all"</span>
+    </span>
+  </div>
 }
 
 view NextDeadline(open: [ShownChange]) {
