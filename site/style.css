@@ -52,7 +52,7 @@ h1 { font-size: 2rem }
 .group { --gap: .6rem; padding-top: .75rem }
 .summary, .list > li > .summary { display: flex; flex-flow: row wrap; align-items: center; gap: .25rem .9rem }
 .list > li > .summary { flex: 1 1 18rem }
-.list > li > .summary + button { margin-inline-start: auto }
+.list > li > .summary + :is(button, .button) { margin-inline-start: auto }
 .summary > div { flex: 1 1 13rem; display: grid }
 .summary a { color: inherit; font-weight: 600; font-size: 1.05rem; text-decoration: none; overflow-wrap: anywhere }
 .summary a:hover { text-decoration: underline }
@@ -142,6 +142,11 @@ h1 { font-size: 2rem }
   .change-form { grid-template-columns: minmax(0, 3fr) minmax(0, 2fr) }
   .preview { position: sticky; top: 1rem }
 }
+
+.load { display: grid; gap: .6rem }
+.load small { display: block }
+.portion > * { margin-block: 0; overflow-wrap: anywhere }
+.portion small { font-weight: 400 }
 
 @media print {
   body { background: none }

@@ -19,6 +19,10 @@ export query one(user: User, db: State, now: Now, id: Text) -> List<ShownChange>
   viewer.shared_charter(db, id).map(entry => show(db, viewer, entry, conditions))
 }
 
+export query saved_plan(staff: Staff, db: State, id: Text) -> Plan {
+  plan_of(access.manager(staff).shared_charter(db, id))
+}
+
 export mutation make(
   staff: Staff,
   edit db: State,

@@ -6,6 +6,7 @@ import ./account_screen
 import ./bill_screen
 import ./change_form_screens
 import ./change_screen
+import ./charter_form_screens
 import ./charter_screen
 import ./home_screen
 import ./people_screen

@@ -58,6 +58,9 @@ pub view CharterButtons(charter: Item) {
       <button on.click={await take_back()}>"Take back order"</button>
     } else {
       <button class="ghost" on.click={await break_up()}>"Break up"</button>
+      <a class="button" href="/weddings/{charter.changes[0].wedding_id}/edit-charter/{charter.id}">
+        "Change load or day"
+      </a>
       if charter.status() is :ready { <OrderCharterButton charter={charter}/> }
     }
   </div>

@@ -2,7 +2,7 @@
 import time
 import ../../share/fiji_time
 
-var today = fiji_time.date(Clock.now())
+pub var today = fiji_time.date(Clock.now())
 
 // A screen may be left open over New Year.
 task follow_the_calendar {

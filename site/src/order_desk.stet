@@ -1,5 +1,6 @@
 // A manager's view of every open change, grouped by what has to happen next.
 import icons { Icon }
+import locale
 import time
 import widgets/relative_time { RelativeTime }
 import ../../share/money { dollars }
@@ -9,6 +10,7 @@ import ./change_lists { ChangeSummary, Group }
 import ./charter_buttons { OrderCharterButton }
 import ./dates
 import ./desk_items { Item }
+import ./offers { Offer }
 import ./order_buttons { OrderButton }
 
 // `open` has the most urgent first.
@@ -16,6 +18,7 @@ pub view OrderDesk(open: [ShownChange]) {
   live listed = Server.absentees.list()
   live absent = @listed else []
   live items = desk_items.gather(open)
+  live on_offer = offers.find(open, dates.today)
 
   <hgroup class="greeting">
     <h1>"Order desk"</h1>
@@ -29,6 +32,9 @@ pub view OrderDesk(open: [ShownChange]) {
       </p>
     </div>
   }
+  <Group class="offers" title="Could share a boat" count={@on_offer.size}>
+    for offer in @on_offer { <OfferRow offer={offer}/> }
+  </Group>
   <DeskGroup
     class="ready"
     title="Ready to order"
@@ -91,6 +97,41 @@ view CharterSummary(charter: Item, day: time.Date) {
       <strong class="number">{dollars(charter.total())}</strong><span class="muted">" in all"</span>
     </span>
   </div>
+}
+
+view OfferRow(offer: Offer) {
+  first = offer.late[0]
+  (titles, day) =
+    (locale.list(offer.late.map(change => change.request.title)), dates.day_text(offer.day))
+
+  <li>
+    <div class="summary">
+      <span class="buoy"><Icon name={icons.piggy_bank}/></span>
+      <div>
+        <strong>"Save {dollars(offer.saving)} for {first.couple}"</strong>
+        <small>
+          match offer.charter?.berth() {
+            none => "{titles} could share one charter on {day}."
+            some(berth)
+              if berth.day == offer.day => "{titles} could join the shared charter on {day}."
+            some(_) => "{titles} could join the shared charter, if that's moved to {day}."
+          }
+        </small>
+      </div>
+    </div>
+    if offer.charter is some(charter) {
+      <a
+        class="button"
+        href="/weddings/{first.wedding_id}/edit-charter/{charter.id}?offer={offer.id}"
+      >
+        "Add to the charter"
+      </a>
+    } else {
+      <a class="button" href="/weddings/{first.wedding_id}/new-charter?offer={offer.id}">
+        "Share a charter"
+      </a>
+    }
+  </li>
 }
 
 view NextDeadline(open: [ShownChange]) {

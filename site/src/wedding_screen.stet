@@ -11,6 +11,7 @@ import ./bills_panel { BillsPanel }
 import ./changes_panel { ChangesPanel }
 import ./family_panel { FamilyPanel }
 import ./layout { Shell }
+import ./offers { is_late }
 import ./weddings_screen { EditWeddingDialog }
 
 table Section | label: Str {
@@ -35,6 +36,9 @@ view WeddingScreen(id: Text, edit section: Section = :changes) at "/weddings/{id
     </hgroup>
     if @is_manager {
       <button class="ghost" on.click={@is_editing = true}>"Edit wedding"</button>
+      if @book.count(is_late) >= 2 {
+        <a class="button" href="/weddings/{id}/new-charter">"Share a charter"</a>
+      }
       <a class="button primary" href="/weddings/{id}/new-change">
         <Icon name={icons.plus}/>"New change"
       </a>
