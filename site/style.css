@@ -73,6 +73,8 @@ h1 { font-size: 2rem }
 .date-tile strong { font: 600 1.75rem/1.15 var(--font-heading) }
 .sailing { display: flex; flex-wrap: wrap; align-items: start; gap: 1rem 1.25rem }
 .sailing > :is(div, ul), .sailing-facts > * { margin-block: 0 }
+.charter h2 a { color: inherit }
+.charter .date-tile { color: var(--coral); background: color-mix(in oklab, var(--coral) 12%, var(--card)) }
 .sailing.closed .date-tile { background: var(--muted); color: var(--muted-foreground) }
 .sailing-facts { flex: 1 1 11rem; display: grid; gap: .3rem }
 .manifest { flex: 1 0 100%; border-top: 1px solid var(--border) }

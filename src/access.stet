@@ -187,6 +187,11 @@ pub fn Viewer.orders_on(self, db: State, sailing_id: Str) -> List<Entry> {
   @find_each(db, db.changes.all_with_key(it => it.ordered_on, sailing_id).keys())
 }
 
+// The changes that they may see and that are on a shared charter, or ordered on one of their own.
+pub fn Viewer.chartered(self, db: State) -> List<Entry> {
+  @find_each(db, db.changes.all_with_key(it => it.is_chartered, true).keys())
+}
+
 // Those of a shared charter's changes that they may see, oldest first.
 pub fn Viewer.aboard(self, db: State, charter_id: Str) -> List<Entry> {
   @find_each(db, db.changes.all_with_key(it => it.aboard, charter_id).keys())

@@ -98,6 +98,7 @@ fn set_up_users(name: Str) -> Customer {
       "/_calls/changes/enter",
       "/_calls/changes/revise",
       "/_calls/absentees/*",
+      "/_calls/chartered/*",
       "/_calls/shared_charters/* except /_calls/shared_charters/one",
     ],
     refused: [(signed_out, "/_calls/account/my_name"), (clerk, only_for_admins)],

@@ -7,6 +7,7 @@ import ./account_mail
 import ./answers
 import ./bills
 import ./changes
+import ./chartered
 import ./family
 import ./history
 import ./home
@@ -33,6 +34,7 @@ pub fn add(edit router: backend.Router) {
   answers.add_routes(edit router)
   bills.add_routes(edit router)
   changes.add_routes(edit router)
+  chartered.add_routes(edit router)
   family.add_routes(edit router)
   history.add_routes(edit router)
   home.add_routes(edit router)

@@ -42,8 +42,9 @@ pub Guest is Json
 pub data ChangeIndexes {
   wedding: store.Index<Text>,
   is_open: store.Index<Bool>,
-  ordered_on: store.Index<Text>,  // the sailing's id
-  aboard: store.Index<Text>,      // the shared charter's id
+  ordered_on: store.Index<Text>,    // the sailing's id
+  aboard: store.Index<Text>,        // the shared charter's id
+  is_chartered: store.Index<Bool>,  // This has only those that are shared or ordered.
 }
 
 pub ChangeIndexes is store.Indexes<Text, Private<Change>> {
@@ -53,6 +54,9 @@ pub ChangeIndexes is store.Indexes<Text, Private<Change>> {
     @is_open.add(stage is :open)
     if stage is :ordered(order) and order.delivery is :by_sailing(id) { @ordered_on.add(id) }
     if berth is some(place) { @aboard.add(place.charter_id) }
+    if berth is not none or (stage is :ordered(placed) and placed.delivery is :by_charter(_)) {
+      @is_chartered.add(true)
+    }
   }
 }
 

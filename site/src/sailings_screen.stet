@@ -1,9 +1,12 @@
 // The timetable of supply boats.
 import icons { Icon }
+import time
 import widgets/tabs
 import ../../share/money { dollars }
+import ../../src/chartered { ListedCharter }
 import ../../src/home
-import ../../src/sailings
+import ../../src/sailings { ListedSailing }
+import ./charter_card { CharterCard }
 import ./layout { Shell }
 import ./sailing_card { SailingCard }
 import ./sailing_forms { CharterFeeDialog, NewSailingDialog }
@@ -13,13 +16,36 @@ table Period | label: Str | if_empty: Str {
   past       | "Past"     | "No boats have arrived yet."
 }
 
+type Boat = sailing(ListedSailing) | charter(ListedCharter)
+data Arrival { key id: Text, day: time.Date, has_passed: Bool, boat: Boat }
+
+// On any one day, the sailings come first.
+fn arrivals(timetable: [ListedSailing], charters: [ListedCharter]) -> List<Arrival> {
+  by_sailing = timetable.map(it => Arrival {
+    id: it.id,
+    day: it.sailing.arrives_on,
+    has_passed: it.phase is :arrived,
+    boat: :sailing(it),
+  })
+
+  by_charter = charters.map(it => Arrival {
+    id: it.id,
+    day: it.day,
+    has_passed: it.has_passed,
+    boat: :charter(it),
+  })
+
+  (by_sailing + by_charter).sorted_by(arrival => arrival.day)
+}
+
 view SailingsScreen(edit period: Period = :coming) at "/sailings" in Shell {
   live timetable = await Server.sailings.list()
+  live charters = await Server.chartered.list()
   live fee = await Server.sailings.charter_fee()
   live open = await Server.home.open_changes()
   live shown = match @period {
-    :coming => @timetable.filter(listed => listed.phase is not :arrived)
-    :past => @timetable.filter(listed => listed.phase is :arrived).reversed()
+    :coming => arrivals(@timetable, @charters).filter(it => not it.has_passed)
+    :past => arrivals(@timetable, @charters).filter(it => it.has_passed).reversed()
   }
 
   var is_adding = false
@@ -54,9 +80,14 @@ view SailingsScreen(edit period: Period = :coming) at "/sailings" in Shell {
   </tabs.Tabs>
   <tabs.Panel id="period" class="stack">
     if @shown.is_empty() { <p class="empty">{@period.if_empty}</p> }
-    for listed in @shown {
-      planned = @open.filter(change => change.terms.quote?.delivery == :by_sailing(listed.id))
-      <SailingCard listed={listed} planned={planned}/>
+    for arrival in @shown {
+      match arrival.boat {
+        :sailing(listed) => {
+          planned = @open.filter(change => change.terms.quote?.delivery == :by_sailing(listed.id))
+          <SailingCard listed={listed} planned={planned}/>
+        }
+        :charter(listed) => <CharterCard listed={listed}/>
+      }
     }
   </tabs.Panel>
 }
