@@ -1,7 +1,9 @@
 // Reading, entering and editing a wedding's changes.
 import calls { Edit }
 import server/backend { Now, Staff, Tx, User }
+import ../share/money { Price }
 import ../share/planning { Need }
+import ../share/sharing
 import ./access
 import ./change { Change, Request }
 import ./dropping_off
@@ -19,9 +21,29 @@ export query one(user: User, db: State, now: Now, id: Text) -> ShownChange {
   show(db, viewer, viewer.change(db, id), db.conditions(now))
 }
 
+// A change that's being edited while it's on a shared charter, with the cost that has been typed.
+pub data Recosted { change_id: Text, cost: Price }
+
 // Tells the form how a change would travel, before it's saved.
-export query preview(_: Staff, db: State, now: Now, need: Need) -> Passage {
-  conditions = db.conditions(now)
+export query preview(
+  staff: Staff,
+  db: State,
+  now: Now,
+  need: Need,
+  edited: Recosted? = none,
+) -> Passage {
+  (manager, conditions) = (access.manager(staff), db.conditions(now))
+  if edited is some(it)
+      and manager.change(db, it.change_id).change.berth is some(berth)
+      and dropping_off.misfit(need, berth, conditions) is none {
+    aboard = manager.aboard(db, berth.charter_id)
+    position = aboard.find_where(entry => entry.id == it.change_id) else panic("it has a berth")
+    var costs = aboard.map(entry => entry.change.request.cost)
+    costs[position] = it.cost
+    part = sharing.divide_fee(db.charter_fee, costs)[position]
+    return :by_shared_charter(berth.day, db.charter_fee, part)
+  }
+
   shown.passage_of(planning.plan(need, conditions.timetable, db.charter_fee, now), need, conditions)
 }
 

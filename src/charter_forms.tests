@@ -140,3 +140,19 @@ test "a manager takes changes off and moves the day in the form, which says when
     expect office.address() == "/" and late.parts() == [850, 850, 850]
   })
 }
+
+test "the form for a change on a shared charter previews its part, or that it would drop off" {
+  play(() => {
+    late = late_changes()
+    _ = late.share(17)
+    office = late.resort.manager.open_tab("/changes/{late.kava}")
+    office.click("Edit")
+    expect office.texts(css(".preview .number")) == ["FJ$202.22"]
+    office.type("Cost (FJ$)", "20")
+    expect office.texts(css(".preview .number")) == ["FJ$62.50"]
+    expect office.count(css(".preview .alert")) == 0
+    office.type("Not before (if it won't keep)", "2027-03-18")
+    expect office.texts(css(".preview .number")) == ["FJ$870.00"]
+    expect office.texts(css(".preview .alert")) == ["Saving this takes it off its shared charter."]
+  })
+}

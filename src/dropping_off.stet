@@ -7,7 +7,7 @@ import ./access
 import ./change { Berth, Change, Conditions }
 import ./history { Departure }
 import ./state { Entry, State, Update }
-import ../share/planning
+import ../share/planning { Need }
 
 pub fn from_charter(edit db: State, edit tx: Tx, staff: Staff, berth: Berth?) {
   charter_id = berth?.charter_id else return
@@ -39,9 +39,16 @@ fn departures(entries: [Entry], conditions: Conditions) -> List<Update> {
 }
 
 fn own_cause(change: Change, berth: Berth, conditions: Conditions) -> Departure? {
-  if change.stage is :withdrawn { return :withdrawn }
-  (need, now) = (change.request.need, conditions.now)
-  match planning.plan(need, conditions.timetable, conditions.charter_fee, now) {
+  if change.stage is :withdrawn {
+    :withdrawn
+  } else {
+    misfit(change.request.need, berth, conditions)
+  }
+}
+
+// Returns none if a change with this need keeps its berth.
+pub fn misfit(need: Need, berth: Berth, conditions: Conditions) -> Departure? {
+  match planning.plan(need, conditions.timetable, conditions.charter_fee, conditions.now) {
     :by_sailing(_) => :has_sailing
     :no_boat_yet => :too_far_off
     :by_charter(_) => if sharing.can_arrive(berth.day, need) { none } else { :wrong_day }

@@ -9,17 +9,18 @@ import ../../share/money { Price, dollars }
 import ../../share/planning { Need }
 import ../../share/shares { Payer, Payers, split }
 import ../../src/change { Request }
-import ../../src/changes
+import ../../src/changes { Recosted }
 import ../../src/family { Relative }
 import ./change_parts { AfterWedding, Voyage }
 import ./layout { Field }
 
-// `saved` is none for a new change.
+// `saved` is none for a new change. `shared_id` is the change's id, if it's on a shared charter.
 pub view ChangeFields(
   edit request: Draft<Request>,
   relatives: [Relative],
   wedding_day: time.Date,
   saved: Need? = none,
+  shared_id: Text? = none,
 ) {
   live needed_by = @request.need.needed_by.value()
   live are_days_moved = saved is some(was)
@@ -68,6 +69,7 @@ pub view ChangeFields(
         cost={@request.cost.value()}
         payers={@request.payers.value()}
         relatives={relatives}
+        shared_id={shared_id}
       />
     } else {
       <p class="muted">"Choose when it's needed, to see which boat can bring it."</p>
@@ -124,15 +126,25 @@ fn option_for(id: Str, relatives: [Relative]) -> Option {
   }
 }
 
-view Preview(need: Need, cost: Price?, payers: Payers?, relatives: [Relative]) {
-  live latest = Server.changes.preview(need)
+view Preview(need: Need, cost: Price?, payers: Payers?, relatives: [Relative], shared_id: Text?) {
+  live edited = shared_id.map(change_id => Recosted { change_id, cost: cost else 0 })
+  live latest = Server.changes.preview(need, @edited)
   live planned = calls.keep_previous(@latest)
 
   passage = @planned.value else return
 
   <Voyage passage={passage} need={need}/>
+  if passage is :by_shared_charter(_, _, _) {
+    <p class="muted">"A new cost also moves the other changes' parts of the fee."</p>
+  } else if shared_id is not none {
+    <p class="alert warning">"Saving this takes it off its shared charter."</p>
+  }
   if cost is some(amount) and payers is some(everyone) {
-    fee: Price = if passage is :by_charter(charged, _) { charged } else { 0 }
+    fee: Price = if passage is :by_charter(charged, _) | :by_shared_charter(_, _, charged) {
+      charged
+    } else {
+      0
+    }
     <ul class="list">
       for i, share in split(amount, fee, everyone) key i {
         <li>

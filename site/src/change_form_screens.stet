@@ -82,6 +82,7 @@ view EditChangeScreen(
       relatives={@relatives}
       wedding_day={@saved.wedding_day}
       saved={@saved.request.need}
+      shared_id={@saved.terms.berth.map(_ => copy id)}
     />
     <FormButtons save="Save" on.cancel={router.push("/changes/{id}")}/>
   </form>
