@@ -17,6 +17,7 @@ import ./main { play }
 import ./orders
 import ./resort { Actor, Resort, open_resort }
 import ./sailings
+import ./shared_charters { Plan }
 
 with scenarios
 
@@ -29,6 +30,7 @@ table Person | title: Str {
 }
 
 table Cost | cents: Int {
+  free     | 0
   cent     | 1
   odd      | 10_000
   dear     | 30_001
@@ -63,7 +65,8 @@ fn Wish.first_day(self) -> Int? {
   if @wont_keep { @due.day - 1 } else { none }
 }
 
-type Which = first | newest
+type Which = first | second | newest
+type Pick = all | oldest_two | newest_two | only_newest
 
 type Step =
   | enter(Wish)
@@ -76,6 +79,12 @@ type Step =
   | order(Which)
   | take_back(Which)
   | withdraw(Which)
+  | share(Pick, Due)
+  | alter_charter(Pick, Due)  // This and the next three are for the newest that hasn't ended.
+  | break_up_charter
+  | order_charter
+  | take_back_charter
+  | everyone_approves
   | add_sailing(Boat)
   | cancel_sailing(Boat)
   | set_fee(Cost)
@@ -98,6 +107,7 @@ data Item {
   refusals: Set<Person> = Set(),
   order: Bargain? = none,
   is_withdrawn: Bool = false,
+  charter_id: Text? = none,
   actors: List<Text> = ["Admin"],  // who wrote each line of its history
 }
 
@@ -105,6 +115,7 @@ data Item {
 data Book {
   items: List<Item> = [],
   sailings: Map<Boat, Text>,
+  charter_days: Map<Text, Int> = Map(),  // by id
   fee: Int = 85_000,
   hour: Int = 24 + 21,
   decisions: List<Call> = [],  // every answer, order, taking back and withdrawal that was accepted
@@ -119,7 +130,45 @@ fn Book.bargain(self, item: Item) -> Bargain {
     .filter(boat => (item.wish.first_day() else 1) <= boat.arrives)
   boat = usable.max_by(it => it.arrives * 100 + it.closes)
   is_late = item.wish.due.day <= @today() + 30
-  Bargain { boat, fee: if boat is none and is_late { @fee } else { 0 } }
+  Bargain { boat, fee: if boat is none and is_late { @part_of_fee(item) } else { 0 } }
+}
+
+fn Book.aboard(self, charter_id: Str) -> List<Item> {
+  @items.filter(item => item.charter_id == charter_id)
+}
+
+// Odd cents go to the changes that lost most by rounding down, and then to the earliest entered.
+fn Book.part_of_fee(self, item: Item) -> Int {
+  aboard = @aboard(item.charter_id else return @fee)
+  position = aboard.find_where(it => it.id == item.id) else panic("it's on board")
+  are_free = aboard.all(it => it.wish.cost.cents == 0)
+  weights = aboard.map(it => if are_free { 1 } else { it.wish.cost.cents })
+  odd_cents = @fee - weights.sum(weight => @fee * weight / weights.sum())
+  losses = weights.map(weight => @fee * weight % weights.sum())
+  ahead = losses.count(loss => loss > losses[position])
+    + losses[..position].count(loss => loss == losses[position])
+  @fee * weights[position] / weights.sum() + if ahead < odd_cents { 1 } else { 0 }
+}
+
+fn Book.could_come_on(self, item: Item, day: Int) -> Bool {
+  not item.is_withdrawn
+    and @bargain(item).boat is none
+    and item.wish.due.day <= @today() + 30
+    and (item.wish.first_day() else day) <= day <= item.wish.due.day
+}
+
+// This follows every step, whatever it was.
+fn Book.drop_off(edit self) {
+  for id, day in copy @charter_days {
+    if @aboard(id).any(item => item.order is not none) { continue }
+    staying = @aboard(id).filter(item => @could_come_on(item, day)).map(item => item.id)
+    for edit item in @items {
+      if item.charter_id == id and (staying.size < 2 or not staying.has(item.id)) {
+        item.charter_id = none
+        item.actors.push("Admin")
+      }
+    }
+  }
 }
 
 // Rounds down, and gives the odd cents to those who lost most by that, and then to the first
@@ -155,7 +204,14 @@ fn Book.status(self, item: Item) -> Status {
   if item.wish.due.day < @today() { return :overdue }
   if item.refusals.size > 0 { return :declined }
   if @bargain(item).boat is none and item.wish.due.day > @today() + 30 { return :awaiting_sailing }
-  if item.wish.split.payers().all(it => @agrees(item, it.0)) { :ready } else { :waiting }
+  id = item.charter_id else return if @all_agree(item) { :ready } else { :waiting }
+  if @charter_days[id] < @today() { return :awaiting_new_day }
+  if not @all_agree(item) { return :waiting }
+  if @aboard(id).all(other => @all_agree(other)) { :ready } else { :awaiting_others }
+}
+
+fn Book.all_agree(self, item: Item) -> Bool {
+  item.wish.split.payers().all(it => @agrees(item, it.0))
 }
 
 // What's charged to them, what they've approved besides, and what they're asked for.
@@ -219,7 +275,20 @@ fn attempt(is_allowed: Bool, call: fn() fails calls.CallError) -> Bool {
 }
 
 fn Book.position(self, which: Which) -> Int {
-  if which is :first { 0 } else { @items.size - 1 }
+  match which {
+    :first => 0
+    :second => 1
+    :newest => @items.size - 1
+  }
+}
+
+fn Book.picked(self, pick: Pick) -> List<Item> {
+  match pick {
+    :all => @items
+    :oldest_two => @items[..2]
+    :newest_two => @items[@items.size - 2..]
+    :only_newest => @items[@items.size - 1..]
+  }
 }
 
 fn Book.take_step(edit self, resort: Resort, step: Step) {
@@ -237,6 +306,19 @@ fn Book.take_step(edit self, resort: Resort, step: Step) {
     :decline(which, person) => @answer(resort, which, person, false)
     :all_approve(which) => for person in Person.all { @answer(resort, which, person, true) }
     :order(which) | :take_back(which) | :withdraw(which) => @decide(resort, which, step)
+    :share(pick, due) => @make_charter(resort, @picked(pick), due.day)
+    :alter_charter(_, _)
+      | :break_up_charter
+      | :order_charter
+      | :take_back_charter => if @charter_days.keys().last_where(id => @aboard(id).size > 0)
+          is some(id) {
+            if step is :alter_charter(pick, due) {
+              @alter_charter(resort, id, @picked(pick), due.day)
+            } else {
+              @decide_on_charter(resort, id, step)
+            }
+          }
+    :everyone_approves => for which in Which.all { @take_step(resort, :all_approve(which)) }
     :add_sailing(boat) => if not @sailings.has(boat) and boat.arrives >= @today() {
       listed = sailing(boat.name, boat.arrives, boat.closes)
       @sailings[boat] = resort.manager.send(Server.sailings.add(listed))
@@ -303,8 +385,8 @@ fn Book.decide(edit self, resort: Resort, which: Which, step: Step) {
   status = @status(item)
   seen = Seen.of(resort.shown(item.id).terms)
   (is_allowed, call) = match step {
-    :order(_) => (status is :ready, Server.orders.place(seen))
-    :take_back(_) => (status is :ordered, Server.orders.take_back(seen))
+    :order(_) => (status is :ready and item.charter_id is none, Server.orders.place(seen))
+    :take_back(_) => (status is :ordered and item.charter_id is none, Server.orders.take_back(seen))
     else => (status is not :ordered | :withdrawn, Server.orders.withdraw(seen))
   }
 
@@ -314,6 +396,73 @@ fn Book.decide(edit self, resort: Resort, which: Which, step: Step) {
   item.order = if step is :order(_) { @bargain(item) } else { none }
   item.is_withdrawn = step is :withdraw(_)
   @save(which, item, "Admin")
+}
+
+fn Book.may_join(self, item: Item, day: Int) -> Bool {
+  item.charter_id is none and @status(item) is not :ordered | :overdue and @could_come_on(item, day)
+}
+
+fn Book.make_charter(edit self, resort: Resort, picked: [Item], day: Int) {
+  is_allowed = picked.size >= 2 and day >= @today() and picked.all(item => @may_join(item, day))
+  plan = Plan { day: date(day), change_ids: picked.map(item => item.id) }
+  var id: Text = ""
+  if attempt(is_allowed, () => {
+    id = resort.manager.send(Server.shared_charters.make(resort.wedding_id, plan))
+  }) {
+    @load(id, plan.change_ids, day)
+  }
+}
+
+fn Book.alter_charter(edit self, resort: Resort, id: Str, picked: [Item], day: Int) {
+  (aboard, was_day) = (@aboard(id), @charter_days[id])
+  do_all_fit = (day == was_day or day >= @today()) and picked.all(item => if item.charter_id == id {
+    @could_come_on(item, day)
+  } else {
+    @may_join(item, day)
+  })
+
+  was = Plan { day: date(was_day), change_ids: aboard.map(item => item.id) }
+  plan = Plan { day: date(day), change_ids: picked.map(item => item.id) }
+  call = Server.shared_charters.alter(id, Edit.of(was, plan))
+  is_allowed = aboard[0].order is none and (picked.size < 2 or do_all_fit)
+  if attempt(is_allowed, () => _ = resort.manager.send(call)) {
+    @load(id, if picked.size < 2 { [] } else { plan.change_ids }, day)
+  }
+}
+
+// Leaves just these changes on the charter.
+fn Book.load(edit self, id: Str, change_ids: [Text], day: Int) {
+  is_moved = @charter_days.get(id) != day
+  @charter_days[id] = day
+  for edit item in @items {
+    (was_on, is_on) = (item.charter_id == id, change_ids.has(item.id))
+    if was_on != is_on or (is_on and is_moved) { item.actors.push("Admin") }
+    if was_on and not is_on { item.charter_id = none }
+    if is_on and not was_on {
+      item.charter_id = id
+      item.refusals = Set()
+    }
+  }
+}
+
+fn Book.decide_on_charter(edit self, resort: Resort, id: Str, step: Step) {
+  (aboard, earlier) = (@aboard(id), copy self)
+  seen = Seen.of(aboard.map(item => resort.shown(item.id).terms))
+  (is_allowed, call) = match step {
+    :order_charter =>
+      (aboard.all(item => @status(item) is :ready), Server.shared_charters.place(id, seen))
+    :take_back_charter => (aboard[0].order is not none, Server.shared_charters.take_back(id, seen))
+    else => (aboard[0].order is none, Server.shared_charters.break_up(id, seen))
+  }
+
+  if not attempt(is_allowed, () => resort.manager.send(call)) { return }
+  @decisions.push(resort.manager.new_call(call))
+  for edit item in @items {
+    if item.charter_id != id { continue }
+    item.order = if step is :order_charter { earlier.bargain(item) } else { none }
+    if step is :break_up_charter { item.charter_id = none }
+    item.actors.push("Admin")
+  }
 }
 
 fn Book.cancel(edit self, resort: Resort, boat: Boat) {
@@ -339,6 +488,8 @@ fn Book.expect_same(self, resort: Resort) {
   for item in @items {
     shown = resort.shown(item.id)
     expect shown.terms.status == @status(item)
+    expect shown.terms.berth.map(it => (it.charter_id, it.day))
+      == item.charter_id.map(id => (id, date(@charter_days[id])))
     lines = resort.ana.client.send(Server.history.list(item.id))
     expect lines.map(line => Text(line.text.cut(' ').0)) == item.actors
     if item.is_withdrawn { continue }
@@ -391,6 +542,7 @@ fn compare(steps: [Step]) {
     ]
     for step in opening + steps + [:deliver_late] {
       book.take_step(resort, step)
+      book.drop_off()
       book.expect_same(resort)
     }
   })
@@ -399,6 +551,39 @@ fn compare(steps: [Step]) {
 test "the book agrees with a plain model" (steps: Steps) {
   set_time_limit(5m)
   compare(steps)
+}
+
+// These leave three changes on one charter for the 3rd, with everyone's approval.
+fn sharing_steps() -> List<Step> {
+  [
+    :cancel_sailing(:trader),
+    :cancel_sailing(:barge),
+    :enter(Wish { is_roses: false, cost: :odd, due: :wedding_eve, split: :raj_alone }),
+    :share(:all, :soon),
+    :everyone_approves,
+  ]
+}
+
+test "the book agrees with a plain model once there's a shared charter" (
+  steps: Steps,
+  is_ordered: Bool,
+) {
+  set_time_limit(5m)
+  compare(sharing_steps() + (if is_ordered { [:order_charter] } else { [] }) + steps)
+}
+
+test "the model holds while a shared charter is reloaded, misses its day, is ordered and dwindles" {
+  compare(
+    sharing_steps() + [
+      :decline(:newest, :raj), :alter_charter(:oldest_two, :soon), :order_charter, :pass_a_day,
+      :pass_a_day, :pass_a_day, :alter_charter(:all, :soon), :everyone_approves, :order_charter,
+      :alter_charter(:all, :later), :order_charter, :set_fee(:odd), :take_back(:first), :restart,
+      :take_back_charter, :reprice(:first, :free), :move(:first, :later, true), :everyone_approves,
+      :order_charter, :add_sailing(:flyer), :take_back_charter, :cancel_sailing(:flyer),
+      :share(:newest_two, :wedding_eve), :reprice(:second, :free), :reprice(:newest, :free),
+      :break_up_charter, :share(:all, :later), :withdraw(:second), :move(:newest, :soon, false),
+    ]
+  )
 }
 
 // Generated steps seldom get this far.
