@@ -15,6 +15,8 @@ import ./weddings { Wedding }
 import ./changes
 import ./sailings
 import ./orders
+import ./shared_charters { Plan }
+import ../share/planning
 
 // This fails if a user can see or change what's another's, or use what's only for staff. It finds
 // each export by itself, including any that's added later.
@@ -82,6 +84,18 @@ fn set_up_users(name: Str) -> Customer {
   ids = List.filled_by(3, _ => admin.send(Server.changes.enter(wedding_id, request)))
   for id in ids[1..] { bride.approve(id) }
   admin.send(Server.orders.place(Seen.of(admin.send(Server.changes.one(ids[2])).terms)))
+
+  // No sailing comes by the 5th. One shared charter is left ready, and one is ordered.
+  late = Request { ..request, need: planning.Need { cargo: :food, needed_by: march(5) } }
+  for is_ordered in [false, true] {
+    change_ids = List.filled_by(2, _ => admin.send(Server.changes.enter(wedding_id, late)))
+    charter_id =
+      admin.send(Server.shared_charters.make(wedding_id, Plan { day: march(5), change_ids }))
+    for id in change_ids { bride.approve(id) }
+    seen = Seen.of(admin.send(Server.shared_charters.one(charter_id)).map(it => it.terms))
+    if is_ordered { admin.send(Server.shared_charters.place(charter_id, seen)) }
+  }
+
   Customer {
     people: [bride.client],
     staff: [copy admin, copy clerk],  // They may see every user's data.

@@ -11,7 +11,9 @@ import ./family
 import ./orders
 import ./resort { add_guest, evenly }
 import ./sailings
+import ./shared_charters { Plan }
 import ./weddings { Wedding }
+import ./shown
 
 // Starts the server and runs a scene. Put any settings that the server needs here, as in "LIMIT=5".
 pub fn play(scene: fn()) {
@@ -61,5 +63,29 @@ fn busy_wedding(name: Str) -> Customer {
   manager.send(Server.sailings.cancel(Seen.of(manager.send(Server.sailings.list())[0])))
   fee = manager.send(Server.sailings.charter_fee())
   _ = manager.send(Server.sailings.set_charter_fee(Edit.of(fee, fee + 10)))
+  share_charters(manager, wedding_id, bride)
   Customer { people: [manager, bride.client] }
+}
+
+// One is made, moved and broken up. Another is ordered and taken back, and left ready.
+fn share_charters(manager: scenarios.TestClient, wedding_id: Str, bride: resort.Actor) {
+  ice = evenly("Ice", 10, [bride], needed_by: 5)
+  change_ids = List.filled_by(3, _ => manager.send(Server.changes.enter(wedding_id, ice)))
+  plan = Plan { day: march(5), change_ids }
+  first = manager.send(Server.shared_charters.make(wedding_id, plan))
+  _ = manager.send(Server.shared_charters.alter(first, Edit.of(plan, Plan {
+    ..plan,
+    day: march(4),
+  })))
+
+  manager.send(Server.shared_charters.break_up(first, seen_aboard(manager, first)))
+
+  second = manager.send(Server.shared_charters.make(wedding_id, plan))
+  for id in change_ids { bride.approve(id) }
+  manager.send(Server.shared_charters.place(second, seen_aboard(manager, second)))
+  manager.send(Server.shared_charters.take_back(second, seen_aboard(manager, second)))
+}
+
+fn seen_aboard(manager: scenarios.TestClient, id: Str) -> Seen<List<shown.Terms>> {
+  Seen.of(manager.send(Server.shared_charters.one(id)).map(change => change.terms))
 }

@@ -10,6 +10,7 @@ import ./answers
 import ./change { Request }
 import ./changes
 import ./family { Guest }
+import ./late_changes { late_changes }
 import ./main { play }
 import ./people
 import ./reset
@@ -80,6 +81,25 @@ test "a relative can't tell whether the others have any changes at all" {
       () => resort.play_out(resort.enter(resort.orchids()), :withdrawn),
     )
     resort.sue.approve(resort.enter(evenly("Kava", 70, [resort.raj, resort.sue])))
+  })
+}
+
+// The rest cost 380 in all either way, and the chairs are never approved.
+test "a relative can't tell what else is on their shared charter, who pays, or how they answered" {
+  set_time_limit(5m)
+  two_worlds.run(play, worlds => {
+    late = late_changes()
+    (resort, boat) = (late.resort, late.share())
+    _ = worlds.secretly(owner: resort.manager, outsiders: [resort.sue.client], () => {
+      resort.revise(late.orchids, evenly("Fireworks", 100, [resort.ana]))
+      drums = resort.enter(evenly("Drums", 200, [resort.mere]))
+      late.alter(boat, late.ids() + [drums])
+      resort.mere.decline(drums)
+      resort.ana.approve(late.orchids)
+      resort.manager.post_call(Server.changes.one(drums))
+    })
+
+    resort.sue.approve(late.kava)
   })
 }
 
