@@ -117,6 +117,7 @@ pub fn Viewer.find_change(self, db: State, id: Str) -> Entry? {
 pub fn Viewer.change(self, db: State, id: Str) -> Entry {
   claim succeeds == @may_see(db, id)
   claim if succeeds { result.id == id and db.has_saved(result) }
+  claim if succeeds { db.has_portion(result) }
 
   found = @find_change(db, id)
     else fail calls.not_found("That isn't a change that you're asked to pay for.")
@@ -141,6 +142,10 @@ pub fn Viewer.changes_in(self, db: State, wedding_id: Str) -> List<Entry> {
   }
 
   claim if succeeds {
+    every entry in result { db.has_portion(entry) }
+  }
+
+  claim if succeeds {
     every id: Text {
       if @may_see(db, id) and db.changes.row(id)?.owner == wedding_id {
         any entry in result { entry.id == id }
@@ -158,6 +163,8 @@ pub fn Viewer.open_changes(self, db: State) -> List<Entry> {
   claim every entry in result {
     db.has_saved(entry) and @may_see(db, entry.id) and entry.change.stage is :open
   }
+
+  claim every entry in result { db.has_portion(entry) }
 
   claim every id: Text {
     if @may_see(db, id) and db.saved_change(id)?.stage is some(:open) {
@@ -194,12 +201,32 @@ pub fn Viewer.chartered(self, db: State) -> List<Entry> {
 
 // Those of a shared charter's changes that they may see, oldest first.
 pub fn Viewer.aboard(self, db: State, charter_id: Str) -> List<Entry> {
-  @find_each(db, db.changes.all_with_key(it => it.aboard, charter_id).keys())
+  claim @lists_aboard(result, db, charter_id)
+
+  @find_each(db, db.ids_aboard(charter_id))
+}
+
+pub spec fn Viewer.lists_aboard(self, entries: [Entry], db: State, charter_id: Str) -> Bool {
+  entries.strictly_sorted((a, b) => a.id < b.id)
+    and every entry in entries {
+      db.has_saved(entry)
+        and @may_see(db, entry.id)
+        and db.is_aboard(entry.id, charter_id)
+        and db.has_portion(entry)
+    }
+    and every id: Text {
+      if @may_see(db, id) and db.is_aboard(id, charter_id) {
+        any entry in entries { entry.id == id }
+      }
+    }
 }
 
 // A whole shared charter is for the managers and the couple. A relative is told the same as if
 // there were none, even if they pay for a change on it.
 pub fn Viewer.shared_charter(self, db: State, id: Str) -> List<Entry> {
+  claim if succeeds { @lists_aboard(result, db, id) }
+  claim if succeeds { result.size > 0 and @sees_all_of(db, result[0].wedding_id) }
+
   aboard = @aboard(db, id)
   if aboard.first() is some(first) and @sees_all_of(db, first.wedding_id) { return aboard }
   fail calls.not_found("That shared charter has ended, or isn't one of yours.")
@@ -207,12 +234,16 @@ pub fn Viewer.shared_charter(self, db: State, id: Str) -> List<Entry> {
 
 // Those of these changes that they may see, once each and oldest first.
 pub fn Viewer.changes_among(self, db: State, ids: [Text]) -> List<Entry> {
+  claim result.strictly_sorted((a, b) => a.id < b.id)
+  claim every entry in result { db.has_saved(entry) and @may_see(db, entry.id) }
+
   @find_each(db, Map.of(ids, id => (copy id, true)).keys().sorted())
 }
 
 fn Viewer.find_each(self, db: State, ids: [Text]) -> List<Entry> {
   claim every entry in result { db.has_saved(entry) and ids.has(entry.id) }
   claim every entry in result { @may_see(db, entry.id) }
+  claim every entry in result { db.has_portion(entry) }
   claim if ids.strictly_sorted((a, b) => a < b) { result.strictly_sorted((a, b) => a.id < b.id) }
   claim every id in ids {
     if @may_see(db, id) {
@@ -220,15 +251,36 @@ fn Viewer.find_each(self, db: State, ids: [Text]) -> List<Entry> {
     }
   }
 
-  // Each shared charter's fee is divided just once, however many changes are on it.
-  var found = ids.filter_map(id => @find_change(db, id)), divided = Map<Text, Map<Text, Portion>>()
-  for edit entry in found {
+  with_portions(db, ids.filter_map(id => @find_change(db, id)))
+}
+
+// Each shared charter's fee is divided just once, however many of these changes are on it.
+fn with_portions(db: State, take entries: List<Entry>) -> List<Entry> {
+  claim result.size == (old entries).size
+  claim every i, entry in result {
+    identical(entry, Entry { ..(old entries)[i], portion: entry.portion }) and db.has_portion(entry)
+  }
+
+  var divided = Map<Text, Map<Text, Portion>>()  // by charter id
+  for at in 0..entries.size {
+    invariant entries.size == (old entries).size
+    invariant every id, known in divided {
+      db.portions_on(id) returns _ and identical(db.portions_on(id), known)
+    }
+
+    invariant every i, entry in entries {
+      identical(entry, Entry { ..(old entries)[i], portion: entry.portion })
+        and (i >= at or db.has_portion(entry))
+    }
+
+    edit entry = entries[at]
+    entry.portion = none
     charter_id = entry.change.berth?.charter_id else continue
     if not divided.has(charter_id) { divided[charter_id] = db.portions_on(charter_id) }
     entry.portion = divided.get(charter_id)?.get(entry.id)
   }
 
-  found
+  entries
 }
 
 pub fn Viewer.history(self, db: State, change_id: Str) -> List<Event> {

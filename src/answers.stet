@@ -80,7 +80,7 @@ fn record(user: User, edit db: State, edit tx: Tx, seen: Seen<Ask>, answer: Answ
   // Nor are they held to a refusal for more than a day.
   claim every entry: Entry {
     if (old db).has_saved(entry)
-        and entry.portion == (old db).portion_of(entry.id)
+        and (old db).has_portion(entry)
         and (old db).guests.row((entry.wedding_id, user.id)) is not none
         and user.id == old tx.user_id
         and entry.change.stage is :open

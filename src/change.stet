@@ -206,6 +206,7 @@ spec fn Change.is_agreed(self, quote: Quote) -> Bool {
 pub fn Change.revise(edit self, request: Request) {
   claim succeeds == (old @stage is :open)
   claim if succeeds { @request == request and @stage is :open }
+  claim @berth == old @berth
   claim change_rules.answers_stay_with_the_thing(old self, self)
 
   // An edit keeps just the approvals of those who still pay for the same thing.
@@ -275,6 +276,22 @@ pub fn Change.order(edit self, conditions: Conditions) {
 
 // This is only for ordering every change on a shared charter at once.
 pub fn Change.order_aboard(edit self, conditions: Conditions, portion: Portion?) {
+  claim identical(self, Change { ..old self, stage: @stage, order_count: @order_count })
+  claim if succeeds {
+    old @stage is :open
+      and @stage is :ordered(order)
+      and order.delivery is :by_charter(part)
+      and portion?.part == part
+  }
+
+  claim if succeeds { change_rules.shares_add_up(self) }
+  claim if succeeds { change_rules.shares_follow_parts(self) }
+  claim if succeeds { change_rules.charges_are_approved(self) }
+  claim if succeeds { @stage == :ordered(@request.quote(conditions, portion)) }
+  claim if succeeds and @berth is not none { change_rules.goes_the_best_way(self, conditions) }
+  claim if succeeds { change_rules.is_not_chartered_early(self, conditions.now) }
+  claim if succeeds { change_rules.is_ordered_in_time(self, conditions.now) }
+
   quote = @request.quote(conditions, portion)
   if portion is none
       or quote.delivery is not :by_charter(_)

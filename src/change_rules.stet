@@ -170,10 +170,9 @@ pub fn stays_settled(earlier: Change?, saved: Change) -> Bool {
 }
 
 // Leaving a shared charter has a line of its own, besides that of whatever caused it.
-pub fn lines_due(earlier: Change?, saved: Change) -> Int {
-  was = earlier else return 1
-  has_cause = saved.request != was.request or saved.stage != was.stage
-  if saved.berth != was.berth and has_cause { 2 } else { 1 }
+pub fn needs_two_lines(earlier: Change?, saved: Change?) -> Bool {
+  (some(was), some(now)) = (earlier, saved) else return false
+  now.berth != was.berth and (now.request != was.request or now.stage != was.stage)
 }
 
 pub fn only_answers_differ(earlier: Change?, saved: Change) -> Bool {

@@ -74,6 +74,14 @@ export mutation revise(
   edited: Edit<Request>,
 ) -> Request {
   claim if succeeds { db.saved_change(id)?.request == result }
+  claim if succeeds and (old db).saved_change(id) is some(was) and was.request != result {
+    state.only_edits_and_takes_off(id, old db, db, state.line_by(tx, :edited(was.request, result)))
+      and db.saved_change(id) is some(saved)
+      and (was.stage, saved.stage) is (:open, :open)
+      and (saved.berth is none or saved.berth == was.berth)
+  }
+
+  claim if succeeds and (old db).saved_change(id)?.request == result { identical(db, old db) }
 
   var entry = access.manager(staff).change(db, id)
   was = copy entry.change.request

@@ -16,6 +16,7 @@ export mutation place(staff: Staff, edit db: State, edit tx: Tx, seen: Seen<Term
     (old db).saved_change(id) is some(was)
       and db.saved_change(id) is some(saved)
       and was.stage is :open
+      and was.berth is none
       and saved.stage is :ordered(_)
       and identical(saved, Change { ..was, stage: saved.stage, order_count: saved.order_count })
       and state.only_edits(id, old db, db, state.line_by(tx, order_record(old db, saved)))
@@ -66,6 +67,7 @@ export mutation take_back(staff: Staff, edit db: State, edit tx: Tx, seen: Seen<
     state.only_edits(id, old db, db, state.line_by(tx, :took_back))
       and (old db).saved_change(id) is some(was)
       and was.stage is :ordered(_)
+      and was.berth is none
       and identical(db.saved_change(id), some(Change { ..was, stage: :open }))
       and is_as_seen(was, seen.value)
   }
@@ -84,10 +86,11 @@ export mutation take_back(staff: Staff, edit db: State, edit tx: Tx, seen: Seen<
 export mutation withdraw(staff: Staff, edit db: State, edit tx: Tx, seen: Seen<Terms>) {
   spec id = seen.value.change_id
   claim if succeeds {
-    state.only_edits(id, old db, db, state.line_by(tx, :withdrew))
+    state.only_edits_and_takes_off(id, old db, db, state.line_by(tx, :withdrew))
       and (old db).saved_change(id) is some(was)
       and was.stage is :open
-      and identical(db.saved_change(id), some(Change { ..was, stage: :withdrawn }))
+      and (was.berth is not none or state.only_edits(id, old db, db, state.line_by(tx, :withdrew)))
+      and identical(db.saved_change(id), some(Change { ..was, stage: :withdrawn, berth: none }))
       and is_as_seen(was, seen.value)
   }
 
@@ -96,6 +99,10 @@ export mutation withdraw(staff: Staff, edit db: State, edit tx: Tx, seen: Seen<T
   entry.change.withdraw()
   seen.check_unchanged(terms)
   db.put_change(edit tx, entry, :withdrew)
+  if entry.change.berth is none { return }
+
+  left = dropping_off.leaving(entry, :withdrawn)
+  db.put_change(edit tx, left.entry, left.action)
   dropping_off.from_charter(edit db, edit tx, staff, entry.change.berth)
 }
 

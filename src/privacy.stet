@@ -7,6 +7,7 @@ import ./bills
 import ./changes
 import ./history
 import ./home
+import ./shared_charters
 import ./shown
 import ./state { Entry, State }
 
@@ -17,11 +18,20 @@ fn outcome<T, E>(query: fn() -> T fails E) -> Outcome<T, E> {
   :replied(query() catch refusal { return :refused(refusal) })
 }
 
+// On a shared charter, a payer may know their own change's part of the fee, and whether everyone
+// on board has agreed.
+spec fn has_same_portion(id: Str, a: State, b: State) -> Bool {
+  berth = a.saved_change(id)?.berth else return true
+  if a.portions_on(berth.charter_id) returns in_a and b.portions_on(berth.charter_id) returns in_b {
+    in_a.get(id) == in_b.get(id)
+  }
+}
+
 // Whether two books differ only in changes that this viewer may not see, and their history.
 spec fn look_alike(viewer: Viewer, a: State, b: State) -> Bool {
   identical(b, State { ..a, changes: b.changes, events: b.events })
     and every id: Text {
-      identical(a.changes.row(id), b.changes.row(id))
+      (identical(a.changes.row(id), b.changes.row(id)) and has_same_portion(id, a, b))
         or not (viewer.may_see(a, id) or viewer.may_see(b, id))
     }
     and every key: (Text, Text) {
@@ -123,6 +133,31 @@ pub fn open_changes(user: User, a: State, b: State, now: Now) -> ProofOnly<Bool>
   prove identical(shown_a, shown_b)
   first = outcome(() => home.open_changes(user, a, now))
   second = outcome(() => home.open_changes(user, b, now))
+  proof_only(identical(first, second))
+}
+
+pub fn shared_charter(user: User, a: State, b: State, now: Now, id: Text) -> ProofOnly<Bool>
+    fails nothing {
+  proved require look_alike(access.viewer(user), a, b)
+  claim result
+
+  viewer = access.viewer(user)
+  (in_a, in_b) = (viewer.aboard(a, id), viewer.aboard(b, id))
+  proof same_members_sorted(in_a, in_b, (x, y) => x.id < y.id)
+  conditions = a.conditions(now)
+  prove identical(conditions, b.conditions(now))
+  prove every entry in in_a {
+    if shown.show(a, viewer, entry, conditions) returns first
+        and shown.show(b, viewer, entry, conditions) returns second {
+      identical(first, second)
+    }
+  }
+
+  shown_a = in_a.map(entry => shown.show(a, viewer, entry, conditions))
+  shown_b = in_a.map(entry => shown.show(b, viewer, entry, conditions))
+  prove identical(shown_a, shown_b)
+  first = outcome(() => shared_charters.one(user, a, now, id))
+  second = outcome(() => shared_charters.one(user, b, now, id))
   proof_only(identical(first, second))
 }
 

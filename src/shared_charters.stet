@@ -1,12 +1,17 @@
 // Late changes of one wedding can share a charter, and so its fee.
+part shared_charter_specs
+
 import calls { Edit, Seen }
 import time
 import server/backend { Now, Staff, Tx, User }
 import ../share/fiji_time { day_text }
 import ../share/sharing
 import ./access { Viewer }
-import ./change { Berth, Conditions }
+import ./account
+import ./change { Berth, Change, Conditions }
+import ./change_rules
 import ./dropping_off { leaving }
+import ./history { Action }
 import ./shown { ShownChange, Terms, show, terms_of }
 import ./state { Entry, State, Update }
 
@@ -30,6 +35,8 @@ export mutation make(
   wedding_id: Text,
   plan: Plan,
 ) -> Text {
+  claim if succeeds { only_replans(old db, db, old tx, result) }
+
   manager = access.manager(staff)
   _ = manager.wedding(db, wedding_id)
   chosen = chosen_in(db, manager, plan)
@@ -40,6 +47,7 @@ export mutation make(
   check_is_to_come(plan.day, tx.now)
 
   (berth, conditions) = (Berth { charter_id: tx.new_id(), day: plan.day }, db.conditions(tx.now))
+  if not db.ids_aboard(berth.charter_id).is_empty() { panic("a new id has never been used") }
   db.put_changes(edit tx, chosen.map(entry => joining(entry, wedding_id, berth, conditions)))
   berth.charter_id
 }
@@ -52,7 +60,9 @@ export mutation alter(
   id: Text,
   edited: Edit<Plan>,
 ) -> Plan {
-  manager = access.manager(staff)
+  claim if succeeds { only_replans(old db, db, old tx, id) }
+
+  (manager, conditions) = (access.manager(staff), db.conditions(tx.now))
   aboard = manager.shared_charter(db, id)
   check_unordered(aboard)
   was = plan_of(aboard)
@@ -64,15 +74,17 @@ export mutation alter(
   }
 
   if plan.day != was.day { check_is_to_come(plan.day, tx.now) }
-  (berth, conditions) = (Berth { charter_id: id, day: plan.day }, db.conditions(tx.now))
-  updates = manager.changes_among(db, was.change_ids + plan.change_ids).filter_map(entry => {
-    if entry.change.berth?.charter_id != id {
-      return joining(entry, aboard[0].wedding_id, berth, conditions)
-    }
-
-    if not plan.change_ids.has(entry.id) { return leaving(entry, :taken_off) }
-    if plan.day == was.day { none } else { moving(entry, was.day, berth, conditions.now) }
-  })
+  berth = Berth { charter_id: id, day: plan.day }
+  affected = manager.changes_among(db, was.change_ids + plan.change_ids)
+    .filter(entry => entry.change.berth != berth or not plan.change_ids.has(entry.id))
+  updates = affected.map(entry => replanning(entry, aboard[0].wedding_id, plan, berth, conditions))
+  prove updates.strictly_sorted((a, b) => a.entry.id < b.entry.id)
+  prove every update in updates {
+    db.changes.row(update.entry.id)?.owner == update.entry.wedding_id
+      and db.saved_change(update.entry.id) is some(earlier)
+      and is_replanned(earlier, update.entry.change, id, conditions)
+      and tells_of_berth(update.action, earlier, update.entry.change)
+  }
 
   db.put_changes(edit tx, updates)
   Plan { day: plan.day, change_ids: chosen.map(entry => entry.id) }
@@ -86,6 +98,11 @@ export mutation break_up(
   id: Text,
   seen: Seen<List<Terms>>,
 ) {
+  claim if succeeds { state.only_takes_off(old db, db, old tx) }
+  claim if succeeds {
+    every change_id: Text { not db.is_aboard(change_id, id) }
+  }
+
   aboard = access.manager(staff).shared_charter(db, id)
   check_unordered(aboard)
   check_as_seen(aboard, seen, db.conditions(tx.now))
@@ -99,6 +116,39 @@ export mutation place(
   id: Text,
   seen: Seen<List<Terms>>,
 ) {
+  spec today = (old db).conditions(old tx.now)
+  claim if succeeds {
+    state.only_alters(
+      old db,
+      db,
+      old tx,
+      (was, saved) => is_ordered_aboard(was, saved, today) and was.berth?.charter_id == id,
+      tells_of_order,
+    )
+  }
+
+  claim if succeeds {
+    every change_id: Text {
+      if db.is_aboard(change_id, id) { db.is_on_order(change_id) }
+    }
+  }
+
+  // What they're charged for the boat comes to one fee, to the cent.
+  claim if succeeds {
+    (old db).ids_aboard(id).sum(change_id => fee_charged(db, change_id)) == db.charter_fee.units
+  }
+
+  // They're ordered at the very figures that the manager's page sent back.
+  claim if succeeds {
+    every terms in seen.value {
+      db.saved_change(terms.change_id) is some(saved)
+        and saved.stage is :ordered(order)
+        and terms.quote == order
+        and terms.berth == saved.berth
+        and terms.revision == saved.revision
+    }
+  }
+
   (aboard, conditions) = (access.manager(staff).shared_charter(db, id), db.conditions(tx.now))
   check_unordered(aboard)
   if plan_of(aboard).day < fiji_time.date(tx.now) {
@@ -112,7 +162,18 @@ export mutation place(
   }
 
   check_as_seen(aboard, seen, conditions)
+  spec ids = db.ids_aboard(id)
+  spec portions = db.portions_on(id)
   db.put_changes(edit tx, aboard.map(entry => ordering(entry, conditions)))
+  prove every change_id in ids {
+    fee_charged(db, change_id) == (portions.get(change_id)?.part.units else 0)
+  }
+
+  proof sum_same(
+    ids,
+    change_id => fee_charged(db, change_id),
+    change_id => portions.get(change_id)?.part.units else 0,
+  )
 }
 
 // The changes stay together with their approvals, unless a sailing can bring one by now.
@@ -123,11 +184,41 @@ export mutation take_back(
   id: Text,
   seen: Seen<List<Terms>>,
 ) {
+  claim if succeeds {
+    every change_id: Text {
+      if (old db).is_aboard(change_id, id) { not db.is_on_order(change_id) }
+    }
+  }
+
+  berth = reopen(staff, edit db, edit tx, id, seen)
+  dropping_off.from_charter(edit db, edit tx, staff, berth)
+}
+
+fn reopen(staff: Staff, edit db: State, edit tx: Tx, id: Str, seen: Seen<List<Terms>>) -> Berth? {
+  claim if succeeds {
+    state.only_alters(
+      old db,
+      db,
+      old tx,
+      (was, saved) => is_reopened(was, saved) and was.berth?.charter_id == id,
+      (action, was, saved) => action is :took_back and is_reopened(was, saved),
+    )
+  }
+
+  claim if succeeds {
+    every change_id: Text {
+      if (old db).is_aboard(change_id, id) { not db.is_on_order(change_id) }
+    }
+  }
+
+  // The lines for any that then drop off have the manager's name as it was at first.
+  claim account.name_of(db, tx.user_id) == account.name_of(old db, tx.user_id)
+
   aboard = access.manager(staff).shared_charter(db, id)
   updates = aboard.map(taking_back)
   check_as_seen(aboard, seen, db.conditions(tx.now))
   db.put_changes(edit tx, updates)
-  dropping_off.from_charter(edit db, edit tx, staff, aboard[0].change.berth)
+  aboard[0].change.berth
 }
 
 fn check_as_seen(aboard: [Entry], seen: Seen<List<Terms>>, conditions: Conditions) {
@@ -135,6 +226,19 @@ fn check_as_seen(aboard: [Entry], seen: Seen<List<Terms>>, conditions: Condition
 }
 
 fn ordering(entry: Entry, conditions: Conditions) -> Update {
+  claim if succeeds {
+    is_update_of(entry, result)
+      and (entry.change.berth is none
+        or (is_ordered_aboard(entry.change, result.entry.change, conditions)
+          and tells_of_order(result.action, entry.change, result.entry.change)))
+  }
+
+  claim if succeeds {
+    result.entry.change.stage is :ordered(order)
+      and entry.quote(conditions) == order
+      and entry.portion?.part == order.delivery.fee()
+  }
+
   var ordered = copy entry
   ordered.change.order_aboard(conditions, entry.portion)
   part = entry.portion?.part else panic("it has just been ordered at that part")
@@ -142,6 +246,12 @@ fn ordering(entry: Entry, conditions: Conditions) -> Update {
 }
 
 fn taking_back(entry: Entry) -> Update {
+  claim if succeeds {
+    is_update_of(entry, result)
+      and is_reopened(entry.change, result.entry.change)
+      and result.action is :took_back
+  }
+
   var reopened = copy entry
   reopened.change.take_back_order()
   Update { entry: reopened, action: :took_back }
@@ -170,6 +280,15 @@ fn check_is_to_come(day: time.Date, now: Moment) {
 }
 
 fn joining(entry: Entry, wedding_id: Str, berth: Berth, conditions: Conditions) -> Update {
+  claim if succeeds {
+    is_update_of(entry, result)
+      and is_replanned(entry.change, result.entry.change, berth.charter_id, conditions)
+  }
+
+  claim if succeeds {
+    tells_of_berth(result.action, entry.change, result.entry.change)
+  }
+
   if why_not_late(entry, wedding_id, conditions) is some(reason) {
     fail calls.invalid("“{entry.change.request.title}” {reason}, so it can't join this charter.")
   }
@@ -180,8 +299,31 @@ fn joining(entry: Entry, wedding_id: Str, berth: Berth, conditions: Conditions) 
   Update { entry: joined, action: :joined(berth.day) }
 }
 
-fn moving(entry: Entry, from: time.Date, berth: Berth, now: Moment) -> Update {
-  check_day_suits(entry, berth.day, now)
+// A change that's affected by a new plan either joins, leaves or moves to the new day.
+fn replanning(
+  entry: Entry,
+  wedding_id: Str,
+  plan: Plan,
+  berth: Berth,
+  conditions: Conditions,
+) -> Update {
+  spec is_affected = entry.change.berth != berth or not plan.change_ids.has(entry.id)
+  claim if succeeds { is_update_of(entry, result) }
+  claim if succeeds and is_affected {
+    is_replanned(entry.change, result.entry.change, berth.charter_id, conditions)
+      and tells_of_berth(result.action, entry.change, result.entry.change)
+  }
+
+  if entry.change.berth?.charter_id != berth.charter_id {
+    return joining(entry, wedding_id, berth, conditions)
+  }
+
+  from = entry.change.berth?.day else panic("it's on board")
+  entry.change.check_open()
+  if not plan.change_ids.has(entry.id) { return leaving(entry, :taken_off) }
+
+  check_is_to_come(berth.day, conditions.now)
+  check_day_suits(entry, berth.day, conditions.now)
   var moved = copy entry
   moved.change.berth = berth
   Update { entry: moved, action: :moved_boat(from, berth.day) }

@@ -14,7 +14,7 @@ import ../share/money { Price }
 import ../share/planning { Delivery }
 import ../share/shares { Payer }
 import ./account { name_of }
-import ./change { Change, Conditions, Portion, Status, Quote }
+import ./change { Change, Conditions, Portion, Quote, Status }
 import ./change_rules
 import ./history { Action, Event }
 import ./reminders { Notice }
@@ -107,7 +107,18 @@ pub fn State.put_change(edit self, edit tx: saved_state.Tx, entry: Entry, action
 }
 
 pub fn State.put_changes(edit self, edit tx: saved_state.Tx, updates: [Update]) {
-  for update in updates { @put_change(edit tx, update.entry, update.action) }
+  proved require updates.all_distinct(update => update.entry.id)
+  proved require every update in updates {
+    @changes.row(update.entry.id)?.owner == update.entry.wedding_id
+  }
+
+  claim only_updates(updates, old self, self, old tx)
+
+  for done, update in updates {
+    invariant only_updates(updates[..done], old self, self, old tx)
+
+    @put_change(edit tx, update.entry, update.action)
+  }
 }
 
 fn State.record(edit self, edit tx: saved_state.Tx, entry: Entry, action: Action) {
@@ -148,14 +159,26 @@ pub fn State.conditions(self, now: Moment) -> Conditions {
   Conditions { timetable: @sailings.all().to_list(), charter_fee: @charter_fee, now }
 }
 
+// The ids of a shared charter's changes, oldest first.
+pub fn State.ids_aboard(self, charter_id: Str) -> List<Text> {
+  claim result.strictly_sorted((a, b) => a < b)
+  claim every id: Text { result.has(id) == @is_aboard(id, charter_id) }
+
+  @changes.all_with_key(it => it.aboard, charter_id).keys()
+}
+
 // The portion of each change on a shared charter, by id. One that's on order has none, since an
 // order keeps its quote. A claim in main.stet says who may call this.
 pub fn State.portions_on(self, charter_id: Str) -> Map<Text, Portion> {
-  rows = @changes.all_with_key(it => it.aboard, charter_id).to_list()
-  aboard = rows.map(row => opened(row.1))
+  spec spec_ids = @ids_aboard(charter_id)
+  claim result.size == 0
+    or spec_ids.sum(id => result.get(id)?.part.units else 0) == @charter_fee.units
+
+  ids = @ids_aboard(charter_id)
+  aboard = ids.map(id => opened(@changes.get(id) else panic("it's in the index")))
   if aboard.any(saved => saved.stage is not :open) { return Map() }
   portions = change.portions(aboard, @charter_fee)
-  Map.of(List.filled_by(rows.size, i => (copy rows[i].0, portions[i])), pair => pair)
+  Map.of(List.filled_by(ids.size, i => (copy ids[i], portions[i])), pair => pair)
 }
 
 pub fn State.portion_of(self, change_id: Str) -> Portion? {
@@ -303,14 +326,22 @@ pub State is saved_state.Stored {
       tx.keeps_rule("history is never rewritten", events.all_old_rows(before.events, _ => false))
     proved require kept_history
 
-    is_recorded = changes.all_changes(before.changes, (id, earlier, stored) => {
-      due = change_rules.lines_due(earlier.map(opened), opened(stored else return false))
-      events.count_under(id) == before.events.count_under(id) + due
+    is_recorded = changes.all_changes(before.changes, (id, earlier, saved) => {
+      events.count_under(id) == before.events.count_under(id) + 1
+        or change_rules.needs_two_lines(earlier.map(opened), saved.map(opened))
     })
 
     kept_recorded =
       tx.keeps_rule("each action on a change adds one line to its history", is_recorded)
     proved require kept_recorded
+
+    has_both_lines = changes.all_changes(before.changes, (id, earlier, saved) => {
+      not change_rules.needs_two_lines(earlier.map(opened), saved.map(opened))
+        or events.count_under(id) == before.events.count_under(id) + 2
+    })
+
+    kept_both = tx.keeps_rule("dropping off a shared charter adds one line more", has_both_lines)
+    proved require kept_both
 
     is_truthful = events.all_changes(before.events, (key, _, saved) => {
       stored = saved else return true
@@ -324,6 +355,11 @@ pub State is saved_state.Stored {
 
     kept_truthful = tx.keeps_rule("a new line of history says who did what, and when", is_truthful)
     proved require kept_truthful
+
+    // `invariants` tests this too, of the charters that were touched.
+    if not tx.skips_proof {
+      proved require if before.is_all_or_none() { after.is_all_or_none() }
+    }
   }
 
   // These are true of all the rows. They run after every change too, and a new release tests them
@@ -368,18 +404,18 @@ pub State is saved_state.Stored {
     kept_family = checks.keeps_rule("every payer belongs to the wedding", are_family)
     proved require kept_family
 
-    for charter_id in charters_touched(before, after) {
-      rows = changes.all_with_key(it => it.aboard, charter_id).values()
-      aboard = rows.map(opened)
-      checks.guard_rule(
-        "a shared charter is ordered whole or not at all, and its parts total one fee",
-        change_rules.is_ordered_whole(aboard),
-      )
-      checks.guard_rule(
-        "a shared charter brings two or more changes of one wedding, on a day that suits them all",
-        change_rules.is_one_boat(aboard) and rows.all(row => row.owner == rows[0].owner),
-      )
-    }
+    touched = charters_touched(before, after)
+    checks.guard_rule(
+      "a shared charter is ordered whole or not at all, and its parts total one fee",
+      touched.all(rows => change_rules.is_ordered_whole(rows.map(opened))),
+    )
+    checks.guard_rule(
+      "a shared charter brings two or more changes of one wedding, on a day that suits them all",
+      touched.all(
+        rows => change_rules.is_one_boat(rows.map(opened))
+          and rows.all(row => row.owner == rows[0].owner)
+      ),
+    )
 
     // A start has tested every row by now, but its proof can only follow a plain walk.
     starts_sound = before.changes.size() > 0 or after.are_all_sound()
@@ -400,8 +436,8 @@ fn all_edits(before: State, after: State, rule: fn(Change?, Change) -> Bool) -> 
   })
 }
 
-// The shared charters that any added or edited change is on, or has just left.
-fn charters_touched(before: State, after: State) -> Set<Text> {
+// The rows of each shared charter that an added or edited change is on, or has just left.
+fn charters_touched(before: State, after: State) -> List<List<Private<Change>>> {
   var ids = Set<Text>()
   _ = all_edits(before, after, (earlier, saved) => {
     if earlier?.berth is some(berth) { ids.add(berth.charter_id) }
@@ -409,7 +445,7 @@ fn charters_touched(before: State, after: State) -> Set<Text> {
     true
   })
 
-  ids
+  ids.keys().map(id => after.changes.all_with_key(it => it.aboard, id).values())
 }
 
 fn tells_what_happened(line: Event, change_id: Str, before: State, after: State) -> Bool {

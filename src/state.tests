@@ -491,5 +491,5 @@ test "a shared charter's lines of history are true, and leaving has one of its o
   expect broken_by_saving_both(with_twin(was, was), saved, honest) == ""
   expect broken_by_saving_both(with_twin(was, was), saved, false_line) == truthful
   expect broken_by_saving_both(with_twin(ordered, ordered), alone, :took_back)
-    .contains("adds one line")
+    == "dropping off a shared charter adds one line more"
 }

@@ -17,6 +17,17 @@ pub spec fn State.has_saved(self, entry: Entry) -> Bool {
     and identical(@saved_change(entry.id), some(entry.change))
 }
 
+pub spec fn State.is_aboard(self, id: Str, charter_id: Str) -> Bool {
+  @saved_change(id) is some(saved) and saved.berth is some(berth) and berth.charter_id == charter_id
+}
+
+// Whether it comes with its own portion of the shared charter that it's on, or else with none.
+pub spec fn State.has_portion(self, entry: Entry) -> Bool {
+  berth = entry.change.berth else return entry.portion is none
+  @portions_on(berth.charter_id) returns _
+    and entry.portion == @portions_on(berth.charter_id).get(entry.id)
+}
+
 // What `State.invariants` keeps true of every change.
 pub spec fn State.is_valid(self) -> Bool {
   every id: Text {
@@ -24,7 +35,24 @@ pub spec fn State.is_valid(self) -> Bool {
   }
 }
 
-pub proof fn new_state_is_valid() { claim State {}.is_valid() }
+// Whether each shared charter has all of its changes on order by charter, or none on order at all.
+pub spec fn State.is_all_or_none(self) -> Bool {
+  every id: Text {
+    if @saved_change(id) is some(saved)
+        and saved.berth is some(berth)
+        and saved.stage is :ordered(order) {
+      order.delivery is :by_charter(_) and every other: Text {
+        if @is_aboard(other, berth.charter_id) { @is_on_order(other) }
+      }
+    }
+  }
+}
+
+pub spec fn State.is_on_order(self, id: Str) -> Bool {
+  @saved_change(id)?.stage is some(:ordered(_))
+}
+
+pub proof fn new_state_is_valid() { claim State {}.is_valid() and State {}.is_all_or_none() }
 
 // Whether all that has happened since `before` is an edit to one change, and this line in its
 // history.
@@ -33,6 +61,7 @@ pub spec fn only_edits(id: Str, before: State, after: State, line: Event) -> Boo
     and after.changes.differs_only_at(before.changes, id)
     and before.changes.row(id) is some(was)
     and after.changes.row(id)?.owner == was.owner
+    and after.line_count(id) == before.line_count(id) + 1
     and only_adds_line(id, before, after, line)
 }
 
@@ -45,6 +74,121 @@ spec fn only_adds_line(id: Str, before: State, after: State, line: Event) -> Boo
     identical(after.events.row(key), before.events.row(key))
       or (key.0 == id and is_new_line(key, before, after, line))
   }
+}
+
+// Whether all that has happened since `before` is these updates, each with its line of history.
+pub spec fn only_updates(
+  updates: [Update],
+  before: State,
+  after: State,
+  tx: saved_state.Tx,
+) -> Bool {
+  are_saved = every update in updates {
+    after.has_saved(update.entry)
+      and after.line_count(update.entry.id) == before.line_count(update.entry.id) + 1
+  }
+
+  are_changes_kept = every id: Text {
+    identical(after.changes.row(id), before.changes.row(id))
+        and after.line_count(id) == before.line_count(id)
+      or any update in updates { update.entry.id == id }
+  }
+
+  are_lines_kept = every key: (Text, Text) {
+    identical(after.events.row(key), before.events.row(key)) or any update in updates {
+      update.entry.id == key.0 and is_new_line(key, before, after, line_by(tx, update.action))
+    }
+  }
+
+  identical(after, State { ..before, changes: after.changes, events: after.events })
+    and are_saved
+    and are_changes_kept
+    and are_lines_kept
+}
+
+// Whether all that has happened since `before` is that some changes were each altered once, and
+// given one line of history. `is_step` and `is_told` are given each as it was and as it is.
+pub spec fn only_alters(
+  before: State,
+  after: State,
+  tx: saved_state.Tx,
+  is_step: fn(Change, Change) -> Bool,
+  is_told: fn(Action, Change, Change) -> Bool,
+) -> Bool {
+  are_changes_kept = every id: Text {
+    identical(after.changes.row(id), before.changes.row(id))
+        and after.line_count(id) == before.line_count(id)
+      or (before.saved_change(id) is some(was)
+        and after.saved_change(id) is some(saved)
+        and after.changes.row(id)?.owner == before.changes.row(id)?.owner
+        and after.line_count(id) == before.line_count(id) + 1
+        and is_step(was, saved))
+  }
+
+  are_lines_kept = every key: (Text, Text) {
+    identical(after.events.row(key), before.events.row(key))
+      or (after.saved_line(key) is some(line)
+        and is_new_line(key, before, after, line_by(tx, line.action))
+        and before.saved_change(key.0) is some(was)
+        and after.saved_change(key.0) is some(saved)
+        and is_told(line.action, was, saved))
+  }
+
+  identical(after, State { ..before, changes: after.changes, events: after.events })
+    and are_changes_kept
+    and are_lines_kept
+}
+
+// Whether all that has happened since `before` is that some changes left their shared charters.
+pub spec fn only_takes_off(before: State, after: State, tx: saved_state.Tx) -> Bool {
+  only_alters(
+    before,
+    after,
+    tx,
+    is_taken_off,
+    (action, was, saved) => action is :left(_) and is_taken_off(was, saved),
+  )
+}
+
+// This is `only_edits`, followed by `only_takes_off`, which may take off the edited change too.
+pub spec fn only_edits_and_takes_off(id: Str, before: State, after: State, line: Event) -> Bool {
+  are_changes_kept = every other: Text {
+    identical(after.changes.row(other), before.changes.row(other))
+        and after.line_count(other) == before.line_count(other)
+      or (before.saved_change(other) is some(was)
+        and after.saved_change(other) is some(saved)
+        and after.changes.row(other)?.owner == before.changes.row(other)?.owner
+        and (other == id or is_taken_off(was, saved))
+        and after.line_count(other)
+          == before.line_count(other)
+            + (if other == id { 1 } else { 0 })
+            + (if has_left(other, before, after) { 1 } else { 0 }))
+  }
+
+  are_lines_kept = every key: (Text, Text) {
+    identical(after.events.row(key), before.events.row(key))
+      or (key.0 == id and is_new_line(key, before, after, line))
+      or (after.saved_line(key) is some(added)
+        and added.action is :left(_)
+        and is_new_line(key, before, after, Event { ..line, action: added.action })
+        and has_left(key.0, before, after))
+  }
+
+  identical(after, State { ..before, changes: after.changes, events: after.events })
+    and are_changes_kept
+    and are_lines_kept
+}
+
+spec fn has_left(id: Str, before: State, after: State) -> Bool {
+  before.saved_change(id) is some(was)
+    and after.saved_change(id) is some(saved)
+    and was.berth is not none
+    and saved.berth is none
+    and saved.stage is not :ordered(_)
+}
+
+pub spec fn is_taken_off(was: Change, saved: Change) -> Bool {
+  was.berth is not none and was.stage is :open and identical(saved, Change { ..was, berth: none })
 }
 
 // Whether all that has happened since `before` is that some of a sailing's orders were taken back,
