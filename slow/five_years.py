@@ -8,6 +8,7 @@ import datetime, http.client, json, os, pathlib, socket, subprocess, tempfile, t
 PROGRAM = os.environ.get("PROGRAM", pathlib.Path(__file__).parent.parent / "tmp/main")
 SAILINGS, WEDDINGS, GUESTS_EACH = 1500, 500, 8
 WEDDINGS_TO_COME, CHANGES_EACH, PAYERS_EACH = 50, 8, 4
+CHANGES_ON_ONE_CHARTER = 200
 SWEEP_SECONDS, SLOWEST_SECONDS = 300, 1.0
 ADMIN = {"email": "admin@example.com", "password": "only-for-this-script"}
 
@@ -56,6 +57,25 @@ def fill(manager):
                     "payers": [{"id": it["id"], "parts": 1} for it in family[:PAYERS_EACH]]})
 
 
+def share_a_charter(manager):
+    # No sailing carries food. The manager pays, so as to be able to approve.
+    wedding_id = manager.call("weddings/add", wedding={"couple": "E & F", "day": day(20)})
+    manager.call("family/add", wedding_id=wedding_id, name="Admin", email=ADMIN["email"],
+                 guest={"place": "relative", "relation": ""})
+    payer = {"id": manager.call("family/list", wedding_id=wedding_id)[0]["id"], "parts": 1}
+    ids = [manager.call("changes/enter", wedding_id=wedding_id, request={
+        "title": "Kava", "notes": "", "cost": cost, "payers": [payer],
+        "need": {"cargo": "food", "needed_by": day(19)}}) for cost in range(CHANGES_ON_ONE_CHARTER)]
+    charter_id = manager.call("shared_charters/make", wedding_id=wedding_id,
+                              plan={"day": day(19), "change_ids": ids})
+    for change in manager.call("shared_charters/one", id=charter_id):
+        manager.call("answers/approve", seen=change["ask"])
+    for decision in ["place", "take_back"]:
+        aboard = manager.call("shared_charters/one", id=charter_id)
+        manager.call(f"shared_charters/{decision}", id=charter_id,
+                     seen=[change["terms"] for change in aboard])
+
+
 def wait_until_listening(port):
     for _ in range(100):
         try:
@@ -69,8 +89,9 @@ def check(port, log):
     manager = Manager(port)
     manager.call("account/sign_in", **ADMIN)
     fill(manager)
+    share_a_charter(manager)
     for query in ["home/open_changes", "home/my_bills", "absentees/list", "sailings/list",
-                  "weddings/list", "people/list"]:
+                  "chartered/list", "weddings/list", "people/list"]:
         manager.call(query)
 
     # A sweep is one change to the store, so every other write waits for it.
