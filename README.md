@@ -1,6 +1,6 @@
 # Last Boat
 
-A wedding change book for an island resort in Fiji. A manager lists the supply boats and enters each change that a couple want. The app finds the last boat that can bring it, and splits the cost. If no boat can, a change that's needed more than 30 days after today in Fiji waits for a sailing, and one that's needed within 30 days gets a charter fee. Each paying relative approves or declines their own share, and sees their running bill. If a boat is missed, they're asked again, on the page and by mail.
+A wedding change book for an island resort in Fiji. A manager lists the supply boats and enters each change that a couple want. The app finds the last boat that can bring it, and splits the cost. If no boat can, a change that's needed more than 30 days after today in Fiji waits for a sailing, and one that's needed within 30 days gets a charter fee. A manager can put several such changes of one wedding on a shared charter, which divides one fee among them and is ordered whole. Each paying relative approves or declines their own share, and sees their running bill. If a boat is missed, they're asked again, on the page and by mail.
 
     stet build
     SMTP=log ADMIN_EMAIL=you@example.com ADMIN_PASSWORD=… tmp/main    # then open http://127.0.0.1:8080
@@ -15,25 +15,31 @@ Sign in as that admin, list the sailings, and add a wedding and its family. Ever
 - No order is left on a sailing that's canceled, doesn't carry it or arrives at the wrong time.
 - The payers of a change that isn't withdrawn belong to its wedding.
 
+**Checked on each save and at a new release's start.** A shared charter has all of its changes on order or none, and an ordered one's parts total one fee. It has two or more changes, of one wedding, with one day that suits them all. What's proved of this is below.
+
 **Proved of every mutation and job,** and checked again on each save (`State.rules`). These say nothing of what another release saved.
-- Only a payer answers, only for themselves, and only while the change is open and in time. An approval is of exactly the share that they're asked for at that moment.
-- Only an edit clears an answer, and it spares the approval of whoever still pays for the same thing. No answer outlasts an edit to the title, the notes, the kind of cargo or either day.
-- An order is placed on the last sailing that still takes orders, carries it and is in time. It goes by charter, at the resort's fee, only if there's no such sailing and it's needed within 30 days. Nothing is ordered while it's waiting for a sailing, or after the day that it's needed. Turning Fiji's clock into a day or a deadline is only tested.
+- Only a payer answers, only for themselves, and only while the change is open and in time. An approval is of exactly the share that they're asked for at that moment, which on a shared charter is their share of that change's part.
+- Only an edit clears an answer, and it spares the approval of whoever still pays for the same thing. The one exception is that joining a shared charter clears a change's refusals. No answer outlasts an edit to the title, the notes, the kind of cargo or either day.
+- An order is placed on the last sailing that still takes orders, carries it and is in time. It goes by charter, at the resort's fee or a part of it on a shared charter, only if there's no such sailing and it's needed within 30 days. Nothing is ordered while it's waiting for a sailing, after the day that it's needed, or after its shared charter's day. Turning Fiji's clock into a day or a deadline is only tested.
+- A change joins a shared charter only while it's open, in time, needs a charter and is on no other, and only for a day that suits it. No refusal outlasts its joining.
+- Nothing leaves a shared charter with some of its changes on order and some not. `State.invariants` checks this one on each save.
 - No sailing is put on a day that has passed, or canceled after its day.
 - An order can only be taken back, and a withdrawal is final. No change or wedding is erased.
-- Each action on a change adds one line to its history, with who acted, when, and what they did, including the amount and the boat. An entry's line keeps the whole request, and an edit's the old and the new. A line keeps the name that each person in it had then. No line is rewritten. Showing those lines, and picking out what an edit changed, are only tested.
-- Only a manager alters the sailings, the fee, the weddings, their families, or anything about a change but its answers.
+- Each action on a change adds one line to its history, with who acted, when, and what they did, including the amount and the boat, or its part of a shared fee. If that action drops it off a shared charter, there's one line more. The reason that's given for leaving is only tested. An entry's line keeps the whole request, and an edit's the old and the new. A line keeps the name that each person in it had then. No line is rewritten. Showing those lines, and picking out what an edit changed, are only tested.
+- Only a manager alters the sailings, the fee, the shared charters, the weddings, their families, or anything about a change but its answers.
 
 **Proved of today's queries and mutations.** A new one needs claims of its own.
 - The saved answer is the one that the payer sent, to the revision that their page sent back, and an approval is of the share that it sent back. A payer who answers what their screen currently shows isn't refused, for their first 50 answers to a change. After those, they still aren't when they're asked, are taking back an approval, or are turning a refusal into an approval after 24 hours with no answer of theirs to that change (src/answers.stet). That a sooner approval is refused, and the time that they're told, are only tested.
 - An open change that nobody has declined is waiting for a sailing just when none can bring it and it's needed more than 30 days ahead. It then has no fee. The day that's shown for its fee to start is only tested.
-- A change is ready just when it's open, in time, has a sailing or a charter and is approved by every payer, and a manager who has seen its current terms can then order it (`Change.status`, `orders.place`).
-- An order isn't taken back, or a change withdrawn, unless its revision and its count of orders are those that the manager's page sent back (src/orders.stet).
+- A change that's on its own is ready just when it's open, in time, has a sailing or a charter and is approved by every payer, and a manager who has seen its current terms can then order it (`Change.status`, `orders.place`).
+- A shared charter's parts always total the resort's fee (`State.portions_on`). Given the costs, each part is less than a cent from its exact proportion, or from an equal part if all are free (share/sharing.stet). Handing it the right costs, and who gets an odd cent, are only tested.
+- Ordering a shared charter orders every change on it, at the figures and the day that the manager's page sent back, and their payers' shares of the fee total the resort's fee exactly. Taking it back leaves none of them on order (src/shared_charters.stet). That a fair order is accepted, that no change is called ready before all on its boat are, and when a change drops off, are only tested.
+- A change's own order isn't taken back, or a change withdrawn, unless its revision and its count of orders are those that the manager's page sent back (src/orders.stet).
 - A bill charges exactly that person's shares of their wedding's orders, which is no more than they approved for them. A wedding's bills total the costs and the fees of its orders (src/bills.stet). The first screen's query leaves out none of someone's bills. A bill's other two figures, approved and asked, are only tested.
-- src/access.stet gives a change, its history, a wedding, its family and a bill to just those whom NOTES.md names. The compiler checks that no query opens a change or its history in any other way. That the queries for weddings and families go through it is only tested.
-- No reply or refusal from the queries for changes, bills and history depends on a change that the user may not see, or on whether there is one (src/privacy.stet). That leaves out timing, the ids of later changes, the mail, and the other queries and the mutations.
+- src/access.stet gives a change, its history, a wedding, its family and a bill to just those whom NOTES.md names. The compiler checks that no query opens a change or its history in any other way, apart from dividing a shared charter's fee. That the queries for weddings and families go through it is only tested.
+- No reply or refusal from the queries for changes, shared charters, bills and history depends on a change that the user may not see, or on whether there is one (src/privacy.stet), except through two facts about a change that they may see: its part of a shared fee, and whether everyone on its boat has agreed. That leaves out timing, the ids of later changes, the mail, and the other queries and the mutations.
 
-**Only tested:** everything on the page, the mail, accounts and email addresses, telling only managers of a payer who can't sign in, and that the other mutations accept a fair request. src/model.tests compares the server with a plain model through generated steps. src/privacy.tests varies other people's answers, orders, bills, accounts and weddings, and compares what the queries and mutations send to a guest. The tests also cover stale screens, requests that arrive late, the limit on a payer's answers, people acting at once, lost replies, crashes and generated requests. src/reminders.tests checks everyone's last mail after generated steps, and src/history.tests reads the history back after generated edits and renamings.
+**Only tested:** everything on the page, including the desk's offers to share a boat and the timetable's charters, the mail, accounts and email addresses, telling only managers of a payer who can't sign in, and that the other mutations accept a fair request. src/model.tests compares the server with a plain model through generated steps, with and without shared charters. src/privacy.tests varies other people's answers, orders, bills, accounts and weddings, and compares what the queries and mutations send to a guest. The tests also cover stale screens, requests that arrive late, the limit on a payer's answers, people acting at once, lost replies, crashes and generated requests. src/reminders.tests checks everyone's last mail after generated steps, and src/history.tests reads the history back after generated edits and renamings.
 
 The proofs are about calls that return, so they don't rule out a panic. They take on trust the store's own code, and that sign-in finds the right person.
 
@@ -45,9 +51,9 @@ The proofs are about calls that return, so they don't rule out a panic. They tak
     slow/five_years.py  # times the built server with five busy years of data
     stet accept         # records the saved types, after they change
 
-Start with src/change.stet, which is the life of a change, and then src/state.stet and src/access.stet. src/state_specs.stet, src/bill_proofs.stet and src/privacy.stet are only for the proofs. share/ has the planning and the splitting, and site/src/ has the screens. src/resort.tests has the cast of the tests' scenes.
+Start with src/change.stet, which is the life of a change, and then src/state.stet and src/access.stet. A shared charter is just the changes that have a `Berth` on it, and src/shared_charters.stet and src/dropping_off.stet alter those. src/state_specs.stet, src/shared_charter_specs.stet, src/bill_proofs.stet and src/privacy.stet are only for the proofs. share/ has the planning and the splitting, and site/src/ has the screens. src/resort.tests and src/late_changes.tests have the cast of the tests' scenes.
 
-The page uses Stet's look, data_table, dialog, toasts, tabs, menus, MultiSelect, avatars and icons. The timetable is cards and not a data_table, since each sailing holds a list of its own. The order desk, a family and a bill's items are the look's plain lists, since they have no columns to sort.
+The page uses Stet's look, data_table, dialog, toasts, tabs, menus, MultiSelect, avatars and icons. The timetable is cards and not a data_table, since each boat holds a list of its own. The order desk, a shared charter's load, a family and a bill's items are the look's plain lists, since they have no columns to sort. A shared charter's changes are ticked, and not picked in a MultiSelect, so that the cost and days of each can be compared.
 
 ## Putting it online
 Stet's pages are experimental.
