@@ -1,7 +1,7 @@
 # Notes
 
 ## Open questions for the owner
-None.
+- **Should moving a wedding take back its orders, so that those changes move too?** The ticket moves every change that isn't withdrawn, but an order isn't altered (rule 6), and nobody is charged for days that they haven't approved (rule 5). So today an ordered change keeps its days, its boat and its charges, and the form names it. A manager who wants it moved takes the order back first. The app doesn't do that by itself, since the supplier already has the order.
 
 ## Rules that must always hold
 
@@ -33,6 +33,10 @@ None.
 | A manager | Every wedding, the timetable, people's email addresses, and who is disabled or only invited | All of rule 12, and invites and disables guests |
 | An admin | The same | The same, and gives out roles |
 
+### Moving a wedding
+15. A change that moves with its wedding goes by exactly as many days, and only once, even if the save is sent twice.
+16. A refused save moves nothing, and no save moves another wedding's changes.
+
 ## Other rules that a user would notice
 - Amounts are Fiji dollars, up to 1,000,000 for a cost or a fee. The charter fee starts at 850.
 - Dates and deadlines are in Fiji time, taken as UTC+12 all year. Orders close at the deadline itself. On pages and in mail, a date outside the current year in Fiji has its year.
@@ -50,7 +54,7 @@ None.
 - An approval stands while neither its part of the cost nor its part of the fee goes up. Editing a change's title, notes, kind of cargo or day needed clears every answer, and so does adding, changing or removing its first day. The form says so before it's saved. Any other edit clears only the refusals, and the answers of those who no longer pay.
 - If a fee that someone approved goes away and then comes back, their approval still covers it, so they aren't asked a second time.
 - A change may be needed after the wedding. The form, the change's page and the request to answer, on the first screen and by mail, then say how many days after.
-- Once the day that it's needed has passed, a change can't be answered or ordered until a manager moves that day. Moving a wedding doesn't move its changes, and asks nobody again.
+- Once the day that it's needed has passed, a change can't be answered or ordered until a manager moves that day.
 - A withdrawn change can't be brought back.
 - A sailing can't be edited so that it fails an order that's on it. Nor can it be added on, or moved to, a day that has passed, or be canceled after the day that it arrives.
 - Within five minutes, a payer is mailed when their answer is needed, and the managers when a change is ready or declined. Whoever hasn't acted is mailed again a day before the deadline, and once more whenever that last day's deadline moves.
@@ -62,6 +66,15 @@ None.
 - Payments aren't recorded. A bill lists what has been charged, and is settled outside the app.
 - Everyone who may see a change may read its whole history, with earlier amounts, earlier payers and reasons for declining.
 - A line of history has everyone's name as it was then, with today's added if it differs, as in "Sue, now Susana, approved". An entry's line gives the title, notes, cargo, both days, cost, payers and parts. An edit's line gives each of those that changed, old and new, and no others. A line that an earlier release saved has only today's name, and at most a title and a cost.
+
+### Moving a wedding's changes
+- Once a wedding's day is altered, its form has a box, "Move its changes too", if there's a change to move. It starts ticked, and says how many will move and by how many days. Unticked, only the wedding moves, and nobody is asked again.
+- Ticked, every change that's neither ordered nor withdrawn moves, even one whose day has passed. Its day needed and any first day move, and nothing else that was entered. The form names the ordered changes, which keep their days.
+- A move is an edit of each change, under the manager's name. So it clears every answer, as the form says, its line of history gives the old and new days, and the change is planned again.
+- A shared charter keeps its day. Once all the changes have moved, any that no longer suits it drops off.
+- The save is refused if a change would then be needed on a day that has passed in Fiji, or have a day outside the years 0 to 9999. The refusal names the earliest entered of those.
+- It's refused if someone else has moved the wedding since the form was opened. The manager can then check it and save again, which counts the days from where the wedding now is. So if both chose the same day, nothing more moves.
+- A save from a page that's out of date, or that's held up on the way, is refused if the changes to move are no longer the ones that the page had, or one has been edited or moved since, even if that was then undone.
 
 ### Shared charters
 - A manager makes one from two or more open changes of one wedding. Each has to need a charter, be in time and be on no other shared one. The boat's day is today or later, no later than any day needed, and no earlier than any first day. The form suggests the latest such day, and previews everyone's shares. A refusal names the change at fault.
