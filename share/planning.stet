@@ -13,6 +13,13 @@ pub data Need { cargo: Cargo, needed_by: time.Date, not_before: time.Date? = non
   where (not_before else needed_by) <= needed_by,
     "The first day can't be after the day it's needed."
 
+// A negative number of days moves it earlier. Returns none if either day would leave the calendar.
+pub fn Need.moved_by(self, days: Int) -> Need? {
+  var not_before: time.Date? = none
+  if @not_before is some(first_day) { not_before = try first_day.plus_days(days) }
+  Need { ..self, needed_by: try @needed_by.plus_days(days), not_before }
+}
+
 // Such a day is allowed, as for a farewell brunch, but nobody should agree to it unawares.
 pub fn after_wedding_text(needed_by: time.Date, wedding_day: time.Date) -> Text? {
   days = time.days_between(wedding_day, needed_by)

@@ -50,3 +50,13 @@ test "a change waits for a sailing until the day that its fee is said to start" 
   expect plan_among([], need, midnight - 1ms) == :no_boat_yet
   expect plan_among([], need, midnight) == :by_charter(850)
 }
+
+test "both days move together, over a leap day too, unless one would leave the calendar" {
+  need = Need { ..flowers_by(19), not_before: march(17) }
+  expect need.moved_by(-3) == Need { ..flowers_by(16), not_before: march(14) }
+  expect need.moved_by(348)
+    == Need { ..need, needed_by: day_of("2028-03-01"), not_before: day_of("2028-02-28") }
+  expect flowers_by(19).moved_by(7) == flowers_by(26)
+  expect Need { ..need, needed_by: day_of("9999-12-31") }.moved_by(1) is none
+  expect Need { ..need, not_before: day_of("0000-01-01") }.moved_by(-1) is none
+}

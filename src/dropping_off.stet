@@ -18,6 +18,11 @@ pub fn from_charter(edit db: State, edit tx: Tx, staff: Staff, berth: Berth?) {
   db.put_changes(edit tx, updates)
 }
 
+pub fn from_charters_of(edit db: State, edit tx: Tx, staff: Staff, wedding_id: Str) {
+  updates = departures(access.manager(staff).changes_in(db, wedding_id), db.conditions(tx.now))
+  db.put_changes(edit tx, updates)
+}
+
 pub fn from_every_charter(edit db: State, edit tx: Tx, staff: Staff) {
   claim state.only_takes_off(old db, db, old tx)
 

@@ -1,5 +1,6 @@
 // The cast of most scenes. Ana and Tom marry on 20 March, and Mere, Raj and Sue help to pay.
 import calls { Edit, Seen }
+import time
 import server/scenarios { TestClient, anonymous, checkpoint }
 import ../share/boats { sailing }
 import ../share/fiji_time { march }
@@ -107,6 +108,21 @@ pub fn Resort.withdraw(self, id: Str) {
 pub fn Resort.cancel_sailing(self, id: Str) {
   listed = @manager.send(Server.sailings.list()).first_where(it => it.id == id)
   @manager.send(Server.sailings.cancel(Seen.of(listed else panic("not listed"))))
+}
+
+pub fn Resort.wedding(self) -> Wedding { @manager.send(Server.weddings.one(@wedding_id)).wedding }
+
+// What the form would send now, with its box ticked or not.
+pub fn Resort.move_call(self, day: time.Date, is_ticked: Bool = true) -> calls.ExportCall<Wedding> {
+  open = @manager.send(Server.changes.list(@wedding_id))
+    .filter(it => it.terms.status is not :ordered | :withdrawn)
+  revisions = Map.of(open, it => (copy it.id, it.terms.revision))
+  edited = Edit.of(@wedding(), Wedding { ..@wedding(), day })
+  Server.weddings.update(@wedding_id, edited, Seen.of(if is_ticked { some(revisions) } else { none }))
+}
+
+pub fn Resort.move_to(self, day: time.Date, is_ticked: Bool = true) {
+  _ = @manager.send(@move_call(day, is_ticked))
 }
 
 pub fn Actor.ask(self, id: Str) -> Ask {

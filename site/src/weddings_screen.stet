@@ -1,4 +1,5 @@
 // The weddings that someone may open.
+import calls { Seen }
 import editing { Draft }
 import icons { Icon }
 import locale
@@ -78,7 +79,7 @@ pub view EditWeddingDialog(listed: ListedWedding, on.close) {
       edits={edit @draft}
       key={listed.id}
       on.submit={
-        await Server.weddings.update(listed.id, form)
+        await Server.weddings.update(listed.id, form, changes_to_move: Seen.of(none))
         on.close()
       }
     >
