@@ -71,9 +71,9 @@ fn Resort.boat_of(self, id: Str) -> Text {
 
 fn Resort.lines(self, id: Str) -> List<ShownEvent> { @manager.send(Server.history.list(id)) }
 
-// All that a manager is shown of each of these, apart from the wedding's own day.
+// All that a manager is shown of each of these, apart from the wedding's own names and day.
 fn Resort.records(self, ids: [Text]) -> List<(ShownChange, List<ShownEvent>)> {
-  ids.map(id => (ShownChange { ..@shown(id), wedding_day: march(1) }, @lines(id)))
+  ids.map(id => (ShownChange { ..@shown(id), couple: "", wedding_day: march(1) }, @lines(id)))
 }
 
 pub fn Booked.records(self) -> List<(ShownChange, List<ShownEvent>)> {

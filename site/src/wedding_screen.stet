@@ -9,10 +9,10 @@ import ../../src/family
 import ../../src/weddings
 import ./bills_panel { BillsPanel }
 import ./changes_panel { ChangesPanel }
+import ./edit_wedding_dialog { EditWeddingDialog }
 import ./family_panel { FamilyPanel }
 import ./layout { Shell }
 import ./offers { is_late }
-import ./weddings_screen { EditWeddingDialog }
 
 table Section | label: Str {
   changes     | "Changes"
@@ -45,7 +45,7 @@ view WeddingScreen(id: Text, edit section: Section = :changes) at "/weddings/{id
     }
   </header>
   if @is_editing {
-    <EditWeddingDialog listed={@listed} on.close={@is_editing = false}/>
+    <EditWeddingDialog key={id} listed={@listed} book={@book} on.close={@is_editing = false}/>
   }
 
   <tabs.Tabs

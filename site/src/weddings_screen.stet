@@ -1,5 +1,4 @@
 // The weddings that someone may open.
-import calls { Seen }
 import editing { Draft }
 import icons { Icon }
 import locale
@@ -71,27 +70,7 @@ view NewWeddingDialog(on.close) {
   </Dialog>
 }
 
-pub view EditWeddingDialog(listed: ListedWedding, on.close) {
-  var draft = Draft.of(listed.wedding)
-
-  <Dialog aria-label="Edit the wedding" on.close={on.close()}>
-    <form
-      edits={edit @draft}
-      key={listed.id}
-      on.submit={
-        await Server.weddings.update(listed.id, form, changes_to_move: Seen.of(none))
-        on.close()
-      }
-    >
-      <h2>"Edit the wedding"</h2>
-      <WeddingFields wedding={edit @draft}/>
-      <p class="muted">"If you move the day, check when each change is needed too."</p>
-      <FormButtons save="Save" on.cancel={on.close()}/>
-    </form>
-  </Dialog>
-}
-
-view WeddingFields(edit wedding: Draft<Wedding>) {
+pub view WeddingFields(edit wedding: Draft<Wedding>) {
   <Field label="Couple" placeholder="Ana & Tom" value={edit @wedding.couple} required autofocus/>
   <Field label="Wedding day" type="date" value={edit @wedding.day} required/>
 }

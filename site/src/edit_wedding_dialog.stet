@@ -1,0 +1,78 @@
+// Where a manager edits a wedding, and may move its changes along with its day.
+import calls { Edit, Seen }
+import editing { Draft }
+import time
+import widgets/dialog { Dialog }
+import ../../src/shown { ShownChange }
+import ../../src/weddings { ListedWedding, Wedding }
+import ./dates { day_text }
+import ./parts { FormButtons }
+import ./weddings_screen { WeddingFields }
+
+// `book` has the wedding's changes, newest first.
+pub view EditWeddingDialog(listed: ListedWedding, book: [ShownChange], on.close) {
+  var draft = Draft.of(listed.wedding)
+  var is_ticked = true
+  var known_day = listed.wedding.day
+  live days = time.days_between(listed.wedding.day, @draft.day.value() else listed.wedding.day)
+  live open = book.filter(change => change.terms.status is not :ordered | :withdrawn)
+  live orders = book.filter(change => change.terms.status is :ordered).reversed()
+  live may_move = @days != 0 and not @open.is_empty()
+
+  // The form itself only stops for someone else's move if that came after the typing began.
+  fn save(edited: Edit<Wedding>, is_day_news: Bool) {
+    is_moving = @may_move and @is_ticked
+    if is_moving and is_day_news {
+      fail calls.invalid(
+        "That wasn't saved, because someone else has moved the wedding to {day_text(@known_day)}. Please check it and try again."
+      )
+    }
+
+    revisions = Map.of(@open, change => (copy change.id, change.terms.revision))
+    changes_to_move = Seen.of(if is_moving { some(revisions) } else { none })
+    await Server.weddings.update(listed.id, edited, changes_to_move)
+  }
+
+  <Dialog aria-label="Edit the wedding" on.close={on.close()}>
+    <form
+      edits={edit @draft}
+      key={listed.id}
+      on.submit={
+        is_day_news = @known_day != listed.wedding.day
+
+        // A press that's stopped by a field that doesn't fit tells them nothing of the move.
+        if @draft.value() is not none { @known_day = listed.wedding.day }
+        await save(form, is_day_news: is_day_news)
+        on.close()
+      }
+    >
+      <h2>"Edit the wedding"</h2>
+      <WeddingFields wedding={edit @draft}/>
+      if @may_move {
+        <label><input type="checkbox" checked={edit @is_ticked}/> "Move its changes too"</label>
+        <p class="muted" role="status">
+          if @is_ticked {
+            {move_text(@open.size, @days)}
+          } else {
+            "Only the wedding will move, so check when each change is needed."
+          }
+        </p>
+      }
+      if @days != 0 and not @orders.is_empty() {
+        <p class="alert warning">{orders_text(@orders)}</p>
+      }
+      <FormButtons save="Save" on.cancel={on.close()}/>
+    </form>
+  </Dialog>
+}
+
+fn move_text(count: Int, days: Int) -> Text {
+  how_far = days.abs().with_noun("day", "days")
+  which_way = if days > 0 { "later" } else { "earlier" }
+  "{count.with_noun("change", "changes")} will move {how_far} {which_way}. Moving a change clears its answers, so its payers are asked again."
+}
+
+fn orders_text(orders: [ShownChange]) -> Text {
+  titles = orders.map(change => Text("“{change.request.title}”")).join(", ")
+  "What's ordered keeps its days: {titles}. To move an order too, take it back first."
+}
