@@ -10,7 +10,7 @@ import ./change { Request, orchids }
 import ./family { Guest }
 import ./main { play }
 import ./people { invited }
-import ./resort { add_guest, evenly, open_resort }
+import ./resort { add_guest, evenly, move_call, open_resort }
 import ./weddings { Wedding }
 import ./changes
 import ./sailings
@@ -95,6 +95,10 @@ fn set_up_users(name: Str) -> Customer {
     seen = Seen.of(admin.send(Server.shared_charters.one(charter_id)).map(it => it.terms))
     if is_ordered { admin.send(Server.shared_charters.place(charter_id, seen)) }
   }
+
+  // Moving the first wedding would clear the approvals above.
+  other_id = admin.send(Server.weddings.add(Wedding { couple: "{name} & Tom", day: march(25) }))
+  _ = admin.send(move_call(admin, other_id, march(26)))
 
   Customer {
     people: [bride.client],

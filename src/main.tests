@@ -64,10 +64,12 @@ fn busy_wedding(name: Str) -> Customer {
   fee = manager.send(Server.sailings.charter_fee())
   _ = manager.send(Server.sailings.set_charter_fee(Edit.of(fee, fee + 10)))
   share_charters(manager, wedding_id, bride)
+  bride.approve(again)  // Moving the wedding cleared her approval.
   Customer { people: [manager, bride.client] }
 }
 
-// One is made, moved and broken up. Another is ordered and taken back, and left ready.
+// One is made and moved, stays put while the wedding moves, and is broken up. Another is ordered
+// and taken back, and left ready.
 fn share_charters(manager: scenarios.TestClient, wedding_id: Str, bride: resort.Actor) {
   ice = evenly("Ice", 10, [bride], needed_by: 5)
   change_ids = List.filled_by(3, _ => manager.send(Server.changes.enter(wedding_id, ice)))
@@ -78,6 +80,7 @@ fn share_charters(manager: scenarios.TestClient, wedding_id: Str, bride: resort.
     day: march(4),
   })))
 
+  _ = manager.send(resort.move_call(manager, wedding_id, march(21)))
   manager.send(Server.shared_charters.break_up(first, seen_aboard(manager, first)))
 
   second = manager.send(Server.shared_charters.make(wedding_id, plan))

@@ -61,8 +61,12 @@ table Split.payers(self) -> List<(Person, Int)> {
 
 data Wish { is_roses: Bool, cost: Cost, due: Due, split: Split, wont_keep: Bool = false }
 
-fn Wish.first_day(self) -> Int? {
-  if @wont_keep { @due.day - 1 } else { none }
+table Shift    | days: Int {
+  much_earlier | -3
+  earlier      | -1
+  not_at_all   | 0
+  later        | 1
+  much_later   | 14
 }
 
 type Which = first | second | newest
@@ -73,6 +77,7 @@ type Step =
   | revise(Which, Wish)
   | reprice(Which, Cost)
   | move(Which, Due, wont_keep: Bool)
+  | move_wedding(Shift, is_ticked: Bool)
   | approve(Which, Person)
   | decline(Which, Person)
   | all_approve(Which)
@@ -103,6 +108,7 @@ data Bargain { boat: Boat?, fee: Int }
 data Item {
   id: Text,
   wish: Wish,
+  days_moved: Int = 0,  // with the wedding, since its days were last chosen
   approvals: Map<Person, Amount> = Map(),
   refusals: Set<Person> = Set(),
   order: Bargain? = none,
@@ -111,14 +117,22 @@ data Item {
   actors: List<Text> = ["Admin"],  // who wrote each line of its history
 }
 
+fn Item.needed_by(self) -> Int { @wish.due.day + @days_moved }
+
+fn Item.first_day(self) -> Int? {
+  if @wish.wont_keep { @needed_by() - 1 } else { none }
+}
+
 // It's 9 pm on the 1st, and then always 9 am or 9 pm. Orders close at noon.
 data Book {
   items: List<Item> = [],
   sailings: Map<Boat, Text>,
   charter_days: Map<Text, Int> = Map(),  // by id
   fee: Int = 85_000,
+  wedding_day: Int = 20,
   hour: Int = 24 + 21,
-  decisions: List<Call> = [],  // every answer, order, taking back and withdrawal that was accepted
+  // every answer, order, taking back, withdrawal and move that was accepted
+  decisions: List<Call> = [],
 }
 
 fn Book.today(self) -> Int { @hour / 24 }
@@ -126,10 +140,10 @@ fn Book.today(self) -> Int { @hour / 24 }
 fn Book.bargain(self, item: Item) -> Bargain {
   if item.order is some(placed) { return placed }
   usable = @sailings.keys()
-    .filter(boat => @hour < boat.closes * 24 + 12 and boat.arrives <= item.wish.due.day)
-    .filter(boat => (item.wish.first_day() else 1) <= boat.arrives)
+    .filter(boat => @hour < boat.closes * 24 + 12 and boat.arrives <= item.needed_by())
+    .filter(boat => (item.first_day() else 1) <= boat.arrives)
   boat = usable.max_by(it => it.arrives * 100 + it.closes)
-  is_late = item.wish.due.day <= @today() + 30
+  is_late = item.needed_by() <= @today() + 30
   Bargain { boat, fee: if boat is none and is_late { @part_of_fee(item) } else { 0 } }
 }
 
@@ -153,8 +167,8 @@ fn Book.part_of_fee(self, item: Item) -> Int {
 fn Book.could_come_on(self, item: Item, day: Int) -> Bool {
   not item.is_withdrawn
     and @bargain(item).boat is none
-    and item.wish.due.day <= @today() + 30
-    and (item.wish.first_day() else day) <= day <= item.wish.due.day
+    and item.needed_by() <= @today() + 30
+    and (item.first_day() else day) <= day <= item.needed_by()
 }
 
 // This follows every step, whatever it was.
@@ -201,9 +215,9 @@ fn Book.agrees(self, item: Item, person: Person) -> Bool {
 fn Book.status(self, item: Item) -> Status {
   if item.is_withdrawn { return :withdrawn }
   if item.order is not none { return :ordered }
-  if item.wish.due.day < @today() { return :overdue }
+  if item.needed_by() < @today() { return :overdue }
   if item.refusals.size > 0 { return :declined }
-  if @bargain(item).boat is none and item.wish.due.day > @today() + 30 { return :awaiting_sailing }
+  if @bargain(item).boat is none and item.needed_by() > @today() + 30 { return :awaiting_sailing }
   id = item.charter_id else return if @all_agree(item) { :ready } else { :waiting }
   if @charter_days[id] < @today() { return :awaiting_new_day }
   if not @all_agree(item) { return :waiting }
@@ -249,14 +263,15 @@ fn price(cents: Int) -> Price { money.Fjd.units(cents) }
 
 fn date(day: Int) -> time.Date { march(1).plus_days(day - 1) else panic("that's this year") }
 
-fn Resort.request_for(self, wish: Wish) -> Request {
+fn Resort.request_for(self, wish: Wish, days_moved: Int = 0) -> Request {
+  item = Item { id: "", wish, days_moved }
   Request {
     title: if wish.is_roses { "Roses" } else { "Orchids" },
     notes: "",
     need: Need {
       cargo: :flowers,
-      needed_by: date(wish.due.day),
-      not_before: wish.first_day().map(date),
+      needed_by: date(item.needed_by()),
+      not_before: item.first_day().map(date),
     },
     cost: price(wish.cost.cents),
     payers: wish.split.payers().map(((person, parts)) => Payer { id: @actor(person).id, parts }),
@@ -299,9 +314,13 @@ fn Book.take_step(edit self, resort: Resort, step: Step) {
       expect resort.enter(resort.request_for(wish)) fails e and e.kind is :invalid
     }
     :revise(which, wish) => @revise(resort, which, wish)
-    :reprice(which, cost) => @revise(resort, which, Wish { ..@items[@position(which)].wish, cost })
+    :reprice(which, cost) => {
+      item = copy @items[@position(which)]
+      @revise(resort, which, Wish { ..item.wish, cost }, days_moved: item.days_moved)
+    }
     :move(which, due, wont_keep) =>
       @revise(resort, which, Wish { ..@items[@position(which)].wish, due, wont_keep })
+    :move_wedding(shift, is_ticked) => @move_wedding(resort, shift.days, is_ticked)
     :approve(which, person) => @answer(resort, which, person, true)
     :decline(which, person) => @answer(resort, which, person, false)
     :all_approve(which) => for person in Person.all { @answer(resort, which, person, true) }
@@ -349,18 +368,37 @@ fn Book.pass(edit self, hours: Int) {
   @hour += hours
 }
 
-fn Book.revise(edit self, resort: Resort, which: Which, wish: Wish) {
-  var item = @items[@position(which)]
-  if wish == item.wish { return }
-  is_allowed = @status(item) is not :ordered | :withdrawn and wish.due.day >= @today()
-  if not attempt(is_allowed, () => resort.revise(item.id, resort.request_for(wish))) { return }
+fn Book.revise(edit self, resort: Resort, which: Which, wish: Wish, days_moved: Int = 0) {
+  was = copy @items[@position(which)]
+  var item = Item { ..was, wish, days_moved }
+  request = resort.request_for(wish, days_moved: days_moved)
+  if request == resort.request_for(was.wish, days_moved: was.days_moved) { return }
+  is_allowed = @status(was) is not :ordered | :withdrawn and item.needed_by() >= @today()
+  if not attempt(is_allowed, () => resort.revise(item.id, request)) { return }
 
-  are_days_moved = wish.due != item.wish.due or wish.first_day() != item.wish.first_day()
-  if wish.is_roses != item.wish.is_roses or are_days_moved { item.approvals.clear() }
+  are_days_moved = item.needed_by() != was.needed_by() or item.first_day() != was.first_day()
+  if wish.is_roses != was.wish.is_roses or are_days_moved { item.approvals.clear() }
   item.approvals.retain((person, _) => wish.split.payers().any(it => it.0 == person))
   item.refusals = Set()
-  item.wish = wish
   @save(which, item, "Admin")
+}
+
+fn Book.move_wedding(edit self, resort: Resort, days: Int, is_ticked: Bool) {
+  moving =
+    @items.filter(item => is_ticked and days != 0 and item.order is none and not item.is_withdrawn)
+  is_allowed = moving.all(item => item.needed_by() + days >= @today())
+  call = resort.move_call(date(@wedding_day + days), is_ticked: is_ticked)
+  if not attempt(is_allowed, () => _ = resort.manager.send(call)) { return }
+  if not moving.is_empty() { @decisions.push(resort.manager.new_call(call)) }
+
+  @wedding_day += days
+  for edit item in @items {
+    if not moving.any(it => it.id == item.id) { continue }
+    item.days_moved += days
+    item.approvals.clear()
+    item.refusals = Set()
+    item.actors.push("Admin")
+  }
 }
 
 fn Book.answer(edit self, resort: Resort, which: Which, person: Person, is_yes: Bool) {
@@ -487,6 +525,8 @@ fn Book.save(edit self, which: Which, take item: Item, actor: Str) {
 fn Book.expect_same(self, resort: Resort) {
   for item in @items {
     shown = resort.shown(item.id)
+    expect shown.request == resort.request_for(item.wish, days_moved: item.days_moved)
+    expect shown.wedding_day == date(@wedding_day)
     expect shown.terms.status == @status(item)
     expect shown.terms.berth.map(it => (it.charter_id, it.day))
       == item.charter_id.map(id => (id, date(@charter_days[id])))
@@ -619,4 +659,28 @@ test "the model holds while a change waits for a sailing, gets one, loses it and
     :order(:newest), :cancel_sailing(:flyer), :pass_a_day, :order(:newest), :pass_half_a_day,
     :order(:newest), :all_approve(:newest), :order(:newest),
   ])
+}
+
+test "the model holds while a wedding moves around a shared charter, ordered or not" {
+  compare(
+    sharing_steps() + [
+      :move_wedding(:earlier, true),
+      :everyone_approves,
+      :order_charter,
+      :enter(Wish { is_roses: true, cost: :odd, due: :soon, split: :all_three, wont_keep: true }),
+      :move_wedding(:much_earlier, true),
+      :move_wedding(:later, true),
+      :move_wedding(:earlier, false),
+      :deliver_late,
+      :take_back_charter,
+      :decline(:first, :raj),
+      :reprice(:newest, :cent),
+      :alter_charter(:all, :soon),
+      :move_wedding(:not_at_all, true),
+      :move_wedding(:later, true),
+      :move_wedding(:much_later, true),
+      :withdraw(:second),
+      :move_wedding(:much_later, true),
+    ]
+  )
 }

@@ -112,13 +112,23 @@ pub fn Resort.cancel_sailing(self, id: Str) {
 
 pub fn Resort.wedding(self) -> Wedding { @manager.send(Server.weddings.one(@wedding_id)).wedding }
 
-// What the form would send now, with its box ticked or not.
-pub fn Resort.move_call(self, day: time.Date, is_ticked: Bool = true) -> calls.ExportCall<Wedding> {
-  open = @manager.send(Server.changes.list(@wedding_id))
+// What the wedding's form would send now, with its box ticked or not.
+pub fn move_call(
+  manager: TestClient,
+  wedding_id: Str,
+  day: time.Date,
+  is_ticked: Bool = true,
+) -> calls.ExportCall<Wedding> {
+  was = manager.send(Server.weddings.one(wedding_id)).wedding
+  open = manager.send(Server.changes.list(wedding_id))
     .filter(it => it.terms.status is not :ordered | :withdrawn)
   revisions = Map.of(open, it => (copy it.id, it.terms.revision))
-  edited = Edit.of(@wedding(), Wedding { ..@wedding(), day })
-  Server.weddings.update(@wedding_id, edited, Seen.of(if is_ticked { some(revisions) } else { none }))
+  seen = Seen.of(if is_ticked { some(revisions) } else { none })
+  Server.weddings.update(wedding_id, Edit.of(was, Wedding { ..was, day }), seen)
+}
+
+pub fn Resort.move_call(self, day: time.Date, is_ticked: Bool = true) -> calls.ExportCall<Wedding> {
+  move_call(@manager, @wedding_id, day, is_ticked: is_ticked)
 }
 
 pub fn Resort.move_to(self, day: time.Date, is_ticked: Bool = true) {
