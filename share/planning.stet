@@ -15,9 +15,21 @@ pub data Need { cargo: Cargo, needed_by: time.Date, not_before: time.Date? = non
 
 // A negative number of days moves it earlier. Returns none if either day would leave the calendar.
 pub fn Need.moved_by(self, days: Int) -> Need? {
+  claim if result is some(moved) { is_moved_by(self, moved, days) }
+
   var not_before: time.Date? = none
   if @not_before is some(first_day) { not_before = try first_day.plus_days(days) }
   Need { ..self, needed_by: try @needed_by.plus_days(days), not_before }
+}
+
+pub spec fn is_moved_by(was: Need, moved: Need, days: Int) -> Bool {
+  moved.cargo == was.cargo
+    and moved.needed_by.day_number() == was.needed_by.day_number() + days
+    and match (was.not_before, moved.not_before) {
+      (some(from), some(to)) => to.day_number() == from.day_number() + days
+      (none, none) => true
+      else => false
+    }
 }
 
 // Such a day is allowed, as for a farewell brunch, but nobody should agree to it unawares.

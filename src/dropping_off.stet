@@ -19,6 +19,13 @@ pub fn from_charter(edit db: State, edit tx: Tx, staff: Staff, berth: Berth?) {
 }
 
 pub fn from_charters_of(edit db: State, edit tx: Tx, staff: Staff, wedding_id: Str) {
+  claim succeeds == (db.weddings.row(wedding_id) is not none)
+  claim if succeeds { state.only_takes_off(old db, db, old tx) }
+  claim every id: Text {
+    (old db).changes.row(id)?.owner == wedding_id
+      or identical(db.changes.row(id), (old db).changes.row(id))
+  }
+
   updates = departures(access.manager(staff).changes_in(db, wedding_id), db.conditions(tx.now))
   db.put_changes(edit tx, updates)
 }

@@ -179,6 +179,58 @@ pub spec fn only_edits_and_takes_off(id: Str, before: State, after: State, line:
     and are_lines_kept
 }
 
+// Whether all that has happened to the changes since `before` is that some were moved by `days`,
+// and that some of those then left their shared charters.
+pub spec fn only_moves(days: Int, before: State, after: State, tx: saved_state.Tx) -> Bool {
+  are_changes_kept = every id: Text {
+    identical(after.changes.row(id), before.changes.row(id))
+        and after.line_count(id) == before.line_count(id)
+      or (before.saved_change(id) is some(was)
+        and after.saved_change(id) is some(saved)
+        and after.changes.row(id)?.owner == before.changes.row(id)?.owner
+        and is_moved(was, saved, days)
+        and after.line_count(id)
+          == before.line_count(id) + 1 + (if has_left(id, before, after) { 1 } else { 0 }))
+  }
+
+  are_lines_kept = every key: (Text, Text) {
+    identical(after.events.row(key), before.events.row(key))
+      or (after.saved_line(key) is some(line)
+        and is_new_line(key, before, after, line_by(tx, line.action))
+        and before.saved_change(key.0) is some(was)
+        and after.saved_change(key.0) is some(saved)
+        and (tells_of_move(line.action, was, saved, days)
+          or (line.action is :left(_) and has_left(key.0, before, after))))
+  }
+
+  identical(after, State {
+    ..before,
+    weddings: after.weddings,
+    changes: after.changes,
+    events: after.events,
+  })
+    and are_changes_kept
+    and are_lines_kept
+}
+
+// Whether an open change has had its days moved and its answers cleared, and nothing else but
+// perhaps the loss of its berth.
+pub spec fn is_moved(was: Change, saved: Change, days: Int) -> Bool {
+  Change { request, revision, answers, berth, .. } = saved
+  was.stage is :open
+    and identical(saved, Change { ..was, request, revision, answers, berth })
+    and identical(request, change.Request { ..was.request, need: request.need })
+    and planning.is_moved_by(was.request.need, request.need, days)
+    and request != was.request
+    and revision == was.revision + 1
+    and answers.size == 0
+    and (berth is none or berth == was.berth)
+}
+
+pub spec fn tells_of_move(action: Action, was: Change, saved: Change, days: Int) -> Bool {
+  action == :edited(was.request, saved.request) and is_moved(was, saved, days)
+}
+
 spec fn has_left(id: Str, before: State, after: State) -> Bool {
   before.saved_change(id) is some(was)
     and after.saved_change(id) is some(saved)

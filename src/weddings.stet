@@ -29,7 +29,6 @@ export mutation add(_: Staff, edit db: State, edit tx: Tx, wedding: Wedding) -> 
   id
 }
 
-// `changes_to_move` holds none if only the wedding is to move.
 // allow(mass-assignment): A manager sets every field of a wedding.
 export mutation update(
   staff: Staff,
@@ -37,8 +36,23 @@ export mutation update(
   edit tx: Tx,
   id: Text,
   change: Edit<Wedding>,
+  // allow(unchecked-edit): It holds none if only the wedding is to move.
   changes_to_move: Seen<Revisions?> = Seen.of(none),
 ) -> Wedding {
+  claim if succeeds and (old db).weddings.row(id) is some(earlier) {
+    by = result.day.day_number() - earlier.day.day_number()
+    db.weddings.row(id) == result
+      and db.weddings.differs_only_at((old db).weddings, id)
+      and if changes_to_move.value is none or by == 0 {
+        identical(db, State { ..old db, weddings: db.weddings })
+      } else {
+        state.only_moves(by, old db, db, old tx)
+          and moving.moves_as_seen(id, by, changes_to_move.value, old db, db, tx.now)
+      }
+  }
+
+  claim if succeeds { (old db).weddings.row(id) is not none } else { identical(db, old db) }
+
   was = access.manager(staff).wedding(db, id)
   wedding = change.over(was)
   days = time.days_between(was.day, wedding.day)

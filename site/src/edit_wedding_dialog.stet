@@ -29,6 +29,8 @@ pub view EditWeddingDialog(listed: ListedWedding, book: [ShownChange], on.close)
     }
 
     revisions = Map.of(@open, change => (copy change.id, change.terms.revision))
+
+    // allow(unchecked-edit): The count follows the book, and every open change is meant to move.
     changes_to_move = Seen.of(if is_moving { some(revisions) } else { none })
     await Server.weddings.update(listed.id, edited, changes_to_move)
   }
