@@ -74,6 +74,16 @@ def share_a_charter(manager):
         aboard = manager.call("shared_charters/one", id=charter_id)
         manager.call(f"shared_charters/{decision}", id=charter_id,
                      seen=[change["terms"] for change in aboard])
+    return wedding_id
+
+
+def move_wedding(manager, wedding_id, days_ahead):
+    was = manager.call("weddings/one", id=wedding_id)["wedding"]
+    book = manager.call("changes/list", wedding_id=wedding_id)
+    manager.call("weddings/update", id=wedding_id,
+                 change={"was": was, "now": was | {"day": day(days_ahead)}},
+                 changes_to_move={change["id"]: change["terms"]["revision"] for change in book})
+    return manager.call("changes/list", wedding_id=wedding_id)
 
 
 def wait_until_listening(port):
@@ -89,7 +99,10 @@ def check(port, log):
     manager = Manager(port)
     manager.call("account/sign_in", **ADMIN)
     fill(manager)
-    share_a_charter(manager)
+    wedding_id = share_a_charter(manager)
+    # A day later they all stay on the boat, and two days earlier than that they all drop off.
+    assert all(change["terms"].get("berth") for change in move_wedding(manager, wedding_id, 21))
+    assert not any(change["terms"].get("berth") for change in move_wedding(manager, wedding_id, 19))
     for query in ["home/open_changes", "home/my_bills", "absentees/list", "sailings/list",
                   "chartered/list", "weddings/list", "people/list"]:
         manager.call(query)
