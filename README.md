@@ -1,6 +1,6 @@
 # Last Boat
 
-A wedding change book for an island resort in Fiji. A manager lists the supply boats and enters each change that a couple want. The app finds the last boat that can bring it, and splits the cost. If no boat can, a change that's needed more than 30 days after today in Fiji waits for a sailing, and one that's needed within 30 days gets a charter fee. A manager can put several such changes of one wedding on a shared charter, which divides one fee among them and is ordered whole. Each paying relative approves or declines their own share, and sees their running bill. If a boat is missed, they're asked again, on the page and by mail.
+A wedding change book for an island resort in Fiji. A manager lists the supply boats and enters each change that a couple want. The app finds the last boat that can bring it, and splits the cost. If no boat can, a change that's needed more than 30 days after today in Fiji waits for a sailing, and one that's needed within 30 days gets a charter fee. A manager can put several such changes of one wedding on a shared charter, which divides one fee among them and is ordered whole. Each paying relative approves or declines their own share, and sees their running bill. If a boat is missed, they're asked again, on the page and by mail. When a wedding moves, one tick box moves its open changes by as many days.
 
     stet build
     SMTP=log ADMIN_EMAIL=you@example.com ADMIN_PASSWORD=… tmp/main    # then open http://127.0.0.1:8080
@@ -34,12 +34,13 @@ Sign in as that admin, list the sailings, and add a wedding and its family. Ever
 - A change that's on its own is ready just when it's open, in time, has a sailing or a charter and is approved by every payer, and a manager who has seen its current terms can then order it (`Change.status`, `orders.place`).
 - A shared charter's parts always total the resort's fee (`State.portions_on`). Given the costs, each part is less than a cent from its exact proportion, or from an equal part if all are free (share/sharing.stet). Handing it the right costs, and who gets an odd cent, are only tested.
 - Ordering a shared charter orders every change on it, at the figures and the day that the manager's page sent back, and their payers' shares of the fee total the resort's fee exactly. Taking it back leaves none of them on order (src/shared_charters.stet). That a fair order is accepted, that no change is called ready before all on its boat are, and when a change drops off, are only tested.
+- A save that moves a wedding's changes moves every open one by exactly as many days as the wedding, to a day that hasn't passed, and clears its answers. Nothing else that was entered is altered, and a shared charter keeps its day. No order, withdrawn change or other wedding's change is touched, and a save that's refused or unticked touches no change at all. A change only moves from the revision that the page sent back, and moving raises that, so no save moves it twice (src/weddings.stet, src/moving.stet). That a fair move is accepted, that one is refused after someone else's, and what the form says and sends, are only tested.
 - A change's own order isn't taken back, or a change withdrawn, unless its revision and its count of orders are those that the manager's page sent back (src/orders.stet).
 - A bill charges exactly that person's shares of their wedding's orders, which is no more than they approved for them. A wedding's bills total the costs and the fees of its orders (src/bills.stet). The first screen's query leaves out none of someone's bills. A bill's other two figures, approved and asked, are only tested.
 - src/access.stet gives a change, its history, a wedding, its family and a bill to just those whom NOTES.md names. The compiler checks that no query opens a change or its history in any other way, apart from dividing a shared charter's fee. That the queries for weddings and families go through it is only tested.
 - No reply or refusal from the queries for changes, shared charters, bills and history depends on a change that the user may not see, or on whether there is one (src/privacy.stet), except through two facts about a change that they may see: its part of a shared fee, and whether everyone on its boat has agreed. That leaves out timing, the ids of later changes, the mail, and the other queries and the mutations.
 
-**Only tested:** everything on the page, including the desk's offers to share a boat and the timetable's charters, the mail, accounts and email addresses, telling only managers of a payer who can't sign in, and that the other mutations accept a fair request. src/model.tests compares the server with a plain model through generated steps, with and without shared charters. src/privacy.tests varies other people's answers, orders, bills, accounts and weddings, and compares what the queries and mutations send to a guest. The tests also cover stale screens, requests that arrive late, the limit on a payer's answers, people acting at once, lost replies, crashes and generated requests. src/reminders.tests checks everyone's last mail after generated steps, and src/history.tests reads the history back after generated edits and renamings.
+**Only tested:** everything on the page, including the desk's offers to share a boat and the timetable's charters, the mail, accounts and email addresses, telling only managers of a payer who can't sign in, and that the other mutations accept a fair request. src/model.tests compares the server with a plain model through generated steps, with and without shared charters, and with the wedding moving. src/privacy.tests varies other people's answers, orders, bills, accounts and weddings, and compares what the queries and mutations send to a guest. The tests also cover stale screens, requests that arrive late, the limit on a payer's answers, people acting at once, lost replies, crashes and generated requests. src/reminders.tests checks everyone's last mail after generated steps, and src/history.tests reads the history back after generated edits and renamings.
 
 The proofs are about calls that return, so they don't rule out a panic. They take on trust the store's own code, and that sign-in finds the right person.
 
@@ -51,7 +52,7 @@ The proofs are about calls that return, so they don't rule out a panic. They tak
     slow/five_years.py  # times the built server with five busy years of data
     stet accept         # records the saved types, after they change
 
-Start with src/change.stet, which is the life of a change, and then src/state.stet and src/access.stet. A shared charter is just the changes that have a `Berth` on it, and src/shared_charters.stet and src/dropping_off.stet alter those. src/state_specs.stet, src/shared_charter_specs.stet, src/bill_proofs.stet and src/privacy.stet are only for the proofs. share/ has the planning and the splitting, and site/src/ has the screens. src/resort.tests and src/late_changes.tests have the cast of the tests' scenes.
+Start with src/change.stet, which is the life of a change, and then src/state.stet and src/access.stet. A shared charter is just the changes that have a `Berth` on it, and src/shared_charters.stet and src/dropping_off.stet alter those. src/moving.stet moves a wedding's changes with its day. src/state_specs.stet, src/shared_charter_specs.stet, src/bill_proofs.stet and src/privacy.stet are only for the proofs. share/ has the planning and the splitting, and site/src/ has the screens. src/resort.tests and src/late_changes.tests have the cast of the tests' scenes.
 
 The page uses Stet's look, data_table, dialog, toasts, tabs, menus, MultiSelect, avatars and icons. The timetable is cards and not a data_table, since each boat holds a list of its own. The order desk, a shared charter's load, a family and a bill's items are the look's plain lists, since they have no columns to sort. A shared charter's changes are ticked, and not picked in a MultiSelect, so that the cost and days of each can be compared.
 
