@@ -9,40 +9,51 @@ Sign in as that admin, list the sailings, and add a wedding and its family. Ever
 
 ## What's proved, and what's only tested
 
+A change is *open* until it's ordered or withdrawn, and *in time* until the day that it's needed has passed.
+
 **Proved of every saved change,** whichever mutation or job ran (`State.invariants` in src/state.stet). These are checked again on each save, and a new release won't start on rows that break one.
 - An order's shares total its cost and its charter fee exactly. Each payer's part of either is less than a cent from their exact proportion. Who gets an odd cent is only tested.
 - Every payer of an order has approved at least their part of the cost, and at least their part of the fee.
 - No order is left on a sailing that's canceled, doesn't carry it or arrives at the wrong time.
 - The payers of a change that isn't withdrawn belong to its wedding.
 
-**Checked on each save and at a new release's start.** A shared charter has all of its changes on order or none, and an ordered one's parts total one fee. It has two or more changes, of one wedding, with one day that suits them all. What's proved of this is below.
+**Checked on each save and at a new release's start,** and only proved where the lists below say so. A shared charter has two or more changes, of one wedding, with one day that suits them all. All of them are on order or none is, and an ordered charter's parts total one fee.
 
 **Proved of every mutation and job,** and checked again on each save (`State.rules`). These say nothing of what another release saved.
 - Only a payer answers, only for themselves, and only while the change is open and in time. An approval is of exactly the share that they're asked for at that moment, which on a shared charter is their share of that change's part.
 - Only an edit clears an answer, and it spares the approval of whoever still pays for the same thing. The one exception is that joining a shared charter clears a change's refusals. No answer outlasts an edit to the title, the notes, the kind of cargo or either day.
-- An order is placed on the last sailing that still takes orders, carries it and is in time. It goes by charter, at the resort's fee or a part of it on a shared charter, only if there's no such sailing and it's needed within 30 days. Nothing is ordered while it's waiting for a sailing, after the day that it's needed, or after its shared charter's day. Turning Fiji's clock into a day or a deadline is only tested.
+- An order is placed on the last sailing that still takes orders, carries it and arrives in time. It goes by charter, at the resort's fee or a part of it on a shared charter, only if there's no such sailing and it's needed within 30 days. Nothing is ordered while it's waiting for a sailing, after the day that it's needed, or after its shared charter's day.
 - A change joins a shared charter only while it's open, in time, needs a charter and is on no other, and only for a day that suits it. No refusal outlasts its joining.
-- Nothing leaves a shared charter with some of its changes on order and some not. `State.invariants` checks this one on each save.
+- A shared charter has all of its changes on order, or none.
 - No sailing is put on a day that has passed, or canceled after its day.
 - An order can only be taken back, and a withdrawal is final. No change or wedding is erased.
-- Each action on a change adds one line to its history, with who acted, when, and what they did, including the amount and the boat, or its part of a shared fee. If that action drops it off a shared charter, there's one line more. The reason that's given for leaving is only tested. An entry's line keeps the whole request, and an edit's the old and the new. A line keeps the name that each person in it had then. No line is rewritten. Showing those lines, and picking out what an edit changed, are only tested.
+- Each action on a change adds one line to its history, and one more if it drops the change off a shared charter. No line is rewritten.
+- A line says who acted, when and what they did, with each person's name as it was then. An order's line has the amount, and the boat or its part of a shared fee. An entry's has all that was entered, and an edit's has the old and the new. Showing the lines, picking out what an edit changed, and the reason given for leaving a shared charter are only tested.
 - Only a manager alters the sailings, the fee, the shared charters, the weddings, their families, or anything about a change but its answers.
 
 **Proved of today's queries and mutations.** A new one needs claims of its own.
-- The saved answer is the one that the payer sent, to the revision that their page sent back, and an approval is of the share that it sent back. A payer who answers what their screen currently shows isn't refused, for their first 50 answers to a change. After those, they still aren't when they're asked, are taking back an approval, or are turning a refusal into an approval after 24 hours with no answer of theirs to that change (src/answers.stet). That a sooner approval is refused, and the time that they're told, are only tested.
+- The saved answer is the one that the payer sent. It's refused if the change has been edited since their page read it, and an approval is of the share that their page had (src/answers.stet).
+- While a change is open and in time, a payer's first 50 answers from an up-to-date page are accepted. After those, they can still answer when they're asked, take back an approval, or turn a refusal into an approval 24 hours after their last answer to it. That a sooner approval is refused, and the time that they're told, are only tested.
 - An open change that nobody has declined is waiting for a sailing just when none can bring it and it's needed more than 30 days ahead. It then has no fee. The day that's shown for its fee to start is only tested.
 - A change that's on its own is ready just when it's open, in time, has a sailing or a charter and is approved by every payer, and a manager who has seen its current terms can then order it (`Change.status`, `orders.place`).
-- A shared charter's parts always total the resort's fee (`State.portions_on`). Given the costs, each part is less than a cent from its exact proportion, or from an equal part if all are free (share/sharing.stet). Handing it the right costs, and who gets an odd cent, are only tested.
-- Ordering a shared charter orders every change on it, at the figures and the day that the manager's page sent back, and their payers' shares of the fee total the resort's fee exactly. Taking it back leaves none of them on order (src/shared_charters.stet). That a fair order is accepted, that no change is called ready before all on its boat are, and when a change drops off, are only tested.
-- A save that moves a wedding's changes moves every open one by exactly as many days as the wedding, to a day that hasn't passed, and clears its answers. Nothing else that was entered is altered, and a shared charter keeps its day. No order, withdrawn change or other wedding's change is touched, and a save that's refused or unticked touches no change at all. A change only moves from the revision that the page sent back, and moving raises that, so no save moves it twice (src/weddings.stet, src/moving.stet). That a fair move is accepted, that one is refused after someone else's, and what the form says and sends, are only tested.
-- A change's own order isn't taken back, or a change withdrawn, unless its revision and its count of orders are those that the manager's page sent back (src/orders.stet).
+- When the resort's fee is divided among a shared charter's changes, the parts total it exactly (`State.portions_on`). Each is less than a cent from its proportion of the costs, or from an equal part if all are free (share/sharing.stet). That the fee is divided before the order, that each change is matched with its own cost and part, and who gets an odd cent, are only tested.
+- Ordering a shared charter orders every change on it, and their payers' shares of the fee total the resort's fee at that moment. Each change that the manager saw is ordered at the figures and the day that they saw, but it isn't proved that they saw them all. Taking the charter back leaves none of them on order (src/shared_charters.stet). That a fair order is accepted, that no change is called ready before all on its boat are, and when a change drops off, are only tested.
+- When a wedding is saved with "Move its changes too" ticked, each of its open changes moves by exactly as many days, to a day that hasn't passed, and loses its answers. Nothing else that was entered is altered, a shared charter keeps its day, and a repeat of the save can't move a change again (src/weddings.stet, src/moving.stet). That a fair move is accepted, and that one is refused after someone else's, are only tested.
+- Saving a wedding never touches an order, a withdrawn change or another wedding's change. If it's refused or unticked, it touches no change at all. A form that had no change to move counts as unticked, even if there's one by the time that it's saved (bug 2 in [REVIEWS.md](REVIEWS.md)).
+- Withdrawing a change, or taking back its own order, is refused if it has been edited or ordered since the manager's page read it (src/orders.stet). Canceling a sailing or taking back a shared charter also takes back orders, and refusing those from an out-of-date page is only tested.
 - A bill charges exactly that person's shares of their wedding's orders, which is no more than they approved for them. A wedding's bills total the costs and the fees of its orders (src/bills.stet). The first screen's query leaves out none of someone's bills. A bill's other two figures, approved and asked, are only tested.
 - src/access.stet gives a change, its history, a wedding, its family and a bill to just those whom NOTES.md names. The compiler checks that no query opens a change or its history in any other way, apart from dividing a shared charter's fee. That the queries for weddings and families go through it is only tested.
-- No reply or refusal from the queries for changes, shared charters, bills and history depends on a change that the user may not see, or on whether there is one (src/privacy.stet), except through two facts about a change that they may see: its part of a shared fee, and whether everyone on its boat has agreed. That leaves out timing, the ids of later changes, the mail, and the other queries and the mutations.
+- The queries for changes, shared charters, bills and history tell nobody about a change that they may not see, or even that there is one (src/privacy.stet). The exception is on a shared charter, where a payer learns whether everyone on board has agreed, and their own change's part of the fee, from which they can work out what the rest cost in all. The proof doesn't cover timing, the ids of later changes, the mail, the other queries or the mutations.
 
-**Only tested:** everything on the page, including the desk's offers to share a boat and the timetable's charters, the mail, accounts and email addresses, telling only managers of a payer who can't sign in, and that the other mutations accept a fair request. src/model.tests compares the server with a plain model through generated steps, with and without shared charters, and with the wedding moving. src/privacy.tests varies other people's answers, orders, bills, accounts and weddings, and compares what the queries and mutations send to a guest. The tests also cover stale screens, requests that arrive late, the limit on a payer's answers, people acting at once, lost replies, crashes and generated requests. src/reminders.tests checks everyone's last mail after generated steps, and src/history.tests reads the history back after generated edits and renamings.
+**Only tested:**
+- Everything on the page, including what its forms send, the desk's offers to share a boat and the timetable's charters.
+- Turning Fiji's clock into a day or a deadline, which every rule above about time relies on.
+- The mail, accounts and email addresses, and telling only managers of a payer who can't sign in.
+- That the other mutations accept a fair request.
 
-The proofs are about calls that return, so they don't rule out a panic. They take on trust the store's own code, and that sign-in finds the right person.
+src/model.tests compares the server with a plain model through generated steps, with and without shared charters, and with the wedding moving. src/privacy.tests varies other people's answers, orders, bills, accounts and weddings, and compares what the queries and mutations send to a guest. The tests also cover stale screens, requests that arrive late, the limit on a payer's answers, people acting at once, lost replies, crashes and generated requests. src/reminders.tests checks everyone's last mail after generated steps, and src/history.tests reads the history back after generated edits and renamings.
+
+The proofs are about calls that return, so they don't rule out a panic, or a call that takes too long (bug 1 in [REVIEWS.md](REVIEWS.md)). They take on trust the store's own code, and that sign-in finds the right person.
 
 ## Finding your way
 
