@@ -24,6 +24,7 @@
 12. Only a manager changes the sailings, the charter fee, the shared charters, the weddings, their families and their changes, and only a manager places an order.
 13. Everyone who is asked to pay for a change belongs to that wedding.
 14. A change and its history are never erased. Each action on a change adds a line, which says who did what. No later edit or renaming hides that, apart from the names in lines that an earlier release saved.
+15. Adding or inviting someone never gives access to an account of another name, or renames one.
 
 | | Sees | Does |
 |-|-|-|
@@ -34,8 +35,8 @@
 | An admin | The same | The same, and gives out roles |
 
 ### Moving a wedding
-15. A change that moves with its wedding goes by exactly as many days, and only once, even if the save is sent twice.
-16. A refused save moves nothing, and no save moves another wedding's changes.
+16. A change that moves with its wedding goes by exactly as many days, and only once, even if the save is sent twice.
+17. A refused save moves nothing, and no save moves another wedding's changes.
 
 ## Other rules that a user would notice
 - Amounts are Fiji dollars, up to 1,000,000 for a cost or a fee. The charter fee starts at 850.
@@ -60,6 +61,7 @@
 - Within five minutes, a payer is mailed when their answer is needed, and the managers when a change is ready or declined. Whoever hasn't acted is mailed again a day before the deadline, and once more whenever that last day's deadline moves.
 - The order desk and an open change's page tell managers, and nobody else, when a payer whose approval is missing is disabled or hasn't accepted their invitation. That includes one who declined, or is asked again. An approval that was given before someone was disabled still counts.
 - Where a card says who is awaited or has declined, it calls its reader "you".
+- Adding someone to a wedding, or inviting them, is refused if the address has an account of another name, and the refusal says whose it is. Capitals and outer spaces don't count, but accents do. A refusal changes nothing and mails nobody.
 - An invitation lasts a week. Adding a guest to a wedding before they've accepted mails a new link, and ends the old one.
 - Someone can't be removed from a wedding while they have a share of a change that isn't withdrawn.
 - Relatives see what the others pay only on a change that they share. The couple see every share and bill of their wedding.

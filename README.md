@@ -7,6 +7,8 @@ A wedding change book for an island resort in Fiji. A manager lists the supply b
 
 Sign in as that admin, list the sailings, and add a wedding and its family. Everyone else joins by a mailed invitation, and with `SMTP=log` the server prints each mail in place of sending it. An admin makes managers under People, and can demote or disable any other admin. [NOTES.md](NOTES.md) has the rules, and who may see and do what.
 
+An address that already has an account is only accepted with that account's name. Two people of one name can't be told apart, so if you type one Mere's address for another Mere, the first is added.
+
 ## What's proved, and what's only tested
 
 A change is *open* until it's ordered or withdrawn, and *in time* until the day that it's needed has passed.

@@ -41,7 +41,16 @@ data Newcomer { wedding_id: Text, name: UserName, email: Text, guest: Guest }
 Newcomer is backend.Change {
   fn save(self, staff: Staff, edit db: State, edit tx: Tx) {
     _ = access.manager(staff).wedding(db, @wedding_id)
-    member = if tx.members.any_by_name(@email) is some(known) and not needs_new_link(known) {
+    found = tx.members.any_by_name(@email)
+    if found is some(known) and db.guests.has((@wedding_id, known.id)) {
+      fail calls.invalid(
+        "{name_of(db, known.id)} is already in this wedding, with that address.",
+        field: "email",
+      )
+    }
+
+    account.check_address_is_theirs(db, tx, @name, @email)
+    member = if found is some(known) and not needs_new_link(known) {
       known
     } else {
       password_reset.invite(edit tx, @email, members.as_staff(staff), database)
@@ -49,13 +58,6 @@ Newcomer is backend.Change {
 
     if member.disabled {
       fail calls.invalid("That account is disabled. Enable it under People first.", field: "email")
-    }
-
-    if db.guests.has((@wedding_id, member.id)) {
-      fail calls.invalid(
-        "{name_of(db, member.id)} is already in this wedding, with that address.",
-        field: "email",
-      )
     }
 
     if not db.names.has(member.id) { db.names.insert(member.id, @name) }

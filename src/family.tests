@@ -28,7 +28,7 @@ test "someone who has an account joins a second wedding with it, however it's sp
     resort = open_resort()
     other_id =
       resort.manager.send(Server.weddings.add(Wedding { couple: "Zoe & Kit", day: march(10) }))
-    resort.manager.send(Server.family.add(other_id, "Rajesh", "RAJ@example.com", uncle))
+    resort.manager.send(Server.family.add(other_id, "raj", "RAJ@example.com", uncle))
     expect resort.raj.client.send(Server.weddings.list()).map(it => it.wedding.couple)
       == ["Zoe & Kit", "Ana & Tom"]
     expect resort.manager.send(

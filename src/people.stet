@@ -63,9 +63,10 @@ data Invitation { name: UserName, email: Text, role: Role }
 Invitation is backend.Change {
   fn save(self, staff: Staff, edit db: State, edit tx: Tx) {
     if @role is not :guest { roles.check_at_least(staff.role, :admin) }
+    account.check_address_is_theirs(db, tx, @name, @email)
     member = password_reset.invite(edit tx, @email, members.as_staff(staff), database)
     members.set_role(edit tx, member.id, @role.rank(), members.as_staff(staff), database)
-    db.names.put(member.id, @name)
+    if not db.names.has(member.id) { db.names.insert(member.id, @name) }
   }
 }
 
