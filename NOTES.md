@@ -25,6 +25,7 @@
 13. Everyone who is asked to pay for a change belongs to that wedding.
 14. A change and its history are never erased. Each action on a change adds a line, which says who did what. No later edit or renaming hides that, apart from the names in lines that an earlier release saved.
 15. Adding or inviting someone never gives access to an account of another name, or renames one.
+16. An out-of-date form never silently undoes another manager's decision, or erases a refusal.
 
 | | Sees | Does |
 |-|-|-|
@@ -35,8 +36,8 @@
 | An admin | The same | The same, and gives out roles |
 
 ### Moving a wedding
-16. A change that moves with its wedding goes by exactly as many days, and only once, even if the save is sent twice.
-17. A refused save moves nothing, and no save moves another wedding's changes.
+17. A change that moves with its wedding goes by exactly as many days, and only once, even if the save is sent twice.
+18. A refused save moves nothing, and no save moves another wedding's changes.
 
 ## Other rules that a user would notice
 - Amounts are Fiji dollars, up to 1,000,000 for a cost or a fee. The charter fee starts at 850.
@@ -88,6 +89,7 @@
 - Its deadline is the midnight that ends the boat's day, and the last call by mail comes a day before that. After it, payers can still answer, but it can't be ordered until a manager moves the day.
 - Once it's ordered it can't be altered, only taken back whole. That leaves the changes together with their approvals, except that one drops off if a sailing that was listed meanwhile can bring it.
 - The order desk shows a shared charter as one item, with its changes and whoever holds it up. It offers to share a boat among a wedding's late changes whose days overlap, or to add them to a shared charter that isn't ordered, and says how much that would save.
+- An offer's form keeps the offer that it was opened with. "Add to the charter" adds just those changes to whatever is on board by then, and doesn't move a day that another manager has moved meanwhile.
 - The timetable lists each shared charter on its day, with its wedding, its load and whether it's ordered. A charter that's ordered for one change is listed on the day that it's needed.
 - The couple see all of it. A relative's page and mail give the boat's day, the whole fee and their own change's part. Once that change's payers have all agreed, the page says if it's waiting for others. They're sent nothing else about changes that they don't pay for, though they can work out what the rest cost in all.
 - A change's history says when it joined or left and who caused that, when the boat's day moved, and its part when it was ordered. Leaving has a line of its own, after that of the edit, the withdrawal or the taking back that caused it. No line names another change.

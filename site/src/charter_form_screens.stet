@@ -1,4 +1,6 @@
 // Where a manager makes or alters a shared charter. `offer` is the id of one that the desk made.
+//
+// A preset is worked out again whenever what it reads changes, so each form keeps its offer in a var.
 import editing { Draft }
 import router
 import ../../share/money { Price, dollars }
@@ -18,8 +20,9 @@ view NewCharterScreen(id: Text, offer: Text = "") at "/weddings/{id}/new-charter
   live listed = await Server.weddings.one(id)
   live book = await Server.changes.list(id)
   live fee = await Server.sailings.charter_fee()
+  var offered = offer_named(offer, @book)
   var draft = Draft<Plan>.blank().preset((edit new) => {
-    if offer_named(offer, @book) is some(found) { new.set(plan_for(found)) }
+    if @offered is some(found) { new.set(Plan { day: found.day, change_ids: found.late_ids() }) }
   })
 
   <title>"Share a charter"</title>
@@ -50,10 +53,9 @@ view EditCharterScreen(
   live saved = await Server.shared_charters.saved_plan(id)
   live book = await Server.changes.list(wedding_id)
   live fee = await Server.sailings.charter_fee()
+  var offered = offer_named(offer, @book)
   var draft = Draft.of(@saved).preset((edit new) => {
-    if offer_named(offer, @book) is some(found) and found.charter?.id == id {
-      new.set(plan_for(found))
-    }
+    if @offered is some(found) and found.charter?.id == id { new.set(added_to(@saved, found)) }
   })
 
   <title>"Edit the shared charter"</title>
@@ -81,9 +83,12 @@ fn offer_named(id: Str, book: [ShownChange]) -> Offer? {
   offers.find(book, dates.today).first_where(offer => offer.late.any(change => change.id == id))
 }
 
-fn plan_for(offer: Offer) -> Plan {
-  aboard = (offer.charter?.changes else []) + offer.late
-  Plan { day: offer.day, change_ids: aboard.map(change => change.id) }
+// Whatever another manager has done to the load or the day since the offer was made stands.
+fn added_to(saved: Plan, offer: Offer) -> Plan {
+  Plan {
+    day: if saved.day == offer.charter?.berth()?.day { offer.day } else { saved.day },
+    change_ids: saved.change_ids + offer.late_ids().filter(id => not saved.change_ids.has(id)),
+  }
 }
 
 // `book` has the newest first, and `charter_id` is none for a new charter.

@@ -15,6 +15,8 @@ pub data Offer {
   saving: Fjd,
 }
 
+pub fn Offer.late_ids(self) -> List<Text> { @late.map(change => change.id) }
+
 // Whether it pays a whole charter fee, and could share one instead.
 pub fn is_late(change: ShownChange) -> Bool {
   change.passage is some(:by_charter(_, _)) and change.terms.status is not :ordered | :overdue

@@ -10,8 +10,9 @@ import ./parts { FormButtons }
 
 // Most boats keep a weekly round, so the form can start from a `suggestion`.
 pub view NewSailingDialog(suggestion: Sailing? = none, on.close) {
+  var at_first = suggestion  // The preset would otherwise follow someone else's edit.
   var draft = Draft<Sailing>.blank().preset((edit new) => {
-    if suggestion is some(sailing) { new.set(sailing) } else { new.carries.set(Cargo.all) }
+    if @at_first is some(sailing) { new.set(sailing) } else { new.carries.set(Cargo.all) }
   })
 
   <Dialog aria-label="New sailing" on.close={on.close()}>
