@@ -57,6 +57,7 @@
 - If a fee that someone approved goes away and then comes back, their approval still covers it, so they aren't asked a second time.
 - A change may be needed after the wedding. The form, the change's page and the request to answer, on the first screen and by mail, then say how many days after.
 - Once the day that it's needed has passed, a change can't be answered or ordered until a manager moves that day.
+- A save from a change's form or a shared charter's is stopped if it would clear a refusal that was given after the form was opened, or put on board a change that has been taken off a shared charter since. It says which, and the next press goes through. A wedding's form isn't stopped for a refusal, since it says that a move clears every answer.
 - A withdrawn change can't be brought back.
 - A sailing can't be edited so that it fails an order that's on it. Nor can it be added on, or moved to, a day that has passed, or be canceled after the day that it arrives.
 - Within five minutes, a payer is mailed when their answer is needed, and the managers when a change is ready or declined. Whoever hasn't acted is mailed again a day before the deadline, and once more whenever that last day's deadline moves.

@@ -117,6 +117,7 @@ fn set_up_users(name: Str) -> Customer {
       "/_calls/changes/revise",
       "/_calls/absentees/*",
       "/_calls/chartered/*",
+      "/_calls/setbacks/*",
       "/_calls/shared_charters/* except /_calls/shared_charters/one",
     ],
     refused: [(signed_out, "/_calls/account/my_name"), (clerk, only_for_admins)],

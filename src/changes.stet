@@ -7,6 +7,7 @@ import ../share/sharing
 import ./access
 import ./change { Change, Request }
 import ./dropping_off
+import ./setbacks { LineCounts }
 import ./shown { Passage, ShownChange, show }
 import ./state { Entry, State }
 
@@ -72,6 +73,7 @@ export mutation revise(
   edit tx: Tx,
   id: Text,
   edited: Edit<Request>,
+  known: LineCounts? = none,
 ) -> Request {
   claim if succeeds { db.saved_change(id)?.request == result }
   claim if succeeds and (old db).saved_change(id) is some(was) and was.request != result {
@@ -88,6 +90,8 @@ export mutation revise(
   request = edited.over(was)
   if request == was { return request }
 
+  entry.change.check_open()
+  setbacks.check_edit(db, access.manager(staff), entry, known)
   entry.change.revise(request)
   check_request(db, entry.wedding_id, request, tx.now)
   db.put_change(edit tx, entry, :edited(was, request))

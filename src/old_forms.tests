@@ -78,8 +78,9 @@ fn Late.act(self, meanwhile: Meanwhile, boat: Text?, ice: Text) {
     (:cake_entered, _) => _ = @resort.enter(evenly("Cake", 150, [@resort.raj], needed_by: 2))
     (:ice_declined, _) => @resort.sue.decline(ice)
     (:ice_put_on_and_taken_off, none) => @alter(@share_only([@chairs, ice], 17), [])
-    (:ice_put_on_and_taken_off, some(id)) => for load in [@ids() + [ice], @ids()] {
-      @alter(id, load)
+    (:ice_put_on_and_taken_off, some(id)) => {
+      @alter(id, @ids() + [ice], 17)
+      @alter(id, @ids())
     }
     (:kava_taken_off, some(id)) => @alter(id, [@orchids, @chairs])
     (:cake_put_on, some(id)) =>
@@ -121,7 +122,14 @@ test "a charter's form saves just what it was opened for, or stops and says what
 
     if office.is_visible(form.save) {
       expect meanwhile is not :orchids_approved | :cake_entered and late.book() == before
-      expect office.screen().contains("since you opened")
+      expect office.screen().contains("has changed since you")
+      if meanwhile is :ice_declined {
+        expect office.screen().contains("Sue has declined “Ice”")
+        office.click(form.save)
+        wait(30s)
+        expect late.resort.shown(ice).terms.berth is not none
+      }
+
       return
     }
 

@@ -16,6 +16,7 @@ import ./people
 import ./reminders
 import ./reset
 import ./sailings
+import ./setbacks
 import ./shared_charters
 import ./state { database }
 import ./weddings
@@ -42,6 +43,7 @@ pub fn add(edit router: backend.Router) {
   people.add_routes(edit router)
   reset.add_routes(edit router)
   sailings.add_routes(edit router)
+  setbacks.add_routes(edit router)
   shared_charters.add_routes(edit router)
   weddings.add_routes(edit router)
   backend.add_sign_out(edit router, database)

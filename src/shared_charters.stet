@@ -12,6 +12,7 @@ import ./change { Berth, Change, Conditions }
 import ./change_rules
 import ./dropping_off { leaving }
 import ./history { Action }
+import ./setbacks { LineCounts }
 import ./shown { ShownChange, Terms, show, terms_of }
 import ./state { Entry, State, Update }
 
@@ -34,6 +35,7 @@ export mutation make(
   edit tx: Tx,
   wedding_id: Text,
   plan: Plan,
+  known: LineCounts? = none,
 ) -> Text {
   claim if succeeds { only_replans(old db, db, old tx, result) }
 
@@ -48,7 +50,9 @@ export mutation make(
 
   (berth, conditions) = (Berth { charter_id: tx.new_id(), day: plan.day }, db.conditions(tx.now))
   if not db.ids_aboard(berth.charter_id).is_empty() { panic("a new id has never been used") }
-  db.put_changes(edit tx, chosen.map(entry => joining(entry, wedding_id, berth, conditions)))
+  updates = chosen.map(entry => joining(entry, wedding_id, berth, conditions))
+  setbacks.check_joining(db, manager, chosen, known)
+  db.put_changes(edit tx, updates)
   berth.charter_id
 }
 
@@ -59,6 +63,7 @@ export mutation alter(
   edit tx: Tx,
   id: Text,
   edited: Edit<Plan>,
+  known: LineCounts? = none,
 ) -> Plan {
   claim if succeeds { only_replans(old db, db, old tx, id) }
 
@@ -78,6 +83,7 @@ export mutation alter(
   affected = manager.changes_among(db, was.change_ids + plan.change_ids)
     .filter(entry => entry.change.berth != berth or not plan.change_ids.has(entry.id))
   updates = affected.map(entry => replanning(entry, aboard[0].wedding_id, plan, berth, conditions))
+  setbacks.check_joining(db, manager, chosen.filter(entry => entry.change.berth is none), known)
   prove updates.strictly_sorted((a, b) => a.entry.id < b.entry.id)
   prove every update in updates {
     db.changes.row(update.entry.id)?.owner == update.entry.wedding_id

@@ -9,7 +9,9 @@ import ../../src/change { Request }
 import ../../src/changes
 import ../../src/family
 import ../../src/sailings
+import ../../src/setbacks
 import ../../src/weddings
+import ./catching_up { catching_up }
 import ./change_fields { ChangeFields }
 import ./layout { Shell }
 import ./parts { BackLink, FormButtons }
@@ -58,6 +60,8 @@ view EditChangeScreen(
 ) at "/weddings/{wedding_id}/edit-change/{id}" in Shell {
   live saved = await Server.changes.one(id)
   live relatives = await Server.family.list(wedding_id)
+  live line_counts = await Server.setbacks.line_counts(wedding_id)
+  live news = catching_up(wedding_id, @line_counts)
   var draft = Draft.of(@saved.request)
 
   <title>"Edit the change"</title>
@@ -73,7 +77,7 @@ view EditChangeScreen(
     edits={edit @draft}
     key={id}
     on.submit={
-      await Server.changes.revise(id, form)
+      await Server.changes.revise(id, form, known: @news.known) catch e { fail await @news.hear(e) }
       router.push("/changes/{id}")
     }
   >

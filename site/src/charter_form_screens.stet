@@ -8,9 +8,11 @@ import ../../share/shares { split }
 import ../../share/sharing
 import ../../src/changes
 import ../../src/sailings
+import ../../src/setbacks
 import ../../src/shared_charters { Plan }
 import ../../src/shown { ShownChange }
 import ../../src/weddings
+import ./catching_up { catching_up }
 import ./dates { day_text }
 import ./layout { Field, Shell }
 import ./offers { Offer, is_late }
@@ -20,6 +22,8 @@ view NewCharterScreen(id: Text, offer: Text = "") at "/weddings/{id}/new-charter
   live listed = await Server.weddings.one(id)
   live book = await Server.changes.list(id)
   live fee = await Server.sailings.charter_fee()
+  live line_counts = await Server.setbacks.line_counts(id)
+  live news = catching_up(id, @line_counts)
   var offered = offer_named(offer, @book)
   var draft = Draft<Plan>.blank().preset((edit new) => {
     if @offered is some(found) { new.set(Plan { day: found.day, change_ids: found.late_ids() }) }
@@ -36,7 +40,7 @@ view NewCharterScreen(id: Text, offer: Text = "") at "/weddings/{id}/new-charter
     edits={edit @draft}
     key={id}
     on.submit={
-      charter_id = await Server.shared_charters.make(id, form)
+      charter_id = await Server.shared_charters.make(id, form, known: @news.known) catch e { fail await @news.hear(e) }
       router.push("/charters/{charter_id}")
     }
   >
@@ -53,6 +57,8 @@ view EditCharterScreen(
   live saved = await Server.shared_charters.saved_plan(id)
   live book = await Server.changes.list(wedding_id)
   live fee = await Server.sailings.charter_fee()
+  live line_counts = await Server.setbacks.line_counts(wedding_id)
+  live news = catching_up(wedding_id, @line_counts)
   var offered = offer_named(offer, @book)
   var draft = Draft.of(@saved).preset((edit new) => {
     if @offered is some(found) and found.charter?.id == id { new.set(added_to(@saved, found)) }
@@ -70,7 +76,7 @@ view EditCharterScreen(
     key={id}
     on.submit={
       is_ending = @draft.change_ids.size < 2
-      await Server.shared_charters.alter(id, form)
+      await Server.shared_charters.alter(id, form, known: @news.known) catch e { fail await @news.hear(e) }
       if is_ending { router.push("/") } else { router.push("/charters/{id}") }
     }
   >
