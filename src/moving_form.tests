@@ -150,3 +150,27 @@ test "a save whose reply is lost moves the changes once" {
     expect not tab.is_visible("Save") and book.days() == [26, 26, 12].map(march)
   })
 }
+
+test "a save that had no change to move is refused if an order is taken back while it's held up" {
+  play(() => {
+    resort = open_resort()
+    orchids = resort.agreed_orchids()
+    resort.order(orchids)
+    tab = open_form(resort)
+    tab.type("Wedding day", "2027-03-27")
+    tab.set_network(:late_request(5s))
+    tab.click("Save")
+    is_taken_back = each(true, false)
+    if is_taken_back { resort.take_back(orchids) }
+    wait(30s)
+    if is_taken_back {
+      expect resort.wedding().day == march(20) and tab.is_checked(box)
+      tab.click("Save")
+      wait(30s)
+    }
+
+    expect resort.wedding().day == march(27)
+    expect resort.shown(orchids).request.need.needed_by
+      == march(if is_taken_back { 26 } else { 19 })
+  })
+}
