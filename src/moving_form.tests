@@ -1,6 +1,7 @@
 import test_tabs { BrowserTab, css }
 import server/scenarios { wait }
 import ../share/fiji_time { march }
+import ./changes
 import ./main { play }
 import ./moving { booked }
 import ./resort { Resort, evenly, open_resort }
@@ -172,5 +173,46 @@ test "a save that had no change to move is refused if an order is taken back whi
     expect resort.wedding().day == march(27)
     expect resort.shown(orchids).request.need.needed_by
       == march(if is_taken_back { 26 } else { 19 })
+  })
+}
+
+type Meanwhile = nothing | entered | taken_back | sailing_canceled | ordered | withdrawn
+
+test "whatever happens during a save, a wedding moves with all its open changes unless unticked" {
+  set_time_limit(5m)
+  play(() => {
+    resort = open_resort()
+    orchids = resort.agreed_orchids()
+    resort.order(orchids)
+    has_chairs = each(false, true)
+    chairs = resort.enter(evenly("Chairs", 80, [resort.raj]))
+    if has_chairs { resort.raj.approve(chairs) } else { resort.withdraw(chairs) }
+
+    tab = open_form(resort)
+    tab.type("Couple", "Ana & Tomasi")
+    day = each(20, 27)
+    tab.type("Wedding day", "{march(day)}")
+    is_unticked = tab.is_visible(box) and each(false, true)
+    if is_unticked { tab.click(box) }
+    tab.set_network(:late_request(5s))
+    tab.click("Save")
+    meanwhile = each(if has_chairs { Meanwhile.all[..] } else { Meanwhile.all[..4] })
+    match meanwhile {
+      :nothing => {}
+      :entered => _ = resort.enter(evenly("Kava", 70, [resort.sue]))
+      :taken_back => resort.take_back(orchids)
+      :sailing_canceled => resort.cancel_sailing(resort.trader_id)
+      :ordered => resort.order(chairs)
+      :withdrawn => resort.withdraw(chairs)
+    }
+
+    wait(30s)
+    is_saved = resort.wedding().couple == "Ana & Tomasi"
+    expect is_saved == (meanwhile is :nothing or is_unticked or day == 20)
+    expect resort.wedding().day == march(if is_saved { day } else { 20 })
+    for change in resort.manager.send(Server.changes.list(resort.wedding_id)) {
+      has_moved = is_saved and not is_unticked and change.terms.status is not :ordered | :withdrawn
+      expect change.request.need.needed_by == march(if has_moved { day - 1 } else { 19 })
+    }
   })
 }
