@@ -1,7 +1,7 @@
 # Notes
 
 ## Open questions for the owner
-- **Should moving a wedding take back its orders, so that those changes move too?** The ticket moves every change that isn't withdrawn, but an order isn't altered (rule 6), and nobody is charged for days that they haven't approved (rule 5). So today an ordered change keeps its days, its boat and its charges, and the form names it. A manager who wants it moved takes the order back first. The app doesn't do that by itself, since the supplier already has the order.
+There are none.
 
 ## Rules that must always hold
 
@@ -73,12 +73,12 @@
 
 ### Moving a wedding's changes
 - Once a wedding's day is altered, its form has a box, "Move its changes too", if there's a change to move. It starts ticked, and says how many will move and by how many days. Unticked, only the wedding moves, and nobody is asked again.
-- Ticked, every change that's neither ordered nor withdrawn moves, even one whose day has passed. Its day needed and any first day move, and nothing else that was entered. The form names the ordered changes, which keep their days.
+- Ticked, every change that's neither ordered nor withdrawn moves, even one whose day has passed. Its day needed and any first day move, and nothing else that was entered. The form names the ordered changes, which keep their days, their boats and their charges.
 - A move is an edit of each change, under the manager's name. So it clears every answer, as the form says, its line of history gives the old and new days, and the change is planned again.
 - A shared charter keeps its day. Once all the changes have moved, any that no longer suits it drops off.
 - The save is refused if a change would then be needed on a day that has passed in Fiji, or have a day outside the years 0 to 9999. The refusal names the earliest entered of those.
 - It's refused if someone else has moved the wedding since the form was opened. The manager can then check it and save again, which counts the days from where the wedding now is. So if both chose the same day, nothing more moves.
-- A save from a page that's out of date, or that's held up on the way, is refused if the changes to move are no longer the ones that the page had, or one has been edited or moved since, even if that was then undone.
+- A save from a page that's out of date, or that's held up on the way, is refused if the changes to move are no longer the ones that the page had, or one has been edited or moved since, even if that was then undone. That includes a form that had no box, if there's now a change to move. A box that was unticked, or new names alone, still save.
 
 ### Shared charters
 - A manager makes one from two or more open changes of one wedding. Each has to need a charter, be in time and be on no other shared one. The boat's day is today or later, no later than any day needed, and no earlier than any first day. The form suggests the latest such day, and previews everyone's shares. A refusal names the change at fault.

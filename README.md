@@ -41,7 +41,7 @@ A change is *open* until it's ordered or withdrawn, and *in time* until the day 
 - When the resort's fee is divided among a shared charter's changes, the parts total it exactly (`State.portions_on`). Each is less than a cent from its proportion of the costs, or from an equal part if all are free (share/sharing.stet). That the fee is divided before the order, that each change is matched with its own cost and part, and who gets an odd cent, are only tested.
 - Ordering a shared charter orders every change on it, and their payers' shares of the fee total the resort's fee at that moment. Each change that the manager saw is ordered at the figures and the day that they saw, but it isn't proved that they saw them all. Taking the charter back leaves none of them on order (src/shared_charters.stet). That a fair order is accepted, that no change is called ready before all on its boat are, and when a change drops off, are only tested.
 - When a wedding is saved with "Move its changes too" ticked, each of its open changes moves by exactly as many days, to a day that hasn't passed, and loses its answers. Nothing else that was entered is altered, a shared charter keeps its day, and a repeat of the save can't move a change again (src/weddings.stet, src/moving.stet). That a fair move is accepted, and that one is refused after someone else's, are only tested.
-- Saving a wedding never touches an order, a withdrawn change or another wedding's change. If it's refused or unticked, it touches no change at all. A form that had no change to move counts as unticked, even if there's one by the time that it's saved (bug 2 in [REVIEWS.md](REVIEWS.md)).
+- Saving a wedding never touches an order, a withdrawn change or another wedding's change. If it's refused or unticked, it touches no change at all. That a form with no box is sent as ticked is only tested.
 - Withdrawing a change, or taking back its own order, is refused if it has been edited or ordered since the manager's page read it (src/orders.stet). Canceling a sailing or taking back a shared charter also takes back orders, and refusing those from an out-of-date page is only tested.
 - A bill charges exactly that person's shares of their wedding's orders, which is no more than they approved for them. A wedding's bills total the costs and the fees of its orders (src/bills.stet). The first screen's query leaves out none of someone's bills. A bill's other two figures, approved and asked, are only tested.
 - src/access.stet gives a change, its history, a wedding, its family and a bill to just those whom NOTES.md names. The compiler checks that no query opens a change or its history in any other way, apart from dividing a shared charter's fee. That the queries for weddings and families go through it is only tested.

@@ -21,17 +21,17 @@ pub view EditWeddingDialog(listed: ListedWedding, book: [ShownChange], on.close)
 
   // The form itself only stops for someone else's move if that came after the typing began.
   fn save(edited: Edit<Wedding>, is_day_news: Bool) {
-    is_moving = @may_move and @is_ticked
-    if is_moving and is_day_news {
+    if @may_move and @is_ticked and is_day_news {
       fail calls.invalid(
         "That wasn't saved, because someone else has moved the wedding to {day_text(@known_day)}. Please check it and try again."
       )
     }
 
+    // This is sent even if it's empty, since there may be a change to move by the time it arrives.
     revisions = Map.of(@open, change => (copy change.id, change.terms.revision))
 
     // allow(unchecked-edit): The count follows the book, and every open change is meant to move.
-    changes_to_move = Seen.of(if is_moving { some(revisions) } else { none })
+    changes_to_move = Seen.of(if @is_ticked { some(revisions) } else { none })
     await Server.weddings.update(listed.id, edited, changes_to_move)
   }
 
