@@ -1,0 +1,70 @@
+// Taking back an order whose day has passed.
+import test_tabs { BrowserTab, css }
+import server/scenarios { wait }
+import ../share/money { Fjd }
+import ./bills
+import ./late_changes { late_changes }
+import ./main { play }
+import ./resort { Resort, open_resort }
+
+with scenarios, test_tabs
+
+// The scene starts at 9 pm on 1 March.
+fn wait_until(day: Int) { wait(24h * (day - 1)) }
+
+fn question(tab: BrowserTab) -> Text { tab.texts(css("dialog p")).join("") }
+
+fn Resort.charged(self) -> List<Fjd> {
+  [@mere, @raj].map(payer => @manager.send(Server.bills.one(@wedding_id, payer.id)).charged)
+}
+
+test "on 21 March, taking back the orchids warns that their day has passed, and asks nobody" {
+  play(() => {
+    resort = open_resort()
+    id = resort.agreed_orchids()
+    resort.order(id)
+    wait_until(21)
+    office = resort.manager.open_tab("/changes/{id}")
+    office.click("Take back order")
+    expect question(office)
+      == "It comes off everyone's bill. The day that it was needed, Fri 19 Mar, has passed, so it can't be ordered again until that day is moved."
+    office.click("Cancel")
+    expect resort.charged() == [200, 100]
+    office.click("Take back order")
+    office.click("Take it back")
+    expect resort.charged() == [0, 0]
+    expect office.texts(css(".shares .status")) == ["Too late to ask", "Too late to ask"]
+  })
+}
+
+test "on 19 March, taking back the orchids asks their payers again" {
+  play(() => {
+    resort = open_resort()
+    id = resort.agreed_orchids()
+    resort.order(id)
+    wait_until(19)
+    office = resort.manager.open_tab("/changes/{id}")
+    office.click("Take back order")
+    expect question(office)
+      == "It comes off everyone's bill. If no sailing can still bring it, a charter fee is added once it's needed within 30 days, and the payers are asked again."
+    office.click("Take it back")
+    expect office.texts(css(".shares .status")) == ["Asked again", "Asked again"]
+    expect [resort.mere, resort.raj].map(payer => payer.ask(id).share.total()) == [766.67, 383.33]
+  })
+}
+
+test "a shared charter for the 17th warns on the 18th that its day has passed" {
+  play(() => {
+    late = late_changes()
+    boat = late.share(17)
+    late.all_approve()
+    late.order(boat)
+    wait_until(18)
+    office = late.resort.manager.open_tab("/charters/{boat}")
+    office.click("Take back order")
+    expect question(office)
+      == "All 3 changes come off everyone's bill. The boat's day, Wed 17 Mar, has passed, so it can't be ordered again until that day is moved."
+    office.click("Take it back")
+    expect late.charged() == [0, 0, 0]
+  })
+}
