@@ -212,6 +212,10 @@ fn Book.agrees(self, item: Item, person: Person) -> Bool {
     and share.fee <= approved.fee
 }
 
+fn Book.is_asked_again(self, item: Item, person: Person) -> Bool {
+  item.approvals.has(person) and not @agrees(item, person) and item.needed_by() >= @today()
+}
+
 fn Book.status(self, item: Item) -> Status {
   if item.is_withdrawn { return :withdrawn }
   if item.order is not none { return :ordered }
@@ -541,6 +545,8 @@ fn Book.expect_same(self, resort: Resort) {
     }
 
     expect boat == @bargain(item).boat.map(it => Text(it.name))
+    expect shown.shares.map(it => it.standing is :asked_again)
+      == item.wish.split.payers().map(it => @is_asked_again(item, it.0))
     expect shown.total.units == item.wish.cost.cents + @bargain(item).fee
     expect shown.shares.map(it => some(Amount {
       goods: it.share.goods.units,

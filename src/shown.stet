@@ -65,6 +65,11 @@ pub data ShownChange {
 }
 
 pub fn show(db: State, viewer: Viewer, entry: Entry, conditions: Conditions) -> ShownChange {
+  // Nobody is shown as asked again once it's too late for them to answer.
+  claim if entry.change.request.need.needed_by < fiji_time.date(conditions.now) {
+    every shown in result.shares { shown.standing is not :asked_again }
+  }
+
   (request, wedding) = (entry.change.request, access.wedding_of(db, entry))
   quote = entry.quote(conditions)
   passage = quote.map(it => passage_at(it, entry.change, conditions))

@@ -1,4 +1,5 @@
 // Taking back an order whose day has passed.
+import calls
 import test_tabs { BrowserTab, css }
 import server/scenarios { wait }
 import ../share/money { Fjd }
@@ -66,5 +67,58 @@ test "a shared charter for the 17th warns on the 18th that its day has passed" {
       == "All 3 changes come off everyone's bill. The boat's day, Wed 17 Mar, has passed, so it can't be ordered again until that day is moved."
     office.click("Take it back")
     expect late.charged() == [0, 0, 0]
+  })
+}
+
+// The orchids are needed on the 19th, and a shared charter would bring them on the 17th.
+test "on any day, the last question before taking back warns just if it can't be ordered again" {
+  set_time_limit(5m)
+  play(() => {
+    late = late_changes()
+    boat = if each(false, true) { some(late.share(17)) } else { none }
+    late.all_approve()
+    if boat is some(id) { late.order(id) } else { late.resort.order(late.orchids) }
+    late.set_fee(900)
+    wait_until(each(16..=20))
+    address: Text = if boat is some(id) { "/charters/{id}" } else { "/changes/{late.orchids}" }
+    office = late.resort.manager.open_tab(address)
+    office.click("Take back order")
+    if each(false, true) { wait(4h) }  // The question is left open over midnight.
+    var asked: Text = ""
+    while office.is_visible("Take it back") {
+      asked = question(office)
+      office.click("Take it back")
+    }
+
+    expect late.charged() == [0, 0, 0]
+    is_shown_as_asked =
+      late.resort.shown(late.orchids).shares.any(it => it.standing is :asked_again)
+    can_answer = is_accepted(() => late.all_approve())
+    expect is_shown_as_asked == can_answer and (can_answer or not asked.contains("asked again"))
+    can_order = is_accepted(() => if boat is some(id) {
+      late.order(id)
+    } else {
+      late.resort.order(late.orchids)
+    })
+
+    expect asked.contains("has passed") == not can_order
+  })
+}
+
+fn is_accepted(call: fn() fails calls.CallError) -> Bool {
+  call() catch _ { return false }
+  true
+}
+
+test "breaking up a shared charter doesn't promise to ask about a change whose day has passed" {
+  play(() => {
+    late = late_changes()
+    boat = late.share(17)
+    day = each(19, 20)
+    wait_until(day)
+    office = late.resort.manager.open_tab("/charters/{boat}")
+    office.click("Break up")
+    expect question(office).contains("Nobody can answer for a change whose day has passed")
+      == (day == 20)
   })
 }
