@@ -1,7 +1,7 @@
 # Notes
 
 ## Open questions for the owner
-There are none.
+- **Should a disabled payer still be shown as "Asked again"?** The ticket says to show nobody so "while they can't answer", and that's taken to mean once the change's day has passed. Only managers may know who is disabled, so such a payer is still shown as asked again, and managers are told beside it that they can't answer.
 
 ## Rules that must always hold
 
@@ -56,7 +56,8 @@ There are none.
 - An approval stands while neither its part of the cost nor its part of the fee goes up. Editing a change's title, notes, kind of cargo or day needed clears every answer, and so does adding, changing or removing its first day. The form says so before it's saved. Any other edit clears only the refusals, and the answers of those who no longer pay.
 - If a fee that someone approved goes away and then comes back, their approval still covers it, so they aren't asked a second time.
 - A change may be needed after the wedding. The form, the change's page and the request to answer, on the first screen and by mail, then say how many days after.
-- Once the day that it's needed has passed, a change can't be answered or ordered until a manager moves that day.
+- Once the day that it's needed has passed, a change can't be answered or ordered until a manager moves that day. A payer whose approval no longer covers their share is then shown as "Too late to ask", and not as asked again.
+- Before an order is taken back, the manager is warned if the day that it was needed has passed, or for a shared charter the boat's day, and that it can't be ordered again until that's moved. If midnight makes that so while the question is open, they're asked afresh.
 - A save from a change's form or a shared charter's is stopped if it would clear a refusal that was given after the form was opened, or put on board a change that has been taken off a shared charter since. It says which, and the next press goes through. A wedding's form isn't stopped for a refusal, since it says that a move clears every answer.
 - A withdrawn change can't be brought back.
 - A sailing can't be edited so that it fails an order that's on it. Nor can it be added on, or moved to, a day that has passed, or be canceled after the day that it arrives.

@@ -83,7 +83,7 @@ pub fn show(db: State, viewer: Viewer, entry: Entry, conditions: Conditions) -> 
     terms,
     total: request.cost + (quote?.delivery.fee() else 0),
     passage,
-    shares: quote.map(it => shares_of(db, viewer, entry, it)) else [],
+    shares: quote.map(it => shares_of(db, viewer, entry, it, conditions.now)) else [],
     ask,
     needs_my_answer: terms.status is not :overdue
       and ask?.standing is some(:unanswered | :asked_again),
@@ -179,17 +179,18 @@ fn missed_sailing(need: Need, conditions: Conditions) -> Sailing? {
     .max_by(it => it.deadline())
 }
 
-fn shares_of(db: State, viewer: Viewer, entry: Entry, quote: Quote) -> List<ShownShare> {
-  payers = entry.change.request.payers
+fn shares_of(db: State, viewer: Viewer, entry: Entry, quote: Quote, now: Moment) -> List<ShownShare> {
+  (payers, is_overdue) = (entry.change.request.payers, entry.change.request.is_overdue(now))
   List.filled_by(payers.size, i => {
     id = payers[i].id
+    standing = entry.change.standing(id, quote.shares[i])
     ShownShare {
       payer_id: id,
       name: name_of(db, id),
       is_mine: id == viewer.id,
       parts: payers[i].parts,
       share: quote.shares[i],
-      standing: entry.change.standing(id, quote.shares[i]),
+      standing: if is_overdue and standing is :asked_again { :too_late_to_ask } else { standing },
       reason: if entry.change.answers.get(id) is some(:declined(reason)) { reason } else { "" },
     }
   })

@@ -11,7 +11,7 @@ import ./resort { Resort, open_resort }
 with scenarios, test_tabs
 
 // The scene starts at 9 pm on 1 March.
-fn wait_until(day: Int) { wait(24h * (day - 1)) }
+fn wait_until(day: Int) { wait(24h * (day - 1), jumps: 20) }
 
 fn question(tab: BrowserTab) -> Text { tab.texts(css("dialog p")).join("") }
 

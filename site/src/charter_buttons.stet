@@ -6,6 +6,7 @@ import widgets/toasts
 import ../../share/money { dollars }
 import ../../src/shared_charters
 import ./desk_items { Item }
+import ./taking_back { charter_detail, overdue_warning }
 
 pub view OrderCharterButton(charter: Item) {
   live decision = calls.deciding_on(charter.terms())
@@ -29,7 +30,8 @@ pub view CharterButtons(charter: Item) {
   live decision = calls.deciding_on(charter.terms())
 
   fn break_up() {
-    detail = "Each change is planned alone, with a whole charter fee. Anyone whose share goes up is asked again."
+    var detail: Text = "Each change is planned alone, with a whole charter fee. Anyone whose share goes up is asked again."
+    if charter.status() is :overdue { detail.add(" {overdue_warning}") }
     if await dialog.confirm(
       "Break up this shared charter?",
       detail,
@@ -42,13 +44,7 @@ pub view CharterButtons(charter: Item) {
   }
 
   fn take_back() {
-    detail = "All {charter.changes.size} changes come off everyone's bill. They stay together with their approvals, and are planned again."
-    if await dialog.confirm(
-      "Take back this whole charter?",
-      detail,
-      accept: "Take it back",
-      is_destructive: true,
-    ) {
+    if await taking_back.confirm("Take back this whole charter?", today => charter_detail(charter, today)) {
       await Server.shared_charters.take_back(charter.id, @decision.seen)
     }
   }

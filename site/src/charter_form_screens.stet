@@ -17,6 +17,7 @@ import ./dates { day_text }
 import ./layout { Field, Shell }
 import ./offers { Offer, is_late }
 import ./parts { BackLink, FormButtons }
+import ./taking_back { overdue_warning }
 
 view NewCharterScreen(id: Text, offer: Text = "") at "/weddings/{id}/new-charter" in Shell {
   live listed = await Server.weddings.one(id)
@@ -69,6 +70,7 @@ view EditCharterScreen(
     <BackLink href="/charters/{id}" label="Shared charter"/>
     <h1>"Edit the shared charter"</h1>
     <p>"Anyone whose share goes up is asked again. Moving the boat's day asks nobody again."</p>
+    if ticked(@book, @saved.change_ids).any(change => change.terms.status is :overdue) { <p>{overdue_warning}</p> }
   </hgroup>
   <form
     class="change-form"

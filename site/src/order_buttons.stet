@@ -3,9 +3,9 @@ import calls
 import widgets/dialog
 import widgets/toasts
 import ../../share/money { dollars }
-import ../../share/planning { charter_days }
 import ../../src/orders
 import ../../src/shown { ShownChange }
+import ./taking_back { change_detail }
 
 pub view OrderButton(change: ShownChange) {
   live decision = calls.deciding_on(change.terms)
@@ -45,13 +45,7 @@ pub view ManagerButtons(change: ShownChange) {
   }
 
   fn take_back() {
-    detail = "It comes off everyone's bill. If no sailing can still bring it, a charter fee is added once it's needed within {charter_days} days, and the payers are asked again."
-    if await dialog.confirm(
-      "Take back this order?",
-      detail,
-      accept: "Take it back",
-      is_destructive: true,
-    ) {
+    if await taking_back.confirm("Take back this order?", today => change_detail(change, today)) {
       await Server.orders.take_back(@decision.seen)
     }
   }
