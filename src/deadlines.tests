@@ -1,11 +1,13 @@
 // The line at the top of the order desk.
 import test_tabs { css }
 import server/scenarios { TestClient, wait }
-import ../share/boats { sailing }
+import ../share/boats { Sailing, sailing }
+import ../share/fiji_time { day_of, march, oclock }
 import ./late_changes { late_changes }
 import ./main { play }
-import ./resort { evenly }
+import ./resort { Resort, evenly, open_resort }
 import ./sailings
+import ./shared_charters { Plan }
 
 with scenarios, test_tabs
 
@@ -36,5 +38,62 @@ test "the desk gives a shared charter's deadline, then Voyager's, and then the c
 
     for id in [brunch, cake] { resort.withdraw(id) }
     expect top_line(resort.manager) == "No change is racing a boat's deadline."
+  })
+}
+
+// These are in the order of their deadlines, on the 1st and also on the 3rd. The second, third and
+// fourth all end with the 2nd. On the 3rd the sailings have been missed, and the charters are past.
+table Racer               | on_the_first: Str?                  | on_the_third: Str? {
+  noon_sailing            | "on Tue 2 Mar, 12:00 pm."           | "the midnight that ends Fri 19 Mar."
+  midnight_sailing        | "on Wed 3 Mar, 12:00 am."           | "the midnight that ends Sat 20 Mar."
+  lone_charter            | "the midnight that ends Tue 2 Mar." | none
+  declined_shared_charter | "the midnight that ends Tue 2 Mar." | none
+  no_boat_yet             | none                                | none
+}
+
+fn Resort.start(self, racer: Racer) {
+  var request = evenly("Kava", 70, [@sue])
+  match racer {
+    :noon_sailing | :midnight_sailing => {
+      var boat = Sailing { ..sailing("Trader", 18, 2), carries: [:flowers] }
+      if racer is :midnight_sailing {
+        boat = Sailing { ..sailing("Raft", 20, 3), closes_at: oclock(0), carries: [:food] }
+        request.need.needed_by = march(20)
+      }
+
+      request.need.cargo = boat.carries[0]
+      _ = @manager.send(Server.sailings.add(boat))
+    }
+    :lone_charter => request.need.needed_by = march(2)
+    :declined_shared_charter => {}
+    :no_boat_yet => request.need.needed_by = day_of("2027-05-01")
+  }
+
+  id = @enter(request)
+  if racer is :declined_shared_charter {
+    plan = Plan { day: march(2), change_ids: [id, @enter(request)] }
+    _ = @manager.send(Server.shared_charters.make(@wedding_id, plan))
+    @sue.decline(id)
+  }
+}
+
+fn expect_earliest(manager: TestClient, endings: [Str]) {
+  expect top_line(manager).ends_with(endings.first() else "No change is racing a boat's deadline.")
+}
+
+test "whatever is open, the desk gives the earliest deadline to come, and a sailing wins a tie" {
+  set_time_limit(5m)
+  play(() => {
+    resort = open_resort()
+    resort.cancel_sailing(resort.trader_id)
+    var racers = List<Racer>()
+    for racer in Racer.all {
+      if each(false, true) { racers.push(racer) }
+    }
+
+    for racer in racers.reversed() { resort.start(racer) }
+    expect_earliest(resort.manager, racers.filter_map(racer => racer.on_the_first))
+    wait(48h)
+    expect_earliest(resort.manager, racers.filter_map(racer => racer.on_the_third))
   })
 }
