@@ -10,8 +10,8 @@ import ./resort { Resort, open_resort }
 
 with scenarios, test_tabs
 
-// The scene starts at 9 pm on 1 March.
-fn wait_until(day: Int) { wait(24h * (day - 1), jumps: 20) }
+// The scene starts at 9 pm on 1 March, and this goes on to 11:55 pm on that day.
+fn wait_until(day: Int) { wait(24h * (day - 1) + 175m, jumps: 20) }
 
 fn question(tab: BrowserTab) -> Text { tab.texts(css("dialog p")).join("") }
 
@@ -83,7 +83,7 @@ test "on any day, the last question before taking back warns just if it can't be
     address: Text = if boat is some(id) { "/charters/{id}" } else { "/changes/{late.orchids}" }
     office = late.resort.manager.open_tab(address)
     office.click("Take back order")
-    if each(false, true) { wait(4h) }  // The question is left open over midnight.
+    if each(false, true) { wait(10m) }  // The question is left open over midnight.
     var asked: Text = ""
     while office.is_visible("Take it back") {
       asked = question(office)
