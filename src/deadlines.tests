@@ -25,7 +25,7 @@ test "the desk gives a shared charter's deadline, then Voyager's, and then the c
     _ = resort.manager.send(Server.sailings.add(sailing("Voyager", 25, 15)))
     brunch = resort.enter(evenly("Brunch", 20, [resort.mere], needed_by: 26))
     expect top_line(resort.manager)
-      == "3 changes are still to order for a shared charter. Its deadline is tomorrow, at the midnight that ends Tue 2 Mar."
+      == "3 changes are still to order for a shared charter. Its deadline is in 1 day, at the midnight that ends Tue 2 Mar."
 
     late.all_approve()
     late.order(boat)
