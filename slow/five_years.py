@@ -3,36 +3,13 @@
 
 Run `stet build` first. This takes up to six minutes, since it waits for the sweep.
 """
-import datetime, http.client, json, os, pathlib, socket, subprocess, tempfile, time
+import time
+from served import ADMIN, Manager, day, server
 
-PROGRAM = os.environ.get("PROGRAM", pathlib.Path(__file__).parent.parent / "tmp/main")
 SAILINGS, WEDDINGS, GUESTS_EACH = 1500, 500, 8
 WEDDINGS_TO_COME, CHANGES_EACH, PAYERS_EACH = 50, 8, 4
 CHANGES_ON_ONE_CHARTER = 200
 SWEEP_SECONDS, SLOWEST_SECONDS = 300, 1.0
-ADMIN = {"email": "admin@example.com", "password": "only-for-this-script"}
-
-
-class Manager:
-    def __init__(self, port):
-        self.connection = http.client.HTTPConnection("127.0.0.1", port, timeout=60)
-        self.headers = {"content-type": "application/json", "origin": f"http://127.0.0.1:{port}"}
-        self.slowest = (0, "")
-
-    def call(self, export, **arguments):
-        began = time.monotonic()
-        self.connection.request("POST", f"/_calls/{export}", json.dumps(arguments), self.headers)
-        reply = self.connection.getresponse()
-        body = reply.read()
-        assert reply.status < 300, (export, reply.status, body)
-        self.slowest = max(self.slowest, (time.monotonic() - began, export))
-        if cookies := reply.headers.get_all("set-cookie"):
-            self.headers["cookie"] = "; ".join(cookie.split(";")[0] for cookie in cookies)
-        return json.loads(body) if body else None
-
-
-def day(days_ahead):
-    return str(datetime.date.today() + datetime.timedelta(days_ahead))
 
 
 def fill(manager):
@@ -86,18 +63,8 @@ def move_wedding(manager, wedding_id, days_ahead):
     return manager.call("changes/list", wedding_id=wedding_id)
 
 
-def wait_until_listening(port):
-    for _ in range(100):
-        try:
-            return socket.create_connection(("127.0.0.1", port)).close()
-        except ConnectionRefusedError:
-            time.sleep(0.1)
-
-
 def check(port, log):
-    wait_until_listening(port)
     manager = Manager(port)
-    manager.call("account/sign_in", **ADMIN)
     fill(manager)
     wedding_id = share_a_charter(manager)
     # A day later they all stay on the boat, and two days earlier than that they all drop off.
@@ -119,16 +86,5 @@ def check(port, log):
     assert log.read_text().count("Bula Guest") >= WEDDINGS_TO_COME * PAYERS_EACH
 
 
-with tempfile.TemporaryDirectory() as folder:
-    with socket.create_server(("127.0.0.1", 0)) as probe:
-        port = probe.getsockname()[1]
-    log = pathlib.Path(folder, "log")
-    settings = {"DATA": f"{folder}/data", "PORT": str(port), "SMTP": "log",
-                "ADMIN_EMAIL": ADMIN["email"], "ADMIN_PASSWORD": ADMIN["password"]}
-    server = subprocess.Popen([PROGRAM], env=os.environ | settings, stdout=log.open("w"),
-                              stderr=subprocess.STDOUT)
-    try:
-        check(port, log)
-    finally:
-        server.terminate()
-        server.wait()
+with server() as (port, log):
+    check(port, log)
