@@ -36,8 +36,9 @@ claim never uses state.State.portions_on except [
   state.State.rules,
 ]
 
-// Only a reminder, which goes to that very person, may look at the changes as someone else.
-claim never uses access.recipient except [reminders.add_jobs]
+// Only a reminder, which goes to that very person, may look at the changes as someone else. What's
+// listed here calls ports, so it can't run inside a change to the store, where saves would wait.
+claim never uses access.recipient except [reminders.remind]
 claim never uses access.payers_of_open_changes except [reminders.add_jobs]
 
 fn main() {
