@@ -1,7 +1,7 @@
 #!/usr/bin/env python3
 """Fills the built server with five busy years, and times it through one sweep for reminders.
 
-Run `stet build` first. This takes up to six minutes, since it waits for the sweep.
+Run `stet build` first. This takes up to five minutes, since it waits for the sweep.
 """
 import time
 from served import ADMIN, Manager, day, server
@@ -9,7 +9,7 @@ from served import ADMIN, Manager, day, server
 SAILINGS, WEDDINGS, GUESTS_EACH = 1500, 500, 8
 WEDDINGS_TO_COME, CHANGES_EACH, PAYERS_EACH = 50, 8, 4
 CHANGES_ON_ONE_CHARTER = 200
-SWEEP_SECONDS, SLOWEST_SECONDS = 300, 1.0
+SWEEP_SECONDS, SLOWEST_SECONDS = 240, 1.0
 
 
 def fill(manager):
@@ -74,7 +74,7 @@ def check(port, log):
                   "chartered/list", "weddings/list", "people/list"]:
         manager.call(query)
 
-    # A sweep is one change to the store, so every other write waits for it.
+    # Saves go on through a whole sweep.
     end = time.time() + SWEEP_SECONDS - time.time() % SWEEP_SECONDS + 30
     while time.time() < end:
         manager.call("weddings/add", wedding={"couple": "C & D", "day": day(20)})

@@ -29,11 +29,6 @@ pub fn recipient(member: Member) -> Viewer? {
   Viewer { id: member.id, is_manager: member.role >= Role.manager.rank() }
 }
 
-// This is also only for mail, and is kept from the exports in the same way.
-pub fn payers_of_open_changes(db: State) -> Set<Text> {
-  Viewer { id: "", is_manager: true }.open_payer_ids(db)
-}
-
 // ## Sailings
 
 pub fn sailing(db: State, _: Staff, id: Str) -> Sailing {
@@ -172,7 +167,12 @@ pub fn Viewer.open_changes(self, db: State) -> List<Entry> {
     }
   }
 
-  @find_each(db, db.changes.all_with_key(it => it.is_open, true).keys())
+  if @is_manager { return @find_each(db, db.changes.all_with_key(it => it.is_open, true).keys()) }
+
+  // Every guest is asked after at each sweep for reminders, so this stays out of other weddings.
+  ids = db.guests.all_with_key(it => it.person, @id).keys()
+    .flat_map(((wedding_id, _)) => db.changes.all_with_key(it => it.wedding, wedding_id).keys())
+  @find_each(db, in_order(ids)).filter(entry => entry.change.stage is :open)
 }
 
 pub fn Viewer.open_payer_ids(self, db: State) -> Set<Text> {
@@ -237,7 +237,14 @@ pub fn Viewer.changes_among(self, db: State, ids: [Text]) -> List<Entry> {
   claim result.strictly_sorted((a, b) => a.id < b.id)
   claim every entry in result { db.has_saved(entry) and @may_see(db, entry.id) }
 
-  @find_each(db, Map.of(ids, id => (copy id, true)).keys().sorted())
+  @find_each(db, in_order(ids))
+}
+
+fn in_order(ids: [Text]) -> List<Text> {
+  claim result.strictly_sorted((a, b) => a < b)
+  claim every id: Text { result.has(id) == ids.has(id) }
+
+  Map.of(ids, id => (copy id, true)).keys().sorted()
 }
 
 fn Viewer.find_each(self, db: State, ids: [Text]) -> List<Entry> {

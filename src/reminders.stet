@@ -3,8 +3,13 @@
 // A deadline passes without any mutation, so no mutation sends mail. A sweep looks every few
 // minutes at what each person has to do, and writes to them if any of it is news. Several changes
 // that are entered together therefore come in one mail.
+//
+// Saves wait for any change to the store, so the looking is done outside one, and only what it
+// finds is saved, for a few people at a time.
+import cores
 import error
 import smtp
+import tasks
 import time
 import server/backend
 import server/jobs
@@ -19,11 +24,11 @@ import ./access
 import ./account { name_of }
 import ./change { Conditions, Status }
 import ./mail_settings
-import ./roles { Role }
 import ./shown { ShownChange, show }
 import ./state { database, State }
 
-const sweep_period = 5m
+const sweep_period = 4m  // Mail is due within five minutes, and this leaves one to send it in.
+const people_per_job = 100
 const last_call = 24h
 
 pub type Duty = answer | order | replan
@@ -41,37 +46,71 @@ pub data Notice {
 
 pub Notice is store.Row { removed = ["is_last_call"] }
 
+// Each job holds a place in the list of accounts, from which a sweep goes on.
+data Sweeps {}
+
+Sweeps is jobs.Queue { name = "sweeps" }
+
 // Each job holds the id of the person to write to.
 data Reminders {}
 
 Reminders is jobs.Queue { name = "reminders" }
 
+// A manager's duties take a look at the whole book, so a large one needs more than the usual time.
+const patient = jobs.Options { limits: tasks.Limits { cpu: :total(1m) } }
+
 pub fn add_jobs(edit router: backend.Router) {
-  router.background(() => jobs.every(database, "look for reminders", sweep_period, sweep))
-  router.background(() => Reminders {}.run_calls(database, :one_peer, job => remind(job.value)))
+  router.background(() => jobs.every(database, "look for reminders", sweep_period, start_sweep))
+  router.background(() => Sweeps {}.run(database, :one_peer, job => look(job.value), note, patient))
+  router.background(
+    () => Reminders {}.run(database, :one_peer, job => remind(job.value), remember, patient)
+  )
 }
 
-fn sweep(edit db: State, edit tx: Tx) {
-  (conditions, payer_ids) = (db.conditions(tx.now), access.payers_of_open_changes(db))
-  for member in tx.members.list().items {
-    // Every write waits for the sweep, and most accounts are of weddings that are long past.
-    may_have_duties = payer_ids.has(member.id) or member.role >= Role.manager.rank()
-    duties = if may_have_duties { duties_of(member, db, conditions) } else { [] }
-    notices = duties.map(((duty, change)) => notice_of(duty, change, tx.now))
-    told = db.notices.get(member.id) else []
+fn start_sweep(edit _db: State, edit tx: Tx) {
+  if Sweeps {}.count_for(tx, "") == 0 { Sweeps {}.add(edit tx, "", "") }
+}
+
+// Returns what's waiting for each of the next few people, with their ids.
+fn look(place: Str) -> store.Page<(Text, List<Notice>)> {
+  (page, db) = (database.members().list(place, people_per_job), database.state())
+  conditions = db.conditions(Clock.now())
+  items = aside(
+    () => page.items.map(
+      member => (copy member.id, notices_of(duties_of(member, db, conditions), conditions.now))
+    )
+  )
+  store.Page { items, next: page.next }
+}
+
+fn note(edit db: State, edit tx: Tx, _place: Text, found: store.Page<(Text, List<Notice>)>) {
+  for (member_id, notices) in found.items {
+    told = Set.of(db.notices.get(member_id) else [])
     if notices.any(notice => not told.has(notice)) {
-      Reminders {}.remove_for(edit tx, member.id)  // One that's held up would say the same.
-      Reminders {}.add(edit tx, member.id, member.id)
+      Reminders {}.remove_for(edit tx, member_id)  // One that's held up would say the same.
+      Reminders {}.add(edit tx, member_id, member_id)
     }
 
-    if notices != told { db.notices.put(member.id, notices) }
+    remember(edit db, edit tx, member_id, notices)
   }
+
+  if found.next is some(place) { Sweeps {}.add(edit tx, "", place) }
+}
+
+fn remember(edit db: State, edit _tx: Tx, member_id: Text, notices: List<Notice>) {
+  if notices != (db.notices.get(member_id) else []) { db.notices.put(member_id, notices) }
+}
+
+// Requests are served while `work` runs.
+fn aside<T: Copy + Owned>(work: pure fn() -> T) -> T {
+  cores.compute(() => work()) else fail error.other("it was stopped")
 }
 
 fn duties_of(member: Member, db: State, conditions: Conditions) -> List<(Duty, ShownChange)> {
   viewer = access.recipient(member) else return []
   var duties = List<(Duty, ShownChange)>()
   for entry in viewer.open_changes(db) {
+    if entry.change.request.is_overdue(conditions.now) { continue }
     change = show(db, viewer, entry, conditions)
     if change.needs_my_answer { duties.push((:answer, change)) }
     if viewer.is_manager and managers_duty(change.terms.status) is some(duty) {
@@ -88,8 +127,8 @@ table managers_duty(status: Status) -> Duty? {
   else      => none
 }
 
-fn notice_of(duty: Duty, change: ShownChange, now: Moment) -> Notice {
-  Notice {
+fn notices_of(duties: [(Duty, ShownChange)], now: Moment) -> List<Notice> {
+  duties.map(((duty, change)) => Notice {
     change_id: change.id,
     revision: change.terms.revision,
     duty,
@@ -97,13 +136,20 @@ fn notice_of(duty: Duty, change: ShownChange, now: Moment) -> Notice {
     answer_count: change.ask?.answer_count else 0,
     last_call_for: if change.order_by - now <= last_call { change.order_by } else { none },
     has_no_boat: change.passage is some(:no_boat_yet(_)),
-  }
+  })
 }
 
-// The mail is written afresh at each try, so one that's held up never has an old amount.
-fn remind(member_id: Str) {
-  member = database.members().get(member_id) else return
-  text = letter_for(member, database.state(), Clock.now(), mail_settings.site_url()) else return
+// The mail is written afresh at each try, so one that's held up never has an old amount. It
+// may then tell of more than the sweep found, so this returns what it told of.
+fn remind(member_id: Str) -> List<Notice> {
+  member = database.members().get(member_id) else return []
+  (db, now, site_url) = (database.state(), Clock.now(), mail_settings.site_url())
+  (text, notices) = aside(() => {
+    duties = duties_of(member, db, db.conditions(now))
+    (letter_for(name_of(db, member_id), duties, now, site_url), notices_of(duties, now))
+  })
+
+  if notices.is_empty() { return [] }
   address =
     smtp.Address.parse_international(member.name) else fail jobs.give_up(error.other("bad address"))
   mailer = mail_settings.mailer()
@@ -115,14 +161,11 @@ fn remind(member_id: Str) {
   }
 
   with mail.Transport = mailer.relay { jobs.require_sent(mail.try_send("", message)) }
+  notices
 }
 
-// Returns none if nothing is waiting for them any more.
-fn letter_for(member: Member, db: State, now: Moment, site_url: Href) -> Text? {
-  duties = duties_of(member, db, db.conditions(now))
-  if duties.is_empty() { return none }
-
-  var letter: Text = "Bula {name_of(db, member.id)},\n"
+fn letter_for(name: Str, duties: [(Duty, ShownChange)], now: Moment, site_url: Href) -> Text {
+  var letter: Text = "Bula {name},\n"
   for (duty, change) in duties {
     link: Href = "{site_url}/changes/{change.id}"
     letter.add("\n{change.request.title}, for {change.couple}\n")

@@ -7,6 +7,7 @@ import ./main { play }
 import ./people
 import ./resort { Actor, Resort, evenly, open_resort }
 import ./sailings
+import ./weddings
 
 with scenarios
 
@@ -106,6 +107,59 @@ test "after the mail relay has been down, a payer gets one mail with all that th
     wait(30m)
     expect mail_count("raj", since) == 1
     expect titles.all(title => last_mail("raj", since).contains(title))
+  })
+}
+
+test "a change that's entered between a sweep and its mail isn't mailed a second time" {
+  play(() => {
+    resort = open_resort()
+    set_peer("smtp", :down)
+    _ = resort.enter(evenly("Kava", 70, [resort.raj]))
+    wait(sweep_period + 10s)
+    _ = resort.enter(evenly("Ice", 50, [resort.raj]))
+    since = checkpoint()
+    set_peer("smtp", :ok)
+    wait(10m)
+    expect mail_count("raj", since) == 1 and last_mail("raj", since).contains("Ice")
+  })
+}
+
+test "a sweep reaches everyone once, though it takes several jobs and follows a restart" {
+  set_time_limit(2m)
+  play(() => {
+    resort = open_resort()
+    names = List.filled_by(people_per_job + 1, i => Text("guest{i}"))
+    for name in names {
+      payer = Actor { client: resort.manager, id: resort.invite(name) }
+      _ = resort.enter(evenly("Kava", 70, [payer]))
+    }
+
+    wait(1m)
+    since = checkpoint()
+    kill()
+    start([])
+    wait(4m)
+    expect names.all(name => last_mail(name, since).contains("share of FJ$70.00"))
+    wait(10m)
+    expect names.all(name => mail_count(name, since) == 1)
+  })
+}
+
+test "someone in two weddings gets one mail, with the open changes of both as they were entered" {
+  play(() => {
+    (resort, since) = (open_resort(), checkpoint())
+    other = state.Wedding { couple: "Zoe & Kit", day: fiji_time.march(20) }
+    other_id = resort.manager.send(Server.weddings.add(other))
+    uncle = Guest { place: :relative, relation: "Uncle" }
+    resort.manager.send(Server.family.add(other_id, "Raj", "raj@example.com", uncle))
+    _ = resort.enter(evenly("Kava", 70, [resort.raj]))
+    _ = resort.manager.send(Server.changes.enter(other_id, evenly("Drums", 40, [resort.raj])))
+    resort.withdraw(resort.enter(evenly("Cake", 150, [resort.raj])))
+    _ = resort.enter(evenly("Ice", 50, [resort.raj]))
+    wait(10m)
+    expect mail_count("raj", since) == 1
+    expect last_mail("raj", since).lines().filter(line => line.contains(", for "))
+      == ["Kava, for Ana & Tom", "Drums, for Zoe & Kit", "Ice, for Ana & Tom"]
   })
 }
 

@@ -39,6 +39,12 @@ pub data Guest { place: Place, relation: Label }
 pub Wedding is Json
 pub Guest is Json
 
+pub data GuestIndexes { person: store.Index<Text> }
+
+pub GuestIndexes is store.Indexes<(Text, Text), Guest> {
+  fn add_keys(edit self, row_key: (Text, Text), _guest: Guest) { @person.add(row_key.1) }
+}
+
 pub data ChangeIndexes {
   wedding: store.Index<Text>,
   is_open: store.Index<Bool>,
@@ -67,7 +73,9 @@ pub type State {
   pub names: store.Table<Text, UserName> = store.Table(),
   pub sailings: store.Table<Text, Sailing> = store.Table(),      // by id
   pub weddings: store.Table<Text, Wedding> = store.Table(),      // by id
-  pub guests: store.Table<(Text, Text), Guest> = store.Table(),  // by wedding id and user id
+
+  // By wedding id and user id.
+  pub guests: store.Table<(Text, Text), Guest, store.InMemory, GuestIndexes> = store.Table(),
 
   // By id. These say what each relative pays, so they're private, and their owner is their wedding.
   pub changes: store.Table<Text, Private<Change>, store.InMemory, ChangeIndexes> = store.Table(),
