@@ -179,7 +179,13 @@ fn missed_sailing(need: Need, conditions: Conditions) -> Sailing? {
     .max_by(it => it.deadline())
 }
 
-fn shares_of(db: State, viewer: Viewer, entry: Entry, quote: Quote, now: Moment) -> List<ShownShare> {
+fn shares_of(
+  db: State,
+  viewer: Viewer,
+  entry: Entry,
+  quote: Quote,
+  now: Moment,
+) -> List<ShownShare> {
   (payers, is_overdue) = (entry.change.request.payers, entry.change.request.is_overdue(now))
   List.filled_by(payers.size, i => {
     id = payers[i].id

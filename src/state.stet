@@ -71,8 +71,8 @@ pub type State {
 
   // By user id. Show these to others, and not email addresses.
   pub names: store.Table<Text, UserName> = store.Table(),
-  pub sailings: store.Table<Text, Sailing> = store.Table(),      // by id
-  pub weddings: store.Table<Text, Wedding> = store.Table(),      // by id
+  pub sailings: store.Table<Text, Sailing> = store.Table(),  // by id
+  pub weddings: store.Table<Text, Wedding> = store.Table(),  // by id
 
   // By wedding id and user id.
   pub guests: store.Table<(Text, Text), Guest, store.InMemory, GuestIndexes> = store.Table(),

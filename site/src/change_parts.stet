@@ -30,18 +30,18 @@ table status_tone(status: Status) -> Literal {
 }
 
 table standing_label(standing: Standing) -> Str {
-  :unanswered  => "No answer yet"
-  :asked_again => "Asked again"
+  :unanswered      => "No answer yet"
+  :asked_again     => "Asked again"
   :too_late_to_ask => "Too late to ask"
-  :agreed      => "Approved"
-  :declined    => "Declined"
+  :agreed          => "Approved"
+  :declined        => "Declined"
 }
 
 table standing_tone(standing: Standing) -> Literal {
   :unanswered or :too_late_to_ask => ""
-  :asked_again => "warning"
-  :agreed      => "success"
-  :declined    => "danger"
+  :asked_again                    => "warning"
+  :agreed                         => "success"
+  :declined                       => "danger"
 }
 
 pub view StatusBadge(status: Status) {

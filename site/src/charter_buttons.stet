@@ -44,7 +44,10 @@ pub view CharterButtons(charter: Item) {
   }
 
   fn take_back() {
-    if await taking_back.confirm("Take back this whole charter?", today => charter_detail(charter, today)) {
+    if await taking_back.confirm(
+      "Take back this whole charter?",
+      today => charter_detail(charter, today),
+    ) {
       await Server.shared_charters.take_back(charter.id, @decision.seen)
     }
   }

@@ -1,6 +1,7 @@
 // Where a manager makes or alters a shared charter. `offer` is the id of one that the desk made.
 //
-// A preset is worked out again whenever what it reads changes, so each form keeps its offer in a var.
+// A preset is worked out again whenever what it reads changes, so each form keeps its offer in a
+// var.
 import editing { Draft }
 import router
 import ../../share/money { Price, dollars }
@@ -27,7 +28,9 @@ view NewCharterScreen(id: Text, offer: Text = "") at "/weddings/{id}/new-charter
   live news = catching_up(id, @line_counts)
   var offered = offer_named(offer, @book)
   var draft = Draft<Plan>.blank().preset((edit new) => {
-    if @offered is some(found) { new.set(Plan { day: found.day, change_ids: found.late_ids() }) }
+    if @offered is some(found) {
+      new.set(Plan { day: found.day, change_ids: found.late_ids() })
+    }
   })
 
   <title>"Share a charter"</title>
@@ -41,7 +44,9 @@ view NewCharterScreen(id: Text, offer: Text = "") at "/weddings/{id}/new-charter
     edits={edit @draft}
     key={id}
     on.submit={
-      charter_id = await Server.shared_charters.make(id, form, known: @news.known) catch e { fail await @news.hear(e) }
+      charter_id = await Server.shared_charters.make(id, form, known: @news.known) catch e {
+        fail await @news.hear(e)
+      }
       router.push("/charters/{charter_id}")
     }
   >
@@ -70,7 +75,9 @@ view EditCharterScreen(
     <BackLink href="/charters/{id}" label="Shared charter"/>
     <h1>"Edit the shared charter"</h1>
     <p>"Anyone whose share goes up is asked again. Moving the boat's day asks nobody again."</p>
-    if ticked(@book, @saved.change_ids).any(change => change.terms.status is :overdue) { <p>{overdue_warning}</p> }
+    if ticked(@book, @saved.change_ids).any(change => change.terms.status is :overdue) {
+      <p>{overdue_warning}</p>
+    }
   </hgroup>
   <form
     class="change-form"
@@ -78,7 +85,9 @@ view EditCharterScreen(
     key={id}
     on.submit={
       is_ending = @draft.change_ids.size < 2
-      await Server.shared_charters.alter(id, form, known: @news.known) catch e { fail await @news.hear(e) }
+      await Server.shared_charters.alter(id, form, known: @news.known) catch e {
+        fail await @news.hear(e)
+      }
       if is_ending { router.push("/") } else { router.push("/charters/{id}") }
     }
   >

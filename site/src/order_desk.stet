@@ -137,19 +137,24 @@ view OfferRow(offer: Offer) {
 // A sailing wins a tie.
 view NextDeadline(open: [ShownChange]) {
   live racing = open.filter(change => is_racing(change, dates.today))
-  live next = @racing.min_by(
-    it => (it.order_by, it.passage is not some(:by_sailing(_)))
-  )
+  live next = @racing.min_by(it => (it.order_by, it.passage is not some(:by_sailing(_))))
 
   <p>
     if @next?.passage is some(:by_sailing(sailing)) {
-      <StillToOrder count={@racing.count(it => it.passage == @next?.passage)} how="for {sailing.boat}"/>
+      <StillToOrder
+        count={@racing.count(it => it.passage == @next?.passage)}
+        how="for {sailing.boat}"
+      />
       " Its orders close " <RelativeTime at={sailing.deadline()}/>
       ", on {dates.moment_text(sailing.deadline())}."
     } else if @next is some(first) {
       due = @racing.filter(it => it.order_by == first.order_by)
-      is_one_boat = first.terms.berth is not none and due.all(it => it.terms.berth == first.terms.berth)
-      <StillToOrder count={due.size} how={if is_one_boat { "for a shared charter" } else { "by charter" }}/>
+      is_one_boat =
+        first.terms.berth is not none and due.all(it => it.terms.berth == first.terms.berth)
+      <StillToOrder
+        count={due.size}
+        how={if is_one_boat { "for a shared charter" } else { "by charter" }}
+      />
       if is_one_boat { " Its deadline is " } else { " The deadline is " }
       <RelativeTime at={first.order_by}/>
       ", at the midnight that ends {dates.day_text(first.terms.berth?.day else first.request.need.needed_by)}."
@@ -163,7 +168,8 @@ view StillToOrder(count: Int, how: Str) {
   <strong>"{count.with_noun("change is", "changes are")} still to order {how}."</strong>
 }
 
-// Whether it has a boat whose deadline is still to come. A sailing that has closed is never planned.
+// Whether it has a boat whose deadline is still to come. A sailing that has closed is never
+// planned.
 fn is_racing(change: ShownChange, today: time.Date) -> Bool {
   match change.passage {
     some(:by_sailing(_)) => true
