@@ -167,12 +167,48 @@ pub fn Viewer.open_changes(self, db: State) -> List<Entry> {
     }
   }
 
-  if @is_manager { return @find_each(db, db.changes.all_with_key(it => it.is_open, true).keys()) }
+  if @is_manager {
+    return @find_each(db, db.changes.all_with_key(it => it.is_open, true).keys())
+  }
 
-  // Every guest is asked after at each sweep for reminders, so this stays out of other weddings.
-  ids = db.guests.all_with_key(it => it.person, @id).keys()
-    .flat_map(((wedding_id, _)) => db.changes.all_with_key(it => it.wedding, wedding_id).keys())
-  @find_each(db, in_order(ids)).filter(entry => entry.change.stage is :open)
+  @find_each(db, in_order(@ids_in_own_weddings(db))).filter(entry => entry.change.stage is :open)
+}
+
+// Each sweep for reminders asks this for every guest, so it stays out of other people's weddings.
+fn Viewer.ids_in_own_weddings(self, db: State) -> List<Text> {
+  claim every id: Text {
+    if db.changes.row(id) is some(stored) and db.guests.row((stored.owner, @id)) is not none {
+      result.has(id)
+    }
+  }
+
+  places = db.guests.all_with_key(it => it.person, @id).keys()
+  prove every wedding_id: Text {
+    if db.guests.row((wedding_id, @id)) is not none {
+      any place in places { place.0 == wedding_id }
+    }
+  }
+
+  var ids = List<Text>()
+  for done, place in places {
+    invariant every i in 0..done {
+      every id: Text {
+        if db.changes.row(id)?.owner == places[i].0 { ids.has(id) }
+      }
+    }
+
+    ids += ids_in(db, place.0)
+  }
+
+  ids
+}
+
+fn ids_in(db: State, wedding_id: Str) -> List<Text> {
+  claim every id: Text {
+    if db.changes.row(id)?.owner == wedding_id { result.has(id) }
+  }
+
+  db.changes.all_with_key(it => it.wedding, wedding_id).keys()
 }
 
 pub fn Viewer.open_payer_ids(self, db: State) -> Set<Text> {
