@@ -56,6 +56,6 @@ fn refusals(db: State, entry: Entry, lines: [Event]) -> List<Text> {
 fn stop_for(news: [Text]) {
   if news.is_empty() { return }
   fail calls.invalid(
-    "That wasn't saved, because this has changed since you opened it. {news.join(" ")} Saving again overrides that."
+    "That wasn't saved, because this has changed since you opened it. {news.join(" ")} Save again if you still want to."
   ).with_code("setback")
 }
