@@ -62,6 +62,7 @@
 - A withdrawn change can't be brought back.
 - A sailing can't be edited so that it fails an order that's on it. Nor can it be added on, or moved to, a day that has passed, or be canceled after the day that it arrives.
 - Within five minutes, a payer is mailed when their answer is needed, and the managers when a change is ready or declined. Whoever hasn't acted is mailed again a day before the deadline, and once more whenever that last day's deadline moves.
+- Reminders hold up no save for more than a second, however many changes are open or past their days.
 - The top of the order desk gives the earliest deadline that's still to come, a sailing's or any charter's, and how many changes have it. A sailing wins a tie. A change that's waiting for a sailing has none yet.
 - The order desk and an open change's page tell managers, and nobody else, when a payer whose approval is missing is disabled or hasn't accepted their invitation. That includes one who declined, or is asked again. An approval that was given before someone was disabled still counts.
 - Where a card says who is awaited or has declined, it calls its reader "you".

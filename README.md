@@ -43,19 +43,23 @@ A change is *open* until it's ordered or withdrawn, and *in time* until the day 
 - When a wedding is saved with "Move its changes too" ticked, each of its open changes moves by exactly as many days, to a day that hasn't passed, and loses its answers. Nothing else that was entered is altered, a shared charter keeps its day, and a repeat of the save can't move a change again (src/weddings.stet, src/moving.stet). That a fair move is accepted, and that one is refused after someone else's, are only tested.
 - Saving a wedding never touches an order, a withdrawn change or another wedding's change. If it's refused or unticked, it touches no change at all. That a form with no box is sent as ticked is only tested.
 - Withdrawing a change, or taking back its own order, is refused if it has been edited or ordered since the manager's page read it (src/orders.stet). Canceling a sailing or taking back a shared charter also takes back orders, and refusing those from an out-of-date page is only tested.
+- Once the day that a change is needed has passed, its list of payers has nobody as asked again (src/shown.stet). That they are until then, and the warning before an order is taken back, are only tested.
 - A bill charges exactly that person's shares of their wedding's orders, which is no more than they approved for them. A wedding's bills total the costs and the fees of its orders (src/bills.stet). The first screen's query leaves out none of someone's bills. A bill's other two figures, approved and asked, are only tested.
 - src/access.stet gives a change, its history, a wedding, its family and a bill to just those whom NOTES.md names. The compiler checks that no query opens a change or its history in any other way, apart from dividing a shared charter's fee. That the queries for weddings and families go through it is only tested.
 - The queries for changes, shared charters, bills and history tell nobody about a change that they may not see, or even that there is one (src/privacy.stet). The exception is on a shared charter, where a payer learns whether everyone on board has agreed, and their own change's part of the fee, from which they can work out what the rest cost in all. The proof doesn't cover timing, the ids of later changes, the mail, the other queries or the mutations.
 
 **Only tested:**
-- Everything on the page, including what its forms send, the desk's offers to share a boat and the timetable's charters.
+- Everything on the page, including what its forms send, the desk's deadline, its offers to share a boat and the timetable's charters.
+- That an old form is stopped for a newer refusal, or for a change that has been taken off a shared charter (src/setbacks.stet). A caller that doesn't say what it has seen isn't stopped.
 - Turning Fiji's clock into a day or a deadline, which every rule above about time relies on.
-- The mail, accounts and email addresses, and telling only managers of a payer who can't sign in.
+- The mail, accounts and email addresses, refusing an address of another name, and telling only managers of a payer who can't sign in.
 - That the other mutations accept a fair request.
 
 src/model.tests compares the server with a plain model through generated steps, with and without shared charters, and with the wedding moving. src/privacy.tests varies other people's answers, orders, bills, accounts and weddings, and compares what the queries and mutations send to a guest. The tests also cover stale screens, requests that arrive late, the limit on a payer's answers, people acting at once, lost replies, crashes and generated requests. src/reminders.tests checks everyone's last mail after generated steps, and src/history.tests reads the history back after generated edits and renamings.
 
-The proofs are about calls that return, so they don't rule out a panic, or a call that takes too long (bug 1 in [REVIEWS.md](REVIEWS.md)). They take on trust the store's own code, and that sign-in finds the right person.
+The proofs are about calls that return, so they don't rule out a panic, or a call that takes too long. They take on trust the store's own code, and that sign-in finds the right person.
+
+The compiler checks that nobody's reminders are worked out inside a change to the store, where saves would wait (src/main.stet). How soon they're sent is only timed, by the scripts in slow/. A sweep starts every four minutes, so they're out within five if the mail relay takes them all within the other one.
 
 ## Finding your way
 
@@ -63,6 +67,7 @@ The proofs are about calls that return, so they don't rule out a panic, or a cal
     stet test           # this and the above need Node 22.15 or later
     stet prove
     slow/five_years.py  # times the built server with five busy years of data
+    slow/large_book.py  # times its reminders to 4,000 guests, of 6,000 open changes
     stet accept         # records the saved types, after they change
 
 Start with src/change.stet, which is the life of a change, and then src/state.stet and src/access.stet. A shared charter is just the changes that have a `Berth` on it, and src/shared_charters.stet and src/dropping_off.stet alter those. src/moving.stet moves a wedding's changes with its day. src/state_specs.stet, src/shared_charter_specs.stet, src/bill_proofs.stet and src/privacy.stet are only for the proofs. share/ has the planning and the splitting, and site/src/ has the screens. src/resort.tests and src/late_changes.tests have the cast of the tests' scenes.

@@ -1,5 +1,7 @@
 # Reviews
 
+Both bugs of the first review have been fixed, and so have bugs 1 and 2 of the second. Its bugs 3, 4 and 5 are still open. The owner has answered the first question of each: an order keeps its days, and an address of another name is refused.
+
 ## 8 January 2027, of f84513a
 
 Two bugs were found. Neither charges anyone more than they approved.

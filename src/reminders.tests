@@ -225,7 +225,7 @@ test "after any steps and five minutes, each person's last mail says what's wait
     var answered = [at_first, at_first], sailing_ids = Map<Boat, Text>()
     sailing_ids[:noon] = resort.trader_id
 
-    // This puts the steps between two sweeps, and has the first mails sent.
+    // This has the first mails sent.
     wait(7m)
     var now = fiji_time.moment_at(fiji_time.march(1), fiji_time.oclock(21)) + 7m
     for step in steps + [:pass_five_minutes] {
