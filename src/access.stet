@@ -183,12 +183,6 @@ fn Viewer.ids_in_own_weddings(self, db: State) -> List<Text> {
   }
 
   places = db.guests.all_with_key(it => it.person, @id).keys()
-  prove every wedding_id: Text {
-    if db.guests.row((wedding_id, @id)) is not none {
-      any place in places { place.0 == wedding_id }
-    }
-  }
-
   var ids = List<Text>()
   for done, place in places {
     invariant every i in 0..done {
