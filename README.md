@@ -5,7 +5,7 @@ A wedding change book for an island resort in Fiji. A manager lists the supply b
     stet build
     SMTP=log ADMIN_EMAIL=you@example.com ADMIN_PASSWORD=… tmp/main    # then open http://127.0.0.1:8080
 
-Sign in as that admin, list the sailings, and add a wedding and its family. Everyone else joins by a mailed invitation, and with `SMTP=log` the server prints each mail in place of sending it. An admin makes managers under People, and can demote or disable any other admin. [NOTES.md](NOTES.md) has the rules, and who may see and do what.
+Sign in as that admin, list the sailings, and add a wedding and its family. Everyone else joins by a mailed invitation, and with `SMTP=log` the server prints each mail in place of sending it. An admin makes managers under People, and can demote or disable any other admin. The charter fee starts at FJ$850. The app records no payments, and knows nothing of what a supplier may charge for a missed boat. [NOTES.md](NOTES.md) has the rules, and who may see and do what.
 
 An address that already has an account is only accepted with that account's name. Two people of one name can't be told apart, so if you type one Mere's address for another Mere, the first is added.
 
