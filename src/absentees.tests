@@ -1,7 +1,7 @@
 // Managers are told of a payer who can't sign in to answer.
 import test_tabs { css }
 import server/scenarios
-import server/scenarios { becomes_true }
+import server/scenarios { becomes_true, wait }
 import ../share/shares { Payer }
 import ./main { play }
 import ./people
@@ -30,6 +30,23 @@ test "the manager is told that Raj is disabled and that Vili hasn't accepted, an
       ana = resort.ana.client.open_tab(path)
       expect ana.is_visible("Kava") and not ana.screen().contains("can't answer")
     }
+  })
+}
+
+test "Raj is shown as asked again though he's disabled, and only the manager is told why he won't answer" {
+  play(() => {
+    resort = open_resort()
+    id = resort.agreed_orchids()
+    resort.manager.send(Server.people.set_disabled(resort.raj.id, true))
+    wait(16h)
+    (office, mere) =
+      (resort.manager.open_tab("/changes/{id}"), resort.mere.client.open_tab("/changes/{id}"))
+    for tab in [office, mere] {
+      expect tab.texts(css(".shares .status")) == ["Asked again", "Asked again"]
+      expect tab.texts(css(".shares strong")) == ["FJ$766.67", "FJ$383.33"]
+    }
+
+    expect office.is_visible(disabled) and not mere.screen().contains("disabled")
   })
 }
 

@@ -65,6 +65,20 @@ test "Litia isn't invited or added with the address of Vili, who hasn't accepted
   })
 }
 
+test "being in the family is told before another's name, and that before being disabled" {
+  play(() => {
+    resort = open_resort()
+    resort.manager.send(Server.people.set_disabled(resort.stranger().id, true))
+    (name, email, refusal) = each(
+      ("Tom", "raj@example.com", "Raj is already in this wedding, with that address."),
+      ("Tom", "zoe@example.com", "That address belongs to Zoe."),
+      ("Zoe", "zoe@example.com", "That account is disabled. Enable it under People first."),
+    )
+    expect resort.manager.send(Server.family.add(resort.wedding_id, name, email, groom)) fails e
+      and e.message == refusal
+  })
+}
+
 // ## Whatever is typed, it only ever reaches an account of that name
 
 type Account = invited | accepted | disabled | in_the_family

@@ -51,3 +51,23 @@ test "a charter for one change is listed while it's on order, among the sailings
     expect tab.texts(css(".manifest a")) == ["Ice"]
   })
 }
+
+test "a shared charter can't be moved into the past, and is among the past boats after its day" {
+  play(() => {
+    late = late_changes()
+    office = late.resort.manager.open_tab("/charters/{late.share(17)}")
+    office.click("Change load or day")
+    office.type("The boat arrives on", "2027-02-28")
+    office.click("Save")
+    expect office.texts(css(".field-error")) == ["That day has already passed in Fiji."]
+    expect office.attribute("The boat arrives on", "aria-invalid") == "true"
+    office.close()
+
+    wait(24h * 17, jumps: 20)
+    tab = late.resort.manager.open_tab("/sailings?period=past")
+    expect tab.texts(css(".charter p")) == ["Ana & Tom · Not ordered"]
+    expect tab.texts(css(".change-status")) == List.filled(3, Text("Boat's day has passed"))
+    tab.visit("/")
+    expect tab.is_visible("No change is racing a boat's deadline.")
+  })
+}

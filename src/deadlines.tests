@@ -41,6 +41,24 @@ test "the desk gives a shared charter's deadline, then Voyager's, and then the c
   })
 }
 
+test "the desk calls a day's charters one boat only once the cake has joined the others" {
+  play(() => {
+    late = late_changes()
+    (resort, _) = (late.resort, late.share(5))
+    cake = resort.enter(evenly("Cake", 150, [resort.sue], needed_by: 5))
+    expect top_line(resort.manager)
+      == "4 changes are still to order by charter. The deadline is in 4 days, at the midnight that ends Fri 5 Mar."
+
+    office = resort.manager.open_tab("/")
+    office.click("Add to the charter")
+    office.click("Save")
+    expect top_line(resort.manager)
+      == "4 changes are still to order for a shared charter. Its deadline is in 4 days, at the midnight that ends Fri 5 Mar."
+    expect late.parts() == [425, 113.33, 99.17]
+    expect resort.shown(cake).terms.quote?.delivery == :by_charter(212.50)
+  })
+}
+
 // These are in the order of their deadlines, on the 1st and also on the 3rd. The second, third and
 // fourth all end with the 2nd. On the 3rd the sailings have been missed, and the charters are past.
 table Racer               | on_the_first: Str?                  | on_the_third: Str? {

@@ -1,9 +1,13 @@
 import test_tabs { css }
 import server/scenarios { wait }
 import ../share/boats { sailing }
+import ../share/fiji_time { march }
+import ./changes
+import ./family { Guest }
 import ./main { play }
 import ./resort { evenly, open_resort }
 import ./sailings
+import ./weddings { Wedding }
 
 with scenarios, test_tabs
 
@@ -44,6 +48,27 @@ test "the bride's first screen has only her own bill, though she may see them al
     resort.fill_book()
     tab = resort.ana.client.open_tab("/")
     expect tab.texts(css(".stats dd")) == ["FJ$0.00", "FJ$0.00", "FJ$0.00"]
+  })
+}
+
+test "Raj's bills come in the order that his weddings were added, and the weddings by their days" {
+  play(() => {
+    resort = open_resort()
+    (manager, raj) = (resort.manager, resort.raj)
+    resort.order(resort.agreed_orchids())
+    zoes = manager.send(Server.weddings.add(Wedding { couple: "Zoe & Kit", day: march(10) }))
+    _ = manager.send(Server.weddings.add(Wedding { couple: "Ema & Jo", day: march(15) }))
+    uncle = Guest { place: :relative, relation: "Uncle" }
+    manager.send(Server.family.add(zoes, "Raj", "raj@example.com", uncle))
+    _ = manager.send(Server.changes.enter(zoes, evenly("Drums", 40, [raj], needed_by: 9)))
+
+    tab = raj.client.open_tab("/")
+    expect tab.texts(css(".group .row h2"))
+      == ["Your bill for Ana & Tom", "Your bill for Zoe & Kit"]
+    expect tab.texts(css(".stats dd"))
+      == ["FJ$100.00", "FJ$0.00", "FJ$0.00", "FJ$0.00", "FJ$0.00", "FJ$890.00"]
+    tab.click("Weddings")
+    expect tab.texts(css(".tile h2")) == ["Zoe & Kit", "Ana & Tom"]
   })
 }
 

@@ -54,6 +54,27 @@ test "\"Share a charter\" doesn't take along ice that was entered after it was o
   })
 }
 
+test "\"Share a charter\" tells of a refusal and two takings off at once, and then saves" {
+  play(() => {
+    late = late_changes()
+    office = late.resort.manager.open_tab("/")
+    office.click("Share a charter")
+    late.alter(late.share_only([late.chairs, late.kava]), [])
+    late.resort.mere.decline(late.orchids)
+    before = late.book()
+    wait(2s)
+    office.click("Share the charter")
+    expect late.book() == before
+    expect office.is_visible(
+      "That wasn't saved, because this has changed since you opened it. Mere has declined “Orchids”. “Chairs” has been taken off a shared charter. “Kava” has been taken off a shared charter. Save again if you still want to."
+    )
+
+    office.click("Share the charter")
+    expect late.parts() == [566.67, 151.11, 132.22]
+    expect late.resort.mere.ask(late.orchids).standing is :unanswered
+  })
+}
+
 // ## Whatever happens meanwhile
 
 // Each is opened to put the ice on a boat for the 17th. The first makes that boat.
@@ -159,6 +180,22 @@ test "a change's form stops for a refusal that came after it was opened" {
     expect office.screen().contains("Sue has declined “Kava”")
     office.click("Save")
     expect late.resort.shown(late.kava).total == 925
+  })
+}
+
+test "a change's form doesn't stop for a refusal that has since become an approval" {
+  play(() => {
+    late = late_changes()
+    (mere, raj) = (late.resort.mere, late.resort.raj)
+    office = late.resort.manager.open_tab("/changes/{late.orchids}")
+    office.click("Edit")
+    office.type("Cost (FJ$)", "240")
+    raj.decline(late.orchids)
+    raj.approve(late.orchids)
+    wait(2s)
+    office.click("Save")
+    expect [mere, raj].map(payer => payer.ask(late.orchids).standing) == [:unanswered, :agreed]
+    expect [mere, raj].map(payer => payer.ask(late.orchids).share.total()) == [726.67, 363.33]
   })
 }
 

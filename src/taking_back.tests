@@ -70,6 +70,30 @@ test "a shared charter for the 17th warns on the 18th that its day has passed" {
   })
 }
 
+test "on 20 March, a shared charter for the 17th warns of both days, and then needs a new plan" {
+  play(() => {
+    late = late_changes()
+    boat = late.share(17)
+    late.all_approve()
+    late.order(boat)
+    wait_until(20)
+    office = late.resort.manager.open_tab("/charters/{boat}")
+    office.click("Take back order")
+    overdue = "Nobody can answer for a change whose day has passed, until it's given a new one."
+    expect question(office)
+      == "All 3 changes come off everyone's bill. The boat's day, Wed 17 Mar, has passed, so it can't be ordered again until that day is moved. {overdue}"
+    office.click("Take it back")
+    office.click("Change load or day")
+    expect office.is_visible(overdue)
+
+    office.visit("/changes/{late.orchids}")
+    expect office.texts(css(".shares .status")) == ["Approved", "Approved"]
+    office.visit("/")
+    expect office.texts(css(".stuck h2")) == ["Needs a new plan 1"]
+    expect office.is_visible("No change is racing a boat's deadline.")
+  })
+}
+
 // The orchids are needed on the 19th, and a shared charter would bring them on the 17th.
 test "on any day, the last question before taking back warns just if it can't be ordered again" {
   set_time_limit(5m)
