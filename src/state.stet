@@ -1,6 +1,6 @@
-// What the server saves, and the rules that it follows. Rows are held in memory, and each change is
-// synced to a log on disk before the reply is sent.
-part state_specs
+// What the server saves. Rows are held in memory, and each change is synced to a log on disk before
+// the reply is sent.
+part state_writes, state_portions, state_specs
 
 import json { Json }
 import time
@@ -96,53 +96,6 @@ pub fn Entry.quote(self, conditions: Conditions) -> Quote? { @change.quote(condi
 
 pub fn Entry.status(self, conditions: Conditions) -> Status { @change.status(conditions, @portion) }
 
-// A change as it's to be saved, and the line for its history.
-pub data Update { entry: Entry, action: Action }
-
-pub fn State.add_change(edit self, edit tx: saved_state.Tx, entry: Entry, action: Action) {
-  @record(edit tx, entry, action)
-  @changes.insert(entry.id, Private(entry.wedding_id, entry.change))
-}
-
-pub fn State.put_change(edit self, edit tx: saved_state.Tx, entry: Entry, action: Action) {
-  claim @has_saved(entry)
-  claim if (old @changes).row(entry.id)?.owner == entry.wedding_id {
-    only_edits(entry.id, old self, self, line_by(tx, action))
-  }
-
-  @record(edit tx, entry, action)
-  @changes.put(entry.id, Private(entry.wedding_id, entry.change))
-}
-
-pub fn State.put_changes(edit self, edit tx: saved_state.Tx, updates: [Update]) {
-  proved require updates.all_distinct(update => update.entry.id)
-  proved require every update in updates {
-    @changes.row(update.entry.id)?.owner == update.entry.wedding_id
-  }
-
-  claim only_updates(updates, old self, self, old tx)
-
-  for done, update in updates {
-    invariant only_updates(updates[..done], old self, self, old tx)
-
-    @put_change(edit tx, update.entry, update.action)
-  }
-}
-
-fn State.record(edit self, edit tx: saved_state.Tx, entry: Entry, action: Action) {
-  line = @new_line(tx.user_id, tx.now, action)
-  @events.insert((entry.id, tx.new_id()), Private(entry.wedding_id, line))
-}
-
-fn State.new_line(self, user_id: Str, at: Moment, action: Action) -> Event {
-  claim result.at == at and result.user_id == user_id and result.action == action
-  claim keeps_names(result, self)
-
-  var names = Map.of(action.payers(), payer => (copy payer.id, Text(name_of(self, payer.id))))
-  names[user_id] = name_of(self, user_id)
-  Event { at, user_id, action, names }
-}
-
 // Lists a change's lines of history with their keys, oldest first.
 pub fn State.history_rows(self, change_id: Str) -> List<((Text, Text), Private<Event>)> {
   claim result.strictly_sorted((a, b) => a.0 < b.0)
@@ -165,33 +118,6 @@ pub fn State.conditions(self, now: Moment) -> Conditions {
   claim result.charter_fee == @charter_fee and result.now == now
 
   Conditions { timetable: @sailings.all().to_list(), charter_fee: @charter_fee, now }
-}
-
-// The ids of a shared charter's changes, oldest first.
-pub fn State.ids_aboard(self, charter_id: Str) -> List<Text> {
-  claim result.strictly_sorted((a, b) => a < b)
-  claim every id: Text { result.has(id) == @is_aboard(id, charter_id) }
-
-  @changes.all_with_key(it => it.aboard, charter_id).keys()
-}
-
-// The portion of each change on a shared charter, by id. One that's on order has none, since an
-// order keeps its quote. A claim in main.stet says who may call this.
-pub fn State.portions_on(self, charter_id: Str) -> Map<Text, Portion> {
-  spec spec_ids = @ids_aboard(charter_id)
-  claim result.size == 0
-    or spec_ids.sum(id => result.get(id)?.part.units else 0) == @charter_fee.units
-
-  ids = @ids_aboard(charter_id)
-  aboard = ids.map(id => opened(@changes.get(id) else panic("it's in the index")))
-  if aboard.any(saved => saved.stage is not :open) { return Map() }
-  portions = change.portions(aboard, @charter_fee)
-  Map.of(List.filled_by(ids.size, i => (copy ids[i], portions[i])), pair => pair)
-}
-
-pub fn State.portion_of(self, change_id: Str) -> Portion? {
-  berth = try opened(try @changes.get(change_id)).berth
-  @portions_on(berth.charter_id).get(change_id)
 }
 
 pub const database = saved_state.Database<State>.new()
