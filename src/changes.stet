@@ -7,7 +7,7 @@ import ../share/sharing
 import ./access
 import ./change { Change, Request }
 import ./dropping_off
-import ./setbacks { LineCounts }
+import ./setbacks { KnownSetbacks }
 import ./shown { Passage, ShownChange, show }
 import ./state { Entry, State }
 
@@ -73,7 +73,7 @@ export mutation revise(
   edit tx: Tx,
   id: Text,
   edited: Edit<Request>,
-  known: LineCounts? = none,
+  known: KnownSetbacks? = none,
 ) -> Request {
   claim if succeeds { db.saved_change(id)?.request == result }
   claim if succeeds and (old db).saved_change(id) is some(was) and was.request != result {

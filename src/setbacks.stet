@@ -1,7 +1,9 @@
-// Keeps an old form from undoing a setback that its manager hasn't heard of. Editing a change, or
-// putting it on a shared charter, clears its refusals, and the second also undoes its taking off.
+// A setback is a payer's refusal, or a change's being taken off a shared charter. Editing a change
+// undoes the first, and putting it on a shared charter undoes both. This stops a form from doing
+// that to a setback that its manager doesn't know of.
 //
-// A change can look the same after a setback as before, so this goes by its history.
+// An `Edit` can't tell, since a setback is no part of what the form edits. Nor can a `Seen`, since a
+// change can look the same after one as before. So this goes by the history.
 import calls
 import server/backend { Staff }
 import ./access { Viewer }
@@ -9,33 +11,33 @@ import ./account { name_of }
 import ./history { Event }
 import ./state { Entry, State }
 
-// How many lines each change's history had when a form was opened, by id. A caller that has no form
-// sends none in place of these, and isn't stopped.
-pub type LineCounts = Map<Text, Int>
+// A manager knows of the setbacks in the first so many lines of each change's history, by id. A
+// caller that has no form sends none in place of this, and isn't stopped.
+pub type KnownSetbacks = Map<Text, Int>
 
-export query line_counts(staff: Staff, db: State, wedding_id: Text) -> LineCounts {
+export query line_counts(staff: Staff, db: State, wedding_id: Text) -> KnownSetbacks {
   book = access.manager(staff).changes_in(db, wedding_id)
   Map.of(book, entry => (copy entry.id, db.events.count_under(entry.id)))
 }
 
-pub fn check_edit(db: State, manager: Viewer, entry: Entry, known: LineCounts?) {
-  stop_for(refusals(db, entry, lines_since(db, manager, entry, known)))
+pub fn check_edit(db: State, manager: Viewer, entry: Entry, known: KnownSetbacks?) {
+  stop_for(refusals(db, entry, unknown_lines(db, manager, entry, known)))
 }
 
-pub fn check_joining(db: State, manager: Viewer, joining: [Entry], known: LineCounts?) {
-  var news = List<Text>()
+pub fn check_joining(db: State, manager: Viewer, joining: [Entry], known: KnownSetbacks?) {
+  var unknown = List<Text>()
   for entry in joining {
-    lines = lines_since(db, manager, entry, known)
-    news += refusals(db, entry, lines)
+    lines = unknown_lines(db, manager, entry, known)
+    unknown += refusals(db, entry, lines)
     if lines.any(line => line.action is :left(_)) {
-      news.push("“{entry.change.request.title}” has been taken off a shared charter.")
+      unknown.push("“{entry.change.request.title}” has been taken off a shared charter.")
     }
   }
 
-  stop_for(news)
+  stop_for(unknown)
 }
 
-fn lines_since(db: State, manager: Viewer, entry: Entry, known: LineCounts?) -> List<Event> {
+fn unknown_lines(db: State, manager: Viewer, entry: Entry, known: KnownSetbacks?) -> List<Event> {
   counts = known else return []
   var lines = List<Event>()
   for i, line in manager.history(db, entry.id) {
@@ -53,9 +55,9 @@ fn refusals(db: State, entry: Entry, lines: [Event]) -> List<Text> {
     .map(payer => Text("{name_of(db, payer.id)} has declined “{entry.change.request.title}”."))
 }
 
-fn stop_for(news: [Text]) {
-  if news.is_empty() { return }
+fn stop_for(unknown: [Text]) {
+  if unknown.is_empty() { return }
   fail calls.invalid(
-    "That wasn't saved, because this has changed since you opened it. {news.join(" ")} Save again if you still want to."
+    "That wasn't saved, because this has changed since you opened it. {unknown.join(" ")} Save again if you still want to."
   ).with_code("setback")
 }

@@ -12,7 +12,7 @@ import ./change { Berth, Change, Conditions }
 import ./change_rules
 import ./dropping_off { leaving }
 import ./history { Action }
-import ./setbacks { LineCounts }
+import ./setbacks { KnownSetbacks }
 import ./shown { ShownChange, Terms, show, terms_of }
 import ./state { Entry, State, Update }
 
@@ -35,7 +35,7 @@ export mutation make(
   edit tx: Tx,
   wedding_id: Text,
   plan: Plan,
-  known: LineCounts? = none,
+  known: KnownSetbacks? = none,
 ) -> Text {
   claim if succeeds { only_replans(old db, db, old tx, result) }
 
@@ -63,7 +63,7 @@ export mutation alter(
   edit tx: Tx,
   id: Text,
   edited: Edit<Plan>,
-  known: LineCounts? = none,
+  known: KnownSetbacks? = none,
 ) -> Plan {
   claim if succeeds { only_replans(old db, db, old tx, id) }
 

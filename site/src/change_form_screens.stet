@@ -1,4 +1,5 @@
 // Where a manager enters or edits a change.
+import calls { Edit }
 import editing { Draft }
 import router
 import time
@@ -11,8 +12,8 @@ import ../../src/family
 import ../../src/sailings
 import ../../src/setbacks
 import ../../src/weddings
-import ./catching_up { catching_up }
 import ./change_fields { ChangeFields }
+import ./known_setbacks { known_setbacks }
 import ./layout { Shell }
 import ./parts { BackLink, FormButtons }
 
@@ -60,9 +61,14 @@ view EditChangeScreen(
 ) at "/weddings/{wedding_id}/edit-change/{id}" in Shell {
   live saved = await Server.changes.one(id)
   live relatives = await Server.family.list(wedding_id)
-  live line_counts = await Server.setbacks.line_counts(wedding_id)
-  live news = catching_up(wedding_id, @line_counts)
+  live known_at_first = await Server.setbacks.line_counts(wedding_id)
+  live known = known_setbacks(wedding_id, @known_at_first)
   var draft = Draft.of(@saved.request)
+
+  fn save(edited: Edit<Request>) {
+    await @known.send(it => await Server.changes.revise(id, edited, known: it))
+    router.push("/changes/{id}")
+  }
 
   <title>"Edit the change"</title>
   <hgroup>
@@ -76,10 +82,7 @@ view EditChangeScreen(
     class="change-form"
     edits={edit @draft}
     key={id}
-    on.submit={
-      await Server.changes.revise(id, form, known: @news.known) catch e { fail await @news.hear(e) }
-      router.push("/changes/{id}")
-    }
+    on.submit={await save(form)}
   >
     <ChangeFields
       request={edit @draft}

@@ -2,6 +2,7 @@
 //
 // A preset is worked out again whenever what it reads changes, so each form keeps its offer in a
 // var.
+import calls { Edit }
 import editing { Draft }
 import router
 import ../../share/money { Price, dollars }
@@ -13,8 +14,8 @@ import ../../src/setbacks
 import ../../src/shared_charters { Plan }
 import ../../src/shown { ShownChange }
 import ../../src/weddings
-import ./catching_up { catching_up }
 import ./dates { day_text }
+import ./known_setbacks { known_setbacks }
 import ./layout { Field, Shell }
 import ./offers { Offer, is_late }
 import ./parts { BackLink, FormButtons }
@@ -24,14 +25,19 @@ view NewCharterScreen(id: Text, offer: Text = "") at "/weddings/{id}/new-charter
   live listed = await Server.weddings.one(id)
   live book = await Server.changes.list(id)
   live fee = await Server.sailings.charter_fee()
-  live line_counts = await Server.setbacks.line_counts(id)
-  live news = catching_up(id, @line_counts)
+  live known_at_first = await Server.setbacks.line_counts(id)
+  live known = known_setbacks(id, @known_at_first)
   var offered = offer_named(offer, @book)
   var draft = Draft<Plan>.blank().preset((edit new) => {
     if @offered is some(found) {
       new.set(Plan { day: found.day, change_ids: found.late_ids() })
     }
   })
+
+  fn save(plan: Plan) {
+    charter_id = await @known.send(it => await Server.shared_charters.make(id, plan, known: it))
+    router.push("/charters/{charter_id}")
+  }
 
   <title>"Share a charter"</title>
   <hgroup>
@@ -43,12 +49,7 @@ view NewCharterScreen(id: Text, offer: Text = "") at "/weddings/{id}/new-charter
     class="change-form"
     edits={edit @draft}
     key={id}
-    on.submit={
-      charter_id = await Server.shared_charters.make(id, form, known: @news.known) catch e {
-        fail await @news.hear(e)
-      }
-      router.push("/charters/{charter_id}")
-    }
+    on.submit={await save(form)}
   >
     <PlanFields plan={edit @draft} book={@book} fee={@fee}/>
     <FormButtons save="Share the charter" on.cancel={router.push("/")}/>
@@ -63,12 +64,18 @@ view EditCharterScreen(
   live saved = await Server.shared_charters.saved_plan(id)
   live book = await Server.changes.list(wedding_id)
   live fee = await Server.sailings.charter_fee()
-  live line_counts = await Server.setbacks.line_counts(wedding_id)
-  live news = catching_up(wedding_id, @line_counts)
+  live known_at_first = await Server.setbacks.line_counts(wedding_id)
+  live known = known_setbacks(wedding_id, @known_at_first)
   var offered = offer_named(offer, @book)
   var draft = Draft.of(@saved).preset((edit new) => {
     if @offered is some(found) and found.charter?.id == id { new.set(added_to(@saved, found)) }
   })
+
+  fn save(edited: Edit<Plan>) {
+    is_ending = @draft.change_ids.size < 2
+    await @known.send(it => await Server.shared_charters.alter(id, edited, known: it))
+    if is_ending { router.push("/") } else { router.push("/charters/{id}") }
+  }
 
   <title>"Edit the shared charter"</title>
   <hgroup>
@@ -83,13 +90,7 @@ view EditCharterScreen(
     class="change-form"
     edits={edit @draft}
     key={id}
-    on.submit={
-      is_ending = @draft.change_ids.size < 2
-      await Server.shared_charters.alter(id, form, known: @news.known) catch e {
-        fail await @news.hear(e)
-      }
-      if is_ending { router.push("/") } else { router.push("/charters/{id}") }
-    }
+    on.submit={await save(form)}
   >
     <PlanFields plan={edit @draft} book={@book} fee={@fee} charter_id={id}/>
     <FormButtons save="Save" on.cancel={router.push("/charters/{id}")}/>

@@ -13,17 +13,20 @@ import ./weddings_screen { WeddingFields }
 pub view EditWeddingDialog(listed: ListedWedding, book: [ShownChange], on.close) {
   var draft = Draft.of(listed.wedding)
   var is_ticked = true
-  var known_day = listed.wedding.day
+
+  // Until the typing begins, the draft follows someone else's move, so its `Edit` doesn't stop for
+  // that. But the changes would go by the wrong number of days, so this is the day that the manager
+  // has seen, as the form opened or in a refusal.
+  var seen_day = listed.wedding.day
   live days = time.days_between(listed.wedding.day, @draft.day.value() else listed.wedding.day)
   live open = book.filter(change => change.terms.status is not :ordered | :withdrawn)
   live orders = book.filter(change => change.terms.status is :ordered).reversed()
   live may_move = @days != 0 and not @open.is_empty()
 
-  // The form itself only stops for someone else's move if that came after the typing began.
-  fn save(edited: Edit<Wedding>, is_day_news: Bool) {
-    if @may_move and @is_ticked and is_day_news {
+  fn save(edited: Edit<Wedding>, has_moved_unseen: Bool) {
+    if @may_move and @is_ticked and has_moved_unseen {
       fail calls.invalid(
-        "That wasn't saved, because someone else has moved the wedding to {day_text(@known_day)}. Please check it and try again."
+        "That wasn't saved, because someone else has moved the wedding to {day_text(@seen_day)}. Please check it and try again."
       )
     }
 
@@ -40,11 +43,11 @@ pub view EditWeddingDialog(listed: ListedWedding, book: [ShownChange], on.close)
       edits={edit @draft}
       key={listed.id}
       on.submit={
-        is_day_news = @known_day != listed.wedding.day
+        has_moved_unseen = @seen_day != listed.wedding.day
 
         // A press that's stopped by a field that doesn't fit tells them nothing of the move.
-        if @draft.value() is not none { @known_day = listed.wedding.day }
-        await save(form, is_day_news: is_day_news)
+        if @draft.value() is not none { @seen_day = listed.wedding.day }
+        await save(form, has_moved_unseen: has_moved_unseen)
         on.close()
       }
     >
