@@ -3,6 +3,10 @@ import time
 import ./money { Price }
 import ./planning { Need }
 
+// A place on a shared charter, and the day that the boat arrives. A shared charter is just the
+// changes that have a berth on it, so none can be on two.
+pub data Berth { charter_id: Text, day: time.Date }
+
 // Returns a part for each cost, in their order, which also settles a tie for an odd cent.
 pub fn divide_fee(fee: Price, costs: [Price]) -> List<Price> {
   claim result.size == costs.size

@@ -4,13 +4,13 @@
 // timetable and the clock whenever they're needed, so they can't be out of date. What's saved is
 // the share that each payer approved, and that either covers today's share or it doesn't.
 import calls
-import time
+import ../share/boat_days
 import ../share/boats { Sailing }
 import ../share/fiji_time
 import ../share/money { Price }
 import ../share/planning { Delivery, Need }
 import ../share/shares { Payers, Share, split }
-import ../share/sharing
+import ../share/sharing { Berth }
 import ./change_rules
 
 pub type Title = Text
@@ -26,10 +26,6 @@ pub type Answer = approved(Share) | declined(reason: Note)
 // How a change gets to the island, and what that comes to for each payer, in their order. On a
 // shared charter, the delivery's fee is this change's part of `whole_fee`.
 pub data Quote { delivery: Delivery, shares: List<Share>, whole_fee: Price? = none }
-
-// A place on a shared charter, and the day that the boat arrives. A shared charter is just the
-// changes that have a berth on it, so none can be on two.
-pub data Berth { charter_id: Text, day: time.Date }
 
 // All that an open change's berth lets it know of the others on board. It's never saved.
 pub data Portion { part: Price, are_all_agreed: Bool }
@@ -124,7 +120,9 @@ pub fn Request.share_of(self, person_id: Str, quote: Quote) -> Share? {
   quote.shares[try @payers.find_where(payer => payer.id == person_id)]
 }
 
-pub fn Request.is_overdue(self, now: Moment) -> Bool { @need.needed_by < fiji_time.date(now) }
+pub fn Request.is_overdue(self, now: Moment) -> Bool {
+  boat_days.has_passed(@need.needed_by, fiji_time.date(now))
+}
 
 pub spec fn Change.is_ordered_on(self, sailing_id: Str) -> Bool {
   @stage is :ordered(order) and order.delivery is :by_sailing(id) and id == sailing_id
@@ -179,7 +177,7 @@ pub fn Change.status(self, conditions: Conditions, portion: Portion? = none) -> 
   standings = @standings(quote)
   if standings.has(:declined) { return :declined }
   if quote.delivery is :no_boat_yet { return :awaiting_sailing }
-  if @berth is some(berth) and berth.day < fiji_time.date(conditions.now) {
+  if boat_days.has_missed_charter(@request.need, @berth, fiji_time.date(conditions.now)) {
     return :awaiting_new_day
   }
 

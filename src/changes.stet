@@ -1,6 +1,7 @@
 // Reading, entering and editing a wedding's changes.
 import calls { Edit }
 import server/backend { Now, Staff, Tx, User }
+import ../share/boat_days
 import ../share/money { Price }
 import ../share/planning { Need }
 import ../share/sharing
@@ -100,10 +101,7 @@ export mutation revise(
 }
 
 fn check_request(db: State, wedding_id: Str, request: Request, now: Moment) {
-  if request.is_overdue(now) {
-    fail calls.invalid("That day has already passed in Fiji.", field: "need.needed_by")
-  }
-
+  boat_days.check_is_to_come(request.need.needed_by, now, field: "need.needed_by")
   if not request.payers.all(payer => db.guests.has((wedding_id, payer.id))) {
     fail calls.invalid("Everyone who pays has to be in this wedding's family.")
   }

@@ -1,6 +1,7 @@
 // The charters in the timetable: each shared one, and each that's ordered for one change.
 import time
 import server/backend { Now, Staff }
+import ../share/boat_days
 import ../share/fiji_time
 import ./access
 import ./change { Status }
@@ -25,11 +26,11 @@ export query list(staff: Staff, db: State, now: Now) -> List<ListedCharter> {
   var charters = Map<Text, ListedCharter>()
   for entry in access.manager(staff).chartered(db) {
     (request, berth) = (entry.change.request, entry.change.berth)
-    (id, day) = (berth?.charter_id else entry.id, berth?.day else request.need.needed_by)
+    (id, day) = (berth?.charter_id else entry.id, boat_days.charter_day(request.need, berth))
     edit listed = charters.get_or_insert(id, ListedCharter {
       id,
       day,
-      has_passed: day < fiji_time.date(now),
+      has_passed: boat_days.has_passed(day, fiji_time.date(now)),
       couple: access.wedding_of(db, entry).couple,
       is_shared: berth is not none,
       is_ordered: entry.change.stage is :ordered(_),

@@ -3,9 +3,9 @@
 // day that's needed nearer.
 import server/backend { Staff, Tx }
 import ../share/planning { Need }
-import ../share/sharing
+import ../share/sharing { Berth }
 import ./access
-import ./change { Berth, Change, Conditions }
+import ./change { Change, Conditions }
 import ./history { Departure }
 import ./state { Entry, State, Update }
 

@@ -17,6 +17,7 @@ import server/mail
 import server/members { Member }
 import server/saved_state { Tx }
 import server/store
+import ../share/boat_days
 import ../share/fiji_time { day_text, moment_text }
 import ../share/money { Price, dollars }
 import ../share/planning
@@ -196,7 +197,7 @@ fn deadline_text(change: ShownChange, today: time.Date) -> Text {
     some(:by_sailing(sailing)) =>
       "Orders for {sailing.boat} close {moment_text(sailing.deadline(), today)}, Fiji time."
     some(:by_shared_charter(day, whole_fee, part)) => {
-      when = if day < today { "that was due on" } else { "that arrives on" }
+      when = if boat_days.has_passed(day, today) { "that was due on" } else { "that arrives on" }
       "It shares a charter {when} {day_text(day, today)}. Its part of the {dollars(whole_fee)} fee is {dollars(part)}."
     }
     some(:no_boat_yet(fee_day)) =>

@@ -1,6 +1,7 @@
 // The timetable of supply boats and the charter fee, which the managers keep.
 import calls { Edit, Seen }
 import server/backend { Now, Staff, Tx }
+import ../share/boat_days { check_is_to_come, has_passed }
 import ../share/boats { Sailing }
 import ../share/fiji_time
 import ../share/money { Price }
@@ -34,13 +35,13 @@ fn listing(db: State, staff: Staff, id: Str, sailing: Sailing, now: Moment) -> L
 }
 
 fn phase_of(sailing: Sailing, now: Moment) -> Phase {
-  if sailing.arrives_on < fiji_time.date(now) { return :arrived }
+  if has_passed(sailing.arrives_on, fiji_time.date(now)) { return :arrived }
   if now < sailing.deadline() { :taking_orders } else { :closed }
 }
 
 // allow(mass-assignment): A manager sets every field of a sailing.
 export mutation add(staff: Staff, edit db: State, edit tx: Tx, sailing: Sailing) -> Text {
-  check_is_to_come(sailing, tx.now)
+  check_is_to_come(sailing.arrives_on, tx.now, field: "arrives_on")
   id = tx.new_id()
   db.sailings.insert(id, sailing)
   dropping_off.from_every_charter(edit db, edit tx, staff)
@@ -57,17 +58,14 @@ export mutation update(
 ) -> Sailing {
   saved = access.sailing(db, staff, id)
   sailing = edited.over(saved)
-  if sailing.arrives_on != saved.arrives_on { check_is_to_come(sailing, tx.now) }
+  if sailing.arrives_on != saved.arrives_on {
+    check_is_to_come(sailing.arrives_on, tx.now, field: "arrives_on")
+  }
+
   check_orders_fit(db, access.manager(staff), id, sailing)
   db.sailings.put(id, sailing)
   dropping_off.from_every_charter(edit db, edit tx, staff)
   sailing
-}
-
-fn check_is_to_come(sailing: Sailing, now: Moment) {
-  if phase_of(sailing, now) is :arrived {
-    fail calls.invalid("That day has already passed in Fiji.", field: "arrives_on")
-  }
 }
 
 fn check_orders_fit(db: State, manager: Viewer, sailing_id: Str, sailing: Sailing) {

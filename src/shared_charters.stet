@@ -4,11 +4,12 @@ part shared_charter_specs
 import calls { Edit, Seen }
 import time
 import server/backend { Now, Staff, Tx, User }
+import ../share/boat_days { check_is_to_come, has_passed }
 import ../share/fiji_time { day_text }
-import ../share/sharing
+import ../share/sharing { Berth }
 import ./access { Viewer }
 import ./account
-import ./change { Berth, Change, Conditions }
+import ./change { Change, Conditions }
 import ./change_rules
 import ./dropping_off { leaving }
 import ./history { Action }
@@ -46,9 +47,10 @@ export mutation make(
     fail calls.invalid("Choose two or more changes to share the boat.")
   }
 
-  check_is_to_come(plan.day, tx.now)
+  check_is_to_come(plan.day, tx.now, field: "day")
 
-  (berth, conditions) = (Berth { charter_id: tx.new_id(), day: plan.day }, db.conditions(tx.now))
+  (berth, conditions) =
+    (Berth { charter_id: tx.new_id(), day: plan.day }, db.conditions(tx.now))
   if not db.ids_aboard(berth.charter_id).is_empty() { panic("a new id has never been used") }
   updates = chosen.map(entry => joining(entry, wedding_id, berth, conditions))
   setbacks.check_joining(db, manager, chosen, known)
@@ -78,7 +80,7 @@ export mutation alter(
     return plan
   }
 
-  if plan.day != was.day { check_is_to_come(plan.day, tx.now) }
+  if plan.day != was.day { check_is_to_come(plan.day, tx.now, field: "day") }
   berth = Berth { charter_id: id, day: plan.day }
   affected = manager.changes_among(db, was.change_ids + plan.change_ids)
     .filter(entry => entry.change.berth != berth or not plan.change_ids.has(entry.id))
@@ -157,7 +159,7 @@ export mutation place(
 
   (aboard, conditions) = (access.manager(staff).shared_charter(db, id), db.conditions(tx.now))
   check_unordered(aboard)
-  if plan_of(aboard).day < fiji_time.date(tx.now) {
+  if has_passed(plan_of(aboard).day, fiji_time.date(tx.now)) {
     fail calls.invalid("The boat's day has passed, so it can't be ordered until you move that day.")
   }
 
@@ -200,7 +202,13 @@ export mutation take_back(
   dropping_off.from_charter(edit db, edit tx, staff, berth)
 }
 
-fn reopen(staff: Staff, edit db: State, edit tx: Tx, id: Str, seen: Seen<List<Terms>>) -> Berth? {
+fn reopen(
+  staff: Staff,
+  edit db: State,
+  edit tx: Tx,
+  id: Str,
+  seen: Seen<List<Terms>>,
+) -> Berth? {
   claim if succeeds {
     state.only_alters(
       old db,
@@ -279,12 +287,6 @@ fn check_unordered(aboard: [Entry]) {
   }
 }
 
-fn check_is_to_come(day: time.Date, now: Moment) {
-  if day < fiji_time.date(now) {
-    fail calls.invalid("That day has already passed in Fiji.", field: "day")
-  }
-}
-
 fn joining(entry: Entry, wedding_id: Str, berth: Berth, conditions: Conditions) -> Update {
   claim if succeeds {
     is_update_of(entry, result)
@@ -328,7 +330,7 @@ fn replanning(
   entry.change.check_open()
   if not plan.change_ids.has(entry.id) { return leaving(entry, :taken_off) }
 
-  check_is_to_come(berth.day, conditions.now)
+  check_is_to_come(berth.day, conditions.now, field: "day")
   check_day_suits(entry, berth.day, conditions.now)
   var moved = copy entry
   moved.change.berth = berth

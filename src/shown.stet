@@ -1,5 +1,6 @@
 // A change as the page is sent it, with today's sailing, shares and status worked out.
 import time
+import ../share/boat_days
 import ../share/boats { Sailing }
 import ../share/fiji_time
 import ../share/money { Fjd, Price }
@@ -7,9 +8,10 @@ import ../share/planning { Delivery, Need }
 import ../share/shares { Share }
 import ./access { Viewer }
 import ./account { name_of }
-import ./change { Berth, Change, Conditions, Quote, Request, Standing, Status }
+import ./change { Change, Conditions, Quote, Request, Standing, Status }
 import ./change_rules
 import ./state { Entry, State }
+import ../share/sharing { Berth }
 
 // `missed` is a boat that's still to come and would have done, but whose orders have closed.
 pub type Passage =
@@ -88,16 +90,13 @@ pub fn show(db: State, viewer: Viewer, entry: Entry, conditions: Conditions) -> 
     needs_my_answer: terms.status is not :overdue
       and ask?.standing is some(:unanswered | :asked_again),
     may_see_charter: viewer.sees_all_of(db, entry.wedding_id),
-    order_by: order_by(passage, request.need),
+    order_by: order_by(passage, entry.change),
   }
 }
 
-fn order_by(passage: Passage?, need: Need) -> Moment {
-  match passage {
-    some(:by_sailing(sailing)) => sailing.deadline()
-    some(:by_shared_charter(day, _, _)) => fiji_time.end_of(day)
-    else => fiji_time.end_of(need.needed_by)
-  }
+fn order_by(passage: Passage?, change: Change) -> Moment {
+  if passage is some(:by_sailing(sailing)) { return sailing.deadline() }
+  fiji_time.end_of(boat_days.charter_day(change.request.need, change.berth))
 }
 
 pub fn terms_of(entry: Entry, conditions: Conditions) -> Terms {
@@ -174,7 +173,7 @@ fn missed_sailing(need: Need, conditions: Conditions) -> Sailing? {
   now = conditions.now
   conditions.timetable
     .map(it => it.1)
-    .filter(it => it.deadline() <= now and fiji_time.date(now) <= it.arrives_on)
+    .filter(it => it.deadline() <= now and not boat_days.has_passed(it.arrives_on, fiji_time.date(now)))
     .filter(it => planning.obstacle(it, need) is none)
     .max_by(it => it.deadline())
 }

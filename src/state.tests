@@ -3,7 +3,8 @@
 import ../share/boats { sailing }
 import ../share/fiji_time { day_of, march }
 import ../share/shares { Share, split }
-import ./change { Answer, Berth, Quote, Request, agreed_orchids, on_day, orchids }
+import ./change { Answer, Quote, Request, agreed_orchids, on_day, orchids }
+import ../share/sharing { Berth }
 
 // Mere and Raj have approved 200 and 100 for orchids, which the Trader can bring.
 fn sample_state(orchids_now: Change = agreed_orchids()) -> State {

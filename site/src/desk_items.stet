@@ -1,9 +1,10 @@
 // What a manager orders in one step: a change that's on its own, or all of a shared charter.
 import locale
 import ../../share/money { Fjd }
-import ../../src/change { Berth, Status }
+import ../../src/change { Status }
 import ../../src/shown { ShownChange, ShownShare, Terms }
 import ./change_lists { name_or_you }
+import ../../share/sharing { Berth }
 
 // `id` is the shared charter's, or else the one change's. The changes are oldest first.
 pub data Item { key id: Text, changes: List<ShownChange> }

@@ -3,6 +3,7 @@ import icons { Icon }
 import locale
 import time
 import widgets/relative_time { RelativeTime }
+import ../../share/boat_days { charter_day, has_missed_charter }
 import ../../share/money { dollars }
 import ../../src/absentees { Absentee }
 import ../../src/shown { ShownChange }
@@ -157,7 +158,7 @@ view NextDeadline(open: [ShownChange]) {
       />
       if is_one_boat { " Its deadline is " } else { " The deadline is " }
       <RelativeTime at={first.order_by}/>
-      ", at the midnight that ends {dates.day_text(first.terms.berth?.day else first.request.need.needed_by)}."
+      ", at the midnight that ends {dates.day_text(charter_day(first.request.need, first.terms.berth))}."
     } else {
       "No change is racing a boat's deadline."
     }
@@ -173,8 +174,8 @@ view StillToOrder(count: Int, how: Str) {
 fn is_racing(change: ShownChange, today: time.Date) -> Bool {
   match change.passage {
     some(:by_sailing(_)) => true
-    some(:by_charter(_, _)) => today <= change.request.need.needed_by
-    some(:by_shared_charter(day, _, _)) => today <= day
+    some(:by_charter(_, _) | :by_shared_charter(_, _, _)) =>
+      not has_missed_charter(change.request.need, change.terms.berth, today)
     some(:no_boat_yet(_)) | none => false
   }
 }

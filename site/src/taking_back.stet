@@ -1,6 +1,7 @@
 // Asks a manager before an order is taken back, in words that are true on that day.
 import time
 import widgets/dialog
+import ../../share/boat_days { charter_day, has_passed }
 import ../../share/fiji_time
 import ../../share/planning { charter_days }
 import ../../src/shown { ShownChange }
@@ -23,29 +24,25 @@ pub fn confirm(title: Str, detail: fn(time.Date) -> Text) -> Bool {
 }
 
 pub fn change_detail(change: ShownChange, today: time.Date) -> Text {
-  day = change.request.need.needed_by
-  outcome: Text = if day < today {
-    has_passed("The day that it was needed", day)
-  } else {
-    "If no sailing can still bring it, a charter fee is added once it's needed within {charter_days} days, and the payers are asked again."
-  }
-
+  outcome = too_late_warning(change, today)
+    else "If no sailing can still bring it, a charter fee is added once it's needed within {charter_days} days, and the payers are asked again."
   "It comes off everyone's bill. {outcome}"
 }
 
 pub fn charter_detail(charter: Item, today: time.Date) -> Text {
-  var outcome: Text = "They stay together with their approvals, and are planned again."
-  if charter.berth() is some(berth) and berth.day < today {
-    outcome = has_passed("The boat's day", berth.day)
-  }
-
-  if charter.changes.any(change => change.request.need.needed_by < today) {
+  var outcome = too_late_warning(charter.changes[0], today)
+    else "They stay together with their approvals, and are planned again."
+  if charter.changes.any(change => has_passed(change.request.need.needed_by, today)) {
     outcome.add(" {overdue_warning}")
   }
 
   "All {charter.changes.size} changes come off everyone's bill. {outcome}"
 }
 
-fn has_passed(what: Str, day: time.Date) -> Text {
+// A charter is the last resort, so this is none for as long as one could still bring it.
+fn too_late_warning(change: ShownChange, today: time.Date) -> Text? {
+  day = charter_day(change.request.need, change.terms.berth)
+  if not has_passed(day, today) { return none }
+  what = if change.terms.berth is none { "The day that it was needed" } else { "The boat's day" }
   "{what}, {day_text(day)}, has passed, so it can't be ordered again until that day is moved."
 }
