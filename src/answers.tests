@@ -1,5 +1,5 @@
 // A change's own screen, as several people use it at once.
-import calls { Edit }
+import calls { Edit, Seen }
 import test_tabs { css }
 import server/scenarios { becomes_true, wait }
 import ../share/boats { sailing }
@@ -67,6 +67,19 @@ test "an approval that's overtaken by a higher price isn't saved, and the payer 
     resort.revise(id, Request { ..resort.orchids(), cost: 3000 })
     expect becomes_true(10s, () => tab.has_text(css("body"), "your share is FJ$1,000.00."))
     expect resort.raj.ask(id).standing is :unanswered
+  })
+}
+
+test "an answer that's just too late is told that the day has passed, and not that it has changed" {
+  play(() => {
+    resort = open_resort()
+    id = resort.agreed_orchids()
+    wait(24h * 18 + 175m, jumps: 20)
+    ask = resort.raj.ask(id)
+    wait(10m)
+    expect ask.standing is :asked_again and resort.shown(id).shares[1].standing is :too_late_to_ask
+    expect resort.raj.client.send(Server.answers.approve(Seen.of(ask))) fails e
+      and e.message == "The day that this was needed has passed. A manager can move it."
   })
 }
 

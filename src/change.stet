@@ -48,9 +48,9 @@ pub data Change {
 // All that a quote depends on, besides the change itself and its portion.
 pub data Conditions { timetable: List<(Text, Sailing)>, charter_fee: Price, now: Moment }
 
-// Where one payer stands. `asked_again` means that their share has outgrown their approval. Once
-// the change's day has passed they can't answer, so that's shown as `too_late_to_ask`.
-pub type Standing = unanswered | asked_again | too_late_to_ask | agreed | declined
+// How a payer's answer compares with their share. `asked_again` means that the share has outgrown
+// their approval.
+pub type Standing = unanswered | asked_again | agreed | declined
 
 pub type Status =
   | ready

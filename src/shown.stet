@@ -20,17 +20,31 @@ pub type Passage =
   | by_shared_charter(day: time.Date, whole_fee: Price, part: Price)
   | no_boat_yet(fee_starts_on: time.Date)
 
+// What the list of payers says of each. It's their `Standing`, except that nobody is called asked
+// again once the change's day has passed, since they can't answer.
+pub type ShownStanding = unanswered | asked_again | too_late_to_ask | agreed | declined
+
+table shown_standing(standing: Standing, is_overdue: Bool) -> ShownStanding {
+  :unanswered | _ => :unanswered
+  :asked_again | false => :asked_again
+  :asked_again | true => :too_late_to_ask
+  :agreed | _ => :agreed
+  :declined | _ => :declined
+}
+
 pub data ShownShare {
   key payer_id: Text,
   name: Text,
   is_mine: Bool,
   parts: Int,
   share: Share,
-  standing: Standing,
+  standing: ShownStanding,
   reason: Text,  // why they declined
 }
 
 // What a payer answers. The page sends it back, so that they can't approve what they haven't seen.
+// It has the plain `Standing`, which midnight doesn't alter, so an answer that comes too late is
+// told that the day has passed, and not that its share has changed.
 pub data Ask {
   change_id: Text,
   revision: Int,
@@ -188,14 +202,13 @@ fn shares_of(
   (payers, is_overdue) = (entry.change.request.payers, entry.change.request.is_overdue(now))
   List.filled_by(payers.size, i => {
     id = payers[i].id
-    standing = entry.change.standing(id, quote.shares[i])
     ShownShare {
       payer_id: id,
       name: name_of(db, id),
       is_mine: id == viewer.id,
       parts: payers[i].parts,
       share: quote.shares[i],
-      standing: if is_overdue and standing is :asked_again { :too_late_to_ask } else { standing },
+      standing: shown_standing(entry.change.standing(id, quote.shares[i]), is_overdue),
       reason: if entry.change.answers.get(id) is some(:declined(reason)) { reason } else { "" },
     }
   })

@@ -5,8 +5,8 @@ import widgets/relative_time { RelativeTime }
 import ../../share/money { dollars }
 import ../../share/planning { Need }
 import ../../src/absentees { Absence, Absentee }
-import ../../src/change { Standing, Status }
-import ../../src/shown { Passage, ShownShare }
+import ../../src/change { Status }
+import ../../src/shown { Passage, ShownShare, ShownStanding }
 import ./dates { day_text, moment_text }
 
 pub table status_label(status: Status) -> Str {
@@ -29,7 +29,7 @@ table status_tone(status: Status) -> Literal {
   :withdrawn                                 => ""
 }
 
-table standing_label(standing: Standing) -> Str {
+table standing_label(standing: ShownStanding) -> Str {
   :unanswered      => "No answer yet"
   :asked_again     => "Asked again"
   :too_late_to_ask => "Too late to ask"
@@ -37,7 +37,7 @@ table standing_label(standing: Standing) -> Str {
   :declined        => "Declined"
 }
 
-table standing_tone(standing: Standing) -> Literal {
+table standing_tone(standing: ShownStanding) -> Literal {
   :unanswered or :too_late_to_ask => ""
   :asked_again                    => "warning"
   :agreed                         => "success"
@@ -48,7 +48,7 @@ pub view StatusBadge(status: Status) {
   <span class="badge change-status {status_tone(status)}">{status_label(status)}</span>
 }
 
-pub view StandingBadge(standing: Standing) {
+pub view StandingBadge(standing: ShownStanding) {
   <span class="status {standing_tone(standing)}">{standing_label(standing)}</span>
 }
 

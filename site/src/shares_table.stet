@@ -3,8 +3,7 @@ import avatar { Avatar }
 import fields
 import extra/data_table { column }
 import ../../share/money { dollars }
-import ../../src/change { Standing }
-import ../../src/shown { ShownShare }
+import ../../src/shown { ShownShare, ShownStanding }
 import ./change_parts { StandingBadge }
 
 data Row {
@@ -14,7 +13,7 @@ data Row {
   goods: Text,
   charter: Text,
   total: Text,
-  standing: Standing,
+  standing: ShownStanding,
 }
 
 Row is fields.Fields
