@@ -8,8 +8,8 @@ import ./change { Request }
 import ./dropping_off
 import ./state { Entry, State, Update }
 
-// What a move's `Seen` holds: the revision of each change that's to move, by id. Moving raises them,
-// so a save that arrives again is refused even if the wedding is back on its old day by then.
+// What a move's `Seen` holds: the revision of each change that's to move, by id. Moving raises
+// them, so a save that arrives again is refused even if the wedding is back on its old day by then.
 pub type Revisions = Map<Text, Int>
 
 pub fn move_changes(

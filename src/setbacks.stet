@@ -2,8 +2,8 @@
 // undoes the first, and putting it on a shared charter undoes both. This stops a form from doing
 // that to a setback that its manager doesn't know of.
 //
-// An `Edit` can't tell, since a setback is no part of what the form edits. Nor can a `Seen`, since a
-// change can look the same after one as before. So this goes by the history.
+// An `Edit` can't tell, since a setback is no part of what the form edits. Nor can a `Seen`, since
+// a change can look the same after one as before. So this goes by the history.
 import calls
 import server/backend { Staff }
 import ./access { Viewer }

@@ -49,8 +49,7 @@ export mutation make(
 
   check_is_to_come(plan.day, tx.now, field: "day")
 
-  (berth, conditions) =
-    (Berth { charter_id: tx.new_id(), day: plan.day }, db.conditions(tx.now))
+  (berth, conditions) = (Berth { charter_id: tx.new_id(), day: plan.day }, db.conditions(tx.now))
   if not db.ids_aboard(berth.charter_id).is_empty() { panic("a new id has never been used") }
   updates = chosen.map(entry => joining(entry, wedding_id, berth, conditions))
   setbacks.check_joining(db, manager, chosen, known)
@@ -202,13 +201,7 @@ export mutation take_back(
   dropping_off.from_charter(edit db, edit tx, staff, berth)
 }
 
-fn reopen(
-  staff: Staff,
-  edit db: State,
-  edit tx: Tx,
-  id: Str,
-  seen: Seen<List<Terms>>,
-) -> Berth? {
+fn reopen(staff: Staff, edit db: State, edit tx: Tx, id: Str, seen: Seen<List<Terms>>) -> Berth? {
   claim if succeeds {
     state.only_alters(
       old db,

@@ -25,11 +25,11 @@ pub type Passage =
 pub type ShownStanding = unanswered | asked_again | too_late_to_ask | agreed | declined
 
 table shown_standing(standing: Standing, is_overdue: Bool) -> ShownStanding {
-  :unanswered | _ => :unanswered
+  :unanswered  | _     => :unanswered
   :asked_again | false => :asked_again
-  :asked_again | true => :too_late_to_ask
-  :agreed | _ => :agreed
-  :declined | _ => :declined
+  :asked_again | true  => :too_late_to_ask
+  :agreed      | _     => :agreed
+  :declined    | _     => :declined
 }
 
 pub data ShownShare {
@@ -187,7 +187,9 @@ fn missed_sailing(need: Need, conditions: Conditions) -> Sailing? {
   now = conditions.now
   conditions.timetable
     .map(it => it.1)
-    .filter(it => it.deadline() <= now and not boat_days.has_passed(it.arrives_on, fiji_time.date(now)))
+    .filter(
+      it => it.deadline() <= now and not boat_days.has_passed(it.arrives_on, fiji_time.date(now))
+    )
     .filter(it => planning.obstacle(it, need) is none)
     .max_by(it => it.deadline())
 }

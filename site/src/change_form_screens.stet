@@ -78,12 +78,7 @@ view EditChangeScreen(
       "Anyone whose share goes up is asked again. If you alter what's wanted, or either day, everyone is."
     </p>
   </hgroup>
-  <form
-    class="change-form"
-    edits={edit @draft}
-    key={id}
-    on.submit={await save(form)}
-  >
+  <form class="change-form" edits={edit @draft} key={id} on.submit={await save(form)}>
     <ChangeFields
       request={edit @draft}
       relatives={@relatives}

@@ -45,12 +45,7 @@ view NewCharterScreen(id: Text, offer: Text = "") at "/weddings/{id}/new-charter
     <h1>"Share a charter"</h1>
     <p>"One {dollars(@fee)} fee is divided among the changes, in proportion to their costs."</p>
   </hgroup>
-  <form
-    class="change-form"
-    edits={edit @draft}
-    key={id}
-    on.submit={await save(form)}
-  >
+  <form class="change-form" edits={edit @draft} key={id} on.submit={await save(form)}>
     <PlanFields plan={edit @draft} book={@book} fee={@fee}/>
     <FormButtons save="Share the charter" on.cancel={router.push("/")}/>
   </form>
@@ -86,12 +81,7 @@ view EditCharterScreen(
       <p>{overdue_warning}</p>
     }
   </hgroup>
-  <form
-    class="change-form"
-    edits={edit @draft}
-    key={id}
-    on.submit={await save(form)}
-  >
+  <form class="change-form" edits={edit @draft} key={id} on.submit={await save(form)}>
     <PlanFields plan={edit @draft} book={@book} fee={@fee} charter_id={id}/>
     <FormButtons save="Save" on.cancel={router.push("/charters/{id}")}/>
   </form>
