@@ -10,7 +10,7 @@ import ./change { Request, orchids }
 import ./family { Guest }
 import ./main { play }
 import ./people { invited }
-import ./resort { add_guest, evenly, move_call, open_resort }
+import ./resort { add_guest, evenly, move_call, open_resort, seen_aboard }
 import ./weddings { Wedding }
 import ./changes
 import ./sailings
@@ -92,7 +92,7 @@ fn set_up_users(name: Str) -> Customer {
     charter_id =
       admin.send(Server.shared_charters.make(wedding_id, Plan { day: march(5), change_ids }))
     for id in change_ids { bride.approve(id) }
-    seen = Seen.of(admin.send(Server.shared_charters.one(charter_id)).map(it => it.terms))
+    seen = seen_aboard(admin, charter_id)
     if is_ordered { admin.send(Server.shared_charters.place(charter_id, seen)) }
   }
 

@@ -4,7 +4,6 @@ import test_tabs { css }
 import server/scenarios { becomes_true, wait }
 import ../share/boats { sailing }
 import ./change { Request }
-import ./history
 import ./main { play }
 import ./resort { Resort, open_resort }
 import ./sailings
@@ -167,7 +166,7 @@ test "whatever Raj sends, the history stays short, and he's never held to an app
       }
     }
 
-    lines = resort.manager.send(Server.history.list(id))
+    lines = resort.history(id)
     expect 50 <= lines.count(line => line.text.starts_with("Raj")) <= 51
 
     // He can still answer whenever he's asked, and take back each approval.

@@ -42,7 +42,7 @@ test "the desk offers to save two fees, the form previews the shares, and one st
     office.visit("/")
     expect office.count(css(".offers")) == 0 and office.count(css(".ready button")) == 1
     office.click("Place order for the charter with Orchids")
-    expect late.charged() == [577.78, 520, 202.22] and late.charged().sum() == 1300
+    expect resort.charged() == [577.78, 520, 202.22] and resort.charged().sum() == 1300
   })
 }
 

@@ -55,7 +55,7 @@ test "a manager orders, takes back and breaks up a shared charter from its own s
     office.click("Open its shared charter")
     expect office.is_visible("FJ$450.00 plus one FJ$850.00 charter fee")
     office.click("Place order for the charter with Orchids")
-    expect late.charged() == [577.78, 520, 202.22]
+    expect late.resort.charged() == [577.78, 520, 202.22]
     expect office.texts(css(".change-status")) == ["Ordered"] and not office.is_visible("Break up")
     office.click("Chairs")
     expect not office.is_visible("Take back order")
@@ -63,7 +63,7 @@ test "a manager orders, takes back and breaks up a shared charter from its own s
     office.click("Open its shared charter")
     office.click("Take back order")
     office.click("Take it back")
-    expect late.charged() == [0, 0, 0]
+    expect late.resort.charged() == [0, 0, 0]
     expect office.texts(css(".change-status")) == ["Ready to order"]
     office.click("Break up")
     office.click("Break it up")
@@ -77,11 +77,11 @@ test "an order from a screen that has missed a new fee is refused" {
     _ = late.share()
     late.all_approve()
     desk = late.resort.manager.open_tab("/")
-    late.set_fee(800)
+    late.resort.set_fee(800)
     desk.click("Place order for the charter with Orchids")
-    expect late.charged() == [0, 0, 0]
+    expect late.resort.charged() == [0, 0, 0]
     desk.click("Place order for the charter with Orchids")
-    expect late.charged().sum() == 1250
+    expect late.resort.charged().sum() == 1250
   })
 }
 

@@ -5,7 +5,7 @@ import ../share/boats { Sailing, sailing }
 import ../share/fiji_time { day_of, march, oclock }
 import ./late_changes { late_changes }
 import ./main { play }
-import ./resort { Resort, evenly, open_resort }
+import ./resort { Resort, evenly, resort_with_no_sailing }
 import ./sailings
 import ./shared_charters { Plan }
 
@@ -102,8 +102,7 @@ fn expect_earliest(manager: TestClient, endings: [Str]) {
 test "whatever is open, the desk gives the earliest deadline to come, and a sailing wins a tie" {
   set_time_limit(5m)
   play(() => {
-    resort = open_resort()
-    resort.cancel_sailing(resort.trader_id)
+    resort = resort_with_no_sailing()
     var racers = List<Racer>()
     for racer in Racer.all {
       if each(false, true) { racers.push(racer) }

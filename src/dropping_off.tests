@@ -21,7 +21,7 @@ test "the orchids drop off for a sailing and don't return, and a withdrawal ends
     late.all_approve()
     since = checkpoint()
     petal = resort.manager.send(Server.sailings.add(flower_boat()))
-    expect late.history(late.orchids).last()
+    expect resort.story(late.orchids).last()
       == "Admin took it off the shared charter, since a sailing can bring it"
     expect late.statuses() == [:ready, :waiting, :waiting]
     expect resort.shown(late.orchids).total == 300
@@ -37,9 +37,9 @@ test "the orchids drop off for a sailing and don't return, and a withdrawal ends
     expect resort.shown(late.orchids).terms.berth is none
 
     resort.withdraw(late.chairs)
-    expect late.history(late.chairs)[3..]
+    expect resort.story(late.chairs)[3..]
       == ["Admin withdrew it", "Admin took it off the shared charter, since it's withdrawn"]
-    expect late.history(late.kava)[3..] == ["Admin took it off the shared charter, which has ended"]
+    expect resort.story(late.kava)[3..] == ["Admin took it off the shared charter, which has ended"]
     expect resort.shown(late.kava).terms.berth is none
     wait(5m)
     expect last_mail("sue", since).contains("share of FJ$920.00")
@@ -64,9 +64,9 @@ test "an edit drops a change off if it's then too far ahead, or the boat's day i
 
     late.resort.revise(late.kava, kava)
     expect late.parts()[..2] == [671.05, 178.95]
-    expect late.history(late.kava)[2..]
+    expect late.resort.story(late.kava)[2..]
       == ["Admin edited it", "Admin took it off the shared charter, since {cause}"]
-    expect late.history(late.chairs).size == 2
+    expect late.resort.story(late.chairs).size == 2
   })
 }
 

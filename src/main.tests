@@ -9,11 +9,10 @@ import ./account { signed_in }
 import ./changes
 import ./family
 import ./orders
-import ./resort { add_guest, evenly }
+import ./resort { add_guest, evenly, seen_aboard }
 import ./sailings
 import ./shared_charters { Plan }
 import ./weddings { Wedding }
-import ./shown
 
 // Starts the server and runs a scene. Put any settings that the server needs here, as in "LIMIT=5".
 pub fn play(scene: fn()) {
@@ -87,8 +86,4 @@ fn share_charters(manager: scenarios.TestClient, wedding_id: Str, bride: resort.
   for id in change_ids { bride.approve(id) }
   manager.send(Server.shared_charters.place(second, seen_aboard(manager, second)))
   manager.send(Server.shared_charters.take_back(second, seen_aboard(manager, second)))
-}
-
-fn seen_aboard(manager: scenarios.TestClient, id: Str) -> Seen<List<shown.Terms>> {
-  Seen.of(manager.send(Server.shared_charters.one(id)).map(change => change.terms))
 }

@@ -69,11 +69,9 @@ fn Resort.boat_of(self, id: Str) -> Text {
   }
 }
 
-fn Resort.lines(self, id: Str) -> List<ShownEvent> { @manager.send(Server.history.list(id)) }
-
 // All that a manager is shown of each of these, apart from the wedding's own names and day.
 fn Resort.records(self, ids: [Text]) -> List<(ShownChange, List<ShownEvent>)> {
-  ids.map(id => (ShownChange { ..@shown(id), couple: "", wedding_day: march(1) }, @lines(id)))
+  ids.map(id => (ShownChange { ..@shown(id), couple: "", wedding_day: march(1) }, @history(id)))
 }
 
 pub fn Booked.records(self) -> List<(ShownChange, List<ShownEvent>)> {
@@ -102,9 +100,9 @@ test "a week later, the open changes move and are planned again, and no others a
       == ["Voyager", "Voyager", "charter"]
     expect book.totals() == [300, 80, 1000]
     needed = moved_day("Needed by", 19, 26)
-    expect resort.lines(book.orchids)[1..].map(it => (it.text, it.details))
+    expect resort.history(book.orchids)[1..].map(it => (it.text, it.details))
       == [("Admin edited it", [needed, moved_day("Not before", 17, 24)])]
-    expect resort.lines(book.chairs)[1..].map(it => it.details) == [[needed]]
+    expect resort.history(book.chairs)[1..].map(it => it.details) == [[needed]]
     expect resort.records([book.drums, kava]) == untouched
   })
 }
@@ -174,11 +172,11 @@ test "a shared charter keeps its day, and ends once that's too early for the orc
 
     resort.move_to(march(27))
     expect book.totals()[..2] == [1150, 930]
-    expect resort.lines(book.orchids)[3..].map(it => it.text) == [
+    expect resort.story(book.orchids)[3..] == [
       "Admin edited it",
       "Admin took it off the shared charter, since the boat's day is outside its days",
     ]
-    expect resort.lines(book.chairs)[3..].map(it => it.text)
+    expect resort.story(book.chairs)[3..]
       == ["Admin edited it", "Admin took it off the shared charter, which has ended"]
   })
 }
@@ -273,6 +271,6 @@ test "the wedding and its changes move together and once, even if the server cra
     expect book.days() == if book.resort.wedding().day == march(20) { unmoved } else { moved }
     _ = same_call.send(save)
     expect book.resort.wedding().day == march(27) and book.days() == moved
-    expect book.resort.lines(book.chairs).size == 2
+    expect book.resort.history(book.chairs).size == 2
   })
 }

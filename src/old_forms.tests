@@ -26,13 +26,13 @@ test "\"Add to the charter\" doesn't put back the kava that another manager took
     office = resort.manager.open_tab("/")
     office.click("Add to the charter")
     late.alter(boat, [late.orchids, late.chairs])
-    lines = late.history(late.kava)
+    lines = resort.story(late.kava)
     wait(10s)
     office.click("Save")
 
     kava = resort.shown(late.kava)
     expect kava.terms.berth is none and kava.terms.status is :declined and kava.total == 920
-    expect late.history(late.kava) == lines
+    expect resort.story(late.kava) == lines
     expect late.plan_of(boat).change_ids == [late.orchids, late.chairs, ice]
     expect office.texts(css(".aboard .route")) == ["593.02", "158.14", "98.84"].map(
       part => Text("Includes FJ${part} of a FJ$850.00 charter, shared on Fri 19 Mar")

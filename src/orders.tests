@@ -4,7 +4,6 @@ import server/scenarios { kill, start, wait }
 import ../share/shares { Share }
 import ./answers
 import ./change { Request }
-import ./history
 import ./home
 import ./main { play }
 import ./resort { open_resort }
@@ -145,7 +144,6 @@ test "an order is placed and billed once, even if the server crashes or its disk
     _ = simulate(() => same_call.post_call(ordering))
     same_call.send(ordering)
     expect resort.raj.client.send(Server.home.my_bills())[0].charged == 100
-    expect resort.manager.send(Server.history.list(id)).count(it => it.text.contains("ordered"))
-      == 1
+    expect resort.story(id).count(it => it.contains("ordered")) == 1
   })
 }

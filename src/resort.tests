@@ -4,19 +4,22 @@ import time
 import server/scenarios { TestClient, anonymous, checkpoint }
 import ../share/boats { sailing }
 import ../share/fiji_time { march }
-import ../share/money { Price }
+import ../share/money { Fjd, Price }
 import ../share/planning { Need }
 import ../share/shares { Payer }
 import ./account { mailed_code, signed_in }
+import ./answers
+import ./bills
 import ./change { Request, Title }
 import ./changes
 import ./family { Guest, Place }
-import ./sailings
-import ./shown { Ask, ShownChange }
-import ./weddings { Wedding }
-import ./reset
+import ./history { ShownEvent }
 import ./orders
-import ./answers
+import ./reset
+import ./sailings
+import ./shared_charters
+import ./shown { Ask, ShownChange, Terms }
+import ./weddings { Wedding }
 
 pub data Actor { client: TestClient, id: Text }
 
@@ -44,26 +47,28 @@ pub fn open_resort() -> Resort {
   }
 }
 
-// Adds someone to a wedding, and has them accept their invitation.
-pub fn add_guest(manager: TestClient, wedding_id: Str, name: Str, place: Place) -> Actor {
-  since = checkpoint()
-  email: Text = "{name.lower_ascii()}@example.com"
-  manager.send(Server.family.add(wedding_id, name, email, Guest { place, relation: "" }))
-  anonymous().send(Server.reset.set_password(mailed_code(name, since), "a-password"))
-  added = manager.send(Server.family.list(wedding_id)).first_where(it => it.name == name)?.id
-  Actor { client: signed_in(name.lower_ascii()), id: added else panic("not listed") }
+pub fn resort_with_no_sailing() -> Resort {
+  resort = open_resort()
+  resort.cancel_sailing(resort.trader_id)
+  resort
 }
 
-// Adds a relative who doesn't accept their invitation, and returns their id.
-pub fn Resort.invite(self, name: Str) -> Text {
+// Adds someone to a wedding, and returns their id. They don't accept their invitation.
+fn invite(manager: TestClient, wedding_id: Str, name: Str, place: Place) -> Text {
   email: Text = "{name.lower_ascii()}@example.com"
-  @manager.send(Server.family.add(@wedding_id, name, email, Guest {
-    place: :relative,
-    relation: "",
-  }))
-
-  @manager.send(Server.family.list(@wedding_id)).first_where(it => it.name == name)?.id
+  manager.send(Server.family.add(wedding_id, name, email, Guest { place, relation: "" }))
+  manager.send(Server.family.list(wedding_id)).first_where(it => it.name == name)?.id
     else panic("not listed")
+}
+
+pub fn Resort.invite(self, name: Str) -> Text { invite(@manager, @wedding_id, name, :relative) }
+
+// Invites someone, and has them accept.
+pub fn add_guest(manager: TestClient, wedding_id: Str, name: Str, place: Place) -> Actor {
+  since = checkpoint()
+  id = invite(manager, wedding_id, name, place)
+  anonymous().send(Server.reset.set_password(mailed_code(name, since), "a-password"))
+  Actor { client: signed_in(name.lower_ascii()), id }
 }
 
 // The bride of another wedding.
@@ -108,6 +113,31 @@ pub fn Resort.withdraw(self, id: Str) {
 pub fn Resort.cancel_sailing(self, id: Str) {
   listed = @manager.send(Server.sailings.list()).first_where(it => it.id == id)
   @manager.send(Server.sailings.cancel(Seen.of(listed else panic("not listed"))))
+}
+
+pub fn Resort.set_fee(self, fee: Price) {
+  was = @manager.send(Server.sailings.charter_fee())
+  _ = @manager.send(Server.sailings.set_charter_fee(Edit.of(was, fee)))
+}
+
+// What Mere, Raj and Sue are charged, which is the same whether they look or the manager does.
+pub fn Resort.charged(self) -> List<Fjd> {
+  [@mere, @raj, @sue].map(payer => {
+    bill = Server.bills.one(@wedding_id, payer.id)
+    charged = payer.client.send(bill).charged
+    expect @manager.send(bill).charged == charged
+    charged
+  })
+}
+
+pub fn Resort.history(self, id: Str) -> List<ShownEvent> { @manager.send(Server.history.list(id)) }
+
+// The history's sentences, without their times or details.
+pub fn Resort.story(self, id: Str) -> List<Text> { @history(id).map(line => line.text) }
+
+// The terms of each change on a shared charter, as a manager's page would have them.
+pub fn seen_aboard(manager: TestClient, charter_id: Str) -> Seen<List<Terms>> {
+  Seen.of(manager.send(Server.shared_charters.one(charter_id)).map(change => change.terms))
 }
 
 pub fn Resort.wedding(self) -> Wedding { @manager.send(Server.weddings.one(@wedding_id)).wedding }

@@ -9,7 +9,7 @@ import ./home
 import ./late_changes { Late, late_changes }
 import ./main { play }
 import ./reminders { last_mail, mail_count }
-import ./resort { evenly }
+import ./resort { evenly, seen_aboard }
 import ./sailings
 import ./weddings { Wedding }
 
@@ -217,7 +217,7 @@ test "a shared charter ends when it's broken up, or all but one change is taken 
     late = late_changes()
     (resort, boat) = (late.resort, late.share())
     late.all_approve()
-    seen = late.seen_aboard(boat)
+    seen = seen_aboard(resort.manager, boat)
     if each(true, false) {
       resort.manager.send(Server.shared_charters.break_up(boat, seen))
     } else {
@@ -225,7 +225,7 @@ test "a shared charter ends when it's broken up, or all but one change is taken 
     }
 
     expect late.parts() == [850, 850, 850] and late.statuses() == [:waiting, :waiting, :waiting]
-    expect late.history(late.kava).last() == "Admin took it off the shared charter, which has ended"
+    expect resort.story(late.kava).last() == "Admin took it off the shared charter, which has ended"
     expect resort.manager.send(Server.shared_charters.break_up(boat, seen)) fails e
       and e.kind is :not_found
   })
@@ -235,7 +235,7 @@ test "a manager whose screen is out of date can't undo another's change to the l
   play(() => {
     late = late_changes()
     (resort, boat) = (late.resort, late.share())
-    (plan, seen) = (late.plan_of(boat), late.seen_aboard(boat))
+    (plan, seen) = (late.plan_of(boat), seen_aboard(resort.manager, boat))
     late.alter(boat, [late.orchids, late.chairs])
     moved = Edit.of(plan, Plan { ..plan, day: march(18) })
     expect resort.manager.send(Server.shared_charters.alter(boat, moved)) fails e

@@ -2,8 +2,6 @@
 import calls
 import test_tabs { BrowserTab, css }
 import server/scenarios { wait }
-import ../share/money { Fjd }
-import ./bills
 import ./late_changes { late_changes }
 import ./main { play }
 import ./resort { Resort, open_resort }
@@ -14,10 +12,6 @@ with scenarios, test_tabs
 fn wait_until(day: Int) { wait(24h * (day - 1) + 175m, jumps: 20) }
 
 fn question(tab: BrowserTab) -> Text { tab.texts(css("dialog p")).join("") }
-
-fn Resort.charged(self) -> List<Fjd> {
-  [@mere, @raj].map(payer => @manager.send(Server.bills.one(@wedding_id, payer.id)).charged)
-}
 
 test "on 21 March, taking back the orchids warns that their day has passed, and asks nobody" {
   play(() => {
@@ -30,10 +24,10 @@ test "on 21 March, taking back the orchids warns that their day has passed, and 
     expect question(office)
       == "It comes off everyone's bill. The day that it was needed, Fri 19 Mar, has passed, so it can't be ordered again until that day is moved."
     office.click("Cancel")
-    expect resort.charged() == [200, 100]
+    expect resort.charged() == [200, 100, 0]
     office.click("Take back order")
     office.click("Take it back")
-    expect resort.charged() == [0, 0]
+    expect resort.charged() == [0, 0, 0]
     expect office.texts(css(".shares .status")) == ["Too late to ask", "Too late to ask"]
   })
 }
@@ -66,7 +60,7 @@ test "a shared charter for the 17th warns on the 18th that its day has passed" {
     expect question(office)
       == "All 3 changes come off everyone's bill. The boat's day, Wed 17 Mar, has passed, so it can't be ordered again until that day is moved."
     office.click("Take it back")
-    expect late.charged() == [0, 0, 0]
+    expect late.resort.charged() == [0, 0, 0]
   })
 }
 
@@ -102,7 +96,7 @@ test "on any day, the last question before taking back warns just if it can't be
     boat = if each(false, true) { some(late.share(17)) } else { none }
     late.all_approve()
     if boat is some(id) { late.order(id) } else { late.resort.order(late.orchids) }
-    late.set_fee(900)
+    late.resort.set_fee(900)
     wait_until(each(16..=20))
     address: Text = if boat is some(id) { "/charters/{id}" } else { "/changes/{late.orchids}" }
     office = late.resort.manager.open_tab(address)
@@ -114,7 +108,7 @@ test "on any day, the last question before taking back warns just if it can't be
       office.click("Take it back")
     }
 
-    expect late.charged() == [0, 0, 0]
+    expect late.resort.charged() == [0, 0, 0]
     is_shown_as_asked =
       late.resort.shown(late.orchids).shares.any(it => it.standing is :asked_again)
     can_answer = is_accepted(() => late.all_approve())

@@ -7,16 +7,10 @@ import ./change { Request }
 import ./home
 import ./main { play }
 import ./reminders { last_mail, mail_count }
-import ./resort { Resort, evenly, open_resort }
+import ./resort { Resort, evenly, resort_with_no_sailing }
 import ./sailings
 
 with scenarios, test_tabs
-
-fn resort_with_no_sailing() -> Resort {
-  resort = open_resort()
-  resort.cancel_sailing(resort.trader_id)
-  resort
-}
 
 fn Resort.chairs(self, needed_by: Str) -> Request {
   var request = evenly("Chairs", 80, [@sue])
