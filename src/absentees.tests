@@ -57,8 +57,7 @@ test "a disabled payer is flagged just while an open change lacks their approval
   (fate, needed_by) = (each(Fate.all), each("2027-03-19", "2027-08-28"))
   play(() => {
     resort = open_resort()
-    var kava = evenly("Kava", 70, [resort.raj])
-    kava.need.needed_by = fiji_time.day_of(needed_by)
+    kava = evenly("Kava", 70, [resort.raj], needed_by: fiji_time.day_of(needed_by))
     id = resort.enter(kava)
     if fate is :approved | :outgrown | :ordered { resort.raj.approve(id) }
     if fate is :declined { resort.raj.decline(id) }

@@ -96,7 +96,7 @@ test "kava that's moved to after the wedding isn't charged until Sue approves it
     id = resort.enter(evenly("Kava", 70, [resort.sue]))
     resort.sue.approve(id)
     since = checkpoint()
-    resort.revise(id, evenly("Kava", 70, [resort.sue], needed_by: 29))
+    resort.revise(id, evenly("Kava", 70, [resort.sue], needed_by: march(29)))
     expect resort.sue.ask(id).standing is :unanswered
     expect resort.order(id) fails e and e.message.contains("until everyone who pays has approved")
 

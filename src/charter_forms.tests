@@ -46,17 +46,15 @@ test "the desk offers to save two fees, the form previews the shares, and one st
   })
 }
 
-fn Late.enter_between(self, title: Str, first_day: Int?, needed_by: Int) -> Text {
-  var request = evenly(title, 50, [@resort.sue], needed_by: needed_by)
-  request.need.not_before = first_day.map(march)
-  @resort.enter(request)
-}
-
 test "the suggested day follows what's ticked until one is typed, and a refusal names the change" {
   play(() => {
     late = late_changes()
-    _ = late.enter_between("Cake", 15, 16)
-    _ = late.enter_between("Ice", 18, 19)
+    _ = late.resort.enter(
+      evenly("Cake", 50, [late.resort.sue], needed_by: march(16), not_before: march(15))
+    )
+    _ = late.resort.enter(
+      evenly("Ice", 50, [late.resort.sue], needed_by: march(19), not_before: march(18))
+    )
     office = late.resort.manager.open_tab("/weddings/{late.resort.wedding_id}")
     office.click("Share a charter")
     for title in ["Kava", "Chairs"] { office.click(title) }
@@ -85,10 +83,16 @@ test "the desk offers only changes of one wedding whose days overlap, and that n
     resort.raj.approve(late.chairs)
     resort.order(late.chairs)
     resort.sue.decline(late.kava)
-    _ = late.enter_between("Yesterday's", none, 1)
-    _ = late.enter_between("Brunch", 21, 22)
-    _ = late.enter_between("Garlands", 22, 25)
-    _ = late.enter_between("Farewell", 23, 25)
+    _ = resort.enter(evenly("Yesterday's", 50, [resort.sue], needed_by: march(1)))
+    _ = resort.enter(
+      evenly("Brunch", 50, [resort.sue], needed_by: march(22), not_before: march(21))
+    )
+    _ = resort.enter(
+      evenly("Garlands", 50, [resort.sue], needed_by: march(25), not_before: march(22))
+    )
+    _ = resort.enter(
+      evenly("Farewell", 50, [resort.sue], needed_by: march(25), not_before: march(23))
+    )
     other_id =
       resort.manager.send(Server.weddings.add(Wedding { couple: "Zoe & Kit", day: march(20) }))
     zoe = add_guest(resort.manager, other_id, "Zoe", :couple)
@@ -111,7 +115,7 @@ test "the desk offers to add a late change to a shared charter, moving its day o
       (18, 17, "Cake could join the shared charter on Wed 17 Mar."),
       (16, 16, "Cake could join the shared charter, if that's moved to Tue 16 Mar."),
     )
-    cake = late.enter_between("Cake", none, needed_by)
+    cake = late.resort.enter(evenly("Cake", 50, [late.resort.sue], needed_by: march(needed_by)))
     office = late.resort.manager.open_tab("/")
     expect office.is_visible(words) and office.is_visible("Save FJ$850.00 for Ana & Tom")
     office.click("Add to the charter")

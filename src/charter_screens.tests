@@ -1,6 +1,7 @@
 // What the page shows of a shared charter.
 import test_tabs { css }
 import server/scenarios { wait }
+import ../share/fiji_time { march }
 import ./late_changes { late_changes }
 import ./main { play }
 import ./people
@@ -13,7 +14,7 @@ test "the desk shows a shared charter as one item, with whoever holds it up" {
     late = late_changes()
     resort = late.resort
     _ = late.share(2)
-    _ = resort.enter(evenly("Cake", 150, [resort.sue], needed_by: 30))
+    _ = resort.enter(evenly("Cake", 150, [resort.sue], needed_by: march(30)))
     resort.manager.send(Server.people.set_disabled(resort.mere.id, true))
     desk = resort.manager.open_tab("/")
     expect desk.texts(css(".waiting h2 .badge")) == ["2"]

@@ -1,6 +1,7 @@
 import test_tabs { css }
 import server/scenarios { wait }
 import ../share/boats { Sailing, sailing }
+import ../share/fiji_time { march }
 import ./late_changes { late_changes }
 import ./main { play }
 import ./resort { evenly }
@@ -29,7 +30,7 @@ test "a charter for one change is listed while it's on order, among the sailings
     late = late_changes()
     resort = late.resort
     _ = late.share_only([late.orchids, late.chairs], 5)
-    ice = resort.enter(evenly("Ice", 10, [resort.sue], needed_by: 1))
+    ice = resort.enter(evenly("Ice", 10, [resort.sue], needed_by: march(1)))
     for id in [late.kava, ice] {
       resort.sue.approve(id)
       resort.order(id)

@@ -23,7 +23,7 @@ test "the desk gives a shared charter's deadline, then Voyager's, and then the c
     late = late_changes()
     (resort, boat) = (late.resort, late.share(2))
     _ = resort.manager.send(Server.sailings.add(sailing("Voyager", 25, 15)))
-    brunch = resort.enter(evenly("Brunch", 20, [resort.mere], needed_by: 26))
+    brunch = resort.enter(evenly("Brunch", 20, [resort.mere], needed_by: march(26)))
     expect top_line(resort.manager)
       == "3 changes are still to order for a shared charter. Its deadline is in 1 day, at the midnight that ends Tue 2 Mar."
 
@@ -32,7 +32,7 @@ test "the desk gives a shared charter's deadline, then Voyager's, and then the c
     expect top_line(resort.manager)
       == "1 change is still to order for Voyager. Its orders close in 1 week, on Mon 15 Mar, 12:00 pm."
 
-    cake = resort.enter(evenly("Cake", 150, [resort.sue], needed_by: 5))
+    cake = resort.enter(evenly("Cake", 150, [resort.sue], needed_by: march(5)))
     expect top_line(resort.manager)
       == "1 change is still to order by charter. The deadline is in 4 days, at the midnight that ends Fri 5 Mar."
 
@@ -45,7 +45,7 @@ test "the desk calls a day's charters one boat only once the cake has joined the
   play(() => {
     late = late_changes()
     (resort, _) = (late.resort, late.share(5))
-    cake = resort.enter(evenly("Cake", 150, [resort.sue], needed_by: 5))
+    cake = resort.enter(evenly("Cake", 150, [resort.sue], needed_by: march(5)))
     expect top_line(resort.manager)
       == "4 changes are still to order by charter. The deadline is in 4 days, at the midnight that ends Fri 5 Mar."
 

@@ -1,7 +1,7 @@
 import calls { Edit }
 import test_tabs { BrowserTab, css }
 import server/scenarios { wait }
-import ../share/fiji_time { day_of }
+import ../share/fiji_time { day_of, march }
 import ../share/planning { Need }
 import ../share/shares { Payer }
 import ./change { Request }
@@ -60,7 +60,7 @@ test "an entry's line gives the whole request, and a move's line just the two da
   play(() => {
     resort = open_resort()
     id = resort.enter(evenly("Kava", 70, [resort.sue]))
-    resort.revise(id, evenly("Kava", 70, [resort.sue], needed_by: 29))
+    resort.revise(id, evenly("Kava", 70, [resort.sue], needed_by: march(29)))
     tab = resort.sue.client.open_tab("/changes/{id}")
     expect details(tab, 1) == [
       "Title: “Kava”", "Notes: none", "Cargo: Other goods", "Needed by: Fri 19 Mar",

@@ -60,7 +60,7 @@ test "Raj's bills come in the order that his weddings were added, and the weddin
     _ = manager.send(Server.weddings.add(Wedding { couple: "Ema & Jo", day: march(15) }))
     uncle = Guest { place: :relative, relation: "Uncle" }
     manager.send(Server.family.add(zoes, "Raj", "raj@example.com", uncle))
-    _ = manager.send(Server.changes.enter(zoes, evenly("Drums", 40, [raj], needed_by: 9)))
+    _ = manager.send(Server.changes.enter(zoes, evenly("Drums", 40, [raj], needed_by: march(9))))
 
     tab = raj.client.open_tab("/")
     expect tab.texts(css(".group .row h2"))
@@ -77,8 +77,8 @@ test "the order desk groups the open changes, with the most urgent first" {
     resort = open_resort()
     resort.fill_book()
     _ = resort.manager.send(Server.sailings.add(sailing("Flyer", 20, 15)))
-    _ = resort.enter(evenly("Brunch", 20, [resort.mere, resort.sue], needed_by: 20))
-    _ = resort.enter(evenly("Ice", 10, [resort.sue], needed_by: 3))
+    _ = resort.enter(evenly("Brunch", 20, [resort.mere, resort.sue], needed_by: march(20)))
+    _ = resort.enter(evenly("Ice", 10, [resort.sue], needed_by: march(3)))
 
     tab = resort.manager.open_tab("/")
     expect tab.is_visible("4 changes are still to order for Trader.")
@@ -101,7 +101,7 @@ test "the order desk groups the open changes, with the most urgent first" {
 test "a late change says what the charter costs, and goes back to the manager if its day passes" {
   play(() => {
     resort = open_resort()
-    id = resort.enter(evenly("Ice", 10, [resort.raj, resort.sue], needed_by: 1))
+    id = resort.enter(evenly("Ice", 10, [resort.raj, resort.sue], needed_by: march(1)))
     before_midnight = resort.sue.client.open_tab("/")
     expect before_midnight.is_visible("This includes FJ$425.00 of the charter fee.")
     expect before_midnight.texts(css(".amount")) == ["FJ$430.00"]
@@ -123,9 +123,9 @@ test "a payer who's asked again is told the true reason" {
       (19, "FJ$10.00, but your part of the cost has gone up and it now needs a charter boat"),
       (5, "FJ$860.00, but your part of the cost has gone up"),
     )
-    id = resort.enter(evenly("Ice", 10, [resort.sue], needed_by: day))
+    id = resort.enter(evenly("Ice", 10, [resort.sue], needed_by: march(day)))
     resort.sue.approve(id)
-    resort.revise(id, evenly("Ice", 500, [resort.sue], needed_by: day))
+    resort.revise(id, evenly("Ice", 500, [resort.sue], needed_by: march(day)))
     if day == 19 {
       resort.cancel_sailing(resort.trader_id)
     } else {

@@ -70,7 +70,7 @@ fn busy_wedding(name: Str) -> Customer {
 // One is made and moved, stays put while the wedding moves, and is broken up. Another is ordered
 // and taken back, and left ready.
 fn share_charters(manager: scenarios.TestClient, wedding_id: Str, bride: resort.Actor) {
-  ice = evenly("Ice", 10, [bride], needed_by: 5)
+  ice = evenly("Ice", 10, [bride], needed_by: march(5))
   change_ids = List.filled_by(3, _ => manager.send(Server.changes.enter(wedding_id, ice)))
   plan = Plan { day: march(5), change_ids }
   first = manager.send(Server.shared_charters.make(wedding_id, plan))

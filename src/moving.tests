@@ -42,7 +42,7 @@ pub fn booked() -> Booked {
     voyager_id: resort.manager.send(Server.sailings.add(sailing("Voyager", 25, 15))),
     orchids: resort.enter(orchids),
     chairs: resort.enter(evenly("Chairs", 80, [resort.raj])),
-    cake: resort.enter(evenly("Cake", 150, [resort.sue], needed_by: 5)),
+    cake: resort.enter(evenly("Cake", 150, [resort.sue], needed_by: march(5))),
     drums: resort.enter(evenly("Drums", 40, [resort.raj])),
     resort,
   }
@@ -138,7 +138,7 @@ test "a move that would put the cake in the past is refused whole, but one to to
 test "a move that would take a change past the year 9999 is refused" {
   play(() => {
     resort = open_resort()
-    _ = resort.enter(evenly("Brunch", 70, [resort.sue], needed_by: 21))
+    _ = resort.enter(evenly("Brunch", 70, [resort.sue], needed_by: march(21)))
     expect resort.move_to(day_of("9999-12-31")) fails e
       and e.message == "“Brunch” can't be moved that far."
   })

@@ -13,16 +13,12 @@ import ./shown { ShownChange }
 
 with scenarios, test_tabs
 
-fn Late.enter_ice(self, needed_by: Int = 19) -> Text {
-  @resort.enter(evenly("Ice", 50, [@resort.sue], needed_by: needed_by))
-}
-
 test "\"Add to the charter\" doesn't put back the kava that another manager took off" {
   play(() => {
     late = late_changes()
     (resort, boat) = (late.resort, late.share())
     resort.sue.decline(late.kava)
-    ice = late.enter_ice()
+    ice = resort.enter(evenly("Ice", 50, [resort.sue]))
     office = resort.manager.open_tab("/")
     office.click("Add to the charter")
     late.alter(boat, [late.orchids, late.chairs])
@@ -45,7 +41,7 @@ test "\"Share a charter\" doesn't take along ice that was entered after it was o
     late = late_changes()
     office = late.resort.manager.open_tab("/")
     office.click("Share a charter")
-    ice = late.enter_ice(needed_by: 2)
+    ice = late.resort.enter(evenly("Ice", 50, [late.resort.sue], needed_by: march(2)))
     wait(5s)
     office.click("Share the charter")
     expect office.texts(css("h1")) == ["Shared charter on Fri 19 Mar"]
@@ -96,7 +92,7 @@ type Meanwhile =
 fn Late.act(self, meanwhile: Meanwhile, boat: Text?, ice: Text) {
   match (meanwhile, boat) {
     (:orchids_approved, _) => @resort.mere.approve(@orchids)
-    (:cake_entered, _) => _ = @resort.enter(evenly("Cake", 150, [@resort.raj], needed_by: 2))
+    (:cake_entered, _) => _ = @resort.enter(evenly("Cake", 150, [@resort.raj], needed_by: march(2)))
     (:ice_declined, _) => @resort.sue.decline(ice)
     (:ice_put_on_and_taken_off, none) => @alter(@share_only([@chairs, ice], 17), [])
     (:ice_put_on_and_taken_off, some(id)) => {
@@ -120,7 +116,8 @@ test "a charter's form saves just what it was opened for, or stops and says what
   play(() => {
     (late, form) = (late_changes(), each(CharterForm.all))
     late.resort.sue.decline(late.kava)
-    (boat, ice) = (if form is :share_offer { none } else { some(late.share()) }, late.enter_ice(17))
+    boat = if form is :share_offer { none } else { some(late.share()) }
+    ice = late.resort.enter(evenly("Ice", 50, [late.resort.sue], needed_by: march(17)))
     office =
       late.resort.manager.open_tab(if form is :by_hand { "/charters/{boat else ""}" } else { "/" })
     office.click(form.link)

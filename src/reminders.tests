@@ -1,6 +1,7 @@
 import calls { Edit }
 import server/scenarios { Checkpoint, checkpoint, kill, last_as_reply, set_peer, start, wait }
 import ../share/boats { sailing }
+import ../share/fiji_time { march }
 import ./changes
 import ./family { Guest }
 import ./main { play }
@@ -70,7 +71,7 @@ test "a day before the deadline there's a last call, but not for someone who is 
 test "a payer who has answered is mailed again, even if it's for the share that they were first asked" {
   play(() => {
     (resort, since) = (open_resort(), checkpoint())
-    id = resort.enter(evenly("Ice", 10, [resort.sue], needed_by: 9))
+    id = resort.enter(evenly("Ice", 10, [resort.sue], needed_by: march(9)))
     wait(6m)
     raft_id = resort.manager.send(Server.sailings.add(sailing("Raft", 9, 5)))
     resort.sue.approve(id)
@@ -148,7 +149,7 @@ test "a sweep reaches everyone once, though it takes several jobs and follows a 
 test "someone in two weddings gets one mail, with the open changes of both as they were entered" {
   play(() => {
     (resort, since) = (open_resort(), checkpoint())
-    other = state.Wedding { couple: "Zoe & Kit", day: fiji_time.march(20) }
+    other = state.Wedding { couple: "Zoe & Kit", day: march(20) }
     other_id = resort.manager.send(Server.weddings.add(other))
     uncle = Guest { place: :relative, relation: "Uncle" }
     resort.manager.send(Server.family.add(other_id, "Raj", "raj@example.com", uncle))
@@ -227,7 +228,7 @@ test "after any steps and five minutes, each person's last mail says what's wait
 
     // This has the first mails sent.
     wait(7m)
-    var now = fiji_time.moment_at(fiji_time.march(1), fiji_time.oclock(21)) + 7m
+    var now = fiji_time.moment_at(march(1), fiji_time.oclock(21)) + 7m
     for step in steps + [:pass_five_minutes] {
       match step {
         :approve(person) | :decline(person) => {

@@ -186,7 +186,7 @@ pub fn Actor.decline(self, id: Str) {
 //     Kava       70, waiting for Sue    Sue 70
 pub fn Resort.fill_book(self) {
   @order(@agreed_orchids())
-  cake = @enter(evenly("Cake", 150, [@raj, @sue], needed_by: 5))
+  cake = @enter(evenly("Cake", 150, [@raj, @sue], needed_by: march(5)))
   @raj.approve(cake)
   @sue.approve(cake)
   @order(cake)
@@ -199,7 +199,14 @@ pub fn Resort.fill_book(self) {
   _ = @enter(evenly("Kava", 70, [@sue]))
 }
 
-pub fn evenly(title: Title, cost: Price, payers: [Actor], needed_by: Int = 19) -> Request {
-  need = Need { cargo: :other, needed_by: march(needed_by) }
+// A request for other goods, of which each payer has one part.
+pub fn evenly(
+  title: Title,
+  cost: Price,
+  payers: [Actor],
+  needed_by: time.Date = march(19),
+  not_before: time.Date? = none,
+) -> Request {
+  need = Need { cargo: :other, needed_by, not_before }
   Request { title, notes: "", need, cost, payers: payers.map(actor => Payer { id: actor.id }) }
 }

@@ -1,6 +1,7 @@
 import test_tabs { css }
 import server/scenarios { wait }
 import ../share/boats { sailing }
+import ../share/fiji_time { march }
 import ./account { signed_in }
 import ./main { play }
 import ./people { invited }
@@ -47,7 +48,7 @@ test "a canceled sailing takes its orders off the bills, and another boat saves 
     id = resort.agreed_orchids()
     resort.order(id)
     _ = resort.enter(evenly("Kava", 70, [resort.sue]))
-    _ = resort.enter(evenly("Ice", 10, [resort.sue], needed_by: 3))
+    _ = resort.enter(evenly("Ice", 10, [resort.sue], needed_by: march(3)))
     tab = resort.manager.open_tab("/sailings")
     expect tab.texts(css(".manifest a")) == ["Orchids", "Kava"]
     expect tab.texts(css(".manifest .badge")) == ["Ordered", "Awaiting approval"]
@@ -89,7 +90,7 @@ test "a boat can be delayed, but not past the day that its orders are needed"
 test "a higher charter fee asks again, and leaves what's ordered alone" with scenarios, test_tabs {
   play(() => {
     resort = open_resort()
-    request = evenly("Ice", 10, [resort.sue], needed_by: 3)
+    request = evenly("Ice", 10, [resort.sue], needed_by: march(3))
     (placed, open) = (resort.enter(request), resort.enter(request))
     for id in [placed, open] { resort.sue.approve(id) }
     resort.order(placed)

@@ -184,7 +184,7 @@ test "a cake that's needed sooner joins only if the boat is moved, and clears on
     late = late_changes()
     resort = late.resort
     boat = late.share(17)
-    cake = resort.enter(evenly("Cake", 400, [resort.sue], needed_by: 16))
+    cake = resort.enter(evenly("Cake", 400, [resort.sue], needed_by: march(16)))
     for id in [late.kava, cake] { resort.sue.decline(id) }
     expect late.alter(boat, late.ids() + [cake], 17) fails e
       and e.message == "“Cake” is needed by Tue 16 Mar, so it can't come on Wed 17 Mar."

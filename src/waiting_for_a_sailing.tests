@@ -3,7 +3,6 @@ import test_tabs { css }
 import server/scenarios { checkpoint, wait }
 import ../share/boats { sailing }
 import ../share/fiji_time { day_of }
-import ./change { Request }
 import ./home
 import ./main { play }
 import ./reminders { last_mail, mail_count }
@@ -11,12 +10,6 @@ import ./resort { Resort, evenly, resort_with_no_sailing }
 import ./sailings
 
 with scenarios, test_tabs
-
-fn Resort.chairs(self, needed_by: Str) -> Request {
-  var request = evenly("Chairs", 80, [@sue])
-  request.need.needed_by = day_of(needed_by)
-  request
-}
 
 fn Resort.list_august_boat(self) -> Text {
   @manager.send(Server.sailings.add(boats.Sailing {
@@ -36,9 +29,9 @@ fn Resort.badge(self, id: Str) -> Text {
 test "chairs have no charter fee until 30 days before they're needed, and Sue is then asked again" {
   play(() => {
     (resort, at_first) = (resort_with_no_sailing(), checkpoint())
-    id = resort.enter(resort.chairs("2027-03-31"))
+    id = resort.enter(evenly("Chairs", 80, [resort.sue], needed_by: day_of("2027-03-31")))
     expect resort.shown(id).total == 930
-    resort.revise(id, resort.chairs("2027-04-01"))
+    resort.revise(id, evenly("Chairs", 80, [resort.sue], needed_by: day_of("2027-04-01")))
     expect resort.shown(id).total == 80 and resort.badge(id) == "Waiting for a sailing"
 
     no_boat = "There's no boat yet. A charter fee would start on Tue 2 Mar."
@@ -72,7 +65,7 @@ test "chairs have no charter fee until 30 days before they're needed, and Sue is
 test "an approval stands when a sailing is listed at last, and when that's canceled" {
   play(() => {
     resort = resort_with_no_sailing()
-    id = resort.enter(resort.chairs("2027-08-28"))
+    id = resort.enter(evenly("Chairs", 80, [resort.sue], needed_by: day_of("2027-08-28")))
     expect resort.sue.ask(id).share.total() == 80
     resort.sue.approve(id)
     flyer_id = resort.list_august_boat()
@@ -90,7 +83,7 @@ test "an approval stands when a sailing is listed at last, and when that's cance
 test "a payer who hasn't answered is mailed when a far-off boat is listed, and when it's canceled" {
   play(() => {
     (resort, since) = (resort_with_no_sailing(), checkpoint())
-    _ = resort.enter(resort.chairs("2027-08-28"))
+    _ = resort.enter(evenly("Chairs", 80, [resort.sue], needed_by: day_of("2027-08-28")))
     wait(5m)
     flyer_id = resort.list_august_boat()
     wait(5m)
@@ -104,7 +97,7 @@ test "a payer who hasn't answered is mailed when a far-off boat is listed, and w
 test "the form and the change's page say that there's no boat yet, and a refusal still shows" {
   play(() => {
     resort = resort_with_no_sailing()
-    id = resort.enter(resort.chairs("2027-08-28"))
+    id = resort.enter(evenly("Chairs", 80, [resort.sue], needed_by: day_of("2027-08-28")))
     (office, sue) =
       (resort.manager.open_tab("/changes/{id}"), resort.sue.client.open_tab("/changes/{id}"))
     expect sue.texts(css(".voyage .stop")) == ["Waiting for a sailing", "Needed by"]

@@ -12,18 +12,12 @@ import ./sailings
 
 with scenarios, test_tabs
 
-fn Resort.enter_for(self, needed_by: Str, not_before: Str? = none) -> Text {
-  var request = evenly("Kava", 70, [@sue])
-  request.need.needed_by = day_of(needed_by)
-  request.need.not_before = not_before.map(day_of)
-  @enter(request)
-}
-
 test "a change that's needed next year shows that year, and one for this year doesn't" {
   play(() => {
     resort = open_resort()
     (needed_by, text) = each(("2028-03-18", "Sat 18 Mar 2028"), ("2027-03-19", "Fri 19 Mar"))
-    tab = resort.sue.client.open_tab("/changes/{resort.enter_for(needed_by)}")
+    id = resort.enter(evenly("Kava", 70, [resort.sue], needed_by: day_of(needed_by)))
+    tab = resort.sue.client.open_tab("/changes/{id}")
     expect tab.texts(css(".voyage strong")) == ["Tue 2 Mar, 12:00 pm", "Thu 18 Mar", text]
     tab.click("Ana & Tom")
     expect tab.texts(css(".changes td:nth-child(5)")) == [text]
@@ -52,11 +46,14 @@ test "on every screen and in every mail, each date of another year has its year"
     }
 
     // By the year's end, one is on a sailing, one has missed its boat and one has none yet.
-    ids = [
-      resort.enter_for("2028-01-12", not_before: "2028-01-08"),
-      resort.enter_for("2028-01-22", not_before: "2028-01-18"),
-      resort.enter_for("2028-02-25", not_before: "2028-02-20"),
+    spans = [
+      ("2028-01-08", "2028-01-12"), ("2028-01-18", "2028-01-22"), ("2028-02-20", "2028-02-25"),
     ]
+    ids = spans.map(
+      ((from, to)) => resort.enter(
+        evenly("Kava", 70, [resort.sue], needed_by: day_of(to), not_before: day_of(from))
+      )
+    )
     kill()
     (days, months, year) =
       each<(Int, List<Str>, Str)>((305, ["Jan", "Feb"], "2028"), (306, ["Mar", "Dec"], "2027"))
@@ -85,7 +82,8 @@ test "on every screen and in every mail, each date of another year has its year"
 
 test "a screen that's left open follows Fiji into the new year" {
   play(() => {
-    id = open_resort().enter_for("2028-01-12")
+    resort = open_resort()
+    id = resort.enter(evenly("Kava", 70, [resort.sue], needed_by: day_of("2028-01-12")))
     kill()
     wait(24h * 305 + 2h + 55m)
     start([])
