@@ -38,7 +38,7 @@ claim never uses state.State.portions_on except [
 
 // Only a reminder, which goes to that very person, may look at the changes as someone else. What's
 // listed here calls ports, so it can't run inside a change to the store, where saves would wait.
-claim never uses access.recipient except [reminders.look, reminders.remind]
+claim never uses access.recipient except [reminders.find_notices, reminders.send_reminder]
 
 fn main() {
   system.private_file_modes()  // so that this machine's other users can't read what it saves

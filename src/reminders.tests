@@ -1,13 +1,15 @@
 import calls { Edit }
 import server/scenarios { Checkpoint, checkpoint, kill, last_as_reply, set_peer, start, wait }
 import ../share/boats { sailing }
-import ../share/fiji_time { march }
+import ../share/fiji_time { march, moment_text }
+import ../share/money { dollars }
 import ./changes
 import ./family { Guest }
 import ./main { play }
 import ./people
 import ./resort { Actor, Resort, evenly, open_resort }
 import ./sailings
+import ./shown { ShownChange }
 import ./weddings
 
 with scenarios

@@ -16,8 +16,8 @@ import ../share/shares { Payer }
 import ./account { name_of }
 import ./change { Change, Conditions, Portion, Quote, Status }
 import ./change_rules
+import ./duties { Notice }
 import ./history { Action, Event }
-import ./reminders { Notice }
 import ./roles { Role }
 
 // A form shows the message that follows each `where`.
