@@ -47,16 +47,25 @@ pub spec fn Viewer.may_see_wedding(self, db: State, id: Str) -> Bool {
 pub fn Viewer.weddings(self, db: State) -> List<(Text, Wedding)> {
   claim every listed in result { @may_see_wedding(db, listed.0) }
 
-  db.weddings.all().to_list().filter(((id, _)) => @may_open(db, id))
+  if @is_manager { return db.weddings.all().to_list() }
+  @own_wedding_ids(db).filter_map(id => (copy id, try db.weddings.get(id)))
 }
 
 // The weddings whose family they're in, which for a manager may be none.
-pub fn Viewer.own_wedding_ids(self, db: State) -> List<Text> {
+pub fn Viewer.own_wedding_ids(self, db: State) -> List<Text> { wedding_ids_of(db, @id) }
+
+pub fn is_in_a_wedding(db: State, _: Staff, person_id: Str) -> Bool {
+  not wedding_ids_of(db, person_id).is_empty()
+}
+
+// Lists them in the order that they were added. Each sweep for reminders asks this for every guest,
+// so it goes by the index.
+fn wedding_ids_of(db: State, person_id: Str) -> List<Text> {
   claim every id: Text {
-    result.has(id) == (db.weddings.row(id) is not none and db.guests.row((id, @id)) is not none)
+    result.has(id) == (db.guests.row((id, person_id)) is not none)
   }
 
-  db.weddings.all().keys().filter(id => db.guests.has((id, @id)))
+  db.guests.all_with_key(it => it.person, person_id).keys().map(key => key.0)
 }
 
 // A stranger is told the same as if there were no such wedding.
@@ -171,33 +180,33 @@ pub fn Viewer.open_changes(self, db: State) -> List<Entry> {
     return @find_each(db, db.changes.all_with_key(it => it.is_open, true).keys())
   }
 
-  @find_each(db, in_order(@ids_in_own_weddings(db))).filter(entry => entry.change.stage is :open)
+  @find_each(db, in_order(@change_ids_in_own_weddings(db)))
+    .filter(entry => entry.change.stage is :open)
 }
 
-// Each sweep for reminders asks this for every guest, so it stays out of other people's weddings.
-fn Viewer.ids_in_own_weddings(self, db: State) -> List<Text> {
+fn Viewer.change_ids_in_own_weddings(self, db: State) -> List<Text> {
   claim every id: Text {
     if db.changes.row(id) is some(stored) and db.guests.row((stored.owner, @id)) is not none {
       result.has(id)
     }
   }
 
-  places = db.guests.all_with_key(it => it.person, @id).keys()
+  wedding_ids = @own_wedding_ids(db)
   var ids = List<Text>()
-  for done, place in places {
+  for done, wedding_id in wedding_ids {
     invariant every i in 0..done {
       every id: Text {
-        if db.changes.row(id)?.owner == places[i].0 { ids.has(id) }
+        if db.changes.row(id)?.owner == wedding_ids[i] { ids.has(id) }
       }
     }
 
-    ids += ids_in(db, place.0)
+    ids += change_ids_in(db, wedding_id)
   }
 
   ids
 }
 
-fn ids_in(db: State, wedding_id: Str) -> List<Text> {
+fn change_ids_in(db: State, wedding_id: Str) -> List<Text> {
   claim every id: Text {
     if db.changes.row(id)?.owner == wedding_id { result.has(id) }
   }

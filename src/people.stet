@@ -8,6 +8,7 @@ import calls { Edit }
 import server/backend { After, Staff, Tx }
 import server/members
 import server/password_reset
+import ./access
 import ./account
 import ./account { UserName }
 import ./account_mail
@@ -103,7 +104,7 @@ export mutation rename(_: Staff, edit db: State, id: Text, edited: Edit<UserName
 
 // Removes someone who hasn't accepted, which ends their link and frees their address.
 export mutation withdraw(staff: Staff, edit db: State, edit tx: Tx, id: Text) {
-  if db.guests.all().keys().any(((_, guest_id)) => guest_id == id) {
+  if access.is_in_a_wedding(db, staff, id) {
     fail calls.invalid(
       "{account.name_of(db, id)} is in a wedding. Remove them from its family first."
     )
