@@ -1,22 +1,11 @@
 // Signing in, and a user's own account.
-import calls
-import unicode
-import server/backend { Password, Session, Tx, User }
+import server/backend { Password, Session, User }
 import ./roles { Role }
 import ./state { database, State }
 
 pub type UserName = state.UserName
 
 pub fn name_of(db: State, user_id: Str) -> UserName { db.names.get(user_id) else "Someone" }
-
-// A mistyped address may be someone else's, who would be given what was meant for `name`.
-pub fn check_address_is_theirs(db: State, tx: Tx, name: UserName, email: Str) {
-  member = tx.members.any_by_name(email) else return
-  owner = db.names.get(member.id) else return
-  if unicode.name_key(owner) != unicode.name_key(name) {
-    fail calls.invalid("That address belongs to {owner}.", field: "email")
-  }
-}
 
 export query my_name(user: User, db: State) -> Text { name_of(db, user.id) }
 

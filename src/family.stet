@@ -2,12 +2,12 @@
 import calls { Edit }
 import server/backend { After, Staff, Tx, User }
 import server/members { Member }
-import server/password_reset
 import ./access
 import ./account { UserName, name_of }
 import ./account_mail
+import ./people
 import ./roles { Role }
-import ./state { database, State }
+import ./state { State }
 
 pub type Guest = state.Guest
 pub type Place = state.Place
@@ -41,26 +41,18 @@ data Newcomer { wedding_id: Text, name: UserName, email: Text, guest: Guest }
 Newcomer is backend.Change {
   fn save(self, staff: Staff, edit db: State, edit tx: Tx) {
     _ = access.manager(staff).wedding(db, @wedding_id)
-    found = tx.members.any_by_name(@email)
-    if found is some(known) and db.guests.has((@wedding_id, known.id)) {
+    if tx.members.any_by_name(@email) is some(known) and db.guests.has((@wedding_id, known.id)) {
       fail calls.invalid(
         "{name_of(db, known.id)} is already in this wedding, with that address.",
         field: "email",
       )
     }
 
-    account.check_address_is_theirs(db, tx, @name, @email)
-    member = if found is some(known) and not needs_new_link(known) {
-      known
-    } else {
-      password_reset.invite(edit tx, @email, members.as_staff(staff), database)
-    }
-
+    member = people.let_in(staff, edit db, edit tx, @name, @email, needs_link: needs_new_link)
     if member.disabled {
       fail calls.invalid("That account is disabled. Enable it under People first.", field: "email")
     }
 
-    if not db.names.has(member.id) { db.names.insert(member.id, @name) }
     db.guests.insert((@wedding_id, member.id), @guest)
   }
 }

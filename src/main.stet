@@ -10,6 +10,7 @@ import server/compression
 import server/config
 import server/earlier_pages
 import server/http
+import server/password_reset
 import server/private_rows
 import server/saved_state
 import ./access
@@ -39,6 +40,9 @@ claim never uses state.State.portions_on except [
 // Only a reminder, which goes to that very person, may look at the changes as someone else. What's
 // listed here calls ports, so it can't run inside a change to the store, where saves would wait.
 claim never uses access.recipient except [reminders.find_notices, reminders.send_reminder]
+
+// So nobody is invited without a check that the address is theirs. A renewal takes no address.
+claim never uses password_reset.invite except [people.let_in, people.Renewal.save]
 
 fn main() {
   system.private_file_modes()  // so that this machine's other users can't read what it saves

@@ -5,8 +5,9 @@
 // Nothing here sets a password or an address, since whoever can do that can sign in as anyone, and
 // read what's private to them. People choose their own passwords, by a link that's mailed to them.
 import calls { Edit }
+import unicode
 import server/backend { After, Staff, Tx }
-import server/members
+import server/members { Member }
 import server/password_reset
 import ./access
 import ./account
@@ -64,11 +65,39 @@ data Invitation { name: UserName, email: Text, role: Role }
 Invitation is backend.Change {
   fn save(self, staff: Staff, edit db: State, edit tx: Tx) {
     if @role is not :guest { roles.check_at_least(staff.role, :admin) }
-    account.check_address_is_theirs(db, tx, @name, @email)
-    member = password_reset.invite(edit tx, @email, members.as_staff(staff), database)
+    member = let_in(staff, edit db, edit tx, @name, @email, needs_link: _ => true)
     members.set_role(edit tx, member.id, @role.rank(), members.as_staff(staff), database)
-    if not db.names.has(member.id) { db.names.insert(member.id, @name) }
   }
+}
+
+// Every way of adding someone goes through this, as a claim in main.stet says. It returns the
+// account at `email`, which has to be of this name, or else invites a new one. `needs_link` says
+// whether one that's already there is invited too.
+pub fn let_in(
+  staff: Staff,
+  edit db: State,
+  edit tx: Tx,
+  name: UserName,
+  email: Str,
+  needs_link: fn(Member) -> Bool,
+) -> Member {
+  found = tx.members.any_by_name(email)
+
+  // A mistyped address may be someone else's, who would be given what was meant for `name`.
+  if found is some(known)
+      and db.names.get(known.id) is some(owner)
+      and unicode.name_key(owner) != unicode.name_key(name) {
+    fail calls.invalid("That address belongs to {owner}.", field: "email")
+  }
+
+  member = if found is some(known) and not needs_link(known) {
+    known
+  } else {
+    password_reset.invite(edit tx, email, members.as_staff(staff), database)
+  }
+
+  if not db.names.has(member.id) { db.names.insert(member.id, name) }
+  member
 }
 
 // An invitation lasts a week. This ends the old link, and mails a new one.
