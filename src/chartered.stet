@@ -7,7 +7,7 @@ import ./access
 import ./change { Status }
 import ./state { State }
 
-pub data Item { key change_id: Text, title: Text, status: Status }
+pub data ListedChange { key change_id: Text, title: Text, status: Status }
 
 // `id` is the shared charter's, or else its one change's.
 pub data ListedCharter {
@@ -17,7 +17,7 @@ pub data ListedCharter {
   couple: Text,
   is_shared: Bool,
   is_ordered: Bool,
-  load: List<Item> = [],
+  load: List<ListedChange> = [],
 }
 
 // Lists them in the order that they arrive.
@@ -36,7 +36,7 @@ export query list(staff: Staff, db: State, now: Now) -> List<ListedCharter> {
       is_ordered: entry.change.stage is :ordered(_),
     })
 
-    listed.load.push(Item {
+    listed.load.push(ListedChange {
       change_id: entry.id,
       title: request.title,
       status: entry.status(conditions),

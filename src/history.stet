@@ -47,7 +47,7 @@ pub fn Action.payers(self) -> List<Payer> {
 // The page writes a day, so that this query needn't be run again as time passes.
 pub type Value = words(Text) | day(time.Date)
 
-// One part of a request, or a shared charter's day. `was` is none if that's first given here.
+// One field of a request, or a shared charter's day. `was` is none if that's first given here.
 pub data Detail { key label: Text, was: Value?, value: Value }
 
 pub data ShownEvent { at: Moment, text: Text, details: List<Detail> }
@@ -106,29 +106,29 @@ table cause(departure: Departure) -> Str {
   :ended       => ", which has ended"
 }
 
-table Part   | label: Str {
-  title      | "Title"
-  notes      | "Notes"
-  cargo      | "Cargo"
-  needed_by  | "Needed by"
-  not_before | "Not before"
-  cost       | "Cost"
-  payers     | "Payers"
+table RequestField | label: Str {
+  title            | "Title"
+  notes            | "Notes"
+  cargo            | "Cargo"
+  needed_by        | "Needed by"
+  not_before       | "Not before"
+  cost             | "Cost"
+  payers           | "Payers"
 }
 
 fn Event.details(self, db: State) -> List<Detail> {
   match @action {
-    :requested(request) => Part.all.map(part => Detail {
-      label: part.label,
+    :requested(request) => RequestField.all.map(field => Detail {
+      label: field.label,
       was: none,
-      value: @value(db, part, request),
+      value: @value(db, field, request),
     })
-    :edited(was, request) => Part.all.filter_map(part => {
-      (earlier, value) = (@value(db, part, was), @value(db, part, request))
+    :edited(was, request) => RequestField.all.filter_map(field => {
+      (earlier, value) = (@value(db, field, was), @value(db, field, request))
 
       // Two payers may have the same name.
-      is_changed = if part is :payers { was.payers != request.payers } else { earlier != value }
-      if is_changed { Detail { label: part.label, was: earlier, value } } else { none }
+      is_changed = if field is :payers { was.payers != request.payers } else { earlier != value }
+      if is_changed { Detail { label: field.label, was: earlier, value } } else { none }
     })
     :joined(day) => [Detail { label: "Boat's day", was: none, value: :day(day) }]
     :moved_boat(was, day) => [Detail { label: "Boat's day", was: :day(was), value: :day(day) }]
@@ -136,10 +136,10 @@ fn Event.details(self, db: State) -> List<Detail> {
   }
 }
 
-fn Event.value(self, db: State, part: Part, request: Request) -> Value {
+fn Event.value(self, db: State, field: RequestField, request: Request) -> Value {
   // A new field won't compile until it's here.
   Request { title, notes, need, cost, payers } = request
-  match part {
+  match field {
     :title => :words("“{title}”")
     :notes => :words(if notes.is_empty() { "none" } else { "“{notes}”" })
     :cargo => :words(need.cargo.label)

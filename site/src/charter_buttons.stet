@@ -5,10 +5,10 @@ import widgets/dialog
 import widgets/toasts
 import ../../share/money { dollars }
 import ../../src/shared_charters
-import ./desk_items { Item }
+import ./desk_items { DeskItem }
 import ./taking_back { charter_detail, overdue_warning }
 
-pub view OrderCharterButton(charter: Item) {
+pub view OrderCharterButton(charter: DeskItem) {
   live decision = calls.deciding_on(charter.terms())
 
   fn place() {
@@ -26,7 +26,7 @@ pub view OrderCharterButton(charter: Item) {
   </button>
 }
 
-pub view CharterButtons(charter: Item) {
+pub view CharterButtons(charter: DeskItem) {
   live decision = calls.deciding_on(charter.terms())
 
   fn break_up() {

@@ -17,10 +17,10 @@ pub view CharterCard(listed: ListedCharter) {
       <p>"{listed.couple} · {if listed.is_ordered { "Ordered" } else { "Not ordered" }}"</p>
     </div>
     <ul class="list manifest">
-      for item in listed.load {
+      for change in listed.load {
         <li>
-          <div><a href="/changes/{item.change_id}">{item.title}</a></div>
-          <StatusBadge status={item.status}/>
+          <div><a href="/changes/{change.change_id}">{change.title}</a></div>
+          <StatusBadge status={change.status}/>
         </li>
       }
     </ul>

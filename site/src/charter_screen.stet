@@ -6,14 +6,14 @@ import ./change_lists { ChangeSummary }
 import ./change_parts { StatusBadge }
 import ./charter_buttons { CharterButtons }
 import ./dates
-import ./desk_items { Item }
+import ./desk_items { DeskItem }
 import ./layout { Shell }
 import ./parts { BackLink }
 
 view CharterScreen(id: Text) at "/charters/{id}" in Shell {
   live aboard = await Server.shared_charters.one(id)
   live is_manager = await Server.account.is_manager()
-  live charter = Item { id, changes: @aboard }
+  live charter = DeskItem { id, changes: @aboard }
 
   berth = @charter.berth() else return
   first = @aboard[0]

@@ -7,35 +7,35 @@ import ./change_lists { name_or_you }
 import ../../share/sharing { Berth }
 
 // `id` is the shared charter's, or else the one change's. The changes are oldest first.
-pub data Item { key id: Text, changes: List<ShownChange> }
+pub data DeskItem { key id: Text, changes: List<ShownChange> }
 
 // The items come in the order of their first changes.
-pub fn gather(changes: [ShownChange]) -> List<Item> {
+pub fn gather(changes: [ShownChange]) -> List<DeskItem> {
   var by_id = Map<Text, List<ShownChange>>()
   for change in changes {
     by_id.get_or_insert(change.terms.berth?.charter_id else change.id, []).push(change)
   }
 
-  by_id.map((id, aboard) => Item { id, changes: aboard.sorted_by(change => change.id[..]) })
+  by_id.map((id, aboard) => DeskItem { id, changes: aboard.sorted_by(change => change.id[..]) })
 }
 
-pub fn Item.berth(self) -> Berth? { @changes[0].terms.berth }
+pub fn DeskItem.berth(self) -> Berth? { @changes[0].terms.berth }
 
-pub fn Item.terms(self) -> List<Terms> { @changes.map(change => change.terms) }
+pub fn DeskItem.terms(self) -> List<Terms> { @changes.map(change => change.terms) }
 
-pub fn Item.fee(self) -> Fjd { @total() - @changes.sum(change => change.request.cost) }
+pub fn DeskItem.fee(self) -> Fjd { @total() - @changes.sum(change => change.request.cost) }
 
-pub fn Item.total(self) -> Fjd { @changes.sum(change => change.total) }
+pub fn DeskItem.total(self) -> Fjd { @changes.sum(change => change.total) }
 
 // This is the status of whichever change is furthest from being ordered.
-pub fn Item.status(self) -> Status {
+pub fn DeskItem.status(self) -> Status {
   statuses = @changes.map(change => change.terms.status)
   worst_first: List<Status> = [:overdue, :awaiting_new_day, :declined, :waiting]
   worst_first.first_where(status => statuses.has(status)) else statuses[0]
 }
 
 // Says who or what holds up a shared charter.
-pub fn Item.progress(self) -> Text {
+pub fn DeskItem.progress(self) -> Text {
   match @status() {
     :ordered => "Ordered"
     :ready => "Everyone has agreed"
@@ -46,7 +46,7 @@ pub fn Item.progress(self) -> Text {
 }
 
 // Someone who pays for several of the changes is named once.
-fn Item.names(self, is_named: fn(ShownShare) -> Bool) -> Text {
+fn DeskItem.names(self, is_named: fn(ShownShare) -> Bool) -> Text {
   named = @changes.flat_map(change => change.shares).filter(is_named)
   locale.list(Map.of(named, it => (copy it.payer_id, name_or_you(it))).values())
 }

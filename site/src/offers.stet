@@ -4,13 +4,13 @@ import ../../share/money { Fjd }
 import ../../share/planning { Need }
 import ../../share/sharing
 import ../../src/shown { ShownChange }
-import ./desk_items { Item }
+import ./desk_items { DeskItem }
 
 // `late` would share a new charter on `day`, or else join `charter`. The id is one of theirs.
 pub data Offer {
   key id: Text,
   late: List<ShownChange>,
-  charter: Item?,
+  charter: DeskItem?,
   day: time.Date,
   saving: Fjd,
 }
@@ -69,4 +69,4 @@ pub fn find(changes: [ShownChange], today: time.Date) -> List<Offer> {
   offers
 }
 
-fn needs_of(item: Item) -> List<Need> { item.changes.map(change => change.request.need) }
+fn needs_of(item: DeskItem) -> List<Need> { item.changes.map(change => change.request.need) }

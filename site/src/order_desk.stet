@@ -10,7 +10,7 @@ import ../../src/shown { ShownChange }
 import ./change_lists { ChangeSummary, Group }
 import ./charter_buttons { OrderCharterButton }
 import ./dates
-import ./desk_items { Item }
+import ./desk_items { DeskItem }
 import ./offers { Offer }
 import ./order_buttons { OrderButton }
 
@@ -61,7 +61,7 @@ pub view OrderDesk(open: [ShownChange]) {
   />
 }
 
-view DeskGroup(title: Str, items: [Item], absentees: [Absentee] = [], ...div) {
+view DeskGroup(title: Str, items: [DeskItem], absentees: [Absentee] = [], ...div) {
   <Group title={title} count={items.size} ...>
     for item in items {
       if item.berth() is some(berth) {
@@ -84,7 +84,7 @@ view DeskGroup(title: Str, items: [Item], absentees: [Absentee] = [], ...div) {
   </Group>
 }
 
-view CharterSummary(charter: Item, day: time.Date) {
+view CharterSummary(charter: DeskItem, day: time.Date) {
   <div class="summary">
     <span class="buoy"><Icon name={icons.sailboat}/></span>
     <div>

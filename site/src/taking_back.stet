@@ -6,7 +6,7 @@ import ../../share/fiji_time
 import ../../share/planning { charter_days }
 import ../../src/shown { ShownChange }
 import ./dates { day_text }
-import ./desk_items { Item }
+import ./desk_items { DeskItem }
 
 pub const overdue_warning: Str =
   "Nobody can answer for a change whose day has passed, until it's given a new one."
@@ -29,7 +29,7 @@ pub fn change_detail(change: ShownChange, today: time.Date) -> Text {
   "It comes off everyone's bill. {outcome}"
 }
 
-pub fn charter_detail(charter: Item, today: time.Date) -> Text {
+pub fn charter_detail(charter: DeskItem, today: time.Date) -> Text {
   var outcome = too_late_warning(charter.changes[0], today)
     else "They stay together with their approvals, and are planned again."
   if charter.changes.any(change => has_passed(change.request.need.needed_by, today)) {
