@@ -7,6 +7,7 @@ import ../share/planning { Need }
 import ../share/sharing
 import ./access
 import ./change { Change, Request }
+import ./change_rules
 import ./dropping_off
 import ./setbacks { KnownSetbacks }
 import ./shown { Passage, ShownChange, show }
@@ -84,6 +85,24 @@ export mutation revise(
       and (saved.berth is none or saved.berth == was.berth)
   }
 
+  // The next two repeat some of the store's rules, whose proof is otherwise too long to find.
+  claim if succeeds
+      and (old db).saved_change(id) is some(was)
+      and db.saved_change(id) is some(saved) {
+    change_rules.has_no_new_answer(was, saved)
+      and change_rules.keeps_answers(was, saved)
+      and change_rules.answers_stay_with_the_thing(was, saved)
+      and change_rules.counts_edits(was, saved)
+  }
+
+  claim if succeeds {
+    every other: Text {
+      if change_rules.needs_two_lines((old db).saved_change(other), db.saved_change(other)) {
+        db.line_count(other) == (old db).line_count(other) + 2
+      }
+    }
+  }
+
   claim if succeeds and (old db).saved_change(id)?.request == result { identical(db, old db) }
 
   var entry = access.manager(staff).change(db, id)
@@ -97,6 +116,8 @@ export mutation revise(
   check_request(db, entry.wedding_id, request, tx.now)
   db.put_change(edit tx, entry, :edited(was, request))
   dropping_off.from_charter(edit db, edit tx, staff, entry.change.berth)
+  prove db.saved_change(id) is some(after)
+    and identical(after, Change { ..entry.change, berth: after.berth })
   request
 }
 

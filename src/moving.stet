@@ -66,6 +66,14 @@ fn move_open_changes(
   updates = open.map(entry => moved(entry, days, tx.now))
   prove open.strictly_sorted((a, b) => a.id < b.id)
   prove updates.strictly_sorted((a, b) => a.entry.id < b.entry.id)
+  prove every update in updates {
+    db.changes.row(update.entry.id)?.owner == update.entry.wedding_id
+      and update.entry.wedding_id == wedding_id
+      and db.saved_change(update.entry.id) is some(earlier)
+      and update.entry.change.berth == earlier.berth
+      and state.tells_of_move(update.action, earlier, update.entry.change, days)
+  }
+
   db.put_changes(edit tx, updates)
 }
 

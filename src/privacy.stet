@@ -54,7 +54,21 @@ pub fn list_of_changes(user: User, a: State, b: State, now: Now, id: Text) -> Pr
   proved require look_alike(access.viewer(user), a, b)
   claim result
 
-  proof finds_the_same_changes(access.viewer(user), a, b, id)
+  viewer = access.viewer(user)
+  proof finds_the_same_changes(viewer, a, b, id)
+  conditions = a.conditions(now)
+  prove identical(conditions, b.conditions(now))
+  entries = viewer.changes_in(a, id) catch _ { List<Entry>() }
+  prove every entry in entries {
+    if shown.show(a, viewer, entry, conditions) returns first
+        and shown.show(b, viewer, entry, conditions) returns second {
+      identical(first, second)
+    }
+  }
+
+  shown_a = entries.map(entry => shown.show(a, viewer, entry, conditions))
+  shown_b = entries.map(entry => shown.show(b, viewer, entry, conditions))
+  prove identical(shown_a, shown_b)
   first = outcome(() => changes.list(user, a, now, id))
   second = outcome(() => changes.list(user, b, now, id))
   proof_only(identical(first, second))

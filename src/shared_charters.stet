@@ -171,7 +171,16 @@ export mutation place(
   check_as_seen(aboard, seen, conditions)
   spec ids = db.ids_aboard(id)
   spec portions = db.portions_on(id)
-  db.put_changes(edit tx, aboard.map(entry => ordering(entry, conditions)))
+  updates = aboard.map(entry => ordering(entry, conditions))
+  prove every update in updates {
+    db.changes.row(update.entry.id)?.owner == update.entry.wedding_id
+      and db.saved_change(update.entry.id) is some(earlier)
+      and earlier.berth?.charter_id == id
+      and is_ordered_aboard(earlier, update.entry.change, conditions)
+      and tells_of_order(update.action, earlier, update.entry.change)
+  }
+
+  db.put_changes(edit tx, updates)
   prove every change_id in ids {
     fee_charged(db, change_id) == (portions.get(change_id)?.part.units else 0)
   }

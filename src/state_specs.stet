@@ -54,8 +54,48 @@ pub spec fn State.is_on_order(self, id: Str) -> Bool {
 
 pub proof fn new_state_is_valid() { claim State {}.is_valid() and State {}.is_all_or_none() }
 
-// Whether all that has happened since `before` is an edit to one change, and this line in its
-// history.
+// ## All that a mutation has done since `before`
+
+// The frame that the `only_` functions share. Nothing differs but the changes whose ids are
+// `may_differ`, and the lines of history whose keys are `may_be_added`.
+spec fn keeps_the_rest(
+  before: State,
+  after: State,
+  may_differ: fn(Text) -> Bool,
+  may_be_added: fn((Text, Text)) -> Bool,
+) -> Bool {
+  are_changes_kept = every id: Text {
+    identical(after.changes.row(id), before.changes.row(id))
+        and after.line_count(id) == before.line_count(id)
+      or may_differ(id)
+  }
+
+  are_lines_kept = every key: (Text, Text) {
+    identical(after.events.row(key), before.events.row(key)) or may_be_added(key)
+  }
+
+  identical(after, State { ..before, changes: after.changes, events: after.events })
+    and are_changes_kept
+    and are_lines_kept
+}
+
+// Whether this change took a step within its wedding, and gained so many lines of history.
+spec fn is_altered(
+  id: Str,
+  before: State,
+  after: State,
+  lines: Int,
+  is_step: fn(Change, Change) -> Bool,
+) -> Bool {
+  before.saved_change(id) is some(was)
+    and after.saved_change(id) is some(saved)
+    and after.changes.row(id)?.owner == before.changes.row(id)?.owner
+    and after.line_count(id) == before.line_count(id) + lines
+    and is_step(was, saved)
+}
+
+// One change was edited, and has this line in its history. This spells out its own frame, since
+// with `keeps_the_rest` the prover can't show that an answer's line is true.
 pub spec fn only_edits(id: Str, before: State, after: State, line: Event) -> Bool {
   identical(after, State { ..before, changes: after.changes, events: after.events })
     and after.changes.differs_only_at(before.changes, id)
@@ -76,7 +116,7 @@ spec fn only_adds_line(id: Str, before: State, after: State, line: Event) -> Boo
   }
 }
 
-// Whether all that has happened since `before` is these updates, each with its line of history.
+// These updates were saved, each with its line of history.
 pub spec fn only_updates(
   updates: [Update],
   before: State,
@@ -88,26 +128,19 @@ pub spec fn only_updates(
       and after.line_count(update.entry.id) == before.line_count(update.entry.id) + 1
   }
 
-  are_changes_kept = every id: Text {
-    identical(after.changes.row(id), before.changes.row(id))
-        and after.line_count(id) == before.line_count(id)
-      or any update in updates { update.entry.id == id }
-  }
-
-  are_lines_kept = every key: (Text, Text) {
-    identical(after.events.row(key), before.events.row(key)) or any update in updates {
-      update.entry.id == key.0 and is_new_line(key, before, after, line_by(tx, update.action))
-    }
-  }
-
-  identical(after, State { ..before, changes: after.changes, events: after.events })
-    and are_saved
-    and are_changes_kept
-    and are_lines_kept
+  are_saved
+    and keeps_the_rest(
+      before,
+      after,
+      id => any update in updates { update.entry.id == id },
+      key => any update in updates {
+        update.entry.id == key.0 and is_new_line(key, before, after, line_by(tx, update.action))
+      },
+    )
 }
 
-// Whether all that has happened since `before` is that some changes were each altered once, and
-// given one line of history. `is_step` and `is_told` are given each as it was and as it is.
+// Some changes were each altered once, and given one line of history. `is_step` and `is_told` are
+// given each as it was and as it is.
 pub spec fn only_alters(
   before: State,
   after: State,
@@ -115,31 +148,19 @@ pub spec fn only_alters(
   is_step: fn(Change, Change) -> Bool,
   is_told: fn(Action, Change, Change) -> Bool,
 ) -> Bool {
-  are_changes_kept = every id: Text {
-    identical(after.changes.row(id), before.changes.row(id))
-        and after.line_count(id) == before.line_count(id)
-      or (before.saved_change(id) is some(was)
-        and after.saved_change(id) is some(saved)
-        and after.changes.row(id)?.owner == before.changes.row(id)?.owner
-        and after.line_count(id) == before.line_count(id) + 1
-        and is_step(was, saved))
-  }
-
-  are_lines_kept = every key: (Text, Text) {
-    identical(after.events.row(key), before.events.row(key))
-      or (after.saved_line(key) is some(line)
-        and is_new_line(key, before, after, line_by(tx, line.action))
-        and before.saved_change(key.0) is some(was)
-        and after.saved_change(key.0) is some(saved)
-        and is_told(line.action, was, saved))
-  }
-
-  identical(after, State { ..before, changes: after.changes, events: after.events })
-    and are_changes_kept
-    and are_lines_kept
+  keeps_the_rest(
+    before,
+    after,
+    id => is_altered(id, before, after, 1, is_step),
+    key => after.saved_line(key) is some(line)
+      and is_new_line(key, before, after, line_by(tx, line.action))
+      and before.saved_change(key.0) is some(was)
+      and after.saved_change(key.0) is some(saved)
+      and is_told(line.action, was, saved),
+  )
 }
 
-// Whether all that has happened since `before` is that some changes left their shared charters.
+// Some changes left their shared charters.
 pub spec fn only_takes_off(before: State, after: State, tx: saved_state.Tx) -> Bool {
   only_alters(
     before,
@@ -152,66 +173,58 @@ pub spec fn only_takes_off(before: State, after: State, tx: saved_state.Tx) -> B
 
 // This is `only_edits`, followed by `only_takes_off`, which may take off the edited change too.
 pub spec fn only_edits_and_takes_off(id: Str, before: State, after: State, line: Event) -> Bool {
-  are_changes_kept = every other: Text {
-    identical(after.changes.row(other), before.changes.row(other))
-        and after.line_count(other) == before.line_count(other)
-      or (before.saved_change(other) is some(was)
-        and after.saved_change(other) is some(saved)
-        and after.changes.row(other)?.owner == before.changes.row(other)?.owner
-        and (other == id or is_taken_off(was, saved))
-        and after.line_count(other)
-          == before.line_count(other)
-            + (if other == id { 1 } else { 0 })
-            + (if has_left(other, before, after) { 1 } else { 0 }))
-  }
-
-  are_lines_kept = every key: (Text, Text) {
-    identical(after.events.row(key), before.events.row(key))
-      or (key.0 == id and is_new_line(key, before, after, line))
+  keeps_the_rest(
+    before,
+    after,
+    other => is_altered(
+      other,
+      before,
+      after,
+      (if other == id { 1 } else { 0 }) + lines_for_leaving(other, before, after),
+      (was, saved) => other == id or is_taken_off(was, saved),
+    ),
+    key => (key.0 == id and is_new_line(key, before, after, line))
       or (after.saved_line(key) is some(added)
         and added.action is :left(_)
         and is_new_line(key, before, after, Event { ..line, action: added.action })
-        and has_left(key.0, before, after))
-  }
-
-  identical(after, State { ..before, changes: after.changes, events: after.events })
-    and are_changes_kept
-    and are_lines_kept
+        and has_left(key.0, before, after)),
+  )
 }
 
-// Whether all that has happened to the changes since `before` is that some were moved by `days`,
-// and that some of those then left their shared charters.
+// Some changes were moved by `days`, and some of those then left their shared charters. This says
+// nothing of the weddings.
 pub spec fn only_moves(days: Int, before: State, after: State, tx: saved_state.Tx) -> Bool {
-  are_changes_kept = every id: Text {
-    identical(after.changes.row(id), before.changes.row(id))
-        and after.line_count(id) == before.line_count(id)
-      or (before.saved_change(id) is some(was)
-        and after.saved_change(id) is some(saved)
-        and after.changes.row(id)?.owner == before.changes.row(id)?.owner
-        and is_moved(was, saved, days)
-        and after.line_count(id)
-          == before.line_count(id) + 1 + (if has_left(id, before, after) { 1 } else { 0 }))
-  }
-
-  are_lines_kept = every key: (Text, Text) {
-    identical(after.events.row(key), before.events.row(key))
-      or (after.saved_line(key) is some(line)
-        and is_new_line(key, before, after, line_by(tx, line.action))
-        and before.saved_change(key.0) is some(was)
-        and after.saved_change(key.0) is some(saved)
-        and (tells_of_move(line.action, was, saved, days)
-          or (line.action is :left(_) and has_left(key.0, before, after))))
-  }
-
-  identical(after, State {
-    ..before,
-    weddings: after.weddings,
-    changes: after.changes,
-    events: after.events,
-  })
-    and are_changes_kept
-    and are_lines_kept
+  keeps_the_rest(
+    State { ..before, weddings: after.weddings },
+    after,
+    id => is_altered(
+      id,
+      before,
+      after,
+      1 + lines_for_leaving(id, before, after),
+      (was, saved) => is_moved(was, saved, days),
+    ),
+    key => after.saved_line(key) is some(line)
+      and is_new_line(key, before, after, line_by(tx, line.action))
+      and before.saved_change(key.0) is some(was)
+      and after.saved_change(key.0) is some(saved)
+      and (tells_of_move(line.action, was, saved, days)
+        or (line.action is :left(_) and has_left(key.0, before, after))),
+  )
 }
+
+// Some of a sailing's orders were taken back, each with this line in its history.
+pub spec fn only_takes_back(sailing_id: Str, before: State, after: State, line: Event) -> Bool {
+  keeps_the_rest(
+    before,
+    after,
+    id => is_taken_back(id, sailing_id, before, after),
+    key => is_new_line(key, before, after, line)
+      and is_taken_back(key.0, sailing_id, before, after),
+  )
+}
+
+// ## What has happened to one change, or one line
 
 // Whether an open change has had its days moved and its answers cleared, and nothing else but
 // perhaps the loss of its berth.
@@ -239,35 +252,23 @@ spec fn has_left(id: Str, before: State, after: State) -> Bool {
     and saved.stage is not :ordered(_)
 }
 
+spec fn lines_for_leaving(id: Str, before: State, after: State) -> Int {
+  if has_left(id, before, after) { 1 } else { 0 }
+}
+
 pub spec fn is_taken_off(was: Change, saved: Change) -> Bool {
   was.berth is not none and was.stage is :open and identical(saved, Change { ..was, berth: none })
 }
 
-// Whether all that has happened since `before` is that some of a sailing's orders were taken back,
-// each with this line in its history.
-pub spec fn only_takes_back(sailing_id: Str, before: State, after: State, line: Event) -> Bool {
-  are_changes_kept = every id: Text {
-    identical(after.changes.row(id), before.changes.row(id))
-        and after.line_count(id) == before.line_count(id)
-      or is_taken_back(id, sailing_id, before, after)
-  }
-
-  are_lines_kept = every key: (Text, Text) {
-    identical(after.events.row(key), before.events.row(key))
-      or (is_new_line(key, before, after, line) and is_taken_back(key.0, sailing_id, before, after))
-  }
-
-  identical(after, State { ..before, changes: after.changes, events: after.events })
-    and are_changes_kept
-    and are_lines_kept
-}
-
 spec fn is_taken_back(id: Str, sailing_id: Str, before: State, after: State) -> Bool {
-  before.saved_change(id) is some(was)
-    and was.is_ordered_on(sailing_id)
-    and identical(after.saved_change(id), some(Change { ..was, stage: :open }))
-    and after.changes.row(id)?.owner == before.changes.row(id)?.owner
-    and after.line_count(id) == before.line_count(id) + 1
+  is_altered(
+    id,
+    before,
+    after,
+    1,
+    (was, saved) => was.is_ordered_on(sailing_id)
+      and identical(saved, Change { ..was, stage: :open }),
+  )
 }
 
 spec fn is_new_line(key: (Text, Text), before: State, after: State, line: Event) -> Bool {
@@ -280,7 +281,7 @@ spec fn is_new_line(key: (Text, Text), before: State, after: State, line: Event)
     and keeps_names(opened(stored), before)
 }
 
-spec fn State.line_count(self, change_id: Str) -> Int { @events.count_in(:under(change_id)) }
+pub spec fn State.line_count(self, change_id: Str) -> Int { @events.count_in(:under(change_id)) }
 
 // This leaves out the names, which `is_new_line` checks.
 pub spec fn line_by(tx: saved_state.Tx, action: Action) -> Event {
