@@ -44,7 +44,7 @@ A change is *open* until it's ordered or withdrawn, and *in time* until the day 
 16. A change and its history are never erased. Each action on a change adds a line, which says who did what. No later edit or renaming hides that, apart from the names in lines that an earlier release saved.
 
 ### Out-of-date saves
-17. An out-of-date form never silently undoes another manager's decision, or erases a refusal. The same goes for a request that's held up on the way. So each of these is refused, even if what happened meanwhile has been undone:
+17. An out-of-date form never silently undoes another manager's decision, or erases a refusal. Each of these is refused if it comes from an old page or is held up on the way, even if what happened meanwhile has been undone:
     - An answer or an order, if that payer has answered since, or the change has been ordered since.
     - A wedding's move, if the changes to move are no longer the ones that the page had, or one has been edited or moved since. A form that had no box to tick counts, but not one whose box was unticked, or that has only new names.
 
